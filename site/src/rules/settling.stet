@@ -1,0 +1,63 @@
+// Where one sequence settles, given its matches.
+import ./tree { Taxon, Tree, is_within }
+
+// A higher score is a better match. Scores are exact, so 99.4 is within 0.6 of 100.
+pub type Score = Decimal(3) where 0 <= it <= 1_000_000
+
+pub data Match { taxon: Taxon, score: Score }
+
+// A match is close if it reaches `min_score` and no other beats it by more than `margin`.
+pub data Closeness { min_score: Score, margin: Score }
+
+pub spec fn is_close(hit: Match, rivals: [Match], closeness: Closeness) -> Bool {
+  hit.score >= closeness.min_score and every rival in rivals {
+    rival.score.units - hit.score.units <= closeness.margin.units
+  }
+}
+
+pub spec fn holds_close_matches(
+  tree: Tree,
+  branch: Int,
+  matches: [Match],
+  closeness: Closeness,
+) -> Bool {
+  every hit in matches {
+    if is_close(hit, matches, closeness) { is_within(tree, hit.taxon, branch) }
+  }
+}
+
+pub fn close_matches(matches: [Match], closeness: Closeness) -> List<Match> {
+  claim every hit: Match {
+    result.has(hit) == (matches.has(hit) and is_close(hit, matches, closeness))
+  }
+
+  claim result.is_empty() == every hit in matches { hit.score < closeness.min_score }
+
+  best = matches.max_by(hit => hit.score.units) else return []
+  lowest = max(closeness.min_score.units, best.score.units - closeness.margin.units)
+  matches.filter(hit => hit.score.units >= lowest)
+}
+
+// Returns the common ancestor of the close matches, or none if no match is good enough.
+pub fn settle(tree: Tree, matches: [Match], closeness: Closeness) -> Taxon? {
+  claim (result is none) == every hit in matches { hit.score < closeness.min_score }
+  claim if result is some(place) {
+    every branch: Int {
+      is_within(tree, place, branch) == holds_close_matches(tree, branch, matches, closeness)
+    }
+  }
+
+  close = close_matches(matches, closeness)
+  var place = (try close.first()).taxon
+  for done, hit in close {
+    invariant every branch: Int {
+      is_within(tree, place, branch)
+        == (is_within(tree, close[0].taxon, branch)
+          and every earlier in close[..done] { is_within(tree, earlier.taxon, branch) })
+    }
+
+    place = tree.common_ancestor(place, hit.taxon)
+  }
+
+  place
+}

@@ -1,0 +1,46 @@
+import ./tree { root }
+
+// The root has two families. One has a genus of two species, and a third species beside it.
+const family = 1
+const genus = 2
+const trout = 3
+const salmon = 4
+const grayling = 5
+const otter = 6
+
+pub fn small_tree() -> Tree {
+  var tree = Tree()
+  for parent in [root, family, genus, genus, family, root] { _ = tree.add(parent) }
+  tree
+}
+
+const usual = Closeness { min_score: 97, margin: 1 }
+
+fn settle_scores(scores: [(Taxon, Score)]) -> Taxon? {
+  settle(small_tree(), scores.map(((taxon, score)) => Match { taxon, score }), usual)
+}
+
+test "a sequence settles at the deepest taxon that holds its close matches" {
+  expect settle_scores([(trout, 100)]) == trout
+  expect settle_scores([(trout, 100), (salmon, 100)]) == genus
+  expect settle_scores([(trout, 100), (grayling, 99.5), (salmon, 99.5)]) == family
+  expect settle_scores([(otter, 99.5), (trout, 100)]) == root
+  expect settle_scores([(trout, 100), (genus, 100)]) == genus
+}
+
+test "a match that's exactly at a threshold is close" {
+  expect settle_scores([(trout, 99.4), (salmon, 98.4)]) == genus
+  expect settle_scores([(trout, 99.4), (salmon, 98.399)]) == trout
+  expect settle_scores([(trout, 97.5), (salmon, 97)]) == genus
+  expect settle_scores([(trout, 97.5), (salmon, 96.999)]) == trout
+}
+
+test "a sequence with no good match settles nowhere" {
+  expect settle_scores([]) is none
+  expect settle_scores([(trout, 96.999)]) is none
+}
+
+test "a lineage runs from the root to the taxon" {
+  expect small_tree().lineage(salmon) == [root, family, genus, salmon]
+  expect small_tree().lineage(root) == [root]
+}
