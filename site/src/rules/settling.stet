@@ -9,6 +9,10 @@ pub data Match { taxon: Taxon, score: Score }
 // A match is close if it reaches `min_score` and no other beats it by more than `margin`.
 pub data Closeness { min_score: Score, margin: Score }
 
+pub fn are_in_tree(tree: Tree, matches: [Match]) -> Bool {
+  matches.all(hit => hit.taxon < tree.size())
+}
+
 pub spec fn is_close(hit: Match, rivals: [Match], closeness: Closeness) -> Bool {
   hit.score >= closeness.min_score and every rival in rivals {
     rival.score.units - hit.score.units <= closeness.margin.units
@@ -40,7 +44,10 @@ pub fn close_matches(matches: [Match], closeness: Closeness) -> List<Match> {
 
 // Returns the common ancestor of the close matches, or none if no match is good enough.
 pub fn settle(tree: Tree, matches: [Match], closeness: Closeness) -> Taxon? {
+  require are_in_tree(tree, matches)
+  claim never panics
   claim (result is none) == every hit in matches { hit.score < closeness.min_score }
+  claim if result is some(place) { place < tree.size() }
   claim if result is some(place) {
     every branch: Int {
       is_within(tree, place, branch) == holds_close_matches(tree, branch, matches, closeness)

@@ -40,6 +40,7 @@ pub spec fn is_within(tree: Tree, taxon: Int, branch: Int) -> Bool {
 }
 
 pub fn Tree.contains(self, branch: Taxon, taxon: Taxon) -> Bool {
+  require taxon < @size()
   claim result == is_within(self, taxon, branch)
 
   var step = taxon
@@ -53,6 +54,9 @@ pub fn Tree.contains(self, branch: Taxon, taxon: Taxon) -> Bool {
 }
 
 pub fn Tree.common_ancestor(self, first: Taxon, second: Taxon) -> Taxon {
+  require first < @size() and second < @size()
+  claim result < @size()
+
   // The branches that hold the answer are just those that hold both, so none is deeper than it.
   claim every branch: Int {
     is_within(self, result, branch)

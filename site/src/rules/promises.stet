@@ -1,0 +1,89 @@
+// The brief's rules about placement, worded from the analyst's side and proved of `place`.
+import ./placement { is_excluded, place, remaining, settle_with }
+import ./settling {
+  Closeness, Match, are_in_tree, close_matches, holds_close_matches, is_close, settle,
+}
+import ./tree { Taxon, Tree, is_within }
+
+// The prover has to know that a list of matches has room for one more. No browser comes near this.
+const most_matches = 1 << 40
+
+// A sequence is never placed where one of its close matches would be left outside. That goes for a
+// match that's close among those that remain, and for one that was close before any exclusion.
+pub proof fn never_too_deep(
+  tree: Tree,
+  excluded: [Taxon],
+  matches: [Match],
+  closeness: Closeness,
+  hit: Match,
+) {
+  require are_in_tree(tree, matches)
+  require matches.has(hit) and not is_excluded(tree, excluded, hit.taxon)
+  require is_close(hit, remaining(tree, excluded, matches), closeness)
+    or is_close(hit, matches, closeness)
+  claim place(tree, excluded, matches, closeness).outcome is :settled(taxon)
+    and is_within(tree, hit.taxon, taxon)
+}
+
+// A sequence is never identified as something that the analyst has ruled out.
+pub proof fn never_in_excluded_branch(
+  tree: Tree,
+  excluded: [Taxon],
+  matches: [Match],
+  closeness: Closeness,
+) {
+  require are_in_tree(tree, matches)
+  claim if place(tree, excluded, matches, closeness).outcome is :settled(taxon) {
+    not is_excluded(tree, excluded, taxon)
+  }
+
+  kept = remaining(tree, excluded, matches)
+  if close_matches(kept, closeness).first() is some(hit) {
+    prove not is_excluded(tree, excluded, hit.taxon)
+  }
+}
+
+// A placement that isn't marked stays where it is whichever exclusions are taken back, even all.
+pub proof fn unmarked_needs_no_exclusion(
+  tree: Tree,
+  excluded: [Taxon],
+  fewer: [Taxon],
+  matches: [Match],
+  closeness: Closeness,
+) {
+  require are_in_tree(tree, matches) and matches.size <= most_matches
+  require every branch in fewer { excluded.has(branch) }
+  require not place(tree, excluded, matches, closeness).depends_on_exclusion()
+  claim place(tree, fewer, matches, closeness).outcome
+    == place(tree, excluded, matches, closeness).outcome
+
+  kept = remaining(tree, excluded, matches)
+  more = remaining(tree, fewer, matches)
+  one_at_a_time_is_enough(tree, kept, more, closeness)
+}
+
+// If no one match moves a sequence when it's put back, then no set of them does.
+proof fn one_at_a_time_is_enough(tree: Tree, kept: [Match], more: [Match], closeness: Closeness) {
+  require are_in_tree(tree, kept) and are_in_tree(tree, more) and kept.size <= most_matches
+  require every hit in kept { more.has(hit) }
+  require every hit in more {
+    kept.has(hit) or settle_with(tree, kept, hit, closeness) == settle(tree, kept, closeness)
+  }
+
+  claim settle(tree, more, closeness) == settle(tree, kept, closeness)
+
+  wide = settle(tree, more, closeness) else return
+  best = more.max_by(hit => hit.score.units) else return
+  prove more.has(best) and best.score >= closeness.min_score
+  prove settle_with(tree, kept, best, closeness) is not none
+  prove settle(tree, kept, closeness) is not none
+  if settle(tree, kept, closeness) is some(narrow) {
+    // It can't rise, since each match that's close now would have been close by itself.
+    prove holds_close_matches(tree, narrow, more, closeness)
+
+    // It can't sink, since the best match would then have sunk it by itself.
+    prove holds_close_matches(tree, wide, more, closeness)
+    prove is_within(tree, narrow, wide)
+    prove is_within(tree, wide, narrow)
+  }
+}
