@@ -1,0 +1,104 @@
+// Reads a classification that has one lineage on each line, from the largest group to the smallest.
+import ./names { Key, Name, is_epithet, is_rank, read_name, root_key }
+import ./sheet { Line, Problem, read_lines }
+
+// `line` is where the taxon got its parent. It's none for a name that only the matches mention.
+pub data Entry { name: Name, parent: Key = root_key, line: Size? = none }
+
+pub type Classification = Map<Key, Entry>
+
+pub fn read_classification(text: Str) -> Classification fails Problem {
+  lines = read_lines(text)
+  header = lines.first().map(first => first.cells.map(cell => cell.lower_ascii())) else []
+  has_header = header.count(cell => is_rank(cell)) >= 2
+
+  var entries = Classification()
+  for line in lines[if has_header { 1 } else { 0 }..] {
+    names = if has_header {
+      names_by_rank(line, header)
+    } else {
+      line.cells.filter_map(cell => read_name(cell))
+    }
+
+    add_lineage(edit entries, names, line)
+  }
+
+  if entries.is_empty() {
+    fail Problem { line: 1, message: "Paste a lineage for each species." }
+  }
+
+  entries
+}
+
+// Columns that aren't ranks, such as an accession number, are passed over.
+fn names_by_rank(line: Line, header: [Text]) -> List<Name> fails Problem {
+  var names = List<Name>()
+  for column, cell in line.cells {
+    if cell.is_empty() { continue }
+    rank = header.get(column)
+      else fail line.problem("“{cell}” is past the last column of the first line.")
+    if is_rank(rank) and read_name(cell, rank) is some(name) { names.push(name) }
+  }
+
+  names
+}
+
+fn add_lineage(edit entries: Classification, names: [Name], line: Line) fails Problem {
+  var parent = Name { latin: root_key }
+  for written in names {
+    if written.latin.has(';') {
+      fail line.problem("This mixes tabs and semicolons. Use just one of them.")
+    }
+
+    name = with_genus(written, parent)
+
+    // Some databases fill a missing rank by repeating the name above it.
+    if name.key() == parent.key() { continue }
+    add_taxon(edit entries, name, parent.key(), line)
+    parent = name
+  }
+}
+
+// Some databases give a species as just "trutta", after its genus.
+fn with_genus(name: Name, parent: Name) -> Name {
+  if name.rank == "species" and parent.rank == "genus" and is_epithet(name.latin) {
+    return Name { ..name, latin: "{parent.latin} {name.latin}" }
+  }
+
+  name
+}
+
+fn add_taxon(edit entries: Classification, name: Name, parent: Key, line: Line) fails Problem {
+  key = name.key()
+  var entry = entries.get(key) else Entry { name, line: line.number }
+  if entry.name.common.is_empty() { entry.name.common = name.common }
+  if entry.name.rank.is_empty() { entry.name.rank = name.rank }
+
+  // The first name on a line says nothing about its parent, so a lineage may begin at any level.
+  if parent != root_key and parent != entry.parent {
+    if entries.get(entry.parent) is some(earlier) {
+      fail line.problem(
+        "{name.latin} is in {entries[parent].name.latin} here, but in {earlier.name.latin} on line {entry.line else 1}. A name can have only one place."
+      )
+    }
+
+    if descends_from(entries, parent, key) {
+      fail line.problem("This puts {name.latin} inside itself.")
+    }
+
+    entry = Entry { ..entry, parent, line: line.number }
+  }
+
+  entries[key] = entry
+}
+
+// Whether `key` is `ancestor` or below it. This ends even if the parents form a loop.
+pub fn descends_from(entries: Classification, key: Str, ancestor: Str) -> Bool {
+  var step = key
+  for _ in 0..=entries.size {
+    if step == ancestor { return true }
+    step = (entries.get(step) else return false).parent
+  }
+
+  false
+}

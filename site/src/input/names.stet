@@ -1,0 +1,73 @@
+// The names of taxa, as people and reference databases write them.
+import unicode
+
+// A name in the form that's compared, so that "Salmo_trutta" and "salmo trutta" are one species.
+pub type Key = Text
+
+pub const root_key = ""
+
+// `rank` is in lower case. It and `common` are empty if they aren't known.
+pub data Name { latin: Text, common: Text = "", rank: Text = "" }
+
+pub fn Name.key(self) -> Key { unicode.name_key(@latin) }
+
+// Reads a cell such as "s__Salmo_trutta (brown trout)". It's none if the cell names nothing.
+pub fn read_name(cell: Str, column_rank: Str = "") -> Name? {
+  (rank, rest) = split_rank(cell) else (column_rank, cell)
+  (written, common) = split_common_name(rest)
+  latin = written.replace("_", " ").words().list().join(" ")
+  if latin is "" | "NA" | "N/A" | "-" { return none }
+
+  // "Salmo sp." names no species, whichever column it's in.
+  if latin.ends_with(" sp.") or latin.ends_with(" spp.") or latin.ends_with(" sp") {
+    return Name { latin, common }
+  }
+
+  Name {
+    latin,
+    common,
+    rank: if rank.is_empty() and is_binomial(latin) { "species" } else { rank },
+  }
+}
+
+fn split_rank(cell: Str) -> (Str, Str)? {
+  (prefix, rest) = cell.cut_text("__")
+  (try rank_of_prefix(prefix), try rest)
+}
+
+table rank_of_prefix(prefix: Str) -> Str? {
+  "d"  => "domain"
+  "k"  => "kingdom"
+  "p"  => "phylum"
+  "c"  => "class"
+  "o"  => "order"
+  "f"  => "family"
+  "g"  => "genus"
+  "s"  => "species"
+  else => none
+}
+
+fn split_common_name(text: Str) -> (Str, Str) {
+  inside = text.strip_suffix(")") else return (text, "")
+  (latin, some(common)) = inside.cut_last('(') else return (text, "")
+  if latin.is_blank() { (text, "") } else { (latin, common.trim()) }
+}
+
+fn is_binomial(latin: Str) -> Bool {
+  (genus, some(epithet)) = latin.cut(' ') else return false
+  genus[0] is 'A'..='Z' and is_epithet(epithet)
+}
+
+// Whether a word could be the second half of a species' name, as "trutta" is.
+pub fn is_epithet(word: Str) -> Bool { word.bytes.all(letter => letter is 'a'..='z' | '-') }
+
+const ranks: List<Text> = [
+  "domain", "kingdom", "group", "division", "phylum", "class", "order", "family", "tribe", "genus",
+  "species", "clade",
+]
+
+pub fn is_rank(word: Str) -> Bool {
+  ["", "sub", "super", "infra"].any(
+    prefix => word.strip_prefix(prefix) is some(rest) and ranks.has(rest)
+  )
+}
