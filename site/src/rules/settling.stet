@@ -1,8 +1,10 @@
 // Where one sequence settles, given its matches.
 import ./tree { Taxon, Tree, is_within }
 
+pub type Thousandths = Decimal(3)
+
 // A higher score is a better match. Scores are exact, so 99.4 is within 0.6 of 100.
-pub type Score = Decimal(3) where 0 <= it <= 1_000_000
+pub type Score = Thousandths where 0 <= it <= 1_000_000
 
 pub data Match { taxon: Taxon, score: Score }
 

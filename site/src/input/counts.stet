@@ -1,0 +1,53 @@
+// Reads the read counts: a line for each sequence, and a column for each sample.
+import ./sheet { Line, Problem, read_lines }
+
+pub data Counts { header: Line, samples: List<Text>, reads: Map<Text, List<u32>> }
+
+pub fn read_counts(text: Str) -> Counts fails Problem {
+  lines = read_lines(text)
+  header = lines.first() else fail Problem { line: 1, message: "Paste the table of read counts." }
+  var counts = Counts { header, samples: read_samples(header), reads: Map() }
+  for line in lines[1..] {
+    line.check_width(header.cells.size)
+    sequence = line.cells[0]
+    check_name(sequence, "sequence", line, is_repeated: counts.reads.has(sequence))
+    counts.reads[sequence] = line.cells[1..].map(cell => read_count(cell, line))
+  }
+
+  if counts.reads.is_empty() {
+    fail header.problem("Add a line for each sequence under the samples' names.")
+  }
+
+  counts
+}
+
+fn read_samples(header: Line) -> List<Text> fails Problem {
+  var samples = List<Text>()
+  for name in header.cells[1..] {
+    check_name(name, "sample", header, is_repeated: samples.has(name))
+    samples.push(name)
+  }
+
+  if samples.is_empty() {
+    fail header.problem("The first line needs a heading, and then each sample's name.")
+  }
+
+  samples
+}
+
+fn check_name(name: Str, kind: Str, line: Line, is_repeated: Bool = false) fails Problem {
+  if name.is_empty() { fail line.problem("A {kind} here has no name.") }
+  if is_repeated { fail line.problem("The {kind} {name} is listed twice.") }
+  if name.lower_ascii() is "total" | "totals" | "sum" | "grand total" | "total reads" {
+    fail line.problem("“{name}” looks like a sum, which would count its reads twice. Remove it.")
+  }
+}
+
+// An empty cell has no reads. BIOM writes 12 as "12.0", but "12.000" may be twelve thousand.
+fn read_count(cell: Str, line: Line) -> u32 fails Problem {
+  if cell.is_empty() { return 0 }
+  number = (cell.strip_suffix(".0") else cell).to_int() else -1
+  u32.of(number) else fail line.problem(
+    "“{cell}” isn't a read count. Use a whole number, in digits alone, up to 4 billion."
+  )
+}

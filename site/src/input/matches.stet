@@ -1,0 +1,48 @@
+// Reads scored matches: a sequence, a taxon and a score on each line.
+import ../rules/settling { Score, Thousandths }
+import ./names { Name, read_name }
+import ./sheet { Line, Problem, read_lines }
+
+pub data NamedMatch { sequence: Text, name: Name, score: Score }
+
+// Later columns are passed over, so that BLAST's tabular output can be pasted as it is.
+pub fn read_matches(text: Str) -> List<NamedMatch> fails Problem {
+  lines = read_lines(text)
+  first = lines.first()
+    else fail Problem { line: 1, message: "Paste the matches for each sequence." }
+  if first.cells.size < 3 {
+    fail first.problem("A match needs a sequence, a taxon and a score.")
+  }
+
+  var matches = List<NamedMatch>()
+  for line in lines[if is_header(first) { 1 } else { 0 }..] {
+    line.check_width(first.cells.size)
+    matches.push(read_match(line))
+  }
+
+  matches
+}
+
+// A score with a typing mistake still has a digit, so its line isn't dropped as a header.
+fn is_header(line: Line) -> Bool {
+  not line.cells[2].is_empty() and not line.cells[2].bytes.any(byte => byte.is_digit())
+}
+
+fn read_match(line: Line) -> NamedMatch fails Problem {
+  (sequence, taxon, score) = (line.cells[0], line.cells[1], line.cells[2])
+  if sequence.is_empty() { fail line.problem("This match has no sequence.") }
+  NamedMatch {
+    sequence,
+    name: read_name(taxon) else fail line.problem("This match names no taxon."),
+    score: read_score(score) else fail line.problem(
+      "“{score}” isn't a score. Use a number from 0 to 1,000,000, where higher is better."
+    ),
+  }
+}
+
+// An exponent is refused, since it's the mark of an E-value, where lower is better.
+fn read_score(cell: Str) -> Score? {
+  number = (cell.strip_suffix("%") else cell).trim().replace(",", ".")
+  if not number.bytes.all(byte => byte.is_digit() or byte == '.') { return none }
+  Score.of(try Thousandths.from_float(try number.to_float(), :half_even))
+}

@@ -1,0 +1,79 @@
+// Joins the three pasted tables into one survey.
+import json { Json }
+import ../rules/settling { Score }
+import ./classification { Classification, Entry, read_classification }
+import ./counts { read_counts }
+import ./matches { NamedMatch, read_matches }
+import ./names { Key }
+import ./sheet { Problem }
+
+pub data Source is Json { classification: Text = "", matches: Text = "", counts: Text = "" }
+
+pub table Part   | title: Str {
+  classification | "Classification"
+  matches        | "Matches"
+  counts         | "Read counts"
+}
+
+pub data SourceProblem { part: Part, problem: Problem }
+
+// `scores` has the best score for each taxon that the sequence matches.
+pub data Sequence { name: Text, scores: Map<Key, Score>, reads: List<u32> }
+
+pub data Survey {
+  classification: Classification = Map(),
+  samples: List<Text> = [],
+  sequences: List<Sequence> = [],
+  // The sequences that have matches but no read counts, and so play no part.
+  uncounted: Set<Text> = Set(),
+}
+
+pub fn read_survey(source: Source) -> Survey fails SourceProblem {
+  classification = read_classification(source.classification) catch problem {
+    fail SourceProblem { part: :classification, problem }
+  }
+
+  matches = read_matches(source.matches) catch problem {
+    fail SourceProblem { part: :matches, problem }
+  }
+
+  counts = read_counts(source.counts) catch problem {
+    fail SourceProblem { part: :counts, problem }
+  }
+
+  if matches.any(hit => hit.sequence == counts.header.cells[0]) {
+    problem = counts.header.problem("This is a sequence. The first line has to name the samples.")
+    fail SourceProblem { part: :counts, problem }
+  }
+
+  var survey = Survey { classification, samples: counts.samples }
+  var positions = Map<Text, Size>()
+  for name, reads in counts.reads {
+    positions[name] = survey.sequences.size
+    survey.sequences.push(Sequence { name, scores: Map(), reads })
+  }
+
+  for hit in matches {
+    if positions.get(hit.sequence) is some(position) {
+      survey.add_match(position, hit)
+    } else {
+      _ = survey.uncounted.add(hit.sequence)
+    }
+  }
+
+  survey
+}
+
+// A name that the classification lacks is hung from the root. Dropping its match would let the
+// sequence settle deeper than the evidence allows.
+fn Survey.add_match(edit self, position: Size, hit: NamedMatch) {
+  key = hit.name.key()
+  if not @classification.has(key) { @classification[key] = Entry { name: hit.name } }
+  edit best = @sequences[position].scores.get_or_insert(key, hit.score)
+  if hit.score > best { best = hit.score }
+}
+
+// Returns the names that are matched but aren't in the classification.
+pub fn Survey.unlisted(self) -> List<Text> {
+  @classification.values().filter(entry => entry.line is none).map(entry => entry.name.latin)
+}

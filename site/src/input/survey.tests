@@ -1,0 +1,81 @@
+const fish = "Salmo;Salmo trutta\nSalmo;Salmo salar"
+const one_match = "a,Salmo trutta,100"
+const one_count = "id,River\na,5"
+
+fn survey_of(matches: Str, counts: Str) -> Survey {
+  read_survey(Source { classification: fish, matches, counts })
+}
+
+fn complaint(matches: Str, counts: Str) -> Text {
+  _ = survey_of(matches, counts) catch e {
+    return "{e.part.name} {e.problem.line}: {e.problem.message}"
+  }
+
+  ""
+}
+
+fn scores_of(matches: Str) -> List<Text> {
+  survey_of(matches, one_count).sequences[0].scores.map((key, score) => "{key} {score}")
+}
+
+test "a sequence keeps its best score for each taxon" {
+  expect scores_of(
+    "id,hit,score\na,Salmo trutta,98\na,salmo_trutta,99.4%\na,Salmo trutta,97\na,Salmo salar,98.12345"
+  ) == ["salmo trutta 99.400", "salmo salar 98.123"]
+}
+
+test "BLAST's extra columns and a decimal comma are accepted" {
+  expect scores_of("a\tSalmo_salar\t99.401\t167\t1e-80") == ["salmo salar 99.401"]
+  expect scores_of("a;Salmo salar;99,4") == ["salmo salar 99.400"]
+}
+
+test "a match that isn't in the classification is kept" {
+  survey = survey_of("a,Esox lucius,100\nb,Lota lota,100", one_count)
+  expect survey.unlisted() == ["Esox lucius"] and survey.uncounted == Set.of(["b"])
+  expect survey.sequences[0].scores.has("esox lucius")
+}
+
+test "a BIOM table is read, and a sequence needs no matches" {
+  survey = survey_of(
+    one_match,
+    "# Constructed from biom file\n#OTU ID\tWeir\tBlank\na\t12.0\t\nb\t0\t4294967295",
+  )
+  expect survey.samples == ["Weir", "Blank"]
+  expect survey.sequences.map(sequence => sequence.reads) == [[12, 0], [0, 4294967295]]
+}
+
+test "a table that would count a read twice or not at all is refused" {
+  expect complaint(one_match, "id,A\na,1\na,2") == "counts 3: The sequence a is listed twice."
+  expect complaint(one_match, "id,A,A\na,1,2") == "counts 1: The sample A is listed twice."
+  expect complaint(one_match, "id,A,Total\na,1,1").starts_with("counts 1: “Total” looks like a sum")
+  expect complaint(one_match, "id,A\na,1\nSum,1").starts_with("counts 3: “Sum” looks like a sum")
+  expect complaint(one_match, "id,A\na,1,200")
+    == "counts 2: This line has 3 cells, but the first has 2."
+  expect complaint(one_match, "a,7\nb,8").starts_with("counts 1: This is a sequence.")
+}
+
+test "a count has to be a whole number" {
+  count = each("-1", "1.5", "12.000", "1 200", "many", "4294967296")
+  expect complaint(one_match, "id,A\na,{count}")
+    .starts_with("counts 2: “{count}” isn't a read count")
+}
+
+test "a bad score is refused, even on the first line" {
+  score = each("9o.5", "1e-50", "-3", "", "1000001", "1.2.3")
+  expect complaint("a,Salmo salar,{score}", one_count)
+    .starts_with("matches 1: “{score}” isn't a score")
+}
+
+test "a missing table or cell is refused" {
+  expect complaint("", one_count).starts_with("matches 1:")
+  expect complaint("a,Salmo salar", one_count).starts_with("matches 1:")
+  expect complaint("a,,99", one_count) == "matches 1: This match names no taxon."
+  expect complaint(one_match, "").starts_with("counts 1:")
+  expect complaint(one_match, "id,A").starts_with("counts 1:")
+  expect complaint(one_match, "id\na").starts_with("counts 1:")
+}
+
+test "any text is read or refused" (matches: Text, counts: Text) {
+  _ = complaint(matches, one_count)
+  _ = complaint(one_match, counts)
+}
