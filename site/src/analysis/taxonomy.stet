@@ -1,0 +1,78 @@
+// The classification as a tree with names, after the analyst's corrections.
+import ../input/classification { Classification, descends_from }
+import ../input/names { Key, Name, root_key }
+import ../rules/tree { Taxon, Tree, root }
+
+pub data Node {
+  key: Key,
+  name: Name,
+  children: List<Taxon> = [],
+  // Whether only the matches mention it, and it hasn't been given a place since.
+  is_unplaced: Bool = false,
+}
+
+pub type Taxonomy { pub readonly tree: Tree, nodes: List<Node>, positions: Map<Key, Taxon> }
+
+// `moves` gives some taxa a new parent. A move is left out if it names a taxon that isn't there, or
+// if it would put a branch inside itself.
+pub fn Taxonomy.new(classification: Classification, moves: Map<Key, Key>) -> Taxonomy {
+  corrected = with_moves(classification, moves)
+  var children = Map<Key, List<Key>>()
+  for key, entry in corrected { children.get_or_insert(entry.parent, []).push(key) }
+
+  top = Node { key: root_key, name: Name { latin: "All life" } }
+  var taxonomy = Taxonomy { tree: Tree(), nodes: [top], positions: Map() }
+  taxonomy.positions[root_key] = root
+  var waiting: List<Key> = (children.get(root_key) else []).reversed()
+  while waiting.pop() is some(key) {
+    entry = corrected[key]
+    is_unplaced = entry.line is none and entry.parent == root_key
+    taxonomy.add(Node { key, name: entry.name, is_unplaced }, taxonomy.positions[entry.parent])
+    waiting.extend((children.get(key) else []).reversed())
+  }
+
+  taxonomy
+}
+
+// The moves are made together, since one may only make sense after another that came later.
+fn with_moves(classification: Classification, moves: Map<Key, Key>) -> Classification {
+  var corrected = classification
+  var moved = moves.keys().filter(
+    key => classification.has(key) and (moves[key] == root_key or classification.has(moves[key]))
+  )
+  for key in moved { corrected[key].parent = moves[key] }
+  while moved.find_last_where(key => descends_from(corrected, corrected[key].parent, key))
+      is some(position) {
+    looping = moved.remove(position)
+    corrected[looping].parent = classification[looping].parent
+  }
+
+  corrected
+}
+
+fn Taxonomy.add(edit self, take node: Node, parent: Taxon) {
+  taxon = @tree.add(parent)
+  @positions[node.key] = taxon
+  @nodes[parent].children.push(taxon)
+  @nodes.push(node)
+}
+
+pub fn Taxonomy.size(self) -> Size { @nodes.size }
+
+pub fn Taxonomy.find(self, key: Str) -> Taxon? { @positions.get(key) }
+
+pub fn Taxonomy.node(self, taxon: Taxon) -> read Node { @nodes[taxon] }
+
+pub fn Taxonomy.latin(self, taxon: Taxon) -> Str { @nodes[taxon].name.latin }
+
+// Returns the species that a taxon is, or that it's a subspecies or a synonym of.
+pub fn Taxonomy.species_of(self, taxon: Taxon) -> Taxon? {
+  @tree.lineage(taxon).first_where(step => @nodes[step].name.rank == "species")
+}
+
+// Given a count at each taxon, returns the count in each whole branch.
+pub fn Taxonomy.add_up(self, counts: [Int]) -> List<Int> {
+  var totals: List<Int> = counts
+  for taxon in reverse 1..@size() { totals[@tree.parent(taxon)] += totals[taxon] }
+  totals
+}
