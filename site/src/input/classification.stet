@@ -9,7 +9,7 @@ pub type Classification = Map<Key, Entry>
 
 pub fn read_classification(text: Str) -> Classification fails Problem {
   lines = read_lines(text)
-  header = lines.first().map(first => first.cells.map(cell => cell.lower_ascii())) else []
+  header = lines.first()?.cells.map(cell => cell.lower_ascii()) else []
   has_header = header.count(cell => is_rank(cell)) >= 2
 
   var entries = Classification()

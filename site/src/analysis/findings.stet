@@ -1,0 +1,108 @@
+// The species list: each taxon where reads have settled, with its doubts.
+import ../rules/ledger { Ledger, Scope }
+import ../rules/settling { close_matches }
+import ../rules/placement { remaining }
+import ../rules/tree { Taxon }
+import ./study { Study }
+
+// `reads` is 0 for a taxon that's only a trace in the blanks.
+pub data Finding {
+  key taxon: Taxon,
+  is_species: Bool,
+  reads: Int,
+  blank_reads: Int,
+  sequences: List<Size>,
+  // The close matches that the sequences can't be told apart from.
+  candidates: List<Taxon>,
+  // The excluded branches that it depends on, and how many of its reads do.
+  exclusions: List<Taxon>,
+  dependent_reads: Int,
+}
+
+// A study as it's seen in some of its samples.
+pub data Report {
+  scope: Scope,
+  ledger: Ledger,
+  // The reads in each whole branch.
+  within: List<Int>,
+  findings: Map<Taxon, Finding>,
+}
+
+pub fn Report.new(study: Study, scope: Scope) -> Report {
+  ledger = study.ledger(scope)
+  var in_scope = Map<Taxon, List<Size>>(), in_blanks = Map<Taxon, List<Size>>()
+  for sequence, row in study.rows {
+    taxon = row.placement.outcome.taxon() else continue
+    if row.share(scope).kept > 0 { in_scope.get_or_insert(taxon, []).push(sequence) }
+    if study.blank_reads(sequence) > 0 { in_blanks.get_or_insert(taxon, []).push(sequence) }
+  }
+
+  var findings = Map<Taxon, Finding>()
+  for taxon in 0..study.taxonomy.size() {
+    sequences = in_scope.get(taxon) else in_blanks.get(taxon) else continue
+    findings[taxon] = Finding {
+      taxon,
+      is_species: study.taxonomy.species_of(taxon) is not none,
+      reads: ledger.settled[taxon],
+      blank_reads: study.traces[taxon],
+      sequences,
+      candidates: candidates_of(study, sequences),
+      exclusions: study.exclusions_behind(sequences),
+      dependent_reads: ledger.dependent[taxon],
+    }
+  }
+
+  Report { scope, within: study.taxonomy.add_up(ledger.settled), ledger, findings }
+}
+
+fn candidates_of(study: Study, sequences: [Size]) -> List<Taxon> {
+  var candidates = List<Taxon>()
+  for sequence in sequences {
+    kept = remaining(study.taxonomy.tree, study.excluded, study.sequences[sequence].matches)
+    for hit in close_matches(kept, study.thresholds.closeness()) {
+      if not candidates.has(hit.taxon) { candidates.push(hit.taxon) }
+    }
+  }
+
+  candidates
+}
+
+pub fn Finding.is_ambiguous(self) -> Bool { @reads > 0 and not @is_species }
+
+pub fn Finding.depends_on_exclusion(self) -> Bool { not @exclusions.is_empty() }
+
+pub fn Finding.status(self) -> Str {
+  if @reads == 0 { "Only in blanks" } else if @is_species { "Species" } else { "Ambiguous" }
+}
+
+// Says which exclusions it depends on, or is empty if there are none.
+pub fn Finding.dependence(self, study: Study) -> Text {
+  if not @depends_on_exclusion() { return "" }
+  names = study.names(@exclusions)
+  if @dependent_reads == @reads { return "Depends on excluding {names}" }
+  "{@dependent_reads.with_commas()} of its {@reads.with_commas()} reads depend on excluding {names}"
+}
+
+// Returns the findings with the most reads first.
+pub fn Report.ranked(self) -> List<Finding> {
+  @findings.values().sorted_by(finding => -finding.reads)
+}
+
+pub data SpeciesCount { found: Int, dependent: Int, in_blanks: Int }
+
+// A species counts once with its subspecies and synonyms. It's `dependent` if all of its reads are.
+pub fn Report.count_species(self, study: Study) -> SpeciesCount {
+  var found = Set<Taxon>(), unaided = Set<Taxon>(), in_blanks = Set<Taxon>()
+  for taxon, finding in @findings {
+    species = study.taxonomy.species_of(taxon) else continue
+    if finding.reads > 0 { _ = found.add(species) }
+    if finding.reads > finding.dependent_reads { _ = unaided.add(species) }
+    if finding.blank_reads > 0 { _ = in_blanks.add(species) }
+  }
+
+  SpeciesCount {
+    found: found.size,
+    dependent: found.size - unaided.size,
+    in_blanks: found.count(species => in_blanks.has(species)),
+  }
+}

@@ -1,0 +1,49 @@
+import ./study { example_study }
+
+fn report_of(study: Study) -> Report { Report(study, study.scope(study.field_samples())) }
+
+fn finding_at(study: Study, key: Str) -> Finding? {
+  report_of(study).findings.get(try study.taxonomy.find(key))
+}
+
+test "an ambiguous finding lists what it could be" {
+  study = example_study()
+  percidae = finding_at(study, "percidae") else panic("it's found")
+  expect percidae.reads == 8990 and percidae.is_ambiguous()
+  expect study.names(percidae.candidates)
+    == "Perca fluviatilis, Perca flavescens, Sander lucioperca"
+}
+
+test "a trace is reported though it's under the minimum, and so is one that's only in a blank" {
+  study = example_study()
+  expect finding_at(study, "phoxinus phoxinus")?.blank_reads == 4
+  expect finding_at(study, "gallus gallus") is some(chicken)
+    and chicken.status() == "Only in blanks"
+  expect finding_at(study, "sander lucioperca") is none
+}
+
+test "a finding says how much of it depends on an exclusion" {
+  study = example_study(["salmo marmoratus", "cottus sibiricus", "gallus gallus"])
+  said = ["salmo trutta", "cottus gobio", "salmo salar"].map(
+    key => finding_at(study, key)?.dependence(study) else "missing"
+  )
+  expect said == [
+    "24,530 of its 25,560 reads depend on excluding Salmo marmoratus",
+    "Depends on excluding Cottus sibiricus",
+    "",
+  ]
+}
+
+test "the species are counted, with those in doubt" {
+  expect report_of(example_study()).count_species(example_study())
+    == SpeciesCount { found: 11, dependent: 0, in_blanks: 2 }
+  study = example_study(["salmo marmoratus", "cottus sibiricus", "homo"])
+  expect report_of(study).count_species(study)
+    == SpeciesCount { found: 11, dependent: 1, in_blanks: 1 }
+}
+
+test "the findings hold every assigned read" {
+  report = report_of(example_study(["anas rubripes", "lampetra"]))
+  expect report.ranked().sum(finding => finding.reads) == report.ledger.assigned()
+  expect report.within[0] == report.ledger.assigned()
+}
