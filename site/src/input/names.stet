@@ -11,6 +11,9 @@ pub data Name { latin: Text, common: Text = "", rank: Text = "" }
 
 pub fn Name.key(self) -> Key { unicode.name_key(@latin) }
 
+// By custom, the names of a genus and of all below it are set in italics.
+pub fn Name.is_italic(self) -> Bool { @rank is "genus" | "subgenus" | "species" | "subspecies" }
+
 // Reads a cell such as "s__Salmo_trutta (brown trout)". It's none if the cell names nothing.
 pub fn read_name(cell: Str, column_rank: Str = "") -> Name? {
   (rank, rest) = split_rank(cell) else (column_rank, cell)

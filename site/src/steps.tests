@@ -1,0 +1,9 @@
+// What the page tests share.
+import test_tabs { BrowserTab, css }
+
+// Returns the total, and then the assigned, unassigned and filtered reads.
+pub fn balance(tab: BrowserTab) -> List<Text> { tab.texts(css(".balance :is(.total, .figure) b")) }
+
+pub fn column(tab: BrowserTab, number: Int) -> List<Text> {
+  tab.texts(css("tbody tr > :nth-child({number})"))
+}

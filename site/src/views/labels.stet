@@ -1,0 +1,34 @@
+// A taxon's name, and the warnings that go wherever an identification is shown.
+import icons { Icon }
+import ../analysis/findings { Finding }
+import ../rules/tree { Taxon }
+import ../state
+import ./words { reads_text }
+
+pub view Latin(taxon: Taxon) {
+  name = state.study.taxonomy.node(taxon).name
+
+  <span class="latin" class.italic={name.is_italic()}>{name.latin}</span>
+}
+
+pub view FullName(taxon: Taxon) {
+  common = state.study.taxonomy.node(taxon).name.common
+
+  <Latin taxon={taxon}/>
+  if not common.is_empty() { " " <span class="common muted">{common}</span> }
+}
+
+pub view Dependence(text: Str) {
+  <p class="caveat dependent"><Icon name={icons.scissors}/><span>{text}</span></p>
+}
+
+pub view Trace(reads: Int) {
+  <p class="caveat trace">
+    <Icon name={icons.flask_conical}/><span>"{reads_text(reads)} in blanks"</span>
+  </p>
+}
+
+pub view Caveats(finding: Finding) {
+  if finding.depends_on_exclusion() { <Dependence text={finding.dependence(state.study)}/> }
+  if finding.blank_reads > 0 { <Trace reads={finding.blank_reads}/> }
+}

@@ -1,0 +1,56 @@
+// The result: every identification, with its ambiguities and its traces in blanks.
+import fields
+import extra/data_table { DataTable, column }
+import ../analysis/findings { Finding }
+import ../state
+import ./labels { Caveats, FullName }
+
+// The table sorts and searches by these fields.
+data Entry { taxon: Size, name: Text, common: Text, status: Text, reads: Int, notes: Text }
+Entry is fields.Fields
+
+fn entry_of(finding: Finding) -> Entry {
+  name = state.study.taxonomy.node(finding.taxon).name
+  notes = if finding.is_species { "" } else { state.study.names(finding.candidates) }
+  Entry {
+    taxon: finding.taxon,
+    name: name.latin,
+    common: name.common,
+    status: finding.status(),
+    reads: finding.reads,
+    notes,
+  }
+}
+
+pub view SpeciesList() {
+  live columns = [
+    column("name", "Identification", cell_class: "wrap", also_shows: ["common"]),
+    column("status", "Level", filter: true),
+    column("reads", "Reads", searchable: false),
+    column("notes", "Notes", sortable: false, cell_class: "wrap"),
+  ]
+  live entries = state.report.ranked().map(entry_of)
+  live table =
+    data_table.table(@entries, entry => "{entry.taxon}", @columns, default_sort: "-reads")
+
+  <DataTable table={@table} label="Species list" empty="No reads are assigned in these samples.">
+    view cell(entry, field) {
+      finding = state.report.findings.get(entry.taxon) else return
+      match field {
+        "name" => <FullName taxon={entry.taxon}/>
+        "status" => <span
+          class="badge"
+          class.success={finding.is_species and finding.reads > 0}
+          class.warning={finding.is_ambiguous()}
+        >
+          {entry.status}
+        </span>
+        "reads" => "{entry.reads.with_commas()}"
+        else => {
+          if not entry.notes.is_empty() { <p class="caveat">"Close matches: {entry.notes}"</p> }
+          <Caveats finding={finding}/>
+        }
+      }
+    }
+  </DataTable>
+}
