@@ -22,6 +22,14 @@
 .masthead h1 { margin: 0; font-size: clamp(1.5rem, 3vw, 2rem); font-weight: 500; }
 .masthead p { margin: 0.2rem 0 0; color: var(--muted-foreground); }
 
+.bench { display: grid; grid-template-columns: minmax(0, 1fr) 23rem; align-items: start; gap: 1.5rem; }
+.bench [role="tablist"] { overflow-x: auto; }
+.bench [role="tabpanel"] { margin: 0; padding: 0.75rem 0 0; }
+
+@media (max-width: 60rem) {
+  .bench { grid-template-columns: minmax(0, 1fr); }
+}
+
 .italic { font-style: italic; }
 .common { font-size: 0.88em; }
 .dependent { color: var(--dependent); }

@@ -1,4 +1,7 @@
+import widgets/tabs
+import ./focus { Tab }
 import ./views/balance { Balance }
+import ./views/river { River }
 import ./views/species_list { SpeciesList }
 
 view Page() {
@@ -7,11 +10,33 @@ view Page() {
       <hgroup>
         <h1>"Where the DNA reads settle"</h1>
         <p>
-          "Each sequence sinks as deep into the tree as its matches allow. Rule out what can't live here, and watch it move."
+          "Each sequence drifts as far down the tree as its matches allow. Rule out what can't live here, and watch it move."
         </p>
       </hgroup>
     </header>
     <Balance/>
-    <main><SpeciesList/></main>
+    <div class="bench">
+      <Workspace/>
+    </div>
   </div>
+}
+
+view Workspace() {
+  <main>
+    <tabs.Tabs
+      id="views"
+      aria-label="Views"
+      items={Tab.all}
+      selected={focus.tab}
+      on.select={focus.show_tab(value)}
+    >
+      view label(tab) { {tab.title} }
+    </tabs.Tabs>
+    <tabs.Panel id="views">
+      match focus.tab {
+        :tree => <River/>
+        :species => <SpeciesList/>
+      }
+    </tabs.Panel>
+  </main>
 }

@@ -1,5 +1,5 @@
-import test_tabs { css, open_tab }
-import ./steps { balance, column }
+import test_tabs { css, open_tab, wait }
+import ./steps { balance, column, river }
 
 with test_tabs
 
@@ -15,6 +15,7 @@ test "the example's reads are all accounted for" {
 
 test "the species list has each identification, most reads first" {
   tab = open_tab("/")
+  tab.click("Species list")
   expect column(tab, 1)[..4] == ["Salmo", "Phoxinus phoxinus minnow", "Cottus", "Percidae"]
   expect column(tab, 2)[..2] == ["Ambiguous", "Species"]
   expect column(tab, 3) == [
@@ -25,4 +26,37 @@ test "the species list has each identification, most reads first" {
     == ["Close matches: Salmo trutta, Salmo marmoratus", "4 reads in blanks"]
   expect column(tab, 2).last() == "Only in blanks"
     and column(tab, 4).last() == "183 reads in blanks"
+}
+
+test "the river shows the reads where they settled" {
+  tab = open_tab("/")
+  tab.type("Samples shown", "Spring head")
+  expect river(tab) == [
+    "Salmonidae 70",
+    "Salmo 10,750",
+    "Salmo trutta 720",
+    "Thymallus thymallus 1,290",
+    "Phoxinus phoxinus 2,400",
+    "Barbatula barbatula 480",
+    "Cottus 7,380",
+    "Lampetra 1,340",
+    "Homo sapiens 120",
+  ]
+  expect tab.texts(css(".tray")) == ["Unassigned 550", "Filtered out 0"]
+  expect tab.is_visible("Homo sapiens, 120 reads, found in blanks")
+  expect tab.count(css(".bead.ambiguous")) == 6 and tab.count(css(".bead.species")) == 6
+}
+
+test "a bead is drawn at its taxon, and a channel is as wide as its reads" {
+  tab = open_tab("/")
+  wait(2s)
+  bead = tab.bounding_box(css(".bead[aria-label='ASV01, 21,150 reads']"))
+  expect bead.overlaps(tab.bounding_box(css("[aria-label^='Salmo,'] .joint")))
+  expect bead.width > 2.0 * tab.bounding_box(css(".bead[aria-label='ASV22, 294 reads']")).width
+
+  // The first channel brings all the reads, and the next has the 92,485 of the ray-finned fishes.
+  widths = [1, 2].map(
+    n => tab.attribute(css(".channel:nth-of-type({n})"), "stroke-width")?.to_float() else 0.0
+  )
+  expect widths[0] == 31.5 and (widths[1] - 1.5 - 30.0 * (92_485.0 / 109_869.0).sqrt()).abs() < 0.01
 }

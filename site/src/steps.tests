@@ -7,3 +7,9 @@ pub fn balance(tab: BrowserTab) -> List<Text> { tab.texts(css(".balance :is(.tot
 pub fn column(tab: BrowserTab, number: Int) -> List<Text> {
   tab.texts(css("tbody tr > :nth-child({number})"))
 }
+
+// Returns the name and the count at each place in the river that has reads.
+pub fn river(tab: BrowserTab) -> List<Text> {
+  (names, counts) = (tab.texts(css(".station.wet .name")), tab.texts(css(".station.wet .count")))
+  List.filled_by(names.size, i => "{names[i]} {counts[i]}")
+}

@@ -142,7 +142,7 @@ pub fn Layout.stop_for(self, taxonomy: Taxonomy, taxon: Taxon) -> Taxon? {
   taxonomy.tree.lineage(taxon).first_where(step => @stops.get(step)?.is_folded else false)
 }
 
-// Returns the SVG path of the channel that leads to a stop. It bends early, and then runs level.
+// Returns the SVG path of the channel that leads to a stop. All bend alike, so that none cross.
 pub fn Layout.channel(self, stop: Stop) -> Text {
   (x, y) = if stop.parent is some(parent) {
     (@stops[parent].x, @stops[parent].y)
@@ -150,6 +150,6 @@ pub fn Layout.channel(self, stop: Stop) -> Text {
     (-60.0, stop.y)
   }
 
-  bend = min((stop.x - x) * 0.62, 120.0)
+  bend = 72.0
   "M{x} {y} C{x + bend * 0.6} {y} {x + bend * 0.3} {stop.y} {x + bend} {stop.y} L{stop.x} {stop.y}"
 }

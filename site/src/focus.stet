@@ -1,0 +1,48 @@
+// What the analyst is looking at. It goes by name, so that it follows a taxon that's moved.
+import ./input/names { Key, root_key }
+import ./river/beads { Tray }
+import ./rules/tree { Taxon, root }
+import ./state
+
+pub table Tab | title: Str {
+  tree        | "Tree"
+  species     | "Species list"
+}
+
+type Choice = taxon(Key) | sequence(Text) | tray(Tray)
+pub type Selection = taxon(Taxon) | sequence(Size) | tray(Tray)
+
+pub var tab = Tab.tree
+var chosen: Choice? = none
+var zoomed: Key = root_key
+
+pub live selection = find(@chosen)
+
+// The branch that the river shows.
+pub live top = state.study.taxonomy.find(@zoomed) else root
+
+fn find(choice: Choice?) -> Selection? {
+  match try choice {
+    :taxon(key) => :taxon(try state.study.taxonomy.find(key))
+    :sequence(name) =>
+      :sequence(try state.study.sequences.find_where(sequence => sequence.name == name))
+    :tray(tray) => :tray(tray)
+  }
+}
+
+pub fn select(next: Selection) {
+  @chosen = match next {
+    :taxon(taxon) => :taxon(state.study.taxonomy.node(taxon).key)
+    :sequence(sequence) => :sequence(state.study.sequences[sequence].name)
+    :tray(tray) => :tray(tray)
+  }
+}
+
+pub fn clear() { @chosen = none }
+
+pub fn show_tab(next: Tab) { @tab = next }
+
+pub fn zoom(taxon: Taxon) {
+  @zoomed = state.study.taxonomy.node(taxon).key
+  @tab = :tree
+}

@@ -1,0 +1,65 @@
+// What the river says beside each stop.
+import ../analysis/findings { Report }
+import ../analysis/study { Study }
+import ../rules/tree { Taxon }
+import ./layout { Stop }
+
+// The latin name and its note have to share this many characters.
+const room = 44
+
+pub data Caption {
+  latin: Text,
+  note: Text,
+  reads: Int,
+  is_ambiguous: Bool,
+  is_excluded: Bool,
+  is_dependent: Bool,
+  has_trace: Bool,
+}
+
+// A folded branch answers for all that it hides, including the warnings.
+pub fn Caption.new(study: Study, report: Report, taxon: Taxon, stop: Stop) -> Caption {
+  node = study.taxonomy.node(taxon)
+  findings = if stop.is_folded {
+    report.findings.values().filter(finding => study.taxonomy.tree.contains(taxon, finding.taxon))
+  } else {
+    [taxon].filter_map(it => report.findings.get(it))
+  }
+
+  note = if stop.is_folded {
+    "whole branch"
+  } else if node.is_unplaced {
+    "not classified"
+  } else {
+    node.name.common
+  }
+
+  latin = shortened(node.name.latin, if stop.is_fork() { 18 } else { room })
+  Caption {
+    latin,
+    note: shortened(note, room - latin.char_count()),
+    reads: findings.sum(finding => finding.reads),
+    is_ambiguous: not stop.is_folded and findings.any(finding => finding.is_ambiguous()),
+    is_excluded: not study.exclusions_over(taxon).is_empty(),
+    is_dependent: findings.any(finding => finding.depends_on_exclusion()),
+    has_trace: findings.any(finding => finding.blank_reads > 0),
+  }
+}
+
+// Says in words what the colors and the marks say.
+pub fn Caption.remarks(self) -> Text {
+  var remarks = ""
+  if @is_excluded { remarks += ", ruled out" }
+  if @is_dependent { remarks += ", depends on an exclusion" }
+  if @has_trace { remarks += ", found in blanks" }
+  remarks
+}
+
+fn shortened(text: Str, most: Int) -> Text {
+  if text.char_count() <= most { return text }
+  if most < 4 { "" } else { "{text.first_bytes(most - 1)}…" }
+}
+
+expect shortened("Salmo", 5) == "Salmo"
+  and shortened("Salmonidae", 6) == "Salmo…"
+  and shortened("Salmo", 2) == ""
