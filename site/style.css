@@ -26,8 +26,32 @@
 .bench [role="tablist"] { overflow-x: auto; }
 .bench [role="tabpanel"] { margin: 0; padding: 0.75rem 0 0; }
 
+.bench > aside { position: sticky; top: 0.75rem; display: grid; grid-template-columns: minmax(0, 1fr); gap: 0.75rem; max-height: calc(100dvh - 1.5rem); overflow-y: auto; scrollbar-width: thin; }
+
+.panel { position: relative; display: flex; flex-direction: column; gap: 0.45rem; padding: 0.9rem 1rem; border: 1px solid var(--border); border-radius: 0.85rem; background: var(--card); overflow-wrap: anywhere; }
+.panel :is(h2, h3, p) { margin: 0; }
+.panel h2 { font-size: 1.2rem; font-weight: 500; }
+.panel h2 .common { font-size: 0.8em; }
+.panel h3 { margin-top: 0.5rem; color: var(--muted-foreground); font: 600 0.8rem/1.3 var(--font-sans); letter-spacing: 0; }
+.panel > .link { align-self: start; font-size: 0.85rem; }
+.inspector { border-color: var(--assigned); outline: none; }
+.inspector .close { position: absolute; top: 0.5rem; right: 0.5rem; }
+.lineage { display: block; padding-inline-end: 1.75rem; color: var(--muted-foreground); font-size: 0.8rem; }
+
+.lines { margin: 0; padding: 0; list-style: none; }
+.lines > li { display: flex; align-items: center; gap: 0.6rem; margin: 0; padding: 0.35rem 0; }
+.lines > li + li { border-top: 1px solid var(--border); }
+.lines > li > div { flex: 1; min-width: 0; }
+.lines > li > :not(div) { flex: none; }
+button.quiet { display: inline; color: inherit; font: inherit; text-align: start; text-decoration: none; white-space: normal; }
+button.quiet:hover { text-decoration: underline; }
+
+/* With no room beside the tree, the inspector rises from the bottom of the window. */
 @media (max-width: 60rem) {
   .bench { grid-template-columns: minmax(0, 1fr); }
+  .bench > aside { position: static; max-height: none; }
+  .inspector { position: fixed; inset: auto 0 0; z-index: 5; max-height: 48dvh; overflow-y: auto; border-radius: 1rem 1rem 0 0; box-shadow: 0 -0.5rem 2rem #0005; }
+  .page:has(.inspector) { padding-bottom: 50dvh; }
 }
 
 .italic { font-style: italic; }

@@ -1,6 +1,8 @@
 import widgets/tabs
 import ./focus { Tab }
 import ./views/balance { Balance }
+import ./views/inspector/inspector { Inspector }
+import ./views/questions { Questions }
 import ./views/river { River }
 import ./views/species_list { SpeciesList }
 
@@ -17,6 +19,7 @@ view Page() {
     <Balance/>
     <div class="bench">
       <Workspace/>
+      <Sidebar/>
     </div>
   </div>
 }
@@ -39,4 +42,14 @@ view Workspace() {
       }
     </tabs.Panel>
   </main>
+}
+
+view Sidebar() {
+  <aside>
+    if focus.selection is some(selection) {
+      <Inspector key={selection} selection={selection}/>
+    } else {
+      <Questions/>
+    }
+  </aside>
 }

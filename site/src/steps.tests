@@ -13,3 +13,9 @@ pub fn river(tab: BrowserTab) -> List<Text> {
   (names, counts) = (tab.texts(css(".station.wet .name")), tab.texts(css(".station.wet .count")))
   List.filled_by(names.size, i => "{names[i]} {counts[i]}")
 }
+
+pub fn pick(tab: BrowserTab, latin: Str) { tab.click(css(".station [aria-label^='{latin},']")) }
+
+pub fn listed(tab: BrowserTab, title: Str) -> List<Text> {
+  tab.texts(css("ul[aria-label='{title}'] > li"))
+}

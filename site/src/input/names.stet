@@ -11,6 +11,10 @@ pub data Name { latin: Text, common: Text = "", rank: Text = "" }
 
 pub fn Name.key(self) -> Key { unicode.name_key(@latin) }
 
+pub fn Name.familiar(self) -> Str {
+  if @common.is_empty() { @latin } else { @common }
+}
+
 // By custom, the names of a genus and of all below it are set in italics.
 pub fn Name.is_italic(self) -> Bool { @rank is "genus" | "subgenus" | "species" | "subspecies" }
 

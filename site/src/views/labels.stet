@@ -1,6 +1,7 @@
 // A taxon's name, and the warnings that go wherever an identification is shown.
 import icons { Icon }
 import ../analysis/findings { Finding }
+import ../focus
 import ../rules/tree { Taxon }
 import ../state
 import ./words { reads_text }
@@ -16,6 +17,12 @@ pub view FullName(taxon: Taxon) {
 
   <Latin taxon={taxon}/>
   if not common.is_empty() { " " <span class="common muted">{common}</span> }
+}
+
+pub view TaxonLink(taxon: Taxon) {
+  <button class="link quiet" on.click={focus.select(:taxon(taxon))}>
+    <FullName taxon={taxon}/>
+  </button>
 }
 
 pub view Dependence(text: Str) {

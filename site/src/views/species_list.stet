@@ -3,7 +3,7 @@ import fields
 import extra/data_table { DataTable, column }
 import ../analysis/findings { Finding }
 import ../state
-import ./labels { Caveats, FullName }
+import ./labels { Caveats, TaxonLink }
 
 // The table sorts and searches by these fields.
 data Entry { taxon: Size, name: Text, common: Text, status: Text, reads: Int, notes: Text }
@@ -37,7 +37,7 @@ pub view SpeciesList() {
     view cell(entry, field) {
       finding = state.report.findings.get(entry.taxon) else return
       match field {
-        "name" => <FullName taxon={entry.taxon}/>
+        "name" => <TaxonLink taxon={entry.taxon}/>
         "status" => <span
           class="badge"
           class.success={finding.is_species and finding.reads > 0}

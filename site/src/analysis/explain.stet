@@ -1,0 +1,57 @@
+// Says why a sequence is where it is.
+import ../rules/placement { Outcome, remaining, settle_with }
+import ../rules/settling { Match, close_matches }
+import ../rules/tree { Taxon }
+import ./study { Study }
+
+pub table Standing | label: Str {
+  close            | "close"
+  behind           | "too far behind"
+  weak             | "too weak"
+  excluded         | "ruled out"
+}
+
+pub data Judged { key taxon: Taxon, hit: Match, standing: Standing }
+
+// Returns a sequence's matches, best first, with the part that each one plays.
+pub fn judge_matches(study: Study, sequence: Size) -> List<Judged> {
+  matches = study.sequences[sequence].matches
+  kept = remaining(study.taxonomy.tree, study.excluded, matches)
+  close = close_matches(kept, study.thresholds.closeness())
+  matches.map(hit => {
+    standing: Standing = if not kept.has(hit) {
+      :excluded
+    } else if close.has(hit) {
+      :close
+    } else if hit.score < study.thresholds.min_score {
+      :weak
+    } else {
+      :behind
+    }
+
+    Judged { taxon: hit.taxon, hit, standing }
+  })
+}
+
+pub fn describe_outcome(study: Study, outcome: Outcome) -> Text {
+  match outcome {
+    :settled(taxon) => study.taxonomy.latin(taxon)
+    :no_matches => "No matches"
+    :weak_matches => "No match is good enough"
+    :ruled_out => "Every good match is ruled out"
+  }
+}
+
+// Says which exclusions a sequence's outcome depends on, or is empty if there are none.
+pub fn dependence_of(study: Study, sequence: Size) -> Text {
+  exclusions = study.exclusions_behind([sequence])
+  if exclusions.is_empty() { "" } else { "Depends on excluding {study.names(exclusions)}" }
+}
+
+// Says where a sequence would settle if its best decisive match were allowed.
+pub fn alternative_of(study: Study, sequence: Size) -> Text? {
+  hit = try study.rows[sequence].placement.decisive.first()
+  kept = remaining(study.taxonomy.tree, study.excluded, study.sequences[sequence].matches)
+  taxon = try settle_with(study.taxonomy.tree, kept, hit, study.thresholds.closeness())
+  "If its match to {study.taxonomy.latin(hit.taxon)} were allowed, it would settle at {study.taxonomy.latin(taxon)}."
+}

@@ -1,0 +1,62 @@
+import test_tabs { css, open_tab }
+import ./app
+import ./steps { listed, pick }
+
+with test_tabs
+
+test "the largest ambiguities are offered first" {
+  tab = open_tab("/")
+  expect tab.texts(css("[aria-label='Still ambiguous'] li")) == [
+    "Salmo Is it brown trout or marble trout? 24,530",
+    "Cottus Is it bullhead or Siberian sculpin? 14,490",
+    "Percidae Is it European perch, American perch or zander? 8,990",
+    "All life Is it chub or Leuciscus cephalus? 7,470",
+  ]
+  tab.click("4 more in the species list")
+  expect tab.count(css("tbody tr")) == 20
+}
+
+test "a taxon shows its reads, its candidates and its samples" {
+  tab = open_tab("/")
+  pick(tab, "Salmo")
+  expect tab.is_visible("24,530 reads settled here, and 3,660 further down.")
+  expect tab.texts(css("[aria-label='Close matches'] .latin"))
+    == ["Salmo trutta", "Salmo marmoratus"]
+  expect listed(tab, "Sequences here") == ["ASV01 21,150", "ASV10 3,380"]
+  expect listed(tab, "Reads in each sample") == [
+    "Spring head 10,750",
+    "Mill pool 8,690",
+    "Water meadow 3,850",
+    "Town bridge 1,240 + 7 filtered",
+  ]
+  tab.click("Close")
+  expect tab.count(css(".inspector")) == 0
+}
+
+test "a sequence shows the part that each match plays" {
+  tab = open_tab("/")
+  pick(tab, "Phoxinus phoxinus")
+  tab.click("ASV02")
+  expect listed(tab, "Matches")
+    == ["100 Phoxinus phoxinus minnow close", "94.1 Leuciscus leuciscus dace too weak"]
+  expect tab.texts(css(".inspector .caveat")) == ["4 reads in blanks"]
+}
+
+test "the trays give a reason for each read" {
+  tab = open_tab("/")
+  tab.click("Unassigned, 3,105 reads")
+  expect listed(tab, "No match is good enough") == ["ASV17 1,650", "ASV26 225"]
+  expect listed(tab, "No matches") == ["ASV18 1,230"]
+  tab.press_in("Filtered out, 38 reads", "enter")
+  expect listed(tab, "Fewer than 10 reads in a sample")
+    == ["ASV27 9", "ASV28 9", "ASV22 8", "ASV10 7", "ASV20 5"]
+}
+
+test "one branch can be shown by itself" {
+  tab = open_tab("/")
+  pick(tab, "Aves")
+  tab.click("Show only this branch")
+  expect tab.count(css(".station")) == 7
+  tab.click("Show the whole tree")
+  expect tab.count(css(".station.fork")) == 16 and tab.count(css(".station:not(.fork)")) == 26
+}

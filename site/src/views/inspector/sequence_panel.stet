@@ -1,0 +1,42 @@
+// One sequence, with its matches and the reason for its place.
+import ../../analysis/explain {
+  Judged, alternative_of, dependence_of, describe_outcome, judge_matches,
+}
+import ../../state
+import ../labels { Dependence, TaxonLink, Trace }
+import ../words { score_text }
+import ./parts { SampleBars }
+
+pub view SequencePanel(sequence: Size) {
+  placement = state.study.rows[sequence].placement
+  blank_reads = state.study.blank_reads(sequence)
+
+  <p class="lineage">"sequence"</p>
+  <h2>{state.study.sequences[sequence].name}</h2>
+  <p class="summary">
+    match placement.outcome {
+      :settled(taxon) => { "Settles at " <TaxonLink taxon={taxon}/> }
+      :ruled_out => "Filtered out. {describe_outcome(state.study, placement.outcome)}."
+      else => "Unassigned. {describe_outcome(state.study, placement.outcome)}."
+    }
+  </p>
+  if placement.depends_on_exclusion() {
+    <Dependence text="{dependence_of(state.study, sequence)}. {alternative_of(state.study, sequence) else ""}"/>
+  }
+  if blank_reads > 0 { <Trace reads={blank_reads}/> }
+  <Matches matches={judge_matches(state.study, sequence)}/>
+  <SampleBars sequences={[sequence]}/>
+}
+
+view Matches(matches: [Judged]) {
+  if matches.is_empty() { return }
+  <h3>"Matches"</h3>
+  <ul class="lines" aria-label="Matches">
+    for judged in matches {
+      <li>
+        <b class="score number {judged.standing.name}-match">{score_text(judged.hit.score)}</b>
+        <div><TaxonLink taxon={judged.taxon}/><small>{judged.standing.label}</small></div>
+      </li>
+    }
+  </ul>
+}

@@ -1,0 +1,74 @@
+// What has settled at one taxon, and what it could be.
+import ../../analysis/findings { Finding }
+import ../../analysis/study { positions }
+import ../../focus
+import ../../rules/tree { Taxon, root }
+import ../../state
+import ../labels { Caveats, FullName, Latin, TaxonLink }
+import ../words { reads_text }
+import ./parts { SampleBars, SequenceList }
+
+pub view TaxonPanel(taxon: Taxon) {
+  node = state.study.taxonomy.node(taxon)
+
+  <Lineage taxon={taxon}/>
+  <h2><FullName taxon={taxon}/></h2>
+  <p class="summary">{summary(taxon)}</p>
+  if node.is_unplaced {
+    <p class="alert warning">
+      "The classification doesn't have this name, so it hangs from the root."
+    </p>
+  }
+  if state.report.findings.get(taxon) is some(finding) { <Caveats finding={finding}/> }
+  <div class="row">
+    if not node.children.is_empty() and taxon != focus.top {
+      <button class="ghost small" on.click={focus.zoom(taxon)}>"Show only this branch"</button>
+    }
+  </div>
+  if state.report.findings.get(taxon) is some(finding) and finding.candidates != [taxon] {
+    <Candidates finding={finding}/>
+  }
+  <Sequences taxon={taxon}/>
+}
+
+fn summary(taxon: Taxon) -> Text {
+  here = state.report.ledger.settled[taxon]
+  below = state.report.within[taxon] - here
+  settled = "{reads_text(here)} settled here"
+  if below == 0 { "{settled}." } else { "{settled}, and {below.with_commas()} further down." }
+}
+
+view Lineage(taxon: Taxon) {
+  <nav class="lineage" aria-label="Lineage">
+    for step in state.study.taxonomy.tree.lineage(taxon) {
+      if step == taxon { continue }
+      <button class="link quiet" on.click={focus.select(:taxon(step))}>
+        <Latin taxon={step}/>
+      </button>
+      " › "
+    }
+    {state.study.taxonomy.node(taxon).name.rank}
+  </nav>
+}
+
+view Candidates(finding: Finding) {
+  <h3>"Close matches"</h3>
+  <ul class="lines" aria-label="Close matches">
+    for candidate in finding.candidates {
+      <li><div><TaxonLink taxon={candidate}/></div></li>
+    }
+  </ul>
+}
+
+view Sequences(taxon: Taxon) {
+  all = positions(state.study.rows.size)
+  here = all.filter(sequence => state.study.rows[sequence].placement.outcome == :settled(taxon))
+  elsewhere = all.filter(
+    sequence => not here.has(sequence)
+      and state.study.sequences[sequence].matches.any(hit => hit.taxon == taxon)
+  )
+
+  <SequenceList title="Sequences here" sequences={here}/>
+  <SequenceList title="Sequences that match it but aren't here" sequences={elsewhere}/>
+  if not here.is_empty() { <SampleBars sequences={here}/> }
+}
