@@ -60,3 +60,6 @@ button.quiet:hover { text-decoration: underline; }
 .trace { color: var(--trace); }
 .caveat { display: flex; gap: 0.35rem; margin: 0; font-size: 0.85rem; }
 .caveat svg { flex: none; width: 0.95rem; height: 0.95rem; margin-top: 0.15rem; }
+
+/* The sidebar is where the next click goes, so notices keep to the other side. */
+.toasts { --toasts-inset: auto auto 3.25rem 1rem; }

@@ -1,13 +1,39 @@
+import widgets/shortcuts { Command }
 import widgets/tabs
+import widgets/toasts
 import ./focus { Tab }
+import ./state
 import ./views/balance { Balance }
+import ./views/decisions { Decisions }
 import ./views/inspector/inspector { Inspector }
 import ./views/questions { Questions }
 import ./views/river { River }
 import ./views/species_list { SpeciesList }
+import ./views/toolbar { Toolbar }
+
+type Shortcut = undo | redo | deselect
+
+const commands: List<Command<Shortcut>> = [
+  Command { id: :undo, label: "Undo", keys: "mod+z" },
+  Command { id: :redo, label: "Redo", keys: "mod+shift+z" },
+  Command { id: :deselect, label: "Clear the selection", keys: "escape" },
+]
+
+fn run(shortcut: Shortcut) {
+  match shortcut {
+    :undo => state.step_back()
+    :redo => state.step_forward()
+    :deselect => focus.clear()
+  }
+}
 
 view Page() {
-  <div class="page">
+  var listener = shortcuts.Listener()
+
+  <div
+    class="page"
+    on.keydown={if @listener.press(event, commands) is some(shortcut) { run(shortcut) }}
+  >
     <header class="masthead">
       <hgroup>
         <h1>"Where the DNA reads settle"</h1>
@@ -15,12 +41,14 @@ view Page() {
           "Each sequence drifts as far down the tree as its matches allow. Rule out what can't live here, and watch it move."
         </p>
       </hgroup>
+      <Toolbar/>
     </header>
     <Balance/>
     <div class="bench">
       <Workspace/>
       <Sidebar/>
     </div>
+    <toasts.ToastList/>
   </div>
 }
 
@@ -51,5 +79,6 @@ view Sidebar() {
     } else {
       <Questions/>
     }
+    <Decisions/>
   </aside>
 }

@@ -37,8 +37,10 @@ test "a sequence shows the part that each match plays" {
   tab = open_tab("/")
   pick(tab, "Phoxinus phoxinus")
   tab.click("ASV02")
-  expect listed(tab, "Matches")
-    == ["100 Phoxinus phoxinus minnow close", "94.1 Leuciscus leuciscus dace too weak"]
+  expect listed(tab, "Matches") == [
+    "100 Phoxinus phoxinus minnow close Rule out",
+    "94.1 Leuciscus leuciscus dace too weak Rule out",
+  ]
   expect tab.texts(css(".inspector .caveat")) == ["4 reads in blanks"]
 }
 

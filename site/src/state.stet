@@ -1,4 +1,5 @@
 // The analyst's data and choices, and all that follows from them.
+import extra/undo
 import ./analysis/choices { Choices }
 import ./analysis/findings { Report }
 import ./analysis/study { Study }
@@ -7,6 +8,8 @@ import ./input/survey { Survey, read_survey }
 
 var source = example.source()
 pub var choices = Choices {}
+pub var history = undo.History<Choices>.new()
+var is_adjusting = false
 
 // None stands for all the samples that aren't blanks.
 var sample_name: Text? = none
@@ -26,3 +29,35 @@ live shown_samples: List<Size> = if @shown_sample is some(sample) {
 pub live report = Report(@study, @study.scope(@shown_samples))
 
 pub fn show_sample(name: Text?) { @sample_name = name }
+
+// Makes a change as one step for Undo. Returns false if it changed nothing.
+pub fn change(make_change: fn(edit Choices)) -> Bool {
+  @is_adjusting = false
+  apply(make_change)
+}
+
+// Makes a change that's one of a run, as from a slider or from typing. Undo takes back the run.
+pub fn adjust(make_change: fn(edit Choices)) {
+  if apply(make_change) { @is_adjusting = true }
+}
+
+pub fn finish_adjusting() { @is_adjusting = false }
+
+fn apply(make_change: fn(edit Choices)) -> Bool {
+  var next = @choices
+  make_change(edit next)
+  if next == @choices { return false }
+  if not @is_adjusting { @history.record(@choices) }
+  @choices = next
+  true
+}
+
+pub fn step_back() {
+  @is_adjusting = false
+  @history.undo(edit @choices)
+}
+
+pub fn step_forward() {
+  @is_adjusting = false
+  @history.redo(edit @choices)
+}

@@ -19,3 +19,10 @@ pub fn pick(tab: BrowserTab, latin: Str) { tab.click(css(".station [aria-label^=
 pub fn listed(tab: BrowserTab, title: Str) -> List<Text> {
   tab.texts(css("ul[aria-label='{title}'] > li"))
 }
+
+pub fn rule_out(tab: BrowserTab, latin: Str) {
+  pick(tab, latin)
+  tab.click("Rule out {latin}")
+}
+
+pub fn last_notice(tab: BrowserTab) -> Text { tab.texts(css(".toast")).last() else "" }

@@ -3,6 +3,7 @@ import ../../analysis/explain {
   Judged, alternative_of, dependence_of, describe_outcome, judge_matches,
 }
 import ../../state
+import ../decisions { RuleOut }
 import ../labels { Dependence, TaxonLink, Trace }
 import ../words { score_text }
 import ./parts { SampleBars }
@@ -36,6 +37,7 @@ view Matches(matches: [Judged]) {
       <li>
         <b class="score number {judged.standing.name}-match">{score_text(judged.hit.score)}</b>
         <div><TaxonLink taxon={judged.taxon}/><small>{judged.standing.label}</small></div>
+        <RuleOut taxon={judged.taxon}/>
       </li>
     }
   </ul>

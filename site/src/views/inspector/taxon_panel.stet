@@ -4,6 +4,7 @@ import ../../analysis/study { positions }
 import ../../focus
 import ../../rules/tree { Taxon, root }
 import ../../state
+import ../decisions { RuleOut }
 import ../labels { Caveats, FullName, Latin, TaxonLink }
 import ../words { reads_text }
 import ./parts { SampleBars, SequenceList }
@@ -14,6 +15,11 @@ pub view TaxonPanel(taxon: Taxon) {
   <Lineage taxon={taxon}/>
   <h2><FullName taxon={taxon}/></h2>
   <p class="summary">{summary(taxon)}</p>
+  if state.study.exclusions_over(taxon).max() is some(branch) {
+    <p class="dependent">
+      "You have ruled out {if branch == taxon { "this" } else { "all of {state.study.taxonomy.latin(branch)}" }}."
+    </p>
+  }
   if node.is_unplaced {
     <p class="alert warning">
       "The classification doesn't have this name, so it hangs from the root."
@@ -21,6 +27,7 @@ pub view TaxonPanel(taxon: Taxon) {
   }
   if state.report.findings.get(taxon) is some(finding) { <Caveats finding={finding}/> }
   <div class="row">
+    <RuleOut taxon={taxon}/>
     if not node.children.is_empty() and taxon != focus.top {
       <button class="ghost small" on.click={focus.zoom(taxon)}>"Show only this branch"</button>
     }
@@ -55,7 +62,10 @@ view Candidates(finding: Finding) {
   <h3>"Close matches"</h3>
   <ul class="lines" aria-label="Close matches">
     for candidate in finding.candidates {
-      <li><div><TaxonLink taxon={candidate}/></div></li>
+      <li>
+        <div><TaxonLink taxon={candidate}/></div>
+        if candidate != finding.taxon { <RuleOut taxon={candidate}/> }
+      </li>
     }
   </ul>
 }

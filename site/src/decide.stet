@@ -1,0 +1,38 @@
+// The decisions that the analyst can make. Each is one step for Undo, and says what it moved.
+import widgets/toasts
+import ./analysis/choices { Choices, Exclusion }
+import ./analysis/movement { describe_movement }
+import ./rules/tree { Taxon }
+import ./state
+
+pub fn exclude(taxon: Taxon) {
+  node = copy state.study.taxonomy.node(taxon)
+  announce(
+    "Ruled out {node.name.latin}.",
+    choices => _ = choices.exclusions.get_or_insert(node.key, Exclusion { name: node.name.latin }),
+  )
+}
+
+pub fn allow(key: Str) {
+  name = copy (state.choices.exclusions.get(key) else return).name
+  announce(
+    "Allowed {name} again.",
+    choices => choices.exclusions.retain((other, _) => other != key),
+  )
+}
+
+pub fn give_reason(key: Str, reason: Str) {
+  state.adjust(choices => if edit choices.exclusions.get(key) is some(exclusion) {
+    exclusion.reason = reason
+  })
+}
+
+fn announce(decision: Str, make_change: fn(edit Choices)) {
+  before = copy state.study
+  if state.change(make_change) {
+    toasts.show(
+      "{decision} {describe_movement(before, state.study, state.report.scope)}",
+      duration: 6s,
+    )
+  }
+}

@@ -1,0 +1,76 @@
+import test_tabs { css, open_tab }
+import ./app
+import ./steps { balance, column, last_notice, listed, pick, river, rule_out }
+
+with test_tabs
+
+test "ruling out a species moves reads down, and every view of them says why" {
+  tab = open_tab("/")
+  pick(tab, "Salmo")
+  tab.click("Rule out Salmo marmoratus")
+  expect last_notice(tab).starts_with(
+    "Ruled out Salmo marmoratus. Reads moved: 24,530 down to Salmo trutta (by exclusion)."
+  )
+  expect river(tab).has("Salmo trutta 25,560") and not river(tab).has("Salmo 24,530")
+  expect balance(tab) == ["113,012", "109,869", "3,105", "38"]
+  expect tab.count(css(".station .dependent")) == 1 and tab.count(css(".bead.by-exclusion")) == 2
+
+  caveat = "24,530 of its 25,560 reads depend on excluding Salmo marmoratus"
+  tab.click("Salmo trutta, 25,560 reads, depends on an exclusion")
+  expect tab.is_visible(caveat)
+  expect listed(tab, "Sequences here") == [
+    "ASV01 Depends on excluding Salmo marmoratus 21,150",
+    "ASV10 Depends on excluding Salmo marmoratus 3,380",
+    "ASV19 1,030",
+  ]
+  tab.click("ASV01")
+  expect tab.is_visible(
+    "Depends on excluding Salmo marmoratus. If its match to Salmo marmoratus were allowed, it would settle at Salmo."
+  )
+  tab.click("Species list")
+  expect column(tab, 4)[0] == caveat
+}
+
+test "ruling out the best match moves reads up" {
+  tab = open_tab("/")
+  rule_out(tab, "Anas rubripes")
+  expect tab.is_visible("Anatidae, 3,130 reads, depends on an exclusion")
+  expect tab.is_visible("Anas rubripes, 0 reads, ruled out")
+  expect tab.texts(css(".species-count b")) == ["10"]
+}
+
+test "an ambiguity that depends on an exclusion says so among the questions" {
+  tab = open_tab("/")
+  rule_out(tab, "Sander lucioperca")
+  tab.press("escape")
+  expect tab.texts(css("[aria-label='Still ambiguous'] li"))[2]
+    == "Perca Is it European perch or American perch? 8,990 of its 9,580 reads depend on excluding Sander lucioperca 9,580"
+}
+
+test "a branch's reads are filtered out and not lost, and any of its species can bring it back" {
+  tab = open_tab("/")
+  rule_out(tab, "Mammalia")
+  expect balance(tab) == ["113,012", "105,455", "3,105", "4,452"]
+  pick(tab, "Lutra lutra")
+  expect tab.is_visible("You have ruled out all of Mammalia.")
+  tab.click("Allow Mammalia")
+  expect balance(tab) == ["113,012", "109,869", "3,105", "38"]
+}
+
+test "undo and redo step through decisions, and a typed reason is one step" {
+  tab = open_tab("/")
+  expect tab.is_disabled("Undo")
+  rule_out(tab, "Homo sapiens")
+  reason = "Reason for ruling out Homo sapiens"
+  tab.type(reason, "Lab")
+  tab.type(reason, "Lab staff")
+  tab.click("Take back ruling out Homo sapiens")
+  tab.click("Undo")
+  expect tab.value(reason) == "Lab staff"
+  tab.click("Undo")
+  expect tab.value(reason) == "" and balance(tab)[3] == "3,493"
+  tab.press("control+z")
+  expect balance(tab)[3] == "38" and tab.is_disabled("Undo")
+  tab.click("Redo")
+  expect balance(tab)[3] == "3,493"
+}

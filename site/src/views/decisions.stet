@@ -1,0 +1,64 @@
+// The analyst's decisions, and the button that makes one.
+import icons { Icon }
+import ../analysis/choices { Exclusion }
+import ../decide
+import ../rules/tree { Taxon, root }
+import ../state
+
+// Rules out a taxon, or takes back the exclusion that covers it.
+pub view RuleOut(taxon: Taxon) {
+  if taxon == root { return }
+
+  branch = state.study.exclusions_over(taxon).max()
+  node = state.study.taxonomy.node(branch else taxon)
+  label = if branch is none { "Rule out" } else { "Allow" }
+
+  <button
+    class="small"
+    aria-label="{label} {node.name.latin}"
+    on.click={if branch is none { decide.exclude(taxon) } else { decide.allow(node.key) }}
+  >
+    <Icon name={if branch is none { icons.scissors } else { icons.rotate_ccw }}/>
+    if branch is none or branch == taxon { {label} } else { "Allow {node.name.latin}" }
+  </button>
+}
+
+pub view Decisions() {
+  <section class="panel" aria-label="Your decisions" tabindex="-1">
+    <h2>"Your decisions"</h2>
+    if state.choices.decision_count() == 0 {
+      <p class="muted">"None yet. Choose anything in the tree to rule it out or to move it."</p>
+    }
+    <ul class="lines">
+      for key, exclusion in state.choices.exclusions key key {
+        <ExclusionLine taxon_key={key} exclusion={exclusion}/>
+      }
+    </ul>
+  </section>
+}
+
+view ExclusionLine(taxon_key: Str, exclusion: Exclusion) {
+  <li>
+    <div>
+      <p>"Ruled out " <b>{exclusion.name}</b></p>
+      if state.study.taxonomy.find(taxon_key) is none {
+        <p class="caveat warning">"It isn't in this data, so this does nothing."</p>
+      }
+      <input
+        class="reason"
+        aria-label="Reason for ruling out {exclusion.name}"
+        placeholder="Add a reason"
+        value={exclusion.reason}
+        on.input={decide.give_reason(taxon_key, value)}
+        on.blur={state.finish_adjusting()}
+      />
+    </div>
+    <TakeBack label="Take back ruling out {exclusion.name}" on.press={decide.allow(taxon_key)}/>
+  </li>
+}
+
+view TakeBack(label: Str, on.press) {
+  <button class="ghost icon small" aria-label={label} on.click={on.press()}>
+    <Icon name={icons.x}/>
+  </button>
+}
