@@ -30,8 +30,8 @@
 
 .panel { position: relative; display: flex; flex-direction: column; gap: 0.45rem; padding: 0.9rem 1rem; border: 1px solid var(--border); border-radius: 0.85rem; background: var(--card); overflow-wrap: anywhere; }
 .panel :is(h2, h3, p) { margin: 0; }
-.panel h2 { font-size: 1.2rem; font-weight: 500; }
-.panel h2 .common { font-size: 0.8em; }
+.panel h2 { font: 500 1.25rem/1.25 var(--font-heading); }
+.panel h2 .common { font: 0.9rem var(--font-sans); }
 .panel h3 { margin-top: 0.5rem; color: var(--muted-foreground); font: 600 0.8rem/1.3 var(--font-sans); letter-spacing: 0; }
 .panel > .link { align-self: start; font-size: 0.85rem; }
 .inspector { border-color: var(--assigned); outline: none; }

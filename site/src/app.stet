@@ -9,6 +9,7 @@ import ./views/inspector/inspector { Inspector }
 import ./views/questions { Questions }
 import ./views/river { River }
 import ./views/species_list { SpeciesList }
+import ./views/thresholds { ThresholdPanel }
 import ./views/toolbar { Toolbar }
 
 type Shortcut = undo | redo | deselect
@@ -80,5 +81,6 @@ view Sidebar() {
       <Questions/>
     }
     <Decisions/>
+    <ThresholdPanel/>
   </aside>
 }

@@ -1,4 +1,4 @@
-import test_tabs { css, open_tab }
+import test_tabs { BrowserTab, css, open_tab }
 import ./app
 import ./steps { balance, column, last_notice, listed, pick, river, rule_out }
 
@@ -73,4 +73,34 @@ test "undo and redo step through decisions, and a typed reason is one step" {
   expect balance(tab)[3] == "38" and tab.is_disabled("Undo")
   tab.click("Redo")
   expect balance(tab)[3] == "3,493"
+}
+
+fn set(tab: BrowserTab, label: Str, text: Str) {
+  tab.type(label, text)
+  tab.press("enter")
+}
+
+test "a wider margin lifts reads, and a narrower one sinks them" {
+  tab = open_tab("/")
+  set(tab, "Close if within", "1.8")
+  expect river(tab).has("Salmo 28,190") and river(tab).has("Anatidae 3,130")
+  tab.type("Close if within slider", "0.5")
+  expect river(tab).has("Cottus gobio 14,490") and tab.value("Close if within") == "0.5"
+}
+
+test "the minimums move reads between the tree and the trays" {
+  tab = open_tab("/")
+  set(tab, "Minimum score", "96.4")
+  expect balance(tab) == ["113,012", "110,094", "2,880", "38"]
+  set(tab, "Minimum reads", "8")
+  expect balance(tab) == ["113,012", "110,111", "2,880", "21"]
+  tab.click("Undo")
+  expect tab.value("Minimum reads") == "10" and tab.value("Minimum score") == "96.4"
+}
+
+test "a threshold that isn't a number is turned down" {
+  tab = open_tab("/")
+  set(tab, "Minimum reads", each("", "-1", "2.5", "lots", "1000001"))
+  expect tab.value("Minimum reads") == "10" and tab.is_disabled("Undo")
+  expect last_notice(tab).starts_with("“Minimum reads” needs a whole number")
 }

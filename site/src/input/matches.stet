@@ -41,7 +41,7 @@ fn read_match(line: Line) -> NamedMatch fails Problem {
 }
 
 // An exponent is refused, since it's the mark of an E-value, where lower is better.
-fn read_score(cell: Str) -> Score? {
+pub fn read_score(cell: Str) -> Score? {
   number = (cell.strip_suffix("%") else cell).trim().replace(",", ".")
   if not number.bytes.all(byte => byte.is_digit() or byte == '.') { return none }
   Score.of(try Thousandths.from_float(try number.to_float(), :half_even))
