@@ -54,6 +54,7 @@ button.quiet:hover { text-decoration: underline; }
   .page:has(.inspector) { padding-bottom: 50dvh; }
 }
 
+.intro { margin: 0 0 0.6rem; }
 .italic { font-style: italic; }
 .common { font-size: 0.88em; }
 .dependent { color: var(--dependent); }

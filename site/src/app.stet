@@ -6,6 +6,7 @@ import ./state
 import ./views/balance { Balance }
 import ./views/decisions { Decisions }
 import ./views/inspector/inspector { Inspector }
+import ./views/outline { Outline }
 import ./views/questions { Questions }
 import ./views/river { River }
 import ./views/species_list { SpeciesList }
@@ -68,6 +69,7 @@ view Workspace() {
       match focus.tab {
         :tree => <River/>
         :species => <SpeciesList/>
+        :classification => <Outline/>
       }
     </tabs.Panel>
   </main>
@@ -76,7 +78,7 @@ view Workspace() {
 view Sidebar() {
   <aside>
     if focus.selection is some(selection) {
-      <Inspector key={selection} selection={selection}/>
+      <Inspector key={focus.chosen} selection={selection}/>
     } else {
       <Questions/>
     }

@@ -1,6 +1,7 @@
 // The decisions that the analyst can make. Each is one step for Undo, and says what it moved.
 import widgets/toasts
 import ./analysis/choices { Choices, Exclusion }
+import ./analysis/corrections { can_move, correct }
 import ./analysis/movement { describe_movement }
 import ./rules/tree { Taxon }
 import ./state
@@ -25,6 +26,24 @@ pub fn give_reason(key: Str, reason: Str) {
   state.adjust(choices => if edit choices.exclusions.get(key) is some(exclusion) {
     exclusion.reason = reason
   })
+}
+
+pub fn move(taxon: Taxon, parent: Taxon) {
+  taxonomy = copy state.study.taxonomy
+  if not can_move(taxonomy, taxon, parent) { return }
+  classification = copy state.survey.classification
+  announce(
+    "Moved {taxonomy.latin(taxon)} into {taxonomy.latin(parent)}.",
+    choices => correct(edit choices, classification, taxonomy, taxon, parent),
+  )
+}
+
+pub fn move_back(key: Str) {
+  name = copy (state.choices.corrections.get(key) else return).name
+  announce(
+    "Took back the move of {name}.",
+    choices => choices.corrections.retain((other, _) => other != key),
+  )
 }
 
 fn announce(decision: Str, make_change: fn(edit Choices)) {

@@ -4,16 +4,17 @@ import ./river/beads { Tray }
 import ./rules/tree { Taxon, root }
 import ./state
 
-pub table Tab | title: Str {
-  tree        | "Tree"
-  species     | "Species list"
+pub table Tab    | title: Str {
+  tree           | "Tree"
+  species        | "Species list"
+  classification | "Classification"
 }
 
-type Choice = taxon(Key) | sequence(Text) | tray(Tray)
+pub type Choice = taxon(Key) | sequence(Text) | tray(Tray)
 pub type Selection = taxon(Taxon) | sequence(Size) | tray(Tray)
 
 pub var tab = Tab.tree
-var chosen: Choice? = none
+pub var chosen: Choice? = none
 var zoomed: Key = root_key
 
 pub live selection = find(@chosen)

@@ -57,7 +57,7 @@ test "the trays give a reason for each read" {
 test "one branch can be shown by itself" {
   tab = open_tab("/")
   pick(tab, "Aves")
-  tab.click("Show only this branch")
+  tab.click("Zoom in")
   expect tab.count(css(".station")) == 7
   tab.click("Show the whole tree")
   expect tab.count(css(".station.fork")) == 16 and tab.count(css(".station:not(.fork)")) == 26

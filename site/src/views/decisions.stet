@@ -1,6 +1,7 @@
 // The analyst's decisions, and the button that makes one.
 import icons { Icon }
-import ../analysis/choices { Exclusion }
+import ../analysis/choices { Correction, Exclusion }
+import ../analysis/corrections { effect_of }
 import ../decide
 import ../rules/tree { Taxon, root }
 import ../state
@@ -33,6 +34,9 @@ pub view Decisions() {
       for key, exclusion in state.choices.exclusions key key {
         <ExclusionLine taxon_key={key} exclusion={exclusion}/>
       }
+      for key, correction in state.choices.corrections key key {
+        <CorrectionLine taxon_key={key} correction={correction}/>
+      }
     </ul>
   </section>
 }
@@ -54,6 +58,24 @@ view ExclusionLine(taxon_key: Str, exclusion: Exclusion) {
       />
     </div>
     <TakeBack label="Take back ruling out {exclusion.name}" on.press={decide.allow(taxon_key)}/>
+  </li>
+}
+
+view CorrectionLine(taxon_key: Str, correction: Correction) {
+  <li>
+    <div>
+      <p>"Moved " <b>{correction.name}</b> " into {correction.parent_name}"</p>
+      match effect_of(state.study.taxonomy, taxon_key, correction) {
+        :applied => {}
+        :names_missing => <p class="caveat warning">
+          "One of them isn't in this data, so this does nothing."
+        </p>
+        :makes_loop => <p class="caveat warning">
+          "That would now put it inside itself, so this does nothing."
+        </p>
+      }
+    </div>
+    <TakeBack label="Take back moving {correction.name}" on.press={decide.move_back(taxon_key)}/>
   </li>
 }
 

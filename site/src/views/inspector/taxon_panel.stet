@@ -1,4 +1,5 @@
 // What has settled at one taxon, and what it could be.
+import icons { Icon }
 import ../../analysis/findings { Finding }
 import ../../analysis/study { positions }
 import ../../focus
@@ -7,6 +8,7 @@ import ../../state
 import ../decisions { RuleOut }
 import ../labels { Caveats, FullName, Latin, TaxonLink }
 import ../words { reads_text }
+import ./move_picker { MovePicker }
 import ./parts { SampleBars, SequenceList }
 
 pub view TaxonPanel(taxon: Taxon) {
@@ -26,12 +28,7 @@ pub view TaxonPanel(taxon: Taxon) {
     </p>
   }
   if state.report.findings.get(taxon) is some(finding) { <Caveats finding={finding}/> }
-  <div class="row">
-    <RuleOut taxon={taxon}/>
-    if not node.children.is_empty() and taxon != focus.top {
-      <button class="ghost small" on.click={focus.zoom(taxon)}>"Show only this branch"</button>
-    }
-  </div>
+  <Actions taxon={taxon}/>
   if state.report.findings.get(taxon) is some(finding) and finding.candidates != [taxon] {
     <Candidates finding={finding}/>
   }
@@ -43,6 +40,37 @@ fn summary(taxon: Taxon) -> Text {
   below = state.report.within[taxon] - here
   settled = "{reads_text(here)} settled here"
   if below == 0 { "{settled}." } else { "{settled}, and {below.with_commas()} further down." }
+}
+
+view Actions(taxon: Taxon) {
+  var is_moving = false
+
+  if taxon == root { return }
+  <div class="row">
+    <RuleOut taxon={taxon}/>
+    <button
+      class="small"
+      id="move"
+      aria-expanded={@is_moving}
+      on.click={@is_moving = not @is_moving}
+    >
+      <Icon name={icons.git_branch}/>"Move"
+    </button>
+    if not state.study.taxonomy.node(taxon).children.is_empty() and taxon != focus.top {
+      <button class="small" on.click={focus.zoom(taxon)}>
+        <Icon name={icons.zoom_in}/>"Zoom in"
+      </button>
+    }
+  </div>
+  if @is_moving {
+    <MovePicker
+      taxon={taxon}
+      on.done={
+        @is_moving = false
+        Window.focus("move")
+      }
+    />
+  }
 }
 
 view Lineage(taxon: Taxon) {
