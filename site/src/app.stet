@@ -4,11 +4,15 @@ import widgets/toasts
 import ./focus { Tab }
 import ./state
 import ./views/balance { Balance }
+import ./views/data_dialog { DataDialog }
+import ./views/data_notes { DataNotes }
 import ./views/decisions { Decisions }
 import ./views/inspector/inspector { Inspector }
 import ./views/outline { Outline }
 import ./views/questions { Questions }
 import ./views/river { River }
+import ./views/sample_table { SampleTable }
+import ./views/sequence_table { SequenceTable }
 import ./views/species_list { SpeciesList }
 import ./views/thresholds { ThresholdPanel }
 import ./views/toolbar { Toolbar }
@@ -50,6 +54,7 @@ view Page() {
       <Workspace/>
       <Sidebar/>
     </div>
+    <DataDialog/>
     <toasts.ToastList/>
   </div>
 }
@@ -69,6 +74,8 @@ view Workspace() {
       match focus.tab {
         :tree => <River/>
         :species => <SpeciesList/>
+        :sequences => <SequenceTable/>
+        :samples => <SampleTable/>
         :classification => <Outline/>
       }
     </tabs.Panel>
@@ -84,5 +91,6 @@ view Sidebar() {
     }
     <Decisions/>
     <ThresholdPanel/>
+    <DataNotes/>
   </aside>
 }

@@ -46,6 +46,10 @@ pub fn move_back(key: Str) {
   )
 }
 
+pub fn mark_blank(sample: Str, is_blank: Bool) {
+  _ = state.change(choices => choices.blanks[sample] = is_blank)
+}
+
 fn announce(decision: Str, make_change: fn(edit Choices)) {
   before = copy state.study
   if state.change(make_change) {

@@ -7,6 +7,8 @@ import ./state
 pub table Tab    | title: Str {
   tree           | "Tree"
   species        | "Species list"
+  sequences      | "Sequences"
+  samples        | "Samples"
   classification | "Classification"
 }
 
@@ -46,4 +48,9 @@ pub fn show_tab(next: Tab) { @tab = next }
 pub fn zoom(taxon: Taxon) {
   @zoomed = state.study.taxonomy.node(taxon).key
   @tab = :tree
+}
+
+pub fn start_over() {
+  clear()
+  zoom(root)
 }

@@ -4,16 +4,20 @@ import ./analysis/choices { Choices }
 import ./analysis/findings { Report }
 import ./analysis/study { Study }
 import ./example/example
-import ./input/survey { Survey, read_survey }
+import ./input/survey { Source, Survey, read_survey }
 
-var source = example.source()
+// Undo goes back through new data as well as decisions.
+pub data Version { source: Source, choices: Choices }
+
+pub var source = example.source()
 pub var choices = Choices {}
-pub var history = undo.History<Choices>.new()
+pub var history = undo.History<Version>.new()
 var is_adjusting = false
 
 // None stands for all the samples that aren't blanks.
 var sample_name: Text? = none
 
+pub live is_example = @source == example.source()
 pub live survey = read_survey(@source) catch _ { Survey {} }
 pub live study = Study(@survey, @choices)
 
@@ -43,21 +47,35 @@ pub fn adjust(make_change: fn(edit Choices)) {
 
 pub fn finish_adjusting() { @is_adjusting = false }
 
+pub fn load(next_source: Source, next_choices: Choices) {
+  next = Version { source: next_source, choices: next_choices }
+  if next != current() { @history.record(current()) }
+  go_to(next)
+}
+
+pub fn step_back() {
+  var version = current()
+  if @history.undo(edit version) { go_to(version) }
+}
+
+pub fn step_forward() {
+  var version = current()
+  if @history.redo(edit version) { go_to(version) }
+}
+
 fn apply(make_change: fn(edit Choices)) -> Bool {
   var next = @choices
   make_change(edit next)
   if next == @choices { return false }
-  if not @is_adjusting { @history.record(@choices) }
+  if not @is_adjusting { @history.record(current()) }
   @choices = next
   true
 }
 
-pub fn step_back() {
-  @is_adjusting = false
-  @history.undo(edit @choices)
-}
+fn current() -> Version { Version { source: @source, choices: @choices } }
 
-pub fn step_forward() {
+fn go_to(version: Version) {
   @is_adjusting = false
-  @history.redo(edit @choices)
+  if version.source != @source { @source = version.source }
+  @choices = version.choices
 }

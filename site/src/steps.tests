@@ -26,3 +26,23 @@ pub fn rule_out(tab: BrowserTab, latin: Str) {
 }
 
 pub fn last_notice(tab: BrowserTab) -> Text { tab.texts(css(".toast")).last() else "" }
+
+pub fn table_rows(tab: BrowserTab) -> List<Text> {
+  tab.texts(css("tbody tr")).filter(row => not row.is_empty())
+}
+
+pub fn field(label: Str) -> Text { css("textarea[aria-label='{label}']") }
+
+// Fills the open dialog with a pond that has 100 reads. Of those, 60 could be either newt.
+pub fn paste_pond(tab: BrowserTab) {
+  tab.click("Clear all")
+  tab.paste(
+    field("Classification"),
+    "g__Lissotriton; s__vulgaris\ng__Lissotriton; s__helveticus\ng__Homo; s__sapiens",
+  )
+  tab.paste(
+    field("Matches"),
+    "n1\tLissotriton_vulgaris\t100\nn1\tLissotriton_helveticus\t99.5\nh1\tHomo_sapiens\t100\nn9\tHomo_sapiens\t99",
+  )
+  tab.paste(field("Read counts"), "id\tPond\tNEG\nn1\t60\t0\nh1\t25\t3\nx1\t15\t0")
+}

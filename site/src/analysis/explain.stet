@@ -1,4 +1,5 @@
 // Says why a sequence is where it is.
+import ../rules/ledger { Share }
 import ../rules/placement { Outcome, remaining, settle_with }
 import ../rules/settling { Match, close_matches }
 import ../rules/tree { Taxon }
@@ -40,6 +41,13 @@ pub fn describe_outcome(study: Study, outcome: Outcome) -> Text {
     :weak_matches => "No match is good enough"
     :ruled_out => "Every good match is ruled out"
   }
+}
+
+// Says how a sequence's reads are counted, apart from any that are under the minimum.
+pub fn counted_as(outcome: Outcome, share: Share) -> Str {
+  if share.total() == 0 { return "No reads" }
+  if share.kept == 0 or outcome is :ruled_out { return "Filtered out" }
+  if outcome is :settled(_) { "Assigned" } else { "Unassigned" }
 }
 
 // Says which exclusions a sequence's outcome depends on, or is empty if there are none.

@@ -15,6 +15,14 @@ pub table Part   | title: Str {
   counts         | "Read counts"
 }
 
+pub fn Source.text_of(self, part: Part) -> Str {
+  match part {
+    :classification => @classification
+    :matches => @matches
+    :counts => @counts
+  }
+}
+
 pub data SourceProblem { part: Part, problem: Problem }
 
 // `scores` has the best score for each taxon that the sequence matches.

@@ -170,11 +170,13 @@ view BeadMark(bead: Bead) {
     class="bead {bead.kind.name}"
     class.by-exclusion={bead.is_dependent}
     class.selected={focus.selection == :sequence(bead.sequence)}
-    role="img"
+    role="button"
+    tabindex="-1"
     aria-label={label}
     r={bead.radius}
     style.transform="translate({bead.x}px, {bead.y}px)"
     on.click={focus.select(:sequence(bead.sequence))}
+    on.keydown.enter={focus.select(:sequence(bead.sequence))}
   >
     <title>{label}</title>
   </circle>

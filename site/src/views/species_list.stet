@@ -33,6 +33,11 @@ pub view SpeciesList() {
   live table =
     data_table.table(@entries, entry => "{entry.taxon}", @columns, default_sort: "-reads")
 
+  if state.study.blanks.is_empty() {
+    <p class="alert warning intro">
+      "No sample is marked as a blank control, so contamination can't be flagged. Mark yours under Samples."
+    </p>
+  }
   <DataTable table={@table} label="Species list" empty="No reads are assigned in these samples.">
     view cell(entry, field) {
       finding = state.report.findings.get(entry.taxon) else return

@@ -1,6 +1,7 @@
 // The buttons that act on the whole study.
 import icons { Icon }
 import ../state
+import ./data_dialog { open_data_dialog }
 
 pub view Toolbar() {
   <div class="row">
@@ -9,6 +10,10 @@ pub view Toolbar() {
     </button>
     <button class="ghost" disabled={not state.history.can_redo()} on.click={state.step_forward()}>
       <Icon name={icons.redo_2}/>"Redo"
+    </button>
+    <button class="primary" on.click={open_data_dialog()}>
+      <Icon name={icons.clipboard_paste}/>
+      if state.is_example { "Paste your data" } else { "Edit your data" }
     </button>
   </div>
 }
