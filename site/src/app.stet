@@ -49,6 +49,11 @@ view Page() {
       </hgroup>
       <Toolbar/>
     </header>
+    if state.is_unsaved {
+      <p class="alert warning" role="status">
+        "This browser couldn't save your work, so a reload will lose it. Download your results before you leave."
+      </p>
+    }
     <Balance/>
     <div class="bench">
       <Workspace/>

@@ -1,4 +1,5 @@
 // The analyst's data and choices, and all that follows from them.
+import storage
 import extra/undo
 import ./analysis/choices { Choices }
 import ./analysis/findings { Report }
@@ -9,8 +10,17 @@ import ./input/survey { Source, Survey, read_survey }
 // Undo goes back through new data as well as decisions.
 pub data Version { source: Source, choices: Choices }
 
-pub var source = example.source()
-pub var choices = Choices {}
+// They're saved apart, so that a slider doesn't write out all the data at each step.
+live saved_source =
+  storage.slot("source", example.source(), shows_notice: false, on.outside_change: forget_history())
+
+live saved_choices =
+  storage.slot("choices", Choices {}, shows_notice: false, on.outside_change: forget_history())
+
+pub live source = @saved_source.value
+pub live choices = @saved_choices.value
+pub live is_unsaved = @saved_source.has_failed or @saved_choices.has_failed
+
 pub var history = undo.History<Version>.new()
 var is_adjusting = false
 
@@ -64,11 +74,11 @@ pub fn step_forward() {
 }
 
 fn apply(make_change: fn(edit Choices)) -> Bool {
-  var next = @choices
+  var next = copy @choices
   make_change(edit next)
   if next == @choices { return false }
   if not @is_adjusting { @history.record(current()) }
-  @choices = next
+  @saved_choices.set(next)
   true
 }
 
@@ -76,6 +86,12 @@ fn current() -> Version { Version { source: @source, choices: @choices } }
 
 fn go_to(version: Version) {
   @is_adjusting = false
-  if version.source != @source { @source = version.source }
-  @choices = version.choices
+  if version.source != @source { @saved_source.set(version.source) }
+  @saved_choices.set(version.choices)
+}
+
+// Another tab has made a change, which Undo here would erase.
+fn forget_history() {
+  @is_adjusting = false
+  @history.clear()
 }
