@@ -11,12 +11,13 @@ pub data Finding {
   is_species: Bool,
   reads: Int,
   blank_reads: Int,
-  sequences: List<Size>,
   // The close matches that the sequences can't be told apart from.
   candidates: List<Taxon>,
   // The excluded branches that it depends on, and how many of its reads do.
   exclusions: List<Taxon>,
   dependent_reads: Int,
+  // The excluded branches that its trace in the blanks depends on.
+  trace_exclusions: List<Taxon>,
 }
 
 // A study as it's seen in some of its samples.
@@ -45,10 +46,10 @@ pub fn Report.new(study: Study, scope: Scope) -> Report {
       is_species: study.taxonomy.species_of(taxon) is not none,
       reads: ledger.settled[taxon],
       blank_reads: study.traces[taxon],
-      sequences,
       candidates: candidates_of(study, sequences),
-      exclusions: study.exclusions_behind(sequences),
+      exclusions: study.exclusions_behind(in_scope.get(taxon) else []),
       dependent_reads: ledger.dependent[taxon],
+      trace_exclusions: study.exclusions_behind(in_blanks.get(taxon) else []),
     }
   }
 
@@ -69,7 +70,7 @@ fn candidates_of(study: Study, sequences: [Size]) -> List<Taxon> {
 
 pub fn Finding.is_ambiguous(self) -> Bool { @reads > 0 and not @is_species }
 
-pub fn Finding.depends_on_exclusion(self) -> Bool { not @exclusions.is_empty() }
+pub fn Finding.depends_on_exclusion(self) -> Bool { @exclusions.size + @trace_exclusions.size > 0 }
 
 pub fn Finding.status(self) -> Str {
   if @reads == 0 { "Only in blanks" } else if @is_species { "Species" } else { "Ambiguous" }
@@ -77,10 +78,19 @@ pub fn Finding.status(self) -> Str {
 
 // Says which exclusions it depends on, or is empty if there are none.
 pub fn Finding.dependence(self, study: Study) -> Text {
-  if not @depends_on_exclusion() { return "" }
-  names = study.names(@exclusions)
-  if @dependent_reads == @reads { return "Depends on excluding {names}" }
-  "{@dependent_reads.with_commas()} of its {@reads.with_commas()} reads depend on excluding {names}"
+  var sentences = List<Text>()
+  if not @exclusions.is_empty() {
+    part = "{@dependent_reads.with_commas()} of its {@reads.with_commas()} reads depend"
+    sentences.push(
+      "{if @dependent_reads == @reads { "Depends" } else { part }} on excluding {study.names(@exclusions)}"
+    )
+  }
+
+  if @trace_exclusions.any(branch => not @exclusions.has(branch)) {
+    sentences.push("Its trace in blanks depends on excluding {study.names(@trace_exclusions)}")
+  }
+
+  sentences.join(". ")
 }
 
 // Returns the findings with the most reads first.

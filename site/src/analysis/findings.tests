@@ -1,3 +1,5 @@
+import ../input/survey { Source, read_survey }
+import ./choices { Choices, Exclusion }
 import ./study { example_study }
 
 fn report_of(study: Study) -> Report { Report(study, study.scope(study.field_samples())) }
@@ -46,4 +48,18 @@ test "the findings hold every assigned read" {
   report = report_of(example_study(["anas rubripes", "lampetra"]))
   expect report.ranked().sum(finding => finding.reads) == report.ledger.assigned()
   expect report.within[0] == report.ledger.assigned()
+}
+
+test "a trace that an exclusion brought to a species says so, though the species doesn't need it" {
+  survey = read_survey(Source {
+    classification: "Salmo;Salmo trutta\nSalmo;Salmo salar",
+    matches: "sure,Salmo trutta,100\ntied,Salmo trutta,100\ntied,Salmo salar,100",
+    counts: "id,River,Blank\nsure,50,0\ntied,0,2",
+  })
+
+  var choices = Choices {}
+  choices.exclusions["salmo salar"] = Exclusion { name: "Salmo salar" }
+  study = Study(survey, choices)
+  expect finding_at(study, "salmo trutta")?.dependence(study)
+    == "Its trace in blanks depends on excluding Salmo salar"
 }
