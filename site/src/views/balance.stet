@@ -1,7 +1,7 @@
 // The account of every read in the samples that are shown.
 import ../rules/ledger { Ledger }
 import ../state
-import ./words { percent_text }
+import ../words { percent_text }
 
 pub view Balance() {
   ledger = state.report.ledger

@@ -4,7 +4,7 @@ import ../analysis/findings { Finding }
 import ../focus
 import ../rules/tree { Taxon }
 import ../state
-import ./words { reads_text }
+import ../words { reads_text }
 
 pub view Latin(taxon: Taxon) {
   name = state.study.taxonomy.node(taxon).name

@@ -9,7 +9,7 @@ import ../input/names { root_key }
 import ../rules/tree { Taxon, root }
 import ../state
 import ./labels { FullName }
-import ./words { reads_text }
+import ../words { reads_text }
 
 pub view Outline() {
   live content = trees.from_records(positions(state.study.taxonomy.size())[1..], item_of, parent_of)

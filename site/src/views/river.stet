@@ -6,7 +6,7 @@ import ../river/captions { Caption }
 import ../river/layout { Layout, Stop, label_width, row_height }
 import ../rules/tree { Taxon, root }
 import ../state
-import ./words { reads_text }
+import ../words { reads_text }
 
 live layout = Layout(state.study, focus.top)
 live beads = string_beads(state.study, state.report, @layout)

@@ -3,7 +3,7 @@ import widgets/toasts
 import ../analysis/choices { MinReads, Thresholds }
 import ../input/matches { read_score }
 import ../state
-import ./words { score_text }
+import ../words { score_text }
 
 table Dial  | label: Str        | hint: Str                              | needs: Str {
   margin    | "Close if within" | "of a sequence's best remaining score" | "a number"

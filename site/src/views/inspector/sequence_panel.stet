@@ -5,7 +5,7 @@ import ../../analysis/explain {
 import ../../state
 import ../decisions { RuleOut }
 import ../labels { Dependence, TaxonLink, Trace }
-import ../words { score_text }
+import ../../words { score_text }
 import ./parts { SampleBars }
 
 pub view SequencePanel(sequence: Size) {

@@ -7,7 +7,7 @@ import ../../rules/tree { Taxon, root }
 import ../../state
 import ../decisions { RuleOut }
 import ../labels { Caveats, FullName, Latin, TaxonLink }
-import ../words { reads_text }
+import ../../words { reads_text }
 import ./move_picker { MovePicker }
 import ./parts { SampleBars, SequenceList }
 

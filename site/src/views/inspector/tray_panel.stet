@@ -4,7 +4,7 @@ import ../../analysis/study { positions }
 import ../../river/beads { Tray }
 import ../../rules/placement { Outcome }
 import ../../state
-import ../words { reads_text }
+import ../../words { reads_text }
 import ./parts { SequenceList }
 
 pub view TrayPanel(tray: Tray) {

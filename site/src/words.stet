@@ -1,5 +1,5 @@
 // Numbers as the page writes them.
-import ../rules/settling { Score }
+import ./rules/settling { Score }
 
 pub fn reads_text(count: Int) -> Text {
   "{count.with_commas()} {if count == 1 { "read" } else { "reads" }}"
