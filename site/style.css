@@ -11,6 +11,7 @@
   --dependent: light-dark(#7a3fc4, #cfaaff);
   --trace: light-dark(#be2552, #ff8fab);
   --drift: 0.9s cubic-bezier(0.5, 0, 0.2, 1);
+  scroll-padding-bottom: 7rem;
 }
 
 @media (prefers-reduced-motion: reduce) {
@@ -51,6 +52,7 @@ button.quiet:hover { text-decoration: underline; }
   .bench { grid-template-columns: minmax(0, 1fr); }
   .bench > aside { position: static; max-height: none; }
   .inspector { position: fixed; inset: auto 0 0; z-index: 5; max-height: 48dvh; overflow-y: auto; border-radius: 1rem 1rem 0 0; box-shadow: 0 -0.5rem 2rem #0005; }
+  :root:has(.inspector) { scroll-padding-bottom: 52dvh; }
   .page:has(.inspector) { padding-bottom: 50dvh; }
 }
 

@@ -62,3 +62,15 @@ test "one branch can be shown by itself" {
   tab.click("Show the whole tree")
   expect tab.count(css(".station.fork")) == 16 and tab.count(css(".station:not(.fork)")) == 26
 }
+
+test "selecting an ambiguity lights the way to its close matches" {
+  tab = open_tab("/")
+  pick(tab, "Percidae")
+  expect tab.texts(css(".station.lit .name"))
+    == ["Perca", "Perca fluviatilis", "Perca flavescens", "Sander lucioperca"]
+  pick(tab, "Salmo")
+  tab.click("ASV10")
+  expect tab.texts(css(".station.lit .name")) == ["Salmo trutta", "Salmo marmoratus"]
+  tab.press("escape")
+  expect tab.count(css(".trail")) == 0
+}

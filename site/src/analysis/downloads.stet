@@ -4,7 +4,7 @@ import ../rules/tree { Taxon }
 import ../words { score_text }
 import ./choices { Choices }
 import ./corrections { effect_of }
-import ./explain { counted_as, dependence_of, describe_outcome, judge_matches }
+import ./explain { counted_as, dependence_of, describe_outcome }
 import ./findings { Report }
 import ./study { Study, positions }
 
@@ -59,12 +59,11 @@ pub fn sequences_csv(study: Study) -> Text {
   ])
   for sequence, row in study.rows {
     share = row.share(scope)
-    close = judge_matches(study, sequence).filter(judged => judged.standing == :close)
     sheet.write_row([
       study.sequences[sequence].name,
       counted_as(row.placement.outcome, share),
       describe_outcome(study, row.placement.outcome),
-      study.names(close.map(judged => judged.taxon)),
+      study.names(study.candidates([sequence])),
       dependence_of(study, sequence),
       "{share.total()}",
       "{share.too_few}",

@@ -1,7 +1,5 @@
 // The species list: each taxon where reads have settled, with its doubts.
 import ../rules/ledger { Ledger, Scope }
-import ../rules/settling { close_matches }
-import ../rules/placement { remaining }
 import ../rules/tree { Taxon }
 import ./study { Study }
 
@@ -46,7 +44,7 @@ pub fn Report.new(study: Study, scope: Scope) -> Report {
       is_species: study.taxonomy.species_of(taxon) is not none,
       reads: ledger.settled[taxon],
       blank_reads: study.traces[taxon],
-      candidates: candidates_of(study, sequences),
+      candidates: study.candidates(sequences),
       exclusions: study.exclusions_behind(in_scope.get(taxon) else []),
       dependent_reads: ledger.dependent[taxon],
       trace_exclusions: study.exclusions_behind(in_blanks.get(taxon) else []),
@@ -54,18 +52,6 @@ pub fn Report.new(study: Study, scope: Scope) -> Report {
   }
 
   Report { scope, within: study.taxonomy.add_up(ledger.settled), ledger, findings }
-}
-
-fn candidates_of(study: Study, sequences: [Size]) -> List<Taxon> {
-  var candidates = List<Taxon>()
-  for sequence in sequences {
-    kept = remaining(study.taxonomy.tree, study.excluded, study.sequences[sequence].matches)
-    for hit in close_matches(kept, study.thresholds.closeness()) {
-      if not candidates.has(hit.taxon) { candidates.push(hit.taxon) }
-    }
-  }
-
-  candidates
 }
 
 pub fn Finding.is_ambiguous(self) -> Bool { @reads > 0 and not @is_species }

@@ -1,8 +1,8 @@
 // A survey with the analyst's choices applied: where every sequence has settled.
 import ../input/survey { Sequence, Survey }
 import ../rules/ledger { Ledger, Row, Sample, Scope, tally, traces }
-import ../rules/placement { place }
-import ../rules/settling { Closeness, Match }
+import ../rules/placement { place, remaining }
+import ../rules/settling { Closeness, Match, close_matches }
 import ../rules/tree { Taxon, Tree }
 import ./choices { Choices, Thresholds }
 import ./taxonomy { Taxonomy }
@@ -81,6 +81,17 @@ pub fn Study.ledger(self, scope: Scope) -> Ledger { tally(@rows, scope, @taxonom
 
 pub fn Study.blank_reads(self, sequence: Size) -> Int {
   @rows[sequence].share(Scope { samples: @blanks }).total()
+}
+
+// Returns the taxa of these sequences' remaining close matches, each once.
+pub fn Study.candidates(self, sequences: [Size]) -> List<Taxon> {
+  var candidates = Set<Taxon>()
+  for sequence in sequences {
+    kept = remaining(@taxonomy.tree, @excluded, @sequences[sequence].matches)
+    for hit in close_matches(kept, @thresholds.closeness()) { _ = candidates.add(hit.taxon) }
+  }
+
+  candidates.keys()
 }
 
 // Returns the excluded branches that hold this taxon.

@@ -4,6 +4,7 @@ import ../focus
 import ../river/beads { Bead, Tray, string_beads, tray_middle, tray_width }
 import ../river/captions { Caption }
 import ../river/layout { Layout, Stop, label_width, row_height }
+import ../river/trails { trail }
 import ../rules/tree { Taxon, root }
 import ../state
 import ../words { reads_text }
@@ -11,7 +12,31 @@ import ../words { reads_text }
 live layout = Layout(state.study, focus.top)
 live beads = string_beads(state.study, state.report, @layout)
 
+live lit = trail_of(focus.selection) else Set()
+
+fn trail_of(selection: focus.Selection?) -> Set<Taxon>? {
+  (place, candidates) = match try selection {
+    :taxon(taxon) => (taxon, (try state.report.findings.get(taxon)).candidates)
+    :sequence(sequence) =>
+      (try state.study.rows[sequence].placement.outcome.taxon(), state.study.candidates([sequence]))
+    :tray(_) => return none
+  }
+
+  trail(@layout, state.study.taxonomy, place, candidates)
+}
+
+// Scrolls to where a taxon is drawn, if it is.
+pub fn scroll_to_taxon(taxon: Taxon) {
+  Window.scroll_into_view("stop-{@layout.stop_for(state.study.taxonomy, taxon) else return}")
+}
+
 pub view River() {
+  task follow_selection {
+    restart on focus.chosen
+
+    if focus.selection is some(:taxon(taxon)) { scroll_to_taxon(taxon) }
+  }
+
   <figure class="river">
     if focus.top != root {
       <p class="zoomed">
@@ -30,6 +55,9 @@ pub view River() {
         for tray in Tray.all { <TrayBox tray={tray}/> }
         for taxon, stop in @layout.stops key state.study.taxonomy.node(taxon).key {
           <Channel taxon={taxon} stop={stop}/>
+        }
+        for taxon in @lit {
+          <path class="trail" d={@layout.channel(@layout.stops[taxon])}/>
         }
         for taxon in @layout.stops.keys().sorted() key state.study.taxonomy.node(taxon).key {
           <Station taxon={taxon} stop={@layout.stops[taxon]}/>
@@ -97,6 +125,7 @@ view Station(taxon: Taxon, stop: Stop) {
 
   <g
     class="station"
+    class.lit={@lit.has(taxon)}
     class.fork={stop.is_fork()}
     class.wet={caption.reads > 0}
     class.ambiguous={caption.is_ambiguous}
@@ -112,7 +141,7 @@ view Station(taxon: Taxon, stop: Stop) {
       } else {
         <Tip caption={caption} is_italic={name.is_italic()}/>
       }
-      <circle class="joint" r="2.5"/>
+      <circle id="stop-{taxon}" class="joint" r="2.5"/>
     </Pressable>
   </g>
 }

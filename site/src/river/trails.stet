@@ -1,0 +1,18 @@
+// The channels between a place and the close matches that hold its reads there.
+import ../analysis/taxonomy { Taxonomy }
+import ../rules/tree { Taxon }
+import ./layout { Layout }
+
+// Returns the stops whose channels lead from `place` down to the candidates.
+pub fn trail(layout: Layout, taxonomy: Taxonomy, place: Taxon, candidates: [Taxon]) -> Set<Taxon> {
+  var stops = Set<Taxon>()
+  for candidate in candidates {
+    for step in taxonomy.tree.lineage(candidate) {
+      if step != place and taxonomy.tree.contains(place, step) and layout.stops.has(step) {
+        _ = stops.add(step)
+      }
+    }
+  }
+
+  stops
+}
