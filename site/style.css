@@ -49,8 +49,8 @@ button.quiet:hover { text-decoration: underline; }
 
 /* With no room beside the tree, the inspector rises from the bottom of the window. */
 @media (max-width: 60rem) {
-  .bench { grid-template-columns: minmax(0, 1fr); }
-  .bench > aside { position: static; max-height: none; }
+  .bench { grid-template-columns: minmax(0, 1fr); gap: 0.75rem; }
+  .bench > aside { display: contents; }
   .inspector { position: fixed; inset: auto 0 0; z-index: 5; max-height: 48dvh; overflow-y: auto; border-radius: 1rem 1rem 0 0; box-shadow: 0 -0.5rem 2rem #0005; }
   :root:has(.inspector) { scroll-padding-bottom: 52dvh; }
   .page:has(.inspector) { padding-bottom: 50dvh; }

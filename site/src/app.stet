@@ -16,6 +16,7 @@ import ./views/sequence_table { SequenceTable }
 import ./views/species_list { SpeciesList }
 import ./views/thresholds { ThresholdPanel }
 import ./views/toolbar { Toolbar }
+import ./views/tour { Tour }
 
 type Shortcut = undo | redo | deselect
 
@@ -92,6 +93,7 @@ view Sidebar() {
     if focus.selection is some(selection) {
       <Inspector key={focus.chosen} selection={selection}/>
     } else {
+      if state.is_example { <Tour/> }
       <Questions/>
     }
     <Decisions/>

@@ -60,3 +60,19 @@ test "a bead is drawn at its taxon, and a channel is as wide as its reads" {
   )
   expect widths[0] == 31.5 and (widths[1] - 1.5 - 30.0 * (92_485.0 / 109_869.0).sqrt()).abs() < 0.01
 }
+
+test "the tour does what it says, and a double click takes one step" {
+  tab = open_tab("/")
+  tab.double_click("Rule out marble trout")
+  wait(1s)
+  expect river(tab).has("Salmo trutta 25,560") and tab.is_visible("Try it · 2 of 4")
+  for button in ["Rule out the black duck", "Move it into the chub", "Rule out human"] {
+    tab.click(button)
+    wait(1s)
+  }
+
+  expect river(tab).has("Anatidae 3,130") and river(tab).has("Squalius cephalus 7,470")
+  expect balance(tab)[3] == "3,493" and tab.is_visible("Your turn")
+  tab.click("Undo")
+  expect tab.is_visible("Try it · 4 of 4")
+}
