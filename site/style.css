@@ -27,7 +27,7 @@
 .bench [role="tablist"] { overflow-x: auto; }
 .bench [role="tabpanel"] { margin: 0; padding: 0.75rem 0 0; }
 
-.bench > aside { position: sticky; top: 0.75rem; display: grid; grid-template-columns: minmax(0, 1fr); gap: 0.75rem; max-height: calc(100dvh - 1.5rem); overflow-y: auto; scrollbar-width: thin; }
+.bench > aside { position: sticky; top: 0.75rem; display: grid; grid-template-columns: minmax(0, 1fr); gap: 0.75rem; max-height: calc(100dvh - 1.5rem); overflow-y: auto; scrollbar-width: thin; outline: none; }
 
 .panel { position: relative; display: flex; flex-direction: column; gap: 0.45rem; padding: 0.9rem 1rem; border: 1px solid var(--border); border-radius: 0.85rem; background: var(--card); overflow-wrap: anywhere; }
 .panel :is(h2, h3, p) { margin: 0; }
@@ -66,3 +66,7 @@ button.quiet:hover { text-decoration: underline; }
 
 /* The sidebar is where the next click goes, so notices keep to the other side. */
 .toasts { --toasts-inset: auto auto 3.25rem 1rem; }
+
+@media (max-width: 60rem) {
+  .toasts { --toasts-inset: 0.5rem auto auto 0.75rem; }
+}

@@ -89,7 +89,7 @@ view Workspace() {
 }
 
 view Sidebar() {
-  <aside>
+  <aside tabindex="-1">
     if focus.selection is some(selection) {
       <Inspector key={focus.chosen} selection={selection}/>
     } else {

@@ -1,4 +1,4 @@
-import test_tabs { css, open_tab, wait }
+import test_tabs { css, open_tab, role, wait }
 import ./steps { balance, column, river }
 
 with test_tabs
@@ -75,4 +75,18 @@ test "the tour does what it says, and a double click takes one step" {
   expect balance(tab)[3] == "3,493" and tab.is_visible("Your turn")
   tab.click("Undo")
   expect tab.is_visible("Try it · 4 of 4")
+}
+
+test "every view fits a phone" {
+  tab = open_tab("/")
+  tab.resize(390, 800)
+  for title in ["Tree", "Species list", "Sequences", "Samples", "Classification"] {
+    tab.click(role(:tab, title))
+    expect not tab.overflows_horizontally(css("html"))
+  }
+}
+
+test "no run of clicks and typing breaks the page" {
+  set_time_limit(120s)
+  open_tab("/").run_random_steps(80)
 }

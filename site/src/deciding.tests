@@ -104,3 +104,10 @@ test "a threshold that isn't a number is turned down" {
   expect tab.value("Minimum reads") == "10" and tab.is_disabled("Undo")
   expect last_notice(tab).starts_with("“Minimum reads” needs a whole number")
 }
+
+test "a double click makes one decision" {
+  tab = open_tab("/")
+  pick(tab, "Lutra lutra")
+  tab.double_click("Rule out Lutra lutra")
+  expect tab.is_visible("Lutra lutra, 0 reads, ruled out")
+}

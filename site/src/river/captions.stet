@@ -5,7 +5,7 @@ import ../rules/tree { Taxon }
 import ./layout { Stop }
 
 // The latin name and its note have to share this many characters.
-const room = 44
+const room = 36
 
 pub data Caption {
   latin: Text,

@@ -5,7 +5,7 @@ import ../analysis/taxonomy { Taxonomy }
 import ../rules/tree { Taxon, root }
 
 pub const row_height = 24.0
-pub const label_width = 385.0
+pub const label_width = 335.0
 const first_row = 112.0
 const first_column = 84.0
 const least_span = 550.0

@@ -17,7 +17,10 @@ pub view RuleOut(taxon: Taxon) {
   <button
     class="small"
     aria-label="{label} {node.name.latin}"
-    on.click={if branch is none { decide.exclude(taxon) } else { decide.allow(node.key) }}
+    on.click={
+      if is_repeat(event) { return }
+      if branch is none { decide.exclude(taxon) } else { decide.allow(node.key) }
+    }
   >
     <Icon name={if branch is none { icons.scissors } else { icons.rotate_ccw }}/>
     if branch is none or branch == taxon { {label} } else { "Allow {node.name.latin}" }
@@ -80,7 +83,14 @@ view CorrectionLine(taxon_key: Str, correction: Correction) {
 }
 
 view TakeBack(label: Str, on.press) {
-  <button class="ghost icon small" aria-label={label} on.click={on.press()}>
+  <button
+    class="ghost icon small"
+    aria-label={label}
+    on.click={if not is_repeat(event) { on.press() }}
+  >
     <Icon name={icons.x}/>
   </button>
 }
+
+// A double click's second half would land on whichever button had taken the first one's place.
+fn is_repeat(click: PointerEvent) -> Bool { click.click_count > 1 }

@@ -21,6 +21,7 @@
 text { fill: var(--ink); }
 
 .zoomed { margin: 0; padding: 0.75rem 1rem 0; }
+.swipe { display: none; margin: 0; padding: 0.6rem 1rem 0; color: var(--faint); font-size: 0.8rem; }
 .zoomed button { color: var(--species); }
 
 .headings text { fill: var(--faint); font-size: 10px; letter-spacing: 0.12em; text-transform: uppercase; }
@@ -75,3 +76,11 @@ text { fill: var(--ink); }
 figcaption { position: sticky; bottom: 0; background: var(--deep); display: flex; flex-wrap: wrap; gap: 0.3rem 1.25rem; margin: 0; padding: 0.7rem 1rem; border-top: 1px solid #ffffff14; color: var(--faint); font-size: 0.8rem; }
 figcaption span { display: inline-flex; align-items: center; gap: 0.35rem; }
 .dot { width: 0.65rem; height: 0.65rem; border-radius: 50%; background: currentColor; }
+
+/* A narrow window shows the species first, and scrolls sideways to go upstream. */
+@media (max-width: 48rem) {
+  .banks { direction: rtl; }
+  .banks > svg { direction: ltr; }
+  .swipe { display: block; }
+  figcaption { position: static; }
+}

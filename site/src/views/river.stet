@@ -44,10 +44,11 @@ pub view River() {
         <button class="link" on.click={focus.zoom(root)}>"Show the whole tree"</button>
       </p>
     }
+    <p class="swipe">"← Scroll sideways for the larger groups"</p>
     <div class="banks">
       <svg
         viewBox="0 0 {@layout.width} {@layout.height}"
-        style.min-width="{@layout.width * 0.8}px"
+        style.min-width="{@layout.width * 0.75}px"
         role="group"
         aria-label="Tree of organisms"
       >

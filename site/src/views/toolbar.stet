@@ -7,11 +7,21 @@ import ./data_dialog { open_data_dialog }
 
 pub view Toolbar() {
   <div class="row">
-    <button class="ghost" disabled={not state.history.can_undo()} on.click={state.step_back()}>
-      <Icon name={icons.undo_2}/>"Undo"
+    <button
+      class="ghost"
+      aria-label="Undo"
+      disabled={not state.history.can_undo()}
+      on.click={state.step_back()}
+    >
+      <Icon name={icons.undo_2}/><span class="wide-only">"Undo"</span>
     </button>
-    <button class="ghost" disabled={not state.history.can_redo()} on.click={state.step_forward()}>
-      <Icon name={icons.redo_2}/>"Redo"
+    <button
+      class="ghost"
+      aria-label="Redo"
+      disabled={not state.history.can_redo()}
+      on.click={state.step_forward()}
+    >
+      <Icon name={icons.redo_2}/><span class="wide-only">"Redo"</span>
     </button>
     <DownloadMenu/>
     <button class="primary" on.click={open_data_dialog()}>
@@ -22,8 +32,10 @@ pub view Toolbar() {
 }
 
 view DownloadMenu() {
-  <menus.Menu>
-    view label() { <Icon name={icons.download}/> "Download" }
+  <menus.Menu aria-label="Download">
+    view label() {
+      <Icon name={icons.download}/><span class="wide-only">"Download"</span>
+    }
     <menus.MenuItem on.click={download("species.csv", species_csv(state.study))}>
       "Species by sample (CSV)"
     </menus.MenuItem>
