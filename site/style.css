@@ -18,7 +18,7 @@
   :root { --drift: 0s; }
 }
 
-.page { display: grid; grid-template-columns: minmax(0, 1fr); gap: 1.1rem; max-width: 100rem; margin-inline: auto; padding: 1.25rem clamp(0.75rem, 2vw, 2rem) 3rem; }
+.page { display: grid; grid-template-columns: minmax(0, 1fr); gap: 1.1rem; max-width: 100rem; margin-inline: auto; padding: 1.25rem clamp(0.75rem, 2vw, 2rem) 0.75rem; }
 .masthead { display: flex; flex-wrap: wrap; align-items: start; justify-content: space-between; gap: 0.75rem 2rem; }
 .masthead h1 { margin: 0; font-size: clamp(1.5rem, 3vw, 2rem); font-weight: 500; }
 .masthead p { margin: 0.2rem 0 0; color: var(--muted-foreground); }

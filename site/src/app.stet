@@ -89,7 +89,13 @@ view Workspace() {
 }
 
 view Sidebar() {
-  <aside tabindex="-1">
+  task show_new_selection {
+    restart on focus.chosen
+
+    Window.scroll("sidebar", 0, 0)
+  }
+
+  <aside id="sidebar" tabindex="-1">
     if focus.selection is some(selection) {
       <Inspector key={focus.chosen} selection={selection}/>
     } else {

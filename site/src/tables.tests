@@ -57,3 +57,14 @@ test "each sequence says how it's counted, and why" {
     expect table_rows(tab) == [row]
   }
 }
+
+test "the species list can be narrowed to its ambiguities, but its notes can't be hidden" {
+  tab = open_tab("/")
+  tab.click("Sequences")
+  expect tab.is_visible("Columns")
+  tab.click("Species list")
+  expect not tab.is_visible("Columns")
+  tab.click("Filter by Level")
+  tab.click(css("label", text: "Ambiguous 8"))
+  expect table_rows(tab).size == 8
+}

@@ -17,7 +17,7 @@ const tray_lane = 110.0
 const channel_lane = 62.0
 
 // A crowded place shows only its largest sequences. Its label still counts them all.
-const most_beads = 12
+pub const most_beads = 12
 
 pub type Spot = stop(Taxon) | tray(Tray)
 pub type Kind = species | ambiguous | unassigned | filtered
@@ -28,6 +28,7 @@ pub data Bead {
   reads: Int,
   kind: Kind,
   is_dependent: Bool = false,
+  is_in_crowd: Bool = false,
   x: F64 = 0.0,
   y: F64 = 0.0,
   radius: F64 = 0.0,
@@ -35,13 +36,16 @@ pub data Bead {
 
 // The beads keep the order of their sequences, since one that's reordered would jump and not glide.
 pub fn string_beads(study: Study, report: Report, layout: Layout) -> List<Bead> {
+  // The beads shrink when no sequence stands out, or a large survey would be all beads.
   largest = study.rows.map(row => row.share(report.scope).total()).max() else return []
+  full_size = max(largest, report.ledger.total / 6)
   var beads = List<Bead>()
   for spot, group in gather(study, report, layout) {
     var shown = group.sorted_by(bead => -bead.reads)
     shown.truncate(most_beads)
     for edit bead in shown {
-      bead.radius = 2.5 + 9.0 * (F64(bead.reads) / F64(largest)).sqrt()
+      bead.radius = 2.5 + 9.0 * (F64(bead.reads) / F64(full_size)).sqrt()
+      bead.is_in_crowd = group.size > most_beads
     }
 
     match spot {

@@ -19,7 +19,7 @@ pub view Balance() {
       <div class="species-count">
         <dt>"Species named"</dt>
         <dd>
-          <b>"{species.found}"</b>
+          <b>{species.found.with_commas()}</b>
           if species.dependent > 0 {
             <small class="dependent">" {species.dependent} only by exclusion"</small>
           }

@@ -8,3 +8,4 @@ form { max-width: none; }
 .part { display: grid; grid-row: span 4; grid-template: subgrid / minmax(0, 1fr); align-items: start; }
 .part.dropping { outline: 2px dashed var(--primary); outline-offset: 4px; }
 .keep { margin-inline-end: 1rem; }
+.empty { height: var(--code-min-height); border: 1px solid var(--border); border-radius: var(--radius); align-content: center; }

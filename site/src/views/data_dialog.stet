@@ -10,6 +10,9 @@ import ../focus
 import ../input/survey { Part, Source, SourceProblem, read_survey }
 import ../state
 
+// A field takes seconds to lay out a larger table than this, so that waits until it's asked for.
+const most_shown_bytes = 200_000
+
 var is_open = false
 var draft = Source {}
 var keeps_choices = true
@@ -106,6 +109,7 @@ pub view DataDialog() {
 }
 
 view PartField(part: Part, edit text: Text, children: view()) {
+  var is_editing = false
   live mistake = if @problem is some(found) and found.part == part {
     some(found.problem)
   } else {
@@ -143,22 +147,30 @@ view PartField(part: Part, edit text: Text, children: view()) {
       </uploads.FileButton>
     </div>
     <small class="muted">children()</small>
-    <CodeField
-      id="pasted-{part.name}"
-      aria-label={part.title}
-      indent="\t"
-      value={edit @text}
-      marks={
-        if @mistake is some(wrong) {
-          [Mark { line: wrong.line, start: 0, end: @text.lines().get(wrong.line - 1)?.size else 0 }]
-        } else {
-          []
+    if @text.size > most_shown_bytes and not @is_editing and @mistake is none {
+      <div class="empty">
+        <p>"{@text.lines().size.with_commas()} lines"</p>
+        <button type="button" on.click={@is_editing = true}>"Show the text"</button>
+      </div>
+    } else {
+      <CodeField
+        id="pasted-{part.name}"
+        aria-label={part.title}
+        indent="\t"
+        value={edit @text}
+        marks={if @mistake is some(wrong) { [mark_line(@text, wrong.line)] } else { [] }}
+        on.input={
+          @is_editing = true
+          forget_mistake()
         }
-      }
-      on.input={forget_mistake()}
-    />
+      />
+    }
     if @mistake is some(wrong) {
       <p class="alert danger" role="alert">"Line {wrong.line}: {wrong.message}"</p>
     }
   </uploads.DropZone>
+}
+
+fn mark_line(text: Str, line: Size) -> Mark {
+  Mark { line, start: 0, end: text.lines().get(line - 1)?.size else 0 }
 }

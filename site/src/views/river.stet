@@ -1,7 +1,7 @@
 // The tree, drawn as a river. A channel is wider the more reads flow down it.
 import icons { Icon }
 import ../focus
-import ../river/beads { Bead, Tray, string_beads, tray_middle, tray_width }
+import ../river/beads { Bead, Tray, most_beads, string_beads, tray_middle, tray_width }
 import ../river/captions { Caption }
 import ../river/layout { Layout, Stop, label_width, row_height }
 import ../river/trails { trail }
@@ -230,6 +230,9 @@ view Pressable(target: focus.Selection, label: Str, children: view(), ...g) {
 view Legend() {
   <figcaption>
     <span>"A bead is one sequence, sized by its reads."</span>
+    if @beads.any(bead => bead.is_in_crowd) {
+      <span>"A crowded place shows its {most_beads} largest."</span>
+    }
     <span><i class="dot species"></i>"Reached a species"</span>
     <span><i class="dot ambiguous"></i>"Ambiguous"</span>
     <span class="dependent"><Icon name={icons.scissors}/>"Depends on an exclusion"</span>

@@ -1,6 +1,6 @@
 // The result: every identification, with its ambiguities and its traces in blanks.
 import fields
-import extra/data_table { DataTable, column }
+import extra/data_table { column }
 import ../analysis/findings { Finding }
 import ../state
 import ./labels { Caveats, TaxonLink }
@@ -38,7 +38,17 @@ pub view SpeciesList() {
       "No sample is marked as a blank control, so contamination can't be flagged. Mark yours under Samples."
     </p>
   }
-  <DataTable table={@table} label="Species list" empty="No reads are assigned in these samples.">
+
+  // There's no column chooser, since hiding the notes would hide what depends on an exclusion.
+  <div class="row intro">
+    <data_table.Search table={@table}/>
+    <data_table.Filter table={@table} field="status"/>
+  </div>
+  <data_table.Table
+    table={@table}
+    label="Species list"
+    empty="No reads are assigned in these samples."
+  >
     view cell(entry, field) {
       finding = state.report.findings.get(entry.taxon) else return
       match field {
@@ -57,5 +67,6 @@ pub view SpeciesList() {
         }
       }
     }
-  </DataTable>
+  </data_table.Table>
+  <data_table.Footer table={@table}/>
 }

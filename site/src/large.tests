@@ -1,0 +1,59 @@
+import json
+import test_tabs { css, open_tab }
+import ./app
+import ./input/survey { Source }
+import ./steps { balance, pick }
+
+with test_tabs
+
+const species_count = 2000
+const sequence_count = 3000
+const sample_count = 48
+
+// Five species make a genus, four genera a family, five families an order and five orders a class.
+fn lineage(species: Int) -> Text {
+  "c__Class{species / 500};o__Order{species / 100};f__Family{species / 20};g__Genus{species / 5};s__Species{species}"
+}
+
+// Each sequence has 20 matches, and 100 reads in every eighth sample.
+fn large_source() -> Source {
+  var source = Source { counts: "id" }
+  for species in 0..species_count { source.classification += "{lineage(species)}\n" }
+  for sample in 0..sample_count { source.counts += ",Site{sample}" }
+  for sequence in 0..sequence_count {
+    for rank in 0..20 {
+      source.matches += "ASV{sequence},Species{(sequence * 7 + rank) % species_count},{100.0 - F64(rank * (sequence % 4 + 1)) * 0.5}\n"
+    }
+
+    source.counts += "\nASV{sequence}"
+    for sample in 0..sample_count {
+      source.counts += if (sample + sequence) % 8 == 0 { ",100" } else { ",0" }
+    }
+  }
+
+  source
+}
+
+test "a survey with 60,000 matches is folded to fit, and still adds up" {
+  set_time_limit(240s)
+  tab = open_tab("/")
+  tab.store(:local, "source", json.encode(large_source()))
+  tab.reload()
+  expect balance(tab) == ["1,800,000", "1,800,000", "0", "0"]
+  expect tab.count(css(".station:not(.fork)")) <= 90
+  expect tab.is_visible("A crowded place shows its 12 largest.")
+  pick(tab, "Class1")
+  tab.click("Rule out Class1")
+  expect balance(tab) == ["1,800,000", "1,332,000", "0", "468,000"]
+
+  // A folded branch shows all of its reads, and passes on the marks of those inside it.
+  expect tab.texts(css(".station .count")).sum(count => count.replace(",", "").to_int() else 0)
+    == 1_332_000
+  expect tab.count(css("[aria-label^='Family24,'][aria-label$='depends on an exclusion']")) == 1
+  pick(tab, "Family24")
+  tab.click("Zoom in")
+  expect tab.count(css(".station:not(.fork)")) == 20
+
+  tab.click("Edit your data")
+  expect tab.count(css("textarea")) == 1 and tab.is_visible("60,000 lines")
+}
