@@ -60,6 +60,7 @@ button.quiet:hover { text-decoration: underline; }
 .italic { font-style: italic; }
 .common { font-size: 0.88em; }
 .dependent { color: var(--dependent); }
+.struck .latin { color: var(--dependent); text-decoration: line-through; }
 .trace { color: var(--trace); }
 .caveat { display: flex; gap: 0.35rem; margin: 0; font-size: 0.85rem; }
 .caveat svg { flex: none; width: 0.95rem; height: 0.95rem; margin-top: 0.15rem; }

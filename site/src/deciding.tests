@@ -111,3 +111,14 @@ test "a double click makes one decision" {
   tab.double_click("Rule out Lutra lutra")
   expect tab.is_visible("Lutra lutra, 0 reads, ruled out")
 }
+
+test "a candidate that's ruled out stays in sight, though no reads moved" {
+  tab = open_tab("/")
+  pick(tab, "Percidae")
+  tab.click("Rule out Perca flavescens")
+  expect tab.texts(css("[aria-label='Close matches'] .struck .latin")) == ["Perca flavescens"]
+  expect tab.is_visible("Percidae, 8,990 reads") and tab.is_visible("Allow Perca flavescens")
+  tab.click("Species list")
+  expect column(tab, 4)[3]
+    == "Close matches: Perca fluviatilis, Sander lucioperca (ruled out: Perca flavescens)"
+}

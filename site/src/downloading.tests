@@ -23,7 +23,7 @@ test "the species file has every sample, and keeps the warnings" {
   expect lines[1..4] == [
     `Salmo,,Actinopterygii > Salmoniformes > Salmonidae > Salmo,Ambiguous,"Salmo trutta, Salmo marmoratus",,0,24530,10750,8690,3850,1240,0,0`,
     "Phoxinus phoxinus,minnow,Actinopterygii > Cypriniformes > Leuciscidae > Phoxinus > Phoxinus phoxinus,Species,Phoxinus phoxinus,,4,19280,2400,6510,7140,3230,0,0",
-    "Cottus gobio,bullhead,Actinopterygii > Perciformes > Cottidae > Cottus > Cottus gobio,Species,Cottus gobio,Depends on excluding Cottus sibiricus,0,14490,7380,4210,2290,610,0,0",
+    "Cottus gobio,bullhead,Actinopterygii > Perciformes > Cottidae > Cottus > Cottus gobio,Species,Cottus gobio (ruled out: Cottus sibiricus),Depends on excluding Cottus sibiricus,0,14490,7380,4210,2290,610,0,0",
   ]
   expect lines[21..]
     == ["Unassigned,,,,,,,3105,550,630,1020,905,21,0", "Filtered out,,,,,,,38,0,9,11,18,4,0"]

@@ -38,7 +38,7 @@ pub fn species_csv(study: Study) -> Text {
       name.common,
       lineage_of(study, finding.taxon),
       finding.status(),
-      study.names(finding.candidates),
+      finding.describe_candidates(study),
       finding.dependence(study),
       "{finding.blank_reads}",
     ]

@@ -9,8 +9,9 @@ pub data Finding {
   is_species: Bool,
   reads: Int,
   blank_reads: Int,
-  // The close matches that the sequences can't be told apart from.
+  // The close matches that the sequences can't be told apart from, and those that were ruled out.
   candidates: List<Taxon>,
+  excluded_candidates: List<Taxon>,
   // The excluded branches that it depends on, and how many of its reads do.
   exclusions: List<Taxon>,
   dependent_reads: Int,
@@ -45,6 +46,7 @@ pub fn Report.new(study: Study, scope: Scope) -> Report {
       reads: ledger.settled[taxon],
       blank_reads: study.traces[taxon],
       candidates: study.candidates(sequences),
+      excluded_candidates: study.excluded_candidates(sequences),
       exclusions: study.exclusions_behind(in_scope.get(taxon) else []),
       dependent_reads: ledger.dependent[taxon],
       trace_exclusions: study.exclusions_behind(in_blanks.get(taxon) else []),
@@ -60,6 +62,16 @@ pub fn Finding.depends_on_exclusion(self) -> Bool { @exclusions.size + @trace_ex
 
 pub fn Finding.status(self) -> Str {
   if @reads == 0 { "Only in blanks" } else if @is_species { "Species" } else { "Ambiguous" }
+}
+
+// An exclusion can shorten the list of candidates without moving any reads, so that's said too.
+pub fn Finding.describe_candidates(self, study: Study, most: Size? = none) -> Text {
+  names = study.names(@candidates, most: most)
+  if @excluded_candidates.is_empty() {
+    names
+  } else {
+    "{names} (ruled out: {study.names(@excluded_candidates, most: most)})"
+  }
 }
 
 // Says which exclusions it depends on, or is empty if there are none.

@@ -63,3 +63,11 @@ test "a trace that an exclusion brought to a species says so, though the species
   expect finding_at(study, "salmo trutta")?.dependence(study)
     == "Its trace in blanks depends on excluding Salmo salar"
 }
+
+test "a long list of candidates is cut short, and one that was never close isn't among those ruled out" {
+  study = example_study(["leuciscus leuciscus"])
+  expect finding_at(study, "percidae")?.describe_candidates(study, most: 2)
+    == "Perca fluviatilis, Perca flavescens and 1 more"
+  expect finding_at(study, "")?.describe_candidates(study)
+    == "Squalius cephalus, Leuciscus cephalus"
+}

@@ -94,6 +94,23 @@ pub fn Study.candidates(self, sequences: [Size]) -> List<Taxon> {
   candidates.keys()
 }
 
+// Returns the taxa of the excluded matches that would be close if each were allowed.
+pub fn Study.excluded_candidates(self, sequences: [Size]) -> List<Taxon> {
+  var candidates = Set<Taxon>()
+  for sequence in sequences {
+    matches = @sequences[sequence].matches
+    kept = remaining(@taxonomy.tree, @excluded, matches)
+    if kept.size == matches.size { continue }
+    for hit in matches {
+      if not kept.has(hit) and close_matches(kept + [hit], @thresholds.closeness()).has(hit) {
+        _ = candidates.add(hit.taxon)
+      }
+    }
+  }
+
+  candidates.keys()
+}
+
 // Returns the excluded branches that hold this taxon.
 pub fn Study.exclusions_over(self, taxon: Taxon) -> List<Taxon> {
   @excluded.filter(branch => @taxonomy.tree.contains(branch, taxon))
@@ -110,6 +127,8 @@ pub fn Study.exclusions_behind(self, sequences: [Size]) -> List<Taxon> {
   )
 }
 
-pub fn Study.names(self, taxa: [Taxon]) -> Text {
-  taxa.map(taxon => Text(@taxonomy.latin(taxon))).join(", ")
+pub fn Study.names(self, taxa: [Taxon], most: Size? = none) -> Text {
+  shown = min(taxa.size, most else taxa.size)
+  names = taxa[..shown].map(taxon => Text(@taxonomy.latin(taxon))).join(", ")
+  if shown == taxa.size { names } else { "{names} and {taxa.size - shown} more" }
 }

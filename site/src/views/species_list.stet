@@ -11,7 +11,7 @@ Entry is fields.Fields
 
 fn entry_of(finding: Finding) -> Entry {
   name = state.study.taxonomy.node(finding.taxon).name
-  notes = if finding.is_species { "" } else { state.study.names(finding.candidates) }
+  notes = if finding.is_species { "" } else { finding.describe_candidates(state.study, most: 8) }
   Entry {
     taxon: finding.taxon,
     name: name.latin,

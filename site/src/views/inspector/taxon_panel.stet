@@ -29,7 +29,8 @@ pub view TaxonPanel(taxon: Taxon) {
   }
   if state.report.findings.get(taxon) is some(finding) { <Caveats finding={finding}/> }
   <Actions taxon={taxon}/>
-  if state.report.findings.get(taxon) is some(finding) and finding.candidates != [taxon] {
+  if state.report.findings.get(taxon) is some(finding)
+      and finding.candidates + finding.excluded_candidates != [taxon] {
     <Candidates finding={finding}/>
   }
   <Sequences taxon={taxon}/>
@@ -89,9 +90,11 @@ view Lineage(taxon: Taxon) {
 view Candidates(finding: Finding) {
   <h3>"Close matches"</h3>
   <ul class="lines" aria-label="Close matches">
-    for candidate in finding.candidates {
+    for candidate in (finding.candidates + finding.excluded_candidates).sorted() {
       <li>
-        <div><TaxonLink taxon={candidate}/></div>
+        <div class.struck={finding.excluded_candidates.has(candidate)}>
+          <TaxonLink taxon={candidate}/>
+        </div>
         if candidate != finding.taxon { <RuleOut taxon={candidate}/> }
       </li>
     }
