@@ -1,6 +1,6 @@
 import test_tabs { css, open_tab, role }
 import ./app
-import ./steps { balance, field, river, rule_out, paste_pond }
+import ./steps { pick, balance, field, river, rule_out, paste_pond }
 
 with test_tabs
 
@@ -76,4 +76,20 @@ test "a file can be dropped on a box, if it's text" {
   expect tab.has_text(css(".toast"), "counts.xlsx isn't UTF-8 text.")
   tab.click("Settle the reads")
   expect river(tab) == ["Esox lucius 77"]
+}
+
+test "undo and redo swap the data under any view, with something selected" {
+  set_time_limit(120s)
+  tab = open_tab("/")
+  tab.click("Paste your data")
+  paste_pond(tab)
+  tab.click("Settle the reads")
+  pick(tab, "Homo sapiens")
+  for title in ["Tree", "Species list", "Sequences", "Samples", "Classification"] {
+    tab.click(role(:tab, title))
+    tab.click("Undo")
+    expect tab.is_visible("3,455 reads settled here.")
+    tab.click("Redo")
+    expect tab.is_visible("25 reads settled here.") and not tab.has_text(css("main"), "Salmo")
+  }
 }

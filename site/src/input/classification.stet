@@ -47,7 +47,7 @@ fn add_lineage(edit entries: Classification, names: [Name], line: Line) fails Pr
   var parent = Name { latin: root_key }
   for written in names {
     if written.latin.has(';') {
-      fail line.problem("This mixes tabs and semicolons. Use just one of them.")
+      fail line.problem("This mixes semicolons with tabs or commas. Use just one kind.")
     }
 
     name = with_genus(written, parent)

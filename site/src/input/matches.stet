@@ -1,6 +1,6 @@
 // Reads scored matches: a sequence, a taxon and a score on each line.
 import ../rules/settling { Score, Thousandths }
-import ./names { Name, read_name }
+import ./names { Name, is_missing, read_name }
 import ./sheet { Line, Problem, read_lines }
 
 pub data NamedMatch { sequence: Text, name: Name, score: Score }
@@ -17,6 +17,7 @@ pub fn read_matches(text: Str) -> List<NamedMatch> fails Problem {
   var matches = List<NamedMatch>()
   for line in lines[if is_header(first) { 1 } else { 0 }..] {
     line.check_width(first.cells.size)
+    if is_missing(line.cells[1]) and is_missing(line.cells[2]) { continue }  // It had no match.
     matches.push(read_match(line))
   }
 

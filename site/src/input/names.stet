@@ -23,7 +23,7 @@ pub fn read_name(cell: Str, column_rank: Str = "") -> Name? {
   (rank, rest) = split_rank(cell) else (column_rank, cell)
   (written, common) = split_common_name(rest)
   latin = written.replace("_", " ").words().list().join(" ")
-  if latin is "" | "NA" | "N/A" | "-" { return none }
+  if is_missing(latin) { return none }
 
   // "Salmo sp." names no species, whichever column it's in.
   if latin.ends_with(" sp.") or latin.ends_with(" spp.") or latin.ends_with(" sp") {
@@ -36,6 +36,8 @@ pub fn read_name(cell: Str, column_rank: Str = "") -> Name? {
     rank: if rank.is_empty() and is_binomial(latin) { "species" } else { rank },
   }
 }
+
+pub fn is_missing(cell: Str) -> Bool { cell is "" | "NA" | "N/A" | "-" }
 
 fn split_rank(cell: Str) -> (Str, Str)? {
   (prefix, rest) = cell.cut_text("__")

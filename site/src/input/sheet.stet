@@ -28,10 +28,11 @@ pub fn read_lines(text: Str) -> List<Line> fails Problem {
   lines
 }
 
-// Names may hold commas, so those only separate cells where nothing else does.
+// Names may hold commas or semicolons, as "OTU1;size=9" does, so a header is the best guide.
 fn separator_of(text: Str) -> csv.Separator {
   if text.lines().any(line => line.trim().has('\t')) { return '\t' }
-  if text.has(';') { ';' } else { ',' }
+  first = text.lines().first_where(line => line.has(';') or line.has(',')) else ""
+  if first.has(';') { ';' } else { ',' }
 }
 
 // A row of the wrong width is often the only sign that a number was split at its comma.

@@ -79,3 +79,16 @@ test "any text is read or refused" (matches: Text, counts: Text) {
   _ = complaint(matches, one_count)
   _ = complaint(one_match, counts)
 }
+
+test "tables from R and USEARCH are read" {
+  survey = survey_of(
+    "id,hit,score\nu;size=9,Salmo salar,99\nv,NA,NA",
+    "\"\",\"Weir, left\"\n\"u;size=9\",9\n\"v\",2",
+  )
+  expect survey.samples == ["Weir, left"] and survey.sequences.map(it => it.scores.size) == [1, 0]
+}
+
+test "cells copied from a spreadsheet keep their columns, though some are empty" {
+  survey = survey_of(one_match, "\tA\tB\tC\r\na\t\t7\t\r\n")
+  expect survey.samples == ["A", "B", "C"] and survey.sequences[0].reads == [0, 7, 0]
+}
