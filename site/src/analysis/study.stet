@@ -2,7 +2,7 @@
 import ../input/survey { Sequence, Survey }
 import ../rules/ledger { Ledger, Row, Sample, Scope, tally, traces }
 import ../rules/placement { place, remaining }
-import ../rules/settling { Closeness, Match, close_matches }
+import ../rules/settling { Closeness, Match, close_matches, keeps_up }
 import ../rules/tree { Taxon, Tree }
 import ./choices { Choices, Thresholds }
 import ./taxonomy { Taxonomy }
@@ -60,6 +60,9 @@ fn place_all(
   // No choice can drop a sequence, repeat one or change its reads.
   claim result.size == sequences.size
   claim every i in 0..result.size { result[i].reads == sequences[i].reads }
+  claim every i in 0..result.size {
+    result[i].placement == place(tree, excluded, sequences[i].matches, closeness)
+  }
 
   sequences.map(sequence => Row {
     placement: place(tree, excluded, sequence.matches, closeness),
@@ -102,7 +105,7 @@ pub fn Study.excluded_candidates(self, sequences: [Size]) -> List<Taxon> {
     kept = remaining(@taxonomy.tree, @excluded, matches)
     if kept.size == matches.size { continue }
     for hit in matches {
-      if not kept.has(hit) and close_matches(kept + [hit], @thresholds.closeness()).has(hit) {
+      if not kept.has(hit) and keeps_up(hit, kept, @thresholds.closeness()) {
         _ = candidates.add(hit.taxon)
       }
     }

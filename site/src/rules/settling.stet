@@ -44,6 +44,14 @@ pub fn close_matches(matches: [Match], closeness: Closeness) -> List<Match> {
   matches.filter(hit => hit.score.units >= lowest)
 }
 
+// Whether a match would be close if it joined `rivals`.
+pub fn keeps_up(hit: Match, rivals: [Match], closeness: Closeness) -> Bool {
+  claim result == is_close(hit, rivals, closeness)
+
+  highest = hit.score.units + closeness.margin.units
+  hit.score >= closeness.min_score and not rivals.any(rival => rival.score.units > highest)
+}
+
 // Returns the common ancestor of the close matches, or none if no match is good enough.
 pub fn settle(tree: Tree, matches: [Match], closeness: Closeness) -> Taxon? {
   require are_in_tree(tree, matches)

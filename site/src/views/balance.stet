@@ -58,7 +58,7 @@ view SamplePicker() {
 }
 
 // The figures beside it say the same, so a screen reader passes over it.
-pub view LedgerBar(ledger: Ledger) {
+view LedgerBar(ledger: Ledger) {
   <div class="ledger-bar" aria-hidden="true">
     <span class="assigned" style.flex-grow="{ledger.assigned()}"></span>
     <span class="unassigned" style.flex-grow="{ledger.unassigned()}"></span>

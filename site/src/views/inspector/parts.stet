@@ -54,7 +54,7 @@ pub view SampleBars(sequences: [Size]) {
   <ul class="sample-bars" aria-label="Reads in each sample">
     for sample, share in shares key sample {
       if share.total() == 0 { continue }
-      <li class.trace={state.study.blanks.has(sample)}>
+      <li class.trace={state.study.blanks.has(Size(sample))}>
         <span>{state.study.samples[sample]}</span>
         <span class="bar" style.width="{100.0 * F64(share.total()) / F64(most)}%"></span>
         <span class="number">
