@@ -80,8 +80,3 @@ fn Survey.add_match(edit self, position: Size, hit: NamedMatch) {
   edit best = @sequences[position].scores.get_or_insert(key, hit.score)
   if hit.score > best { best = hit.score }
 }
-
-// Returns the names that are matched but aren't in the classification.
-pub fn Survey.unlisted(self) -> List<Text> {
-  @classification.values().filter(entry => entry.line is none).map(entry => entry.name.latin)
-}

@@ -31,7 +31,8 @@ test "BLAST's extra columns and a decimal comma are accepted" {
 
 test "a match that isn't in the classification is kept" {
   survey = survey_of("a,Esox lucius,100\nb,Lota lota,100", one_count)
-  expect survey.unlisted() == ["Esox lucius"] and survey.uncounted == Set.of(["b"])
+  expect survey.classification.filter((_, entry) => entry.line is none).keys() == ["esox lucius"]
+    and survey.uncounted == Set.of(["b"])
   expect survey.sequences[0].scores.has("esox lucius")
 }
 

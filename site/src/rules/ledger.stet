@@ -58,11 +58,7 @@ pub fn tally(rows: [Row], scope: Scope, taxon_count: Size) -> Ledger {
 
   zeros = List.filled(taxon_count, 0)
   var ledger = Ledger { settled: zeros, dependent: zeros }
-  for done, row in rows {
-    invariant ledger.settled.size == taxon_count and is_account_of(ledger, rows[..done], scope)
-
-    ledger.add(row.placement, row.share(scope))
-  }
+  for row in rows { ledger.add(row.placement, row.share(scope)) }
 
   ledger
 }

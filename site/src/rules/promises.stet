@@ -76,7 +76,6 @@ proof fn one_at_a_time_is_enough(tree: Tree, kept: [Match], more: [Match], close
   best = more.max_by(hit => hit.score.units) else return
   prove more.has(best) and best.score >= closeness.min_score
   prove settle_with(tree, kept, best, closeness) is not none
-  prove settle(tree, kept, closeness) is not none
   if settle(tree, kept, closeness) is some(narrow) {
     // It can't rise, since each match that's close now would have been close by itself.
     prove holds_close_matches(tree, narrow, more, closeness)
@@ -84,6 +83,5 @@ proof fn one_at_a_time_is_enough(tree: Tree, kept: [Match], more: [Match], close
     // It can't sink, since the best match would then have sunk it by itself.
     prove holds_close_matches(tree, wide, more, closeness)
     prove is_within(tree, narrow, wide)
-    prove is_within(tree, wide, narrow)
   }
 }

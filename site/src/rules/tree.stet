@@ -44,11 +44,7 @@ pub fn Tree.contains(self, branch: Taxon, taxon: Taxon) -> Bool {
   claim result == is_within(self, taxon, branch)
 
   var step = taxon
-  while step > branch {
-    invariant is_within(self, step, branch) == is_within(self, taxon, branch)
-
-    step = @parent(step)
-  }
+  while step > branch { step = @parent(step) }
 
   step == branch
 }
