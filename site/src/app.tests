@@ -1,5 +1,5 @@
 import test_tabs { css, open_tab, role, wait }
-import ./steps { balance, column, river }
+import ./steps { balance, column, river, rule_out }
 
 with test_tabs
 
@@ -89,4 +89,23 @@ test "every view fits a phone" {
 test "no run of clicks and typing breaks the page" {
   set_time_limit(120s)
   open_tab("/").run_random_steps(80)
+}
+
+test "the shares, the bar and the trays agree with the counts" {
+  tab = open_tab("/")
+  rule_out(tab, "Cottus sibiricus")
+  rule_out(tab, "Mammalia")
+  wait(2s)
+  expect tab.texts(css(".figure small")) == ["93.3%", "2.7%", "3.9%"]
+  expect tab.texts(css(".species-count dd")) == ["9 1 only by exclusion 1 also in blanks"]
+
+  whole = tab.bounding_box(css(".ledger-bar")).width
+  thousandths =
+    tab.bounding_boxes(css(".ledger-bar span")).map(box => (1000.0 * box.width / whole).round())
+  expect thousandths == [933.0, 27.0, 39.0]
+
+  for (kind, count) in [("Unassigned", 3), ("Filtered out", 8)] {
+    tray = tab.bounding_box(css(".tray[aria-label^='{kind}']"))
+    expect tab.bounding_boxes(css(".bead")).count(bead => bead.overlaps(tray)) == count
+  }
 }

@@ -1,4 +1,4 @@
-import test_tabs { BrowserTab, css, open_tab }
+import test_tabs { BrowserTab, browser_only, css, open_tab }
 import ./app
 import ./steps { balance, column, last_notice, listed, pick, river, rule_out }
 
@@ -121,4 +121,25 @@ test "a candidate that's ruled out stays in sight, though no reads moved" {
   tab.click("Species list")
   expect column(tab, 4)[3]
     == "Close matches: Perca fluviatilis, Sander lucioperca (ruled out: Perca flavescens)"
+}
+
+// Drags the margin's slider through some places, and returns the value that it ends on.
+fn pull(tab: BrowserTab, places: [F64]) -> Text {
+  tab.point_at("Close if within slider", places[0], 10.0)
+  tab.pointer_down()
+  for x in places[1..] { tab.point_at("Close if within slider", x, 10.0) }
+  tab.pointer_up()
+  tab.value("Close if within")
+}
+
+test "each pull of a slider is one step for undo" {
+  browser_only()
+  tab = open_tab("/")
+  tab.hover("Close if within slider")
+  first = pull(tab, [60.0, 80.0, 100.0])
+  expect pull(tab, [140.0, 160.0, 180.0]) != first and first != "1"
+  tab.click("Undo")
+  expect tab.value("Close if within") == first
+  tab.click("Undo")
+  expect tab.value("Close if within") == "1"
 }

@@ -74,3 +74,12 @@ test "selecting an ambiguity lights the way to its close matches" {
   tab.press("escape")
   expect tab.count(css(".trail")) == 0
 }
+
+test "the sample bars are to scale, and the blanks stand out" {
+  tab = open_tab("/")
+  pick(tab, "Homo sapiens")
+  expect tab.texts(css(".sample-bars .trace")) == ["Field blank 412", "PCR blank 96"]
+  widths = tab.bounding_boxes(css(".sample-bars .bar")).map(box => box.width)
+  expect widths.map(width => (100.0 * width / widths[3]).round())
+    == [4.0, 11.0, 3.0, 100.0, 14.0, 3.0]
+}
