@@ -1,6 +1,7 @@
 import widgets/shortcuts { Command }
 import widgets/tabs
 import widgets/toasts
+import widgets/tooltips
 import ./focus { Tab }
 import ./state
 import ./views/balance { Balance }
@@ -62,6 +63,7 @@ view Page() {
     </div>
     <DataDialog/>
     <toasts.ToastList/>
+    <tooltips.Tooltips/>
   </div>
 }
 

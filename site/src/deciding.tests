@@ -1,4 +1,4 @@
-import test_tabs { BrowserTab, browser_only, css, open_tab }
+import test_tabs { BrowserTab, css, open_tab }
 import ./app
 import ./steps { balance, column, last_notice, listed, pick, river, rule_out }
 
@@ -133,9 +133,8 @@ fn pull(tab: BrowserTab, places: [F64]) -> Text {
 }
 
 test "each pull of a slider is one step for undo" {
-  browser_only()
   tab = open_tab("/")
-  tab.hover("Close if within slider")
+  expect tab.bounding_box("Close if within slider").width > 180.0
   first = pull(tab, [60.0, 80.0, 100.0])
   expect pull(tab, [140.0, 160.0, 180.0]) != first and first != "1"
   tab.click("Undo")

@@ -1,4 +1,4 @@
-import test_tabs { css, open_tab }
+import test_tabs { css, open_tab, wait }
 import ./app
 import ./steps { listed, pick }
 
@@ -82,4 +82,14 @@ test "the sample bars are to scale, and the blanks stand out" {
   widths = tab.bounding_boxes(css(".sample-bars .bar")).map(box => box.width)
   expect widths.map(width => (100.0 * width / widths[3]).round())
     == [4.0, 11.0, 3.0, 100.0, 14.0, 3.0]
+}
+
+test "a bead names its sequence, and opens it" {
+  tab = open_tab("/")
+  wait(2s)
+  tab.hover("ASV03, 13,550 reads")
+  wait(1s)
+  expect tab.texts(css("[role=tooltip]")) == ["ASV03, 13,550 reads"]
+  tab.click(css(".bead[aria-label^='ASV03']"))
+  expect tab.texts(css(".inspector .summary")) == ["Settles at Cottus"]
 }

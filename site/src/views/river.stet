@@ -203,13 +203,12 @@ view BeadMark(bead: Bead) {
     role="button"
     tabindex="-1"
     aria-label={label}
+    data-tip={label}
     r={bead.radius}
     style.transform="translate({bead.x}px, {bead.y}px)"
     on.click={focus.select(:sequence(bead.sequence))}
     on.keydown.enter={focus.select(:sequence(bead.sequence))}
-  >
-    <title>{label}</title>
-  </circle>
+  />
 }
 
 view Pressable(target: focus.Selection, label: Str, children: view(), ...g) {
