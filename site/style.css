@@ -23,7 +23,7 @@
 .masthead h1 { margin: 0; font-size: clamp(1.5rem, 3vw, 2rem); font-weight: 500; }
 .masthead p { margin: 0.2rem 0 0; color: var(--muted-foreground); }
 
-.bench { display: grid; grid-template-columns: minmax(0, 1fr) 23rem; align-items: start; gap: 1.5rem; }
+.bench { display: grid; grid-template-columns: minmax(0, 1fr) clamp(20rem, 26vw, 23rem); align-items: start; gap: 1.5rem; }
 .bench [role="tablist"] { overflow-x: auto; }
 .bench [role="tabpanel"] { margin: 0; padding: 0.75rem 0 0; }
 
@@ -48,7 +48,7 @@ button.quiet { display: inline; color: inherit; font: inherit; text-align: start
 button.quiet:hover { text-decoration: underline; }
 
 /* With no room beside the tree, the inspector rises from the bottom of the window. */
-@media (max-width: 60rem) {
+@media (max-width: 70rem) {
   .bench { grid-template-columns: minmax(0, 1fr); gap: 0.75rem; }
   .bench > aside { display: contents; }
   .inspector { position: fixed; inset: auto 0 0; z-index: 5; max-height: 48dvh; overflow-y: auto; border-radius: 1rem 1rem 0 0; box-shadow: 0 -0.5rem 2rem #0005; }
@@ -68,6 +68,6 @@ button.quiet:hover { text-decoration: underline; }
 /* The sidebar is where the next click goes, so notices keep to the other side. */
 .toasts { --toasts-inset: auto auto 3.25rem 1rem; }
 
-@media (max-width: 60rem) {
+@media (max-width: 70rem) {
   .toasts { --toasts-inset: 0.5rem auto auto 0.75rem; }
 }

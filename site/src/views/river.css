@@ -16,8 +16,9 @@
   print-color-adjust: exact;
 }
 
-.banks { overflow-x: auto; }
-.banks > svg { display: block; width: 100%; font-size: 13px; user-select: none; }
+/* A tree that's too wide shows its species first, and scrolls sideways to go upstream. */
+.banks { overflow-x: auto; direction: rtl; }
+.banks > svg { display: block; width: 100%; direction: ltr; font-size: 13px; user-select: none; }
 text { fill: var(--ink); }
 
 .zoomed { margin: 0; padding: 0.75rem 1rem 0; }
@@ -77,10 +78,7 @@ figcaption { position: sticky; bottom: 0; background: var(--deep); display: flex
 figcaption span { display: inline-flex; align-items: center; gap: 0.35rem; }
 .dot { width: 0.65rem; height: 0.65rem; border-radius: 50%; background: currentColor; }
 
-/* A narrow window shows the species first, and scrolls sideways to go upstream. */
 @media (max-width: 48rem) {
-  .banks { direction: rtl; }
-  .banks > svg { direction: ltr; }
   .swipe { display: block; }
   figcaption { position: static; }
 }

@@ -3,6 +3,6 @@
 button { align-self: start; margin-top: 0.2rem; border-color: transparent; background: #ffc24b; color: #2b1d00; }
 button:hover { background: #ffb31f; }
 
-@media (max-width: 60rem) {
+@media (max-width: 70rem) {
   .tour { order: -1; }
 }

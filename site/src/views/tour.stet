@@ -46,7 +46,7 @@ pub view Tour() {
     } else {
       <h3>"Your turn"</h3>
       <p>
-        "The perch and the sculpin have foreign look-alikes too. Some doubts should stay, though: both lampreys live here, and these reads can't tell them apart."
+        "The perch and the bullhead have foreign look-alikes too. Some doubts should stay, though: both lampreys live here, and these reads can't tell them apart."
       </p>
       <button on.click={focus.show_tab(:species)}>"See the species list"</button>
     }
