@@ -1,5 +1,5 @@
 // Where a sequence settles once branches are excluded, and whether that depends on the exclusions.
-import ./settling { Closeness, Match, Score, are_in_tree, settle }
+import ./settling { Closeness, Match, Score, are_in_tree, holds_close_matches, settle }
 import ./tree { Taxon, Tree, is_within }
 
 pub type Outcome =
@@ -41,7 +41,15 @@ pub fn remaining(tree: Tree, excluded: [Taxon], matches: [Match]) -> List<Match>
 pub fn settle_with(tree: Tree, kept: [Match], restored: Match, closeness: Closeness) -> Taxon? {
   require are_in_tree(tree, kept) and restored.taxon < tree.size()
   claim never panics
-  claim if restored.score >= closeness.min_score { result is not none }
+  claim (result is none)
+    == (restored.score < closeness.min_score
+      and every hit in kept { hit.score < closeness.min_score })
+  claim if result is some(taxon) {
+    every branch: Int {
+      is_within(tree, taxon, branch)
+        == holds_close_matches(tree, branch, kept + [restored], closeness)
+    }
+  }
 
   var matches: List<Match> = kept
   matches.push(restored)
