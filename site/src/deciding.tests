@@ -39,6 +39,19 @@ test "ruling out the best match moves reads up" {
   expect tab.texts(css(".species-count b")) == ["10"]
 }
 
+test "reads in a sample that isn't shown still say what they depend on" {
+  tab = open_tab("/")
+  rule_out(tab, "Anas rubripes")
+  pick(tab, "Anatidae")
+  expect tab.texts(css(".inspector > .dependent")) == ["Depends on excluding Anas rubripes"]
+  tab.type("Samples shown", "Spring head")
+  expect tab.is_visible("0 reads settled here.")
+  expect listed(tab, "Reads in each sample")
+    == ["Mill pool 1,480", "Water meadow 760", "Town bridge 890"]
+  expect tab.texts(css(".inspector > .dependent"))
+    == ["Some of these reads depend on excluding Anas rubripes"]
+}
+
 test "an ambiguity that depends on an exclusion says so among the questions" {
   tab = open_tab("/")
   rule_out(tab, "Sander lucioperca")

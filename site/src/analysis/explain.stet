@@ -1,9 +1,9 @@
 // Says why a sequence is where it is.
-import ../rules/ledger { Share }
+import ../rules/ledger { Scope, Share }
 import ../rules/placement { Outcome, remaining, settle_with }
 import ../rules/settling { Match, close_matches }
 import ../rules/tree { Taxon }
-import ./study { Study }
+import ./study { Study, positions }
 
 pub table Standing | label: Str {
   close            | "close"
@@ -54,6 +54,21 @@ pub fn counted_as(outcome: Outcome, share: Share) -> Str {
 pub fn dependence_of(study: Study, sequence: Size) -> Text {
   exclusions = study.exclusions_behind([sequence])
   if exclusions.is_empty() { "" } else { "Depends on excluding {study.names(exclusions)}" }
+}
+
+// A finding covers only the samples that are counted. This says which exclusions a taxon's other
+// reads depend on, or is empty if there are none.
+pub fn dependence_elsewhere(study: Study, scope: Scope, taxon: Taxon) -> Text {
+  uncounted = positions(study.rows.size).filter(sequence => {
+    row = study.rows[sequence]
+    row.placement.outcome == :settled(taxon)
+      and row.share(scope).kept == 0
+      and row.reads.any(count => count > 0)
+  })
+
+  exclusions = study.exclusions_behind(uncounted)
+  if exclusions.is_empty() { return "" }
+  "Some of these reads depend on excluding {study.names(exclusions)}"
 }
 
 // Says where a sequence would settle if its best decisive match were allowed.

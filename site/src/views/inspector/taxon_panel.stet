@@ -1,12 +1,13 @@
 // What has settled at one taxon, and what it could be.
 import icons { Icon }
+import ../../analysis/explain { dependence_elsewhere }
 import ../../analysis/findings { Finding }
 import ../../analysis/study { positions }
 import ../../focus
 import ../../rules/tree { Taxon, root }
 import ../../state
 import ../decisions { RuleOut }
-import ../labels { Caveats, FullName, Latin, TaxonLink }
+import ../labels { Caveats, Dependence, FullName, Latin, TaxonLink }
 import ../../words { reads_text }
 import ./move_picker { MovePicker }
 import ./parts { SampleBars, SequenceList }
@@ -108,8 +109,10 @@ view Sequences(taxon: Taxon) {
     sequence => not here.has(sequence)
       and state.study.sequences[sequence].matches.any(hit => hit.taxon == taxon)
   )
+  dependence = dependence_elsewhere(state.study, state.report.scope, taxon)
 
   <SequenceList title="Sequences here" sequences={here}/>
   <SequenceList title="Sequences that match it but aren't here" sequences={elsewhere}/>
   if not here.is_empty() { <SampleBars sequences={here}/> }
+  if not dependence.is_empty() { <Dependence text={dependence}/> }
 }
