@@ -24,9 +24,10 @@ pub fn read_matches(text: Str) -> List<NamedMatch> fails Problem {
   matches
 }
 
-// A score with a typing mistake still has a digit, so its line isn't dropped as a header.
+// A score with a typing mistake still has a digit, so its line isn't dropped as a header. Nor is
+// one whose score is missing.
 fn is_header(line: Line) -> Bool {
-  not line.cells[2].is_empty() and not line.cells[2].bytes.any(byte => byte.is_digit())
+  not is_missing(line.cells[2]) and not line.cells[2].bytes.any(byte => byte.is_digit())
 }
 
 fn read_match(line: Line) -> NamedMatch fails Problem {

@@ -9,8 +9,14 @@ pub data Line { number: Size, cells: List<Text> }
 
 // Returns the lines that hold something, with their cells trimmed. "# " begins a comment.
 pub fn read_lines(text: Str) -> List<Line> fails Problem {
-  // A comment is blanked and not removed, so that the lines keep their numbers.
-  content = text.lines().map(line => if line.starts_with("# ") { "" } else { line }).join("\n")
+  // A comment is blanked and not removed, so that the lines keep their numbers. It ends at a lone
+  // carriage return too, as a row does.
+  content = text
+    .replace("\r\n", "\n")
+    .replace("\r", "\n")
+    .lines()
+    .map(line => if line.starts_with("# ") { "" } else { line })
+    .join("\n")
   separator = separator_of(content)
   strict =
     csv.repair(content, separator, csv.Leniency { quotes: :allow_bare, trim_around_quotes: true })

@@ -62,9 +62,20 @@ test "a count has to be a whole number" {
 }
 
 test "a bad score is refused, even on the first line" {
-  score = each("9o.5", "1e-50", "-3", "", "1000001", "1.2.3")
+  score = each("9o.5", "1e-50", "-3", "", "1000001", "1.2.3", "NA", "N/A", "-")
   expect complaint("a,Salmo salar,{score}", one_count)
     .starts_with("matches 1: “{score}” isn't a score")
+}
+
+test "a name of nothing but spaces is refused, and isn't taken for the root" {
+  space = each("\u{a0}", "\u{2003}", "\u{3000}", "\u{feff}")
+  expect complaint("a,_{space}_,100", one_count) == "matches 1: This match names no taxon."
+}
+
+test "a comment ends with its line, however that's written" {
+  ending = each("\n", "\r\n", "\r")
+  survey = survey_of(one_match, "id,A\n# Run 2{ending}a,5\nb,6")
+  expect survey.sequences.map(sequence => sequence.reads) == [[5], [6]]
 }
 
 test "a missing table or cell is refused" {
