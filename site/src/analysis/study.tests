@@ -1,7 +1,8 @@
 import ../example/example
-import ../input/survey { Source, read_survey }
-import ../rules/settling { Score }
-import ./choices { Correction, Exclusion }
+import ../input/survey { read_survey }
+import ./cases { draw_case }
+import ./choices { Exclusion }
+import ./model { Fate, Model, key_of, reads_in, samples }
 
 pub fn example_study(excluded: [Str] = []) -> Study {
   var choices = Choices {}
@@ -16,86 +17,81 @@ test "the example's river samples add up" {
   expect (ledger.total, ledger.unassigned(), ledger.filtered()) == (113012, 3105, 38)
 }
 
-// The rest of this file compares a study with a slow model that knows a taxon only by its path.
-// The model's names spell their lineages, so "abd" is in "ab", which is in "a".
-type Path = a | ab | ac | abd | abe | acf | g | gh | gi
-type Points = Int where 0 <= it <= 4
-data Sampled { hits: List<(Path, Points)>, river: Points, blank: Points }
-
-data Case {
-  sequences: List<Sampled>,
-  excluded: List<Path>,
-  min_score: Points,
-  margin: Points,
-  min_reads: Points,
+pub fn study_of(model: Model) -> Study {
+  Study(read_survey(model.case.source()) catch _ { panic("it's valid") }, model.choices())
 }
 
-fn study_of(case: Case) -> Study {
-  var source = Source {
-    classification: "a;ab;abd\nab;abe\na;ac;acf\ng;gh\ng;gi",
-    matches: "id,taxon,score",
-    counts: "id,River,Blank\nnone,0,0",
-  }
-
-  for i, sequence in case.sequences {
-    source.counts += "\ns{i},{sequence.river},{sequence.blank}"
-    for (path, points) in sequence.hits { source.matches += "\ns{i},{path.name},{points}" }
-  }
-
-  var choices = Choices {
-    thresholds: Thresholds {
-      min_score: score_of(case.min_score),
-      margin: score_of(case.margin),
-      min_reads: case.min_reads,
-    },
-  }
-
-  for path in case.excluded {
-    choices.exclusions[path.name] = Exclusion { name: path.name }
-  }
-
-  Study(read_survey(source) catch _ { panic("it's valid") }, choices)
+pub fn taxon_of(study: Study, name: Str) -> Taxon {
+  study.taxonomy.find(key_of(name)) else panic("{name} is missing")
 }
 
-fn score_of(points: Points) -> Score { Score.units(points * 1000) }
-
-fn model_place(case: Case, sequence: Sampled, excluded: [Path]) -> Text? {
-  left = sequence.hits.filter(
-    ((path, _)) => not excluded.any(branch => path.name.starts_with(branch.name))
-  )
-  close = left.filter(
-    ((_, points)) => points >= case.min_score
-      and left.all(((_, other)) => other <= points + case.margin)
-  )
-  var shared: Text = (try close.first()).0.name
-  while not close.all(((path, _)) => path.name.starts_with(shared)) {
-    shared.truncate(shared.size - 1)
-  }
-
-  shared
+pub fn latins(study: Study, taxa: [Taxon]) -> List<Text> {
+  taxa.map(taxon => Text(study.taxonomy.latin(taxon)))
 }
 
-test "a study of pasted text agrees with the model" (case: Case) {
-  study = study_of(case)
-  ledger = study.ledger(study.scope(study.field_samples()))
-  expect ledger.total == case.sequences.sum(sequence => sequence.river)
-  for taxon in 0..study.taxonomy.size() {
-    here = case.sequences.filter(
-      sequence => model_place(case, sequence, case.excluded) == study.taxonomy.node(taxon).key
-    )
-    expect ledger.settled[taxon]
-      == here.filter(sequence => sequence.river >= case.min_reads).sum(sequence => sequence.river)
-    expect study.traces[taxon] == here.sum(sequence => sequence.blank)
-  }
+// Returns each choice of samples that the page offers, by their names and by their columns.
+pub fn views_of(model: Model, study: Study) -> List<(List<Text>, Scope)> {
+  var views = [(model.field(), study.scope(study.field_samples()))].list()
+  for sample in positions(samples.size) { views.push(([samples[sample]], study.scope([sample]))) }
+  views
+}
 
-  for i, sequence in case.sequences {
-    blamed = study.exclusions_behind([i + 1]).map(taxon => study.taxonomy.node(taxon).key)
-    place = model_place(case, sequence, case.excluded)
-    if model_place(case, sequence, []) != place { expect not blamed.is_empty() }
-    for path in case.excluded {
-      if model_place(case, sequence, case.excluded.filter(other => other != path)) != place {
-        expect blamed.has(path.name)
-      }
+fn fate_of(study: Study, row: Row) -> Fate {
+  match row.placement.outcome {
+    :settled(taxon) => :at(study.taxonomy.latin(taxon))
+    :no_matches | :weak_matches => :unassigned
+    :ruled_out => :filtered
+  }
+}
+
+test "the corrected tree agrees with the model" (seed: Int) {
+  model = Model(draw_case(seed))
+  study = study_of(model)
+  expect study.taxonomy.size() == model.taxa().size
+  for name in model.taxa() {
+    expect latins(study, study.taxonomy.tree.lineage(taxon_of(study, name))) == model.lineage(name)
+  }
+}
+
+test "each sequence settles, and names its exclusions, as in the model" (seed: Int) {
+  model = Model(draw_case(seed))
+  study = study_of(model)
+  expect study.sequences.map(it => it.name) == model.case.sequences.map(it => it.name)
+  for i, sequence in model.case.sequences {
+    expect fate_of(study, study.rows[i]) == model.fate(sequence)
+    expect latins(study, study.candidates([i])).sorted() == model.candidates([sequence])
+    expect latins(study, study.exclusions_behind([i])) == model.blamed([sequence])
+  }
+}
+
+test "an exclusion that can't be taken back without moving a sequence is named" (seed: Int) {
+  model = Model(draw_case(seed))
+  study = study_of(model)
+  for i, sequence in model.case.sequences {
+    blamed = latins(study, study.exclusions_behind([i]))
+    fate = model.fate(sequence)
+    if model.fate_excluding(sequence, []) != fate { expect not blamed.is_empty() }
+    for name in model.case.excluded {
+      others = model.case.excluded.filter(other => other != name)
+      if model.fate_excluding(sequence, others) != fate { expect blamed.has(name) }
     }
+  }
+}
+
+test "the account of each choice of samples agrees with the model" (seed: Int) {
+  model = Model(draw_case(seed))
+  study = study_of(model)
+  for (chosen, scope) in views_of(model, study) {
+    ledger = study.ledger(scope)
+    expect [ledger.total, ledger.assigned(), ledger.unassigned(), ledger.filtered()]
+      == model.balance(chosen)
+    for name in model.taxa() {
+      expect ledger.settled[taxon_of(study, name)] == model.reads(:at(name), chosen)
+    }
+  }
+
+  for name in model.taxa() {
+    expect study.traces[taxon_of(study, name)]
+      == model.ending(:at(name)).sum(sequence => reads_in(sequence, model.case.blanks))
   }
 }

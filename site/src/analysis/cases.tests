@@ -1,0 +1,47 @@
+// Draws surveys and decisions for the model. They're drawn from a seed, since few generated records
+// would have a deep tree, tied matches and an exclusion that bears on them, all at once.
+import random { Rng }
+import ./model { Case, Hit, Model, Sampled, names, samples, top }
+
+pub fn draw_case(seed: Int) -> Case {
+  var rng = random.new(seed)
+  var case = Case { min_score: rng.below(3), margin: rng.below(3), min_reads: rng.below(4) }
+  draw_classification(edit case, edit rng)
+  for number in 0..rng.between(1, 8) { case.sequences.push(draw_sequence(edit rng, number)) }
+  for _ in 0..rng.below(4) {
+    case.moves.push((one_of(edit rng, names), any_taxon(edit rng, names)))
+  }
+
+  case.excluded = rng.sample(names, rng.below(4))
+  case.blanks = if rng.chance(0.5) { ["Blank"] } else { rng.sample(samples, rng.below(5)) }
+  case
+}
+
+// It leaves some names out, and may list a taxon before its parent.
+fn draw_classification(edit case: Case, edit rng: Rng) {
+  var listed = rng.sample(names, rng.between(5, 8))
+  var parents = List<(Text, Text)>()
+  for i, name in listed { parents.push((name, any_taxon(edit rng, listed[..i]))) }
+  rng.shuffle(edit parents)
+  case.pasted = Map.of(parents, pair => pair)
+  case.species = rng.sample(listed[2..], rng.below(4))
+}
+
+fn draw_sequence(edit rng: Rng, number: Int) -> Sampled {
+  var sequence = Sampled { name: "s{number}", hits: [], reads: [] }
+  for _ in 0..rng.below(6) {
+    sequence.hits.push(Hit { name: one_of(edit rng, names), score: rng.below(5) })
+  }
+
+  for _ in samples {
+    sequence.reads.push(if rng.chance(0.4) { 0 } else { rng.between(1, 9) })
+  }
+
+  sequence
+}
+
+fn one_of(edit rng: Rng, choices: [Text]) -> Text { rng.choice(choices) else top }
+
+fn any_taxon(edit rng: Rng, choices: [Text]) -> Text {
+  if rng.chance(0.15) { top } else { one_of(edit rng, choices) }
+}

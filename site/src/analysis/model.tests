@@ -1,0 +1,197 @@
+// A slow model of the page, written from README.md. It knows a taxon only by its name, and works
+// out its answers with none of the real code.
+import ../input/survey { Source }
+import ../rules/settling { Score }
+import ./choices { Choices, Correction, Exclusion, Thresholds }
+
+pub const top = "All life"
+
+// With so few names and numbers, matches often tie and decisions often overlap.
+pub const names: List<Text> = ["A", "B", "C", "D", "E", "F", "G", "H"]
+pub const samples: List<Text> = ["Weir", "Pool", "Ford", "Blank"]
+
+pub data Hit { name: Text, score: Int }
+pub data Sampled { name: Text, hits: List<Hit>, reads: List<Int> }
+
+// What the analyst pastes, and what she decides.
+pub data Case {
+  // The parent of each name that the classification has.
+  pasted: Map<Text, Text> = Map(),
+  species: List<Text> = [],
+  sequences: List<Sampled> = [],
+  // Her corrections in order, each as a name and its new parent.
+  moves: List<(Text, Text)> = [],
+  excluded: List<Text> = [],
+  blanks: List<Text> = [],
+  min_score: Int,
+  margin: Int,
+  min_reads: Int,
+}
+
+pub type Fate = at(Text) | unassigned | filtered
+
+pub data Model { case: Case, parents: Map<Text, Text>, moved: List<Text> = [] }
+
+pub fn Model.new(case: Case) -> Model {
+  var model = Model { case, parents: case.pasted }
+  for sequence in case.sequences {
+    for hit in sequence.hits { _ = model.parents.get_or_insert(hit.name, top) }
+  }
+
+  // The page offers no move that would make a loop, and one that names a stranger does nothing.
+  for (name, parent) in case.moves {
+    is_known = model.taxa().has(name) and model.taxa().has(parent)
+    if is_known and not model.lineage(parent).has(name) {
+      model.parents[name] = parent
+      model.moved.push(name)
+    }
+  }
+
+  model
+}
+
+pub fn Model.taxa(self) -> List<Text> { [Text(top)].list() + @parents.keys() }
+
+pub fn Model.lineage(self, name: Str) -> List<Text> {
+  if name == top { [top] } else { @lineage(@parents[name]) + [Text(name)] }
+}
+
+pub fn Model.species_of(self, name: Str) -> Text? {
+  @lineage(name).first_where(step => @case.species.has(step))
+}
+
+pub fn Model.is_out(self, name: Str, excluded: [Text]) -> Bool {
+  @lineage(name).any(step => excluded.has(step))
+}
+
+// Returns the names of the close matches, were these all that remained.
+fn Model.close_among(self, hits: [Hit]) -> List<Text> {
+  names.filter(
+    name => hits.any(
+      hit => hit.name == name
+        and hit.score >= @case.min_score
+        and hits.all(rival => rival.score <= hit.score + @case.margin)
+    )
+  )
+}
+
+fn Model.ancestor_of(self, hits: [Hit]) -> Text? {
+  close = @close_among(hits)
+  @lineage(try close.first()).last_where(step => close.all(name => @lineage(name).has(step)))
+}
+
+// Returns the matches that remain, and those with the name `allowed` whether or not they do.
+fn Model.left(self, sequence: Sampled, excluded: [Text], allowed: Str = "") -> List<Hit> {
+  sequence.hits.filter(hit => hit.name == allowed or not @is_out(hit.name, excluded))
+}
+
+pub fn Model.fate_excluding(self, sequence: Sampled, excluded: [Text]) -> Fate {
+  if @ancestor_of(@left(sequence, excluded)) is some(name) { return :at(name) }
+  if sequence.hits.any(hit => hit.score >= @case.min_score) { :filtered } else { :unassigned }
+}
+
+pub fn Model.fate(self, sequence: Sampled) -> Fate { @fate_excluding(sequence, @case.excluded) }
+
+pub fn Model.candidates(self, sequences: [Sampled]) -> List<Text> {
+  names.filter(
+    name => sequences.any(sequence => @close_among(@left(sequence, @case.excluded)).has(name))
+  )
+}
+
+// Returns the exclusions that hold a match which would move one of these if it were put back.
+pub fn Model.blamed(self, sequences: [Sampled]) -> List<Text> {
+  excluded = @case.excluded
+  excluded.filter(
+    branch => sequences.any(
+      sequence => sequence.hits.any(
+        hit => @lineage(hit.name).has(branch)
+          and @ancestor_of(@left(sequence, excluded, allowed: hit.name))
+            != @ancestor_of(@left(sequence, excluded))
+      )
+    )
+  )
+}
+
+pub fn Model.field(self) -> List<Text> { samples.filter(sample => not @case.blanks.has(sample)) }
+
+pub fn reads_in(sequence: Sampled, chosen: [Text], at_least: Int = 0) -> Int {
+  chosen
+    .map(sample => sequence.reads[samples.find(sample) else panic("it's a sample")])
+    .filter(count => count >= at_least)
+    .sum()
+}
+
+pub fn Model.kept(self, sequence: Sampled, chosen: [Text]) -> Int {
+  reads_in(sequence, chosen, at_least: @case.min_reads)
+}
+
+pub fn Model.ending(self, fate: Fate) -> List<Sampled> {
+  @case.sequences.filter(sequence => @fate(sequence) == fate)
+}
+
+pub fn Model.reads(self, fate: Fate, chosen: [Text]) -> Int {
+  @ending(fate).sum(sequence => @kept(sequence, chosen))
+}
+
+// Returns the total, and then the assigned, unassigned and filtered reads.
+pub fn Model.balance(self, chosen: [Text]) -> List<Int> {
+  total = @case.sequences.sum(sequence => reads_in(sequence, chosen))
+  too_few = total - @case.sequences.sum(sequence => @kept(sequence, chosen))
+  [
+    total,
+    @taxa().sum(name => @reads(:at(name), chosen)),
+    @reads(:unassigned, chosen),
+    @reads(:filtered, chosen) + too_few,
+  ]
+}
+
+// Returns the three tables that she'd paste.
+pub fn Case.source(self) -> Source {
+  var source = Source { matches: "id,taxon,score", counts: "id,{samples.join(",")}" }
+  for name, parent in @pasted {
+    above = if parent == top { "" } else { "{parent};" }
+    source.classification += "{above}{if @species.has(name) { "s__" } else { "" }}{name}\n"
+  }
+
+  for sequence in @sequences {
+    source.counts += "\n{sequence.name},{sequence.reads.map(count => "{count}").join(",")}"
+    for hit in sequence.hits { source.matches += "\n{sequence.name},{hit.name},{hit.score}" }
+  }
+
+  source
+}
+
+// Returns her choices as the page would have saved them.
+pub fn Model.choices(self) -> Choices {
+  var choices = Choices {
+    thresholds: Thresholds {
+      min_score: Score.units(@case.min_score * 1000),
+      margin: Score.units(@case.margin * 1000),
+      min_reads: @case.min_reads,
+    },
+  }
+
+  for name in @case.excluded { choices.exclusions[key_of(name)] = Exclusion { name } }
+
+  // The last of these were made for other data.
+  moves = @moved.map(name => (name, @parents[name]))
+    + @case.moves.filter(((name, _)) => not @parents.has(name))
+  for (name, parent) in moves {
+    choices.corrections[key_of(name)] = Correction {
+      name,
+      parent: key_of(parent),
+      parent_name: parent,
+    }
+  }
+
+  for sample in samples {
+    is_blank = @case.blanks.has(sample)
+    if is_blank != (sample == "Blank") { choices.blanks[sample] = is_blank }
+  }
+
+  choices
+}
+
+pub fn key_of(name: Str) -> Text {
+  if name == top { "" } else { name.lower_ascii() }
+}
