@@ -45,3 +45,54 @@ fn one_of(edit rng: Rng, choices: [Text]) -> Text { rng.choice(choices) else top
 fn any_taxon(edit rng: Rng, choices: [Text]) -> Text {
   if rng.chance(0.15) { top } else { one_of(edit rng, choices) }
 }
+
+// The situations that a test of drawn cases would pass without trying, were they never drawn.
+pub type Twist =
+  | marked_species
+  | marked_group
+  | marked_in_part
+  | marked_trace
+  | marked_by_two
+  | marked_after_its_first
+  | ruled_out
+  | unassigned
+  | unlisted_match
+  | moved_by_correction
+
+pub fn has_twist(model: Model, twist: Twist) -> Bool {
+  lines = model.species_list(model.field())
+  sequences = model.case.sequences
+  match twist {
+    :marked_species => lines.any(line => line.level == "Species" and line.caveat != "")
+    :marked_group => lines.any(line => line.level == "Ambiguous" and line.caveat != "")
+    :marked_in_part => lines.any(line => line.caveat.contains(" of its "))
+    :marked_trace => lines.any(line => line.caveat.starts_with("Its trace"))
+    :marked_by_two => lines.any(line => line.caveat.contains(", "))
+    :marked_after_its_first => lines.any(line => {
+      counted = model.ending(:at(line.name)).filter(it => model.kept(it, model.field()) > 0)
+      counted.size > 1 and model.caveat(counted[0]) == "" and model.caveat(counted[1]) != ""
+    })
+    :ruled_out => model.reads(:filtered, model.field()) > 0
+    :unassigned => model.reads(:unassigned, model.field()) > 0
+    :unlisted_match => model.parents.size > model.case.pasted.size
+    :moved_by_correction => {
+      uncorrected = Model(Case { ..model.case, moves: [] })
+      sequences.any(sequence => uncorrected.fate(sequence) != model.fate(sequence))
+    }
+  }
+}
+
+// Returns the first of the drawn cases that has a twist.
+pub fn case_with(twist: Twist) -> Model {
+  for seed in 0..200 {
+    model = Model(draw_case(seed))
+    if has_twist(model, twist) { return model }
+  }
+
+  panic("{twist.name} is too rare")
+}
+
+test "each twist is in at least one drawn case in a hundred" {
+  models = List.filled_by(1000, seed => Model(draw_case(seed)))
+  for twist in Twist.all { expect models.count(model => has_twist(model, twist)) >= 10 }
+}

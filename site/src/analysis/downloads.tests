@@ -1,7 +1,9 @@
 import ../example/example
 import ../input/survey { read_survey }
+import ./cases { draw_case }
 import ./choices { Correction, Exclusion }
-import ./study { example_study }
+import ./model { Model, reads_in, samples }
+import ./study { example_study, study_of }
 
 test "each sample's column adds up to what was pasted" {
   study = example_study(each([], ["salmo marmoratus", "mammalia", "gallus"], ["actinopterygii"]))
@@ -19,4 +21,74 @@ test "the methods name only the decisions that had an effect on this data" {
   study = Study(read_survey(example.source()), choices)
   expect methods_text(study, choices).lines()[4..]
     == ["Excluded Homo: no reason given", "Moved Esox into Aves"]
+}
+
+// The model doesn't say which order close matches come in, so this puts them in its own.
+fn in_order(cell: Str) -> Text {
+  (close, rivals) = (cell.strip_suffix(")") else cell).cut_text(" (ruled out: ")
+  [close, rivals else ""].map(part => part.split_text(", ").list().sorted().join(" ")).join(" / ")
+}
+
+// Returns the rows of a file under its headings, with the close matches put in order.
+pub fn read_back(file: Str) -> List<List<Text>> {
+  var rows = csv.rows(file, ',') catch _ { panic("it's CSV") }
+  column = rows.remove(0).find("Close matches") else panic("both files have it")
+  for edit row in rows { row[column] = in_order(row[column]) }
+  rows
+}
+
+// Returns the rows of the species file, in the order of their names.
+pub fn species_in_model(model: Model) -> List<List<Text>> {
+  columns = [model.field()].list() + samples.map(sample => [sample].list())
+  var rows = model.species_list(model.field()).map(line => {
+    cells: List<Text> = [
+      line.name,
+      "",
+      model.lineage(line.name)[1..].join(" > "),
+      line.level,
+      "{line.candidates.join(" ")} / {line.rivals.join(" ")}",
+      line.caveat,
+      "{line.in_blanks}",
+    ]
+    cells + columns.map(chosen => "{model.reads(:at(line.name), chosen)}")
+  })
+
+  for (title, figure) in [("Unassigned", 2), ("Filtered out", 3)] {
+    cells: List<Text> = [title, "", "", "", " / ", "", ""]
+    rows.push(cells + columns.map(chosen => "{model.balance(chosen)[figure]}"))
+  }
+
+  rows.sorted()
+}
+
+pub fn sequences_in_model(model: Model) -> List<List<Text>> {
+  model.case.sequences.map(sequence => {
+    (counted_as, said) = model.verdict(sequence, model.field())
+    reads = reads_in(sequence, model.field())
+    [
+      sequence.name,
+      counted_as,
+      said,
+      "{model.candidates([sequence]).join(" ")} / ",
+      model.caveat(sequence),
+      "{reads}",
+      "{reads - model.kept(sequence, model.field())}",
+      "{reads_in(sequence, model.case.blanks)}",
+    ].list()
+  })
+}
+
+test "every cell of the species file agrees with the model" (seed: Int) {
+  model = Model(draw_case(seed))
+  rows = read_back(species_csv(study_of(model)))
+  expect rows.sorted() == species_in_model(model)
+  for i, sample in samples {
+    expect rows.sum(row => row[8 + i].to_int() else -1)
+      == model.case.sequences.sum(sequence => reads_in(sequence, [sample]))
+  }
+}
+
+test "every cell of the sequence file agrees with the model" (seed: Int) {
+  model = Model(draw_case(seed))
+  expect read_back(sequences_csv(study_of(model))) == sequences_in_model(model)
 }

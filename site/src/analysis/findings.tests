@@ -1,6 +1,8 @@
 import ../input/survey { Source, read_survey }
+import ./cases { draw_case }
 import ./choices { Choices, Exclusion }
-import ./study { example_study }
+import ./model { Listed, Model }
+import ./study { example_study, latins, study_of, taxon_of, views_of }
 
 fn report_of(study: Study) -> Report { Report(study, study.scope(study.field_samples())) }
 
@@ -70,4 +72,48 @@ test "a long list of candidates is cut short, and one that was never close isn't
     == "Perca fluviatilis, Perca flavescens and 1 more"
   expect finding_at(study, "")?.describe_candidates(study)
     == "Squalius cephalus, Leuciscus cephalus"
+}
+
+test "a finding is marked by any of its sequences, and not only by its first" {
+  survey = read_survey(Source {
+    classification: "Salmo;Salmo trutta\nSalmo;Salmo salar",
+    matches: "sure,Salmo trutta,100\ntied,Salmo trutta,100\ntied,Salmo salar,100",
+    counts: "id,River\nsure,50\ntied,20",
+  })
+
+  var choices = Choices {}
+  choices.exclusions["salmo salar"] = Exclusion { name: "Salmo salar" }
+  study = Study(survey, choices)
+  expect finding_at(study, "salmo trutta")?.dependence(study)
+    == "20 of its 70 reads depend on excluding Salmo salar"
+}
+
+fn as_listed(study: Study, finding: Finding) -> Listed {
+  Listed {
+    name: study.taxonomy.latin(finding.taxon),
+    level: finding.status(),
+    reads: finding.reads,
+    in_blanks: finding.blank_reads,
+    candidates: latins(study, finding.candidates).sorted(),
+    rivals: latins(study, finding.excluded_candidates).sorted(),
+    caveat: finding.dependence(study),
+  }
+}
+
+test "the findings for each choice of samples agree with the model" (seed: Int) {
+  model = Model(draw_case(seed))
+  study = study_of(model)
+  for (chosen, scope) in views_of(model, study) {
+    report = Report(study, scope)
+    listed = report.ranked().map(finding => as_listed(study, finding))
+    expect listed.sorted_by(line => line.name) == model.species_list(chosen)
+
+    count = report.count_species(study)
+    expect (count.found, count.dependent, count.in_blanks) == model.species_counts(chosen)
+    for name in model.taxa() {
+      inside = model.taxa().filter(other => model.lineage(other).has(name))
+      expect report.within[taxon_of(study, name)]
+        == inside.sum(other => model.reads(:at(other), chosen))
+    }
+  }
 }

@@ -145,6 +145,110 @@ pub fn Model.balance(self, chosen: [Text]) -> List<Int> {
   ]
 }
 
+// Returns the excluded matches that would be close if each were put back.
+fn Model.rivals(self, sequences: [Sampled]) -> List<Text> {
+  @taxa()
+    .sorted()
+    .filter(
+      name => @is_out(name, @case.excluded)
+        and sequences.any(
+          sequence => @close_among(@left(sequence, @case.excluded, allowed: name)).has(name)
+        )
+    )
+}
+
+// Returns what's said beside a sequence, which is nothing unless it depends on an exclusion.
+pub fn Model.caveat(self, sequence: Sampled) -> Text {
+  blamed = @blamed([sequence])
+  if blamed.is_empty() { "" } else { "Depends on excluding {blamed.join(", ")}" }
+}
+
+// Returns how a sequence's reads are counted, and what its matches say.
+pub fn Model.verdict(self, sequence: Sampled, chosen: [Text]) -> (Text, Text) {
+  (counted_as, said): (Text, Text) = match @fate(sequence) {
+    :at(name) => ("Assigned", name)
+    :filtered => ("Filtered out", "Every good match is ruled out")
+    :unassigned if sequence.hits.is_empty() => ("Unassigned", "No matches")
+    :unassigned => ("Unassigned", "No match is good enough")
+  }
+
+  if reads_in(sequence, chosen) == 0 { return ("No reads", said) }
+  if @kept(sequence, chosen) == 0 { ("Filtered out", said) } else { (counted_as, said) }
+}
+
+// One line of the species list.
+pub data Listed {
+  name: Text,
+  level: Text,
+  reads: Int,
+  in_blanks: Int,
+  candidates: List<Text>,
+  rivals: List<Text>,
+  caveat: Text,
+}
+
+// Returns the species list in the order of its names.
+pub fn Model.species_list(self, chosen: [Text]) -> List<Listed> {
+  @taxa().sorted().filter_map(name => @listed(name, chosen))
+}
+
+pub fn Model.listed(self, name: Str, chosen: [Text]) -> Listed? {
+  counted = @ending(:at(name)).filter(sequence => @kept(sequence, chosen) > 0)
+  traced = @ending(:at(name)).filter(sequence => reads_in(sequence, @case.blanks) > 0)
+  if counted.is_empty() and traced.is_empty() { return none }
+
+  level = if counted.is_empty() {
+    "Only in blanks"
+  } else if @species_of(name) is none {
+    "Ambiguous"
+  } else {
+    "Species"
+  }
+
+  witnesses = if counted.is_empty() { traced } else { counted }
+  Listed {
+    name,
+    level,
+    reads: @reads(:at(name), chosen),
+    in_blanks: traced.sum(sequence => reads_in(sequence, @case.blanks)),
+    candidates: @candidates(witnesses),
+    rivals: @rivals(witnesses),
+    caveat: @joint_caveat(counted, traced, chosen),
+  }
+}
+
+fn Model.joint_caveat(self, counted: [Sampled], traced: [Sampled], chosen: [Text]) -> Text {
+  reads = counted.sum(sequence => @kept(sequence, chosen))
+  dependent = counted.filter(it => @caveat(it) != "").sum(it => @kept(it, chosen))
+  (blamed, for_trace) = (@blamed(counted), @blamed(traced))
+  var sentences = List<Text>()
+  if dependent > 0 {
+    subject = if dependent == reads { "Depends" } else { "{dependent} of its {reads} reads depend" }
+    sentences.push("{subject} on excluding {blamed.join(", ")}")
+  }
+
+  if not for_trace.all(name => blamed.has(name)) {
+    sentences.push("Its trace in blanks depends on excluding {for_trace.join(", ")}")
+  }
+
+  sentences.join(". ")
+}
+
+// Returns how many species have reads, how many have only dependent ones, and how many a trace.
+pub fn Model.species_counts(self, chosen: [Text]) -> (Int, Int, Int) {
+  var found = 0, dependent = 0, in_blanks = 0
+  for species in @case.species {
+    inside = @case.sequences.filter(it => @fate(it) is :at(name) and @species_of(name) == species)
+    counted = inside.filter(it => @kept(it, chosen) > 0)
+    if counted.is_empty() { continue }
+    found += 1
+    if counted.all(it => @caveat(it) != "") { dependent += 1 }
+    if inside.any(it => reads_in(it, @case.blanks) > 0) { in_blanks += 1 }
+  }
+
+  (found, dependent, in_blanks)
+}
+
 // Returns the three tables that she'd paste.
 pub fn Case.source(self) -> Source {
   var source = Source { matches: "id,taxon,score", counts: "id,{samples.join(",")}" }
