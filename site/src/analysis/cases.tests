@@ -47,7 +47,7 @@ fn any_taxon(edit rng: Rng, choices: [Text]) -> Text {
 }
 
 // The situations that a test of drawn cases would pass without trying, were they never drawn.
-pub type Twist =
+type Twist =
   | marked_species
   | marked_group
   | marked_in_part
@@ -59,7 +59,7 @@ pub type Twist =
   | unlisted_match
   | moved_by_correction
 
-pub fn has_twist(model: Model, twist: Twist) -> Bool {
+fn has_twist(model: Model, twist: Twist) -> Bool {
   lines = model.species_list(model.field())
   sequences = model.case.sequences
   match twist {
@@ -82,14 +82,13 @@ pub fn has_twist(model: Model, twist: Twist) -> Bool {
   }
 }
 
-// Returns the first of the drawn cases that has a twist.
-pub fn case_with(twist: Twist) -> Model {
-  for seed in 0..200 {
-    model = Model(draw_case(seed))
-    if has_twist(model, twist) { return model }
-  }
+// A page test has time for only a few cases, and these have every twist among them.
+pub const few_seeds: List<Int> = [0, 1, 3, 4, 15, 16, 21]
 
-  panic("{twist.name} is too rare")
+test "the page tests' cases have every twist" {
+  for twist in Twist.all {
+    expect few_seeds.any(seed => has_twist(Model(draw_case(seed)), twist))
+  }
 }
 
 test "each twist is in at least one drawn case in a hundred" {

@@ -1,0 +1,210 @@
+// Reads back each view of a drawn survey, and compares it with the model. The marks of rule 3 are
+// compared exactly, so one that's missing fails, and so does one that shouldn't be there.
+import json
+import test_tabs { BrowserTab, css, open_blank_tab, role }
+import ./analysis/cases { draw_case, few_seeds }
+import ./analysis/downloads { read_back, sequences_in_model, species_in_model }
+import ./analysis/model { Listed, Model, Sampled, reads_in, samples, top }
+import ./app
+import ./steps { balance, listed, pick, table_rows }
+
+with test_tabs
+
+fn open_case(model: Model) -> BrowserTab {
+  tab = open_blank_tab()
+  tab.store(:local, "source", json.encode(model.case.source()))
+  tab.store(:local, "choices", json.encode(model.choices()))
+  tab.visit("/")
+  tab
+}
+
+// Runs a check on all the samples but blanks, and then on each sample by itself.
+fn in_each_sample(tab: BrowserTab, model: Model, check: fn([Text])) {
+  check(model.field())
+  for sample in samples {
+    tab.type("Samples shown", sample)
+    check([sample])
+  }
+}
+
+fn reads(count: Int) -> Text { count.with_noun("read", "reads") }
+
+fn joined(parts: [Text]) -> Text { parts.filter(part => not part.is_empty()).join(" ") }
+
+fn said_if(condition: Bool, text: Str) -> Text {
+  if condition { text } else { "" }
+}
+
+fn present(text: Str) -> List<Text> {
+  if text.is_empty() { [] } else { [text] }
+}
+
+fn expect_station(tab: BrowserTab, model: Model, line: Listed) {
+  (is_marked, has_trace) = (line.caveat != "", line.in_blanks > 0)
+  station = ".station [aria-label^='{line.name},']"
+  remarks =
+    said_if(is_marked, ", depends on an exclusion") + said_if(has_trace, ", found in blanks")
+  expect tab.attribute(css(station), "aria-label") == "{line.name}, {reads(line.reads)}{remarks}"
+  expect tab.texts(css("{station} .count")) == present(said_if(line.reads > 0, "{line.reads}"))
+  expect tab.is_visible(css("{station} svg.dependent")) == is_marked
+  expect tab.is_visible(css("{station} svg.trace")) == has_trace
+}
+
+fn expect_bead(tab: BrowserTab, model: Model, sequence: Sampled, chosen: [Text]) {
+  kept = model.kept(sequence, chosen)
+  bead = ".bead[aria-label^='{sequence.name},']"
+  is_marked = kept > 0 and model.caveat(sequence) != ""
+  label = "{sequence.name}, {reads(kept)}, depends on an exclusion"
+  expect tab.count(css("{bead}.by-exclusion[aria-label='{label}']")) == Int(is_marked)
+  expect tab.count(css("{bead}.by-exclusion")) == Int(is_marked)
+  expect tab.count(css(bead)) == Int(kept > 0) + Int(reads_in(sequence, chosen) > kept)
+}
+
+test "the balance and the river agree with the model" {
+  model = Model(draw_case(each(few_seeds)))
+  tab = open_case(model)
+  in_each_sample(tab, model, chosen => {
+    figures = model.balance(chosen)
+    expect balance(tab) == figures.map(figure => "{figure}")
+    expect tab.texts(css(".tray")) == ["Unassigned {figures[2]}", "Filtered out {figures[3]}"]
+    (found, dependent, in_blanks) = model.species_counts(chosen)
+    expect tab.texts(css(".species-count dd > *"))
+      == present("{found}")
+        + present(said_if(dependent > 0, "{dependent} only by exclusion"))
+        + present(said_if(in_blanks > 0, "{in_blanks} also in blanks"))
+
+    lines = model.species_list(chosen)
+    for line in lines { expect_station(tab, model, line) }
+    expect tab.count(css(".station.wet")) == lines.count(line => line.reads > 0)
+    expect tab.count(css(".station svg.dependent")) == lines.count(line => line.caveat != "")
+    for sequence in model.case.sequences { expect_bead(tab, model, sequence, chosen) }
+  })
+}
+
+// Returns the warnings that go beside an identification.
+fn warnings(line: Listed) -> List<Text> {
+  present(line.caveat) + present(said_if(line.in_blanks > 0, "{reads(line.in_blanks)} in blanks"))
+}
+
+// Returns the warnings in the row or the item of a list that has this name.
+fn warnings_in(tab: BrowserTab, rows: Str, name: Str) -> List<Text> {
+  position = tab.texts(css("{rows} .latin")).find(name) else panic("{name} isn't listed")
+  tab.texts(css("{rows}:nth-of-type({position + 1}) :is(.dependent, .trace)"))
+}
+
+test "the species list and the questions agree with the model" {
+  model = Model(draw_case(each(few_seeds)))
+  tab = open_case(model)
+  tab.click("Species list")
+  in_each_sample(tab, model, chosen => {
+    lines = model.species_list(chosen)
+    rows = "tbody tr:has(.latin)"
+    expect tab.texts(css("{rows} .latin")).sorted() == lines.map(line => line.name)
+    for line in lines {
+      expect table_rows(tab)
+        .any(row => "{row} ".starts_with("{line.name} {line.level} {line.reads} "))
+      expect warnings_in(tab, rows, line.name) == warnings(line)
+    }
+
+    questions = "[aria-label='Still ambiguous'] li"
+    asked = tab.texts(css("{questions} .latin"))
+    expect asked.size == min(4, lines.count(line => line.level == "Ambiguous"))
+    for line in lines.filter(line => asked.has(line.name)) {
+      expect warnings_in(tab, questions, line.name) == warnings(line)
+    }
+  })
+}
+
+test "the tables of sequences and samples agree with the model" {
+  model = Model(draw_case(each(few_seeds)))
+  tab = open_case(model)
+  tab.click("Sequences")
+  in_each_sample(tab, model, chosen => {
+    expect table_rows(tab).sorted() == model.case.sequences.map(sequence => {
+      (counted_as, said) = model.verdict(sequence, chosen)
+      total = reads_in(sequence, chosen)
+      too_few = total - model.kept(sequence, chosen)
+      in_blanks = reads_in(sequence, model.case.blanks)
+      joined([
+        "{sequence.name} {counted_as} {said}",
+        model.caveat(sequence),
+        "{total}",
+        said_if(too_few > 0, "{too_few}"),
+        said_if(in_blanks > 0, "{in_blanks}"),
+      ])
+    })
+  })
+
+  tab.click(role(:tab, "Samples"))
+  expect table_rows(tab)
+    == samples.map(sample => "{sample} {model.balance([sample]).map(it => "{it}").join(" ")}")
+}
+
+test "the outline agrees with the model" {
+  model = Model(draw_case(each(few_seeds)))
+  tab = open_case(model)
+  tab.click("Classification")
+  in_each_sample(tab, model, chosen => {
+    lines = model.species_list(chosen).filter(line => line.name != top)
+    expect tab.texts(css(".entry:has(.dependent) .latin")).sorted()
+      == lines.filter(line => line.caveat != "").map(line => line.name)
+    expect tab.texts(css(".entry:has(.trace) .latin")).sorted()
+      == lines.filter(line => line.in_blanks > 0).map(line => line.name)
+    expect tab.texts(css(".entry .reads")).sorted()
+      == lines.filter(line => line.reads > 0).map(line => reads(line.reads)).sorted()
+  })
+}
+
+fn sequence_lines(model: Model, sequences: [Sampled], chosen: [Text]) -> List<Text> {
+  sequences
+    .filter(it => model.kept(it, chosen) > 0)
+    .map(it => joined([it.name, model.caveat(it), "{model.kept(it, chosen)}"]))
+}
+
+test "the inspector agrees with the model about each taxon that has a sequence" {
+  model = Model(draw_case(each(few_seeds)))
+  tab = open_case(model)
+  in_each_sample(
+    tab,
+    model,
+    chosen => for name in model.taxa() {
+      here = model.ending(:at(name))
+      if here.is_empty() { continue }
+      pick(tab, name)
+      uncounted = here.filter(it => model.kept(it, chosen) == 0 and reads_in(it, samples) > 0)
+      blamed = model.blamed(uncounted).join(", ")
+      expect tab.texts(css(".inspector > .caveat"))
+        == (model.listed(name, chosen).map(warnings) else [])
+          + present(said_if(blamed != "", "Some of these reads depend on excluding {blamed}"))
+      expect listed(tab, "Sequences here").sorted() == sequence_lines(model, here, chosen)
+    },
+  )
+}
+
+test "the inspector agrees with the model about each sequence, and about those ruled out" {
+  model = Model(draw_case(each(few_seeds)))
+  tab = open_case(model)
+  tab.click(css(".tray[aria-label^='Filtered out']"))
+  expect listed(tab, "Every good match is ruled out").sorted()
+    == sequence_lines(model, model.ending(:filtered), model.field())
+  tab.click("Sequences")
+  for sequence in model.case.sequences {
+    tab.click(css("tbody button", text: sequence.name))
+    expect tab.texts(css(".inspector > .dependent")).map(text => Text(text.cut('.').0))
+      == present(model.caveat(sequence))
+  }
+}
+
+fn download(tab: BrowserTab, item: Str) -> List<List<Text>> {
+  tab.click("Download")
+  tab.click(item)
+  read_back((tab.downloads().last() else panic("nothing was downloaded")).text())
+}
+
+test "the downloads agree with the model, whichever sample is shown" {
+  model = Model(draw_case(each(few_seeds)))
+  tab = open_case(model)
+  tab.type("Samples shown", "Pool")
+  expect download(tab, "Species by sample (CSV)").sorted() == species_in_model(model)
+  expect download(tab, "Every sequence (CSV)") == sequences_in_model(model)
+}
