@@ -1,4 +1,4 @@
-import test_tabs { BrowserTab, css, open_tab }
+import test_tabs { BrowserTab, css, open_tab, role }
 import ./app
 import ./steps { balance, column, last_notice, listed, pick, river, rule_out }
 
@@ -37,6 +37,24 @@ test "ruling out the best match moves reads up" {
   expect tab.is_visible("Anatidae, 3,130 reads, depends on an exclusion")
   expect tab.is_visible("Anas rubripes, 0 reads, ruled out")
   expect tab.texts(css(".species-count b")) == ["10"]
+}
+
+test "a genus and a species each have their scissors and their flask in plain sight" {
+  tab = open_tab("/")
+  rule_out(tab, "Sander lucioperca")
+  rule_out(tab, "Salmo marmoratus")
+  tab.click(role(:tab, "Samples"))
+  tab.click("Mill pool is a blank control")
+  tab.click("Tree")
+  station = ".station [aria-label^='{each("Perca", "Salmo trutta")},']"
+  parts = ["svg.dependent", "svg.trace", ".name", ".count"].map(
+    part => tab.bounding_box(css("{station} {part}"))
+  )
+  for i, mark in parts[..2] {
+    expect mark.width > 5.0 and mark.height > 5.0
+    expect mark.overlaps(tab.bounding_box(css(".banks")))
+    expect not parts[i + 1..].any(other => other.overlaps(mark))
+  }
 }
 
 test "reads in a sample that isn't shown still say what they depend on" {

@@ -50,6 +50,7 @@ test "a survey with 60,000 matches is folded to fit, and still adds up" {
   expect tab.texts(css(".station .count")).sum(count => count.replace(",", "").to_int() else 0)
     == 1_332_000
   expect tab.count(css("[aria-label^='Family24,'][aria-label$='depends on an exclusion']")) == 1
+  expect tab.is_visible(css("[aria-label^='Family24,'] svg.dependent"))
   pick(tab, "Family24")
   tab.click("Zoom in")
   expect tab.count(css(".station:not(.fork)")) == 20
