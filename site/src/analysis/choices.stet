@@ -26,6 +26,8 @@ pub data Choices is Json {
 pub fn Choices.decision_count(self) -> Int { @exclusions.size + @corrections.size }
 
 pub fn Choices.moves(self) -> Map<Key, Key> {
+  claim every key: Key { result.get(key) == @corrections.get(key)?.parent }
+
   Map.of(@corrections.keys(), key => (key, @corrections[key].parent))
 }
 

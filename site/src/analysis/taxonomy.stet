@@ -12,10 +12,14 @@ pub data Node {
 }
 
 pub type Taxonomy { pub readonly tree: Tree, nodes: List<Node>, positions: Map<Key, Taxon> }
+  claim @nodes.size == @tree.size()
+  claim every key, taxon in @positions { taxon < @nodes.size and @nodes[taxon].key == key }
 
 // `moves` gives some taxa a new parent. A move is left out if it names a taxon that isn't there, or
 // if it would put a branch inside itself.
 pub fn Taxonomy.new(classification: Classification, moves: Map<Key, Key>) -> Taxonomy {
+  claim is_drawn_from(result, classification, moves)
+
   corrected = with_moves(classification, moves)
   var children = Map<Key, List<Key>>()
   for key, entry in corrected { children.get_or_insert(entry.parent, []).push(key) }
@@ -34,8 +38,25 @@ pub fn Taxonomy.new(classification: Classification, moves: Map<Key, Key>) -> Tax
   taxonomy
 }
 
+// Whether each taxon is in the group that the classification gives it, or that it was moved to.
+pub spec fn is_drawn_from(
+  taxonomy: Taxonomy,
+  classification: Classification,
+  moves: Map<Key, Key>,
+) -> Bool {
+  every taxon in 1..taxonomy.size() {
+    key = taxonomy.node(taxon).key
+    parent = taxonomy.node(taxonomy.tree.parent(taxon)).key
+    classification.get(key)?.parent == parent or moves.get(key) == parent
+  }
+}
+
 // The moves are made together, since one may only make sense after another that came later.
 fn with_moves(classification: Classification, moves: Map<Key, Key>) -> Classification {
+  claim every key, entry in result {
+    classification.get(key)?.parent == entry.parent or moves.get(key) == entry.parent
+  }
+
   var corrected = classification
   var moved = moves.keys().filter(
     key => classification.has(key) and (moves[key] == root_key or classification.has(moves[key]))
@@ -59,7 +80,11 @@ fn Taxonomy.add(edit self, take node: Node, parent: Taxon) {
 
 pub fn Taxonomy.size(self) -> Size { @nodes.size }
 
-pub fn Taxonomy.find(self, key: Str) -> Taxon? { @positions.get(key) }
+pub fn Taxonomy.find(self, key: Str) -> Taxon? {
+  claim if result is some(taxon) { taxon < @size() and @node(taxon).key == key }
+
+  @positions.get(key)
+}
 
 pub fn Taxonomy.node(self, taxon: Taxon) -> read Node { @nodes[taxon] }
 
