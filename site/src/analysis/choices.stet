@@ -31,7 +31,11 @@ pub fn Choices.moves(self) -> Map<Key, Key> {
   Map.of(@corrections.keys(), key => (key, @corrections[key].parent))
 }
 
-pub fn Choices.is_blank(self, sample: Str) -> Bool { @blanks.get(sample) else sounds_blank(sample) }
+pub fn Choices.is_blank(self, sample: Str) -> Bool {
+  claim if @blanks.get(sample) is some(said) { result == said }
+
+  @blanks.get(sample) else sounds_blank(sample)
+}
 
 // "Control" alone isn't enough, since a positive control or a control site is no blank.
 fn sounds_blank(sample: Str) -> Bool {

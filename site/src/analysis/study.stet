@@ -1,29 +1,62 @@
 // A survey with the analyst's choices applied: where every sequence has settled.
 import ../input/survey { Sequence, Survey }
-import ../rules/ledger { Ledger, Row, Sample, Scope, tally, traces }
+import ../rules/ledger { Ledger, Row, Sample, Scope, are_traces_of, is_account_of, tally, traces }
 import ../rules/placement { place, remaining }
-import ../rules/settling { Closeness, Match, close_matches, keeps_up }
+import ../rules/settling { Closeness, Match, are_in_tree, close_matches, keeps_up }
 import ../rules/tree { Taxon, Tree }
 import ./choices { Choices, Thresholds }
-import ./taxonomy { Taxonomy }
+import ./taxonomy { Taxonomy, is_drawn_from }
 
 // A sequence whose matches have been looked up in the tree, best first.
 pub data Evidence { name: Text, matches: List<Match>, reads: List<u32> }
 
-pub data Study {
-  taxonomy: Taxonomy,
-  thresholds: Thresholds,
-  excluded: List<Taxon>,
-  samples: List<Text>,
-  blanks: List<Sample>,
+pub type Study {
+  pub readonly taxonomy: Taxonomy,
+  pub readonly thresholds: Thresholds,
+  pub readonly excluded: List<Taxon>,
+  pub readonly samples: List<Text>,
+  pub readonly blanks: List<Sample>,
   // These two lists are in step, and a sequence is known by its position in them.
-  sequences: List<Evidence>,
-  rows: List<Row>,
+  pub readonly sequences: List<Evidence>,
+  pub readonly rows: List<Row>,
   // The reads at each taxon in the blank controls.
-  traces: List<Int>,
+  pub readonly traces: List<Int>,
 }
+  // Each sequence has one row, with its own reads and the place that all of its matches give it.
+  claim @rows.size == @sequences.size
+  claim every i in 0..@rows.size { @rows[i].reads == @sequences[i].reads }
+  claim every sequence in @sequences { are_in_tree(@taxonomy.tree, sequence.matches) }
+  claim every i in 0..@rows.size {
+    @rows[i].placement == place(@taxonomy.tree, @excluded, @sequences[i].matches, Closeness {
+      min_score: @thresholds.min_score,
+      margin: @thresholds.margin,
+    })
+  }
+
+  claim @traces.size == @taxonomy.size() and are_traces_of(@traces, @rows, @blanks)
 
 pub fn Study.new(survey: Survey, choices: Choices) -> Study {
+  // It has all that was pasted, and nothing else.
+  claim result.samples == survey.samples
+  claim result.sequences.size == survey.sequences.size
+  claim every i in 0..survey.sequences.size {
+    is_evidence_of(result.sequences[i], survey.sequences[i], result.taxonomy)
+  }
+
+  // It follows the analyst's choices.
+  claim is_drawn_from(result.taxonomy, survey.classification, choices.moves())
+  claim result.thresholds == choices.thresholds
+  claim every taxon: Taxon {
+    result.excluded.has(taxon)
+      == any key, _ in choices.exclusions { result.taxonomy.find(key) == taxon }
+  }
+
+  claim is_ascending(result.blanks)
+  claim every sample: Sample {
+    result.blanks.has(sample)
+      == (sample < survey.samples.size and choices.is_blank(survey.samples[sample]))
+  }
+
   taxonomy = Taxonomy(survey.classification, choices.moves())
   excluded = choices.exclusions.keys().filter_map(key => taxonomy.find(key))
   sequences = survey.sequences.map(sequence => look_up(sequence, taxonomy))
@@ -41,7 +74,22 @@ pub fn Study.new(survey: Survey, choices: Choices) -> Study {
   }
 }
 
+// Whether the evidence is the sequence as it was pasted, with every match and no other.
+pub spec fn is_evidence_of(evidence: Evidence, sequence: Sequence, taxonomy: Taxonomy) -> Bool {
+  evidence.name == sequence.name
+    and evidence.reads == sequence.reads
+    and are_in_tree(taxonomy.tree, evidence.matches)
+    and (every key, score in sequence.scores {
+      taxonomy.find(key) is some(taxon) and evidence.matches.has(Match { taxon, score })
+    })
+    and every hit in evidence.matches {
+      sequence.scores.get(taxonomy.node(hit.taxon).key) == hit.score
+    }
+}
+
 fn look_up(sequence: Sequence, taxonomy: Taxonomy) -> Evidence {
+  claim is_evidence_of(result, sequence, taxonomy)
+
   var matches = sequence.scores.map((key, score) => Match {
     taxon: taxonomy.find(key) else panic("a survey classifies every match"),
     score,
@@ -70,17 +118,40 @@ fn place_all(
   })
 }
 
-pub fn positions(count: Size) -> List<Size> { List.filled_by(count, i => i) }
+pub fn positions(count: Size) -> List<Size> {
+  claim result == range_list(0, count)
+
+  List.filled_by(count, i => i)
+}
+
+// A sample that was listed twice would be counted twice.
+pub spec fn is_ascending(samples: [Sample]) -> Bool {
+  every later in 0..samples.size {
+    every earlier in 0..later { samples[earlier] < samples[later] }
+  }
+}
 
 pub fn Study.field_samples(self) -> List<Sample> {
+  claim every sample: Sample {
+    result.has(sample) == (sample < @samples.size and not @blanks.has(sample))
+  }
+
+  claim is_ascending(result)
+
   positions(@samples.size).filter(sample => not @blanks.has(sample))
 }
 
 pub fn Study.scope(self, samples: [Sample]) -> Scope {
+  claim result.samples == samples and result.min_reads == @thresholds.min_reads
+
   Scope { samples, min_reads: @thresholds.min_reads }
 }
 
-pub fn Study.ledger(self, scope: Scope) -> Ledger { tally(@rows, scope, @taxonomy.size()) }
+pub fn Study.ledger(self, scope: Scope) -> Ledger {
+  claim result.settled.size == @taxonomy.size() and is_account_of(result, @rows, scope)
+
+  tally(@rows, scope, @taxonomy.size())
+}
 
 pub fn Study.blank_reads(self, sequence: Size) -> Int {
   @rows[sequence].share(Scope { samples: @blanks }).total()

@@ -81,19 +81,13 @@ fn Ledger.add(edit self, placement: Placement, share: Share) {
 // read there is worth knowing about.
 pub fn traces(rows: [Row], blanks: [Sample], taxon_count: Size) -> List<Int> {
   claim result.size == taxon_count
-  claim every taxon in 0..taxon_count {
-    result[taxon] == rows.sum(row => if row.placement.outcome == :settled(taxon) {
-      blanks.sum(blank => reads_in(row, blank))
-    } else {
-      0
-    })
-  }
+  claim are_traces_of(result, rows, blanks)
 
   tally(rows, Scope { samples: blanks }, taxon_count).settled
 }
 
 // Whether each figure in the ledger is just the reads that belong there.
-spec fn is_account_of(ledger: Ledger, rows: [Row], scope: Scope) -> Bool {
+pub spec fn is_account_of(ledger: Ledger, rows: [Row], scope: Scope) -> Bool {
   ledger.total == rows.sum(row => all_reads(row, scope))
     and ledger.too_few == rows.sum(row => all_reads(row, scope) - kept_reads(row, scope))
     and ledger.no_matches == reads_ending(rows, scope, :no_matches)
@@ -105,13 +99,23 @@ spec fn is_account_of(ledger: Ledger, rows: [Row], scope: Scope) -> Bool {
     }
 }
 
-spec fn reads_in(row: Row, sample: Sample) -> Int { row.reads.get(sample) else 0 }
+pub spec fn are_traces_of(found: [Int], rows: [Row], blanks: [Sample]) -> Bool {
+  every taxon in 0..found.size {
+    found[taxon] == rows.sum(row => if row.placement.outcome == :settled(taxon) {
+      blanks.sum(blank => reads_in(row, blank))
+    } else {
+      0
+    })
+  }
+}
 
-spec fn all_reads(row: Row, scope: Scope) -> Int {
+pub spec fn reads_in(row: Row, sample: Sample) -> Int { row.reads.get(sample) else 0 }
+
+pub spec fn all_reads(row: Row, scope: Scope) -> Int {
   scope.samples.sum(sample => reads_in(row, sample))
 }
 
-spec fn kept_reads(row: Row, scope: Scope) -> Int {
+pub spec fn kept_reads(row: Row, scope: Scope) -> Int {
   scope.samples.sum(sample => if reads_in(row, sample) >= scope.min_reads {
     reads_in(row, sample)
   } else {
@@ -119,11 +123,11 @@ spec fn kept_reads(row: Row, scope: Scope) -> Int {
   })
 }
 
-spec fn reads_ending(rows: [Row], scope: Scope, outcome: Outcome) -> Int {
+pub spec fn reads_ending(rows: [Row], scope: Scope, outcome: Outcome) -> Int {
   rows.sum(row => if row.placement.outcome == outcome { kept_reads(row, scope) } else { 0 })
 }
 
-spec fn dependent_reads(rows: [Row], scope: Scope, taxon: Taxon) -> Int {
+pub spec fn dependent_reads(rows: [Row], scope: Scope, taxon: Taxon) -> Int {
   rows.sum(row => if row.placement.outcome == :settled(taxon) and row.placement.decisive.size > 0 {
     kept_reads(row, scope)
   } else {
