@@ -4,7 +4,7 @@ import json
 import test_tabs { BrowserTab, css, open_blank_tab, role }
 import ./analysis/cases { draw_case, few_seeds }
 import ./analysis/downloads { read_back, sequences_in_model, species_in_model }
-import ./analysis/model { Listed, Model, Sampled, reads_in, samples, top }
+import ./analysis/model { Listed, Model, Sampled, pasted_reads, samples, top }
 import ./app
 import ./steps { balance, listed, pick, table_rows }
 
@@ -57,7 +57,7 @@ fn expect_bead(tab: BrowserTab, model: Model, sequence: Sampled, chosen: [Text])
   label = "{sequence.name}, {reads(kept)}, depends on an exclusion"
   expect tab.count(css("{bead}.by-exclusion[aria-label='{label}']")) == Int(is_marked)
   expect tab.count(css("{bead}.by-exclusion")) == Int(is_marked)
-  expect tab.count(css(bead)) == Int(kept > 0) + Int(reads_in(sequence, chosen) > kept)
+  expect tab.count(css(bead)) == Int(kept > 0) + Int(pasted_reads(sequence, chosen) > kept)
 }
 
 test "the balance and the river agree with the model" {
@@ -122,9 +122,9 @@ test "the tables of sequences and samples agree with the model" {
   in_each_sample(tab, model, chosen => {
     expect table_rows(tab).sorted() == model.case.sequences.map(sequence => {
       (counted_as, said) = model.verdict(sequence, chosen)
-      total = reads_in(sequence, chosen)
+      total = pasted_reads(sequence, chosen)
       too_few = total - model.kept(sequence, chosen)
-      in_blanks = reads_in(sequence, model.case.blanks)
+      in_blanks = pasted_reads(sequence, model.case.blanks)
       joined([
         "{sequence.name} {counted_as} {said}",
         model.caveat(sequence),
@@ -171,7 +171,7 @@ test "the inspector agrees with the model about each taxon that has a sequence" 
       here = model.ending(:at(name))
       if here.is_empty() { continue }
       pick(tab, name)
-      uncounted = here.filter(it => model.kept(it, chosen) == 0 and reads_in(it, samples) > 0)
+      uncounted = here.filter(it => model.kept(it, chosen) == 0 and pasted_reads(it, samples) > 0)
       blamed = model.blamed(uncounted).join(", ")
       expect tab.texts(css(".inspector > .caveat"))
         == (model.listed(name, chosen).map(warnings) else [])

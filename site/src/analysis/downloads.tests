@@ -2,7 +2,7 @@ import ../example/example
 import ../input/survey { read_survey }
 import ./cases { draw_case }
 import ./choices { Correction, Exclusion }
-import ./model { Model, reads_in, samples }
+import ./model { Model, pasted_reads, samples }
 import ./study { example_study, study_of }
 
 test "each sample's column adds up to what was pasted" {
@@ -64,7 +64,7 @@ pub fn species_in_model(model: Model) -> List<List<Text>> {
 pub fn sequences_in_model(model: Model) -> List<List<Text>> {
   model.case.sequences.map(sequence => {
     (counted_as, said) = model.verdict(sequence, model.field())
-    reads = reads_in(sequence, model.field())
+    reads = pasted_reads(sequence, model.field())
     [
       sequence.name,
       counted_as,
@@ -73,7 +73,7 @@ pub fn sequences_in_model(model: Model) -> List<List<Text>> {
       model.caveat(sequence),
       "{reads}",
       "{reads - model.kept(sequence, model.field())}",
-      "{reads_in(sequence, model.case.blanks)}",
+      "{pasted_reads(sequence, model.case.blanks)}",
     ].list()
   })
 }
@@ -84,7 +84,7 @@ test "every cell of the species file agrees with the model" (seed: Int) {
   expect rows.sorted() == species_in_model(model)
   for i, sample in samples {
     expect rows.sum(row => row[8 + i].to_int() else -1)
-      == model.case.sequences.sum(sequence => reads_in(sequence, [sample]))
+      == model.case.sequences.sum(sequence => pasted_reads(sequence, [sample]))
   }
 }
 

@@ -1,5 +1,5 @@
 // Says why a sequence is where it is.
-import ../rules/ledger { Scope, Share }
+import ../rules/ledger { Scope, Share, kept_reads }
 import ../rules/placement { Outcome, remaining, settle_with }
 import ../rules/settling { Match, close_matches }
 import ../rules/tree { Taxon }
@@ -52,6 +52,9 @@ pub fn counted_as(outcome: Outcome, share: Share) -> Str {
 
 // Says which exclusions a sequence's outcome depends on, or is empty if there are none.
 pub fn dependence_of(study: Study, sequence: Size) -> Text {
+  require sequence < study.rows.size
+  claim result.is_empty() == not study.rows[sequence].placement.depends_on_exclusion()
+
   exclusions = study.exclusions_behind([sequence])
   if exclusions.is_empty() { "" } else { "Depends on excluding {study.names(exclusions)}" }
 }
@@ -59,6 +62,13 @@ pub fn dependence_of(study: Study, sequence: Size) -> Text {
 // A finding covers only the samples that are counted. This says which exclusions a taxon's other
 // reads depend on, or is empty if there are none.
 pub fn dependence_elsewhere(study: Study, scope: Scope, taxon: Taxon) -> Text {
+  claim (result.size > 0) == any row in study.rows {
+    row.placement.outcome == :settled(taxon)
+      and row.placement.depends_on_exclusion()
+      and kept_reads(row, scope) == 0
+      and any count in row.reads { count > 0 }
+  }
+
   uncounted = positions(study.rows.size).filter(sequence => {
     row = study.rows[sequence]
     row.placement.outcome == :settled(taxon)

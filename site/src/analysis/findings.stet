@@ -1,5 +1,5 @@
 // The species list: each taxon where reads have settled, with its doubts.
-import ../rules/ledger { Ledger, Scope }
+import ../rules/ledger { Ledger, Row, Scope, is_account_of, kept_reads }
 import ../rules/tree { Taxon }
 import ./study { Study }
 
@@ -29,17 +29,28 @@ pub data Report {
 }
 
 pub fn Report.new(study: Study, scope: Scope) -> Report {
-  ledger = study.ledger(scope)
-  var in_scope = Map<Taxon, List<Size>>(), in_blanks = Map<Taxon, List<Size>>()
-  for sequence, row in study.rows {
-    taxon = row.placement.outcome.taxon() else continue
-    if row.share(scope).kept > 0 { in_scope.get_or_insert(taxon, []).push(sequence) }
-    if study.blank_reads(sequence) > 0 { in_blanks.get_or_insert(taxon, []).push(sequence) }
+  claim result.scope == scope and is_account_of(result.ledger, study.rows, scope)
+  claim result.ledger.settled.size == study.taxonomy.size()
+
+  // A taxon is listed just when some reads settled there, in these samples or in a blank.
+  claim every taxon in 0..study.taxonomy.size() {
+    result.findings.has(taxon)
+      == (has_reads(study, scope, taxon) or has_reads(study, blanks_of(study), taxon))
   }
 
+  claim every taxon, finding in result.findings {
+    finding.taxon == taxon
+      and has_its_counts(finding, study, result.ledger)
+      and has_its_marks(finding, study, scope)
+  }
+
+  ledger = study.ledger(scope)
+  (in_scope, in_blanks) = (gather(study, scope), gather(study, blanks_of(study)))
   var findings = Map<Taxon, Finding>()
   for taxon in 0..study.taxonomy.size() {
-    sequences = in_scope.get(taxon) else in_blanks.get(taxon) else continue
+    (counted, traced) = (in_scope[taxon], in_blanks[taxon])
+    if counted.is_empty() and traced.is_empty() { continue }
+    sequences = if counted.is_empty() { traced } else { counted }
     findings[taxon] = Finding {
       taxon,
       is_species: study.taxonomy.species_of(taxon) is not none,
@@ -47,18 +58,101 @@ pub fn Report.new(study: Study, scope: Scope) -> Report {
       blank_reads: study.traces[taxon],
       candidates: study.candidates(sequences),
       excluded_candidates: study.excluded_candidates(sequences),
-      exclusions: study.exclusions_behind(in_scope.get(taxon) else []),
+      exclusions: exclusions_at(study, scope, taxon, counted),
       dependent_reads: ledger.dependent[taxon],
-      trace_exclusions: study.exclusions_behind(in_blanks.get(taxon) else []),
+      trace_exclusions: exclusions_at(study, blanks_of(study), taxon, traced),
     }
   }
 
   Report { scope, within: study.taxonomy.add_up(ledger.settled), ledger, findings }
 }
 
+// No minimum applies in the blanks.
+pub fn blanks_of(study: Study) -> Scope {
+  claim result.samples == study.blanks and result.min_reads == 0
+
+  Scope { samples: study.blanks }
+}
+
+// Returns, for each taxon, the sequences that have reads there.
+fn gather(study: Study, scope: Scope) -> List<List<Size>> {
+  claim result.size == study.taxonomy.size()
+  claim every taxon in 0..result.size { are_all_at(result[taxon], study, scope, taxon) }
+  claim every taxon in 0..result.size { (result[taxon].size > 0) == has_reads(study, scope, taxon) }
+
+  var groups = List.filled(study.taxonomy.size(), List<Size>())
+  for sequence, row in study.rows {
+    invariant groups.size == study.taxonomy.size()
+    invariant every taxon in 0..groups.size {
+      every earlier: Size {
+        groups[taxon].has(earlier)
+          == (earlier < sequence and is_counted_at(study.rows[earlier], scope, taxon))
+      }
+    }
+
+    taxon = row.placement.outcome.taxon() else continue
+    if row.share(scope).kept > 0 { groups[taxon].push(sequence) }
+  }
+
+  groups
+}
+
+fn exclusions_at(study: Study, scope: Scope, taxon: Taxon, sequences: [Size]) -> List<Taxon> {
+  proved require are_all_at(sequences, study, scope, taxon)
+  claim are_behind(result, study, scope, taxon)
+
+  study.exclusions_behind(sequences)
+}
+
+pub spec fn is_counted_at(row: Row, scope: Scope, taxon: Taxon) -> Bool {
+  row.placement.outcome == :settled(taxon) and kept_reads(row, scope) > 0
+}
+
+spec fn are_all_at(sequences: [Size], study: Study, scope: Scope, taxon: Taxon) -> Bool {
+  every sequence: Size {
+    sequences.has(sequence)
+      == (sequence < study.rows.size and is_counted_at(study.rows[sequence], scope, taxon))
+  }
+}
+
+pub spec fn has_reads(study: Study, scope: Scope, taxon: Taxon) -> Bool {
+  any row in study.rows { is_counted_at(row, scope, taxon) }
+}
+
+// Whether any of the reads at a taxon are from a sequence that `place` marked.
+pub spec fn has_marked_reads(study: Study, scope: Scope, taxon: Taxon) -> Bool {
+  any row in study.rows {
+    is_counted_at(row, scope, taxon) and row.placement.decisive.size > 0
+  }
+}
+
+// Whether these are all the exclusions that the reads at a taxon rest on, and no others.
+pub spec fn are_behind(exclusions: [Taxon], study: Study, scope: Scope, taxon: Taxon) -> Bool {
+  (exclusions.size > 0) == has_marked_reads(study, scope, taxon) and every branch: Taxon {
+    exclusions.has(branch) == any row in study.rows {
+      is_counted_at(row, scope, taxon) and study.rests_on(row, branch)
+    }
+  }
+}
+
+pub spec fn has_its_marks(finding: Finding, study: Study, scope: Scope) -> Bool {
+  are_behind(finding.exclusions, study, scope, finding.taxon)
+    and are_behind(finding.trace_exclusions, study, blanks_of(study), finding.taxon)
+}
+
+pub spec fn has_its_counts(finding: Finding, study: Study, ledger: Ledger) -> Bool {
+  ledger.settled.get(finding.taxon) == finding.reads
+    and ledger.dependent.get(finding.taxon) == finding.dependent_reads
+    and study.traces.get(finding.taxon) == finding.blank_reads
+}
+
 pub fn Finding.is_ambiguous(self) -> Bool { @reads > 0 and not @is_species }
 
-pub fn Finding.depends_on_exclusion(self) -> Bool { @exclusions.size + @trace_exclusions.size > 0 }
+pub fn Finding.depends_on_exclusion(self) -> Bool {
+  claim result == not (@exclusions.is_empty() and @trace_exclusions.is_empty())
+
+  @exclusions.size + @trace_exclusions.size > 0
+}
 
 pub fn Finding.status(self) -> Str {
   if @reads == 0 { "Only in blanks" } else if @is_species { "Species" } else { "Ambiguous" }
@@ -76,6 +170,8 @@ pub fn Finding.describe_candidates(self, study: Study, most: Size? = none) -> Te
 
 // Says which exclusions it depends on, or is empty if there are none.
 pub fn Finding.dependence(self, study: Study) -> Text {
+  claim result.is_empty() == not @depends_on_exclusion()
+
   var sentences = List<Text>()
   if not @exclusions.is_empty() {
     part = "{@dependent_reads.with_commas()} of its {@reads.with_commas()} reads depend"
@@ -93,6 +189,8 @@ pub fn Finding.dependence(self, study: Study) -> Text {
 
 // Returns the findings with the most reads first.
 pub fn Report.ranked(self) -> List<Finding> {
+  claim is_permutation(result, @findings.values())
+
   @findings.values().sorted_by(finding => -finding.reads)
 }
 

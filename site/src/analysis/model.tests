@@ -114,7 +114,7 @@ pub fn Model.blamed(self, sequences: [Sampled]) -> List<Text> {
 
 pub fn Model.field(self) -> List<Text> { samples.filter(sample => not @case.blanks.has(sample)) }
 
-pub fn reads_in(sequence: Sampled, chosen: [Text], at_least: Int = 0) -> Int {
+pub fn pasted_reads(sequence: Sampled, chosen: [Text], at_least: Int = 0) -> Int {
   chosen
     .map(sample => sequence.reads[samples.find(sample) else panic("it's a sample")])
     .filter(count => count >= at_least)
@@ -122,7 +122,7 @@ pub fn reads_in(sequence: Sampled, chosen: [Text], at_least: Int = 0) -> Int {
 }
 
 pub fn Model.kept(self, sequence: Sampled, chosen: [Text]) -> Int {
-  reads_in(sequence, chosen, at_least: @case.min_reads)
+  pasted_reads(sequence, chosen, at_least: @case.min_reads)
 }
 
 pub fn Model.ending(self, fate: Fate) -> List<Sampled> {
@@ -135,7 +135,7 @@ pub fn Model.reads(self, fate: Fate, chosen: [Text]) -> Int {
 
 // Returns the total, and then the assigned, unassigned and filtered reads.
 pub fn Model.balance(self, chosen: [Text]) -> List<Int> {
-  total = @case.sequences.sum(sequence => reads_in(sequence, chosen))
+  total = @case.sequences.sum(sequence => pasted_reads(sequence, chosen))
   too_few = total - @case.sequences.sum(sequence => @kept(sequence, chosen))
   [
     total,
@@ -172,7 +172,7 @@ pub fn Model.verdict(self, sequence: Sampled, chosen: [Text]) -> (Text, Text) {
     :unassigned => ("Unassigned", "No match is good enough")
   }
 
-  if reads_in(sequence, chosen) == 0 { return ("No reads", said) }
+  if pasted_reads(sequence, chosen) == 0 { return ("No reads", said) }
   if @kept(sequence, chosen) == 0 { ("Filtered out", said) } else { (counted_as, said) }
 }
 
@@ -194,7 +194,7 @@ pub fn Model.species_list(self, chosen: [Text]) -> List<Listed> {
 
 pub fn Model.listed(self, name: Str, chosen: [Text]) -> Listed? {
   counted = @ending(:at(name)).filter(sequence => @kept(sequence, chosen) > 0)
-  traced = @ending(:at(name)).filter(sequence => reads_in(sequence, @case.blanks) > 0)
+  traced = @ending(:at(name)).filter(sequence => pasted_reads(sequence, @case.blanks) > 0)
   if counted.is_empty() and traced.is_empty() { return none }
 
   level = if counted.is_empty() {
@@ -210,7 +210,7 @@ pub fn Model.listed(self, name: Str, chosen: [Text]) -> Listed? {
     name,
     level,
     reads: @reads(:at(name), chosen),
-    in_blanks: traced.sum(sequence => reads_in(sequence, @case.blanks)),
+    in_blanks: traced.sum(sequence => pasted_reads(sequence, @case.blanks)),
     candidates: @candidates(witnesses),
     rivals: @rivals(witnesses),
     caveat: @joint_caveat(counted, traced, chosen),
@@ -243,7 +243,7 @@ pub fn Model.species_counts(self, chosen: [Text]) -> (Int, Int, Int) {
     if counted.is_empty() { continue }
     found += 1
     if counted.all(it => @caveat(it) != "") { dependent += 1 }
-    if inside.any(it => reads_in(it, @case.blanks) > 0) { in_blanks += 1 }
+    if inside.any(it => pasted_reads(it, @case.blanks) > 0) { in_blanks += 1 }
   }
 
   (found, dependent, in_blanks)

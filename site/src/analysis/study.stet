@@ -1,9 +1,11 @@
 // A survey with the analyst's choices applied: where every sequence has settled.
 import ../input/survey { Sequence, Survey }
-import ../rules/ledger { Ledger, Row, Sample, Scope, are_traces_of, is_account_of, tally, traces }
+import ../rules/ledger {
+  Ledger, Row, Sample, Scope, are_traces_of, is_account_of, reads_in, tally, traces,
+}
 import ../rules/placement { place, remaining }
 import ../rules/settling { Closeness, Match, are_in_tree, close_matches, keeps_up }
-import ../rules/tree { Taxon, Tree }
+import ../rules/tree { Taxon, Tree, is_within }
 import ./choices { Choices, Thresholds }
 import ./taxonomy { Taxonomy, is_drawn_from }
 
@@ -31,6 +33,13 @@ pub type Study {
       min_score: @thresholds.min_score,
       margin: @thresholds.margin,
     })
+  }
+
+  // Each mark has an exclusion to blame.
+  claim every row in @rows {
+    every hit in row.placement.decisive {
+      any branch in @excluded { is_within(@taxonomy.tree, hit.taxon, branch) }
+    }
   }
 
   claim @traces.size == @taxonomy.size() and are_traces_of(@traces, @rows, @blanks)
@@ -154,6 +163,9 @@ pub fn Study.ledger(self, scope: Scope) -> Ledger {
 }
 
 pub fn Study.blank_reads(self, sequence: Size) -> Int {
+  require sequence < @rows.size
+  claim result == @blanks.sum(blank => reads_in(@rows[sequence], blank))
+
   @rows[sequence].share(Scope { samples: @blanks }).total()
 }
 
@@ -190,15 +202,38 @@ pub fn Study.exclusions_over(self, taxon: Taxon) -> List<Taxon> {
   @excluded.filter(branch => @taxonomy.tree.contains(branch, taxon))
 }
 
+// Whether `branch` is excluded, and holds a match that would move this row if it were put back.
+pub spec fn Study.rests_on(self, row: Row, branch: Taxon) -> Bool {
+  @excluded.has(branch)
+    and any hit in row.placement.decisive { is_within(@taxonomy.tree, hit.taxon, branch) }
+}
+
 // Returns the excluded branches that the outcome of any of these sequences depends on.
 pub fn Study.exclusions_behind(self, sequences: [Size]) -> List<Taxon> {
-  @excluded.filter(
+  require sequences.all(sequence => sequence < @rows.size)
+  claim every branch: Taxon {
+    result.has(branch) == any sequence in sequences { @rests_on(@rows[sequence], branch) }
+  }
+
+  // So there's an exclusion to name just when one of them has the mark that `place` gives.
+  claim (result.size > 0)
+    == any sequence in sequences { @rows[sequence].placement.depends_on_exclusion() }
+
+  exclusions = @excluded.filter(
     branch => sequences.any(
       sequence => @rows[sequence].placement.decisive.any(
         hit => @taxonomy.tree.contains(branch, hit.taxon)
       )
     )
   )
+
+  prove every sequence in sequences {
+    if @rows[sequence].placement.decisive.first() is some(hit) {
+      any branch in exclusions { is_within(@taxonomy.tree, hit.taxon, branch) }
+    }
+  }
+
+  exclusions
 }
 
 pub fn Study.names(self, taxa: [Taxon], most: Size? = none) -> Text {

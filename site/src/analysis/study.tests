@@ -2,7 +2,7 @@ import ../example/example
 import ../input/survey { read_survey }
 import ./cases { draw_case }
 import ./choices { Exclusion }
-import ./model { Fate, Model, key_of, reads_in, samples }
+import ./model { Fate, Model, key_of, pasted_reads, samples }
 
 pub fn example_study(excluded: [Str] = []) -> Study {
   var choices = Choices {}
@@ -92,6 +92,6 @@ test "the account of each choice of samples agrees with the model" (seed: Int) {
 
   for name in model.taxa() {
     expect study.traces[taxon_of(study, name)]
-      == model.ending(:at(name)).sum(sequence => reads_in(sequence, model.case.blanks))
+      == model.ending(:at(name)).sum(sequence => pasted_reads(sequence, model.case.blanks))
   }
 }
