@@ -1,65 +1,95 @@
 // The files that the analyst takes away. They cover every sample, whichever one is shown.
 import csv
+import ../rules/ledger { Ledger, Scope }
 import ../rules/tree { Taxon }
 import ../words { score_text }
 import ./choices { Choices }
 import ./corrections { effect_of }
 import ./explain { counted_as, dependence_of, describe_outcome }
-import ./findings { Report }
+import ./findings { Finding, Report, is_report_of, needs_mark }
 import ./study { Study, positions }
 
 // Excel needs this mark to read a file as UTF-8.
 const byte_order_mark = "\u{feff}"
 
+const species_headings: List<Text> = [
+  "Identification", "Common name", "Lineage", "Level", "Close matches", "Exclusions",
+  "Trace in blanks", "All samples but blanks",
+]
+
+const sequence_headings: List<Text> = [
+  "Sequence", "Counted as", "Its matches say", "Close matches", "Exclusions", "Reads",
+  "Under the minimum", "In blanks",
+]
+
 // Each sample's column adds up to all of its reads, since the last two rows hold those that weren't
 // assigned.
 pub fn species_csv(study: Study) -> Text {
   report = Report(study, study.scope(study.field_samples()))
-  ledgers = [report.ledger].list()
-    + positions(study.samples.size).map(sample => study.ledger(study.scope([sample])))
-  var sheet = csv.Writer.for_people(',')
-  headings: List<Text> = [
-    "Identification",
-    "Common name",
-    "Lineage",
-    "Level",
-    "Close matches",
-    "Exclusions",
-    "Trace in blanks",
-    "All samples but blanks",
-  ]
-  sheet.write_row(
-    headings + positions(study.samples.size).map(sample => sample_heading(study, sample))
-  )
-  for finding in report.ranked() {
-    name = study.taxonomy.node(finding.taxon).name
-    cells: List<Text> = [
-      name.latin,
-      name.common,
-      lineage_of(study, finding.taxon),
-      finding.status(),
-      finding.describe_candidates(study),
-      finding.dependence(study),
-      "{finding.blank_reads}",
-    ]
-    sheet.write_row(cells + ledgers.map(ledger => "{ledger.settled[finding.taxon]}"))
-  }
-
-  sheet.write_row(leftover_row("Unassigned", ledgers.map(ledger => ledger.unassigned())))
-  sheet.write_row(leftover_row("Filtered out", ledgers.map(ledger => ledger.filtered())))
-  "{byte_order_mark}{sheet.take_text()}"
+  samples = positions(study.samples.size)
+  ledgers = [report.ledger].list() + samples.map(sample => study.ledger(study.scope([sample])))
+  var rows = species_rows(study, report, ledgers)
+  rows.push(leftover_row("Unassigned", ledgers.map(ledger => ledger.unassigned())))
+  rows.push(leftover_row("Filtered out", ledgers.map(ledger => ledger.filtered())))
+  as_csv(species_headings + samples.map(sample => sample_heading(study, sample)), rows)
 }
 
-pub fn sequences_csv(study: Study) -> Text {
+fn species_rows(study: Study, report: Report, ledgers: [Ledger]) -> List<List<Text>> {
+  proved require is_report_of(report, study)
+
+  // Each finding has a row, and no row is without its mark.
+  claim result.size == report.findings.size
+  claim every taxon, _ in report.findings {
+    any cells in result { is_species_row(cells, study, report.scope, taxon) }
+  }
+
+  claim every cells in result {
+    any taxon, _ in report.findings { is_species_row(cells, study, report.scope, taxon) }
+  }
+
+  report.ranked().map(finding => species_row(study, finding, ledgers))
+}
+
+// Whether a row names this taxon, and has an Exclusions cell just when it depends on one.
+spec fn is_species_row(cells: [Text], study: Study, scope: Scope, taxon: Taxon) -> Bool {
+  cells.size > 5
+    and cells[0] == study.taxonomy.latin(taxon)
+    and (cells[5] != "") == needs_mark(study, scope, taxon)
+}
+
+fn species_row(study: Study, finding: Finding, ledgers: [Ledger]) -> List<Text> {
+  claim result.size > 5 and result[0] == study.taxonomy.latin(finding.taxon)
+  claim (result[5] != "") == finding.depends_on_exclusion()
+
+  name = study.taxonomy.node(finding.taxon).name
+  cells: List<Text> = [
+    name.latin,
+    name.common,
+    lineage_of(study, finding.taxon),
+    finding.status(),
+    finding.describe_candidates(study),
+    finding.dependence(study),
+    "{finding.blank_reads}",
+  ]
+  cells + ledgers.map(ledger => "{ledger.settled[finding.taxon]}")
+}
+
+pub fn sequences_csv(study: Study) -> Text { as_csv(sequence_headings, sequence_rows(study)) }
+
+fn sequence_rows(study: Study) -> List<List<Text>> {
+  // Each sequence has a row, with an Exclusions cell just when it depends on one.
+  claim result.size == study.sequences.size
+  claim every i, cells in result {
+    cells.size > 4
+      and cells[0] == study.sequences[i].name
+      and (cells[4] != "") == study.rows[i].placement.depends_on_exclusion()
+  }
+
   scope = study.scope(study.field_samples())
-  var sheet = csv.Writer.for_people(',')
-  sheet.write_row([
-    "Sequence", "Counted as", "Its matches say", "Close matches", "Exclusions", "Reads",
-    "Under the minimum", "In blanks",
-  ])
-  for sequence, row in study.rows {
+  positions(study.rows.size).map(sequence => {
+    row = study.rows[sequence]
     share = row.share(scope)
-    sheet.write_row([
+    [
       study.sequences[sequence].name,
       counted_as(row.placement.outcome, share),
       describe_outcome(study, row.placement.outcome),
@@ -68,9 +98,14 @@ pub fn sequences_csv(study: Study) -> Text {
       "{share.total()}",
       "{share.too_few}",
       "{study.blank_reads(sequence)}",
-    ])
-  }
+    ]
+  })
+}
 
+fn as_csv(headings: [Text], rows: [List<Text>]) -> Text {
+  var sheet = csv.Writer.for_people(',')
+  sheet.write_row(headings)
+  for row in rows { sheet.write_row(row) }
   "{byte_order_mark}{sheet.take_text()}"
 }
 

@@ -29,20 +29,7 @@ pub data Report {
 }
 
 pub fn Report.new(study: Study, scope: Scope) -> Report {
-  claim result.scope == scope and is_account_of(result.ledger, study.rows, scope)
-  claim result.ledger.settled.size == study.taxonomy.size()
-
-  // A taxon is listed just when some reads settled there, in these samples or in a blank.
-  claim every taxon in 0..study.taxonomy.size() {
-    result.findings.has(taxon)
-      == (has_reads(study, scope, taxon) or has_reads(study, blanks_of(study), taxon))
-  }
-
-  claim every taxon, finding in result.findings {
-    finding.taxon == taxon
-      and has_its_counts(finding, study, result.ledger)
-      and has_its_marks(finding, study, scope)
-  }
+  claim result.scope == scope and is_report_of(result, study)
 
   ledger = study.ledger(scope)
   (in_scope, in_blanks) = (gather(study, scope), gather(study, blanks_of(study)))
@@ -102,6 +89,27 @@ fn exclusions_at(study: Study, scope: Scope, taxon: Taxon, sequences: [Size]) ->
   claim are_behind(result, study, scope, taxon)
 
   study.exclusions_behind(sequences)
+}
+
+// Whether a report accounts for a study's reads, and lists just the taxa where some settled, in its
+// samples or in a blank.
+pub spec fn is_report_of(report: Report, study: Study) -> Bool {
+  report.ledger.settled.size == study.taxonomy.size()
+    and is_account_of(report.ledger, study.rows, report.scope)
+    and (every taxon in 0..study.taxonomy.size() {
+      report.findings.has(taxon)
+        == (has_reads(study, report.scope, taxon) or has_reads(study, blanks_of(study), taxon))
+    })
+    and every taxon, finding in report.findings {
+      finding.taxon == taxon
+        and has_its_counts(finding, study, report.ledger)
+        and has_its_marks(finding, study, report.scope)
+    }
+}
+
+// Whether rule 3 applies to a taxon, for its reads in these samples or for its trace.
+pub spec fn needs_mark(study: Study, scope: Scope, taxon: Taxon) -> Bool {
+  has_marked_reads(study, scope, taxon) or has_marked_reads(study, blanks_of(study), taxon)
 }
 
 pub spec fn is_counted_at(row: Row, scope: Scope, taxon: Taxon) -> Bool {

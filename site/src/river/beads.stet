@@ -36,6 +36,8 @@ pub data Bead {
 
 // The beads keep the order of their sequences, since one that's reordered would jump and not glide.
 pub fn string_beads(study: Study, report: Report, layout: Layout) -> List<Bead> {
+  claim every bead in result { has_its_mark(bead, study) }
+
   // The beads shrink when no sequence stands out, or a large survey would be all beads.
   largest = study.rows.map(row => row.share(report.scope).total()).max() else return []
   full_size = max(largest, report.ledger.total / 6)
@@ -60,8 +62,21 @@ pub fn string_beads(study: Study, report: Report, layout: Layout) -> List<Bead> 
   beads.sorted_by(bead => (bead.sequence, bead.id))
 }
 
+// Whether a bead that's in the tree is marked just when its sequence is.
+pub spec fn has_its_mark(bead: Bead, study: Study) -> Bool {
+  if bead.kind is :species | :ambiguous {
+    study.rows.get(bead.sequence)?.placement.depends_on_exclusion() == bead.is_dependent
+  } else {
+    true
+  }
+}
+
 // A sequence has a second bead for the reads that it loses to the minimum.
 fn gather(study: Study, report: Report, layout: Layout) -> Map<Spot, List<Bead>> {
+  claim every _, group in result {
+    every bead in group { has_its_mark(bead, study) }
+  }
+
   var groups = Map<Spot, List<Bead>>()
   for sequence, row in study.rows {
     share = row.share(report.scope)

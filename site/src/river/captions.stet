@@ -1,7 +1,7 @@
 // What the river says beside each stop.
-import ../analysis/findings { Report }
+import ../analysis/findings { Report, is_report_of, needs_mark }
 import ../analysis/study { Study }
-import ../rules/tree { Taxon }
+import ../rules/tree { Taxon, is_within }
 import ./layout { Stop }
 
 // The latin name and its note have to share this many characters.
@@ -19,6 +19,13 @@ pub data Caption {
 
 // A folded branch answers for all that it hides, including the warnings.
 pub fn Caption.new(study: Study, report: Report, taxon: Taxon, stop: Stop) -> Caption {
+  claim if is_report_of(report, study) {
+    result.is_dependent == any shown in 0..study.taxonomy.size() {
+      (shown == taxon or (stop.is_folded and is_within(study.taxonomy.tree, shown, taxon)))
+        and needs_mark(study, report.scope, shown)
+    }
+  }
+
   node = study.taxonomy.node(taxon)
   findings = if stop.is_folded {
     report.findings.values().filter(finding => study.taxonomy.tree.contains(taxon, finding.taxon))
