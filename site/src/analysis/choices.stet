@@ -8,6 +8,8 @@ pub type MinReads = Int where 0 <= it <= 1_000_000, "Use a whole number from 0 t
 pub data Thresholds is Json { min_score: Score = 97, margin: Score = 1, min_reads: MinReads = 10 }
 
 pub fn Thresholds.closeness(self) -> Closeness {
+  claim result.min_score == @min_score and result.margin == @margin
+
   Closeness { min_score: @min_score, margin: @margin }
 }
 

@@ -1,5 +1,5 @@
 // The species list: each taxon where reads have settled, with its doubts.
-import ../rules/ledger { Ledger, Row, Scope, is_account_of, kept_reads }
+import ../rules/ledger { Ledger, Row, Scope, is_account_of, kept_reads, reads_ending }
 import ../rules/tree { Taxon }
 import ./study { Study }
 
@@ -35,7 +35,11 @@ pub fn Report.new(study: Study, scope: Scope) -> Report {
   (in_scope, in_blanks) = (gather(study, scope), gather(study, blanks_of(study)))
   var findings = Map<Taxon, Finding>()
   for taxon in 0..study.taxonomy.size() {
+    invariant every listed, _ in findings { listed < taxon }
+    invariant findings.values().sum(finding => finding.reads) == ledger.settled[..taxon].sum()
+
     (counted, traced) = (in_scope[taxon], in_blanks[taxon])
+    proof nothing_without_a_sequence(study.rows, scope, taxon)
     if counted.is_empty() and traced.is_empty() { continue }
     sequences = if counted.is_empty() { traced } else { counted }
     findings[taxon] = Finding {
@@ -96,6 +100,7 @@ fn exclusions_at(study: Study, scope: Scope, taxon: Taxon, sequences: [Size]) ->
 pub spec fn is_report_of(report: Report, study: Study) -> Bool {
   report.ledger.settled.size == study.taxonomy.size()
     and is_account_of(report.ledger, study.rows, report.scope)
+    and report.findings.values().sum(finding => finding.reads) == report.ledger.settled.sum()
     and (every taxon in 0..study.taxonomy.size() {
       report.findings.has(taxon)
         == (has_reads(study, report.scope, taxon) or has_reads(study, blanks_of(study), taxon))
@@ -114,6 +119,13 @@ pub spec fn needs_mark(study: Study, scope: Scope, taxon: Taxon) -> Bool {
 
 pub spec fn is_counted_at(row: Row, scope: Scope, taxon: Taxon) -> Bool {
   row.placement.outcome == :settled(taxon) and kept_reads(row, scope) > 0
+}
+
+proof fn nothing_without_a_sequence(rows: [Row], scope: Scope, taxon: Taxon) {
+  claim reads_ending(rows, scope, :settled(taxon)) == 0
+    or any row in rows { is_counted_at(row, scope, taxon) }
+
+  prove every row in rows { kept_reads(row, scope) >= 0 }
 }
 
 spec fn are_all_at(sequences: [Size], study: Study, scope: Scope, taxon: Taxon) -> Bool {

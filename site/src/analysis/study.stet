@@ -29,10 +29,9 @@ pub type Study {
   claim every i in 0..@rows.size { @rows[i].reads == @sequences[i].reads }
   claim every sequence in @sequences { are_in_tree(@taxonomy.tree, sequence.matches) }
   claim every i in 0..@rows.size {
-    @rows[i].placement == place(@taxonomy.tree, @excluded, @sequences[i].matches, Closeness {
-      min_score: @thresholds.min_score,
-      margin: @thresholds.margin,
-    })
+    place(@taxonomy.tree, @excluded, @sequences[i].matches, @thresholds.closeness()) returns _
+      and @rows[i].placement
+        == place(@taxonomy.tree, @excluded, @sequences[i].matches, @thresholds.closeness())
   }
 
   // Each mark has an exclusion to blame.
@@ -45,26 +44,8 @@ pub type Study {
   claim @traces.size == @taxonomy.size() and are_traces_of(@traces, @rows, @blanks)
 
 pub fn Study.new(survey: Survey, choices: Choices) -> Study {
-  // It has all that was pasted, and nothing else.
-  claim result.samples == survey.samples
-  claim result.sequences.size == survey.sequences.size
-  claim every i in 0..survey.sequences.size {
-    is_evidence_of(result.sequences[i], survey.sequences[i], result.taxonomy)
-  }
-
-  // It follows the analyst's choices.
+  claim has_whole_survey(result, survey) and follows_choices(result, choices)
   claim is_drawn_from(result.taxonomy, survey.classification, choices.moves())
-  claim result.thresholds == choices.thresholds
-  claim every taxon: Taxon {
-    result.excluded.has(taxon)
-      == any key, _ in choices.exclusions { result.taxonomy.find(key) == taxon }
-  }
-
-  claim is_ascending(result.blanks)
-  claim every sample: Sample {
-    result.blanks.has(sample)
-      == (sample < survey.samples.size and choices.is_blank(survey.samples[sample]))
-  }
 
   taxonomy = Taxonomy(survey.classification, choices.moves())
   excluded = choices.exclusions.keys().filter_map(key => taxonomy.find(key))
@@ -83,6 +64,28 @@ pub fn Study.new(survey: Survey, choices: Choices) -> Study {
   }
 }
 
+pub spec fn has_whole_survey(study: Study, survey: Survey) -> Bool {
+  study.samples == survey.samples
+    and study.sequences.size == survey.sequences.size
+    and every i in 0..survey.sequences.size {
+      is_evidence_of(study.sequences[i], survey.sequences[i], study.taxonomy)
+    }
+}
+
+// Whether a study has the analyst's thresholds, exclusions and blanks, and no others.
+pub spec fn follows_choices(study: Study, choices: Choices) -> Bool {
+  study.thresholds == choices.thresholds
+    and (every taxon: Taxon {
+      study.excluded.has(taxon)
+        == any key, _ in choices.exclusions { study.taxonomy.find(key) == taxon }
+    })
+    and is_ascending(study.blanks)
+    and every sample: Sample {
+      study.blanks.has(sample)
+        == (sample < study.samples.size and choices.is_blank(study.samples[sample]))
+    }
+}
+
 // Whether the evidence is the sequence as it was pasted, with every match and no other.
 pub spec fn is_evidence_of(evidence: Evidence, sequence: Sequence, taxonomy: Taxonomy) -> Bool {
   evidence.name == sequence.name
@@ -92,7 +95,8 @@ pub spec fn is_evidence_of(evidence: Evidence, sequence: Sequence, taxonomy: Tax
       taxonomy.find(key) is some(taxon) and evidence.matches.has(Match { taxon, score })
     })
     and every hit in evidence.matches {
-      sequence.scores.get(taxonomy.node(hit.taxon).key) == hit.score
+      key = taxonomy.node(hit.taxon).key
+      sequence.scores.get(key) == hit.score and taxonomy.find(key) == hit.taxon
     }
 }
 
@@ -118,7 +122,8 @@ fn place_all(
   claim result.size == sequences.size
   claim every i in 0..result.size { result[i].reads == sequences[i].reads }
   claim every i in 0..result.size {
-    result[i].placement == place(tree, excluded, sequences[i].matches, closeness)
+    place(tree, excluded, sequences[i].matches, closeness) returns _
+      and result[i].placement == place(tree, excluded, sequences[i].matches, closeness)
   }
 
   sequences.map(sequence => Row {

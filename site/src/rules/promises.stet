@@ -6,7 +6,7 @@ import ./settling {
 import ./tree { Taxon, Tree, is_within }
 
 // The prover has to know that a list of matches has room for one more. No browser comes near this.
-const most_matches = 1 << 40
+pub const most_matches = 1 << 40
 
 // A sequence is never placed where one of its close matches would be left outside. That goes for a
 // match that's close among those that remain, and for one that was close before any exclusion.
