@@ -2,7 +2,7 @@
 import json { Json }
 import ../rules/settling { Score }
 import ./classification { Classification, Entry, read_classification }
-import ./counts { read_counts }
+import ./counts { Counts, read_counts }
 import ./matches { NamedMatch, read_matches }
 import ./names { Key }
 import ./sheet { Problem }
@@ -54,6 +54,17 @@ pub fn read_survey(source: Source) -> Survey fails SourceProblem {
     fail SourceProblem { part: :counts, problem }
   }
 
+  join_tables(classification, matches, counts)
+}
+
+fn join_tables(classification: Classification, matches: [NamedMatch], counts: Counts) -> Survey {
+  // Each line of counts is one sequence, with just those reads.
+  claim result.samples == counts.samples
+  claim has_every_line(result.sequences, counts)
+
+  // A sequence has each taxon that it matched, at its best score, whether or not that's classified.
+  claim every sequence in result.sequences { has_its_matches(sequence, matches) }
+
   var survey = Survey { classification, samples: counts.samples }
   var positions = Map<Text, Size>()
   for name, reads in counts.reads {
@@ -61,7 +72,12 @@ pub fn read_survey(source: Source) -> Survey fails SourceProblem {
     survey.sequences.push(Sequence { name, scores: Map(), reads })
   }
 
-  for hit in matches {
+  for done, hit in matches {
+    invariant has_every_line(survey.sequences, counts) and survey.samples == counts.samples
+    invariant every i, sequence in survey.sequences { positions.get(sequence.name) == i }
+    invariant every name, i in positions { survey.sequences.get(i)?.name == name }
+    invariant every sequence in survey.sequences { has_its_matches(sequence, matches[..done]) }
+
     if positions.get(hit.sequence) is some(position) {
       survey.add_match(position, hit)
     } else {
@@ -70,6 +86,26 @@ pub fn read_survey(source: Source) -> Survey fails SourceProblem {
   }
 
   survey
+}
+
+spec fn has_every_line(sequences: [Sequence], counts: Counts) -> Bool {
+  lines = counts.reads.entry_list()
+  sequences.size == lines.size and every i, sequence in sequences {
+    sequence.name == lines[i].key and sequence.reads == lines[i].value
+  }
+}
+
+spec fn has_its_matches(sequence: Sequence, matches: [NamedMatch]) -> Bool {
+  (every hit in matches {
+    if hit.sequence == sequence.name {
+      sequence.scores.get(hit.name.key()) is some(best) and best >= hit.score
+    }
+  })
+    and every key, best in sequence.scores {
+      any hit in matches {
+        hit.sequence == sequence.name and hit.name.key() == key and hit.score == best
+      }
+    }
 }
 
 // A name that the classification lacks is hung from the root. Dropping its match would let the
