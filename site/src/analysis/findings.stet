@@ -73,14 +73,6 @@ fn gather(study: Study, scope: Scope) -> List<List<Size>> {
 
   var groups = List.filled(study.taxonomy.size(), List<Size>())
   for sequence, row in study.rows {
-    invariant groups.size == study.taxonomy.size()
-    invariant every taxon in 0..groups.size {
-      every earlier: Size {
-        groups[taxon].has(earlier)
-          == (earlier < sequence and is_counted_at(study.rows[earlier], scope, taxon))
-      }
-    }
-
     taxon = row.placement.outcome.taxon() else continue
     if row.share(scope).kept > 0 { groups[taxon].push(sequence) }
   }
@@ -124,8 +116,6 @@ pub spec fn is_counted_at(row: Row, scope: Scope, taxon: Taxon) -> Bool {
 proof fn nothing_without_a_sequence(rows: [Row], scope: Scope, taxon: Taxon) {
   claim reads_ending(rows, scope, :settled(taxon)) == 0
     or any row in rows { is_counted_at(row, scope, taxon) }
-
-  prove every row in rows { kept_reads(row, scope) >= 0 }
 }
 
 spec fn are_all_at(sequences: [Size], study: Study, scope: Scope, taxon: Taxon) -> Bool {

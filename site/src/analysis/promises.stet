@@ -30,9 +30,6 @@ pub proof fn every_read_is_counted_once(survey: Survey, study: Study, report: Re
     all_reads(study.rows[i], report.scope)
       == pasted_reads(survey.sequences[i], report.scope.samples)
   }
-
-  prove study.rows.map(row => all_reads(row, report.scope))
-    == survey.sequences.map(sequence => pasted_reads(sequence, report.scope.samples))
 }
 
 // Whether the analyst has ruled out this name, or a group that holds it.
@@ -46,10 +43,6 @@ proof fn excluded_by_name(study: Study, choices: Choices, name: Key, taxon: Taxo
   require follows_choices(study, choices) and study.taxonomy.find(name) == taxon
   claim is_excluded(study.taxonomy.tree, study.excluded, taxon)
     == is_ruled_out(study, choices, name)
-
-  prove every key, _ in choices.exclusions {
-    if study.taxonomy.find(key) is some(branch) { study.excluded.has(branch) }
-  }
 }
 
 // A sequence settles at a taxon that holds every pasted match which remains and is close.
