@@ -1,4 +1,6 @@
-import ./study { example_study }
+import ./cases { draw_case }
+import ./model { Case, Model }
+import ./study { example_study, study_of }
 
 fn movement(before: [Str], after: [Str]) -> Text {
   study = example_study(after)
@@ -18,4 +20,19 @@ test "reads move down, up, across and out" {
 test "the largest moves are named, and the rest are added up" {
   expect movement(["aves", "mammalia", "lampetra"], [])
     == "Reads moved: 3,455 to Homo sapiens, 3,130 to Anas rubripes, 2,370 to Lampetra, 959 elsewhere."
+}
+
+test "a notice says when the place that it names depends on an exclusion" (seed: Int) {
+  case = draw_case(seed)
+  for sequence in case.sequences {
+    // One sequence at a time, so that its move is always among those named.
+    after = Model(Case { ..case, sequences: [sequence] })
+    before = Model(Case { ..after.case, excluded: case.excluded.filter(name => name > "D") })
+    :at(name) = after.fate(sequence) else continue
+    if before.fate(sequence) == :at(name) or after.kept(sequence, after.field()) == 0 { continue }
+    study = study_of(after)
+    caveat = if after.caveat(sequence) == "" { "" } else { " (by exclusion)" }
+    expect describe_movement(study_of(before), study, study.scope(study.field_samples()))
+      .ends_with(" to {name}{caveat}.")
+  }
 }
