@@ -13,7 +13,7 @@ It's written in Stet, whose pages are experimental. This one has been tried only
 ## Using it
 
 It opens on an invented survey, with a tour of four steps. **Paste your data** takes three tables,
-separated by tabs, commas or semicolons:
+separated by tabs, commas or semicolons. A line that begins with `# ` is a comment.
 
 | Table | Each line |
 |-|-|
@@ -49,30 +49,60 @@ The brief left these open, and this is what was decided:
 
 ## What's proved, and what's only tested
 
-These are proved for every tree, set of matches and table of counts, in site/src/rules and
-site/src/analysis/study.stet:
+The proofs begin with the three tables already split into names and numbers, and end with the values
+that the views are given. They cover every such survey and every set of choices, for the calls that
+return. The rules are stated in `rules/promises.stet` and `analysis/promises.stet`, in site/src.
+
+**The survey and the choices**
+
+- Each line of counts becomes one sequence, with just those reads, and with every taxon that it
+  matched at its best score. All of them are placed, by the analyst's thresholds and exclusions.
+- Each taxon is in the group that the classification gives it, or in the one that it was moved to.
+  That a move takes effect, and that each name is in the tree once, are only tested. That a matched
+  name is there at all is checked on every call.
+
+**Rule 1**
+
+- For the samples counted, the reads in the species list, the unassigned and the filtered add up to
+  those in the survey. Each taxon's count, its count that depends on an exclusion and its trace in
+  the blanks are just the reads that belong there. A taxon is listed just when it has some.
+- "All samples but blanks" has each such sample once. Guessing a blank from its name is only tested,
+  and so is which reasons go under "Unassigned" and which under "Filtered out".
+
+**Rule 2**
 
 - A sequence settles at exactly the common ancestor of its remaining close matches, and never inside
   an excluded branch. It settles nowhere only if no remaining match reaches the minimum score.
+
+**Rule 3**
+
 - A sequence that isn't marked as depending on an exclusion stays where it is whichever exclusions
   are taken back, even all of them. One that's marked would be moved by one of its excluded matches.
-- For the samples counted, the assigned, unassigned and filtered reads add up to the total. Each
-  taxon's count, its count that depends on an exclusion and its trace in the blanks are just the
-  reads that belong there. Placing the sequences drops none, repeats none and changes no count.
+- A taxon of any rank is marked just when a marked sequence has reads there, in the samples counted
+  or in a blank. It has the exclusions that those sequences rest on, and no others.
+- Just what's marked gets a sentence that says so, and a filled Exclusions cell in its row of either
+  CSV file. The same goes for the flag that's given to a label in the river, folded or not, and to a
+  bead in the tree. The wording, and drawing the flags, are only tested.
 
-All the rest is only tested: reading the pasted text, building and correcting the tree, looking up
-names in it, choosing the samples, naming the exclusions behind a mark, the totals for whole
-branches, and all that the page shows, saves and downloads. The path from pasted text to counts is
-compared with a slow model on generated surveys, and page tests read back the figures and the drawing.
+**All the rest is only tested:** reading the pasted text, telling when two names are the same, the
+lists of close matches, the count of species, the totals for whole branches, the river's layout and
+which beads it has, the other cells of the downloads and writing them as CSV, and all that the page
+passes to these functions, draws and saves.
+
+Most of that is compared with a slow model, `analysis/model.tests`, on thousands of drawn surveys.
+Each has its own tree, corrections, exclusions, thresholds and blanks, and many have matched names
+that the classification lacks. Seven of them are also opened in the page, where the tree, the lists
+and the inspector are read back for each sample, and both CSV files are downloaded. The drawn
+surveys have at most eight names and four samples, so size is tested by one survey of 60,000 matches.
 
     stet prove --thorough
     stet test --thorough --scripts
 
 ## The code
 
-In site/src, `rules` has the proved core, `input` reads the tables, `analysis` applies the analyst's
-choices, and `river` lays out the picture. None of those has vars or views. `state`, `focus` and
-`decide` hold and change the page's state, and `views` draws it.
+In site/src, `rules` places and counts sequences, `input` reads the tables, `analysis` applies the
+analyst's choices, and `river` lays out the picture. None of those has vars or views. `state`, `focus`
+and `decide` hold and change the page's state, and `views` draws it.
 
 It uses Stet's look, data tables, tree view, code field, combobox, dialog, menus, tabs, toasts,
 tooltips, shortcuts, uploads, icons and undo. These parts were left:
