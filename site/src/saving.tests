@@ -1,6 +1,6 @@
 import test_tabs { css, open_tab, wait }
 import ./app
-import ./steps { balance, paste_pond, river, rule_out }
+import ./steps { balance, field, paste_pond, river, rule_out }
 
 with test_tabs
 
@@ -47,4 +47,22 @@ test "saved data that's damaged leaves a page that still works" {
   tab.click("Fill in the example")
   tab.click("Settle the reads")
   expect balance(tab)[0] == "113,012"
+}
+
+test "data that's too large to save leaves the saved study as it was" {
+  tab = open_tab("/")
+  tab.click("Paste your data")
+  paste_pond(tab)
+  tab.click("Settle the reads")
+  rule_out(tab, "Lissotriton helveticus")
+
+  tab.add_file("large.csv", "text/csv", "# {"x".repeat(6_000_000)}\nid,Weir\nASV09,77".bytes)
+  tab.click("Edit your data")
+  tab.click("Fill in the example")
+  tab.drop_files(field("Read counts"), ["large.csv"])
+  tab.click("Settle the reads")
+  rule_out(tab, "Homo sapiens")
+  expect tab.has_text(css(".page > .alert"), "couldn't save your work")
+  tab.reload()
+  expect river(tab) == ["Lissotriton vulgaris 60", "Homo sapiens 25"]
 }
