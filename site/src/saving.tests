@@ -1,4 +1,5 @@
-import test_tabs { css, open_tab, wait }
+import random
+import test_tabs { BrowserTab, css, open_tab, wait }
 import ./app
 import ./steps { balance, field, paste_pond, river, rule_out }
 
@@ -65,4 +66,61 @@ test "data that's too large to save leaves the saved study as it was" {
   expect tab.has_text(css(".page > .alert"), "couldn't save your work")
   tab.reload()
   expect river(tab) == ["Lissotriton vulgaris 60", "Homo sapiens 25"]
+}
+
+// There's room for a long table or a long reason, but not for both, and never for a longer table.
+const taken_bytes = 5_100_000
+const long_bytes = 90_000
+
+// Her first decision is an exclusion, and each later one adds to its reason.
+type Step = short_data | long_data | longer_data | decide | undo | redo
+
+fn load_counts(tab: BrowserTab, reads: Int, padding: Int) {
+  counts = "# {"x".repeat(padding)}\nid,Weir\nASV01,{reads}"
+  tab.add_file("{reads}.csv", "text/csv", counts.bytes)
+  tab.click(css(".masthead .primary"))
+  tab.click("Fill in the example")
+  tab.drop_files(field("Read counts"), ["{reads}.csv"])
+  tab.click("Settle the reads")
+}
+
+fn perform(tab: BrowserTab, step: Step, number: Int) {
+  match step {
+    :short_data => load_counts(tab, 100 + number, 0)
+    :long_data => load_counts(tab, 100 + number, long_bytes)
+    :longer_data => load_counts(tab, 100 + number, 2 * long_bytes)
+    :decide if tab.count(css(".reason")) == 0 => rule_out(tab, "Salmo marmoratus")
+    :decide => tab.paste(css(".reason"), "y".repeat(long_bytes))
+    :undo => if not tab.is_disabled("Undo") { tab.click("Undo") }
+    :redo => if not tab.is_disabled("Redo") { tab.click("Redo") }
+  }
+}
+
+// Returns the data and the decisions that a tab shows.
+fn work_in(tab: BrowserTab) -> List<Text> {
+  reason = if tab.count(css(".reason")) == 0 { "" } else { tab.value(css(".reason")) }
+  river(tab) + [Text("{reason.size}")]
+}
+
+// After each step, a second tab shows what a reload would bring back.
+fn expect_whole_saves(steps: [Step]) {
+  (tab, witness) = (open_tab("/"), open_tab("/"))
+  tab.store(:local, "taken", "z".repeat(taken_bytes))
+  var saved = work_in(tab)
+  for number, step in steps {
+    perform(tab, step, number)
+    wait(7s)
+    if tab.count(css(".page > .alert")) == 0 { saved = work_in(tab) }
+    expect work_in(witness) == saved
+  }
+}
+
+test "what's saved is always the last work that was shown with no warning" {
+  set_time_limit(120s)
+  var rng = random.new(each(0..5))
+  expect_whole_saves(List.filled_by(10, _ => Step.all[rng.below(Step.all.size)]))
+}
+
+test "data isn't saved without its decisions" {
+  expect_whole_saves([:long_data, :decide, :decide, :short_data, :undo, :redo])
 }
