@@ -109,7 +109,7 @@ fn expect_whole_saves(steps: [Step]) {
   var saved = work_in(tab)
   for number, step in steps {
     perform(tab, step, number)
-    wait(7s)
+    wait(1s)
     if tab.count(css(".page > .alert")) == 0 { saved = work_in(tab) }
     expect work_in(witness) == saved
   }
@@ -122,5 +122,6 @@ test "what's saved is always the last work that was shown with no warning" {
 }
 
 test "data isn't saved without its decisions" {
+  set_time_limit(120s)
   expect_whole_saves([:long_data, :decide, :decide, :short_data, :undo, :redo])
 }

@@ -17,9 +17,12 @@ live saved_source =
 live saved_choices =
   storage.slot("choices", Choices {}, shows_notice: false, on.outside_change: forget_history())
 
-pub live source = @saved_source.value
-pub live choices = @saved_choices.value
-pub live is_unsaved = @saved_source.has_failed or @saved_choices.has_failed
+// Work that the browser had no room for. The slots still hold the last version that it took.
+var unsaved: Version? = none
+
+pub live source = @unsaved?.source else @saved_source.value
+pub live choices = @unsaved?.choices else @saved_choices.value
+pub live is_unsaved = @unsaved is not none
 
 pub var history = undo.History<Version>.new()
 var is_adjusting = false
@@ -78,7 +81,7 @@ fn apply(make_change: fn(edit Choices)) -> Bool {
   make_change(edit next)
   if next == @choices { return false }
   if not @is_adjusting { @history.record(current()) }
-  @saved_choices.set(next)
+  keep(Version { source: @source, choices: next })
   true
 }
 
@@ -86,8 +89,28 @@ fn current() -> Version { Version { source: @source, choices: @choices } }
 
 fn go_to(version: Version) {
   @is_adjusting = false
-  if version.source != @source { @saved_source.set(version.source) }
+  keep(version)
+}
+
+// Saves both parts or neither, since a reload mustn't join one study's data to another's decisions.
+fn keep(version: Version) {
+  earlier = Version { source: @saved_source.value, choices: @saved_choices.value }
+  if save(version) {
+    @unsaved = none
+  } else {
+    @unsaved = version
+    _ = save(earlier)
+  }
+}
+
+fn save(version: Version) -> Bool {
+  if version.source != @saved_source.value {
+    @saved_source.set(version.source)
+    if @saved_source.has_failed { return false }
+  }
+
   @saved_choices.set(version.choices)
+  not @saved_choices.has_failed
 }
 
 // Another tab has made a change, which Undo here would erase.
