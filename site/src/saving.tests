@@ -1,6 +1,8 @@
+import json
 import random
 import test_tabs { BrowserTab, css, open_tab, wait }
 import ./app
+import ./input/survey { Source }
 import ./steps { balance, field, paste_pond, river, rule_out }
 
 with test_tabs
@@ -124,4 +126,16 @@ test "what's saved is always the last work that was shown with no warning" {
 test "data isn't saved without its decisions" {
   set_time_limit(120s)
   expect_whole_saves([:long_data, :decide, :decide, :short_data, :undo, :redo])
+}
+
+test "saved tables that the page now refuses say what to mend" {
+  tab = open_tab("/")
+  source = Source { classification: "A;B", matches: "a,A,NA\na,B,100", counts: "id,Weir\na,50" }
+  tab.store(:local, "source", json.encode(source))
+  tab.reload()
+  expect tab.has_text(css(".page"), "Matches, line 1: “NA” isn't a score.")
+  tab.click("Edit your data")
+  tab.type(field("Matches"), "a,B,100")
+  tab.click("Settle the reads")
+  expect river(tab) == ["B 50"] and tab.count(css(".page > .alert")) == 0
 }
