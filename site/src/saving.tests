@@ -1,7 +1,9 @@
 import json
 import random
 import test_tabs { BrowserTab, css, open_tab, wait }
+import ./analysis/choices { Choices, Exclusion }
 import ./app
+import ./example/example
 import ./input/survey { Source }
 import ./steps { balance, field, paste_pond, river, rule_out }
 
@@ -139,3 +141,34 @@ test "saved tables that the page now refuses say what to mend" {
   tab.click("Settle the reads")
   expect river(tab) == ["B 50"] and tab.count(css(".page > .alert")) == 0
 }
+
+type Damage = cut_choices | cut_source | bad_classification | bad_matches | bad_counts
+
+test "saved work that can't be read gets a warning, wherever it's damaged" {
+  (damage, tenths) = (each(Damage.all), each(1, 5, 9))
+  var source = example.source(), choices = Choices {}
+  source.counts += "ASV99,50,0,0,0,0,0\n"
+  choices.exclusions["homo"] = Exclusion { name: "Homo" }
+  tab = open_tab("/")
+  tab.store(:local, "source", json.encode(source))
+  tab.store(:local, "choices", json.encode(choices))
+  tab.reload()
+  expect balance(tab) == ["113,062", "106,414", "3,155", "3,493"]
+  expect tab.count(css(".page > .alert")) == 0
+
+  match damage {
+    :cut_choices => tab.store(:local, "choices", cut_short(json.encode(choices), tenths))
+    :cut_source => tab.store(:local, "source", cut_short(json.encode(source), tenths))
+    :bad_classification => source.classification = with_open_quote(source.classification, tenths)
+    :bad_matches => source.matches = with_open_quote(source.matches, tenths)
+    :bad_counts => source.counts = with_open_quote(source.counts, tenths)
+  }
+
+  if damage is not :cut_source { tab.store(:local, "source", json.encode(source)) }
+  tab.reload()
+  expect tab.count(css(".page > .alert")) == 1
+}
+
+fn cut_short(text: Str, tenths: Int) -> Text { text.first_bytes(text.size * tenths / 10) }
+
+fn with_open_quote(text: Str, tenths: Int) -> Text { "{cut_short(text, tenths)}\n\"" }
