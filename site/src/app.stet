@@ -13,6 +13,7 @@ import ./views/outline { Outline }
 import ./views/questions { Questions }
 import ./views/river { River }
 import ./views/sample_table { SampleTable }
+import ./views/save_warnings { SaveWarnings }
 import ./views/sequence_table { SequenceTable }
 import ./views/species_list { SpeciesList }
 import ./views/thresholds { ThresholdPanel }
@@ -51,11 +52,7 @@ view Page() {
       </hgroup>
       <Toolbar/>
     </header>
-    if state.is_unsaved {
-      <p class="alert warning" role="status">
-        "This browser couldn't save your work, so a reload will lose it. Download your results before you leave."
-      </p>
-    }
+    <SaveWarnings/>
     <Balance/>
     <div class="bench">
       <Workspace/>

@@ -5,7 +5,7 @@ import ./analysis/choices { Choices }
 import ./analysis/findings { Report }
 import ./analysis/study { Study }
 import ./example/example
-import ./input/survey { Source, Survey, read_survey }
+import ./input/survey { Source, SourceProblem, Survey, read_survey }
 
 // Undo goes back through new data as well as decisions.
 pub data Version { source: Source, choices: Choices }
@@ -23,6 +23,8 @@ var unsaved: Version? = none
 pub live source = @unsaved?.source else @saved_source.value
 pub live choices = @unsaved?.choices else @saved_choices.value
 pub live is_unsaved = @unsaved is not none
+pub live has_lost_source = @saved_source.is_unreadable
+pub live has_lost_choices = @saved_choices.is_unreadable
 
 pub var history = undo.History<Version>.new()
 var is_adjusting = false
@@ -31,7 +33,7 @@ var is_adjusting = false
 var sample_name: Text? = none
 
 pub live is_example = @source == example.source()
-pub live survey = read_survey(@source) catch _ { Survey {} }
+pub live (survey, refusal) = read_saved(@source)
 pub live study = Study(@survey, @choices)
 
 // The sample that's shown, unless it has left the data.
@@ -74,6 +76,12 @@ pub fn step_back() {
 pub fn step_forward() {
   var version = current()
   if @history.redo(edit version) { go_to(version) }
+}
+
+// An earlier version of the page may have saved tables that this one refuses.
+fn read_saved(tables: Source) -> (Survey, SourceProblem?) {
+  found = read_survey(tables) catch problem { return (Survey {}, problem) }
+  (found, none)
 }
 
 fn apply(make_change: fn(edit Choices)) -> Bool {
