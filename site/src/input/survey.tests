@@ -104,3 +104,20 @@ test "cells copied from a spreadsheet keep their columns, though some are empty"
   survey = survey_of(one_match, "\tA\tB\tC\r\na\t\t7\t\r\n")
   expect survey.samples == ["A", "B", "C"] and survey.sequences[0].reads == [0, 7, 0]
 }
+
+test "a line of counts isn't taken for the samples' names, though it has no matches" {
+  start = each("", "# OTU,A,B\n")
+  expect complaint(one_match, "{start}z,900,30\na,50,60").contains("has to name the samples")
+}
+
+test "a match isn't taken for a header, whatever its score" {
+  score = each("NaN", "n/a", "null", "#VALUE!")
+  expect complaint("a,Salmo salar,{score}\n{one_match}", one_count)
+    .starts_with("matches 1: “{score}” isn't a score")
+}
+
+test "two stray quotes don't swallow the lines between them" {
+  expect complaint("a\tSalmo trutta\t100\t\"\na\tSalmo salar\t100\t\"", one_count)
+    .starts_with("matches 1: A quotation mark")
+  expect complaint(one_match, "id,A\n\"z,70\ny\",80").starts_with("counts 2: A quotation mark")
+}
