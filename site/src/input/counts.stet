@@ -35,6 +35,24 @@ fn read_samples(header: Line) -> List<Text> fails Problem {
   samples
 }
 
+const heading_words: List<Text> = [
+  "id", "name", "sequence", "sequences", "seq", "seqid", "otu", "otuid", "zotu", "asv", "feature",
+  "featureid", "sample", "samples",
+]
+
+// Samples may be named by numbers, and then only the heading tells their line from a sequence's.
+pub fn Counts.may_lack_header(self) -> Bool {
+  heading = @header.cells[0]
+  is_plain_heading = not heading.bytes.any(byte => byte.is_digit())
+    and letter_runs(heading).all(word => heading_words.has(word))
+  not is_plain_heading and @samples.any(name => count_of(name) is not none)
+}
+
+fn letter_runs(name: Str) -> List<Text> {
+  letters = name.lower_ascii().bytes.map(byte => if byte is 'a'..='z' { byte } else { ' ' })
+  letters.utf8_lossy().words().list().map(word => Text(word))
+}
+
 fn check_name(name: Str, kind: Str, line: Line, is_repeated: Bool = false) fails Problem {
   if name.is_empty() { fail line.problem("A {kind} here has no name.") }
   if is_repeated { fail line.problem("The {kind} {name} is listed twice.") }
@@ -43,11 +61,13 @@ fn check_name(name: Str, kind: Str, line: Line, is_repeated: Bool = false) fails
   }
 }
 
-// An empty cell has no reads. BIOM writes 12 as "12.0", but "12.000" may be twelve thousand.
+// An empty cell has no reads.
 fn read_count(cell: Str, line: Line) -> u32 fails Problem {
   if cell.is_empty() { return 0 }
-  number = (cell.strip_suffix(".0") else cell).to_int() else -1
-  u32.of(number) else fail line.problem(
+  count_of(cell) else fail line.problem(
     "“{cell}” isn't a read count. Use a whole number, in digits alone, up to 4 billion."
   )
 }
+
+// BIOM writes 12 as "12.0", but "12.000" may be twelve thousand.
+fn count_of(cell: Str) -> u32? { u32.of(try (cell.strip_suffix(".0") else cell).to_int()) }

@@ -5,8 +5,10 @@ import ./sheet { Line, Problem, read_lines }
 
 pub data NamedMatch { sequence: Text, name: Name, score: Score }
 
+pub data Matches { header: Line?, hits: List<NamedMatch> }
+
 // Later columns are passed over, so that BLAST's tabular output can be pasted as it is.
-pub fn read_matches(text: Str) -> List<NamedMatch> fails Problem {
+pub fn read_matches(text: Str) -> Matches fails Problem {
   lines = read_lines(text)
   first = lines.first()
     else fail Problem { line: 1, message: "Paste the matches for each sequence." }
@@ -14,11 +16,11 @@ pub fn read_matches(text: Str) -> List<NamedMatch> fails Problem {
     fail first.problem("A match needs a sequence, a taxon and a score.")
   }
 
-  var matches = List<NamedMatch>()
-  for line in lines[if is_header(first) { 1 } else { 0 }..] {
+  var matches = Matches { header: if is_header(first) { first } else { none }, hits: [] }
+  for line in lines[if matches.header is none { 0 } else { 1 }..] {
     line.check_width(first.cells.size)
     if is_missing(line.cells[1]) and is_missing(line.cells[2]) { continue }  // It had no match.
-    matches.push(read_match(line))
+    matches.hits.push(read_match(line))
   }
 
   matches
@@ -36,10 +38,14 @@ fn read_match(line: Line) -> NamedMatch fails Problem {
   NamedMatch {
     sequence,
     name: read_name(taxon) else fail line.problem("This match names no taxon."),
-    score: read_score(score) else fail line.problem(
-      "“{score}” isn't a score. Use a number from 0 to 1,000,000, where higher is better."
-    ),
+    score: read_score(score) else fail bad_score(line),
   }
+}
+
+pub fn bad_score(line: Line) -> Problem {
+  line.problem(
+    "“{line.cells[2]}” isn't a score. Use a number from 0 to 1,000,000, where higher is better."
+  )
 }
 
 // An exponent is refused, since it's the mark of an E-value, where lower is better.

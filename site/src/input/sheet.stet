@@ -27,6 +27,13 @@ pub fn read_lines(text: Str) -> List<Line> fails Problem {
       message: "This line can't be split into cells: {e.kind.message()}.",
     }
   } {
+    if reader.row.any(cell => cell.has('\n') and cell.bytes.has(separator)) {
+      fail Problem {
+        line: reader.line,
+        message: "A quotation mark here runs on into the next line. Remove it, or close it.",
+      }
+    }
+
     cells = reader.row.map(cell => Text(unicode.trim(cell)))
     if cells.any(cell => not cell.is_empty()) { lines.push(Line { number: reader.line, cells }) }
   }

@@ -3,7 +3,7 @@ import json { Json }
 import ../rules/settling { Score }
 import ./classification { Classification, Entry, read_classification }
 import ./counts { Counts, read_counts }
-import ./matches { NamedMatch, read_matches }
+import ./matches { Matches, NamedMatch, bad_score, read_matches }
 import ./names { Key }
 import ./sheet { Problem }
 
@@ -49,12 +49,27 @@ pub fn read_survey(source: Source) -> Survey fails SourceProblem {
     fail SourceProblem { part: :counts, problem }
   }
 
-  if matches.any(hit => hit.sequence == counts.header.cells[0]) {
+  check_headers(matches, counts)
+  join_tables(classification, matches.hits, counts)
+}
+
+// A line that's wrongly taken for a header would lose its match or its reads.
+fn check_headers(matches: Matches, counts: Counts) fails SourceProblem {
+  if matches.header is some(header) and counts.reads.has(header.cells[0]) {
+    fail SourceProblem { part: :matches, problem: bad_score(header) }
+  }
+
+  if matches.hits.any(hit => hit.sequence == counts.header.cells[0]) {
     problem = counts.header.problem("This is a sequence. The first line has to name the samples.")
     fail SourceProblem { part: :counts, problem }
   }
 
-  join_tables(classification, matches, counts)
+  if counts.may_lack_header() {
+    problem = counts.header.problem(
+      "This looks like a sequence. The first line has to name the samples. If it does, make its first cell “sequence”."
+    )
+    fail SourceProblem { part: :counts, problem }
+  }
 }
 
 fn join_tables(classification: Classification, matches: [NamedMatch], counts: Counts) -> Survey {
