@@ -121,3 +121,9 @@ test "two stray quotes don't swallow the lines between them" {
     .starts_with("matches 1: A quotation mark")
   expect complaint(one_match, "id,A\n\"z,70\ny\",80").starts_with("counts 2: A quotation mark")
 }
+
+test "a thousands mark in a score isn't taken for a decimal mark" {
+  mark = each(",", ".")
+  expect complaint("a\tSalmo trutta\t987\na\tSalmo salar\t1{mark}204", one_count)
+    .starts_with("matches 2: “1{mark}204” could be 1204")
+}
