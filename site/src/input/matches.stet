@@ -16,14 +16,40 @@ pub fn read_matches(text: Str) -> Matches fails Problem {
     fail first.problem("A match needs a sequence, a taxon and a score.")
   }
 
-  var matches = Matches { header: if is_header(first) { first } else { none }, hits: [] }
-  for line in lines[if matches.header is none { 0 } else { 1 }..] {
+  header: Line? = if is_header(first) { first } else { none }
+  var hits = List<NamedMatch>(), scored = List<Line>()
+  for line in lines[if header is none { 0 } else { 1 }..] {
     line.check_width(first.cells.size)
     if is_missing(line.cells[1]) and is_missing(line.cells[2]) { continue }  // It had no match.
-    matches.hits.push(read_match(line))
+    hits.push(read_match(line))
+    scored.push(line)
   }
 
-  matches
+  could_be_percentages = hits.all(hit => hit.score <= 100)
+  for mark in [",", "."] { check_decimal_mark(scored, mark, could_be_percentages) }
+  Matches { header, hits }
+}
+
+// Beside a score of 987, "1,204" may be the better one. The mark is safely a decimal one if another
+// score shows that it is, or if every score has it, so that they rank the same either way.
+fn check_decimal_mark(lines: [Line], mark: Str, could_be_percentages: Bool) fails Problem {
+  marked = lines.filter(line => line.cells[2].contains(mark))
+  if marked.size == lines.size { return }
+  if not marked.all(line => could_mark_thousands(line.cells[2], mark)) { return }
+  for line in marked {
+    score = line.cells[2]
+
+    // No match is under 10% identical, but "99,401" is a likely percentage.
+    if could_be_percentages and score.cut_text(mark).0.size > 1 { continue }
+    fail line.problem(
+      "“{score}” could be {score.replace(mark, "")}. Leave out thousands marks, or give every score its decimals."
+    )
+  }
+}
+
+fn could_mark_thousands(score: Str, mark: Str) -> Bool {
+  (whole, some(rest)) = score.cut_text(mark) else return false
+  1 <= whole.size <= 3 and not whole.starts_with("0") and rest.size == 3 and not rest.ends_with("%")
 }
 
 // A score with a typing mistake still has a digit, so its line isn't dropped as a header. Nor is
