@@ -117,3 +117,24 @@ test "the findings for each choice of samples agree with the model" (seed: Int) 
     }
   }
 }
+
+fn levels_of(classification: Str, names: [Text]) -> List<Text> {
+  matches = names.map(name => "a,{name},100").join("\n")
+  study =
+    Study(read_survey(Source { classification, matches, counts: "id,Weir\na,50" }), Choices {})
+  report_of(study)
+    .ranked()
+    .map(finding => "{study.taxonomy.latin(finding.taxon)}: {finding.status()}")
+}
+
+test "a tie is ambiguous, though a group above it has a name like a species'" {
+  expect levels_of("Bony fishes;Salmo;Salmo trutta\nBony fishes;Salmo;Salmo salar", [
+    "Salmo trutta", "Salmo salar",
+  ]) == ["Salmo: Ambiguous"]
+}
+
+test "a name that says its species is unknown isn't reported as a species" {
+  expect levels_of("genus,species\nSalmo,sp", ["Salmo sp"]) == ["Salmo sp: Ambiguous"]
+  expect levels_of("Salmo;Salmo_unclassified", ["Salmo_unclassified"])
+    == ["Salmo unclassified: Ambiguous"]
+}
