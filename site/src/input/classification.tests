@@ -55,3 +55,50 @@ test "any text is read or refused, and every lineage reaches the root" (text: Te
   entries = read_classification(text) catch _ { return }
   expect entries.all((key, _) => descends_from(entries, key, root_key))
 }
+
+type Style = plain | prefixed | columns | epithets
+
+// Writes lineages that each have a class, a genus and the second word of a species' name.
+fn written(lineages: [(Text, Text, Text)], style: Style) -> Text {
+  lines = lineages.map(((class, genus, epithet)) => match style {
+    :plain | :columns => "{class};{genus};{genus} {epithet}"
+    :prefixed => "c__{class};g__{genus};s__{genus}_{epithet}"
+    :epithets => "c__{class};g__{genus};s__{epithet}"
+  })
+
+  "{if style == :columns { "class;genus;species\n" } else { "" }}{lines.join("\n")}"
+}
+
+fn species_in(text: Str) -> List<Text> {
+  read_classification(text)
+    .values()
+    .filter(entry => entry.name.rank == "species")
+    .map(entry => entry.name.latin)
+}
+
+test "however a classification is written, its species are just the real ones" {
+  class = each("Teleostei", "Bony fishes", "Ray-finned fishes", "Incertae sedis")
+  unknown = each("sp", "sp.", "spp", "spp.", "SP.", "indet", "unclassified", "unidentified")
+  text = written(
+    [
+      (class, "Salmo", "trutta"),
+      (class, "Salmo", unknown),
+      (class, "Esox", unknown),
+      (class, "Esox", "lucius"),
+    ],
+    each(Style.all),
+  )
+
+  // A group may be the last name on another line, before or after its own.
+  before = if text.starts_with("class") { text } else { "Animalia;{class}\n{text}" }
+  for whole in [text, before, "{text}\n{class}"] {
+    expect species_in(whole) == ["Salmo trutta", "Esox lucius"]
+  }
+}
+
+test "a species with no rank may hold its subspecies, or its synonyms if it's in its genus" {
+  expect species_in("Salmo trutta;Salmo trutta fario") == ["Salmo trutta"]
+  expect species_in("Squalius;Squalius cephalus;Leuciscus cephalus")
+    == ["Squalius cephalus", "Leuciscus cephalus"]
+  expect species_in("Bony fishes;Esox lucius\nEsox;Uncultured eukaryote") == ["Esox lucius"]
+}
