@@ -1,5 +1,5 @@
 // Reads a classification that has one lineage on each line, from the largest group to the smallest.
-import ./names { Key, Name, is_epithet, is_rank, read_name, root_key }
+import ./names { Key, Name, is_epithet, is_placeholder, is_rank, read_name, root_key }
 import ./sheet { Line, Problem, read_lines }
 
 // `line` is where the taxon got its parent. It's none for a name that only the matches mention.
@@ -27,7 +27,23 @@ pub fn read_classification(text: Str) -> Classification fails Problem {
     fail Problem { line: 1, message: "Paste a lineage for each species." }
   }
 
+  guess_ranks(edit entries)
   entries
+}
+
+// "Bony fishes" looks like a species, and only what it holds shows that it isn't one. A species
+// holds just its subspecies, or its synonyms too if it's listed in its genus.
+fn guess_ranks(edit entries: Classification) {
+  var groups = Set<Key>()
+  for key, entry in entries {
+    if not key.starts_with("{entry.parent} ") { _ = groups.add(entry.parent) }
+  }
+
+  for key, edit entry in entries {
+    if not groups.has(key) or key.starts_with("{entry.parent} ") {
+      entry.name = entry.name.with_guessed_rank()
+    }
+  }
 }
 
 // Columns that aren't ranks, such as an accession number, are passed over.
@@ -59,9 +75,15 @@ fn add_lineage(edit entries: Classification, names: [Name], line: Line) fails Pr
   }
 }
 
-// Some databases give a species as just "trutta", after its genus.
+// Some databases give a species as just "trutta" or "sp.", after its genus.
 fn with_genus(name: Name, parent: Name) -> Name {
-  if name.rank == "species" and parent.rank == "genus" and is_epithet(name.latin) {
+  is_half = if is_placeholder(name.latin) {
+    not name.latin.has(' ')
+  } else {
+    name.rank == "species" and is_epithet(name.latin)
+  }
+
+  if is_half and parent.rank == "genus" {
     return Name { ..name, latin: "{parent.latin} {name.latin}" }
   }
 

@@ -29,15 +29,24 @@ pub fn read_name(cell: Str, column_rank: Str = "") -> Name? {
   if is_missing(latin) { return none }
 
   // "Salmo sp." names no species, whichever column it's in.
-  if latin.ends_with(" sp.") or latin.ends_with(" spp.") or latin.ends_with(" sp") {
-    return Name { latin, common }
+  Name { latin, common, rank: if is_placeholder(latin) { "" } else { rank } }
+}
+
+// Gives a name with no rank that of a species, if it looks like one.
+pub fn Name.with_guessed_rank(self) -> Name {
+  if @rank.is_empty() and is_binomial(@latin) and not is_placeholder(@latin) {
+    return Name { ..self, rank: "species" }
   }
 
-  Name {
-    latin,
-    common,
-    rank: if rank.is_empty() and is_binomial(latin) { "species" } else { rank },
-  }
+  self
+}
+
+// Whether a name only says that the organism wasn't identified any further.
+pub fn is_placeholder(latin: Str) -> Bool {
+  name = latin.lower_ascii()
+  last = name.cut_last(' ').1 else name
+  (last.strip_suffix(".") else last) is "sp" | "spp" | "indet" | "unclassified" | "unidentified"
+    or name.cut(' ').0 is "uncultured" | "unclassified" | "unidentified" | "unknown" | "incertae"
 }
 
 pub fn is_missing(cell: Str) -> Bool { cell is "" | "NA" | "N/A" | "-" }
