@@ -127,3 +127,16 @@ test "a thousands mark in a score isn't taken for a decimal mark" {
   expect complaint("a\tSalmo trutta\t987\na\tSalmo salar\t1{mark}204", one_count)
     .starts_with("matches 2: “1{mark}204” could be 1204")
 }
+
+fn strangers_in(classification: Str, name: Str) -> List<Text> {
+  survey = read_survey(Source { classification, matches: "a\t{name}\t100", counts: one_count })
+  survey.classification.filter((_, entry) => entry.line is none).keys()
+}
+
+test "a name with a no-break space is the same name" {
+  expect strangers_in(fish, "Salmo\u{a0}trutta") == []
+}
+
+test "an epithet gets its genus from above a subgenus" {
+  expect strangers_in("genus,subgenus,species\nDaphnia,Ctenodaphnia,magna", "Daphnia magna") == []
+}
