@@ -140,3 +140,24 @@ test "a name with a no-break space is the same name" {
 test "an epithet gets its genus from above a subgenus" {
   expect strangers_in("genus,subgenus,species\nDaphnia,Ctenodaphnia,magna", "Daphnia magna") == []
 }
+
+test "every spelling of a species finds it, in every way of classifying it" {
+  gap = each(" ", "  ", "_", "\u{a0}", "\u{202f}", "\u{2009}", "\u{3000}", " \u{a0}")
+  for classification in [
+    "Daphnia;Daphnia magna",
+    "Daphnia;Daphnia{gap}magna{gap}(water flea)",
+    "g__Daphnia;s__magna",
+    "genus;subgenus;species\nDaphnia;Ctenodaphnia;magna",
+    "genus;subgenus;species\nDaphnia;Daphnia;magna",
+    "genus;subgenus;group;species\nDaphnia;;Magna group;magna",
+  ] {
+    for name in [
+      "Daphnia magna",
+      "daphnia{gap}magna",
+      "s__Daphnia{gap}magna{gap}",
+      "DAPHNIA MAGNA",
+    ] {
+      expect strangers_in(classification, name) == []
+    }
+  }
+}
