@@ -60,13 +60,14 @@ fn names_by_rank(line: Line, header: [Text]) -> List<Name> fails Problem {
 }
 
 fn add_lineage(edit entries: Classification, names: [Name], line: Line) fails Problem {
-  var parent = Name { latin: root_key }
+  var parent = Name { latin: root_key }, genus: Text? = none
   for written in names {
     if written.latin.has(';') {
       fail line.problem("This mixes semicolons with tabs or commas. Use just one kind.")
     }
 
-    name = with_genus(written, parent)
+    name = if genus is some(above) { with_genus(written, above) } else { written }
+    if name.rank == "genus" { genus = name.latin }
 
     // Some databases fill a missing rank by repeating the name above it.
     if name.key() == parent.key() { continue }
@@ -76,18 +77,14 @@ fn add_lineage(edit entries: Classification, names: [Name], line: Line) fails Pr
 }
 
 // Some databases give a species as just "trutta" or "sp.", after its genus.
-fn with_genus(name: Name, parent: Name) -> Name {
+fn with_genus(name: Name, genus: Str) -> Name {
   is_half = if is_placeholder(name.latin) {
     not name.latin.has(' ')
   } else {
     name.rank == "species" and is_epithet(name.latin)
   }
 
-  if is_half and parent.rank == "genus" {
-    return Name { ..name, latin: "{parent.latin} {name.latin}" }
-  }
-
-  name
+  if is_half { Name { ..name, latin: "{genus} {name.latin}" } } else { name }
 }
 
 fn add_taxon(edit entries: Classification, name: Name, parent: Key, line: Line) fails Problem {

@@ -22,9 +22,9 @@ pub fn Name.is_italic(self) -> Bool { @rank is "genus" | "subgenus" | "species" 
 pub fn read_name(cell: Str, column_rank: Str = "") -> Name? {
   (rank, rest) = split_rank(cell) else (column_rank, cell)
   (written, common) = split_common_name(rest)
-  spaced = written.replace("_", " ").words().list().join(" ")
+  spaced = unicode.words(written.replace("_", " ")).join(" ")
 
-  // A name that's all unusual spaces would have the root's key, and so be its own parent.
+  // A name that's all byte order marks would have the root's key, and so be its own parent.
   latin = unicode.trim(spaced)
   if is_missing(latin) { return none }
 
