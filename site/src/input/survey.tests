@@ -161,3 +161,7 @@ test "every spelling of a species finds it, in every way of classifying it" {
     }
   }
 }
+
+test "a column of sums is refused, though its name has an underscore" {
+  expect complaint(one_match, "id,A,B,total_reads\na,50,60,110").contains("looks like a sum")
+}
