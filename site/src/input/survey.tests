@@ -165,3 +165,30 @@ test "every spelling of a species finds it, in every way of classifying it" {
 test "a column of sums is refused, though its name has an underscore" {
   expect complaint(one_match, "id,A,B,total_reads\na,50,60,110").contains("looks like a sum")
 }
+
+test "a sum is refused as a row or a column, however it's spelled" {
+  words = each(
+    "Total",
+    "Totals",
+    "Sum",
+    "Grand Total",
+    "Total Reads",
+    "Total Count",
+    "Row Sums",
+    "Col Sums",
+    "Sum of Reads",
+    "Read Total",
+  )
+  for gap in [" ", "", "_", ".", "-"] {
+    joined = words.replace(" ", gap)
+    for name in [joined, joined.lower_ascii(), joined.upper_ascii(), "{joined}:", "#{joined}"] {
+      expect complaint(one_match, "id,A,{name}\na,5,5").contains("looks like a sum")
+      expect complaint(one_match, "id,A\na,5\n{name},5").contains("looks like a sum")
+    }
+  }
+}
+
+test "a sample that's only named somewhat like a sum is read" {
+  name = each("Sum1", "SUM_2026", "Sumé", "Summer", "Total Beck", "Sumida", "Reads", "Row")
+  expect complaint(one_match, "id,{name}\na,5") == ""
+}
