@@ -42,13 +42,24 @@ const heading_words: List<Text> = [
 
 // Samples may be named by numbers, and then only the heading tells their line from a sequence's.
 pub fn Counts.may_lack_header(self) -> Bool {
-  heading = @header.cells[0]
-  is_plain_heading = not heading.bytes.any(byte => byte.is_digit())
-    and letter_runs(heading).all(word => heading_words.has(word))
-  not is_plain_heading and @samples.any(name => count_of(name) is not none)
+  is_usual =
+    plain_words(@header.cells[0]) is some(words) and words.all(word => heading_words.has(word))
+  not is_usual and @samples.any(name => count_of(name) is not none)
 }
 
-fn letter_runs(name: Str) -> List<Text> {
+// The words may run together, as in "RowSums".
+fn sounds_like_sum(name: Str) -> Bool {
+  var rest = (plain_words(name) else return false).join("")
+  for word in ["grand", "row", "column", "col", "of", "reads", "read", "counts", "count"] {
+    rest = rest.replace(word, "")
+  }
+
+  rest is "total" | "totals" | "sum" | "sums"
+}
+
+// Returns a name's words in lower case, or none if it has a digit or anything outside ASCII.
+fn plain_words(name: Str) -> List<Text>? {
+  if name.bytes.any(byte => byte.is_digit() or byte > 127) { return none }
   letters = name.lower_ascii().bytes.map(byte => if byte is 'a'..='z' { byte } else { ' ' })
   letters.utf8_lossy().words().list().map(word => Text(word))
 }
@@ -56,7 +67,7 @@ fn letter_runs(name: Str) -> List<Text> {
 fn check_name(name: Str, kind: Str, line: Line, is_repeated: Bool = false) fails Problem {
   if name.is_empty() { fail line.problem("A {kind} here has no name.") }
   if is_repeated { fail line.problem("The {kind} {name} is listed twice.") }
-  if name.lower_ascii() is "total" | "totals" | "sum" | "grand total" | "total reads" {
+  if sounds_like_sum(name) {
     fail line.problem("“{name}” looks like a sum, which would count its reads twice. Remove it.")
   }
 }
