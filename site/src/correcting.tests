@@ -1,4 +1,6 @@
+import json
 import test_tabs { BrowserTab, css, open_tab, wait }
+import ./analysis/choices { Choices, Correction }
 import ./app
 import ./steps { balance, last_notice, pick, river, rule_out }
 
@@ -67,4 +69,21 @@ test "the outline moves a taxon by dragging, and repeats the warnings" {
   wait(1s)
   expect tab.texts(css("[aria-label='Your decisions'] li p"))
     .has("Moved Salmo salar into Thymallus")
+}
+
+fn corrected_in_outline(corrections: [(Text, Text)]) -> List<Text> {
+  var choices = Choices {}
+  for (name, parent) in corrections {
+    choices.corrections[name] = Correction { name, parent, parent_name: parent }
+  }
+
+  tab = open_tab("/")
+  tab.store(:local, "choices", json.encode(choices))
+  tab.reload()
+  tab.click("Classification")
+  tab.texts(css(".entry:has(.badge:not(.warning)) .latin"))
+}
+
+test "a taxon isn't called corrected when its new group isn't in the data" {
+  expect corrected_in_outline([("esox", "dodo")]) == []
 }
