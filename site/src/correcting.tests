@@ -87,3 +87,9 @@ fn corrected_in_outline(corrections: [(Text, Text)]) -> List<Text> {
 test "a taxon isn't called corrected when its new group isn't in the data" {
   expect corrected_in_outline([("esox", "dodo")]) == []
 }
+
+test "the outline marks just the taxa that have moved, whatever else was asked for" {
+  idle: List<(Text, Text)> =
+    each([], [("dodo", "aves")], [("salmo", "salmo trutta")], [("perca", "dodo")])
+  expect corrected_in_outline(idle + [("esox", "aves")]) == ["Esox"]
+}
