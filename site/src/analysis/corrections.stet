@@ -13,6 +13,11 @@ pub fn effect_of(taxonomy: Taxonomy, key: Str, correction: Correction) -> Effect
   if taxonomy.tree.parent(taxon) == parent { :applied } else { :makes_loop }
 }
 
+pub fn is_corrected(taxonomy: Taxonomy, choices: Choices, key: Str) -> Bool {
+  choices.corrections.get(key) is some(correction)
+    and effect_of(taxonomy, key, correction) == :applied
+}
+
 pub fn can_move(taxonomy: Taxonomy, taxon: Taxon, parent: Taxon) -> Bool {
   not taxonomy.tree.contains(taxon, parent) and taxonomy.tree.parent(taxon) != parent
 }

@@ -2,6 +2,7 @@
 import extra/tree_view
 import extra/tree_view/movable { Movable, Move }
 import extra/viewers/trees
+import ../analysis/corrections { is_corrected }
 import ../analysis/study { positions }
 import ../decide
 import ../focus
@@ -40,7 +41,7 @@ view Entry(taxon: Taxon) {
       <FullName taxon={taxon}/>
     </span>
     if node.is_unplaced { <span class="badge warning">" not classified"</span> }
-    if state.choices.corrections.has(node.key) { <span class="badge">" corrected"</span> }
+    if is_corrected(state.study.taxonomy, state.choices, node.key) { <span class="badge">" corrected"</span> }
     if state.report.findings.get(taxon) is some(finding) {
       if finding.reads > 0 { <small class="reads">" {reads_text(finding.reads)}"</small> }
       if finding.depends_on_exclusion() {

@@ -1,4 +1,5 @@
 // Walks a newcomer through the example, one decision at a time.
+import ../analysis/corrections { is_corrected }
 import ../decide
 import ../focus
 import ../state
@@ -17,7 +18,7 @@ live next_step = Step.all.first_where(step => not is_done(step))
 
 fn is_done(step: Step) -> Bool {
   taxon = state.study.taxonomy.find(step.taxon) else return true
-  state.choices.corrections.has(step.taxon) or not state.study.exclusions_over(taxon).is_empty()
+  is_corrected(state.study.taxonomy, state.choices, step.taxon) or not state.study.exclusions_over(taxon).is_empty()
 }
 
 action perform(step: Step) {
