@@ -93,3 +93,17 @@ test "undo and redo swap the data under any view, with something selected" {
     expect tab.is_visible("25 reads settled here.") and not tab.has_text(css("main"), "Salmo")
   }
 }
+
+test "with bit scores, a threshold's comma isn't taken for a decimal mark if it may not be one" {
+  tab = open_tab("/")
+  tab.click("Paste your data")
+  tab.type(field("Matches"), "ASV01,Salmo trutta,1204\nASV02,Salmo salar,987")
+  tab.click("Settle the reads")
+  for (typed, shown) in [("1,000", "97"), ("990,5", "990.5"), ("1000", "1000")] {
+    tab.type("Minimum score", typed)
+    tab.press("enter")
+    expect tab.value("Minimum score") == shown
+  }
+
+  expect tab.texts(css(".toast")).any(notice => notice.contains("“1,000” could be 1000."))
+}
