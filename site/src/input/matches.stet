@@ -47,7 +47,7 @@ fn check_decimal_mark(lines: [Line], mark: Str, could_be_percentages: Bool) fail
   }
 }
 
-fn could_mark_thousands(score: Str, mark: Str) -> Bool {
+pub fn could_mark_thousands(score: Str, mark: Str) -> Bool {
   (whole, some(rest)) = score.cut_text(mark) else return false
   1 <= whole.size <= 3 and not whole.starts_with("0") and rest.size == 3 and not rest.ends_with("%")
 }

@@ -1,7 +1,7 @@
 // The three thresholds, each with a slider to explore and a field for an exact value.
 import widgets/toasts
 import ../analysis/choices { MinReads, Thresholds }
-import ../input/matches { read_score }
+import ../input/matches { could_mark_thousands, read_score }
 import ../state
 import ../words { score_text }
 
@@ -49,7 +49,9 @@ fn with_text(dial: Dial, thresholds: Thresholds, text: Str) -> Thresholds? {
 }
 
 fn turn(dial: Dial, text: Str) {
-  if with_text(dial, state.choices.thresholds, text) is some(thresholds) {
+  if @score_travel.high > 100 and could_mark_thousands(text.trim(), ",") {
+    toasts.show("“{text}” could be {text.replace(",", "")}. Leave out the comma.", kind: :warning)
+  } else if with_text(dial, state.choices.thresholds, text) is some(thresholds) {
     state.adjust(choices => choices.thresholds = thresholds)
   } else {
     toasts.show("“{dial.label}” needs {dial.needs} from 0 to 1,000,000.", kind: :warning)
