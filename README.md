@@ -10,6 +10,25 @@ It's written in Stet, whose pages are experimental. This one has been tried only
     stet run --watch    # serves it at http://127.0.0.1:8080, and needs Node 22.15 or later
     stet release        # writes the site to site/dist
 
+## Open questions for the owner
+
+The brief doesn't settle these. Each says what the page does today.
+
+1. **Should a near tie count when it's just under the minimum score?** With a minimum of 97, matches
+   of 97 and 96.9 name the first species, with no mark. So raising the minimum can make a name more
+   specific. The other way is to ask the minimum only of the best match.
+2. **Should a trace in a blank flag the taxa below it?** A blank's reads at *Salmo* don't flag
+   *Salmo trutta*, nor do a subspecies' flag its species.
+3. **Should she confirm which samples are blanks?** A site named Blankenese is guessed to be one, and
+   left out of the totals. "NegCtrl" isn't, and is counted as a river sample.
+4. **Should the page say what it passed over, or can't know?** A row that begins with `# ` is skipped
+   with its reads. A sum named "Gesamt", or a column of lengths, is read as a sample. A match to
+   "Unassigned" is a taxon like any other.
+5. **Should there be a way to keep more than one study?** New data replaces the old, and Undo doesn't
+   outlast a reload. No download can be opened again.
+6. **Should the river fold the names that the classification lacks?** Each gets a row, so matches
+   that give 30,000 accession numbers in place of names take over 15 seconds to open.
+
 ## Using it
 
 It opens on an invented survey, with a tour of four steps. **Paste your data** takes three tables,
@@ -17,15 +36,16 @@ separated by tabs, commas or semicolons. A line that begins with `# ` is a comme
 
 | Table | Each line |
 |-|-|
-| Classification | `Salmonidae;Salmo;Salmo trutta (brown trout)`. Ranks may be a first line, or prefixes such as `g__`. Without them, a name like *Genus epithet* counts as a species. |
-| Matches | `ASV01,Salmo trutta,99.4`. A higher score is better, and it's kept to three decimals. |
-| Read counts | `ASV01,9120,7480,0`, under a line that names the samples. |
+| Classification | `Salmonidae;Salmo;Salmo trutta (brown trout)`. Ranks may be a first line, or prefixes such as `g__`. Without them, a name like *Genus epithet* counts as a species, unless it holds other groups, as "Bony fishes" would. A placeholder such as *Salmo* sp. never does. |
+| Matches | `ASV01,Salmo trutta,99.4`. A higher score is better, and it's kept to three decimals. Leave out thousands marks: `1,204` beside `987` is refused, but where all the scores could be decimals or percentages, they're read that way. |
+| Read counts | `ASV01,9120,7480,0`, under a line that names the samples. If any is named by a number, begin that line with `sequence`. A row or a column named like a sum is refused. |
 
 Select a name or a bead to see why reads are there, and to **rule out** or **move** a taxon. Check
 under **Samples** that the right ones are marked as blanks. **Download** gives the species by sample,
 every sequence, and a record of your thresholds and decisions. Your work is saved in the browser, if
-it fits in about 5 MB, and the page says when it doesn't. A survey of 60,000 matches takes about two
-seconds to open, and a fifth of a second for each decision.
+it fits in about 5 MB. If it doesn't, the page says so, and a reload brings back the last work that
+did. It also says if what was saved can't be read. A survey of 60,000 matches takes about two seconds
+to open, and a fifth of a second for each decision.
 
 ## The rules that it keeps
 
@@ -84,16 +104,19 @@ return. The rules are stated in `rules/promises.stet` and `analysis/promises.ste
   CSV file. The same goes for the flag that's given to a label in the river, folded or not, and to a
   bead in the tree. The wording, and drawing the flags, are only tested.
 
-**All the rest is only tested:** reading the pasted text, telling when two names are the same, the
-lists of close matches, the count of species, the totals for whole branches, the river's layout and
-which beads it has, the other cells of the downloads and writing them as CSV, and all that the page
-passes to these functions, draws and saves.
+**All the rest is only tested:** reading the pasted text, telling when two names are the same, which
+names are species and so which findings are called ambiguous, the lists of close matches, the count
+of species, the totals for whole branches, the river's layout and which beads it has, the other cells
+of the downloads and writing them as CSV, and all that the page passes to these functions, draws and
+saves.
 
 Most of that is compared with a slow model, `analysis/model.tests`, on thousands of drawn surveys.
 Each has its own tree, corrections, exclusions, thresholds and blanks, and many have matched names
 that the classification lacks. Seven of them are also opened in the page, where the tree, the lists
 and the inspector are read back for each sample, and both CSV files are downloaded. The drawn
 surveys have at most eight names and four samples, so size is tested by one survey of 60,000 matches.
+Drawn tables are also pasted with slips and in several styles of number, and have to be refused or
+read whole. Drawn runs of work fill a browser's storage, which has to hold a whole study throughout.
 
     stet prove --thorough
     stet test --thorough --scripts
