@@ -41,7 +41,9 @@ view Entry(taxon: Taxon) {
       <FullName taxon={taxon}/>
     </span>
     if node.is_unplaced { <span class="badge warning">" not classified"</span> }
-    if is_corrected(state.study.taxonomy, state.choices, node.key) { <span class="badge">" corrected"</span> }
+    if is_corrected(state.study.taxonomy, state.choices, node.key) {
+      <span class="badge">" corrected"</span>
+    }
     if state.report.findings.get(taxon) is some(finding) {
       if finding.reads > 0 { <small class="reads">" {reads_text(finding.reads)}"</small> }
       if finding.depends_on_exclusion() {
