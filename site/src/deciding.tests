@@ -1,6 +1,6 @@
 import test_tabs { BrowserTab, css, open_tab, role }
 import ./app
-import ./steps { balance, column, last_notice, listed, pick, river, rule_out }
+import ./steps { balance, column, last_notice, listed, pick, river, rule_out, set }
 
 with test_tabs
 
@@ -104,11 +104,6 @@ test "undo and redo step through decisions, and a typed reason is one step" {
   expect balance(tab)[3] == "38" and tab.is_disabled("Undo")
   tab.click("Redo")
   expect balance(tab)[3] == "3,493"
-}
-
-fn set(tab: BrowserTab, label: Str, text: Str) {
-  tab.type(label, text)
-  tab.press("enter")
 }
 
 test "a wider margin lifts reads, and a narrower one sinks them" {

@@ -1,16 +1,8 @@
-import test_tabs { BrowserTab, open_tab }
+import test_tabs { open_tab }
 import ./app
-import ./steps { rule_out }
+import ./steps { download, rule_out }
 
 with test_tabs
-
-fn download(tab: BrowserTab, item: Str) -> List<Text> {
-  tab.click("Download")
-  tab.click(item)
-  (tab.downloads().last() else panic("nothing was downloaded")).text()
-    .lines()
-    .map(line => Text(line))
-}
 
 test "the species file has every sample, and keeps the warnings" {
   tab = open_tab("/")

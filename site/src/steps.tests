@@ -46,3 +46,34 @@ pub fn paste_pond(tab: BrowserTab) {
   )
   tab.paste(field("Read counts"), "id\tPond\tNEG\nn1\t60\t0\nh1\t25\t3\nx1\t15\t0")
 }
+
+pub const fish = "Salmo;Salmo trutta\nSalmo;Salmo salar\nSalmo;Salmo marmoratus\nCottus;Cottus gobio"
+pub const one_sequence = "id,River,Blank\na,500,0"
+
+// Replaces the data, and keeps none of the decisions.
+pub fn paste_survey(
+  tab: BrowserTab,
+  matches: Str,
+  counts: Str = one_sequence,
+  classification: Str = fish,
+) {
+  tab.click(css(".masthead .primary"))
+  tab.click("Clear all")
+  tab.paste(field("Classification"), classification)
+  tab.paste(field("Matches"), matches)
+  tab.paste(field("Read counts"), counts)
+  tab.click("Settle the reads")
+}
+
+pub fn set(tab: BrowserTab, label: Str, text: Str) {
+  tab.type(label, text)
+  tab.press("enter")
+}
+
+pub fn download(tab: BrowserTab, item: Str) -> List<Text> {
+  tab.click("Download")
+  tab.click(item)
+  (tab.downloads().last() else panic("nothing was downloaded")).text()
+    .lines()
+    .map(line => Text(line))
+}
