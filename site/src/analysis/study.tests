@@ -2,7 +2,7 @@ import ../example/example
 import ../input/survey { read_survey }
 import ./cases { draw_case }
 import ./choices { Exclusion }
-import ./model { Fate, Model, key_of, pasted_reads, samples }
+import ./model { Case, Fate, Model, key_of, pasted_reads, samples }
 
 pub fn example_study(excluded: [Str] = []) -> Study {
   var choices = Choices {}
@@ -75,6 +75,14 @@ test "an exclusion that can't be taken back without moving a sequence is named" 
       others = model.case.excluded.filter(other => other != name)
       if model.fate_excluding(sequence, others) != fate { expect blamed.has(name) }
     }
+  }
+}
+
+test "changing the minimum score never moves a sequence to another taxon" (seed: Int) {
+  case = draw_case(seed)
+  studies = List.filled_by(5, min_score => study_of(Model(Case { ..case, min_score })))
+  for i in 0..case.sequences.size {
+    expect Set.of(studies.filter_map(study => study.rows[i].placement.outcome.taxon())).size <= 1
   }
 }
 

@@ -25,6 +25,21 @@ pub proof fn never_too_deep(
     and is_within(tree, hit.taxon, taxon)
 }
 
+// The minimum score decides whether a sequence is named, and never which name it gets.
+pub proof fn minimum_moves_no_sequence(
+  tree: Tree,
+  excluded: [Taxon],
+  matches: [Match],
+  before: Closeness,
+  after: Closeness,
+) {
+  require are_in_tree(tree, matches) and before.margin == after.margin
+  claim if place(tree, excluded, matches, before).outcome is :settled(first)
+      and place(tree, excluded, matches, after).outcome is :settled(second) {
+    first == second
+  }
+}
+
 // A sequence is never identified as something that the analyst has ruled out.
 pub proof fn never_in_excluded_branch(
   tree: Tree,
