@@ -14,9 +14,6 @@ It's written in Stet, whose pages are experimental. This one has been tried only
 
 The brief doesn't settle these. Each says what the page does today.
 
-1. **Should a near tie count when it's just under the minimum score?** With a minimum of 97, matches
-   of 97 and 96.9 name the first species, with no mark. So raising the minimum can make a name more
-   specific. The other way is to ask the minimum only of the best match.
 2. **Should a trace in a blank flag the taxa below it?** A blank's reads at *Salmo* don't flag
    *Salmo trutta*, nor do a subspecies' flag its species.
 3. **Should she confirm which samples are blanks?** A site named Blankenese is guessed to be one, and
@@ -56,11 +53,13 @@ to open, and a fifth of a second for each decision.
 
 The brief left these open, and this is what was decided:
 
-- A match is **close** if it reaches the minimum score, and is within the margin of the best match
-  that isn't excluded. So excluding the best match can let others in, and move reads up.
-- Reads are **unassigned** if their sequence has no match that's good enough. They're **filtered
-  out** if all its good matches are excluded, or if it has too few reads in that sample. Reads that
-  settle at the root are assigned, to "All life".
+- The minimum score is asked only of a sequence's best match that isn't excluded. If that reaches it,
+  every remaining match within the margin is **close**, even one under the minimum. So changing the
+  minimum never moves a sequence from one taxon to another. Excluding the best match can let others
+  in, and move reads up.
+- Reads are **unassigned** if none of their sequence's matches reaches the minimum. They're **filtered
+  out** if all that do are excluded, or if it has too few reads in that sample. Reads that settle at
+  the root are assigned, to "All life".
 - A sequence **depends on an exclusion** if putting back one of its excluded matches would move it.
 - A matched name that the classification lacks hangs from the root. Dropping it would let a sequence
   settle deeper than its evidence. A name can have only one parent, so homonyms have to be renamed.
@@ -93,6 +92,7 @@ return. The rules are stated in `rules/promises.stet` and `analysis/promises.ste
 
 - A sequence settles at exactly the common ancestor of its remaining close matches, and never inside
   an excluded branch. It settles nowhere only if no remaining match reaches the minimum score.
+- If it settles under two minimum scores, with all else the same, it's at the same taxon under both.
 
 **Rule 3**
 

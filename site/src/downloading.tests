@@ -36,7 +36,7 @@ test "the methods file has the thresholds and the reasons" {
   rule_out(tab, "Salmo marmoratus")
   tab.type("Reason for ruling out Salmo marmoratus", "Adriatic only")
   expect download(tab, "Thresholds and decisions (text)")[1..] == [
-    "A match was close if it scored at least 97, and was within 1 of the best match that wasn't excluded.",
+    "A sequence's best match that wasn't excluded had to score at least 97. If it did, every remaining match within 1 of it was close, even one under that minimum.",
     "A sequence's reads in a sample were filtered out if there were fewer than 10.",
     "Reads in these blank controls were flagged, and not subtracted: Field blank, PCR blank.",
     "Excluded Salmo marmoratus: Adriatic only",

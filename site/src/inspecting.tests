@@ -39,7 +39,7 @@ test "a sequence shows the part that each match plays" {
   tab.click("ASV02")
   expect listed(tab, "Matches") == [
     "100 Phoxinus phoxinus minnow close Rule out",
-    "94.1 Leuciscus leuciscus dace too weak Rule out",
+    "94.1 Leuciscus leuciscus dace too far behind Rule out",
   ]
   expect tab.texts(css(".inspector .caveat")) == ["4 reads in blanks"]
 }

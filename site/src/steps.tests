@@ -47,7 +47,9 @@ pub fn paste_pond(tab: BrowserTab) {
   tab.paste(field("Read counts"), "id\tPond\tNEG\nn1\t60\t0\nh1\t25\t3\nx1\t15\t0")
 }
 
-pub const fish = "Salmo;Salmo trutta\nSalmo;Salmo salar\nSalmo;Salmo marmoratus\nCottus;Cottus gobio"
+pub const fish =
+  "Salmo;Salmo trutta\nSalmo;Salmo salar\nSalmo;Salmo marmoratus\nCottus;Cottus gobio"
+
 pub const one_sequence = "id,River,Blank\na,500,0"
 
 // Replaces the data, and keeps none of the decisions.

@@ -114,7 +114,7 @@ pub fn methods_text(study: Study, choices: Choices) -> Text {
   blanks = study.blanks.map(sample => study.samples[sample]).join(", ")
   var lines: List<Text> = [
     "Each sequence was assigned to the lowest common ancestor of its close matches.",
-    "A match was close if it scored at least {score_text(choices.thresholds.min_score)}, and was within {score_text(choices.thresholds.margin)} of the best match that wasn't excluded.",
+    "A sequence's best match that wasn't excluded had to score at least {score_text(choices.thresholds.min_score)}. If it did, every remaining match within {score_text(choices.thresholds.margin)} of it was close, even one under that minimum.",
     "A sequence's reads in a sample were filtered out if there were fewer than {choices.thresholds.min_reads}.",
     if blanks.is_empty() {
       "There were no blank controls."

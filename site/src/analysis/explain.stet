@@ -24,7 +24,7 @@ pub fn judge_matches(study: Study, sequence: Size) -> List<Judged> {
       :excluded
     } else if close.has(hit) {
       :close
-    } else if hit.score < study.thresholds.min_score {
+    } else if close.is_empty() {
       :weak
     } else {
       :behind

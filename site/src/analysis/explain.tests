@@ -8,7 +8,8 @@ fn standings(study: Study, sequence: Size) -> List<Standing> {
 }
 
 test "each match has a standing, which follows the best that remains" {
-  expect standings(example_study(), minnow) == [:close, :weak]
+  expect standings(example_study(), minnow) == [:close, :behind]
+  expect standings(example_study(["phoxinus"]), minnow) == [:excluded, :weak]
   expect standings(example_study(), black_duck) == [:close, :behind, :behind]
   expect standings(example_study(["anas rubripes"]), black_duck) == [:excluded, :close, :close]
 }

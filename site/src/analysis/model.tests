@@ -66,11 +66,10 @@ pub fn Model.is_out(self, name: Str, excluded: [Text]) -> Bool {
 
 // Returns the names of the close matches, were these all that remained.
 fn Model.close_among(self, hits: [Hit]) -> List<Text> {
+  if hits.all(hit => hit.score < @case.min_score) { return [] }
   names.filter(
     name => hits.any(
-      hit => hit.name == name
-        and hit.score >= @case.min_score
-        and hits.all(rival => rival.score <= hit.score + @case.margin)
+      hit => hit.name == name and hits.all(rival => rival.score <= hit.score + @case.margin)
     )
   )
 }

@@ -59,7 +59,10 @@ pub proof fn no_close_match_is_left_out(
   spec scores = survey.sequences[sequence].scores
 
   require scores.has(name) and not is_ruled_out(study, choices, name)
-  require scores[name] >= choices.thresholds.min_score
+  require any best, score in scores {
+    not is_ruled_out(study, choices, best) and score >= choices.thresholds.min_score
+  }
+
   require every rival, score in scores {
     is_ruled_out(study, choices, rival)
       or score.units - scores[name].units <= choices.thresholds.margin.units

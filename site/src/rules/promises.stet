@@ -9,7 +9,8 @@ import ./tree { Taxon, Tree, is_within }
 pub const most_matches = 1 << 40
 
 // A sequence is never placed where one of its close matches would be left outside. That goes for a
-// match that's close among those that remain, and for one that was close before any exclusion.
+// match that's close among those that remain, and for one that was close before any exclusion, so
+// long as some match that remains reaches the minimum. Otherwise it isn't placed at all.
 pub proof fn never_too_deep(
   tree: Tree,
   excluded: [Taxon],
@@ -20,7 +21,8 @@ pub proof fn never_too_deep(
   require are_in_tree(tree, matches)
   require matches.has(hit) and not is_excluded(tree, excluded, hit.taxon)
   require is_close(hit, remaining(tree, excluded, matches), closeness)
-    or is_close(hit, matches, closeness)
+    or (is_close(hit, matches, closeness)
+      and any left in remaining(tree, excluded, matches) { left.score >= closeness.min_score })
   claim place(tree, excluded, matches, closeness).outcome is :settled(taxon)
     and is_within(tree, hit.taxon, taxon)
 }
@@ -37,6 +39,12 @@ pub proof fn minimum_moves_no_sequence(
   claim if place(tree, excluded, matches, before).outcome is :settled(first)
       and place(tree, excluded, matches, after).outcome is :settled(second) {
     first == second
+  }
+
+  // The close matches are the same under both, so each place holds the other.
+  kept = remaining(tree, excluded, matches)
+  if settle(tree, kept, before) is some(first) and settle(tree, kept, after) is some(second) {
+    prove is_within(tree, first, second) and is_within(tree, second, first)
   }
 }
 

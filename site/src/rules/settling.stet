@@ -8,7 +8,7 @@ pub type Score = Thousandths where 0 <= it <= 1_000_000
 
 pub data Match { taxon: Taxon, score: Score }
 
-// A match is close if it reaches `min_score` and no other beats it by more than `margin`.
+// If the best match reaches `min_score`, then each that's within `margin` of it is close.
 pub data Closeness { min_score: Score, margin: Score }
 
 pub fn are_in_tree(tree: Tree, matches: [Match]) -> Bool {
@@ -16,9 +16,10 @@ pub fn are_in_tree(tree: Tree, matches: [Match]) -> Bool {
 }
 
 pub spec fn is_close(hit: Match, rivals: [Match], closeness: Closeness) -> Bool {
-  hit.score >= closeness.min_score and every rival in rivals {
-    rival.score.units - hit.score.units <= closeness.margin.units
-  }
+  (hit.score >= closeness.min_score or any rival in rivals { rival.score >= closeness.min_score })
+    and every rival in rivals {
+      rival.score.units - hit.score.units <= closeness.margin.units
+    }
 }
 
 pub spec fn holds_close_matches(
@@ -40,7 +41,8 @@ pub fn close_matches(matches: [Match], closeness: Closeness) -> List<Match> {
   claim result.is_empty() == every hit in matches { hit.score < closeness.min_score }
 
   best = matches.max_by(hit => hit.score.units) else return []
-  lowest = max(closeness.min_score.units, best.score.units - closeness.margin.units)
+  if best.score < closeness.min_score { return [] }
+  lowest = best.score.units - closeness.margin.units
   matches.filter(hit => hit.score.units >= lowest)
 }
 
@@ -48,8 +50,8 @@ pub fn close_matches(matches: [Match], closeness: Closeness) -> List<Match> {
 pub fn keeps_up(hit: Match, rivals: [Match], closeness: Closeness) -> Bool {
   claim result == is_close(hit, rivals, closeness)
 
-  highest = hit.score.units + closeness.margin.units
-  hit.score >= closeness.min_score and not rivals.any(rival => rival.score.units > highest)
+  best = max(hit.score, rivals.max_by(rival => rival.score.units)?.score else hit.score)
+  best >= closeness.min_score and best.units - hit.score.units <= closeness.margin.units
 }
 
 // Returns the common ancestor of the close matches, or none if no match is good enough.

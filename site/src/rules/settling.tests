@@ -32,7 +32,12 @@ test "a match that's exactly at a threshold is close" {
   expect settle_scores([(trout, 99.4), (salmon, 98.4)]) == genus
   expect settle_scores([(trout, 99.4), (salmon, 98.399)]) == trout
   expect settle_scores([(trout, 97.5), (salmon, 97)]) == genus
-  expect settle_scores([(trout, 97.5), (salmon, 96.999)]) == trout
+}
+
+test "the minimum is asked only of the best match" {
+  expect settle_scores([(trout, 97.5), (salmon, 96.999)]) == genus
+  expect settle_scores([(trout, 97), (salmon, 96)]) == genus
+  expect settle_scores([(trout, 97), (salmon, 95.999)]) == trout
 }
 
 test "a sequence with no good match settles nowhere" {

@@ -5,10 +5,10 @@ import ../input/matches { could_mark_thousands, read_score }
 import ../state
 import ../words { score_text }
 
-table Dial  | label: Str        | hint: Str                              | needs: Str {
-  margin    | "Close if within" | "of a sequence's best remaining score" | "a number"
-  min_score | "Minimum score"   | "for a match to count at all"          | "a number"
-  min_reads | "Minimum reads"   | "of a sequence, in each sample"        | "a whole number"
+table Dial  | label: Str        | hint: Str                               | needs: Str {
+  margin    | "Close if within" | "of a sequence's best remaining score"  | "a number"
+  min_score | "Minimum score"   | "for a sequence's best remaining match" | "a number"
+  min_reads | "Minimum reads"   | "of a sequence, in each sample"         | "a whole number"
 }
 
 data Travel { low: Int, high: Int, step: F64 }
