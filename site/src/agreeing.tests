@@ -86,10 +86,16 @@ fn warnings(line: Listed) -> List<Text> {
   present(line.caveat) + present(said_if(line.in_blanks > 0, "{reads(line.in_blanks)} in blanks"))
 }
 
+// The species list and a taxon's details have its possible trace too.
+fn all_warnings(line: Listed) -> List<Text> {
+  possible = "Possible trace: {reads(line.possible_trace)} in blanks, settled elsewhere"
+  warnings(line) + present(said_if(line.possible_trace > 0, possible))
+}
+
 // Returns the warnings in the row or the item of a list that has this name.
 fn warnings_in(tab: BrowserTab, rows: Str, name: Str) -> List<Text> {
   position = tab.texts(css("{rows} .latin")).find(name) else panic("{name} isn't listed")
-  tab.texts(css("{rows}:nth-of-type({position + 1}) :is(.dependent, .trace)"))
+  tab.texts(css("{rows}:nth-of-type({position + 1}) :is(.dependent, .trace, .possible-trace)"))
 }
 
 test "the species list and the questions agree with the model" {
@@ -103,7 +109,7 @@ test "the species list and the questions agree with the model" {
     for line in lines {
       expect table_rows(tab)
         .any(row => "{row} ".starts_with("{line.name} {line.level} {line.reads} "))
-      expect warnings_in(tab, rows, line.name) == warnings(line)
+      expect warnings_in(tab, rows, line.name) == all_warnings(line)
     }
 
     questions = "[aria-label='Still ambiguous'] li"
@@ -174,7 +180,7 @@ test "the inspector agrees with the model about each taxon that has a sequence" 
       uncounted = here.filter(it => model.kept(it, chosen) == 0 and pasted_reads(it, samples) > 0)
       blamed = model.blamed(uncounted).join(", ")
       expect tab.texts(css(".inspector > .caveat"))
-        == (model.listed(name, chosen).map(warnings) else [])
+        == (model.listed(name, chosen).map(all_warnings) else [])
           + present(said_if(blamed != "", "Some of these reads depend on excluding {blamed}"))
       expect listed(tab, "Sequences here").sorted() == sequence_lines(model, here, chosen)
     },

@@ -58,6 +58,10 @@ type Twist =
   | unassigned
   | unlisted_match
   | moved_by_correction
+  | possible_trace_from_above
+  | possible_trace_from_inside
+  | possible_trace_matched_twice
+  | possible_trace_beside_trace
 
 fn has_twist(model: Model, twist: Twist) -> Bool {
   lines = model.species_list(model.field())
@@ -79,6 +83,20 @@ fn has_twist(model: Model, twist: Twist) -> Bool {
       uncorrected = Model(Case { ..model.case, moves: [] })
       sequences.any(sequence => uncorrected.fate(sequence) != model.fate(sequence))
     }
+    :possible_trace_from_above => lines.any(
+      line => model.suspects(line.name)
+        .any(it => model.fate(it) is :at(name) and model.lineage(line.name).has(name))
+    )
+    :possible_trace_from_inside => lines.any(
+      line => model.suspects(line.name)
+        .any(it => model.fate(it) is :at(name) and model.lineage(name).has(line.name))
+    )
+    :possible_trace_matched_twice => lines.any(
+      line => model.suspects(line.name)
+        .any(it => model.candidates([it]).count(name => model.lineage(name).has(line.name)) > 1)
+    )
+    :possible_trace_beside_trace =>
+      lines.any(line => line.possible_trace > 0 and line.in_blanks > 0)
   }
 }
 

@@ -8,7 +8,7 @@ import ./study { example_study, study_of }
 test "each sample's column adds up to what was pasted" {
   study = example_study(each([], ["salmo marmoratus", "mammalia", "gallus"], ["actinopterygii"]))
   rows = csv.rows(species_csv(study), ',')
-  totals = positions(7).map(column => rows[1..].sum(row => row[7 + column].to_int() else -1))
+  totals = positions(7).map(column => rows[1..].sum(row => row[8 + column].to_int() else -1))
   expect totals == [113_012, 25100, 33534, 30186, 24192, 437, 279]
 }
 
@@ -49,12 +49,13 @@ pub fn species_in_model(model: Model) -> List<List<Text>> {
       "{line.candidates.join(" ")} / {line.rivals.join(" ")}",
       line.caveat,
       "{line.in_blanks}",
+      "{line.possible_trace}",
     ]
     cells + columns.map(chosen => "{model.reads(:at(line.name), chosen)}")
   })
 
   for (title, figure) in [("Unassigned", 2), ("Filtered out", 3)] {
-    cells: List<Text> = [title, "", "", "", " / ", "", ""]
+    cells: List<Text> = [title, "", "", "", " / ", "", "", ""]
     rows.push(cells + columns.map(chosen => "{model.balance(chosen)[figure]}"))
   }
 
@@ -83,8 +84,21 @@ test "every cell of the species file agrees with the model" (seed: Int) {
   rows = read_back(species_csv(study_of(model)))
   expect rows.sorted() == species_in_model(model)
   for i, sample in samples {
-    expect rows.sum(row => row[8 + i].to_int() else -1)
+    expect rows.sum(row => row[9 + i].to_int() else -1)
       == model.case.sequences.sum(sequence => pasted_reads(sequence, [sample]))
+  }
+}
+
+test "no listed close match of a sequence in a blank is downloaded without a warning" (seed: Int) {
+  study = study_of(Model(draw_case(seed)))
+  species = csv.rows(species_csv(study), ',')
+  warnings = positions(species[0].size).filter(column => species[0][column].ends_with("in blanks"))
+  for sequence in csv.rows(sequences_csv(study), ',')[1..] {
+    (close, in_blanks) = (sequence[3].split_text(", ").list(), sequence[7])
+    if in_blanks == "0" { continue }
+    for row in species.filter(row => close.has(row[0])) {
+      expect warnings.any(column => row[column] != "0")
+    }
   }
 }
 

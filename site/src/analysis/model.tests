@@ -175,12 +175,22 @@ pub fn Model.verdict(self, sequence: Sampled, chosen: [Text]) -> (Text, Text) {
   if @kept(sequence, chosen) == 0 { ("Filtered out", said) } else { (counted_as, said) }
 }
 
+// Returns the sequences in the blanks that settled elsewhere, with a close match in this taxon.
+pub fn Model.suspects(self, name: Str) -> List<Sampled> {
+  @case.sequences.filter(
+    sequence => pasted_reads(sequence, @case.blanks) > 0
+      and @fate(sequence) != :at(name)
+      and @candidates([sequence]).any(close => @lineage(close).has(name))
+  )
+}
+
 // One line of the species list.
 pub data Listed {
   name: Text,
   level: Text,
   reads: Int,
   in_blanks: Int,
+  possible_trace: Int,
   candidates: List<Text>,
   rivals: List<Text>,
   caveat: Text,
@@ -210,6 +220,7 @@ pub fn Model.listed(self, name: Str, chosen: [Text]) -> Listed? {
     level,
     reads: @reads(:at(name), chosen),
     in_blanks: traced.sum(sequence => pasted_reads(sequence, @case.blanks)),
+    possible_trace: @suspects(name).sum(sequence => pasted_reads(sequence, @case.blanks)),
     candidates: @candidates(witnesses),
     rivals: @rivals(witnesses),
     caveat: @joint_caveat(counted, traced, chosen),
