@@ -14,8 +14,6 @@ It's written in Stet, whose pages are experimental. This one has been tried only
 
 The brief doesn't settle these. Each says what the page does today.
 
-2. **Should a trace in a blank flag the taxa below it?** A blank's reads at *Salmo* don't flag
-   *Salmo trutta*, nor do a subspecies' flag its species.
 3. **Should she confirm which samples are blanks?** A site named Blankenese is guessed to be one, and
    left out of the totals. "NegCtrl" isn't, and is counted as a river sample.
 4. **Should the page say what it passed over, or can't know?** A row that begins with `# ` is skipped
@@ -65,6 +63,11 @@ The brief left these open, and this is what was decided:
   settle deeper than its evidence. A name can have only one parent, so homonyms have to be renamed.
 - A single read in a blank is flagged, at the taxon where it settled. Blanks are left out of the
   totals, and their reads are never subtracted.
+- A listed taxon's **possible trace** is the reads in the blanks of every sequence that settled
+  somewhere else, and has a close match at that taxon or inside it. Each sequence counts once for a
+  taxon. So a listed close match of a sequence in a blank always shows a trace or a possible trace.
+  It's a warning in the species list, the taxon's details and the species download, and it adds no
+  row and changes no count.
 
 ## What's proved, and what's only tested
 
@@ -103,6 +106,11 @@ return. The rules are stated in `rules/promises.stet` and `analysis/promises.ste
 - Just what's marked gets a sentence that says so, and a filled Exclusions cell in its row of either
   CSV file. The same goes for the flag that's given to a label in the river, folded or not, and to a
   bead in the tree. The wording, and drawing the flags, are only tested.
+
+**Possible traces**
+
+- Each listed taxon's possible trace is just the reads that belong there. One that's a close match of
+  a sequence with a read in a blank has a trace or a possible trace. Showing them is only tested.
 
 **All the rest is only tested:** reading the pasted text, telling when two names are the same, which
 names are species and so which findings are called ambiguous, the lists of close matches, the count

@@ -10,6 +10,7 @@
   --filtered: light-dark(#57534e, #d6d3d1);
   --dependent: light-dark(#7a3fc4, #cfaaff);
   --trace: light-dark(#be2552, #ff8fab);
+  --possible-trace: light-dark(#a14a07, #fdba74);
   --drift: 0.9s cubic-bezier(0.5, 0, 0.2, 1);
   scroll-padding-bottom: 7rem;
 }
@@ -62,6 +63,7 @@ button.quiet:hover { text-decoration: underline; }
 .dependent { color: var(--dependent); }
 .struck .latin { color: var(--dependent); text-decoration: line-through; }
 .trace { color: var(--trace); }
+.possible-trace { color: var(--possible-trace); }
 .caveat { display: flex; gap: 0.35rem; margin: 0; font-size: 0.85rem; }
 .caveat svg { flex: none; width: 0.95rem; height: 0.95rem; margin-top: 0.15rem; }
 

@@ -10,15 +10,15 @@ test "the species file has every sample, and keeps the warnings" {
   tab.type("Samples shown", "Mill pool")
   lines = download(tab, "Species by sample (CSV)")
   expect lines[0].ends_with(
-    "Trace in blanks,All samples but blanks,Spring head,Mill pool,Water meadow,Town bridge,Field blank (blank),PCR blank (blank)"
+    "Trace in blanks,Possible trace in blanks,All samples but blanks,Spring head,Mill pool,Water meadow,Town bridge,Field blank (blank),PCR blank (blank)"
   )
   expect lines[1..4] == [
-    `Salmo,,Actinopterygii > Salmoniformes > Salmonidae > Salmo,Ambiguous,"Salmo trutta, Salmo marmoratus",,0,24530,10750,8690,3850,1240,0,0`,
-    "Phoxinus phoxinus,minnow,Actinopterygii > Cypriniformes > Leuciscidae > Phoxinus > Phoxinus phoxinus,Species,Phoxinus phoxinus,,4,19280,2400,6510,7140,3230,0,0",
-    "Cottus gobio,bullhead,Actinopterygii > Perciformes > Cottidae > Cottus > Cottus gobio,Species,Cottus gobio (ruled out: Cottus sibiricus),Depends on excluding Cottus sibiricus,0,14490,7380,4210,2290,610,0,0",
+    `Salmo,,Actinopterygii > Salmoniformes > Salmonidae > Salmo,Ambiguous,"Salmo trutta, Salmo marmoratus",,0,0,24530,10750,8690,3850,1240,0,0`,
+    "Phoxinus phoxinus,minnow,Actinopterygii > Cypriniformes > Leuciscidae > Phoxinus > Phoxinus phoxinus,Species,Phoxinus phoxinus,,4,0,19280,2400,6510,7140,3230,0,0",
+    "Cottus gobio,bullhead,Actinopterygii > Perciformes > Cottidae > Cottus > Cottus gobio,Species,Cottus gobio (ruled out: Cottus sibiricus),Depends on excluding Cottus sibiricus,0,0,14490,7380,4210,2290,610,0,0",
   ]
   expect lines[21..]
-    == ["Unassigned,,,,,,,3105,550,630,1020,905,21,0", "Filtered out,,,,,,,38,0,9,11,18,4,0"]
+    == ["Unassigned,,,,,,,,3105,550,630,1020,905,21,0", "Filtered out,,,,,,,,38,0,9,11,18,4,0"]
 }
 
 test "the sequence file says what each one depends on" {

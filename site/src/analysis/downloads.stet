@@ -14,7 +14,7 @@ const byte_order_mark = "\u{feff}"
 
 const species_headings: List<Text> = [
   "Identification", "Common name", "Lineage", "Level", "Close matches", "Exclusions",
-  "Trace in blanks", "All samples but blanks",
+  "Trace in blanks", "Possible trace in blanks", "All samples but blanks",
 ]
 
 const sequence_headings: List<Text> = [
@@ -70,6 +70,7 @@ fn species_row(study: Study, finding: Finding, ledgers: [Ledger]) -> List<Text> 
     finding.describe_candidates(study),
     finding.dependence(study),
     "{finding.blank_reads}",
+    "{finding.possible_trace}",
   ]
   cells + ledgers.map(ledger => "{ledger.settled[finding.taxon]}")
 }
@@ -139,7 +140,7 @@ pub fn methods_text(study: Study, choices: Choices) -> Text {
 }
 
 fn leftover_row(title: Str, counts: [Int]) -> List<Text> {
-  cells: List<Text> = [title, "", "", "", "", "", ""]
+  cells: List<Text> = [title, "", "", "", "", "", "", ""]
   cells + counts.map(count => "{count}")
 }
 

@@ -1,6 +1,7 @@
 // The species list: each taxon where reads have settled, with its doubts.
 import ../rules/ledger { Ledger, Row, Scope, is_account_of, kept_reads, reads_ending }
 import ../rules/tree { Taxon }
+import ./possible_traces { possible_trace_of, possible_traces }
 import ./study { Study }
 
 // `reads` is 0 for a taxon that's only a trace in the blanks.
@@ -9,6 +10,8 @@ pub data Finding {
   is_species: Bool,
   reads: Int,
   blank_reads: Int,
+  // The reads in the blanks that may be from it, though they settled somewhere else.
+  possible_trace: Int,
   // The close matches that the sequences can't be told apart from, and those that were ruled out.
   candidates: List<Taxon>,
   excluded_candidates: List<Taxon>,
@@ -33,6 +36,7 @@ pub fn Report.new(study: Study, scope: Scope) -> Report {
 
   ledger = study.ledger(scope)
   (in_scope, in_blanks) = (gather(study, scope), gather(study, blanks_of(study)))
+  possible = possible_traces(study)
   var findings = Map<Taxon, Finding>()
   for taxon in 0..study.taxonomy.size() {
     invariant every listed, _ in findings { listed < taxon }
@@ -47,6 +51,7 @@ pub fn Report.new(study: Study, scope: Scope) -> Report {
       is_species: study.taxonomy.species_of(taxon) is not none,
       reads: ledger.settled[taxon],
       blank_reads: study.traces[taxon],
+      possible_trace: possible[taxon],
       candidates: study.candidates(sequences),
       excluded_candidates: study.excluded_candidates(sequences),
       exclusions: exclusions_at(study, scope, taxon, counted),
@@ -154,6 +159,7 @@ pub spec fn has_its_counts(finding: Finding, study: Study, ledger: Ledger) -> Bo
   ledger.settled.get(finding.taxon) == finding.reads
     and ledger.dependent.get(finding.taxon) == finding.dependent_reads
     and study.traces.get(finding.taxon) == finding.blank_reads
+    and possible_trace_of(study, finding.taxon) == finding.possible_trace
 }
 
 pub fn Finding.is_ambiguous(self) -> Bool { @reads > 0 and not @is_species }

@@ -94,7 +94,7 @@ fn as_listed(study: Study, finding: Finding) -> Listed {
     level: finding.status(),
     reads: finding.reads,
     in_blanks: finding.blank_reads,
-    possible_trace: 0,
+    possible_trace: finding.possible_trace,
     candidates: latins(study, finding.candidates).sorted(),
     rivals: latins(study, finding.excluded_candidates).sorted(),
     caveat: finding.dependence(study),

@@ -2,13 +2,14 @@
 // draws. What they require of a study and of a report is claimed by `Study.new` and `Report.new`.
 import ../input/names { Key }
 import ../input/survey { Sequence, Survey }
-import ../rules/ledger { Sample, all_reads }
+import ../rules/ledger { Sample, all_reads, reads_in }
 import ../rules/placement { is_excluded, place, remaining }
 import ../rules/promises { most_matches, never_too_deep, unmarked_needs_no_exclusion }
 import ../rules/settling { Match, is_close }
 import ../rules/tree { Taxon, is_within }
 import ./choices { Choices }
 import ./findings { Report, blanks_of, is_counted_at, is_report_of }
+import ./possible_traces { may_be_from, possible_reads, possible_trace_of }
 import ./study { Study, follows_choices, has_whole_survey }
 
 spec fn pasted_reads(sequence: Sequence, samples: [Sample]) -> Int {
@@ -109,5 +110,41 @@ pub proof fn unmarked_finding_needs_no_exclusion(
 
   if not study.rows[sequence].placement.depends_on_exclusion() {
     unmarked_needs_no_exclusion(study.taxonomy.tree, study.excluded, fewer, matches, closeness)
+  }
+}
+
+// A listed taxon that's a close match of a sequence with reads in a blank never looks clean.
+pub proof fn close_match_in_a_blank_is_flagged(
+  study: Study,
+  report: Report,
+  sequence: Size,
+  hit: Match,
+  blank: Sample,
+) {
+  require is_report_of(report, study) and sequence < study.rows.size
+  require study.is_close_match(sequence, hit)
+  require study.blanks.has(blank) and reads_in(study.rows[sequence], blank) > 0
+
+  claim if report.findings.get(hit.taxon) is some(finding) {
+    finding.blank_reads > 0 or finding.possible_trace > 0
+  }
+
+  never_too_deep(
+    study.taxonomy.tree,
+    study.excluded,
+    study.sequences[sequence].matches,
+    study.thresholds.closeness(),
+    hit,
+  )
+  prove study.rows[sequence].placement.outcome is :settled(_)
+  prove study.blanks.sum(it => reads_in(study.rows[sequence], it)) > 0
+  if study.rows[sequence].placement.outcome == :settled(hit.taxon) {
+    prove study.traces[hit.taxon] > 0
+  } else {
+    prove may_be_from(study, sequence, hit.taxon)
+    prove possible_reads(study, sequence, hit.taxon) > 0
+    prove range_list(0, study.rows.size).has(sequence)
+    prove every other in range_list(0, study.rows.size) { possible_reads(study, other, hit.taxon) >= 0 }
+    prove possible_trace_of(study, hit.taxon) > 0
   }
 }

@@ -4,7 +4,7 @@ import ../rules/ledger {
   Ledger, Row, Sample, Scope, are_traces_of, is_account_of, reads_in, tally, traces,
 }
 import ../rules/placement { place, remaining }
-import ../rules/settling { Closeness, Match, are_in_tree, close_matches, keeps_up }
+import ../rules/settling { Closeness, Match, are_in_tree, close_matches, is_close, keeps_up }
 import ../rules/tree { Taxon, Tree, is_within }
 import ./choices { Choices, Thresholds }
 import ./taxonomy { Taxonomy, is_drawn_from }
@@ -174,15 +174,23 @@ pub fn Study.blank_reads(self, sequence: Size) -> Int {
   @rows[sequence].share(Scope { samples: @blanks }).total()
 }
 
+// Whether this is one of a sequence's remaining close matches.
+pub spec fn Study.is_close_match(self, sequence: Size, hit: Match) -> Bool {
+  matches = @sequences[sequence].matches
+  kept = remaining(@taxonomy.tree, @excluded, matches)
+  matches.has(hit) and kept.has(hit) and is_close(hit, kept, @thresholds.closeness())
+}
+
+pub fn Study.close_matches_of(self, sequence: Size) -> List<Match> {
+  claim every hit: Match { result.has(hit) == @is_close_match(sequence, hit) }
+
+  kept = remaining(@taxonomy.tree, @excluded, @sequences[sequence].matches)
+  close_matches(kept, @thresholds.closeness())
+}
+
 // Returns the taxa of these sequences' remaining close matches, each once.
 pub fn Study.candidates(self, sequences: [Size]) -> List<Taxon> {
-  var candidates = Set<Taxon>()
-  for sequence in sequences {
-    kept = remaining(@taxonomy.tree, @excluded, @sequences[sequence].matches)
-    for hit in close_matches(kept, @thresholds.closeness()) { _ = candidates.add(hit.taxon) }
-  }
-
-  candidates.keys()
+  Set.of(sequences.flat_map(sequence => @close_matches_of(sequence)).map(hit => hit.taxon)).keys()
 }
 
 // Returns the taxa of the excluded matches that would be close if each were allowed.

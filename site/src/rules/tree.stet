@@ -74,8 +74,15 @@ pub fn Tree.common_ancestor(self, first: Taxon, second: Taxon) -> Taxon {
 
 // Returns the taxa from the root down to this one, with both ends.
 pub fn Tree.lineage(self, taxon: Taxon) -> List<Taxon> {
+  claim every branch: Taxon { result.has(branch) == is_within(self, taxon, branch) }
+
   var lineage: List<Taxon> = [taxon], step = taxon
   while step != root {
+    invariant lineage.has(step)
+    invariant every branch: Taxon {
+      is_within(self, taxon, branch) == (lineage.has(branch) or is_within(self, step, branch))
+    }
+
     step = @parent(step)
     lineage.push(step)
   }

@@ -39,3 +39,11 @@ pub view Caveats(finding: Finding) {
   if finding.depends_on_exclusion() { <Dependence text={finding.dependence(state.study)}/> }
   if finding.blank_reads > 0 { <Trace reads={finding.blank_reads}/> }
 }
+
+pub view PossibleTrace(finding: Finding) {
+  if finding.possible_trace == 0 { return }
+  <p class="caveat possible-trace">
+    <Icon name={icons.circle_help}/>
+    <span>"Possible trace: {reads_text(finding.possible_trace)} in blanks, settled elsewhere"</span>
+  </p>
+}

@@ -3,7 +3,7 @@ import fields
 import extra/data_table { column }
 import ../analysis/findings { Finding }
 import ../state
-import ./labels { Caveats, TaxonLink }
+import ./labels { Caveats, PossibleTrace, TaxonLink }
 
 // The table sorts and searches by these fields.
 data Entry { taxon: Size, name: Text, common: Text, status: Text, reads: Int, notes: Text }
@@ -64,6 +64,7 @@ pub view SpeciesList() {
         else => {
           if not entry.notes.is_empty() { <p class="caveat">"Close matches: {entry.notes}"</p> }
           <Caveats finding={finding}/>
+          <PossibleTrace finding={finding}/>
         }
       }
     }

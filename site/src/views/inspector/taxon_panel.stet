@@ -7,7 +7,7 @@ import ../../focus
 import ../../rules/tree { Taxon, root }
 import ../../state
 import ../decisions { RuleOut }
-import ../labels { Caveats, Dependence, FullName, Latin, TaxonLink }
+import ../labels { Caveats, Dependence, FullName, Latin, PossibleTrace, TaxonLink }
 import ../../words { reads_text }
 import ./move_picker { MovePicker }
 import ./parts { SampleBars, SequenceList }
@@ -28,7 +28,10 @@ pub view TaxonPanel(taxon: Taxon) {
       "The classification doesn't have this name, so it hangs from the root."
     </p>
   }
-  if state.report.findings.get(taxon) is some(finding) { <Caveats finding={finding}/> }
+  if state.report.findings.get(taxon) is some(finding) {
+    <Caveats finding={finding}/>
+    <PossibleTrace finding={finding}/>
+  }
   <Actions taxon={taxon}/>
   if state.report.findings.get(taxon) is some(finding)
       and finding.candidates + finding.excluded_candidates != [taxon] {
