@@ -1,8 +1,11 @@
 // The blanks are guessed from their names, so she's asked to confirm them.
+import json
+import random { Rng }
 import test_tabs { BrowserTab, css, open_tab, role }
 import ./app
 import ./focus { Tab }
-import ./steps { download, field, paste_survey, table_rows }
+import ./input/survey { Source }
+import ./steps { download, field, fish, one_sequence, paste_survey, table_rows }
 
 with test_tabs
 
@@ -67,4 +70,100 @@ test "the notice says so if no sample is taken for a blank" {
 test "the example needs no confirming" {
   tab = open_tab("/")
   expect notice(tab) == [] and not is_recorded_unconfirmed(tab)
+}
+
+test "work that was saved before there was confirming needs it, though she marked every sample" {
+  tab = open_tab("/")
+  source = Source { classification: fish, matches: "a,Salmo trutta,100", counts: one_sequence }
+  tab.store(:local, "source", json.encode(source))
+  tab.store(:local, "choices", `{"blanks":{"River":true,"Blank":false}}`)
+  tab.reload()
+  expect notice(tab) == ["Taken for blank controls: River. There is 1 other sample."]
+  expect tab.count(css(".page > .alert")) == 0
+}
+
+test "a sample that leaves the data is a new one when it comes back" {
+  tab = open_misnamed()
+  tab.click("Confirm the blanks")
+  edit_counts(tab, "id,Field blank,River\na,0,500")
+  expect notice(tab) == []
+  edit_counts(tab, "id,Field blank,River,NegCtrl\na,0,500,3")
+  expect notice(tab) != [] and is_recorded_unconfirmed(tab)
+}
+
+// The samples of her own data, and those that she has confirmed. The example has neither.
+data Work { samples: List<Text> = [], confirmed: List<Text> = [] }
+
+fn Work.is_guessed(self) -> Bool { @samples.any(sample => not @confirmed.has(sample)) }
+
+// Undo and Redo move `now` through the versions.
+data Session { versions: List<Work> = [Work {}], now: Size = 0 }
+
+fn Session.work(self) -> Work { @versions[@now] }
+
+fn Session.record(edit self, work: Work) {
+  @versions.truncate(@now + 1)
+  @versions.push(work)
+  @now += 1
+}
+
+type Step = new_data | data_with_decisions | example | mark | confirm | undo | redo | reload
+
+fn perform(tab: BrowserTab, edit session: Session, step: Step, edit rng: Rng) {
+  work = session.work()
+  names: List<Text> = ["Weir", "Blankenese", "NegCtrl"]
+  samples = rng.sample(names, rng.between(1, 3))
+  counts = "id,{samples.join(",")}\na{",{rng.below(1_000_000)}".repeat(samples.size)}"
+  match step {
+    :new_data => {
+      paste_survey(tab, "a,Salmo trutta,100", counts: counts)
+      session.record(Work { samples })
+    }
+    :data_with_decisions => {
+      edit_counts(tab, counts)
+      session.record(Work { samples, confirmed: work.confirmed.filter(it => samples.has(it)) })
+    }
+    :example if not work.samples.is_empty() => {
+      tab.click("Edit your data")
+      tab.click("Fill in the example")
+      tab.click("Settle the reads")
+      session.record(Work {})
+    }
+    :mark if not work.samples.is_empty() => {
+      tab.click(role(:tab, "Samples"))
+      tab.click("{work.samples[0]} is a blank control")
+      session.record(work)
+    }
+    :confirm if work.is_guessed() => {
+      tab.click("Confirm the blanks")
+      session.record(Work { ..work, confirmed: work.samples })
+    }
+    :undo if session.now > 0 => {
+      tab.click("Undo")
+      session.now -= 1
+    }
+    :redo if session.now + 1 < session.versions.size => {
+      tab.click("Redo")
+      session.now += 1
+    }
+    :reload => {
+      tab.reload()
+      session = Session { versions: [work] }
+    }
+    else => {}
+  }
+}
+
+test "whatever she does, the page and the record warn just while a sample is unconfirmed" {
+  set_time_limit(120s)
+  var rng = random.new(each(0..6)), session = Session {}
+  tab = open_tab("/")
+
+  // Confirming is drawn more often, since the other steps have to be tried after it.
+  steps: List<Step> = Step.all.list() + [:confirm, :confirm, :data_with_decisions]
+  for _ in 0..20 {
+    perform(tab, edit session, steps[rng.below(steps.size)], edit rng)
+    is_guessed = session.work().is_guessed()
+    expect notice(tab).size == Int(is_guessed) and is_recorded_unconfirmed(tab) == is_guessed
+  }
 }
