@@ -14,8 +14,6 @@ It's written in Stet, whose pages are experimental. This one has been tried only
 
 The brief doesn't settle these. Each says what the page does today.
 
-3. **Should she confirm which samples are blanks?** A site named Blankenese is guessed to be one, and
-   left out of the totals. "NegCtrl" isn't, and is counted as a river sample.
 4. **Should the page say what it passed over, or can't know?** A row that begins with `# ` is skipped
    with its reads. A sum named "Gesamt", or a column of lengths, is read as a sample. A match to
    "Unassigned" is a taxon like any other.
@@ -63,6 +61,11 @@ The brief left these open, and this is what was decided:
   settle deeper than its evidence. A name can have only one parent, so homonyms have to be renamed.
 - A single read in a blank is flagged, at the taxon where it settled. Blanks are left out of the
   totals, and their reads are never subtracted.
+- Blanks are guessed from their names, and she **confirms** them. Until she does, a notice on every tab
+  names them, and the downloaded record says that they're unconfirmed. It blocks nothing. Confirming
+  is saved and can be undone, and marking a sample afterwards leaves it confirmed. New data needs it
+  again, unless she keeps her decisions and it has no new sample. A sample that left the data and
+  comes back is new. Work that was saved with no confirmation needs one, and the example doesn't.
 - A listed taxon's **possible trace** is the reads in the blanks of every sequence that settled
   somewhere else, and has a close match at that taxon or inside it. Each sequence counts once for a
   taxon. So a listed close match of a sequence in a blank always shows a trace or a possible trace.

@@ -5,6 +5,7 @@ import widgets/tooltips
 import ./focus { Tab }
 import ./state
 import ./views/balance { Balance }
+import ./views/blanks_notice { BlanksNotice }
 import ./views/data_dialog { DataDialog }
 import ./views/data_notes { DataNotes }
 import ./views/decisions { Decisions }
@@ -53,6 +54,7 @@ view Page() {
       <Toolbar/>
     </header>
     <SaveWarnings/>
+    <BlanksNotice/>
     <Balance/>
     <div class="bench">
       <Workspace/>

@@ -67,6 +67,15 @@ test "the notice says so if no sample is taken for a blank" {
   expect notice(tab) == ["No sample is taken for a blank control. There is 1 other sample."]
 }
 
+test "confirming is one step for undo" {
+  tab = open_misnamed()
+  tab.click("Confirm the blanks")
+  tab.press("control+z")
+  expect notice(tab).size == 1
+  tab.click("Redo")
+  expect notice(tab) == []
+}
+
 test "the example needs no confirming" {
   tab = open_tab("/")
   expect notice(tab) == [] and not is_recorded_unconfirmed(tab)

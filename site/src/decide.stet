@@ -50,6 +50,11 @@ pub fn mark_blank(sample: Str, is_blank: Bool) {
   _ = state.change(choices => choices.blanks[sample] = is_blank)
 }
 
+pub fn confirm_blanks() {
+  samples = Set.of(state.survey.samples)
+  _ = state.change(choices => choices.confirmed_samples = samples)
+}
+
 fn announce(decision: Str, make_change: fn(edit Choices)) {
   before = copy state.study
   if state.change(make_change) {

@@ -35,6 +35,7 @@ var sample_name: Text? = none
 pub live is_example = @source == example.source()
 pub live (survey, refusal) = read_saved(@source)
 pub live study = Study(@survey, @choices)
+pub live needs_confirming = not @is_example and not @choices.has_confirmed(@survey.samples)
 
 // The sample that's shown, unless it has left the data.
 pub live shown_sample = @study.samples.find_where(name => name == @sample_name)

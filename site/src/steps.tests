@@ -1,5 +1,5 @@
 // What the page tests share.
-import test_tabs { BrowserTab, css }
+import test_tabs { BrowserTab, css, wait }
 
 // Returns the total, and then the assigned, unassigned and filtered reads.
 pub fn balance(tab: BrowserTab) -> List<Text> { tab.texts(css(".balance :is(.total, .figure) b")) }
@@ -73,9 +73,10 @@ pub fn set(tab: BrowserTab, label: Str, text: Str) {
 }
 
 pub fn download(tab: BrowserTab, item: Str) -> List<Text> {
+  wait(2s)  // Chromium drops the eleventh download of a burst.
+  earlier = tab.downloads().size
   tab.click("Download")
   tab.click(item)
-  (tab.downloads().last() else panic("nothing was downloaded")).text()
-    .lines()
-    .map(line => Text(line))
+  file = tab.downloads().get(earlier) else panic("nothing was downloaded")
+  file.text().lines().map(line => Text(line))
 }

@@ -23,6 +23,8 @@ pub data Choices is Json {
   corrections: Map<Key, Correction> = Map(),
   // Whether a sample is a blank control, where the analyst has said. The rest go by their names.
   blanks: Map<Text, Bool> = Map(),
+  // The samples that were in the data when she confirmed the blanks, and have been ever since.
+  confirmed_samples: Set<Text> = Set(),
 }
 
 pub fn Choices.decision_count(self) -> Int { @exclusions.size + @corrections.size }
@@ -37,6 +39,16 @@ pub fn Choices.is_blank(self, sample: Str) -> Bool {
   claim if @blanks.get(sample) is some(said) { result == said }
 
   @blanks.get(sample) else sounds_blank(sample)
+}
+
+pub fn Choices.has_confirmed(self, samples: [Text]) -> Bool {
+  samples.all(sample => @confirmed_samples.has(sample))
+}
+
+// Returns the choices to keep for new data that has these samples.
+pub fn Choices.kept_for(self, samples: [Text]) -> Choices {
+  confirmed = samples.filter(sample => @confirmed_samples.has(sample))
+  Choices { ..self, confirmed_samples: Set.of(confirmed) }
 }
 
 // "Control" alone isn't enough, since a positive control or a control site is no blank.

@@ -111,8 +111,8 @@ fn as_csv(headings: [Text], rows: [List<Text>]) -> Text {
 }
 
 // Lists all that someone else would need to get the same list from the same tables.
-pub fn methods_text(study: Study, choices: Choices) -> Text {
-  blanks = study.blanks.map(sample => study.samples[sample]).join(", ")
+pub fn methods_text(study: Study, choices: Choices, needs_confirming: Bool) -> Text {
+  blanks = study.blank_names()
   var lines: List<Text> = [
     "Each sequence was assigned to the lowest common ancestor of its close matches.",
     "A sequence's best match that wasn't excluded had to score at least {score_text(choices.thresholds.min_score)}. If it did, every remaining match within {score_text(choices.thresholds.margin)} of it was close, even one under that minimum.",
@@ -123,6 +123,12 @@ pub fn methods_text(study: Study, choices: Choices) -> Text {
       "Reads in these blank controls were flagged, and not subtracted: {blanks}."
     },
   ]
+  if needs_confirming {
+    lines.push(
+      "The blanks are unconfirmed, so a sample may have been wrongly guessed from its name."
+    )
+  }
+
   for key, exclusion in choices.exclusions {
     if study.taxonomy.find(key) is none { continue }
     lines.push(

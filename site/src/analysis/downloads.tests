@@ -19,7 +19,7 @@ test "the methods name only the decisions that had an effect on this data" {
   choices.corrections["dodo"] = Correction { name: "Dodo", parent: "aves", parent_name: "Aves" }
   choices.corrections["esox"] = Correction { name: "Esox", parent: "aves", parent_name: "Aves" }
   study = Study(read_survey(example.source()), choices)
-  expect methods_text(study, choices).lines()[4..]
+  expect methods_text(study, choices, false).lines()[4..]
     == ["Excluded Homo: no reason given", "Moved Esox into Aves"]
 }
 

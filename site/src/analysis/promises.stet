@@ -144,7 +144,10 @@ pub proof fn close_match_in_a_blank_is_flagged(
     prove may_be_from(study, sequence, hit.taxon)
     prove possible_reads(study, sequence, hit.taxon) > 0
     prove range_list(0, study.rows.size).has(sequence)
-    prove every other in range_list(0, study.rows.size) { possible_reads(study, other, hit.taxon) >= 0 }
+    prove every other in range_list(0, study.rows.size) {
+      possible_reads(study, other, hit.taxon) >= 0
+    }
+
     prove possible_trace_of(study, hit.taxon) > 0
   }
 }

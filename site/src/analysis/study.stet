@@ -155,6 +155,8 @@ pub fn Study.field_samples(self) -> List<Sample> {
   positions(@samples.size).filter(sample => not @blanks.has(sample))
 }
 
+pub fn Study.blank_names(self) -> Text { @blanks.map(sample => @samples[sample]).join(", ") }
+
 pub fn Study.scope(self, samples: [Sample]) -> Scope {
   claim result.samples == samples and result.min_reads == @thresholds.min_reads
 

@@ -49,7 +49,10 @@ fn submit() {
     return
   }
 
-  state.load(@draft, if @keeps_choices { state.choices } else { Choices {} })
+  state.load(
+    @draft,
+    if @keeps_choices { state.choices.kept_for(survey.samples) } else { Choices {} },
+  )
   focus.start_over()
   close()
   toasts.show(

@@ -42,7 +42,12 @@ view DownloadMenu() {
     <menus.MenuItem on.click={download("sequences.csv", sequences_csv(state.study))}>
       "Every sequence (CSV)"
     </menus.MenuItem>
-    <menus.MenuItem on.click={download("methods.txt", methods_text(state.study, state.choices))}>
+    <menus.MenuItem
+      on.click={download(
+        "methods.txt",
+        methods_text(state.study, state.choices, state.needs_confirming),
+      )}
+    >
       "Thresholds and decisions (text)"
     </menus.MenuItem>
   </menus.Menu>
