@@ -192,3 +192,38 @@ test "a sample that's only named somewhat like a sum is read" {
   name = each("Sum1", "SUM_2026", "Sumé", "Summer", "Total Beck", "Sumida", "Reads", "Row")
   expect complaint(one_match, "id,{name}\na,5") == ""
 }
+
+test "a comment that would be a line of data is refused, at its line" {
+  advice = "This comment looks like a line of data. Remove its “# ” to use it, or remove the line."
+  expect complaint(one_match, "id,River,Blank\n# a,500,0\nb,300,0") == "counts 2: {advice}"
+  expect complaint("{one_match}\n# a,Salmo salar,99.5", one_count) == "matches 2: {advice}"
+
+  // It may be all the data that there is.
+  expect complaint(one_match, "id,River\n# a,500") == "counts 2: {advice}"
+  expect complaint("# Run 2\n# a\tSalmo salar\t99.5", one_count) == "matches 2: {advice}"
+}
+
+test "any other comment is skipped" {
+  for comment in [
+    "Constructed from biom file",
+    "spring run,,",
+    "b,0,0",
+    "b,500",
+    "b,500,many",
+    ",500,0",
+    "Total,800,0",
+    "\"b,500,0",
+  ] {
+    expect survey_of(one_match, "id,River,Blank\n# {comment}\na,300,0").sequences.size == 1
+  }
+
+  for comment in [
+    "Fields: query id, subject id, % identity",
+    "b,NA,NA",
+    "a,,99",
+    "a,Salmo salar,99,more",
+    "a\tSalmo salar\t99",
+  ] {
+    expect scores_of("# {comment}\n{one_match}") == ["salmo trutta 100.000"]
+  }
+}
