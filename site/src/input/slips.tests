@@ -3,7 +3,7 @@
 import random { Rng }
 import ../analysis/cases { draw_case }
 import ../analysis/model { Case, Sampled, samples }
-import ./survey { Source, Survey, read_survey }
+import ./survey { Part, Source, Survey, read_survey }
 
 type Rows = List<List<Text>>
 
@@ -79,6 +79,34 @@ test "tables with any slips are refused, or read with every line" (seed: Int) {
 
       survey = paste(case, tables, separator) catch _ { continue }
       expect_every_line(case, survey)
+    }
+  }
+}
+
+test "a mark before any line is refused there, unless the line holds no reads" (seed: Int) {
+  var rng = random.new(seed)
+  case = draw_case(seed)
+  for separator in ["\t", ",", ";"] {
+    for part in [Part.matches, Part.counts] {
+      var tables = tables_of(case)
+      edit rows = if part == :matches { tables.matches } else { tables.counts }
+
+      // With nothing under its header, a table is refused for that.
+      if rows.size < 3 { continue }
+      row = rng.between(1, rows.size - 1)
+      name = copy rows[row][0]
+      rows[row][0] = "# {if rng.chance(0.5) { name } else { "\"{name}\"" }}"
+      holds_data = part == :matches or case.sequences[row - 1].reads.sum() > 0
+      survey = paste(case, tables, separator) catch found {
+        expect holds_data and found.part == part and found.problem.line == row + 1
+        continue
+      }
+
+      expect not holds_data
+      expect_every_line(
+        Case { ..case, sequences: case.sequences.filter(it => it.name != name) },
+        survey,
+      )
     }
   }
 }
