@@ -14,8 +14,7 @@ It's written in Stet, whose pages are experimental. This one has been tried only
 
 The brief doesn't settle these. Each says what the page does today.
 
-4. **Should the page say what it passed over, or can't know?** A row that begins with `# ` is skipped
-   with its reads. A sum named "Gesamt", or a column of lengths, is read as a sample. A match to
+4. **Should the page say what it passed over, or can't know?** A sum named "Gesamt", or a column of lengths, is read as a sample. A match to
    "Unassigned" is a taxon like any other.
 5. **Should there be a way to keep more than one study?** New data replaces the old, and Undo doesn't
    outlast a reload. No download can be opened again.
@@ -25,7 +24,9 @@ The brief doesn't settle these. Each says what the page does today.
 ## Using it
 
 It opens on an invented survey, with a tour of four steps. **Paste your data** takes three tables,
-separated by tabs, commas or semicolons. A line that begins with `# ` is a comment.
+separated by tabs, commas or semicolons. A line that begins with `# ` is a comment. In the matches
+and the counts, one that would be a sound line without its mark is refused, if it has a score or some
+reads. That goes even for a sequence that has another line.
 
 | Table | Each line |
 |-|-|

@@ -1,6 +1,6 @@
 // Reads a classification that has one lineage on each line, from the largest group to the smallest.
 import ./names { Key, Name, is_epithet, is_placeholder, is_rank, read_name, root_key }
-import ./sheet { Line, Problem, read_lines }
+import ./sheet { Line, Problem, read_sheet }
 
 // `line` is where the taxon got its parent. It's none for a name that only the matches mention.
 pub data Entry { name: Name, parent: Key = root_key, line: Size? = none }
@@ -8,7 +8,7 @@ pub data Entry { name: Name, parent: Key = root_key, line: Size? = none }
 pub type Classification = Map<Key, Entry>
 
 pub fn read_classification(text: Str) -> Classification fails Problem {
-  lines = read_lines(text)
+  lines = read_sheet(text).lines
   header = lines.first()?.cells.map(cell => cell.lower_ascii()) else []
   has_header = header.count(cell => is_rank(cell)) >= 2
 

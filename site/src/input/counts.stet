@@ -1,10 +1,12 @@
 // Reads the read counts: a line for each sequence, and a column for each sample.
-import ./sheet { Line, Problem, read_lines }
+import ./sheet { Line, Problem, read_sheet }
 
 pub data Counts { header: Line, samples: List<Text>, reads: Map<Text, List<u32>> }
 
 pub fn read_counts(text: Str) -> Counts fails Problem {
-  lines = read_lines(text)
+  sheet = read_sheet(text)
+  sheet.check_comments(has_reads)
+  lines = sheet.lines
   header = lines.first() else fail Problem { line: 1, message: "Paste the table of read counts." }
   var counts = Counts { header, samples: read_samples(header), reads: Map() }
   for line in lines[1..] {
@@ -19,6 +21,13 @@ pub fn read_counts(text: Str) -> Counts fails Problem {
   }
 
   counts
+}
+
+// Whether this is a sound line for a sequence, with some reads.
+fn has_reads(line: Line) -> Bool {
+  check_name(line.cells[0], "sequence", line) catch _ { return false }
+  reads = line.cells[1..].map(cell => read_count(cell, line)) catch _ { return false }
+  reads.any(count => count > 0)
 }
 
 fn read_samples(header: Line) -> List<Text> fails Problem {

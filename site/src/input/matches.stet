@@ -1,7 +1,7 @@
 // Reads scored matches: a sequence, a taxon and a score on each line.
 import ../rules/settling { Score, Thousandths }
 import ./names { Name, is_missing, read_name }
-import ./sheet { Line, Problem, read_lines }
+import ./sheet { Line, Problem, read_sheet }
 
 pub data NamedMatch { sequence: Text, name: Name, score: Score }
 
@@ -9,7 +9,9 @@ pub data Matches { header: Line?, hits: List<NamedMatch> }
 
 // Later columns are passed over, so that BLAST's tabular output can be pasted as it is.
 pub fn read_matches(text: Str) -> Matches fails Problem {
-  lines = read_lines(text)
+  sheet = read_sheet(text)
+  sheet.check_comments(has_score)
+  lines = sheet.lines
   first = lines.first()
     else fail Problem { line: 1, message: "Paste the matches for each sequence." }
   if first.cells.size < 3 {
@@ -56,6 +58,13 @@ pub fn could_mark_thousands(score: Str, mark: Str) -> Bool {
 // one whose score is missing.
 fn is_header(line: Line) -> Bool {
   not is_missing(line.cells[2]) and not line.cells[2].bytes.any(byte => byte.is_digit())
+}
+
+// Whether this is a sound line, with a score.
+fn has_score(line: Line) -> Bool {
+  if line.cells.size < 3 { return false }
+  _ = read_match(line) catch _ { return false }
+  true
 }
 
 fn read_match(line: Line) -> NamedMatch fails Problem {

@@ -7,17 +7,44 @@ pub data Problem { line: Size, message: Text }
 
 pub data Line { number: Size, cells: List<Text> }
 
-// Returns the lines that hold something, with their cells trimmed. "# " begins a comment.
-pub fn read_lines(text: Str) -> List<Line> fails Problem {
+// `comments` has the lines that they'd be without their marks.
+pub data Sheet { lines: List<Line>, comments: List<Line> }
+
+const comment_mark = "# "
+
+pub fn read_sheet(text: Str) -> Sheet fails Problem {
   // A comment is blanked and not removed, so that the lines keep their numbers. It ends at a lone
   // carriage return too, as a row does.
-  content = text
-    .replace("\r\n", "\n")
-    .replace("\r", "\n")
-    .lines()
-    .map(line => if line.starts_with("# ") { "" } else { line })
-    .join("\n")
-  separator = separator_of(content)
+  whole = text.replace("\r\n", "\n").replace("\r", "\n")
+  written = whole.lines()
+  content = written.map(line => if line.starts_with(comment_mark) { "" } else { line }).join("\n")
+  separator = separator_of(if content.is_blank() { whole } else { content })
+
+  var comments = List<Line>()
+  for i, line in written {
+    comment = line.strip_prefix(comment_mark) else continue
+
+    // One that can't be split into cells is no line of the table.
+    split = split_lines(comment, separator) catch _ { continue }
+    if split.first() is some(first) { comments.push(Line { ..first, number: i + 1 }) }
+  }
+
+  Sheet { lines: split_lines(content, separator), comments }
+}
+
+// A line of data that's skipped as a comment would lose its match or its reads.
+pub fn Sheet.check_comments(self, is_data: fn(Line) -> Bool) fails Problem {
+  for comment in @comments {
+    if comment.cells.size == (@lines.first() else comment).cells.size and is_data(comment) {
+      fail comment.problem(
+        "This comment looks like a line of data. Remove its “# ” to use it, or remove the line."
+      )
+    }
+  }
+}
+
+// Returns the lines that hold something, with their cells trimmed.
+fn split_lines(content: Str, separator: csv.Separator) -> List<Line> fails Problem {
   strict =
     csv.repair(content, separator, csv.Leniency { quotes: :allow_bare, trim_around_quotes: true })
   var reader = csv.reader(strict, separator), lines = List<Line>()
