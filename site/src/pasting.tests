@@ -1,6 +1,6 @@
 import test_tabs { css, open_tab, role }
 import ./app
-import ./steps { pick, balance, field, river, rule_out, paste_pond }
+import ./steps { balance, download, field, paste_pond, paste_survey, pick, river, rule_out }
 
 with test_tabs
 
@@ -106,4 +106,17 @@ test "with bit scores, a threshold's comma isn't taken for a decimal mark if it 
   }
 
   expect tab.texts(css(".toast")).any(notice => notice.contains("“1,000” could be 1000."))
+}
+
+test "a match to “Unassigned” is no match" {
+  tab = open_tab("/")
+  paste_survey(
+    tab,
+    "a,Unassigned,100\nb,Cottus gobio,100",
+    counts: "id,River,Blank\na,500,0\nb,300,0",
+  )
+  expect balance(tab) == ["800", "300", "500", "0"]
+  expect download(tab, "Species by sample (CSV)").filter(line => line.starts_with("Unassigned,"))
+    == ["Unassigned,,,,,,,,500,500,0"]
+  expect not tab.is_visible("Loose ends")
 }
