@@ -111,6 +111,32 @@ test "a mark before any line is refused there, unless the line holds no reads" (
   }
 }
 
+test "lines that match “Unassigned” change nothing, whatever their scores and places" (seed: Int) {
+  var rng = random.new(seed)
+  case = draw_case(seed)
+  spellings: List<Text> = [
+    "Unassigned", "unassigned", "UNASSIGNED", " UnAssigned ", "k__Unassigned",
+  ]
+  scores: List<Text> = ["100", "0", "", "NA", "NaN", "none", "-1", "1e-5", "1.204", "9999999"]
+  for separator in ["\t", ",", ";"] {
+    var tables = tables_of(case)
+    without = paste(case, tables, separator)
+    has_header = rng.chance(0.5)
+    if not has_header { _ = tables.matches.remove(0) }
+    for sequence in case.sequences {
+      line: List<Text> = [
+        sequence.name,
+        rng.choice(spellings) else "",
+        rng.choice(scores) else "",
+        "",
+      ]
+      tables.matches.insert(rng.between(Int(has_header), tables.matches.size), line)
+    }
+
+    expect paste(case, tables, separator) == without
+  }
+}
+
 test "sound tables are read, though their samples are numbers and their cells quoted" (seed: Int) {
   case = draw_case(seed)
   for heading in ["", "id", "sequence", "#OTU ID", "ASV_ID", "Feature ID"] {

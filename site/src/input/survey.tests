@@ -227,3 +227,8 @@ test "any other comment is skipped" {
     expect scores_of("# {comment}\n{one_match}") == ["salmo trutta 100.000"]
   }
 }
+
+test "a name that's more than “Unassigned”, or another placeholder, is a taxon" {
+  name = each("Unassigned Salmonidae", "Salmo unassigned", "Unclassified", "No hit")
+  expect strangers_in(fish, name) == [name.lower_ascii()]
+}
