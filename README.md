@@ -14,8 +14,7 @@ It's written in Stet, whose pages are experimental. This one has been tried only
 
 The brief doesn't settle these. Each says what the page does today.
 
-4. **Should the page say what it passed over, or can't know?** A sum named "Gesamt", or a column of lengths, is read as a sample. A match to
-   "Unassigned" is a taxon like any other.
+4. **Should the page say what it passed over, or can't know?** A sum named "Gesamt", or a column of lengths, is read as a sample.
 5. **Should there be a way to keep more than one study?** New data replaces the old, and Undo doesn't
    outlast a reload. No download can be opened again.
 6. **Should the river fold the names that the classification lacks?** Each gets a row, so matches
@@ -31,7 +30,7 @@ reads. That goes even for a sequence that has another line.
 | Table | Each line |
 |-|-|
 | Classification | `Salmonidae;Salmo;Salmo trutta (brown trout)`. Ranks may be a first line, or prefixes such as `g__`. Without them, a name like *Genus epithet* counts as a species, unless it holds other groups, as "Bony fishes" would. A placeholder such as *Salmo* sp. never does. |
-| Matches | `ASV01,Salmo trutta,99.4`. A higher score is better, and it's kept to three decimals. Leave out thousands marks: `1,204` beside `987` is refused, but where all the scores could be decimals or percentages, they're read that way. |
+| Matches | `ASV01,Salmo trutta,99.4`. A higher score is better, and it's kept to three decimals. Leave out thousands marks: `1,204` beside `987` is refused, but where all the scores could be decimals or percentages, they're read that way. A line whose whole taxon is `Unassigned`, in upper or lower case, is no match, whatever its score. So is `k__Unassigned`, which is the same name. |
 | Read counts | `ASV01,9120,7480,0`, under a line that names the samples. If any is named by a number, begin that line with `sequence`. A row or a column named like a sum is refused. |
 
 Select a name or a bead to see why reads are there, and to **rule out** or **move** a taxon. Check

@@ -1,6 +1,6 @@
 // Reads scored matches: a sequence, a taxon and a score on each line.
 import ../rules/settling { Score, Thousandths }
-import ./names { Name, is_missing, read_name }
+import ./names { Name, is_missing, is_unassigned, read_name }
 import ./sheet { Line, Problem, read_sheet }
 
 pub data NamedMatch { sequence: Text, name: Name, score: Score }
@@ -22,7 +22,7 @@ pub fn read_matches(text: Str) -> Matches fails Problem {
   var hits = List<NamedMatch>(), scored = List<Line>()
   for line in lines[if header is none { 0 } else { 1 }..] {
     line.check_width(first.cells.size)
-    if is_missing(line.cells[1]) and is_missing(line.cells[2]) { continue }  // It had no match.
+    if is_no_match(line) { continue }
     hits.push(read_match(line))
     scored.push(line)
   }
@@ -57,7 +57,14 @@ pub fn could_mark_thousands(score: Str, mark: Str) -> Bool {
 // A score with a typing mistake still has a digit, so its line isn't dropped as a header. Nor is
 // one whose score is missing.
 fn is_header(line: Line) -> Bool {
-  not is_missing(line.cells[2]) and not line.cells[2].bytes.any(byte => byte.is_digit())
+  not is_no_match(line)
+    and not is_missing(line.cells[2])
+    and not line.cells[2].bytes.any(byte => byte.is_digit())
+}
+
+// Whether a line only says that its sequence matched nothing.
+fn is_no_match(line: Line) -> Bool {
+  is_unassigned(line.cells[1]) or (is_missing(line.cells[1]) and is_missing(line.cells[2]))
 }
 
 // Whether this is a sound line, with a score.

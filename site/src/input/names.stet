@@ -51,6 +51,11 @@ pub fn is_placeholder(latin: Str) -> Bool {
 
 pub fn is_missing(cell: Str) -> Bool { cell is "" | "NA" | "N/A" | "-" }
 
+// Whether a cell's whole name is "Unassigned". Few have the word, so the rest aren't read twice.
+pub fn is_unassigned(cell: Str) -> Bool {
+  cell.lower_ascii().contains("unassigned") and read_name(cell)?.key() == "unassigned"
+}
+
 fn split_rank(cell: Str) -> (Str, Str)? {
   (prefix, rest) = cell.cut_text("__")
   (try rank_of_prefix(prefix), try rest)
