@@ -10,16 +10,6 @@ It's written in Stet, whose pages are experimental. This one has been tried only
     stet run --watch    # serves it at http://127.0.0.1:8080, and needs Node 22.15 or later
     stet release        # writes the site to site/dist
 
-## Open questions for the owner
-
-The brief doesn't settle these. Each says what the page does today.
-
-4. **Should the page say what it passed over, or can't know?** A sum named "Gesamt", or a column of lengths, is read as a sample.
-5. **Should there be a way to keep more than one study?** New data replaces the old, and Undo doesn't
-   outlast a reload. No download can be opened again.
-6. **Should the river fold the names that the classification lacks?** Each gets a row, so matches
-   that give 30,000 accession numbers in place of names take over 15 seconds to open.
-
 ## Using it
 
 It opens on an invented survey, with a tour of four steps. **Paste your data** takes three tables,
@@ -34,11 +24,20 @@ reads. That goes even for a sequence that has another line.
 | Read counts | `ASV01,9120,7480,0`, under a line that names the samples. If any is named by a number, begin that line with `sequence`. A row or a column named like a sum is refused. |
 
 Select a name or a bead to see why reads are there, and to **rule out** or **move** a taxon. Check
-under **Samples** that the right ones are marked as blanks. **Download** gives the species by sample,
-every sequence, and a record of your thresholds and decisions. Your work is saved in the browser, if
-it fits in about 5 MB. If it doesn't, the page says so, and a reload brings back the last work that
-did. It also says if what was saved can't be read. A survey of 60,000 matches takes about two seconds
-to open, and a fifth of a second for each decision.
+under **Samples** that the right ones are marked as blanks, and **confirm** them. **Download** gives
+the species by sample, every sequence, and a record of your thresholds and decisions. Your work is
+saved in the browser, if it fits in about 5 MB. If it doesn't, the page says so, and a reload brings
+back the last work that did. It also says if what was saved can't be read. A survey of 60,000 matches
+takes about two seconds to open, and a fifth of a second for each decision.
+
+## Limits
+
+- **One study is kept.** New data replaces the old, and no download can be opened again.
+- **Undo doesn't outlast a reload.**
+- **A sum under an unknown name is a sample,** as "Gesamt" is, and so is a column of lengths.
+- **Placeholder names other than "Unassigned" are taxa,** such as "Unclassified" or "No hit".
+- **Many thousands of unclassified names are slow.** Each gets a row in the river, so matches that
+  give 30,000 accession numbers in place of names take over 15 seconds to open.
 
 ## The rules that it keeps
 
@@ -91,8 +90,8 @@ return. The rules are stated in `rules/promises.stet` and `analysis/promises.ste
 - For the samples counted, the reads in the species list, the unassigned and the filtered add up to
   those in the survey. Each taxon's count, its count that depends on an exclusion and its trace in
   the blanks are just the reads that belong there. A taxon is listed just when it has some.
-- "All samples but blanks" has each such sample once. Guessing a blank from its name is only tested,
-  and so is which reasons go under "Unassigned" and which under "Filtered out".
+- "All samples but blanks" has each such sample once. Guessing a blank from its name and confirming
+  it are only tested, and so is which reasons go under "Unassigned" and which under "Filtered out".
 
 **Rule 2**
 
@@ -128,6 +127,7 @@ and the inspector are read back for each sample, and both CSV files are download
 surveys have at most eight names and four samples, so size is tested by one survey of 60,000 matches.
 Drawn tables are also pasted with slips and in several styles of number, and have to be refused or
 read whole. Drawn runs of work fill a browser's storage, which has to hold a whole study throughout.
+In others, the page and the record have to warn just while a sample is unconfirmed.
 
     stet prove --thorough
     stet test --thorough --scripts
