@@ -7,7 +7,7 @@ pub data Problem { line: Size, message: Text }
 
 pub data Line { number: Size, cells: List<Text> }
 
-// `comments` has the lines that they'd be without their marks.
+// Each comment is kept as the line that it would be without its mark.
 pub data Sheet { lines: List<Line>, comments: List<Line> }
 
 const comment_mark = "# "
