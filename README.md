@@ -71,6 +71,41 @@ The brief left these open, and this is what was decided:
   It's a warning in the species list, the taxon's details and the species download, and it adds no
   row and changes no count.
 
+## A regional checklist
+
+**Add a checklist,** under "Your decisions", takes a title, a list of names, and the groups that the
+list covers. It breaks ties in favor of the region's species, and leaves a newcomer standing.
+
+- Each line's first cell is a name. If the tree lacks it, its first two words are tried. Comments,
+  repeats and lines with no name in that cell are skipped. The names that weren't found are shown
+  before it's applied, afterwards and in the record. It's refused if no name is found, if it has no
+  group, or if a stray quotation mark would join two names. It needs no title.
+- In the corrected tree, a taxon is **expected** if the checklist names it, or anything above or
+  inside it. Any other taxon at or inside a covered group is **unexpected**. The rest are neither.
+- Her own exclusions come first. If one of a sequence's close matches is then expected, all of its
+  unexpected matches are **set aside**. Close is measured again from the best match left, with no
+  minimum score, and those are the remaining close matches of rule 2.
+- Any other sequence stays where it is. If one of its close matches is unexpected, it's **not on the
+  checklist**. A taxon of any rank is flagged if such a sequence has reads there in the samples shown.
+- Setting a match aside is a manual exclusion, so rule 3 applies. A sequence **depends on the
+  checklist** if putting back one such match would move it.
+- Her own exclusion is named if putting its match back among those left would move the sequence, even
+  where the checklist would've set that match aside. It's also named if allowing the match would let
+  the checklist move the sequence. Sometimes that takes two matches, of which one lets the checklist
+  act and the other is close only once it has. Then both are named.
+- A match gives a possible trace if it's close either before or after the checklist acts.
+- Applying, editing and removing it are each one step for Undo. It's saved, and stays for new data if
+  she keeps her decisions. Its names are then looked up afresh, and a group that the data lacks covers
+  nothing.
+- While there's a checklist, both CSV files have a column "Not on the checklist".
+
+Two more rules always hold:
+
+4. **A checklist never changes whether a read is assigned, unassigned or filtered out,** and never
+   moves a sequence that has no expected close match.
+5. **An identification with no mark of dependence stays put** whichever exclusions are taken back,
+   with the checklist or without.
+
 ## What's proved, and what's only tested
 
 The proofs begin with the three tables already split into names and numbers, and end with the values
