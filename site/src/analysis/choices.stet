@@ -17,6 +17,15 @@ pub fn Thresholds.closeness(self) -> Closeness {
 pub data Exclusion is Json { name: Text, reason: Text = "" }
 pub data Correction is Json { name: Text, parent: Key, parent_name: Text }
 
+pub data Checklist is Json {
+  title: Text,
+  // What she pasted, which is kept for editing, and the names that were read from it.
+  text: Text,
+  names: List<Text>,
+  // The groups that it covers, with their names as they were shown.
+  groups: Map<Key, Text>,
+}
+
 pub data Choices is Json {
   thresholds: Thresholds = Thresholds {},
   exclusions: Map<Key, Exclusion> = Map(),

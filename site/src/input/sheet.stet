@@ -12,6 +12,8 @@ pub data Sheet { lines: List<Line>, comments: List<Line> }
 
 const comment_mark = "# "
 
+pub const open_quote = "A quotation mark here runs on into the next line. Remove it, or close it."
+
 pub fn read_sheet(text: Str) -> Sheet fails Problem {
   // A comment is blanked and not removed, so that the lines keep their numbers. It ends at a lone
   // carriage return too, as a row does.
@@ -55,10 +57,7 @@ fn split_lines(content: Str, separator: csv.Separator) -> List<Line> fails Probl
     }
   } {
     if reader.row.any(cell => cell.has('\n') and cell.bytes.has(separator)) {
-      fail Problem {
-        line: reader.line,
-        message: "A quotation mark here runs on into the next line. Remove it, or close it.",
-      }
+      fail Problem { line: reader.line, message: open_quote }
     }
 
     cells = reader.row.map(cell => Text(unicode.trim(cell)))
