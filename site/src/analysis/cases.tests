@@ -3,7 +3,7 @@
 import random { Rng }
 import ./model { Case, Hit, Model, Sampled, names, samples, top }
 
-pub fn draw_case(seed: Int) -> Case {
+pub fn draw_case(seed: Int, has_checklist: Bool = false) -> Case {
   var rng = random.new(seed)
   var case = Case { min_score: rng.below(3), margin: rng.below(3), min_reads: rng.below(4) }
   draw_classification(edit case, edit rng)
@@ -14,6 +14,11 @@ pub fn draw_case(seed: Int) -> Case {
 
   case.excluded = rng.sample(names, rng.below(4))
   case.blanks = if rng.chance(0.5) { ["Blank"] } else { rng.sample(samples, rng.below(5)) }
+  if has_checklist {
+    case.checklist = rng.sample(names, rng.between(1, 3))
+    case.covered = if rng.chance(0.5) { [top] } else { rng.sample(names, rng.between(1, 4)) }
+  }
+
   case
 }
 

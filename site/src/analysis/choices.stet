@@ -34,6 +34,7 @@ pub data Choices is Json {
   blanks: Map<Text, Bool> = Map(),
   // The samples that were in the data when she confirmed the blanks, and have been ever since.
   confirmed_samples: Set<Text> = Set(),
+  checklist: Checklist? = none,
 }
 
 pub fn Choices.decision_count(self) -> Int { @exclusions.size + @corrections.size }

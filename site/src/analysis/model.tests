@@ -2,7 +2,7 @@
 // out its answers with none of the real code.
 import ../input/survey { Source }
 import ../rules/settling { Score }
-import ./choices { Choices, Correction, Exclusion, Thresholds }
+import ./choices { Checklist, Choices, Correction, Exclusion, Thresholds }
 
 pub const top = "All life"
 
@@ -23,6 +23,9 @@ pub data Case {
   moves: List<(Text, Text)> = [],
   excluded: List<Text> = [],
   blanks: List<Text> = [],
+  // The names on her checklist, and the groups that it covers. With no names there's no checklist.
+  checklist: List<Text> = [],
+  covered: List<Text> = [],
   min_score: Int,
   margin: Int,
   min_reads: Int,
@@ -64,9 +67,21 @@ pub fn Model.is_out(self, name: Str, excluded: [Text]) -> Bool {
   @lineage(name).any(step => excluded.has(step))
 }
 
+pub fn Model.has_checklist(self) -> Bool { not @case.checklist.is_empty() }
+
+pub fn Model.is_expected(self, name: Str) -> Bool {
+  @case.checklist.any(
+    named => @parents.has(named) and (@lineage(name).has(named) or @lineage(named).has(name))
+  )
+}
+
+pub fn Model.is_unexpected(self, name: Str) -> Bool {
+  not @is_expected(name) and @lineage(name).any(step => @case.covered.has(step))
+}
+
 // Returns the names of the close matches, were these all that remained.
-fn Model.close_among(self, hits: [Hit]) -> List<Text> {
-  if hits.all(hit => hit.score < @case.min_score) { return [] }
+fn Model.close_among(self, hits: [Hit], asks_minimum: Bool = true) -> List<Text> {
+  if asks_minimum and hits.all(hit => hit.score < @case.min_score) { return [] }
   names.filter(
     name => hits.any(
       hit => hit.name == name and hits.all(rival => rival.score <= hit.score + @case.margin)
@@ -74,14 +89,26 @@ fn Model.close_among(self, hits: [Hit]) -> List<Text> {
   )
 }
 
-fn Model.ancestor_of(self, hits: [Hit]) -> Text? {
-  close = @close_among(hits)
+fn Model.acts_on(self, hits: [Hit]) -> Bool { @close_among(hits).any(name => @is_expected(name)) }
+
+// Returns the close matches once the checklist has had its say, and `put_back` have then joined.
+fn Model.close_at_last(self, hits: [Hit], put_back: [Hit] = []) -> List<Text> {
+  if not @acts_on(hits) { return @close_among(hits + put_back) }
+  @close_among(hits.filter(hit => not @is_unexpected(hit.name)) + put_back, asks_minimum: false)
+}
+
+fn Model.ancestor_of(self, hits: [Hit], put_back: [Hit] = []) -> Text? {
+  close = @close_at_last(hits, put_back: put_back)
   @lineage(try close.first()).last_where(step => close.all(name => @lineage(name).has(step)))
 }
 
-// Returns the matches that remain, and those with the name `allowed` whether or not they do.
-fn Model.left(self, sequence: Sampled, excluded: [Text], allowed: Str = "") -> List<Hit> {
-  sequence.hits.filter(hit => hit.name == allowed or not @is_out(hit.name, excluded))
+// Returns the matches that her own exclusions leave.
+fn Model.left(self, sequence: Sampled, excluded: [Text]) -> List<Hit> {
+  sequence.hits.filter(hit => not @is_out(hit.name, excluded))
+}
+
+fn hits_on(sequence: Sampled, chosen: [Text]) -> List<Hit> {
+  sequence.hits.filter(hit => chosen.has(hit.name))
 }
 
 pub fn Model.fate_excluding(self, sequence: Sampled, excluded: [Text]) -> Fate {
@@ -93,22 +120,51 @@ pub fn Model.fate(self, sequence: Sampled) -> Fate { @fate_excluding(sequence, @
 
 pub fn Model.candidates(self, sequences: [Sampled]) -> List<Text> {
   names.filter(
-    name => sequences.any(sequence => @close_among(@left(sequence, @case.excluded)).has(name))
+    name => sequences.any(sequence => @close_at_last(@left(sequence, @case.excluded)).has(name))
   )
 }
 
-// Returns the exclusions that hold a match which would move one of these if it were put back.
-pub fn Model.blamed(self, sequences: [Sampled]) -> List<Text> {
-  excluded = @case.excluded
-  excluded.filter(
-    branch => sequences.any(
-      sequence => sequence.hits.any(
-        hit => @lineage(hit.name).has(branch)
-          and @ancestor_of(@left(sequence, excluded, allowed: hit.name))
-            != @ancestor_of(@left(sequence, excluded))
-      )
-    )
+pub fn Model.set_aside(self, sequence: Sampled) -> List<Text> {
+  left = @left(sequence, @case.excluded)
+  names.filter(
+    name => @acts_on(left) and left.any(hit => hit.name == name) and @is_unexpected(name)
   )
+}
+
+pub fn Model.is_unlisted(self, sequence: Sampled) -> Bool {
+  left = @left(sequence, @case.excluded)
+  not @acts_on(left) and @close_among(left).any(name => @is_unexpected(name))
+}
+
+// Whether a sequence would move if this name joined the matches that the checklist has left it.
+fn Model.moves_if_put_back(self, sequence: Sampled, name: Text) -> Bool {
+  left = @left(sequence, @case.excluded)
+  @ancestor_of(left, put_back: hits_on(sequence, [name])) != @ancestor_of(left)
+}
+
+// Whether it would move if she hadn't ruled out these names.
+fn Model.moves_if_allowed(self, sequence: Sampled, allowed: [Text]) -> Bool {
+  left = @left(sequence, @case.excluded)
+  @ancestor_of(left + hits_on(sequence, allowed)) != @ancestor_of(left)
+}
+
+pub fn Model.needs_checklist(self, sequences: [Sampled]) -> Bool {
+  sequences.any(it => @set_aside(it).any(name => @moves_if_put_back(it, name)))
+}
+
+// Returns the matches that she has ruled out which would move a sequence, alone or in twos.
+fn Model.decisive(self, sequence: Sampled) -> List<Text> {
+  out = sequence.hits.map(hit => hit.name).filter(name => @is_out(name, @case.excluded))
+  alone =
+    out.filter(name => @moves_if_put_back(sequence, name) or @moves_if_allowed(sequence, [name]))
+  rest = out.filter(name => not alone.has(name))
+  alone + rest.filter(name => rest.any(other => @moves_if_allowed(sequence, [name, other])))
+}
+
+// Returns the exclusions that hold a decisive match of one of these.
+pub fn Model.blamed(self, sequences: [Sampled]) -> List<Text> {
+  decisive = sequences.flat_map(sequence => @decisive(sequence))
+  @case.excluded.filter(branch => decisive.any(name => @lineage(name).has(branch)))
 }
 
 pub fn Model.field(self) -> List<Text> { samples.filter(sample => not @case.blanks.has(sample)) }
@@ -144,16 +200,17 @@ pub fn Model.balance(self, chosen: [Text]) -> List<Int> {
   ]
 }
 
+fn Model.would_be_close(self, sequence: Sampled, name: Text) -> Bool {
+  @close_at_last(@left(sequence, @case.excluded), put_back: hits_on(sequence, [name])).has(name)
+}
+
 // Returns the excluded matches that would be close if each were put back.
 fn Model.rivals(self, sequences: [Sampled]) -> List<Text> {
-  @taxa()
-    .sorted()
-    .filter(
-      name => @is_out(name, @case.excluded)
-        and sequences.any(
-          sequence => @close_among(@left(sequence, @case.excluded, allowed: name)).has(name)
-        )
-    )
+  names.filter(
+    name => @parents.has(name)
+      and @is_out(name, @case.excluded)
+      and sequences.any(sequence => @would_be_close(sequence, name))
+  )
 }
 
 // Returns what's said beside a sequence, which is nothing unless it depends on an exclusion.
@@ -180,7 +237,9 @@ pub fn Model.suspects(self, name: Str) -> List<Sampled> {
   @case.sequences.filter(
     sequence => pasted_reads(sequence, @case.blanks) > 0
       and @fate(sequence) != :at(name)
-      and @candidates([sequence]).any(close => @lineage(close).has(name))
+      and (@close_among(@left(sequence, @case.excluded)) + @candidates([sequence])).any(
+        close => @lineage(close).has(name)
+      )
   )
 }
 
@@ -301,6 +360,15 @@ pub fn Model.choices(self) -> Choices {
   for sample in samples {
     is_blank = @case.blanks.has(sample)
     if is_blank != (sample == "Blank") { choices.blanks[sample] = is_blank }
+  }
+
+  if @has_checklist() {
+    choices.checklist = Checklist {
+      title: "Drawn",
+      text: @case.checklist.join("\n"),
+      names: @case.checklist,
+      groups: Map.of(@case.covered, name => (key_of(name), name)),
+    }
   }
 
   choices

@@ -38,7 +38,7 @@ fn other_sources(study: Study, sequence: Size) -> Set<Taxon> {
   claim every taxon: Taxon { result.has(taxon) == may_be_from(study, sequence, taxon) }
 
   settled = study.rows[sequence].placement.outcome.taxon() else return Set()
-  var sources = branches_holding(study.taxonomy.tree, study.close_matches_of(sequence))
+  var sources = branches_holding(study.taxonomy.tree, study.ever_close_matches_of(sequence))
   _ = sources.swap_remove(settled)
   sources
 }
@@ -60,7 +60,8 @@ pub spec fn possible_reads(study: Study, sequence: Size, taxon: Taxon) -> Int {
   study.blanks.sum(blank => reads_in(study.rows[sequence], blank))
 }
 
-// Whether a sequence settled somewhere else, and has a close match at this taxon or inside it.
+// Whether a sequence settled somewhere else, and has a close match at this taxon or inside it. One
+// that the checklist has set aside counts, or a newcomer from the laboratory would look clean.
 pub spec fn may_be_from(study: Study, sequence: Size, taxon: Taxon) -> Bool {
   study.rows[sequence].placement.outcome is :settled(settled)
     and settled != taxon

@@ -5,7 +5,9 @@ import ../input/survey { Sequence, Survey }
 import ../rules/ledger { Sample, all_reads, reads_in }
 import ../rules/placement { is_excluded, place, remaining }
 import ../rules/promises { most_matches, never_too_deep, unmarked_needs_no_exclusion }
+import ../rules/region { Region }
 import ../rules/settling { Match, is_close }
+import ../rules/tiebreak { acts_on, is_unexpected }
 import ../rules/tree { Taxon, is_within }
 import ./choices { Choices }
 import ./findings { Report, blanks_of, is_counted_at, is_report_of }
@@ -46,6 +48,13 @@ proof fn excluded_by_name(study: Study, choices: Choices, name: Key, taxon: Taxo
     == is_ruled_out(study, choices, name)
 }
 
+// Whether the checklist has set aside a sequence's match to this name.
+spec fn is_set_aside(study: Study, sequence: Size, name: Key) -> Bool {
+  acts_on(study.region, study.kept_matches(sequence), study.thresholds.closeness())
+    and study.taxonomy.find(name) is some(taxon)
+    and study.region.get(taxon) == :unexpected
+}
+
 // A sequence settles at a taxon that holds every pasted match which remains and is close.
 pub proof fn no_close_match_is_left_out(
   survey: Survey,
@@ -60,12 +69,14 @@ pub proof fn no_close_match_is_left_out(
   spec scores = survey.sequences[sequence].scores
 
   require scores.has(name) and not is_ruled_out(study, choices, name)
+  require not is_set_aside(study, sequence, name)
   require any best, score in scores {
     not is_ruled_out(study, choices, best) and score >= choices.thresholds.min_score
   }
 
   require every rival, score in scores {
     is_ruled_out(study, choices, rival)
+      or is_set_aside(study, sequence, rival)
       or score.units - scores[name].units <= choices.thresholds.margin.units
   }
 
@@ -83,15 +94,18 @@ pub proof fn no_close_match_is_left_out(
     excluded_by_name(study, choices, study.taxonomy.node(other.taxon).key, other.taxon)
   }
 
-  prove is_close(hit, remaining(tree, study.excluded, matches), study.thresholds.closeness())
-  never_too_deep(tree, study.excluded, matches, study.thresholds.closeness(), hit)
+  contest = study.contest(sequence)
+  prove is_close(hit, contest.matches, contest.closeness)
+  never_too_deep(tree, study.excluded, study.region, matches, study.thresholds.closeness(), hit)
 }
 
-// If taking back any of the exclusions would move some reads that a finding reports, it says so.
+// If taking back any of the exclusions, with the checklist or without, would move some reads that a
+// finding reports, it says so.
 pub proof fn unmarked_finding_needs_no_exclusion(
   study: Study,
   report: Report,
   fewer: [Taxon],
+  later_region: Region,
   sequence: Size,
   taxon: Taxon,
 ) {
@@ -102,14 +116,18 @@ pub proof fn unmarked_finding_needs_no_exclusion(
 
   require matches.size <= most_matches
   require every branch in fewer { study.excluded.has(branch) }
+  require identical(later_region, study.region) or later_region.is_empty()
   require is_counted_at(study.rows[sequence], report.scope, taxon)
     or is_counted_at(study.rows[sequence], blanks_of(study), taxon)
-  require place(study.taxonomy.tree, fewer, matches, closeness).outcome != :settled(taxon)
+  require place(study.taxonomy.tree, fewer, later_region, matches, closeness).outcome
+    != :settled(taxon)
 
   claim report.findings.get(taxon) is some(finding) and finding.depends_on_exclusion()
 
   if not study.rows[sequence].placement.depends_on_exclusion() {
-    unmarked_needs_no_exclusion(study.taxonomy.tree, study.excluded, fewer, matches, closeness)
+    unmarked_needs_no_exclusion(
+      study.taxonomy.tree, study.excluded, study.region, fewer, later_region, matches, closeness,
+    )
   }
 }
 
@@ -129,15 +147,9 @@ pub proof fn close_match_in_a_blank_is_flagged(
     finding.blank_reads > 0 or finding.possible_trace > 0
   }
 
-  never_too_deep(
-    study.taxonomy.tree,
-    study.excluded,
-    study.sequences[sequence].matches,
-    study.thresholds.closeness(),
-    hit,
-  )
   prove study.rows[sequence].placement.outcome is :settled(_)
   prove study.blanks.sum(it => reads_in(study.rows[sequence], it)) > 0
+
   if study.rows[sequence].placement.outcome == :settled(hit.taxon) {
     prove study.traces[hit.taxon] > 0
   } else {

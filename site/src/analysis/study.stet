@@ -4,9 +4,12 @@ import ../rules/ledger {
   Ledger, Row, Sample, Scope, are_traces_of, is_account_of, reads_in, tally, traces,
 }
 import ../rules/placement { place, remaining }
+import ../rules/region { Region, presence_of, region_of }
 import ../rules/settling { Closeness, Match, are_in_tree, close_matches, is_close, keeps_up }
+import ../rules/tiebreak { Contest }
 import ../rules/tree { Taxon, Tree, is_within }
 import ./choices { Choices, Thresholds }
+import ./listing { Listing, is_listing_of }
 import ./taxonomy { Taxonomy, is_drawn_from }
 
 // A sequence whose matches have been looked up in the tree, best first.
@@ -16,6 +19,9 @@ pub type Study {
   pub readonly taxonomy: Taxonomy,
   pub readonly thresholds: Thresholds,
   pub readonly excluded: List<Taxon>,
+  // The checklist, if there is one, and what it makes of each taxon.
+  pub readonly listing: Listing?,
+  pub readonly region: Region,
   pub readonly samples: List<Text>,
   pub readonly blanks: List<Sample>,
   // These two lists are in step, and a sequence is known by its position in them.
@@ -29,9 +35,15 @@ pub type Study {
   claim every i in 0..@rows.size { @rows[i].reads == @sequences[i].reads }
   claim every sequence in @sequences { are_in_tree(@taxonomy.tree, sequence.matches) }
   claim every i in 0..@rows.size {
-    place(@taxonomy.tree, @excluded, @sequences[i].matches, @thresholds.closeness()) returns _
+    place(
+      @taxonomy.tree,
+      @excluded,
+      @region,
+      @sequences[i].matches,
+      @thresholds.closeness(),
+    ) returns _
       and @rows[i].placement
-        == place(@taxonomy.tree, @excluded, @sequences[i].matches, @thresholds.closeness())
+        == place(@taxonomy.tree, @excluded, @region, @sequences[i].matches, @thresholds.closeness())
   }
 
   // Each mark has an exclusion to blame.
@@ -45,12 +57,15 @@ pub type Study {
 
 pub fn Study.new(survey: Survey, choices: Choices) -> Study {
   claim has_whole_survey(result, survey) and follows_choices(result, choices)
+  claim follows_checklist(result, choices)
   claim is_drawn_from(result.taxonomy, survey.classification, choices.moves())
 
   taxonomy = Taxonomy(survey.classification, choices.moves())
   excluded = choices.exclusions.keys().filter_map(key => taxonomy.find(key))
+  listing = choices.checklist.map(checklist => Listing(taxonomy, checklist))
+  region = listing.map(it => region_of(taxonomy.tree, it.named, it.covered)) else Region()
   sequences = survey.sequences.map(sequence => look_up(sequence, taxonomy))
-  rows = place_all(taxonomy.tree, excluded, sequences, choices.thresholds.closeness())
+  rows = place_all(taxonomy.tree, excluded, region, sequences, choices.thresholds.closeness())
   blanks = positions(survey.samples.size).filter(sample => choices.is_blank(survey.samples[sample]))
   Study {
     traces: traces(rows, blanks, taxonomy.size()),
@@ -58,6 +73,8 @@ pub fn Study.new(survey: Survey, choices: Choices) -> Study {
     samples: survey.samples,
     taxonomy,
     excluded,
+    listing,
+    region,
     blanks,
     sequences,
     rows,
@@ -83,6 +100,17 @@ pub spec fn follows_choices(study: Study, choices: Choices) -> Bool {
     and every sample: Sample {
       study.blanks.has(sample)
         == (sample < study.samples.size and choices.is_blank(study.samples[sample]))
+    }
+}
+
+// Whether a study expects just what the analyst's checklist does, in the tree as she corrected it.
+pub spec fn follows_checklist(study: Study, choices: Choices) -> Bool {
+  checklist = choices.checklist else return study.listing is none and study.region.is_empty()
+  study.listing is some(listing)
+    and is_listing_of(listing, study.taxonomy, checklist)
+    and every taxon in 0..study.taxonomy.size() {
+      study.region.get(taxon)
+        == presence_of(study.taxonomy.tree, listing.named, listing.covered, taxon)
     }
 }
 
@@ -115,6 +143,7 @@ fn look_up(sequence: Sequence, taxonomy: Taxonomy) -> Evidence {
 fn place_all(
   tree: Tree,
   excluded: [Taxon],
+  region: Region,
   sequences: [Evidence],
   closeness: Closeness,
 ) -> List<Row> {
@@ -122,12 +151,12 @@ fn place_all(
   claim result.size == sequences.size
   claim every i in 0..result.size { result[i].reads == sequences[i].reads }
   claim every i in 0..result.size {
-    place(tree, excluded, sequences[i].matches, closeness) returns _
-      and result[i].placement == place(tree, excluded, sequences[i].matches, closeness)
+    place(tree, excluded, region, sequences[i].matches, closeness) returns _
+      and result[i].placement == place(tree, excluded, region, sequences[i].matches, closeness)
   }
 
   sequences.map(sequence => Row {
-    placement: place(tree, excluded, sequence.matches, closeness),
+    placement: place(tree, excluded, region, sequence.matches, closeness),
     reads: sequence.reads,
   })
 }
@@ -176,18 +205,35 @@ pub fn Study.blank_reads(self, sequence: Size) -> Int {
   @rows[sequence].share(Scope { samples: @blanks }).total()
 }
 
-// Whether this is one of a sequence's remaining close matches.
-pub spec fn Study.is_close_match(self, sequence: Size, hit: Match) -> Bool {
-  matches = @sequences[sequence].matches
-  kept = remaining(@taxonomy.tree, @excluded, matches)
-  matches.has(hit) and kept.has(hit) and is_close(hit, kept, @thresholds.closeness())
+// Returns the matches that the analyst's own exclusions leave to a sequence.
+pub fn Study.kept_matches(self, sequence: Size) -> List<Match> {
+  remaining(@taxonomy.tree, @excluded, @sequences[sequence].matches)
 }
 
+// Returns those that are left once the checklist has had its say too.
+pub fn Study.contest(self, sequence: Size) -> Contest {
+  Contest(@region, @kept_matches(sequence), @thresholds.closeness())
+}
+
+// Whether this is one of a sequence's close matches, either before or after the checklist acts.
+pub spec fn Study.is_close_match(self, sequence: Size, hit: Match) -> Bool {
+  (kept, contest) = (@kept_matches(sequence), @contest(sequence))
+  @sequences[sequence].matches.has(hit)
+    and ((kept.has(hit) and is_close(hit, kept, @thresholds.closeness()))
+      or (contest.matches.has(hit) and is_close(hit, contest.matches, contest.closeness)))
+}
+
+// Returns the matches that a sequence has settled by.
 pub fn Study.close_matches_of(self, sequence: Size) -> List<Match> {
+  contest = @contest(sequence)
+  close_matches(contest.matches, contest.closeness)
+}
+
+pub fn Study.ever_close_matches_of(self, sequence: Size) -> List<Match> {
   claim every hit: Match { result.has(hit) == @is_close_match(sequence, hit) }
 
-  kept = remaining(@taxonomy.tree, @excluded, @sequences[sequence].matches)
-  close_matches(kept, @thresholds.closeness())
+  before = close_matches(@kept_matches(sequence), @thresholds.closeness())
+  if @region.is_empty() { before } else { before + @close_matches_of(sequence) }
 }
 
 // Returns the taxa of these sequences' remaining close matches, each once.
@@ -200,10 +246,11 @@ pub fn Study.excluded_candidates(self, sequences: [Size]) -> List<Taxon> {
   var candidates = Set<Taxon>()
   for sequence in sequences {
     matches = @sequences[sequence].matches
-    kept = remaining(@taxonomy.tree, @excluded, matches)
+    kept = @kept_matches(sequence)
     if kept.size == matches.size { continue }
+    contest = @contest(sequence)
     for hit in matches {
-      if not kept.has(hit) and keeps_up(hit, kept, @thresholds.closeness()) {
+      if not kept.has(hit) and keeps_up(hit, contest.matches, contest.closeness) {
         _ = candidates.add(hit.taxon)
       }
     }
@@ -230,9 +277,9 @@ pub fn Study.exclusions_behind(self, sequences: [Size]) -> List<Taxon> {
     result.has(branch) == any sequence in sequences { @rests_on(@rows[sequence], branch) }
   }
 
-  // So there's an exclusion to name just when one of them has the mark that `place` gives.
+  // So there's an exclusion to name just when one of them has a decisive match.
   claim (result.size > 0)
-    == any sequence in sequences { @rows[sequence].placement.depends_on_exclusion() }
+    == any sequence in sequences { @rows[sequence].placement.decisive.size > 0 }
 
   exclusions = @excluded.filter(
     branch => sequences.any(

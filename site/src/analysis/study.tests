@@ -1,5 +1,6 @@
 import ../example/example
 import ../input/survey { read_survey }
+import ./possible_traces { possible_traces }
 import ./cases { draw_case }
 import ./choices { Exclusion }
 import ./model { Case, Fate, Model, key_of, pasted_reads, samples }
@@ -45,7 +46,7 @@ fn fate_of(study: Study, row: Row) -> Fate {
 }
 
 test "the corrected tree agrees with the model" (seed: Int) {
-  model = Model(draw_case(seed))
+  model = Model(draw_case(seed, has_checklist: each(false, true)))
   study = study_of(model)
   expect study.taxonomy.size() == model.taxa().size
   for name in model.taxa() {
@@ -54,18 +55,20 @@ test "the corrected tree agrees with the model" (seed: Int) {
 }
 
 test "each sequence settles, and names its exclusions, as in the model" (seed: Int) {
-  model = Model(draw_case(seed))
+  model = Model(draw_case(seed, has_checklist: each(false, true)))
   study = study_of(model)
   expect study.sequences.map(it => it.name) == model.case.sequences.map(it => it.name)
   for i, sequence in model.case.sequences {
     expect fate_of(study, study.rows[i]) == model.fate(sequence)
     expect latins(study, study.candidates([i])).sorted() == model.candidates([sequence])
     expect latins(study, study.exclusions_behind([i])) == model.blamed([sequence])
+    expect study.rows[i].placement.depends_on_checklist == model.needs_checklist([sequence])
+    expect study.rows[i].placement.is_unlisted == model.is_unlisted(sequence)
   }
 }
 
 test "an exclusion that can't be taken back without moving a sequence is named" (seed: Int) {
-  model = Model(draw_case(seed))
+  model = Model(draw_case(seed, has_checklist: each(false, true)))
   study = study_of(model)
   for i, sequence in model.case.sequences {
     blamed = latins(study, study.exclusions_behind([i]))
@@ -79,7 +82,7 @@ test "an exclusion that can't be taken back without moving a sequence is named" 
 }
 
 test "changing the minimum score never moves a sequence to another taxon" (seed: Int) {
-  case = draw_case(seed)
+  case = draw_case(seed, has_checklist: each(false, true))
   studies = List.filled_by(5, min_score => study_of(Model(Case { ..case, min_score })))
   for i in 0..case.sequences.size {
     expect Set.of(studies.filter_map(study => study.rows[i].placement.outcome.taxon())).size <= 1
@@ -87,7 +90,7 @@ test "changing the minimum score never moves a sequence to another taxon" (seed:
 }
 
 test "the account of each choice of samples agrees with the model" (seed: Int) {
-  model = Model(draw_case(seed))
+  model = Model(draw_case(seed, has_checklist: each(false, true)))
   study = study_of(model)
   for (chosen, scope) in views_of(model, study) {
     ledger = study.ledger(scope)
@@ -101,5 +104,57 @@ test "the account of each choice of samples agrees with the model" (seed: Int) {
   for name in model.taxa() {
     expect study.traces[taxon_of(study, name)]
       == model.ending(:at(name)).sum(sequence => pasted_reads(sequence, model.case.blanks))
+  }
+}
+
+test "each taxon is expected, unexpected or neither, as in the model" (seed: Int) {
+  model = Model(draw_case(seed, has_checklist: each(false, true)))
+  study = study_of(model)
+  for name in model.taxa() {
+    presence = study.region.get(taxon_of(study, name))
+    expect (presence == :expected, presence == :unexpected)
+      == (model.is_expected(name), model.is_unexpected(name))
+  }
+}
+
+test "a checklist changes no read's account, and moves only for an expected close match" (
+  seed: Int,
+) {
+  listed = Model(draw_case(seed, has_checklist: true))
+  plain = Model(draw_case(seed))
+  (before, after) = (study_of(plain), study_of(listed))
+  for i, sequence in plain.case.sequences {
+    (was, now) = (before.rows[i].placement.outcome, after.rows[i].placement.outcome)
+    if was == now { continue }
+    expect was is :settled(_) and now is :settled(_)
+    expect plain.candidates([sequence]).any(name => listed.is_expected(name))
+  }
+}
+
+test "an unmarked sequence stays put whatever is taken back, with the checklist or without" (
+  seed: Int,
+) {
+  case = draw_case(seed, has_checklist: true)
+  study = study_of(Model(case))
+  for subset in 0..1 << case.excluded.size {
+    excluded =
+      positions(case.excluded.size).filter(i => (subset >> i) & 1 == 1).map(i => case.excluded[i])
+    for base in [case, draw_case(seed)] {
+      later = study_of(Model(Case { ..base, excluded }))
+      for i, row in study.rows {
+        expect row.placement.depends_on_exclusion()
+          or later.rows[i].placement.outcome == row.placement.outcome
+      }
+    }
+  }
+}
+
+test "a match gives a possible trace if it's close before or after the checklist acts" (seed: Int) {
+  model = Model(draw_case(seed, has_checklist: true))
+  study = study_of(model)
+  possible = possible_traces(study)
+  for name in model.taxa() {
+    expect possible[taxon_of(study, name)]
+      == model.suspects(name).sum(sequence => pasted_reads(sequence, model.case.blanks))
   }
 }

@@ -128,9 +128,11 @@ pub spec fn reads_ending(rows: [Row], scope: Scope, outcome: Outcome) -> Int {
 }
 
 pub spec fn dependent_reads(rows: [Row], scope: Scope, taxon: Taxon) -> Int {
-  rows.sum(row => if row.placement.outcome == :settled(taxon) and row.placement.decisive.size > 0 {
-    kept_reads(row, scope)
-  } else {
-    0
-  })
+  rows.sum(
+    row => if row.placement.outcome == :settled(taxon) and row.placement.depends_on_exclusion() {
+      kept_reads(row, scope)
+    } else {
+      0
+    }
+  )
 }

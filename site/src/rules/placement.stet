@@ -1,5 +1,9 @@
 // Where a sequence settles once branches are excluded, and whether that depends on the exclusions.
-import ./settling { Closeness, Match, Score, are_in_tree, holds_close_matches, settle }
+import ./region { Region }
+import ./settling { Closeness, Match, Score, are_in_tree, holds_close_matches, keeps_up, settle }
+import ./tiebreak {
+  Contest, has_expected_close_match, is_expected, is_unexpected, is_unlisted, settle_allowing,
+}
 import ./tree { Taxon, Tree, is_within }
 
 pub type Outcome =
@@ -10,11 +14,20 @@ pub type Outcome =
 
 pub data Placement {
   outcome: Outcome,
-  // The excluded matches that would change the outcome if one of them were put back.
+  // The matches that the analyst has ruled out, and that the outcome depends on.
   decisive: List<Match>,
+  // Whether putting back a match that the checklist has set aside would change the outcome.
+  depends_on_checklist: Bool = false,
+  // Whether it's "not on the checklist": a close match is unexpected, and none is expected.
+  is_unlisted: Bool = false,
 }
 
-pub fn Placement.depends_on_exclusion(self) -> Bool { not @decisive.is_empty() }
+// Setting a match aside is a manual exclusion too.
+pub fn Placement.depends_on_exclusion(self) -> Bool {
+  claim result == (@decisive.size > 0 or @depends_on_checklist)
+
+  not @decisive.is_empty() or @depends_on_checklist
+}
 
 pub fn Outcome.taxon(self) -> Taxon? {
   if self is :settled(taxon) { taxon } else { none }
@@ -56,11 +69,50 @@ pub fn settle_with(tree: Tree, kept: [Match], restored: Match, closeness: Closen
   settle(tree, matches, closeness)
 }
 
-pub fn place(tree: Tree, excluded: [Taxon], matches: [Match], closeness: Closeness) -> Placement {
+// Whether an excluded match would move a sequence if it were put back, either beside the matches
+// that the checklist has left, or before the checklist has its say.
+pub spec fn moves_alone(
+  tree: Tree,
+  region: Region,
+  kept: [Match],
+  hit: Match,
+  closeness: Closeness,
+) -> Bool {
+  contest = Contest(region, kept, closeness)
+  found = settle(tree, contest.matches, contest.closeness)
+  settle_with(tree, contest.matches, hit, contest.closeness) != found
+    or settle_allowing(tree, region, kept, [hit], closeness) != found
+}
+
+pub spec fn is_decisive(
+  tree: Tree,
+  region: Region,
+  kept: [Match],
+  matches: [Match],
+  hit: Match,
+  closeness: Closeness,
+) -> Bool {
+  contest = Contest(region, kept, closeness)
+  moves_alone(tree, region, kept, hit, closeness) or any other in matches {
+    not kept.has(other)
+      and not moves_alone(tree, region, kept, other, closeness)
+      and settle_allowing(tree, region, kept, [hit, other], closeness)
+        != settle(tree, contest.matches, contest.closeness)
+  }
+}
+
+pub fn place(
+  tree: Tree,
+  excluded: [Taxon],
+  region: Region,
+  matches: [Match],
+  closeness: Closeness,
+) -> Placement {
   require are_in_tree(tree, matches)
   claim never panics
   spec left = remaining(tree, excluded, matches)
-  claim result.outcome.taxon() == settle(tree, left, closeness)
+  spec last = Contest(region, left, closeness)
+  claim result.outcome.taxon() == settle(tree, last.matches, last.closeness)
   claim (result.outcome is :no_matches) == matches.is_empty()
   claim (result.outcome is :no_matches | :weak_matches)
     == every hit in matches { hit.score < closeness.min_score }
@@ -68,15 +120,19 @@ pub fn place(tree: Tree, excluded: [Taxon], matches: [Match], closeness: Closene
     result.decisive.has(hit)
       == (matches.has(hit)
         and is_excluded(tree, excluded, hit.taxon)
-        and settle_with(tree, left, hit, closeness) != result.outcome.taxon())
+        and is_decisive(tree, region, left, matches, hit, closeness))
   }
 
+  claim result.depends_on_checklist == any hit in left {
+    not last.matches.has(hit)
+      and settle_with(tree, last.matches, hit, last.closeness) != result.outcome.taxon()
+  }
+
+  claim result.is_unlisted == is_unlisted(region, left, closeness)
+
   kept = remaining(tree, excluded, matches)
-  found = settle(tree, kept, closeness)
-  decisive = matches.filter(
-    hit => is_excluded(tree, excluded, hit.taxon)
-      and settle_with(tree, kept, hit, closeness) != found
-  )
+  contest = Contest(region, kept, closeness)
+  found = settle(tree, contest.matches, contest.closeness)
   outcome: Outcome = if found is some(taxon) {
     :settled(taxon)
   } else if matches.is_empty() {
@@ -87,5 +143,49 @@ pub fn place(tree: Tree, excluded: [Taxon], matches: [Match], closeness: Closene
     :ruled_out
   }
 
-  Placement { outcome, decisive }
+  ruled_out = matches.filter(hit => is_excluded(tree, excluded, hit.taxon))
+  Placement {
+    outcome,
+    decisive: decisive_among(tree, region, kept, ruled_out, closeness),
+    depends_on_checklist: contest.matches.size < kept.size
+      and kept.any(
+        hit => is_unexpected(region, hit)
+          and settle_with(tree, contest.matches, hit, contest.closeness) != found
+      ),
+    is_unlisted: is_unlisted(region, kept, closeness),
+  }
+}
+
+fn decisive_among(
+  tree: Tree,
+  region: Region,
+  kept: [Match],
+  ruled_out: [Match],
+  closeness: Closeness,
+) -> List<Match> {
+  require are_in_tree(tree, kept) and are_in_tree(tree, ruled_out)
+
+  if ruled_out.is_empty() { return [] }
+  contest = Contest(region, kept, closeness)
+  found = settle(tree, contest.matches, contest.closeness)
+  idle = ruled_out.filter(
+    hit => settle_with(tree, contest.matches, hit, contest.closeness) == found
+      and (region.is_empty() or settle_allowing(tree, region, kept, [hit], closeness) == found)
+  )
+
+  // Two matches that each leave it in place can move it together, but only if one of them wakes
+  // the checklist. The other can be one that's close only after that.
+  wakers = if has_expected_close_match(region, kept, closeness) {
+    List<Match>()
+  } else {
+    idle.filter(hit => is_expected(region, hit) and keeps_up(hit, kept, closeness))
+  }
+
+  ruled_out.filter(hit => {
+    partners = if wakers.has(hit) { idle } else { wakers }
+    not idle.has(hit)
+      or partners.any(
+        other => settle_allowing(tree, region, kept, [hit, other], closeness) != found
+      )
+  })
 }

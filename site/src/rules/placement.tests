@@ -1,3 +1,4 @@
+import ./region { region_of }
 import ./settling { small_tree }
 import ./tree { root }
 
@@ -13,7 +14,7 @@ const usual = Closeness { min_score: 97, margin: 1 }
 // Returns the outcome, and the taxa of the decisive matches.
 fn place_scores(scores: [(Taxon, Score)], excluded: [Taxon]) -> (Outcome, List<Taxon>) {
   matches = scores.map(((taxon, score)) => Match { taxon, score })
-  placement = place(small_tree(), excluded, matches, usual)
+  placement = place(small_tree(), excluded, Region(), matches, usual)
   (placement.outcome, placement.decisive.map(hit => hit.taxon))
 }
 
@@ -51,4 +52,60 @@ test "a sequence that settles nowhere says why" {
   expect place_scores([], [root]) == (:no_matches, [])
   expect place_scores([(trout, 90)], [trout]) == (:weak_matches, [])
   expect place_scores([(trout, 100), (otter, 90)], [genus]) == (:ruled_out, [trout])
+}
+
+// The checklist covers all life.
+fn place_listed(scores: [(Taxon, Score)], named: [Taxon], excluded: [Taxon] = []) -> Placement {
+  matches = scores.map(((taxon, score)) => Match { taxon, score })
+  place(small_tree(), excluded, region_of(small_tree(), named, [root]), matches, usual)
+}
+
+test "a checklist breaks a tie, and says so" {
+  expect place_listed([(salmon, 100), (trout, 99)], [trout])
+    == Placement { outcome: :settled(trout), decisive: [], depends_on_checklist: true }
+}
+
+test "a newcomer stays, and is flagged unless it's too weak" {
+  expect place_listed([(salmon, 100), (trout, 98.999)], [trout])
+    == Placement { outcome: :settled(salmon), decisive: [], is_unlisted: true }
+  expect place_listed([(salmon, 96)], [trout]) == Placement { outcome: :weak_matches, decisive: [] }
+}
+
+test "close is measured again from the best match left, with no minimum" {
+  expect place_listed([(salmon, 100), (trout, 99), (otter, 98.5)], [trout, otter]).outcome
+    == :settled(root)
+  expect place_listed([(salmon, 97), (trout, 96.5)], [trout]).outcome == :settled(trout)
+}
+
+test "a match that's set aside and would move nothing leaves no mark, even under the minimum" {
+  expect place_listed(
+    [(salmon, 97), (trout, 96.5), (grayling, 96.5), (otter, 90)],
+    [trout, grayling],
+  ) == Placement { outcome: :settled(family), decisive: [] }
+}
+
+test "an exclusion is named where the checklist would've done the same" {
+  expect place_listed([(trout, 100), (salmon, 100)], [trout], excluded: [salmon])
+    == Placement { outcome: :settled(trout), decisive: [Match { taxon: salmon, score: 100 }] }
+}
+
+test "an exclusion is named where allowing it would let the checklist act" {
+  placement =
+    place_listed([(trout, 100), (salmon, 100), (grayling, 100)], [trout], excluded: [trout])
+  expect placement.outcome == :settled(family) and placement.is_unlisted
+  expect placement.decisive.map(hit => hit.taxon) == [trout]
+}
+
+test "two exclusions are named if it takes both to move a sequence" {
+  tree = small_tree()
+  region = region_of(tree, [trout], [genus])
+  scores: List<(Taxon, Score)> = [(salmon, 100), (grayling, 99), (trout, 99), (otter, 98.5)]
+  matches = scores.map(((taxon, score)) => Match { taxon, score })
+  expect place(tree, [], region, matches, usual).outcome == :settled(root)
+  for alone in [trout, otter] {
+    expect place(tree, [alone], region, matches, usual).outcome == :settled(family)
+  }
+
+  placement = place(tree, [trout, otter], region, matches, usual)
+  expect placement.outcome == :settled(family) and placement.decisive == matches[2..]
 }

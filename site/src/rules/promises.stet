@@ -1,8 +1,10 @@
 // The brief's rules about placement, worded from the analyst's side and proved of `place`.
 import ./placement { is_excluded, place, remaining, settle_with }
+import ./region { Region }
 import ./settling {
   Closeness, Match, are_in_tree, close_matches, holds_close_matches, is_close, settle,
 }
+import ./tiebreak { Contest, acts_on, is_unexpected }
 import ./tree { Taxon, Tree, is_within }
 
 // The prover has to know that a list of matches has room for one more. No browser comes near this.
@@ -10,20 +12,29 @@ pub const most_matches = 1 << 40
 
 // A sequence is never placed where one of its close matches would be left outside. That goes for a
 // match that's close among those that remain, and for one that was close before any exclusion, so
-// long as some match that remains reaches the minimum. Otherwise it isn't placed at all.
+// long as some match that remains reaches the minimum. Otherwise it isn't placed at all. It also
+// goes for one that's close once the checklist has acted, but not for one that it has set aside.
 pub proof fn never_too_deep(
   tree: Tree,
   excluded: [Taxon],
+  region: Region,
   matches: [Match],
   closeness: Closeness,
   hit: Match,
 ) {
   require are_in_tree(tree, matches)
   require matches.has(hit) and not is_excluded(tree, excluded, hit.taxon)
-  require is_close(hit, remaining(tree, excluded, matches), closeness)
+
+  spec kept = remaining(tree, excluded, matches)
+  spec contest = Contest(region, kept, closeness)
+
+  require not (acts_on(region, kept, closeness) and is_unexpected(region, hit))
+  require is_close(hit, kept, closeness)
+    or is_close(hit, contest.matches, contest.closeness)
     or (is_close(hit, matches, closeness)
-      and any left in remaining(tree, excluded, matches) { left.score >= closeness.min_score })
-  claim place(tree, excluded, matches, closeness).outcome is :settled(taxon)
+      and any left in kept { left.score >= closeness.min_score })
+
+  claim place(tree, excluded, region, matches, closeness).outcome is :settled(taxon)
     and is_within(tree, hit.taxon, taxon)
 }
 
@@ -31,13 +42,14 @@ pub proof fn never_too_deep(
 pub proof fn minimum_moves_no_sequence(
   tree: Tree,
   excluded: [Taxon],
+  region: Region,
   matches: [Match],
   before: Closeness,
   after: Closeness,
 ) {
   require are_in_tree(tree, matches) and before.margin == after.margin
-  claim if place(tree, excluded, matches, before).outcome is :settled(first)
-      and place(tree, excluded, matches, after).outcome is :settled(second) {
+  claim if place(tree, excluded, region, matches, before).outcome is :settled(first)
+      and place(tree, excluded, region, matches, after).outcome is :settled(second) {
     first == second
   }
 
@@ -52,11 +64,12 @@ pub proof fn minimum_moves_no_sequence(
 pub proof fn never_in_excluded_branch(
   tree: Tree,
   excluded: [Taxon],
+  region: Region,
   matches: [Match],
   closeness: Closeness,
 ) {
   require are_in_tree(tree, matches)
-  claim if place(tree, excluded, matches, closeness).outcome is :settled(taxon) {
+  claim if place(tree, excluded, region, matches, closeness).outcome is :settled(taxon) {
     not is_excluded(tree, excluded, taxon)
   }
 
@@ -66,19 +79,41 @@ pub proof fn never_in_excluded_branch(
   }
 }
 
-// A placement that isn't marked stays where it is whichever exclusions are taken back, even all.
+// A checklist can change which taxon a sequence has, and nothing else about its outcome. It can do
+// even that only if the sequence has an expected close match.
+pub proof fn checklist_only_breaks_ties(
+  tree: Tree,
+  excluded: [Taxon],
+  region: Region,
+  no_region: Region,
+  matches: [Match],
+  closeness: Closeness,
+) {
+  require are_in_tree(tree, matches) and no_region.is_empty()
+
+  spec before = place(tree, excluded, no_region, matches, closeness).outcome
+  spec after = place(tree, excluded, region, matches, closeness).outcome
+  claim after == before or (before is :settled(_) and after is :settled(_))
+  claim after == before or acts_on(region, remaining(tree, excluded, matches), closeness)
+}
+
+// A placement that isn't marked stays where it is whichever exclusions are taken back, even all,
+// and whether the checklist is then kept or removed.
 pub proof fn unmarked_needs_no_exclusion(
   tree: Tree,
   excluded: [Taxon],
+  region: Region,
   fewer: [Taxon],
+  later_region: Region,
   matches: [Match],
   closeness: Closeness,
 ) {
   require are_in_tree(tree, matches) and matches.size <= most_matches
   require every branch in fewer { excluded.has(branch) }
-  require not place(tree, excluded, matches, closeness).depends_on_exclusion()
-  claim place(tree, fewer, matches, closeness).outcome
-    == place(tree, excluded, matches, closeness).outcome
+  require identical(later_region, region) or later_region.is_empty()
+  require not place(tree, excluded, region, matches, closeness).depends_on_exclusion()
+  claim place(tree, fewer, later_region, matches, closeness).outcome
+    == place(tree, excluded, region, matches, closeness).outcome
 
   kept = remaining(tree, excluded, matches)
   more = remaining(tree, fewer, matches)
