@@ -2,9 +2,9 @@
 // compared exactly, so one that's missing fails, and so does one that shouldn't be there.
 import json
 import test_tabs { BrowserTab, css, open_blank_tab, role }
-import ./analysis/cases { draw_case, few_seeds }
+import ./analysis/cases { few_cases, model_of }
 import ./analysis/downloads { read_back, sequences_in_model, species_in_model }
-import ./analysis/model { Listed, Model, Sampled, pasted_reads, samples, top }
+import ./analysis/model { Listed, Model, Sampled, in_brief, pasted_reads, samples, top }
 import ./app
 import ./steps { balance, listed, pick, table_rows }
 
@@ -43,7 +43,7 @@ fn expect_station(tab: BrowserTab, model: Model, line: Listed) {
   (is_marked, has_trace) = (line.caveat != "", line.in_blanks > 0)
   station = ".station [aria-label^='{line.name},']"
   remarks =
-    said_if(is_marked, ", depends on an exclusion") + said_if(has_trace, ", found in blanks")
+    said_if(is_marked, ", {in_brief([line.caveat])}") + said_if(has_trace, ", found in blanks")
   expect tab.attribute(css(station), "aria-label") == "{line.name}, {reads(line.reads)}{remarks}"
   expect tab.texts(css("{station} .count")) == present(said_if(line.reads > 0, "{line.reads}"))
   expect tab.is_visible(css("{station} svg.dependent")) == is_marked
@@ -54,23 +54,24 @@ fn expect_bead(tab: BrowserTab, model: Model, sequence: Sampled, chosen: [Text])
   kept = model.kept(sequence, chosen)
   bead = ".bead[aria-label^='{sequence.name},']"
   is_marked = kept > 0 and model.caveat(sequence) != ""
-  label = "{sequence.name}, {reads(kept)}, depends on an exclusion"
+  label = "{sequence.name}, {reads(kept)}, {in_brief([model.caveat(sequence)])}"
   expect tab.count(css("{bead}.by-exclusion[aria-label='{label}']")) == Int(is_marked)
   expect tab.count(css("{bead}.by-exclusion")) == Int(is_marked)
   expect tab.count(css(bead)) == Int(kept > 0) + Int(pasted_reads(sequence, chosen) > kept)
 }
 
 test "the balance and the river agree with the model" {
-  model = Model(draw_case(each(few_seeds)))
+  model = model_of(each(few_cases))
   tab = open_case(model)
   in_each_sample(tab, model, chosen => {
     figures = model.balance(chosen)
     expect balance(tab) == figures.map(figure => "{figure}")
     expect tab.texts(css(".tray")) == ["Unassigned {figures[2]}", "Filtered out {figures[3]}"]
     (found, dependent, in_blanks) = model.species_counts(chosen)
+    means = "exclusion{said_if(model.has_checklist(), " or the checklist")}"
     expect tab.texts(css(".species-count dd > *"))
       == present("{found}")
-        + present(said_if(dependent > 0, "{dependent} only by exclusion"))
+        + present(said_if(dependent > 0, "{dependent} only by {means}"))
         + present(said_if(in_blanks > 0, "{in_blanks} also in blanks"))
 
     lines = model.species_list(chosen)
@@ -99,7 +100,7 @@ fn warnings_in(tab: BrowserTab, rows: Str, name: Str) -> List<Text> {
 }
 
 test "the species list and the questions agree with the model" {
-  model = Model(draw_case(each(few_seeds)))
+  model = model_of(each(few_cases))
   tab = open_case(model)
   tab.click("Species list")
   in_each_sample(tab, model, chosen => {
@@ -122,7 +123,7 @@ test "the species list and the questions agree with the model" {
 }
 
 test "the tables of sequences and samples agree with the model" {
-  model = Model(draw_case(each(few_seeds)))
+  model = model_of(each(few_cases))
   tab = open_case(model)
   tab.click("Sequences")
   in_each_sample(tab, model, chosen => {
@@ -147,13 +148,15 @@ test "the tables of sequences and samples agree with the model" {
 }
 
 test "the outline agrees with the model" {
-  model = Model(draw_case(each(few_seeds)))
+  model = model_of(each(few_cases))
   tab = open_case(model)
   tab.click("Classification")
   in_each_sample(tab, model, chosen => {
     lines = model.species_list(chosen).filter(line => line.name != top)
     expect tab.texts(css(".entry:has(.dependent) .latin")).sorted()
       == lines.filter(line => line.caveat != "").map(line => line.name)
+    expect tab.texts(css(".entry .dependent")).sorted()
+      == lines.filter(line => line.caveat != "").map(line => in_brief([line.caveat])).sorted()
     expect tab.texts(css(".entry:has(.trace) .latin")).sorted()
       == lines.filter(line => line.in_blanks > 0).map(line => line.name)
     expect tab.texts(css(".entry .reads")).sorted()
@@ -168,7 +171,7 @@ fn sequence_lines(model: Model, sequences: [Sampled], chosen: [Text]) -> List<Te
 }
 
 test "the inspector agrees with the model about each taxon that has a sequence" {
-  model = Model(draw_case(each(few_seeds)))
+  model = model_of(each(few_cases))
   tab = open_case(model)
   in_each_sample(
     tab,
@@ -178,17 +181,17 @@ test "the inspector agrees with the model about each taxon that has a sequence" 
       if here.is_empty() { continue }
       pick(tab, name)
       uncounted = here.filter(it => model.kept(it, chosen) == 0 and pasted_reads(it, samples) > 0)
-      blamed = model.blamed(uncounted).join(", ")
+      grounds = model.grounds(uncounted)
       expect tab.texts(css(".inspector > .caveat"))
         == (model.listed(name, chosen).map(all_warnings) else [])
-          + present(said_if(blamed != "", "Some of these reads depend on excluding {blamed}"))
+          + present(said_if(grounds != "", "Some of these reads depend on {grounds}"))
       expect listed(tab, "Sequences here").sorted() == sequence_lines(model, here, chosen)
     },
   )
 }
 
 test "the inspector agrees with the model about each sequence, and about those ruled out" {
-  model = Model(draw_case(each(few_seeds)))
+  model = model_of(each(few_cases))
   tab = open_case(model)
   tab.click(css(".tray[aria-label^='Filtered out']"))
   expect listed(tab, "Every good match is ruled out").sorted()
@@ -208,7 +211,7 @@ fn download(tab: BrowserTab, item: Str) -> List<List<Text>> {
 }
 
 test "the downloads agree with the model, whichever sample is shown" {
-  model = Model(draw_case(each(few_seeds)))
+  model = model_of(each(few_cases))
   tab = open_case(model)
   tab.type("Samples shown", "Pool")
   expect download(tab, "Species by sample (CSV)").sorted() == species_in_model(model)

@@ -35,6 +35,7 @@ var sample_name: Text? = none
 pub live is_example = @source == example.source()
 pub live (survey, refusal) = read_saved(@source)
 pub live study = Study(@survey, @choices)
+pub live has_checklist = @choices.checklist is not none
 pub live needs_confirming = not @is_example and not @choices.has_confirmed(@survey.samples)
 
 // The sample that's shown, unless it has left the data.

@@ -67,6 +67,10 @@ type Twist =
   | possible_trace_from_inside
   | possible_trace_matched_twice
   | possible_trace_beside_trace
+  | marked_by_checklist
+  | marked_by_checklist_and_exclusion
+  | trace_marked_by_checklist
+  | possible_trace_set_aside
 
 fn has_twist(model: Model, twist: Twist) -> Bool {
   lines = model.species_list(model.field())
@@ -102,19 +106,39 @@ fn has_twist(model: Model, twist: Twist) -> Bool {
     )
     :possible_trace_beside_trace =>
       lines.any(line => line.possible_trace > 0 and line.in_blanks > 0)
+    :marked_by_checklist => lines.any(line => line.caveat == "Depends on the checklist")
+    :marked_by_checklist_and_exclusion => lines.any(line => line.caveat.contains(" and on "))
+    :trace_marked_by_checklist =>
+      lines.any(line => line.caveat.contains("blanks depends on the checklist"))
+    :possible_trace_set_aside =>
+      lines.any(line => model.suspects(line.name).any(it => model.set_aside(it).has(line.name)))
   }
 }
 
+fn needs_checklist(twist: Twist) -> Bool { Int(twist) >= Int(Twist.marked_by_checklist) }
+
 // A page test has time for only a few cases, and these have every twist among them.
-pub const few_seeds: List<Int> = [0, 1, 3, 4, 15, 16, 21]
+const few_seeds: List<Int> = [0, 1, 3, 4, 15, 16, 21]
+const few_seeds_with_checklist: List<Int> = [4, 34]
+
+pub const few_cases: List<(Int, Bool)> =
+  few_seeds.map(seed => (seed, false)) + few_seeds_with_checklist.map(seed => (seed, true))
+
+pub fn model_of(drawn: (Int, Bool)) -> Model { Model(draw_case(drawn.0, has_checklist: drawn.1)) }
 
 test "the page tests' cases have every twist" {
   for twist in Twist.all {
-    expect few_seeds.any(seed => has_twist(Model(draw_case(seed)), twist))
+    expect few_cases.any(
+      drawn => drawn.1 == needs_checklist(twist) and has_twist(model_of(drawn), twist)
+    )
   }
 }
 
 test "each twist is in at least one drawn case in a hundred" {
-  models = List.filled_by(1000, seed => Model(draw_case(seed)))
-  for twist in Twist.all { expect models.count(model => has_twist(model, twist)) >= 10 }
+  set_time_limit(120s)
+  has_checklist = each(false, true)
+  models = List.filled_by(1000, seed => model_of((seed, has_checklist)))
+  for twist in Twist.all.filter(twist => needs_checklist(twist) == has_checklist) {
+    expect models.count(model => has_twist(model, twist)) >= 10
+  }
 }

@@ -3,6 +3,7 @@ import ../rules/ledger { Scope, Share, kept_reads }
 import ../rules/placement { Outcome, remaining, settle_with }
 import ../rules/settling { Match, close_matches }
 import ../rules/tree { Taxon }
+import ./grounds { grounds_of }
 import ./study { Study, positions }
 
 pub table Standing | label: Str {
@@ -50,17 +51,17 @@ pub fn counted_as(outcome: Outcome, share: Share) -> Str {
   if outcome is :settled(_) { "Assigned" } else { "Unassigned" }
 }
 
-// Says which exclusions a sequence's outcome depends on, or is empty if there are none.
+// Says what a sequence's outcome depends on, or is empty if there's nothing.
 pub fn dependence_of(study: Study, sequence: Size) -> Text {
   require sequence < study.rows.size
   claim result.is_empty() == not study.rows[sequence].placement.depends_on_exclusion()
 
-  exclusions = study.exclusions_behind([sequence])
-  if exclusions.is_empty() { "" } else { "Depends on excluding {study.names(exclusions)}" }
+  grounds = grounds_of(study, [sequence])
+  if grounds.is_empty() { "" } else { "Depends on {grounds.in_full(study)}" }
 }
 
-// A finding covers only the samples that are counted. This says which exclusions a taxon's other
-// reads depend on, or is empty if there are none.
+// A finding covers only the samples that are counted. This says what a taxon's other reads depend
+// on, or is empty if there's nothing.
 pub fn dependence_elsewhere(study: Study, scope: Scope, taxon: Taxon) -> Text {
   claim (result.size > 0) == any row in study.rows {
     row.placement.outcome == :settled(taxon)
@@ -76,9 +77,8 @@ pub fn dependence_elsewhere(study: Study, scope: Scope, taxon: Taxon) -> Text {
       and row.reads.any(count => count > 0)
   })
 
-  exclusions = study.exclusions_behind(uncounted)
-  if exclusions.is_empty() { return "" }
-  "Some of these reads depend on excluding {study.names(exclusions)}"
+  grounds = grounds_of(study, uncounted)
+  if grounds.is_empty() { "" } else { "Some of these reads depend on {grounds.in_full(study)}" }
 }
 
 // Says where a sequence would settle if its best decisive match were allowed.

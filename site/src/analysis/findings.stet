@@ -1,6 +1,7 @@
 // The species list: each taxon where reads have settled, with its doubts.
 import ../rules/ledger { Ledger, Row, Scope, is_account_of, kept_reads, reads_ending }
 import ../rules/tree { Taxon }
+import ./grounds { Grounds, grounds_of }
 import ./possible_traces { possible_trace_of, possible_traces }
 import ./study { Study }
 
@@ -15,11 +16,11 @@ pub data Finding {
   // The close matches that the sequences can't be told apart from, and those that were ruled out.
   candidates: List<Taxon>,
   excluded_candidates: List<Taxon>,
-  // The excluded branches that it depends on, and how many of its reads do.
-  exclusions: List<Taxon>,
+  // What it depends on, and how many of its reads do.
+  grounds: Grounds,
   dependent_reads: Int,
-  // The excluded branches that its trace in the blanks depends on.
-  trace_exclusions: List<Taxon>,
+  // What its trace in the blanks depends on.
+  trace_grounds: Grounds,
 }
 
 // A study as it's seen in some of its samples.
@@ -54,9 +55,9 @@ pub fn Report.new(study: Study, scope: Scope) -> Report {
       possible_trace: possible[taxon],
       candidates: study.candidates(sequences),
       excluded_candidates: study.excluded_candidates(sequences),
-      exclusions: exclusions_at(study, scope, taxon, counted),
+      grounds: grounds_at(study, scope, taxon, counted),
       dependent_reads: ledger.dependent[taxon],
-      trace_exclusions: exclusions_at(study, blanks_of(study), taxon, traced),
+      trace_grounds: grounds_at(study, blanks_of(study), taxon, traced),
     }
   }
 
@@ -85,11 +86,11 @@ fn gather(study: Study, scope: Scope) -> List<List<Size>> {
   groups
 }
 
-fn exclusions_at(study: Study, scope: Scope, taxon: Taxon, sequences: [Size]) -> List<Taxon> {
+fn grounds_at(study: Study, scope: Scope, taxon: Taxon, sequences: [Size]) -> Grounds {
   proved require are_all_at(sequences, study, scope, taxon)
   claim are_behind(result, study, scope, taxon)
 
-  study.exclusions_behind(sequences)
+  grounds_of(study, sequences)
 }
 
 // Whether a report accounts for a study's reads, and lists just the taxa where some settled, in its
@@ -137,22 +138,26 @@ pub spec fn has_reads(study: Study, scope: Scope, taxon: Taxon) -> Bool {
 // Whether any of the reads at a taxon are from a sequence that `place` marked.
 pub spec fn has_marked_reads(study: Study, scope: Scope, taxon: Taxon) -> Bool {
   any row in study.rows {
-    is_counted_at(row, scope, taxon) and row.placement.decisive.size > 0
+    is_counted_at(row, scope, taxon) and row.placement.depends_on_exclusion()
   }
 }
 
-// Whether these are all the exclusions that the reads at a taxon rest on, and no others.
-pub spec fn are_behind(exclusions: [Taxon], study: Study, scope: Scope, taxon: Taxon) -> Bool {
-  (exclusions.size > 0) == has_marked_reads(study, scope, taxon) and every branch: Taxon {
-    exclusions.has(branch) == any row in study.rows {
-      is_counted_at(row, scope, taxon) and study.rests_on(row, branch)
+// Whether these are all the grounds that the reads at a taxon rest on, and no others.
+pub spec fn are_behind(grounds: Grounds, study: Study, scope: Scope, taxon: Taxon) -> Bool {
+  grounds.is_empty() != has_marked_reads(study, scope, taxon)
+    and grounds.has_checklist == (any row in study.rows {
+      is_counted_at(row, scope, taxon) and row.placement.depends_on_checklist
+    })
+    and every branch: Taxon {
+      grounds.exclusions.has(branch) == any row in study.rows {
+        is_counted_at(row, scope, taxon) and study.rests_on(row, branch)
+      }
     }
-  }
 }
 
 pub spec fn has_its_marks(finding: Finding, study: Study, scope: Scope) -> Bool {
-  are_behind(finding.exclusions, study, scope, finding.taxon)
-    and are_behind(finding.trace_exclusions, study, blanks_of(study), finding.taxon)
+  are_behind(finding.grounds, study, scope, finding.taxon)
+    and are_behind(finding.trace_grounds, study, blanks_of(study), finding.taxon)
 }
 
 pub spec fn has_its_counts(finding: Finding, study: Study, ledger: Ledger) -> Bool {
@@ -165,9 +170,17 @@ pub spec fn has_its_counts(finding: Finding, study: Study, ledger: Ledger) -> Bo
 pub fn Finding.is_ambiguous(self) -> Bool { @reads > 0 and not @is_species }
 
 pub fn Finding.depends_on_exclusion(self) -> Bool {
-  claim result == not (@exclusions.is_empty() and @trace_exclusions.is_empty())
+  claim result == not (@grounds.is_empty() and @trace_grounds.is_empty())
 
-  @exclusions.size + @trace_exclusions.size > 0
+  not @grounds.is_empty() or not @trace_grounds.is_empty()
+}
+
+// Returns all that any of these depends on, for its reads or for its trace.
+pub fn joint_grounds(findings: [Finding]) -> Grounds {
+  Grounds {
+    exclusions: findings.flat_map(it => it.grounds.exclusions + it.trace_grounds.exclusions),
+    has_checklist: findings.any(it => it.grounds.has_checklist or it.trace_grounds.has_checklist),
+  }
 }
 
 pub fn Finding.status(self) -> Str {
@@ -184,20 +197,20 @@ pub fn Finding.describe_candidates(self, study: Study, most: Size? = none) -> Te
   }
 }
 
-// Says which exclusions it depends on, or is empty if there are none.
+// Says what it depends on, or is empty if there's nothing.
 pub fn Finding.dependence(self, study: Study) -> Text {
   claim result.is_empty() == not @depends_on_exclusion()
 
   var sentences = List<Text>()
-  if not @exclusions.is_empty() {
+  if not @grounds.is_empty() {
     part = "{@dependent_reads.with_commas()} of its {@reads.with_commas()} reads depend"
     sentences.push(
-      "{if @dependent_reads == @reads { "Depends" } else { part }} on excluding {study.names(@exclusions)}"
+      "{if @dependent_reads == @reads { "Depends" } else { part }} on {@grounds.in_full(study)}"
     )
   }
 
-  if @trace_exclusions.any(branch => not @exclusions.has(branch)) {
-    sentences.push("Its trace in blanks depends on excluding {study.names(@trace_exclusions)}")
+  if not @grounds.includes(@trace_grounds) {
+    sentences.push("Its trace in blanks depends on {@trace_grounds.in_full(study)}")
   }
 
   sentences.join(". ")

@@ -102,7 +102,7 @@ fn as_listed(study: Study, finding: Finding) -> Listed {
 }
 
 test "the findings for each choice of samples agree with the model" (seed: Int) {
-  model = Model(draw_case(seed))
+  model = Model(draw_case(seed, has_checklist: each(false, true)))
   study = study_of(model)
   for (chosen, scope) in views_of(model, study) {
     report = Report(study, scope)

@@ -213,10 +213,27 @@ fn Model.rivals(self, sequences: [Sampled]) -> List<Text> {
   )
 }
 
+// Returns what these are said to depend on, which is nothing if they don't.
+pub fn Model.grounds(self, sequences: [Sampled]) -> Text {
+  var parts = List<Text>()
+  if @needs_checklist(sequences) { parts.push("the checklist") }
+  blamed = @blamed(sequences)
+  if not blamed.is_empty() { parts.push("excluding {blamed.join(", ")}") }
+  parts.join(" and on ")
+}
+
+// Returns what a label says in place of these whole warnings.
+pub fn in_brief(caveats: [Text]) -> Text {
+  var parts = List<Text>()
+  if caveats.any(it => it.contains("the checklist")) { parts.push("the checklist") }
+  if caveats.any(it => it.contains("excluding")) { parts.push("an exclusion") }
+  "depends on {parts.join(" and on ")}"
+}
+
 // Returns what's said beside a sequence, which is nothing unless it depends on an exclusion.
 pub fn Model.caveat(self, sequence: Sampled) -> Text {
-  blamed = @blamed([sequence])
-  if blamed.is_empty() { "" } else { "Depends on excluding {blamed.join(", ")}" }
+  grounds = @grounds([sequence])
+  if grounds.is_empty() { "" } else { "Depends on {grounds}" }
 }
 
 // Returns how a sequence's reads are counted, and what its matches say.
@@ -293,11 +310,12 @@ fn Model.joint_caveat(self, counted: [Sampled], traced: [Sampled], chosen: [Text
   var sentences = List<Text>()
   if dependent > 0 {
     subject = if dependent == reads { "Depends" } else { "{dependent} of its {reads} reads depend" }
-    sentences.push("{subject} on excluding {blamed.join(", ")}")
+    sentences.push("{subject} on {@grounds(counted)}")
   }
 
-  if not for_trace.all(name => blamed.has(name)) {
-    sentences.push("Its trace in blanks depends on excluding {for_trace.join(", ")}")
+  if not for_trace.all(name => blamed.has(name))
+      or (@needs_checklist(traced) and not @needs_checklist(counted)) {
+    sentences.push("Its trace in blanks depends on {@grounds(traced)}")
   }
 
   sentences.join(". ")

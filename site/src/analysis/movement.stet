@@ -1,6 +1,7 @@
 // Says where the reads went when a decision changed.
 import ../rules/ledger { Scope }
 import ../rules/placement { Outcome }
+import ./grounds { grounds_of }
 import ./study { Study }
 
 const most_named = 3
@@ -13,7 +14,7 @@ pub fn describe_movement(before: Study, after: Study, scope: Scope) -> Text {
     origin = in_terms_of(after, before, before.rows[sequence].placement.outcome)
     if reads == 0 or origin == row.placement.outcome { continue }
     caveat = if row.placement.outcome is :settled(_) and row.placement.depends_on_exclusion() {
-      " (by exclusion)"
+      " (by {grounds_of(after, [sequence]).as_means()})"
     } else {
       ""
     }

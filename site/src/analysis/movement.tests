@@ -23,7 +23,7 @@ test "the largest moves are named, and the rest are added up" {
 }
 
 test "a notice says when the place that it names depends on an exclusion" (seed: Int) {
-  case = draw_case(seed)
+  case = draw_case(seed, has_checklist: each(false, true))
   for sequence in case.sequences {
     // One sequence at a time, so that its move is always among those named.
     after = Model(Case { ..case, sequences: [sequence] })
@@ -31,7 +31,13 @@ test "a notice says when the place that it names depends on an exclusion" (seed:
     :at(name) = after.fate(sequence) else continue
     if before.fate(sequence) == :at(name) or after.kept(sequence, after.field()) == 0 { continue }
     study = study_of(after)
-    caveat = if after.caveat(sequence) == "" { "" } else { " (by exclusion)" }
+    caveat = match (after.needs_checklist([sequence]), after.blamed([sequence]).size > 0) {
+      (false, false) => ""
+      (false, true) => " (by exclusion)"
+      (true, false) => " (by the checklist)"
+      (true, true) => " (by the checklist and by exclusion)"
+    }
+
     expect describe_movement(study_of(before), study, study.scope(study.field_samples()))
       .ends_with(" to {name}{caveat}.")
   }

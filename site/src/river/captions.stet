@@ -1,5 +1,6 @@
 // What the river says beside each stop.
-import ../analysis/findings { Report, is_report_of, needs_mark }
+import ../analysis/findings { Report, is_report_of, joint_grounds, needs_mark }
+import ../analysis/grounds { Grounds }
 import ../analysis/study { Study }
 import ../rules/tree { Taxon, is_within }
 import ./layout { Stop }
@@ -14,6 +15,7 @@ pub data Caption {
   is_ambiguous: Bool,
   is_excluded: Bool,
   is_dependent: Bool,
+  grounds: Grounds,
   has_trace: Bool,
 }
 
@@ -49,6 +51,7 @@ pub fn Caption.new(study: Study, report: Report, taxon: Taxon, stop: Stop) -> Ca
     is_ambiguous: not stop.is_folded and findings.any(finding => finding.is_ambiguous()),
     is_excluded: not study.exclusions_over(taxon).is_empty(),
     is_dependent: findings.any(finding => finding.depends_on_exclusion()),
+    grounds: joint_grounds(findings),
     has_trace: findings.any(finding => finding.blank_reads > 0),
   }
 }
@@ -57,7 +60,7 @@ pub fn Caption.new(study: Study, report: Report, taxon: Taxon, stop: Stop) -> Ca
 pub fn Caption.remarks(self) -> Text {
   var remarks = ""
   if @is_excluded { remarks += ", ruled out" }
-  if @is_dependent { remarks += ", depends on an exclusion" }
+  if @is_dependent { remarks += ", depends on {@grounds.in_brief()}" }
   if @has_trace { remarks += ", found in blanks" }
   remarks
 }

@@ -1,11 +1,11 @@
 import ../analysis/cases { draw_case }
-import ../analysis/model { Model }
+import ../analysis/model { Model, in_brief }
 import ../analysis/study { study_of, taxon_of }
 import ./beads { string_beads }
 import ./layout { Layout }
 
 test "however the river is zoomed and folded, each read and mark is shown once" (seed: Int) {
-  model = Model(draw_case(seed))
+  model = Model(draw_case(seed, has_checklist: each(false, true)))
   study = study_of(model)
   report = Report(study, study.scope(study.field_samples()))
   for zoomed in model.taxa() {
@@ -21,6 +21,8 @@ test "however the river is zoomed and folded, each read and mark is shown once" 
         caption = Caption(study, report, taxon, stop)
         expect caption.reads == here.sum(line => line.reads)
         expect caption.is_dependent == here.any(line => line.caveat != "")
+        expect not caption.is_dependent
+          or "depends on {caption.grounds.in_brief()}" == in_brief(here.map(line => line.caveat))
         expect caption.has_trace == here.any(line => line.in_blanks > 0)
         expect caption.is_excluded == model.is_out(name, model.case.excluded)
         shown.extend(here.map(line => line.name))

@@ -21,7 +21,8 @@ pub view Balance() {
         <dd>
           <b>{species.found.with_commas()}</b>
           if species.dependent > 0 {
-            <small class="dependent">" {species.dependent} only by exclusion"</small>
+            means = if state.has_checklist { "exclusion or the checklist" } else { "exclusion" }
+            <small class="dependent">" {species.dependent} only by {means}"</small>
           }
           if species.in_blanks > 0 {
             <small class="trace">" {species.in_blanks} also in blanks"</small>

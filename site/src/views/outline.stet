@@ -3,6 +3,7 @@ import extra/tree_view
 import extra/tree_view/movable { Movable, Move }
 import extra/viewers/trees
 import ../analysis/corrections { is_corrected }
+import ../analysis/findings { joint_grounds }
 import ../analysis/study { positions }
 import ../decide
 import ../focus
@@ -47,7 +48,7 @@ view Entry(taxon: Taxon) {
     if state.report.findings.get(taxon) is some(finding) {
       if finding.reads > 0 { <small class="reads">" {reads_text(finding.reads)}"</small> }
       if finding.depends_on_exclusion() {
-        <small class="dependent">" depends on an exclusion"</small>
+        <small class="dependent">" depends on {joint_grounds([finding]).in_brief()}"</small>
       }
       if finding.blank_reads > 0 { <small class="trace">" found in blanks"</small> }
     }

@@ -1,5 +1,6 @@
 // The tree, drawn as a river. A channel is wider the more reads flow down it.
 import icons { Icon }
+import ../analysis/grounds { grounds_of }
 import ../focus
 import ../river/beads { Bead, Tray, most_beads, string_beads, tray_middle, tray_width }
 import ../river/captions { Caption }
@@ -193,7 +194,8 @@ view Marks(caption: Caption, x: F64, y: F64, step: F64 = 16.0) {
 
 // The Sequences tab offers the same choice to the keyboard, so beads aren't tab stops.
 view BeadMark(bead: Bead) {
-  remark = if bead.is_dependent { ", depends on an exclusion" } else { "" }
+  grounds = grounds_of(state.study, [bead.sequence])
+  remark = if bead.is_dependent { ", depends on {grounds.in_brief()}" } else { "" }
   label = "{state.study.sequences[bead.sequence].name}, {reads_text(bead.reads)}{remark}"
 
   <circle
@@ -234,7 +236,10 @@ view Legend() {
     }
     <span><i class="dot species"></i>"Reached a species"</span>
     <span><i class="dot ambiguous"></i>"Ambiguous"</span>
-    <span class="dependent"><Icon name={icons.scissors}/>"Depends on an exclusion"</span>
+    <span class="dependent">
+      <Icon name={icons.scissors}/>
+      "Depends on an exclusion{if state.has_checklist { " or the checklist" } else { "" }}"
+    </span>
     <span class="trace"><Icon name={icons.flask_conical}/>"Found in blanks"</span>
   </figcaption>
 }
