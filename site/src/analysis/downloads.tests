@@ -25,8 +25,11 @@ test "the methods name only the decisions that had an effect on this data" {
 
 // The model doesn't say which order close matches come in, so this puts them in its own.
 fn in_order(cell: Str) -> Text {
-  (close, rivals) = (cell.strip_suffix(")") else cell).cut_text(" (ruled out: ")
-  [close, rivals else ""].map(part => part.split_text(", ").list().sorted().join(" ")).join(" / ")
+  (rest, set_aside) = cell.replace(")", "").cut_text(" (set aside: ")
+  (close, rivals) = rest.cut_text(" (ruled out: ")
+  [close, rivals else "", set_aside else ""]
+    .map(part => part.split_text(", ").list().sorted().join(" "))
+    .join(" / ")
 }
 
 // Returns the rows of a file under its headings, with the close matches put in order.
@@ -46,7 +49,7 @@ pub fn species_in_model(model: Model) -> List<List<Text>> {
       "",
       model.lineage(line.name)[1..].join(" > "),
       line.level,
-      "{line.candidates.join(" ")} / {line.rivals.join(" ")}",
+      "{line.candidates.join(" ")} / {line.rivals.join(" ")} / {line.set_aside.join(" ")}",
       line.caveat,
       "{line.in_blanks}",
       "{line.possible_trace}",
@@ -55,7 +58,7 @@ pub fn species_in_model(model: Model) -> List<List<Text>> {
   })
 
   for (title, figure) in [("Unassigned", 2), ("Filtered out", 3)] {
-    cells: List<Text> = [title, "", "", "", " / ", "", "", ""]
+    cells: List<Text> = [title, "", "", "", " /  / ", "", "", ""]
     rows.push(cells + columns.map(chosen => "{model.balance(chosen)[figure]}"))
   }
 
@@ -70,7 +73,7 @@ pub fn sequences_in_model(model: Model) -> List<List<Text>> {
       sequence.name,
       counted_as,
       said,
-      "{model.candidates([sequence]).join(" ")} / ",
+      "{model.candidates([sequence]).join(" ")} /  / ",
       model.caveat(sequence),
       "{reads}",
       "{reads - model.kept(sequence, model.field())}",
@@ -80,7 +83,7 @@ pub fn sequences_in_model(model: Model) -> List<List<Text>> {
 }
 
 test "every cell of the species file agrees with the model" (seed: Int) {
-  model = Model(draw_case(seed))
+  model = Model(draw_case(seed, has_checklist: each(false, true)))
   rows = read_back(species_csv(study_of(model)))
   expect rows.sorted() == species_in_model(model)
   for i, sample in samples {
@@ -90,7 +93,7 @@ test "every cell of the species file agrees with the model" (seed: Int) {
 }
 
 test "no listed close match of a sequence in a blank is downloaded without a warning" (seed: Int) {
-  study = study_of(Model(draw_case(seed)))
+  study = study_of(Model(draw_case(seed, has_checklist: each(false, true))))
   species = csv.rows(species_csv(study), ',')
   warnings = positions(species[0].size).filter(column => species[0][column].ends_with("in blanks"))
   for sequence in csv.rows(sequences_csv(study), ',')[1..] {
@@ -103,6 +106,6 @@ test "no listed close match of a sequence in a blank is downloaded without a war
 }
 
 test "every cell of the sequence file agrees with the model" (seed: Int) {
-  model = Model(draw_case(seed))
+  model = Model(draw_case(seed, has_checklist: each(false, true)))
   expect read_back(sequences_csv(study_of(model))) == sequences_in_model(model)
 }

@@ -1,7 +1,8 @@
 // Says why a sequence is where it is.
 import ../rules/ledger { Scope, Share, kept_reads }
-import ../rules/placement { Outcome, remaining, settle_with }
-import ../rules/settling { Match, close_matches }
+import ../rules/placement { Outcome, settle_with }
+import ../rules/settling { Match }
+import ../rules/tiebreak { settle_allowing }
 import ../rules/tree { Taxon }
 import ./grounds { grounds_of }
 import ./study { Study, positions }
@@ -11,6 +12,7 @@ pub table Standing | label: Str {
   behind           | "too far behind"
   weak             | "too weak"
   excluded         | "ruled out"
+  set_aside        | "set aside by the checklist"
 }
 
 pub data Judged { key taxon: Taxon, hit: Match, standing: Standing }
@@ -18,11 +20,13 @@ pub data Judged { key taxon: Taxon, hit: Match, standing: Standing }
 // Returns a sequence's matches, best first, with the part that each one plays.
 pub fn judge_matches(study: Study, sequence: Size) -> List<Judged> {
   matches = study.sequences[sequence].matches
-  kept = remaining(study.taxonomy.tree, study.excluded, matches)
-  close = close_matches(kept, study.thresholds.closeness())
+  (kept, left) = (study.kept_matches(sequence), study.contest(sequence).matches)
+  close = study.close_matches_of(sequence)
   matches.map(hit => {
     standing: Standing = if not kept.has(hit) {
       :excluded
+    } else if not left.has(hit) {
+      :set_aside
     } else if close.has(hit) {
       :close
     } else if close.is_empty() {
@@ -81,10 +85,56 @@ pub fn dependence_elsewhere(study: Study, scope: Scope, taxon: Taxon) -> Text {
   if grounds.is_empty() { "" } else { "Some of these reads depend on {grounds.in_full(study)}" }
 }
 
-// Says where a sequence would settle if its best decisive match were allowed.
+// Says where a sequence would settle but for what it depends on.
 pub fn alternative_of(study: Study, sequence: Size) -> Text? {
-  hit = try study.rows[sequence].placement.decisive.first()
-  kept = remaining(study.taxonomy.tree, study.excluded, study.sequences[sequence].matches)
-  taxon = try settle_with(study.taxonomy.tree, kept, hit, study.thresholds.closeness())
-  "If its match to {study.taxonomy.latin(hit.taxon)} were allowed, it would settle at {study.taxonomy.latin(taxon)}."
+  sentences = [if_allowed(study, sequence), if_put_back(study, sequence)].filter_map(it => it)
+  if sentences.is_empty() { none } else { sentences.join(" ") }
+}
+
+// Tells of the best decisive match that would move it alone, or else of two that would together.
+fn if_allowed(study: Study, sequence: Size) -> Text? {
+  decisive = study.rows[sequence].placement.decisive
+  best = study.taxonomy.latin((try decisive.first()).taxon)
+  for hit in decisive {
+    name = new_place(study, sequence, [hit]) else continue
+    return "If its match to {study.taxonomy.latin(hit.taxon)} were allowed, it would settle at {name}."
+  }
+
+  for other in decisive[1..] {
+    name = new_place(study, sequence, [decisive[0], other]) else continue
+    return "If its matches to {best} and {study.taxonomy.latin(other.taxon)} were allowed, it would settle at {name}."
+  }
+
+  "With the checklist, it would stay here even if its match to {best} were allowed."
+}
+
+// It's none if allowing these matches wouldn't move the sequence.
+fn new_place(study: Study, sequence: Size, allowed: [Match]) -> Text? {
+  kept = study.kept_matches(sequence)
+  taxon = try settle_allowing(
+    study.taxonomy.tree,
+    study.region,
+    kept,
+    allowed,
+    study.thresholds.closeness(),
+  )
+  if study.rows[sequence].placement.outcome == :settled(taxon) {
+    none
+  } else {
+    study.taxonomy.latin(taxon)
+  }
+}
+
+// Tells of the best match that's set aside and would move it.
+fn if_put_back(study: Study, sequence: Size) -> Text? {
+  contest = study.contest(sequence)
+  for hit in study.kept_matches(sequence) {
+    if contest.matches.has(hit) { continue }
+    taxon = settle_with(study.taxonomy.tree, contest.matches, hit, contest.closeness) else continue
+    if study.rows[sequence].placement.outcome != :settled(taxon) {
+      return "If its match to {study.taxonomy.latin(hit.taxon)} weren't set aside, it would settle at {study.taxonomy.latin(taxon)}."
+    }
+  }
+
+  none
 }

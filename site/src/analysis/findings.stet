@@ -13,9 +13,11 @@ pub data Finding {
   blank_reads: Int,
   // The reads in the blanks that may be from it, though they settled somewhere else.
   possible_trace: Int,
-  // The close matches that the sequences can't be told apart from, and those that were ruled out.
+  // The close matches that the sequences can't be told apart from, those that were ruled out, and
+  // those that the checklist set aside.
   candidates: List<Taxon>,
   excluded_candidates: List<Taxon>,
+  set_aside_candidates: List<Taxon>,
   // What it depends on, and how many of its reads do.
   grounds: Grounds,
   dependent_reads: Int,
@@ -47,14 +49,17 @@ pub fn Report.new(study: Study, scope: Scope) -> Report {
     proof nothing_without_a_sequence(study.rows, scope, taxon)
     if counted.is_empty() and traced.is_empty() { continue }
     sequences = if counted.is_empty() { traced } else { counted }
+    (candidates, rivals) = (study.candidates(sequences), study.rivals(sequences))
     findings[taxon] = Finding {
       taxon,
       is_species: study.taxonomy.species_of(taxon) is not none,
       reads: ledger.settled[taxon],
       blank_reads: study.traces[taxon],
       possible_trace: possible[taxon],
-      candidates: study.candidates(sequences),
-      excluded_candidates: study.excluded_candidates(sequences),
+      candidates,
+      excluded_candidates: rivals.excluded,
+      // What's set aside for one sequence can still be a candidate for another.
+      set_aside_candidates: rivals.set_aside.filter(rival => not candidates.has(rival)),
       grounds: grounds_at(study, scope, taxon, counted),
       dependent_reads: ledger.dependent[taxon],
       trace_grounds: grounds_at(study, blanks_of(study), taxon, traced),
@@ -189,12 +194,12 @@ pub fn Finding.status(self) -> Str {
 
 // An exclusion can shorten the list of candidates without moving any reads, so that's said too.
 pub fn Finding.describe_candidates(self, study: Study, most: Size? = none) -> Text {
-  names = study.names(@candidates, most: most)
-  if @excluded_candidates.is_empty() {
-    names
-  } else {
-    "{names} (ruled out: {study.names(@excluded_candidates, most: most)})"
+  var text = study.names(@candidates, most: most)
+  for (label, taxa) in [("ruled out", @excluded_candidates), ("set aside", @set_aside_candidates)] {
+    if not taxa.is_empty() { text += " ({label}: {study.names(taxa, most: most)})" }
   }
+
+  text
 }
 
 // Says what it depends on, or is empty if there's nothing.

@@ -97,6 +97,7 @@ fn as_listed(study: Study, finding: Finding) -> Listed {
     possible_trace: finding.possible_trace,
     candidates: latins(study, finding.candidates).sorted(),
     rivals: latins(study, finding.excluded_candidates).sorted(),
+    set_aside: latins(study, finding.set_aside_candidates).sorted(),
     caveat: finding.dependence(study),
   }
 }

@@ -213,6 +213,14 @@ fn Model.rivals(self, sequences: [Sampled]) -> List<Text> {
   )
 }
 
+// Returns the same for those that the checklist has set aside, unless they're candidates too.
+fn Model.set_aside_rivals(self, sequences: [Sampled]) -> List<Text> {
+  names.filter(
+    name => sequences.any(it => @set_aside(it).has(name) and @would_be_close(it, name))
+      and not @candidates(sequences).has(name)
+  )
+}
+
 // Returns what these are said to depend on, which is nothing if they don't.
 pub fn Model.grounds(self, sequences: [Sampled]) -> Text {
   var parts = List<Text>()
@@ -269,6 +277,7 @@ pub data Listed {
   possible_trace: Int,
   candidates: List<Text>,
   rivals: List<Text>,
+  set_aside: List<Text>,
   caveat: Text,
 }
 
@@ -299,6 +308,7 @@ pub fn Model.listed(self, name: Str, chosen: [Text]) -> Listed? {
     possible_trace: @suspects(name).sum(sequence => pasted_reads(sequence, @case.blanks)),
     candidates: @candidates(witnesses),
     rivals: @rivals(witnesses),
+    set_aside: @set_aside_rivals(witnesses),
     caveat: @joint_caveat(counted, traced, chosen),
   }
 }

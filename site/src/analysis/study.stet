@@ -3,7 +3,7 @@ import ../input/survey { Sequence, Survey }
 import ../rules/ledger {
   Ledger, Row, Sample, Scope, are_traces_of, is_account_of, reads_in, tally, traces,
 }
-import ../rules/placement { place, remaining }
+import ../rules/placement { is_excluded, place, remaining }
 import ../rules/region { Region, presence_of, region_of }
 import ../rules/settling { Closeness, Match, are_in_tree, close_matches, is_close, keeps_up }
 import ../rules/tiebreak { Contest }
@@ -241,22 +241,30 @@ pub fn Study.candidates(self, sequences: [Size]) -> List<Taxon> {
   Set.of(sequences.flat_map(sequence => @close_matches_of(sequence)).map(hit => hit.taxon)).keys()
 }
 
-// Returns the taxa of the excluded matches that would be close if each were allowed.
-pub fn Study.excluded_candidates(self, sequences: [Size]) -> List<Taxon> {
-  var candidates = Set<Taxon>()
+// The matches that would be close if each were put back, by who took them out.
+pub data Rivals { excluded: List<Taxon>, set_aside: List<Taxon> }
+
+pub fn Study.rivals(self, sequences: [Size]) -> Rivals {
+  var excluded = Set<Taxon>(), set_aside = Set<Taxon>()
   for sequence in sequences {
-    matches = @sequences[sequence].matches
-    kept = @kept_matches(sequence)
-    if kept.size == matches.size { continue }
-    contest = @contest(sequence)
+    (matches, contest) = (@sequences[sequence].matches, @contest(sequence))
+    if contest.matches.size == matches.size { continue }
     for hit in matches {
-      if not kept.has(hit) and keeps_up(hit, contest.matches, contest.closeness) {
-        _ = candidates.add(hit.taxon)
+      if contest.matches.has(hit) or not keeps_up(hit, contest.matches, contest.closeness) {
+        continue
       }
+
+      edit taken_out = if is_excluded(@taxonomy.tree, @excluded, hit.taxon) {
+        excluded
+      } else {
+        set_aside
+      }
+
+      _ = taken_out.add(hit.taxon)
     }
   }
 
-  candidates.keys()
+  Rivals { excluded: excluded.keys(), set_aside: set_aside.keys() }
 }
 
 // Returns the excluded branches that hold this taxon.

@@ -34,7 +34,8 @@ pub view TaxonPanel(taxon: Taxon) {
   }
   <Actions taxon={taxon}/>
   if state.report.findings.get(taxon) is some(finding)
-      and finding.candidates + finding.excluded_candidates != [taxon] {
+      and finding.candidates + finding.excluded_candidates + finding.set_aside_candidates
+        != [taxon] {
     <Candidates finding={finding}/>
   }
   <Sequences taxon={taxon}/>
@@ -94,10 +95,15 @@ view Lineage(taxon: Taxon) {
 view Candidates(finding: Finding) {
   <h3>"Close matches"</h3>
   <ul class="lines" aria-label="Close matches">
-    for candidate in (finding.candidates + finding.excluded_candidates).sorted() {
+    for candidate in (
+      finding.candidates + finding.excluded_candidates + finding.set_aside_candidates
+    ).sorted() {
       <li>
         <div class.struck={finding.excluded_candidates.has(candidate)}>
           <TaxonLink taxon={candidate}/>
+          if finding.set_aside_candidates.has(candidate) {
+            <p class="caveat dependent">"set aside by the checklist"</p>
+          }
         </div>
         if candidate != finding.taxon { <RuleOut taxon={candidate}/> }
       </li>
