@@ -11,6 +11,7 @@
   --dependent: light-dark(#7a3fc4, #cfaaff);
   --trace: light-dark(#be2552, #ff8fab);
   --possible-trace: light-dark(#a14a07, #fdba74);
+  --newcomer: light-dark(#437008, #c4f25c);
   --drift: 0.9s cubic-bezier(0.5, 0, 0.2, 1);
   scroll-padding-bottom: 7rem;
 }
@@ -64,6 +65,7 @@ button.quiet:hover { text-decoration: underline; }
 .struck .latin { color: var(--dependent); text-decoration: line-through; }
 .trace { color: var(--trace); }
 .possible-trace { color: var(--possible-trace); }
+.newcomer { color: var(--newcomer); }
 .caveat { display: flex; gap: 0.35rem; margin: 0; font-size: 0.85rem; }
 .caveat svg { flex: none; width: 0.95rem; height: 0.95rem; margin-top: 0.15rem; }
 

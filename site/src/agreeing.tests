@@ -42,12 +42,14 @@ fn present(text: Str) -> List<Text> {
 fn expect_station(tab: BrowserTab, model: Model, line: Listed) {
   (is_marked, has_trace) = (line.caveat != "", line.in_blanks > 0)
   station = ".station [aria-label^='{line.name},']"
-  remarks =
-    said_if(is_marked, ", {in_brief([line.caveat])}") + said_if(has_trace, ", found in blanks")
+  remarks = said_if(is_marked, ", {in_brief([line.caveat])}")
+    + said_if(has_trace, ", found in blanks")
+    + said_if(line.unlisted > 0, ", not on the checklist")
   expect tab.attribute(css(station), "aria-label") == "{line.name}, {reads(line.reads)}{remarks}"
   expect tab.texts(css("{station} .count")) == present(said_if(line.reads > 0, "{line.reads}"))
   expect tab.is_visible(css("{station} svg.dependent")) == is_marked
   expect tab.is_visible(css("{station} svg.trace")) == has_trace
+  expect tab.is_visible(css("{station} svg.newcomer")) == (line.unlisted > 0)
 }
 
 fn expect_bead(tab: BrowserTab, model: Model, sequence: Sampled, chosen: [Text]) {
@@ -68,13 +70,15 @@ test "the balance and the river agree with the model" {
     expect balance(tab) == figures.map(figure => "{figure}")
     expect tab.texts(css(".tray")) == ["Unassigned {figures[2]}", "Filtered out {figures[3]}"]
     (found, dependent, in_blanks) = model.species_counts(chosen)
+    lines = model.species_list(chosen)
+    newcomers = lines.count(line => line.unlisted > 0).with_noun("taxon", "taxa")
     means = "exclusion{said_if(model.has_checklist(), " or the checklist")}"
     expect tab.texts(css(".species-count dd > *"))
       == present("{found}")
         + present(said_if(dependent > 0, "{dependent} only by {means}"))
         + present(said_if(in_blanks > 0, "{in_blanks} also in blanks"))
+        + present(said_if(model.has_checklist(), "{newcomers} not on the checklist"))
 
-    lines = model.species_list(chosen)
     for line in lines { expect_station(tab, model, line) }
     expect tab.count(css(".station.wet")) == lines.count(line => line.reads > 0)
     expect tab.count(css(".station svg.dependent")) == lines.count(line => line.caveat != "")
@@ -84,7 +88,9 @@ test "the balance and the river agree with the model" {
 
 // Returns the warnings that go beside an identification.
 fn warnings(line: Listed) -> List<Text> {
-  present(line.caveat) + present(said_if(line.in_blanks > 0, "{reads(line.in_blanks)} in blanks"))
+  present(line.caveat)
+    + present(said_if(line.in_blanks > 0, "{reads(line.in_blanks)} in blanks"))
+    + present(said_if(line.unlisted > 0, "{reads(line.unlisted)} not on the checklist"))
 }
 
 // The species list and a taxon's details have its possible trace too.
@@ -96,7 +102,9 @@ fn all_warnings(line: Listed) -> List<Text> {
 // Returns the warnings in the row or the item of a list that has this name.
 fn warnings_in(tab: BrowserTab, rows: Str, name: Str) -> List<Text> {
   position = tab.texts(css("{rows} .latin")).find(name) else panic("{name} isn't listed")
-  tab.texts(css("{rows}:nth-of-type({position + 1}) :is(.dependent, .trace, .possible-trace)"))
+  tab.texts(
+    css("{rows}:nth-of-type({position + 1}) :is(.dependent, .trace, .newcomer, .possible-trace)")
+  )
 }
 
 test "the species list and the questions agree with the model" {
@@ -111,6 +119,14 @@ test "the species list and the questions agree with the model" {
       expect table_rows(tab)
         .any(row => "{row} ".starts_with("{line.name} {line.level} {line.reads} "))
       expect warnings_in(tab, rows, line.name) == all_warnings(line)
+    }
+
+    expect tab.is_visible("Only taxa not on the checklist") == model.has_checklist()
+    if model.has_checklist() {
+      tab.click("Only taxa not on the checklist")
+      expect tab.texts(css("{rows} .latin")).sorted()
+        == lines.filter(line => line.unlisted > 0).map(line => line.name)
+      tab.click("Only taxa not on the checklist")
     }
 
     questions = "[aria-label='Still ambiguous'] li"
@@ -159,6 +175,8 @@ test "the outline agrees with the model" {
       == lines.filter(line => line.caveat != "").map(line => in_brief([line.caveat])).sorted()
     expect tab.texts(css(".entry:has(.trace) .latin")).sorted()
       == lines.filter(line => line.in_blanks > 0).map(line => line.name)
+    expect tab.texts(css(".entry:has(.newcomer) .latin")).sorted()
+      == lines.filter(line => line.unlisted > 0).map(line => line.name)
     expect tab.texts(css(".entry .reads")).sorted()
       == lines.filter(line => line.reads > 0).map(line => reads(line.reads)).sorted()
   })
@@ -168,6 +186,12 @@ fn sequence_lines(model: Model, sequences: [Sampled], chosen: [Text]) -> List<Te
   sequences
     .filter(it => model.kept(it, chosen) > 0)
     .map(it => joined([it.name, model.caveat(it), "{model.kept(it, chosen)}"]))
+}
+
+fn presence_in(model: Model, name: Str) -> Text {
+  if model.is_expected(name) { return "Expected" }
+  if model.is_unexpected(name) { return "Unexpected" }
+  said_if(model.has_checklist(), "Neither expected nor unexpected")
 }
 
 test "the inspector agrees with the model about each taxon that has a sequence" {
@@ -180,6 +204,8 @@ test "the inspector agrees with the model about each taxon that has a sequence" 
       here = model.ending(:at(name))
       if here.is_empty() { continue }
       pick(tab, name)
+      expect tab.texts(css(".presence")).map(text => Text(text.cut(':').0))
+        == present(presence_in(model, name))
       uncounted = here.filter(it => model.kept(it, chosen) == 0 and pasted_reads(it, samples) > 0)
       grounds = model.grounds(uncounted)
       expect tab.texts(css(".inspector > .caveat"))
@@ -201,6 +227,9 @@ test "the inspector agrees with the model about each sequence, and about those r
     tab.click(css("tbody button", text: sequence.name))
     expect tab.texts(css(".inspector > .dependent")).map(text => Text(text.cut('.').0))
       == present(model.caveat(sequence))
+    expect tab.is_visible(css(".inspector > .newcomer")) == model.is_unlisted(sequence)
+    expect tab.texts(css("[aria-label='Matches'] li:has(.set_aside-match) .latin")).sorted()
+      == model.set_aside(sequence)
   }
 }
 

@@ -71,6 +71,8 @@ type Twist =
   | marked_by_checklist_and_exclusion
   | trace_marked_by_checklist
   | possible_trace_set_aside
+  | newcomer
+  | newcomer_in_part
 
 fn has_twist(model: Model, twist: Twist) -> Bool {
   lines = model.species_list(model.field())
@@ -112,6 +114,8 @@ fn has_twist(model: Model, twist: Twist) -> Bool {
       lines.any(line => line.caveat.contains("blanks depends on the checklist"))
     :possible_trace_set_aside =>
       lines.any(line => model.suspects(line.name).any(it => model.set_aside(it).has(line.name)))
+    :newcomer => lines.any(line => line.unlisted > 0 and line.name != top)
+    :newcomer_in_part => lines.any(line => 0 < line.unlisted < line.reads)
   }
 }
 
@@ -119,7 +123,7 @@ fn needs_checklist(twist: Twist) -> Bool { Int(twist) >= Int(Twist.marked_by_che
 
 // A page test has time for only a few cases, and these have every twist among them.
 const few_seeds: List<Int> = [0, 1, 3, 4, 15, 16, 21]
-const few_seeds_with_checklist: List<Int> = [4, 34]
+const few_seeds_with_checklist: List<Int> = [4, 5, 34]
 
 pub const few_cases: List<(Int, Bool)> =
   few_seeds.map(seed => (seed, false)) + few_seeds_with_checklist.map(seed => (seed, true))

@@ -95,6 +95,7 @@ fn as_listed(study: Study, finding: Finding) -> Listed {
     reads: finding.reads,
     in_blanks: finding.blank_reads,
     possible_trace: finding.possible_trace,
+    unlisted: finding.unlisted_reads,
     candidates: latins(study, finding.candidates).sorted(),
     rivals: latins(study, finding.excluded_candidates).sorted(),
     set_aside: latins(study, finding.set_aside_candidates).sorted(),
@@ -112,6 +113,7 @@ test "the findings for each choice of samples agree with the model" (seed: Int) 
 
     count = report.count_species(study)
     expect (count.found, count.dependent, count.in_blanks) == model.species_counts(chosen)
+    expect report.count_newcomers() == model.species_list(chosen).count(line => line.unlisted > 0)
     for name in model.taxa() {
       inside = model.taxa().filter(other => model.lineage(other).has(name))
       expect report.within[taxon_of(study, name)]

@@ -275,6 +275,7 @@ pub data Listed {
   reads: Int,
   in_blanks: Int,
   possible_trace: Int,
+  unlisted: Int,
   candidates: List<Text>,
   rivals: List<Text>,
   set_aside: List<Text>,
@@ -306,6 +307,7 @@ pub fn Model.listed(self, name: Str, chosen: [Text]) -> Listed? {
     reads: @reads(:at(name), chosen),
     in_blanks: traced.sum(sequence => pasted_reads(sequence, @case.blanks)),
     possible_trace: @suspects(name).sum(sequence => pasted_reads(sequence, @case.blanks)),
+    unlisted: counted.filter(it => @is_unlisted(it)).sum(it => @kept(it, chosen)),
     candidates: @candidates(witnesses),
     rivals: @rivals(witnesses),
     set_aside: @set_aside_rivals(witnesses),

@@ -17,6 +17,7 @@ pub data Caption {
   is_dependent: Bool,
   grounds: Grounds,
   has_trace: Bool,
+  is_newcomer: Bool,
 }
 
 // A folded branch answers for all that it hides, including the warnings.
@@ -53,6 +54,7 @@ pub fn Caption.new(study: Study, report: Report, taxon: Taxon, stop: Stop) -> Ca
     is_dependent: findings.any(finding => finding.depends_on_exclusion()),
     grounds: joint_grounds(findings),
     has_trace: findings.any(finding => finding.blank_reads > 0),
+    is_newcomer: findings.any(finding => finding.is_newcomer()),
   }
 }
 
@@ -62,6 +64,7 @@ pub fn Caption.remarks(self) -> Text {
   if @is_excluded { remarks += ", ruled out" }
   if @is_dependent { remarks += ", depends on {@grounds.in_brief()}" }
   if @has_trace { remarks += ", found in blanks" }
+  if @is_newcomer { remarks += ", not on the checklist" }
   remarks
 }
 

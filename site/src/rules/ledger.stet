@@ -31,16 +31,18 @@ pub fn Row.share(self, scope: Scope) -> Share {
 
 pub type Ledger {
   pub readonly total: Int = 0,
-  // The reads that settled at each taxon, and how many of those depend on an exclusion.
+  // The reads that settled at each taxon, how many of those depend on an exclusion, and how many
+  // are from sequences that aren't on the checklist.
   pub readonly settled: List<Int>,
   pub readonly dependent: List<Int>,
+  pub readonly unlisted: List<Int>,
   pub readonly no_matches: Int = 0,
   pub readonly weak_matches: Int = 0,
   pub readonly ruled_out: Int = 0,
   pub readonly too_few: Int = 0,
 }
   claim @total == @settled.sum() + @no_matches + @weak_matches + @ruled_out + @too_few
-  claim @dependent.size == @settled.size
+  claim @dependent.size == @settled.size and @unlisted.size == @settled.size
 
 pub fn Ledger.assigned(self) -> Int { @settled.sum() }
 
@@ -57,7 +59,7 @@ pub fn tally(rows: [Row], scope: Scope, taxon_count: Size) -> Ledger {
   claim is_account_of(result, rows, scope)
 
   zeros = List.filled(taxon_count, 0)
-  var ledger = Ledger { settled: zeros, dependent: zeros }
+  var ledger = Ledger { settled: zeros, dependent: zeros, unlisted: zeros }
   for row in rows { ledger.add(row.placement, row.share(scope)) }
 
   ledger
@@ -70,6 +72,7 @@ fn Ledger.add(edit self, placement: Placement, share: Share) {
     :settled(taxon) => {
       @settled[taxon] += share.kept
       if placement.depends_on_exclusion() { @dependent[taxon] += share.kept }
+      if placement.is_unlisted { @unlisted[taxon] += share.kept }
     }
     :no_matches => @no_matches += share.kept
     :weak_matches => @weak_matches += share.kept
@@ -96,6 +99,7 @@ pub spec fn is_account_of(ledger: Ledger, rows: [Row], scope: Scope) -> Bool {
     and every taxon in 0..ledger.settled.size {
       ledger.settled[taxon] == reads_ending(rows, scope, :settled(taxon))
         and ledger.dependent[taxon] == dependent_reads(rows, scope, taxon)
+        and ledger.unlisted[taxon] == unlisted_reads(rows, scope, taxon)
     }
 }
 
@@ -135,4 +139,12 @@ pub spec fn dependent_reads(rows: [Row], scope: Scope, taxon: Taxon) -> Int {
       0
     }
   )
+}
+
+pub spec fn unlisted_reads(rows: [Row], scope: Scope, taxon: Taxon) -> Int {
+  rows.sum(row => if row.placement.outcome == :settled(taxon) and row.placement.is_unlisted {
+    kept_reads(row, scope)
+  } else {
+    0
+  })
 }

@@ -4,7 +4,7 @@ dl { display: flex; flex-wrap: wrap; align-items: end; gap: 0.6rem 2.5rem; margi
 dt { display: flex; align-items: center; gap: 0.4rem; min-height: 1.75rem; color: var(--muted-foreground); font-size: 0.85rem; }
 dd { display: flex; flex-wrap: wrap; align-items: baseline; gap: 0 0.5rem; margin: 0; }
 b { font: 500 1.6rem/1.2 var(--font-heading); font-variant-numeric: lining-nums tabular-nums; }
-small:not(.dependent, .trace) { color: var(--muted-foreground); }
+small:not(.dependent, .trace, .newcomer) { color: var(--muted-foreground); }
 select { min-height: 0; height: 1.75rem; max-width: 15rem; padding-block: 0; font-size: 0.85rem; }
 .species-count { margin-inline-start: auto; }
 

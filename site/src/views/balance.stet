@@ -27,6 +27,10 @@ pub view Balance() {
           if species.in_blanks > 0 {
             <small class="trace">" {species.in_blanks} also in blanks"</small>
           }
+          if state.has_checklist {
+            newcomers = state.report.count_newcomers().with_noun("taxon", "taxa")
+            <small class="newcomer">" {newcomers} not on the checklist"</small>
+          }
         </dd>
       </div>
     </dl>

@@ -35,9 +35,16 @@ pub view Trace(reads: Int) {
   </p>
 }
 
+pub view Newcomer(text: Str) {
+  <p class="caveat newcomer"><Icon name={icons.flag}/><span>{text}</span></p>
+}
+
 pub view Caveats(finding: Finding) {
   if finding.depends_on_exclusion() { <Dependence text={finding.dependence(state.study)}/> }
   if finding.blank_reads > 0 { <Trace reads={finding.blank_reads}/> }
+  if finding.is_newcomer() {
+    <Newcomer text="{reads_text(finding.unlisted_reads)} not on the checklist"/>
+  }
 }
 
 pub view PossibleTrace(finding: Finding) {

@@ -51,6 +51,7 @@ view Entry(taxon: Taxon) {
         <small class="dependent">" depends on {joint_grounds([finding]).in_brief()}"</small>
       }
       if finding.blank_reads > 0 { <small class="trace">" found in blanks"</small> }
+      if finding.is_newcomer() { <small class="newcomer">" not on the checklist"</small> }
     }
   </span>
 }

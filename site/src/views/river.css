@@ -8,6 +8,7 @@
   --ambiguous: #ffc24b;
   --dependent: #d9b8ff;
   --trace: #ff9db5;
+  --newcomer: #c4f25c;
   margin: 0;
   overflow: clip;
   border-radius: 1rem;

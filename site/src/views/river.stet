@@ -183,12 +183,16 @@ view Tip(caption: Caption, is_italic: Bool) {
 
 view Marks(caption: Caption, x: F64, y: F64, step: F64 = 16.0) {
   trace_x = if caption.is_dependent { x + step } else { x }
+  newcomer_x = if caption.has_trace { trace_x + step } else { trace_x }
 
   if caption.is_dependent {
     <Icon name={icons.scissors} class="dependent" x={x} y={y - 7.0} width="14" height="14"/>
   }
   if caption.has_trace {
     <Icon name={icons.flask_conical} class="trace" x={trace_x} y={y - 7.0} width="14" height="14"/>
+  }
+  if caption.is_newcomer {
+    <Icon name={icons.flag} class="newcomer" x={newcomer_x} y={y - 7.0} width="14" height="14"/>
   }
 }
 
@@ -241,5 +245,8 @@ view Legend() {
       "Depends on an exclusion{if state.has_checklist { " or the checklist" } else { "" }}"
     </span>
     <span class="trace"><Icon name={icons.flask_conical}/>"Found in blanks"</span>
+    if state.has_checklist {
+      <span class="newcomer"><Icon name={icons.flag}/>"Not on the checklist"</span>
+    }
   </figcaption>
 }

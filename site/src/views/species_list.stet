@@ -23,13 +23,16 @@ fn entry_of(finding: Finding) -> Entry {
 }
 
 pub view SpeciesList() {
+  var wants_newcomers = false
+  live is_narrowed = @wants_newcomers and state.has_checklist
   live columns = [
     column("name", "Identification", cell_class: "wrap", also_shows: ["common"]),
     column("status", "Level", filter: true),
     column("reads", "Reads", searchable: false),
     column("notes", "Notes", sortable: false, cell_class: "wrap"),
   ]
-  live entries = state.report.ranked().map(entry_of)
+  live entries =
+    state.report.ranked().filter(finding => not @is_narrowed or finding.is_newcomer()).map(entry_of)
   live table =
     data_table.table(@entries, entry => "{entry.taxon}", @columns, default_sort: "-reads")
 
@@ -43,11 +46,22 @@ pub view SpeciesList() {
   <div class="row intro">
     <data_table.Search table={@table}/>
     <data_table.Filter table={@table} field="status"/>
+    if state.has_checklist {
+      <label>
+        <input type="checkbox" checked={edit @wants_newcomers}/>"Only taxa not on the checklist"
+      </label>
+    }
   </div>
   <data_table.Table
     table={@table}
     label="Species list"
-    empty="No reads are assigned in these samples."
+    empty={
+      if @is_narrowed {
+        "No taxon is flagged in these samples."
+      } else {
+        "No reads are assigned in these samples."
+      }
+    }
   >
     view cell(entry, field) {
       finding = state.report.findings.get(entry.taxon) else return

@@ -4,7 +4,7 @@ import ../../analysis/explain {
 }
 import ../../state
 import ../decisions { RuleOut }
-import ../labels { Dependence, TaxonLink, Trace }
+import ../labels { Dependence, Newcomer, TaxonLink, Trace }
 import ../../words { score_text }
 import ./parts { SampleBars }
 
@@ -25,6 +25,9 @@ pub view SequencePanel(sequence: Size) {
     <Dependence text="{dependence_of(state.study, sequence)}. {alternative_of(state.study, sequence) else ""}"/>
   }
   if blank_reads > 0 { <Trace reads={blank_reads}/> }
+  if placement.is_unlisted {
+    <Newcomer text="Not on the checklist. None of its close matches is expected."/>
+  }
   <Matches matches={judge_matches(state.study, sequence)}/>
   <SampleBars sequences={[sequence]}/>
 }

@@ -4,6 +4,7 @@ import ../../analysis/explain { dependence_elsewhere }
 import ../../analysis/findings { Finding }
 import ../../analysis/study { positions }
 import ../../focus
+import ../../rules/region { Presence }
 import ../../rules/tree { Taxon, root }
 import ../../state
 import ../decisions { RuleOut }
@@ -18,6 +19,9 @@ pub view TaxonPanel(taxon: Taxon) {
   <Lineage taxon={taxon}/>
   <h2><FullName taxon={taxon}/></h2>
   <p class="summary">{summary(taxon)}</p>
+  if state.has_checklist {
+    <p class="presence muted">{describe_presence(state.study.region.get(taxon))}</p>
+  }
   if state.study.exclusions_over(taxon).max() is some(branch) {
     <p class="dependent">
       "You have ruled out {if branch == taxon { "this" } else { "all of {state.study.taxonomy.latin(branch)}" }}."
@@ -46,6 +50,12 @@ fn summary(taxon: Taxon) -> Text {
   below = state.report.within[taxon] - here
   settled = "{reads_text(here)} settled here"
   if below == 0 { "{settled}." } else { "{settled}, and {below.with_commas()} further down." }
+}
+
+table describe_presence(presence: Presence?) -> Str {
+  some(:expected)   => "Expected: the checklist names it, or something above or inside it."
+  some(:unexpected) => "Unexpected: the checklist covers it, but leaves it out."
+  none              => "Neither expected nor unexpected: the checklist doesn't cover it."
 }
 
 view Actions(taxon: Taxon) {
