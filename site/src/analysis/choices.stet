@@ -26,6 +26,10 @@ pub data Checklist is Json {
   groups: Map<Key, Text>,
 }
 
+pub fn Checklist.shown_title(self) -> Str {
+  if @title.is_blank() { "Untitled" } else { @title }
+}
+
 pub data Choices is Json {
   thresholds: Thresholds = Thresholds {},
   exclusions: Map<Key, Exclusion> = Map(),

@@ -1,12 +1,14 @@
 // The files that the analyst takes away. They cover every sample, whichever one is shown.
 import csv
+import unicode
 import ../rules/ledger { Ledger, Scope }
 import ../rules/tree { Taxon }
 import ../words { score_text }
-import ./choices { Choices }
+import ./choices { Checklist, Choices }
 import ./corrections { effect_of }
 import ./explain { counted_as, dependence_of, describe_outcome }
 import ./findings { Finding, Report, is_report_of, needs_mark }
+import ./listing { find_listed }
 import ./study { Study, positions }
 
 // Excel needs this mark to read a file as UTF-8.
@@ -14,13 +16,20 @@ const byte_order_mark = "\u{feff}"
 
 const species_headings: List<Text> = [
   "Identification", "Common name", "Lineage", "Level", "Close matches", "Exclusions",
-  "Trace in blanks", "Possible trace in blanks", "All samples but blanks",
+  "Trace in blanks", "Possible trace in blanks",
 ]
 
 const sequence_headings: List<Text> = [
   "Sequence", "Counted as", "Its matches say", "Close matches", "Exclusions", "Reads",
   "Under the minimum", "In blanks",
 ]
+
+const unlisted_heading = "Not on the checklist"
+
+// That column is there only while there's a checklist.
+fn checklist_cell(study: Study, text: Str) -> List<Text> {
+  if study.listing is none { [] } else { [text] }
+}
 
 // Each sample's column adds up to all of its reads, since the last two rows hold those that weren't
 // assigned.
@@ -29,9 +38,11 @@ pub fn species_csv(study: Study) -> Text {
   samples = positions(study.samples.size)
   ledgers = [report.ledger].list() + samples.map(sample => study.ledger(study.scope([sample])))
   var rows = species_rows(study, report, ledgers)
-  rows.push(leftover_row("Unassigned", ledgers.map(ledger => ledger.unassigned())))
-  rows.push(leftover_row("Filtered out", ledgers.map(ledger => ledger.filtered())))
-  as_csv(species_headings + samples.map(sample => sample_heading(study, sample)), rows)
+  rows.push(leftover_row(study, "Unassigned", ledgers.map(ledger => ledger.unassigned())))
+  rows.push(leftover_row(study, "Filtered out", ledgers.map(ledger => ledger.filtered())))
+  counted =
+    [Text("All samples but blanks")].list() + samples.map(sample => sample_heading(study, sample))
+  as_csv(species_headings + checklist_cell(study, unlisted_heading) + counted, rows)
 }
 
 fn species_rows(study: Study, report: Report, ledgers: [Ledger]) -> List<List<Text>> {
@@ -72,10 +83,14 @@ fn species_row(study: Study, finding: Finding, ledgers: [Ledger]) -> List<Text> 
     "{finding.blank_reads}",
     "{finding.possible_trace}",
   ]
-  cells + ledgers.map(ledger => "{ledger.settled[finding.taxon]}")
+  cells
+    + checklist_cell(study, "{finding.unlisted_reads}")
+    + ledgers.map(ledger => "{ledger.settled[finding.taxon]}")
 }
 
-pub fn sequences_csv(study: Study) -> Text { as_csv(sequence_headings, sequence_rows(study)) }
+pub fn sequences_csv(study: Study) -> Text {
+  as_csv(sequence_headings + checklist_cell(study, unlisted_heading), sequence_rows(study))
+}
 
 fn sequence_rows(study: Study) -> List<List<Text>> {
   // Each sequence has a row, with an Exclusions cell just when it depends on one.
@@ -90,7 +105,7 @@ fn sequence_rows(study: Study) -> List<List<Text>> {
   positions(study.rows.size).map(sequence => {
     row = study.rows[sequence]
     share = row.share(scope)
-    [
+    cells: List<Text> = [
       study.sequences[sequence].name,
       counted_as(row.placement.outcome, share),
       describe_outcome(study, row.placement.outcome),
@@ -100,6 +115,7 @@ fn sequence_rows(study: Study) -> List<List<Text>> {
       "{share.too_few}",
       "{study.blank_reads(sequence)}",
     ]
+    cells + checklist_cell(study, if row.placement.is_unlisted { "Yes" } else { "" })
   })
 }
 
@@ -142,12 +158,38 @@ pub fn methods_text(study: Study, choices: Choices, needs_confirming: Bool) -> T
     }
   }
 
+  if choices.checklist is some(checklist) { lines.append(checklist_lines(study, checklist)) }
   "{lines.join("\n")}\n"
 }
 
-fn leftover_row(title: Str, counts: [Int]) -> List<Text> {
+fn checklist_lines(study: Study, checklist: Checklist) -> List<Text> {
+  var lines: List<Text> = [
+    "Checklist: {checklist.shown_title()}",
+    "A taxon was expected if the checklist named it, or anything above or inside it. Any other in a group that it covered was unexpected.",
+    "If one of a sequence's close matches was expected, its unexpected matches were set aside, and close was measured again from the best match left, with no minimum score.",
+  ]
+  for key, group in checklist.groups {
+    lines.push(
+      if study.taxonomy.find(key) is none {
+        "Group not in this data, so it covers nothing: {group}"
+      } else {
+        "Group covered: {group}"
+      }
+    )
+  }
+
+  lines + checklist.names.map(name => name_line(study, name))
+}
+
+fn name_line(study: Study, name: Str) -> Text {
+  node = study.taxonomy.node(find_listed(study.taxonomy, name) else return "Name not found: {name}")
+  written = if node.key == unicode.name_key(name) { "" } else { ", from “{name}”" }
+  "Name found: {node.name.latin}{written}"
+}
+
+fn leftover_row(study: Study, title: Str, counts: [Int]) -> List<Text> {
   cells: List<Text> = [title, "", "", "", "", "", "", ""]
-  cells + counts.map(count => "{count}")
+  cells + checklist_cell(study, "") + counts.map(count => "{count}")
 }
 
 fn sample_heading(study: Study, sample: Size) -> Text {

@@ -23,6 +23,26 @@ test "the methods name only the decisions that had an effect on this data" {
     == ["Excluded Homo: no reason given", "Moved Esox into Aves"]
 }
 
+test "the methods give a checklist's title, its groups and every name" {
+  checklist = Checklist {
+    title: "Upper river",
+    text: "",
+    names: ["salmo trutta", "Salmo salr", "Cottus gobio Linnaeus"],
+    groups: Map.of(["Amphibia", "Salmonidae"], name => (name.lower_ascii(), Text(name))),
+  }
+
+  choices = Choices { checklist }
+  lines = methods_text(Study(read_survey(example.source()), choices), choices, false).lines()
+  expect lines[4] == "Checklist: Upper river"
+    and lines[7..] == [
+      "Group not in this data, so it covers nothing: Amphibia",
+      "Group covered: Salmonidae",
+      "Name found: Salmo trutta",
+      "Name not found: Salmo salr",
+      "Name found: Cottus gobio, from “Cottus gobio Linnaeus”",
+    ]
+}
+
 // The model doesn't say which order close matches come in, so this puts them in its own.
 fn in_order(cell: Str) -> Text {
   (rest, set_aside) = cell.replace(")", "").cut_text(" (set aside: ")
@@ -40,6 +60,10 @@ pub fn read_back(file: Str) -> List<List<Text>> {
   rows
 }
 
+fn if_listed(model: Model, cell: Str) -> List<Text> {
+  if model.has_checklist() { [cell] } else { [] }
+}
+
 // Returns the rows of the species file, in the order of their names.
 pub fn species_in_model(model: Model) -> List<List<Text>> {
   columns = [model.field()].list() + samples.map(sample => [sample].list())
@@ -54,12 +78,16 @@ pub fn species_in_model(model: Model) -> List<List<Text>> {
       "{line.in_blanks}",
       "{line.possible_trace}",
     ]
-    cells + columns.map(chosen => "{model.reads(:at(line.name), chosen)}")
+    cells
+      + if_listed(model, "{line.unlisted}")
+      + columns.map(chosen => "{model.reads(:at(line.name), chosen)}")
   })
 
   for (title, figure) in [("Unassigned", 2), ("Filtered out", 3)] {
     cells: List<Text> = [title, "", "", "", " /  / ", "", "", ""]
-    rows.push(cells + columns.map(chosen => "{model.balance(chosen)[figure]}"))
+    rows.push(
+      cells + if_listed(model, "") + columns.map(chosen => "{model.balance(chosen)[figure]}")
+    )
   }
 
   rows.sorted()
@@ -78,7 +106,7 @@ pub fn sequences_in_model(model: Model) -> List<List<Text>> {
       "{reads}",
       "{reads - model.kept(sequence, model.field())}",
       "{pasted_reads(sequence, model.case.blanks)}",
-    ].list()
+    ].list() + if_listed(model, if model.is_unlisted(sequence) { "Yes" } else { "" })
   })
 }
 
@@ -87,7 +115,7 @@ test "every cell of the species file agrees with the model" (seed: Int) {
   rows = read_back(species_csv(study_of(model)))
   expect rows.sorted() == species_in_model(model)
   for i, sample in samples {
-    expect rows.sum(row => row[9 + i].to_int() else -1)
+    expect rows.sum(row => row[9 + Int(model.has_checklist()) + i].to_int() else -1)
       == model.case.sequences.sum(sequence => pasted_reads(sequence, [sample]))
   }
 }
