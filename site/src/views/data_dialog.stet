@@ -1,7 +1,4 @@
 // Where the analyst pastes or opens her three tables.
-import icons { Icon }
-import uploads
-import extra/code_view { CodeField, Mark }
 import widgets/dialog
 import widgets/toasts
 import ../analysis/choices { Choices }
@@ -9,9 +6,7 @@ import ../example/example
 import ../focus
 import ../input/survey { Part, Source, SourceProblem, read_survey }
 import ../state
-
-// A field takes seconds to lay out a larger table than this, so that waits until it's asked for.
-const most_shown_bytes = 200_000
+import ./table_field { TableField }
 
 var is_open = false
 var draft = Source {}
@@ -112,68 +107,19 @@ pub view DataDialog() {
 }
 
 view PartField(part: Part, edit text: Text, children: view()) {
-  var is_editing = false
   live mistake = if @problem is some(found) and found.part == part {
     some(found.problem)
   } else {
     none
   }
 
-  fn forget_mistake() {
-    if @mistake is not none { @problem = none }
-  }
-
-  action open_file(file: File) {
-    restart if running
-
-    if await Files.read_text(file) is some(content) {
-      @text = content
-      forget_mistake()
-    } else {
-      toasts.show(
-        "{Files.name(file)} isn't UTF-8 text. Save it as CSV, or paste its cells.",
-        kind: :error,
-      )
-    }
-  }
-
-  <uploads.DropZone class="part" on.files={if value.first() is some(file) { open_file(file) }}>
-    <div class="heading">
-      <h3>{part.title}</h3>
-      <uploads.FileButton
-        class="ghost small"
-        aria-label="Open a file for {part.title}"
-        multiple={false}
-        on.files={if value.first() is some(file) { open_file(file) }}
-      >
-        <Icon name={icons.folder_open}/>"Open a file"
-      </uploads.FileButton>
-    </div>
-    <small class="muted">children()</small>
-    if @text.size > most_shown_bytes and not @is_editing and @mistake is none {
-      <div class="empty">
-        <p>"{@text.lines().size.with_commas()} lines"</p>
-        <button type="button" on.click={@is_editing = true}>"Show the text"</button>
-      </div>
-    } else {
-      <CodeField
-        id="pasted-{part.name}"
-        aria-label={part.title}
-        indent="\t"
-        value={edit @text}
-        marks={if @mistake is some(wrong) { [mark_line(@text, wrong.line)] } else { [] }}
-        on.input={
-          @is_editing = true
-          forget_mistake()
-        }
-      />
-    }
-    if @mistake is some(wrong) {
-      <p class="alert danger" role="alert">"Line {wrong.line}: {wrong.message}"</p>
-    }
-  </uploads.DropZone>
-}
-
-fn mark_line(text: Str, line: Size) -> Mark {
-  Mark { line, start: 0, end: text.lines().get(line - 1)?.size else 0 }
+  <TableField
+    id="pasted-{part.name}"
+    title={part.title}
+    text={edit @text}
+    mistake={@mistake}
+    on.change={if @mistake is not none { @problem = none }}
+  >
+    children()
+  </TableField>
 }
