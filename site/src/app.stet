@@ -6,6 +6,7 @@ import ./focus { Tab }
 import ./state
 import ./views/balance { Balance }
 import ./views/blanks_notice { BlanksNotice }
+import ./views/checklist_dialog { ChecklistDialog }
 import ./views/data_dialog { DataDialog }
 import ./views/data_notes { DataNotes }
 import ./views/decisions { Decisions }
@@ -61,6 +62,7 @@ view Page() {
       <Sidebar/>
     </div>
     <DataDialog/>
+    <ChecklistDialog/>
     <toasts.ToastList/>
     <tooltips.Tooltips/>
   </div>

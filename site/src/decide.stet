@@ -1,6 +1,6 @@
 // The decisions that the analyst can make. Each is one step for Undo, and says what it moved.
 import widgets/toasts
-import ./analysis/choices { Choices, Exclusion }
+import ./analysis/choices { Checklist, Choices, Exclusion }
 import ./analysis/corrections { can_move, correct }
 import ./analysis/movement { describe_movement }
 import ./rules/tree { Taxon }
@@ -44,6 +44,17 @@ pub fn move_back(key: Str) {
     "Took back the move of {name}.",
     choices => choices.corrections.retain((other, _) => other != key),
   )
+}
+
+pub fn apply_checklist(checklist: Checklist) {
+  announce(
+    "{if state.has_checklist { "Changed" } else { "Applied" }} the checklist.",
+    choices => choices.checklist = checklist,
+  )
+}
+
+pub fn remove_checklist() {
+  announce("Removed the checklist.", choices => choices.checklist = none)
 }
 
 pub fn mark_blank(sample: Str, is_blank: Bool) {

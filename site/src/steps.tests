@@ -1,5 +1,5 @@
 // What the page tests share.
-import test_tabs { BrowserTab, css, wait }
+import test_tabs { BrowserTab, css, role, wait }
 
 // Returns the total, and then the assigned, unassigned and filtered reads.
 pub fn balance(tab: BrowserTab) -> List<Text> { tab.texts(css(".balance :is(.total, .figure) b")) }
@@ -79,4 +79,35 @@ pub fn download(tab: BrowserTab, item: Str) -> List<Text> {
   tab.click(item)
   file = tab.downloads().get(earlier) else panic("nothing was downloaded")
   file.text().lines().map(line => Text(line))
+}
+
+pub const salmonids = """
+  Salmonidae;Salmo;Salmo trutta
+  Salmonidae;Salmo;Salmo salar
+  Salmonidae;Oncorhynchus;Oncorhynchus mykiss
+  Salmonidae;Oncorhynchus;Oncorhynchus clarkii
+  Cottidae;Cottus;Cottus gobio
+  Cottidae;Cottus;Cottus perifretum
+  """
+
+pub fn cover(tab: BrowserTab, group: Str) {
+  tab.type("Groups that it covers", group)
+  tab.click(role(:option, group))
+}
+
+// With no group, it's left to cover All life.
+pub fn add_checklist(
+  tab: BrowserTab,
+  names: Str = "Salmo trutta\nCottus gobio",
+  group: Str? = none,
+) {
+  tab.click("Add a checklist")
+  tab.type("Title", "Upper river")
+  tab.paste(field("Names"), names)
+  if group is some(name) {
+    tab.click("Remove: All life")
+    cover(tab, name)
+  }
+
+  tab.click("Apply the checklist")
 }

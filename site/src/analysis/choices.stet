@@ -41,7 +41,9 @@ pub data Choices is Json {
   checklist: Checklist? = none,
 }
 
-pub fn Choices.decision_count(self) -> Int { @exclusions.size + @corrections.size }
+pub fn Choices.decision_count(self) -> Int {
+  @exclusions.size + @corrections.size + Int(@checklist is not none)
+}
 
 pub fn Choices.moves(self) -> Map<Key, Key> {
   claim every key: Key { result.get(key) == @corrections.get(key)?.parent }

@@ -1,10 +1,12 @@
 // The analyst's decisions, and the button that makes one.
 import icons { Icon }
-import ../analysis/choices { Correction, Exclusion }
+import ../analysis/choices { Checklist, Correction, Exclusion }
 import ../analysis/corrections { effect_of }
 import ../decide
 import ../rules/tree { Taxon, root }
 import ../state
+import ./checklist_dialog { open_checklist_dialog }
+import ./listing_notes { ListingNotes }
 
 // Rules out a taxon, or takes back the exclusion that covers it.
 pub view RuleOut(taxon: Taxon) {
@@ -34,6 +36,7 @@ pub view Decisions() {
       <p class="muted">"None yet. Choose anything in the tree to rule it out or to move it."</p>
     }
     <ul class="lines">
+      if state.choices.checklist is some(checklist) { <ChecklistLine checklist={checklist}/> }
       for key, exclusion in state.choices.exclusions key key {
         <ExclusionLine taxon_key={key} exclusion={exclusion}/>
       }
@@ -41,7 +44,34 @@ pub view Decisions() {
         <CorrectionLine taxon_key={key} correction={correction}/>
       }
     </ul>
+    if not state.has_checklist {
+      <div class="row">
+        <button class="small" on.click={open_checklist_dialog()}>
+          <Icon name={icons.list_checks}/>"Add a checklist"
+        </button>
+      </div>
+    }
   </section>
+}
+
+view ChecklistLine(checklist: Checklist) {
+  listing = state.study.listing else return
+
+  <li class="checklist">
+    <div>
+      <p>"Checklist " <b>{checklist.shown_title()}</b></p>
+      <p class="caveat">"Covers {checklist.groups.values().join(", ")}"</p>
+      <ListingNotes checklist={checklist} listing={listing}/>
+    </div>
+    <button
+      class="ghost icon small"
+      aria-label="Edit the checklist"
+      on.click={open_checklist_dialog()}
+    >
+      <Icon name={icons.pencil}/>
+    </button>
+    <TakeBack label="Remove the checklist" on.press={decide.remove_checklist()}/>
+  </li>
 }
 
 view ExclusionLine(taxon_key: Str, exclusion: Exclusion) {
