@@ -127,3 +127,15 @@ test "Escape keeps a draft, but not Cancel, and not once the checklist has chang
   tab.click("Add a checklist")
   expect tab.value("Title") == "" and tab.value(field("Names")) == ""
 }
+
+test "only the example offers a checklist to try, which breaks its ties and finds a newcomer" {
+  tab = open_tab("/")
+  tab.click("Try an example checklist")
+  expect preview(tab) == ["11 taxa found", "2 names not found: Gobio gobio, Rutilus rutilus"]
+  tab.click("Apply the checklist")
+  expect entry(tab)[..2] == ["Checklist Chalk stream fishes", "Covers Actinopterygii, Petromyzonti"]
+  expect river(tab).has("Cottus gobio 14,490") and river(tab).has("Lampetra 2,370")
+  expect tab.texts(css(".station:has(.newcomer) .name")) == ["Thymallus thymallus"]
+  expect tab.is_visible("Try it · 2 of 4")  // The first step's tie is already broken.
+  expect not open_tie().is_visible("Try an example checklist")
+}

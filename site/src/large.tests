@@ -2,7 +2,7 @@ import json
 import test_tabs { css, open_tab }
 import ./app
 import ./input/survey { Source }
-import ./steps { balance, pick }
+import ./steps { balance, download, field, pick }
 
 with test_tabs
 
@@ -57,4 +57,41 @@ test "a survey with 60,000 matches is folded to fit, and still adds up" {
 
   tab.click("Edit your data")
   expect tab.count(css("textarea")) == 1 and tab.is_visible("60,000 lines")
+}
+
+// It names every other species, and 4,000 that the survey lacks.
+fn national_checklist() -> Text {
+  List
+    .filled_by(5000, i => if i < 1000 {
+      "Species{2 * i},native"
+    } else {
+      "Absent species{i} Linnaeus, 1758"
+    })
+    .join("\n")
+}
+
+test "a checklist of 5,000 names gives the number that weren't found, and all of them on request" {
+  set_time_limit(240s)
+  tab = open_tab("/")
+  tab.store(:local, "source", json.encode(large_source()))
+  tab.reload()
+  tab.add_file("national.csv", "text/csv", national_checklist().bytes)
+  tab.click("Add a checklist")
+  tab.drop_files(field("Names"), ["national.csv"])
+  expect tab.texts(css("dialog .listing p")) == ["1,000 taxa found", "4,000 names not found"]
+  tab.click("Apply the checklist")
+  expect balance(tab) == ["1,800,000", "1,800,000", "0", "0"]
+  expect tab.texts(css(".listing")) == ["1,000 taxa found 4,000 names not found Show the names"]
+
+  // A folded branch passes on the marks and the flags of those inside it.
+  label = "[aria-label^='Family24,'][aria-label$='depends on the checklist, not on the checklist']"
+  expect tab.is_visible(css("{label} svg.dependent"))
+    and tab.is_visible(css("{label} svg.newcomer"))
+
+  tab.click("Show the names")
+  expect tab.has_text(css(".listing"), "Absent species1000 Linnaeus")
+  tab.click("Copy code")
+  expect tab.copied()?.lines().size == 4000
+  record = download(tab, "Thresholds and decisions (text)")
+  expect record.count(line => line.starts_with("Name not found")) == 4000
 }

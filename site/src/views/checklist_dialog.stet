@@ -7,10 +7,11 @@ import ../analysis/choices { Checklist }
 import ../analysis/listing { Listing }
 import ../analysis/study { positions }
 import ../decide
+import ../example/example
 import ../input/checklist { read_checklist }
 import ../input/names { Key }
 import ../input/sheet { Problem }
-import ../rules/tree { root }
+import ../rules/tree { Taxon, root }
 import ../state
 import ./listing_notes { ListingNotes }
 import ./table_field { TableField }
@@ -31,15 +32,22 @@ pub fn open_checklist_dialog() {
     @began_from = state.choices.checklist
     @title = @began_from?.title else ""
     @text = @began_from?.text else ""
-    @groups = @began_from?.groups else Map.of([root], taxon => group_of(taxon))
+    @groups = @began_from?.groups else groups_of([root])
   }
 
   @is_open = true
 }
 
-fn group_of(taxon: Size) -> (Key, Text) {
-  node = state.study.taxonomy.node(taxon)
-  (node.key, node.name.latin)
+pub fn open_example_checklist() {
+  open_checklist_dialog()
+  @title = example.checklist_title
+  @text = example.checklist
+  @groups = groups_of(example.checklist_groups.filter_map(key => state.study.taxonomy.find(key)))
+}
+
+fn groups_of(taxa: [Taxon]) -> Map<Key, Text> {
+  taxonomy = state.study.taxonomy
+  Map.of(taxa, taxon => (taxonomy.node(taxon).key, Text(taxonomy.latin(taxon))))
 }
 
 fn close(keeps_draft: Bool = false) {

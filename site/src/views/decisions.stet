@@ -5,7 +5,7 @@ import ../analysis/corrections { effect_of }
 import ../decide
 import ../rules/tree { Taxon, root }
 import ../state
-import ./checklist_dialog { open_checklist_dialog }
+import ./checklist_dialog { open_checklist_dialog, open_example_checklist }
 import ./listing_notes { ListingNotes }
 
 // Rules out a taxon, or takes back the exclusion that covers it.
@@ -49,6 +49,11 @@ pub view Decisions() {
         <button class="small" on.click={open_checklist_dialog()}>
           <Icon name={icons.list_checks}/>"Add a checklist"
         </button>
+        if state.is_example {
+          <button class="small" on.click={open_example_checklist()}>
+            "Try an example checklist"
+          </button>
+        }
       </div>
     }
   </section>

@@ -20,6 +20,7 @@ fn is_done(step: Step) -> Bool {
   taxon = state.study.taxonomy.find(step.taxon) else return true
   is_corrected(state.study.taxonomy, state.choices, step.taxon)
     or not state.study.exclusions_over(taxon).is_empty()
+    or state.study.region.get(taxon) == :unexpected
 }
 
 action perform(step: Step) {
