@@ -14,17 +14,11 @@ pub data Listing {
 pub fn Listing.new(taxonomy: Taxonomy, checklist: Checklist) -> Listing {
   claim is_listing_of(result, taxonomy, checklist)
 
-  var named = Set<Taxon>(), missing = List<Text>()
-  for name in checklist.names {
-    if find_listed(taxonomy, name) is some(taxon) {
-      _ = named.add(taxon)
-    } else {
-      missing.push(name)
-    }
+  Listing {
+    named: Set.of(checklist.names.filter_map(name => find_listed(taxonomy, name))).keys(),
+    missing: checklist.names.filter(name => find_listed(taxonomy, name) is none),
+    covered: checklist.groups.keys().filter_map(key => taxonomy.find(key)),
   }
-
-  covered = checklist.groups.keys().filter_map(key => taxonomy.find(key))
-  Listing { named: named.keys(), missing, covered }
 }
 
 pub spec fn is_listing_of(listing: Listing, taxonomy: Taxonomy, checklist: Checklist) -> Bool {

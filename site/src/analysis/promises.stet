@@ -95,6 +95,15 @@ pub proof fn no_close_match_is_left_out(
   }
 
   contest = study.contest(sequence)
+  prove every other in contest.matches {
+    key = study.taxonomy.node(other.taxon).key
+    matches.has(other)
+      and scores.get(key) == other.score
+      and study.taxonomy.find(key) == other.taxon
+      and not is_ruled_out(study, choices, key)
+      and not is_set_aside(study, sequence, key)
+  }
+
   prove is_close(hit, contest.matches, contest.closeness)
   never_too_deep(tree, study.excluded, study.region, matches, study.thresholds.closeness(), hit)
 }

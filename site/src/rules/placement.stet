@@ -1,8 +1,11 @@
 // Where a sequence settles once branches are excluded, and whether that depends on the exclusions.
 import ./region { Region }
-import ./settling { Closeness, Match, Score, are_in_tree, holds_close_matches, keeps_up, settle }
+import ./settling {
+  Closeness, Match, Score, are_in_tree, holds_close_matches, is_close, keeps_up, settle,
+}
 import ./tiebreak {
-  Contest, has_expected_close_match, is_expected, is_unexpected, is_unlisted, settle_allowing,
+  Contest, acts_on, has_expected_close_match, is_expected, is_unexpected, is_unlisted,
+  settle_allowing,
 }
 import ./tree { Taxon, Tree, is_within }
 
@@ -50,6 +53,16 @@ pub fn remaining(tree: Tree, excluded: [Taxon], matches: [Match]) -> List<Match>
   matches.filter(hit => not is_excluded(tree, excluded, hit.taxon))
 }
 
+pub fn excluded_among(tree: Tree, excluded: [Taxon], matches: [Match]) -> List<Match> {
+  require are_in_tree(tree, matches)
+  claim are_in_tree(tree, result)
+  claim every hit: Match {
+    result.has(hit) == (matches.has(hit) and is_excluded(tree, excluded, hit.taxon))
+  }
+
+  matches.filter(hit => is_excluded(tree, excluded, hit.taxon))
+}
+
 // Returns where a sequence would settle if one more match joined those that it has.
 pub fn settle_with(tree: Tree, kept: [Match], restored: Match, closeness: Closeness) -> Taxon? {
   require are_in_tree(tree, kept) and restored.taxon < tree.size()
@@ -67,38 +80,6 @@ pub fn settle_with(tree: Tree, kept: [Match], restored: Match, closeness: Closen
   var matches: List<Match> = kept
   matches.push(restored)
   settle(tree, matches, closeness)
-}
-
-// Whether an excluded match would move a sequence if it were put back, either beside the matches
-// that the checklist has left, or before the checklist has its say.
-pub spec fn moves_alone(
-  tree: Tree,
-  region: Region,
-  kept: [Match],
-  hit: Match,
-  closeness: Closeness,
-) -> Bool {
-  contest = Contest(region, kept, closeness)
-  found = settle(tree, contest.matches, contest.closeness)
-  settle_with(tree, contest.matches, hit, contest.closeness) != found
-    or settle_allowing(tree, region, kept, [hit], closeness) != found
-}
-
-pub spec fn is_decisive(
-  tree: Tree,
-  region: Region,
-  kept: [Match],
-  matches: [Match],
-  hit: Match,
-  closeness: Closeness,
-) -> Bool {
-  contest = Contest(region, kept, closeness)
-  moves_alone(tree, region, kept, hit, closeness) or any other in matches {
-    not kept.has(other)
-      and not moves_alone(tree, region, kept, other, closeness)
-      and settle_allowing(tree, region, kept, [hit, other], closeness)
-        != settle(tree, contest.matches, contest.closeness)
-  }
 }
 
 pub fn place(
@@ -120,7 +101,14 @@ pub fn place(
     result.decisive.has(hit)
       == (matches.has(hit)
         and is_excluded(tree, excluded, hit.taxon)
-        and is_decisive(tree, region, left, matches, hit, closeness))
+        and is_decisive(
+          tree,
+          region,
+          left,
+          excluded_among(tree, excluded, matches),
+          hit,
+          closeness,
+        ))
   }
 
   claim result.depends_on_checklist == any hit in left {
@@ -143,7 +131,7 @@ pub fn place(
     :ruled_out
   }
 
-  ruled_out = matches.filter(hit => is_excluded(tree, excluded, hit.taxon))
+  ruled_out = excluded_among(tree, excluded, matches)
   Placement {
     outcome,
     decisive: decisive_among(tree, region, kept, ruled_out, closeness),
@@ -156,6 +144,68 @@ pub fn place(
   }
 }
 
+// Whether an excluded match would move a sequence if it were put back, either beside the matches
+// that the checklist has left, or before the checklist has its say.
+pub spec fn moves_alone(
+  tree: Tree,
+  region: Region,
+  kept: [Match],
+  hit: Match,
+  closeness: Closeness,
+) -> Bool {
+  contest = Contest(region, kept, closeness)
+  found = settle(tree, contest.matches, contest.closeness)
+  settle_with(tree, contest.matches, hit, contest.closeness) != found
+    or (not region.is_empty() and settle_allowing(tree, region, kept, [hit], closeness) != found)
+}
+
+pub fn move_together(
+  tree: Tree,
+  region: Region,
+  kept: [Match],
+  first: Match,
+  second: Match,
+  closeness: Closeness,
+) -> Bool {
+  require are_in_tree(tree, kept) and first.taxon < tree.size() and second.taxon < tree.size()
+  claim never panics
+
+  contest = Contest(region, kept, closeness)
+  settle_allowing(tree, region, kept, [first, second], closeness)
+    != settle(tree, contest.matches, contest.closeness)
+}
+
+// Whether allowing this match would make the checklist act on a sequence that it now leaves alone.
+pub spec fn wakes_checklist(
+  region: Region,
+  kept: [Match],
+  hit: Match,
+  closeness: Closeness,
+) -> Bool {
+  not acts_on(region, kept, closeness)
+    and is_expected(region, hit)
+    and is_close(hit, kept, closeness)
+}
+
+// Two matches that each leave a sequence in place can move it together, but only if one of them
+// wakes the checklist. The other may be close only after that.
+pub spec fn is_decisive(
+  tree: Tree,
+  region: Region,
+  kept: [Match],
+  ruled_out: [Match],
+  hit: Match,
+  closeness: Closeness,
+) -> Bool {
+  moves_alone(tree, region, kept, hit, closeness) or any other: Match {
+    ruled_out.has(other)
+      and not moves_alone(tree, region, kept, other, closeness)
+      and (wakes_checklist(region, kept, hit, closeness)
+        or wakes_checklist(region, kept, other, closeness))
+      and move_together(tree, region, kept, hit, other, closeness)
+  }
+}
+
 fn decisive_among(
   tree: Tree,
   region: Region,
@@ -164,6 +214,11 @@ fn decisive_among(
   closeness: Closeness,
 ) -> List<Match> {
   require are_in_tree(tree, kept) and are_in_tree(tree, ruled_out)
+  claim never panics
+  claim every hit: Match {
+    result.has(hit)
+      == (ruled_out.has(hit) and is_decisive(tree, region, kept, ruled_out, hit, closeness))
+  }
 
   if ruled_out.is_empty() { return [] }
   contest = Contest(region, kept, closeness)
@@ -173,19 +228,26 @@ fn decisive_among(
       and (region.is_empty() or settle_allowing(tree, region, kept, [hit], closeness) == found)
   )
 
-  // Two matches that each leave it in place can move it together, but only if one of them wakes
-  // the checklist. The other can be one that's close only after that.
+  prove every hit: Match {
+    idle.has(hit) == (ruled_out.has(hit) and not moves_alone(tree, region, kept, hit, closeness))
+  }
+
   wakers = if has_expected_close_match(region, kept, closeness) {
     List<Match>()
   } else {
     idle.filter(hit => is_expected(region, hit) and keeps_up(hit, kept, closeness))
   }
 
-  ruled_out.filter(hit => {
-    partners = if wakers.has(hit) { idle } else { wakers }
-    not idle.has(hit)
-      or partners.any(
-        other => settle_allowing(tree, region, kept, [hit, other], closeness) != found
+  prove every hit: Match {
+    wakers.has(hit) == (idle.has(hit) and wakes_checklist(region, kept, hit, closeness))
+  }
+
+  prove every hit in idle { ruled_out.has(hit) }
+  prove every hit in wakers { idle.has(hit) }
+  ruled_out.filter(
+    hit => not idle.has(hit)
+      or (if wakers.has(hit) { idle } else { wakers }).any(
+        other => move_together(tree, region, kept, hit, other, closeness)
       )
-  })
+  )
 }

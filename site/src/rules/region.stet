@@ -16,6 +16,9 @@ pub fn region_of(tree: Tree, named: [Taxon], covered: [Taxon]) -> Region {
   above_listed = Set.of(named.flat_map(taxon => tree.lineage(taxon)))
   var region = Region()
   for taxon in 0..tree.size() {
+    invariant every done in 0..taxon { region.get(done) == presence_of(tree, named, covered, done) }
+    invariant every done, _ in region { done < taxon }
+
     lineage = tree.lineage(taxon)
     if above_listed.has(taxon) or lineage.any(step => listed.has(step)) {
       region[taxon] = :expected

@@ -1,7 +1,9 @@
 // How a checklist breaks a tie among the matches that the analyst's own exclusions have left.
 import ./region { Region }
-import ./settling { Closeness, Match, are_in_tree, close_matches, is_close, settle }
-import ./tree { Taxon, Tree }
+import ./settling {
+  Closeness, Match, are_in_tree, close_matches, holds_close_matches, is_close, settle,
+}
+import ./tree { Taxon, Tree, is_within }
 
 // The matches that decide where a sequence settles, and how close is measured among them.
 pub data Contest { matches: List<Match>, closeness: Closeness }
@@ -52,6 +54,26 @@ pub fn is_unlisted(region: Region, kept: [Match], closeness: Closeness) -> Bool 
   close.any(hit => is_unexpected(region, hit)) and not close.any(hit => is_expected(region, hit))
 }
 
+// Whether a branch holds each of these matches that's close once the checklist has had its say.
+pub spec fn holds_last_matches(
+  tree: Tree,
+  region: Region,
+  branch: Int,
+  matches: [Match],
+  closeness: Closeness,
+) -> Bool {
+  if not acts_on(region, matches, closeness) {
+    return holds_close_matches(tree, branch, matches, closeness)
+  }
+
+  every hit in matches {
+    is_unexpected(region, hit) or is_within(tree, hit.taxon, branch) or any rival in matches {
+      not is_unexpected(region, rival)
+        and rival.score.units - hit.score.units > closeness.margin.units
+    }
+  }
+}
+
 // Returns where a sequence would settle if these matches were allowed, and the checklist then had
 // its say.
 pub fn settle_allowing(
@@ -62,7 +84,23 @@ pub fn settle_allowing(
   closeness: Closeness,
 ) -> Taxon? {
   require are_in_tree(tree, kept) and are_in_tree(tree, allowed)
+  claim never panics
+  claim (result is none) == every hit in kept + allowed { hit.score < closeness.min_score }
+  claim if result is some(taxon) {
+    every branch: Int {
+      is_within(tree, taxon, branch)
+        == holds_last_matches(tree, region, branch, kept + allowed, closeness)
+    }
+  }
 
-  contest = Contest(region, kept + allowed, closeness)
+  matches = kept + allowed
+  contest = Contest(region, matches, closeness)
+  prove every hit in contest.matches { hit.score >= 0 }
+  prove every branch: Int {
+    holds_close_matches(tree, branch, contest.matches, contest.closeness)
+      == holds_last_matches(tree, region, branch, matches, closeness)
+  }
+
+  prove acts_on(region, matches, closeness) == acts_on(region, kept + allowed, closeness)
   settle(tree, contest.matches, contest.closeness)
 }
