@@ -4,7 +4,8 @@ import ../input/names { Key }
 import ../input/survey { Sequence, Survey }
 import ../rules/ledger { Sample, all_reads, reads_in }
 import ../rules/placement { is_excluded, place, remaining }
-import ../rules/promises { most_matches, never_too_deep, unmarked_needs_no_exclusion }
+import ../rules/promises { never_too_deep, unmarked_needs_no_exclusion }
+import ../rules/putting_back { most_matches }
 import ../rules/region { Region }
 import ../rules/settling { Match, is_close }
 import ../rules/tiebreak { acts_on, is_unexpected }

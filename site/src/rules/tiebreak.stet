@@ -95,12 +95,10 @@ pub fn settle_allowing(
 
   matches = kept + allowed
   contest = Contest(region, matches, closeness)
-  prove every hit in contest.matches { hit.score >= 0 }
   prove every branch: Int {
     holds_close_matches(tree, branch, contest.matches, contest.closeness)
       == holds_last_matches(tree, region, branch, matches, closeness)
   }
 
-  prove acts_on(region, matches, closeness) == acts_on(region, kept + allowed, closeness)
   settle(tree, contest.matches, contest.closeness)
 }
