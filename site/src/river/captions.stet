@@ -8,6 +8,9 @@ import ./layout { Stop }
 // The latin name and its note have to share this many characters.
 const room = 36
 
+// A newcomer's flag may be its third mark, so it takes some of that room.
+const newcomer_room = 29
+
 pub data Caption {
   latin: Text,
   note: Text,
@@ -44,17 +47,19 @@ pub fn Caption.new(study: Study, report: Report, taxon: Taxon, stop: Stop) -> Ca
     node.name.common
   }
 
-  latin = shortened(node.name.latin, if stop.is_fork() { 18 } else { room })
+  is_newcomer = findings.any(finding => finding.is_newcomer())
+  most = if is_newcomer { newcomer_room } else { room }
+  latin = shortened(node.name.latin, if stop.is_fork() { 18 } else { most })
   Caption {
     latin,
-    note: shortened(note, room - latin.char_count()),
+    note: shortened(note, most - latin.char_count()),
     reads: findings.sum(finding => finding.reads),
     is_ambiguous: not stop.is_folded and findings.any(finding => finding.is_ambiguous()),
     is_excluded: not study.exclusions_over(taxon).is_empty(),
     is_dependent: findings.any(finding => finding.depends_on_exclusion()),
     grounds: joint_grounds(findings),
     has_trace: findings.any(finding => finding.blank_reads > 0),
-    is_newcomer: findings.any(finding => finding.is_newcomer()),
+    is_newcomer,
   }
 }
 
