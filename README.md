@@ -28,7 +28,8 @@ under **Samples** that the right ones are marked as blanks, and **confirm** them
 the species by sample, every sequence, and a record of your thresholds and decisions. Your work is
 saved in the browser, if it fits in about 5 MB. If it doesn't, the page says so, and a reload brings
 back the last work that did. It also says if what was saved can't be read. A survey of 60,000 matches
-takes about two seconds to open, and a fifth of a second for each decision.
+takes about two seconds to open, and a fifth of a second for each decision. With a checklist of 5,000
+names, a decision takes up to two fifths.
 
 ## Limits
 
@@ -38,6 +39,8 @@ takes about two seconds to open, and a fifth of a second for each decision.
 - **Placeholder names other than "Unassigned" are taxa,** such as "Unclassified" or "No hit".
 - **Many thousands of unclassified names are slow.** Each gets a row in the river, so matches that
   give 30,000 accession numbers in place of names take over 15 seconds to open.
+- **Ruling out many expected matches that change nothing can be slow,** since they're tried in pairs.
+  If 600 sequences each have 50 of them, and no other expected match, a decision takes 5 seconds.
 
 ## The rules that it keeps
 
@@ -74,7 +77,8 @@ The brief left these open, and this is what was decided:
 ## A regional checklist
 
 **Add a checklist,** under "Your decisions", takes a title, a list of names, and the groups that the
-list covers. It breaks ties in favor of the region's species, and leaves a newcomer standing.
+list covers. It breaks ties in favor of the region's species, and leaves a newcomer standing. The
+example offers one to try.
 
 - Each line's first cell is a name. If the tree lacks it, its first two words are tried. Comments,
   repeats and lines with no name in that cell are skipped. The names that weren't found are shown
@@ -97,7 +101,8 @@ list covers. It breaks ties in favor of the region's species, and leaves a newco
 - Applying, editing and removing it are each one step for Undo. It's saved, and stays for new data if
   she keeps her decisions. Its names are then looked up afresh, and a group that the data lacks covers
   nothing.
-- While there's a checklist, both CSV files have a column "Not on the checklist".
+- While there's a checklist, both CSV files have a column "Not on the checklist". A list of close
+  matches gives those that were set aside, as it gives those that were ruled out.
 
 Two more rules always hold:
 
@@ -115,7 +120,8 @@ return. The rules are stated in `rules/promises.stet` and `analysis/promises.ste
 **The survey and the choices**
 
 - Each line of counts becomes one sequence, with just those reads, and with every taxon that it
-  matched at its best score. All of them are placed, by the analyst's thresholds and exclusions.
+  matched at its best score. All of them are placed, by the analyst's thresholds, exclusions and
+  checklist.
 - Each taxon is in the group that the classification gives it, or in the one that it was moved to.
   That a move takes effect, and that each name is in the tree once, are only tested. That a matched
   name is there at all is checked on every call.
@@ -130,24 +136,37 @@ return. The rules are stated in `rules/promises.stet` and `analysis/promises.ste
 
 **Rule 2**
 
-- A sequence settles at exactly the common ancestor of its remaining close matches, and never inside
-  an excluded branch. It settles nowhere only if no remaining match reaches the minimum score.
+- A sequence settles at exactly the common ancestor of its remaining close matches, once the
+  checklist has had its say, and never inside an excluded branch. It settles nowhere only if no match
+  that her own exclusions leave reaches the minimum score.
 - If it settles under two minimum scores, with all else the same, it's at the same taxon under both.
 
-**Rule 3**
+**Rules 3 and 5**
 
-- A sequence that isn't marked as depending on an exclusion stays where it is whichever exclusions
-  are taken back, even all of them. One that's marked would be moved by one of its excluded matches.
+- A sequence that isn't marked stays where it is whichever exclusions are taken back, even all of
+  them, and whether the checklist is kept or removed. One that's marked would be moved by putting
+  back one match that's excluded or set aside, or by allowing two together.
 - A taxon of any rank is marked just when a marked sequence has reads there, in the samples counted
-  or in a blank. It has the exclusions that those sequences rest on, and no others.
+  or in a blank. It has the exclusions that those sequences rest on and no others, and the checklist
+  just when one of them depends on that.
 - Just what's marked gets a sentence that says so, and a filled Exclusions cell in its row of either
   CSV file. The same goes for the flag that's given to a label in the river, folded or not, and to a
   bead in the tree. The wording, and drawing the flags, are only tested.
 
+**The checklist, and rule 4**
+
+- Given the taxa that its names and groups stand for, each taxon is expected, unexpected or neither,
+  just as is said above. Reading the names, and finding each in the tree, are only tested.
+- A checklist can change only which taxon a sequence has, and only if it has an expected close match.
+- A sequence is "not on the checklist" just when a close match is unexpected and none is expected.
+  Each listed taxon's count of such reads is just those that belong there. The flags, the number of
+  flagged taxa, the narrowed list, the new columns and the record are only tested.
+
 **Possible traces**
 
 - Each listed taxon's possible trace is just the reads that belong there. One that's a close match of
-  a sequence with a read in a blank has a trace or a possible trace. Showing them is only tested.
+  a sequence with a read in a blank, before or after the checklist acts, has a trace or a possible
+  trace. Showing them is only tested.
 
 **All the rest is only tested:** reading the pasted text, telling when two names are the same, which
 names are species and so which findings are called ambiguous, the lists of close matches, the count
@@ -156,10 +175,11 @@ of the downloads and writing them as CSV, and all that the page passes to these 
 saves.
 
 Most of that is compared with a slow model, `analysis/model.tests`, on thousands of drawn surveys.
-Each has its own tree, corrections, exclusions, thresholds and blanks, and many have matched names
-that the classification lacks. Seven of them are also opened in the page, where the tree, the lists
-and the inspector are read back for each sample, and both CSV files are downloaded. The drawn
-surveys have at most eight names and four samples, so size is tested by one survey of 60,000 matches.
+Each has its own tree, corrections, exclusions, thresholds and blanks, and is tried with a checklist
+and without. Many have matched names that the classification lacks. Ten of them are also opened in
+the page, three with a checklist, where the tree, the lists and the inspector are read back for each
+sample, and both CSV files are downloaded. The drawn surveys have at most eight names and four
+samples, so size is tested by one survey of 60,000 matches, and a checklist of 5,000 names for it.
 Drawn tables are also pasted with slips and in several styles of number, and have to be refused or
 read whole. Drawn runs of work fill a browser's storage, which has to hold a whole study throughout.
 In others, the page and the record have to warn just while a sample is unconfirmed.
@@ -173,8 +193,8 @@ In site/src, `rules` places and counts sequences, `input` reads the tables, `ana
 analyst's choices, and `river` lays out the picture. None of those has vars or views. `state`, `focus`
 and `decide` hold and change the page's state, and `views` draws it.
 
-It uses Stet's look, data tables, tree view, code field, combobox, dialog, menus, tabs, toasts,
-tooltips, shortcuts, uploads, icons and undo. These parts were left:
+It uses Stet's look, data tables, tree view, code view and field, combobox, dialog, menus, tabs,
+toasts, tooltips, shortcuts, uploads, icons and undo. These parts were left:
 
 - **tree_view, for the river.** It draws the Classification tab, but rows can't show reads flowing.
 - **zoomable.** Scaling a tall tree makes its names too small, so the river folds, and opens a branch.
