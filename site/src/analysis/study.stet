@@ -225,6 +225,11 @@ pub spec fn Study.is_close_match(self, sequence: Size, hit: Match) -> Bool {
 
 // Returns the matches that a sequence has settled by.
 pub fn Study.close_matches_of(self, sequence: Size) -> List<Match> {
+  spec left = @contest(sequence)
+  claim every hit: Match {
+    result.has(hit) == (left.matches.has(hit) and is_close(hit, left.matches, left.closeness))
+  }
+
   contest = @contest(sequence)
   close_matches(contest.matches, contest.closeness)
 }
