@@ -111,6 +111,35 @@ Two more rules always hold:
 5. **An identification with no mark of dependence stays put** whichever exclusions are taken back,
    with the checklist or without.
 
+## Copying the species
+
+**Copy the species,** above the species list, puts plain text on the clipboard for a report. It covers
+the samples shown, whatever the table's search, filters, sorting and page.
+
+    3 species in all samples but blanks
+    Cottus gobio (bullhead): 40 reads, also in blanks
+    Salmo salar: 1 read, possibly in blanks
+    Salmo trutta (brown trout): 1,570 reads. 70 of its 1,570 reads depend on the checklist
+
+- There's a line for each species that "Species named" counts, in alphabetical order of Latin name,
+  ignoring case. An accented letter goes beside its plain one. Ambiguous identifications get no line,
+  nor do species found only in blanks, unless the sample shown is that blank.
+- A species takes in the rows of its subspecies and synonyms. It's "also in blanks" if any of its rows
+  has a trace, and otherwise "possibly in blanks" if any has a possible trace. So a species whose only
+  row is a subspecies isn't flagged for a tie in a blank that matches just the species itself.
+- **Rule 3 applies here too,** though the request for this list didn't mention it. If any of its rows
+  depends on an exclusion or on the checklist, for its reads or for its trace, the line ends by saying
+  so, in the species list's words. Every other line is just as was asked.
+- A line break inside a name is copied as a space.
+- The page says how many species were copied, or that the browser refused. With no species named, the
+  button is disabled.
+
+Two more rules always hold:
+
+6. **The copied species are just those that "Species named" counts,** each once, with the reads that
+   the species list gives its rows.
+7. **Copying changes nothing in her work,** so Undo ignores it.
+
 ## What's proved, and what's only tested
 
 The proofs begin with the three tables already split into names and numbers, and end with the values
