@@ -240,12 +240,34 @@ pub fn Report.count_newcomers(self) -> Int {
 
 pub data SpeciesCount { found: Int, dependent: Int, in_blanks: Int }
 
+// Returns the species that have reads in these samples, with their subspecies and synonyms.
+pub fn Report.species_named(self, study: Study) -> Set<Taxon> {
+  claim every species: Taxon { result.has(species) == is_named(self, study, species) }
+
+  var named = Set<Taxon>()
+  for taxon, finding in @findings {
+    if finding.reads > 0 and study.taxonomy.species_of(taxon) is some(species) {
+      _ = named.add(species)
+    }
+  }
+
+  named
+}
+
+pub spec fn is_named(report: Report, study: Study, species: Taxon) -> Bool {
+  any taxon, finding in report.findings {
+    finding.reads > 0 and study.taxonomy.species_of(taxon) == species
+  }
+}
+
 // A species counts once with its subspecies and synonyms. It's `dependent` if all of its reads are.
 pub fn Report.count_species(self, study: Study) -> SpeciesCount {
-  var found = Set<Taxon>(), unaided = Set<Taxon>(), in_blanks = Set<Taxon>()
+  claim result.found == @species_named(study).size
+
+  found = @species_named(study)
+  var unaided = Set<Taxon>(), in_blanks = Set<Taxon>()
   for taxon, finding in @findings {
     species = study.taxonomy.species_of(taxon) else continue
-    if finding.reads > 0 { _ = found.add(species) }
     if finding.reads > finding.dependent_reads { _ = unaided.add(species) }
     if finding.blank_reads > 0 { _ = in_blanks.add(species) }
   }

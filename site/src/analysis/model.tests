@@ -348,6 +348,26 @@ pub fn Model.species_counts(self, chosen: [Text]) -> (Int, Int, Int) {
   (found, dependent, in_blanks)
 }
 
+// Returns the lines that "Copy the species" gives. No drawn species has a common name.
+pub fn Model.copied_lines(self, chosen: [Text], place: Str) -> List<Text> {
+  var lines = List<Text>()
+  for species in names {
+    rows = @species_list(chosen).filter(row => @species_of(row.name) == species)
+    reads = rows.sum(row => row.reads)
+    if reads == 0 { continue }
+    var line = "{species}: {reads} read{if reads == 1 { "" } else { "s" }}"
+    if rows.any(row => row.in_blanks > 0) {
+      line += ", also in blanks"
+    } else if rows.any(row => row.possible_trace > 0) {
+      line += ", possibly in blanks"
+    }
+
+    lines.push(line)
+  }
+
+  ["{lines.size} species in {place}"].list() + lines
+}
+
 // Returns the three tables that she'd paste.
 pub fn Case.source(self) -> Source {
   var source = Source { matches: "id,taxon,score", counts: "id,{samples.join(",")}" }
