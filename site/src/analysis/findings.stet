@@ -1,7 +1,7 @@
 // The species list: each taxon where reads have settled, with its doubts.
 import ../rules/ledger { Ledger, Row, Scope, is_account_of, kept_reads, reads_ending }
 import ../rules/tree { Taxon }
-import ./grounds { Grounds, grounds_of }
+import ./grounds { Grounds, describe_dependence, grounds_of }
 import ./possible_traces { possible_trace_of, possible_traces }
 import ./study { Study }
 
@@ -212,19 +212,7 @@ pub fn Finding.describe_candidates(self, study: Study, most: Size? = none) -> Te
 pub fn Finding.dependence(self, study: Study) -> Text {
   claim result.is_empty() == not @depends_on_exclusion()
 
-  var sentences = List<Text>()
-  if not @grounds.is_empty() {
-    part = "{@dependent_reads.with_commas()} of its {@reads.with_commas()} reads depend"
-    sentences.push(
-      "{if @dependent_reads == @reads { "Depends" } else { part }} on {@grounds.in_full(study)}"
-    )
-  }
-
-  if not @grounds.includes(@trace_grounds) {
-    sentences.push("Its trace in blanks depends on {@trace_grounds.in_full(study)}")
-  }
-
-  sentences.join(". ")
+  describe_dependence(study, @reads, @dependent_reads, @grounds, @trace_grounds)
 }
 
 // Returns the findings with the most reads first.

@@ -26,6 +26,14 @@ pub fn grounds_of(study: Study, sequences: [Size]) -> Grounds {
   }
 }
 
+// Returns each of these grounds once, with the exclusions in the order that she made them.
+pub fn merged(study: Study, parts: [Grounds]) -> Grounds {
+  Grounds {
+    exclusions: study.excluded.filter(branch => parts.any(part => part.exclusions.has(branch))),
+    has_checklist: parts.any(part => part.has_checklist),
+  }
+}
+
 pub fn Grounds.is_empty(self) -> Bool { @exclusions.is_empty() and not @has_checklist }
 
 pub fn Grounds.includes(self, other: Grounds) -> Bool {
@@ -47,4 +55,29 @@ fn Grounds.worded(self, exclusions: Str, preposition: Str) -> Text {
   if not @has_checklist { return exclusions }
   if @exclusions.is_empty() { return "the checklist" }
   "the checklist and {preposition} {exclusions}"
+}
+
+// Says what an identification's reads and its trace depend on, or is empty if there's nothing.
+pub fn describe_dependence(
+  study: Study,
+  reads: Int,
+  dependent_reads: Int,
+  grounds: Grounds,
+  trace_grounds: Grounds,
+) -> Text {
+  claim result.is_empty() == (grounds.is_empty() and trace_grounds.is_empty())
+
+  var sentences = List<Text>()
+  if not grounds.is_empty() {
+    part = "{dependent_reads.with_commas()} of its {reads.with_commas()} reads depend"
+    sentences.push(
+      "{if dependent_reads == reads { "Depends" } else { part }} on {grounds.in_full(study)}"
+    )
+  }
+
+  if not grounds.includes(trace_grounds) {
+    sentences.push("Its trace in blanks depends on {trace_grounds.in_full(study)}")
+  }
+
+  sentences.join(". ")
 }

@@ -362,7 +362,11 @@ pub fn Model.copied_lines(self, chosen: [Text], place: Str) -> List<Text> {
       line += ", possibly in blanks"
     }
 
-    lines.push(line)
+    inside = @case.sequences.filter(it => @fate(it) is :at(name) and @species_of(name) == species)
+    counted = inside.filter(it => @kept(it, chosen) > 0)
+    traced = inside.filter(it => pasted_reads(it, @case.blanks) > 0)
+    caveat = @joint_caveat(counted, traced, chosen)
+    lines.push(if caveat.is_empty() { line } else { "{line}. {caveat}" })
   }
 
   ["{lines.size} species in {place}"].list() + lines

@@ -3,6 +3,7 @@ import unicode
 import ../rules/tree { Taxon }
 import ../words { reads_text }
 import ./findings { Finding, Report, is_named }
+import ./grounds { describe_dependence, merged }
 import ./study { Study }
 
 // A species, with the rows that the species list has for it and for its subspecies and synonyms.
@@ -45,10 +46,24 @@ fn Species.reads(self) -> Int { @rows.sum(row => row.reads) }
 fn Species.line(self, study: Study) -> Text {
   name = study.taxonomy.node(@taxon).name
   common = if name.common.is_empty() { "" } else { " ({name.common})" }
-  "{name.latin}{common}: {reads_text(@reads())}{@trace_note()}"
+  found = "{name.latin}{common}: {reads_text(@reads())}{@trace_note()}"
+
+  // Rule 3 follows an identification out of the page, where the client can't look it up.
+  dependence = @dependence(study)
+  if dependence.is_empty() { found } else { "{found}. {dependence}" }
 }
 
 fn Species.trace_note(self) -> Str {
   if @rows.any(row => row.blank_reads > 0) { return ", also in blanks" }
   if @rows.any(row => row.possible_trace > 0) { ", possibly in blanks" } else { "" }
+}
+
+fn Species.dependence(self, study: Study) -> Text {
+  describe_dependence(
+    study,
+    @reads(),
+    @rows.sum(row => row.dependent_reads),
+    merged(study, @rows.map(row => row.grounds)),
+    merged(study, @rows.map(row => row.trace_grounds)),
+  )
 }

@@ -1,6 +1,6 @@
 import ../input/survey { Source, read_survey }
 import ./cases { draw_case }
-import ./choices { Choices }
+import ./choices { Choices, Exclusion }
 import ./model { Model, samples }
 import ./study { study_of }
 
@@ -51,14 +51,14 @@ test "a line break in a name doesn't make another line" {
     == ["1 species in Upper weir", "Salmo trutta (brown trout): 50 reads"]
 }
 
-fn wolves(matches: Str, counts: Str) -> Study {
+fn wolves(matches: Str, counts: Str, choices: Choices = Choices {}) -> Study {
   classification = """
     Canis;Canis lupus (wolf);Canis lupus familiaris (dog)
     Canis;Canis lupus (wolf);Canis lupus dingo (dingo)
     Canis;Canis aureus
     """
   source = Source { classification, matches, counts: "id,River,Blank\n{counts}" }
-  Study(read_survey(source) catch _ { panic("it's valid") }, Choices {})
+  Study(read_survey(source) catch _ { panic("it's valid") }, choices)
 }
 
 test "a species with no row of its own has its subspecies' reads, under its own names" {
@@ -78,4 +78,28 @@ test "a subspecies' possible trace is its species'" {
     "a,900,0\nb,0,1",
   )
   expect lines_of(study)[1..] == ["Canis lupus (wolf): 900 reads, possibly in blanks"]
+}
+
+// Only sequence a is sure to be a wolf. The rest are tied with the jackal, which is ruled out.
+fn line_without_jackal(counts: Str) -> Text {
+  var choices = Choices {}
+  choices.exclusions["canis aureus"] = Exclusion { name: "Canis aureus" }
+  matches = """
+    a,Canis lupus,100
+    b,Canis lupus familiaris,100
+    b,Canis aureus,100
+    c,Canis lupus dingo,100
+    c,Canis aureus,100
+    """
+  lines_of(wolves(matches, counts, choices: choices))[1]
+}
+
+test "a line says so if any of its rows depends on an exclusion, and names it once" {
+  expect line_without_jackal("a,900,0\nb,0,0\nc,0,0") == "Canis lupus (wolf): 900 reads"
+  expect line_without_jackal("a,0,0\nb,70,0\nc,30,0")
+    == "Canis lupus (wolf): 100 reads. Depends on excluding Canis aureus"
+  expect line_without_jackal("a,900,0\nb,70,0\nc,30,0")
+    == "Canis lupus (wolf): 1,000 reads. 100 of its 1,000 reads depend on excluding Canis aureus"
+  expect line_without_jackal("a,900,0\nb,0,0\nc,0,2")
+    == "Canis lupus (wolf): 900 reads, also in blanks. Its trace in blanks depends on excluding Canis aureus"
 }
