@@ -138,6 +138,22 @@ test "the species list and the questions agree with the model" {
   })
 }
 
+test "the copied species agree with the model" {
+  model = model_of(each(few_cases))
+  tab = open_case(model)
+  tab.click("Species list")
+  in_each_sample(tab, model, chosen => {
+    sample = tab.value("Samples shown")
+    lines = model.copied_lines(chosen, if sample == "" { "all samples but blanks" } else { sample })
+    expect tab.texts(css(".species-count b")) == ["{lines.size - 1}"]
+    expect tab.is_disabled("Copy the species") == (lines.size == 1)
+    if lines.size > 1 {
+      tab.click("Copy the species")
+      expect tab.copied() == lines.join("\n")
+    }
+  })
+}
+
 test "the tables of sequences and samples agree with the model" {
   model = model_of(each(few_cases))
   tab = open_case(model)

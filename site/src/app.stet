@@ -2,6 +2,7 @@ import widgets/shortcuts { Command }
 import widgets/tabs
 import widgets/toasts
 import widgets/tooltips
+import ./copier { BrowserCopier, Copier }
 import ./focus { Tab }
 import ./state
 import ./views/balance { Balance }
@@ -21,6 +22,8 @@ import ./views/species_list { SpeciesList }
 import ./views/thresholds { ThresholdPanel }
 import ./views/toolbar { Toolbar }
 import ./views/tour { Tour }
+
+with Copier = BrowserCopier {}
 
 type Shortcut = undo | redo | deselect
 

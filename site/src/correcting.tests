@@ -2,16 +2,9 @@ import json
 import test_tabs { BrowserTab, css, open_tab, wait }
 import ./analysis/choices { Choices, Correction }
 import ./app
-import ./steps { balance, last_notice, pick, river, rule_out }
+import ./steps { balance, last_notice, move, pick, river, rule_out }
 
 with test_tabs
-
-fn move(tab: BrowserTab, latin: Str, parent: Str) {
-  pick(tab, latin)
-  tab.click("Move")
-  tab.type("New parent", parent)
-  tab.press("enter")
-}
 
 test "placing an unknown name brings reads down from the root, until it's taken back" {
   tab = open_tab("/")

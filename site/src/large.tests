@@ -88,6 +88,12 @@ test "a checklist of 5,000 names gives the number that weren't found, and all of
   expect tab.is_visible(css("{label} svg.dependent"))
     and tab.is_visible(css("{label} svg.newcomer"))
 
+  tab.click("Species list")
+  tab.click("Copy the species")
+  copied = (tab.copied() else "").lines().map(line => Text(line))
+  expect copied.size > 500
+    and tab.texts(css(".species-count b")) == [(copied.size - 1).with_commas()]
+
   tab.click("Show the names")
   expect tab.has_text(css(".listing"), "Absent species1000 Linnaeus")
   tab.click("Copy code")

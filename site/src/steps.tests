@@ -25,7 +25,15 @@ pub fn rule_out(tab: BrowserTab, latin: Str) {
   tab.click("Rule out {latin}")
 }
 
-pub fn last_notice(tab: BrowserTab) -> Text { tab.texts(css(".toast")).last() else "" }
+pub fn move(tab: BrowserTab, latin: Str, parent: Str) {
+  pick(tab, latin)
+  tab.click("Move")
+  tab.type("New parent", parent)
+  tab.press("enter")
+}
+
+// The newest notice is drawn first.
+pub fn last_notice(tab: BrowserTab) -> Text { tab.texts(css(".toast")).first() else "" }
 
 pub fn table_rows(tab: BrowserTab) -> List<Text> {
   tab.texts(css("tbody tr")).filter(row => not row.is_empty())

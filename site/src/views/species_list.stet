@@ -3,6 +3,7 @@ import fields
 import extra/data_table { column }
 import ../analysis/findings { Finding }
 import ../state
+import ./copy_button { CopyButton }
 import ./labels { Caveats, PossibleTrace, TaxonLink }
 
 // The table sorts and searches by these fields.
@@ -51,6 +52,7 @@ pub view SpeciesList() {
         <input type="checkbox" checked={edit @wants_newcomers}/>"Only taxa not on the checklist"
       </label>
     }
+    <CopyButton/>
   </div>
   <data_table.Table
     table={@table}

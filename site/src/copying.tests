@@ -1,0 +1,177 @@
+// "Copy the species", on a survey where a is a trout, b is a bullhead and c could be either Salmo.
+import test_tabs { BrowserTab, css, open_tab }
+import ./app
+import ./copier { Copier }
+import ./steps { add_checklist, last_notice, move, paste_survey, rule_out, set, table_rows }
+
+with test_tabs
+
+const species =
+  "Salmo;Salmo trutta (brown trout)\nSalmo;Salmo salar\nCottus;Cottus gobio (bullhead)"
+
+const hits = "a,Salmo trutta,100\nb,Cottus gobio,100\nc,Salmo trutta,100\nc,Salmo salar,100"
+const reads = "a,1200,300,0\nb,40,1,0\nc,70,0,0"
+
+const both_species: List<Text> = [
+  "2 species in all samples but blanks",
+  "Cottus gobio (bullhead): 40 reads",
+  "Salmo trutta (brown trout): 1,500 reads",
+]
+
+fn open_survey(
+  matches: Str = hits,
+  counts: Str = reads,
+  classification: Str = species,
+) -> BrowserTab {
+  tab = open_tab("/")
+  paste_survey(
+    tab,
+    matches,
+    counts: "id,Upper,Lower,Blank\n{counts}",
+    classification: classification,
+  )
+  tab.click("Species list")
+  tab
+}
+
+fn copy_lines(tab: BrowserTab) -> List<Text> {
+  tab.set_clipboard("")
+  tab.click("Copy the species")
+  (tab.copied() else "").split('\n').list().map(line => Text(line))
+}
+
+test "the species are copied, and the page says how many" {
+  tab = open_survey()
+  expect copy_lines(tab) == both_species
+  expect last_notice(tab) == "Copied 2 species. ×"
+}
+
+test "the list covers the sample shown, and Undo passes over the copying" {
+  tab = open_survey()
+  tab.type("Samples shown", "Lower")
+  expect copy_lines(tab) == ["1 species in Lower", "Salmo trutta (brown trout): 300 reads"]
+  expect last_notice(tab) == "Copied 1 species. ×"
+  set(tab, "Minimum reads", "1")
+  expect copy_lines(tab) == [
+    "2 species in Lower",
+    "Cottus gobio (bullhead): 1 read",
+    "Salmo trutta (brown trout): 300 reads",
+  ]
+  tab.click("Undo")
+  expect tab.value("Minimum reads") == "10"
+}
+
+fn work(tab: BrowserTab) -> (List<Text?>, List<Text>, Bool) {
+  (
+    tab.stored_keys(:local).map(key => tab.stored(:local, key)),
+    table_rows(tab),
+    tab.is_enabled("Redo"),
+  )
+}
+
+test "copying leaves what's saved, the table and Redo as they were" {
+  tab = open_survey()
+  set(tab, "Minimum reads", "1")
+  tab.click("Undo")
+  before = work(tab)
+  expect copy_lines(tab) == both_species and work(tab) == before
+  tab.click("Redo")
+  expect tab.value("Minimum reads") == "1"
+}
+
+test "traces are noted, and a species that's only in a blank is copied only from that blank" {
+  tab = open_survey(
+    matches: "{hits}\nd,Salmo salar,100",
+    counts: "a,1200,300,0\nb,40,1,3\nc,70,0,5\nd,0,0,20",
+  )
+  expect copy_lines(tab) == [
+    "2 species in all samples but blanks",
+    "Cottus gobio (bullhead): 40 reads, also in blanks",
+    "Salmo trutta (brown trout): 1,500 reads, possibly in blanks",
+  ]
+  tab.type("Samples shown", "Blank")
+  expect tab.texts(css(".species-count b")) == ["1"]
+  expect copy_lines(tab) == ["1 species in Blank", "Salmo salar: 20 reads, also in blanks"]
+}
+
+test "a synonym has a line until it's moved into its species" {
+  tab = open_survey(matches: "{hits}\ne,Salmo fario,100", counts: "{reads}\ne,25,0,2")
+  expect copy_lines(tab) == [
+    "3 species in all samples but blanks",
+    "Cottus gobio (bullhead): 40 reads",
+    "Salmo fario: 25 reads, also in blanks",
+    "Salmo trutta (brown trout): 1,500 reads",
+  ]
+  tab.click("Tree")
+  move(tab, "Salmo fario", "Salmo trutta")
+  tab.click("Species list")
+  expect copy_lines(tab) == [
+    "2 species in all samples but blanks",
+    "Cottus gobio (bullhead): 40 reads",
+    "Salmo trutta (brown trout): 1,525 reads, also in blanks",
+  ]
+}
+
+test "the table's pages, sorting, search and filter make no difference" {
+  more = List.filled_by(30, i => "Species{i.zero_pad(2)}")
+  tab = open_survey(
+    matches: hits + more.map(name => "\n{name},{name},100").join(""),
+    counts: reads + more.map(name => "\n{name},50,0,0").join(""),
+    classification: species + more.map(name => "\nOthers;s__{name}").join(""),
+  )
+  whole = [Text("32 species in all samples but blanks")].list()
+    + both_species[1..]
+    + more.map(name => "{name}: 50 reads")
+  expect copy_lines(tab) == whole and last_notice(tab) == "Copied 32 species. ×"
+  tab.click("Next page")
+  expect table_rows(tab).size == 8 and copy_lines(tab) == whole
+  tab.click(css("th button", text: "Reads"))
+  expect table_rows(tab)[0].starts_with("Cottus gobio") and copy_lines(tab) == whole
+  set(tab, "Search", "trout")
+  expect table_rows(tab).size == 1 and copy_lines(tab) == whole
+  set(tab, "Search", "")
+  tab.click("Filter by Level")
+  tab.click(css("label", text: "Ambiguous 1"))
+  tab.press("escape")
+  expect table_rows(tab).size == 1 and copy_lines(tab) == whole
+}
+
+test "with no species named, the button is disabled" {
+  tab = open_survey(matches: "c,Salmo trutta,100\nc,Salmo salar,100", counts: "c,70,0,0")
+  expect table_rows(tab).size == 1 and tab.is_disabled("Copy the species")
+}
+
+type Refusing {}
+
+Refusing is Copier {
+  fn write(self, _text: Str) -> Copier.write { :refused }
+}
+
+test "the page says so if the browser refuses" with Copier = Refusing {} {
+  tab = open_survey()
+  tab.click("Copy the species")
+  expect last_notice(tab) == "The list couldn't be copied, since the browser refused. ×"
+  expect not tab.has_text(css("body"), "Copied")
+}
+
+test "a line that depends on an exclusion says so, and no other does" {
+  tab = open_survey()
+  tab.click("Tree")
+  rule_out(tab, "Salmo salar")
+  tab.click("Species list")
+  expect copy_lines(tab)[1..] == [
+    "Cottus gobio (bullhead): 40 reads",
+    "Salmo trutta (brown trout): 1,570 reads. 70 of its 1,570 reads depend on excluding Salmo salar",
+  ]
+}
+
+test "so does one that depends on the checklist, even with the table narrowed to newcomers" {
+  tab = open_survey()
+  add_checklist(tab, names: "Salmo trutta")
+  tab.click("Only taxa not on the checklist")
+  expect table_rows(tab).size == 1
+  expect copy_lines(tab)[1..] == [
+    "Cottus gobio (bullhead): 40 reads",
+    "Salmo trutta (brown trout): 1,570 reads. 70 of its 1,570 reads depend on the checklist",
+  ]
+}
