@@ -28,10 +28,19 @@ pub fn grounds_of(study: Study, sequences: [Size]) -> Grounds {
 
 // Returns each of these grounds once, with the exclusions in the order that she made them.
 pub fn merged(study: Study, parts: [Grounds]) -> Grounds {
+  claim if parts.all(part => are_hers(part, study)) {
+    result.is_empty() == parts.all(part => part.is_empty())
+  }
+
   Grounds {
     exclusions: study.excluded.filter(branch => parts.any(part => part.exclusions.has(branch))),
     has_checklist: parts.any(part => part.has_checklist),
   }
+}
+
+// Whether these name only exclusions that she has made.
+pub spec fn are_hers(grounds: Grounds, study: Study) -> Bool {
+  every branch in grounds.exclusions { study.excluded.has(branch) }
 }
 
 pub fn Grounds.is_empty(self) -> Bool { @exclusions.is_empty() and not @has_checklist }

@@ -2,8 +2,8 @@
 import unicode
 import ../rules/tree { Taxon }
 import ../words { reads_text }
-import ./findings { Finding, Report, is_named }
-import ./grounds { describe_dependence, merged }
+import ./findings { Finding, Report, has_its_marks, is_named, is_report_of, needs_mark }
+import ./grounds { are_hers, describe_dependence, merged }
 import ./study { Study }
 
 // A species, with the rows that the species list has for it and for its subspecies and synonyms.
@@ -22,6 +22,17 @@ pub fn short_list(study: Study, report: Report, sample: Size?) -> Text {
 
 // Returns the species named, in alphabetical order.
 fn species_in(study: Study, report: Report) -> List<Species> {
+  // They're just those that "Species named" counts, each once, with all of its rows and no others.
+  claim result.size == report.species_named(study).size
+  claim result.all_distinct(species => species.taxon)
+  claim every taxon: Taxon {
+    is_named(report, study, taxon) == any species in result { species.taxon == taxon }
+  }
+
+  claim every species in result {
+    identical(species.rows, rows_of(study, report, species.taxon))
+  }
+
   rows = rows_by_species(study, report)
   report.species_named(study)
     .keys()
@@ -29,12 +40,27 @@ fn species_in(study: Study, report: Report) -> List<Species> {
     .map(taxon => Species { taxon, rows: rows[taxon] })
 }
 
+spec fn rows_of(study: Study, report: Report, species: Taxon) -> [Finding] {
+  report.findings.values().filter(row => study.taxonomy.species_of(row.taxon) == species)
+}
+
 // Splitting off its accents puts "Isoëtes" before "Isolepis".
 fn alphabetical_key(latin: Str) -> Text { unicode.nfd(unicode.name_key(latin)) }
 
 fn rows_by_species(study: Study, report: Report) -> List<List<Finding>> {
+  claim result.size == study.taxonomy.size()
+  claim every species, rows in result { identical(rows, rows_of(study, report, species)) }
+
   var rows = List.filled(study.taxonomy.size(), List<Finding>())
-  for finding in report.findings.values() {
+  findings = report.findings.values()
+  for at, finding in findings {
+    invariant rows.size == study.taxonomy.size() and every taxon in 0..rows.size {
+      identical(
+        rows[taxon],
+        findings[..at].filter(row => study.taxonomy.species_of(row.taxon) == taxon),
+      )
+    }
+
     if study.taxonomy.species_of(finding.taxon) is some(species) { rows[species].push(finding) }
   }
 
@@ -44,6 +70,8 @@ fn rows_by_species(study: Study, report: Report) -> List<List<Finding>> {
 fn Species.reads(self) -> Int { @rows.sum(row => row.reads) }
 
 fn Species.line(self, study: Study) -> Text {
+  claim result.starts_with(study.taxonomy.latin(@taxon)) and result.ends_with(@dependence(study))
+
   name = study.taxonomy.node(@taxon).name
   common = if name.common.is_empty() { "" } else { " ({name.common})" }
   found = "{name.latin}{common}: {reads_text(@reads())}{@trace_note()}"
@@ -59,6 +87,10 @@ fn Species.trace_note(self) -> Str {
 }
 
 fn Species.dependence(self, study: Study) -> Text {
+  claim if @rows.all(row => are_hers(row.grounds, study) and are_hers(row.trace_grounds, study)) {
+    result.is_empty() == not @rows.any(row => row.depends_on_exclusion())
+  }
+
   describe_dependence(
     study,
     @reads(),
@@ -66,4 +98,42 @@ fn Species.dependence(self, study: Study) -> Text {
     merged(study, @rows.map(row => row.grounds)),
     merged(study, @rows.map(row => row.trace_grounds)),
   )
+}
+
+// A species has a dependence to give just when a marked sequence has reads at it, a subspecies or a
+// synonym, in the samples shown or in a blank. `species_in` claims what this requires of its rows.
+pub proof fn copied_species_keeps_its_mark(study: Study, report: Report, species: Species) {
+  require is_report_of(report, study)
+  require identical(species.rows, rows_of(study, report, species.taxon))
+  claim if species.dependence(study) returns said {
+    (not said.is_empty()) == any taxon in 0..study.taxonomy.size() {
+      study.taxonomy.species_of(taxon) == species.taxon and needs_mark(study, report.scope, taxon)
+    }
+  }
+
+  prove every row in species.rows {
+    report.findings.get(row.taxon) is some(found)
+      and identical(found, row)
+      and study.taxonomy.species_of(row.taxon) == species.taxon
+  }
+
+  prove every row in species.rows { row.taxon < study.taxonomy.size() }
+  prove every row in species.rows { has_its_marks(row, study, report.scope) }
+  prove every row in species.rows {
+    are_hers(row.grounds, study) and are_hers(row.trace_grounds, study)
+  }
+
+  prove every row in species.rows {
+    row.depends_on_exclusion() == needs_mark(study, report.scope, row.taxon)
+  }
+
+  prove every taxon in 0..study.taxonomy.size() {
+    if needs_mark(study, report.scope, taxon) { report.findings.has(taxon) }
+  }
+
+  prove every taxon, _ in report.findings {
+    if study.taxonomy.species_of(taxon) == species.taxon {
+      any row in species.rows { row.taxon == taxon }
+    }
+  }
 }

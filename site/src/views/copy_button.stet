@@ -14,6 +14,9 @@ pub view CopyButton() {
 }
 
 fn copy_species(count: Int) {
+  // Every change to her work is saved, so this rules them out.
+  claim never uses Storage
+
   if await Copier.write(short_list(state.study, state.report, state.shown_sample)) is :copied {
     toasts.show("Copied {count.with_commas()} species.", kind: :success)
   } else {
