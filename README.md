@@ -46,8 +46,8 @@ names, a decision takes up to two fifths.
 
 1. **Every read is counted once,** as assigned, unassigned or filtered out.
 2. **A sequence is never placed below the common ancestor of its remaining close matches.**
-3. **An identification that depends on a manual exclusion always says so,** in the tree, the lists
-   and the downloads.
+3. **An identification that depends on a manual exclusion always says so,** in the tree, the lists,
+   the downloads and the copied species.
 
 The brief left these open, and this is what was decided:
 
@@ -197,18 +197,29 @@ return. The rules are stated in `rules/promises.stet` and `analysis/promises.ste
   a sequence with a read in a blank, before or after the checklist acts, has a trace or a possible
   trace. Showing them is only tested.
 
+**The copied species, and rules 6 and 7**
+
+- The species that get a line are those that "Species named" counts, each once, and each has just its
+  own rows of the species list. Telling which species a row belongs to is only tested.
+- A species' line ends with a sentence of dependence if a marked sequence has reads in one of its rows,
+  in the samples counted or in a blank, and there's no such sentence for any other.
+- The reads and the notes on blanks that a line prints, its wording, the order, the first line and
+  joining the lines are only tested. A browser's refusal is tested with a stand-in for the clipboard.
+- The compiler checks that copying never touches the saved work. That Undo ignores it is only tested.
+
 **All the rest is only tested:** reading the pasted text, telling when two names are the same, which
-names are species and so which findings are called ambiguous, the lists of close matches, the count
-of species, the totals for whole branches, the river's layout and which beads it has, the other cells
-of the downloads and writing them as CSV, and all that the page passes to these functions, draws and
-saves.
+names are species and so which findings are called ambiguous, the lists of close matches, the counts
+beside "Species named", the totals for whole branches, the river's layout and which beads it has, the
+other cells of the downloads and writing them as CSV, and all that the page passes to these functions,
+draws and saves.
 
 Most of that is compared with a slow model, `analysis/model.tests`, on thousands of drawn surveys.
 Each has its own tree, corrections, exclusions, thresholds and blanks, and is tried with a checklist
 and without. Many have matched names that the classification lacks. Ten of them are also opened in
-the page, three with a checklist, where the tree, the lists and the inspector are read back for each
-sample, and both CSV files are downloaded. The drawn surveys have at most eight names and four
-samples, so size is tested by one survey of 60,000 matches, and a checklist of 5,000 names for it.
+the page, three with a checklist, where the tree, the lists, the inspector and the copied species are
+read back for each sample, and both CSV files are downloaded. The drawn surveys have at most eight
+names and four samples, so size is tested by one survey of 60,000 matches, and a checklist of 5,000
+names for it.
 Drawn tables are also pasted with slips and in several styles of number, and have to be refused or
 read whole. Drawn runs of work fill a browser's storage, which has to hold a whole study throughout.
 In others, the page and the record have to warn just while a sample is unconfirmed.
@@ -220,7 +231,7 @@ In others, the page and the record have to warn just while a sample is unconfirm
 
 In site/src, `rules` places and counts sequences, `input` reads the tables, `analysis` applies the
 analyst's choices, and `river` lays out the picture. None of those has vars or views. `state`, `focus`
-and `decide` hold and change the page's state, and `views` draws it.
+and `decide` hold and change the page's state, `copier` reaches the clipboard, and `views` draws it.
 
 It uses Stet's look, data tables, tree view, code view and field, combobox, dialog, menus, tabs,
 toasts, tooltips, shortcuts, uploads, icons and undo. These parts were left:
