@@ -142,9 +142,13 @@ Two more rules always hold:
 
 ## What's proved, and what's only tested
 
-The proofs begin with the three tables already split into names and numbers, and end with the values
-that the views are given. They cover every such survey and every set of choices, for the calls that
-return. The rules are stated in `rules/promises.stet` and `analysis/promises.stet`, in site/src.
+The proofs begin with the three tables already split into names and numbers, and end before anything
+is drawn, copied or saved. They hold for every survey and every set of choices, but don't show that
+the page never crashes or hangs. The main claims are in `rules/promises.stet`, `analysis/promises.stet`
+and `analysis/short_list.stet`, in site/src.
+
+**Which names are species is only tested,** and so is which species a row belongs to. A name that's
+wrongly taken for a species is listed, counted and copied as one, whatever is proved below.
 
 **The survey and the choices**
 
@@ -152,14 +156,15 @@ return. The rules are stated in `rules/promises.stet` and `analysis/promises.ste
   matched at its best score. All of them are placed, by the analyst's thresholds, exclusions and
   checklist.
 - Each taxon is in the group that the classification gives it, or in the one that it was moved to.
-  That a move takes effect, and that each name is in the tree once, are only tested. That a matched
-  name is there at all is checked on every call.
+- That a move takes effect, that each name is in the tree once, and that a ruled-out group is found
+  there by its name are only tested. That every matched name is there is checked on every call.
 
 **Rule 1**
 
 - For the samples counted, the reads in the species list, the unassigned and the filtered add up to
-  those in the survey. Each taxon's count, its count that depends on an exclusion and its trace in
-  the blanks are just the reads that belong there. A taxon is listed just when it has some.
+  those in the survey.
+- Each taxon has exactly the reads that settled there. The same goes for how many of them depend on an
+  exclusion, and for its trace in the blanks. A taxon is listed just when it has reads or a trace.
 - "All samples but blanks" has each such sample once. Guessing a blank from its name and confirming
   it are only tested, and so is which reasons go under "Unassigned" and which under "Filtered out".
 
@@ -172,15 +177,17 @@ return. The rules are stated in `rules/promises.stet` and `analysis/promises.ste
 
 **Rules 3 and 5**
 
+Here, "marked" means marked as depending on an exclusion or on the checklist.
+
 - A sequence that isn't marked stays where it is whichever exclusions are taken back, even all of
   them, and whether the checklist is kept or removed. One that's marked would be moved by putting
   back one match that's excluded or set aside, or by allowing two together.
 - A taxon of any rank is marked just when a marked sequence has reads there, in the samples counted
-  or in a blank. It has the exclusions that those sequences rest on and no others, and the checklist
-  just when one of them depends on that.
-- Just what's marked gets a sentence that says so, and a filled Exclusions cell in its row of either
-  CSV file. The same goes for the flag that's given to a label in the river, folded or not, and to a
-  bead in the tree. The wording, and drawing the flags, are only tested.
+  or in a blank. It depends on exactly what those sequences depend on.
+- Whatever is marked, and nothing else, gets a sentence that says so, a filled Exclusions cell in the
+  CSV files, and a flag on its label or bead in the tree. A folded branch is flagged for all it hides.
+- What a sentence says is only tested, here and in the copied species. That includes which exclusions
+  it names, and how many reads it gives. Drawing the flags is only tested too.
 
 **The checklist, and rule 4**
 
@@ -188,30 +195,31 @@ return. The rules are stated in `rules/promises.stet` and `analysis/promises.ste
   just as is said above. Reading the names, and finding each in the tree, are only tested.
 - A checklist can change only which taxon a sequence has, and only if it has an expected close match.
 - A sequence is "not on the checklist" just when a close match is unexpected and none is expected.
-  Each listed taxon's count of such reads is just those that belong there. The flags, the number of
-  flagged taxa, the narrowed list, the new columns and the record are only tested.
+  Each listed taxon's count of such reads is exact. The flags, the number of flagged taxa, the list
+  of only those taxa, the CSV columns and the record are only tested.
 
 **Possible traces**
 
-- Each listed taxon's possible trace is just the reads that belong there. One that's a close match of
-  a sequence with a read in a blank, before or after the checklist acts, has a trace or a possible
-  trace. Showing them is only tested.
+- Each listed taxon's possible trace is exactly as defined above. Showing it is only tested.
+- If a sequence has a read in a blank, each of its close matches that has a row in the species list
+  has a trace or a possible trace. This doesn't cover a species with no row of its own, which is
+  copied for its subspecies or synonyms and can look clean.
 
 **The copied species, and rules 6 and 7**
 
-- The species that get a line are those that "Species named" counts, each once, and each has just its
-  own rows of the species list. Telling which species a row belongs to is only tested.
-- A species' line ends with a sentence of dependence if a marked sequence has reads in one of its rows,
-  in the samples counted or in a blank, and there's no such sentence for any other.
-- The reads and the notes on blanks that a line prints, its wording, the order, the first line and
-  joining the lines are only tested. A browser's refusal is tested with a stand-in for the clipboard.
+- The species picked for copying are those that "Species named" counts, each once, and each with just
+  its own rows of the species list.
+- A species' line begins with its name. If any of its rows is marked, it ends with a sentence that
+  says so.
+- The rest of the text is only tested: that each species picked gets its line, the reads, the notes on
+  blanks, that an unmarked species gets no such sentence, the order and the first line. A browser's
+  refusal is tested with a stand-in for the clipboard.
 - The compiler checks that copying never touches the saved work. That Undo ignores it is only tested.
 
 **All the rest is only tested:** reading the pasted text, telling when two names are the same, which
-names are species and so which findings are called ambiguous, the lists of close matches, the counts
-beside "Species named", the totals for whole branches, the river's layout and which beads it has, the
-other cells of the downloads and writing them as CSV, and all that the page passes to these functions,
-draws and saves.
+rows are called ambiguous, the lists of close matches, the counts beside "Species named", the totals
+for whole branches, the river's layout and which beads it has, the numbers and other cells in the
+downloads, writing them as CSV, and all that the page passes to the proved code, draws and saves.
 
 Most of that is compared with a slow model, `analysis/model.tests`, on thousands of drawn surveys.
 Each has its own tree, corrections, exclusions, thresholds and blanks, and is tried with a checklist
