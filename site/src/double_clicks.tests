@@ -1,6 +1,5 @@
 // The second half of a double click, when the first has closed what it was made in.
 import test_tabs { BoundingBox, BrowserTab, css, open_tab, role, wait }
-import ./app
 import ./steps { balance, field, pick }
 
 with test_tabs
@@ -52,6 +51,7 @@ fn expect_as_one_click(width: Int, height: Int, steps: fn(BrowserTab) -> Text) {
   for is_double in [false, true] {
     tab = open_tab("/", browser: "{is_double}")
     tab.resize(width, height)
+    tab.set_frame_rate(4)
     target = steps(tab)
     if is_double {
       tab.double_click(target)
