@@ -31,6 +31,9 @@ back the last work that did. It also says if what was saved can't be read. A sur
 takes about two seconds to open, and a fifth of a second for each decision. With a checklist of 5,000
 names, a decision takes up to two fifths.
 
+**A double click that closes a dialog never acts on the page behind it,** and nor does a double tap.
+The same goes for the menu, a list of options and the selection.
+
 ## Limits
 
 - **One study is kept.** New data replaces the old, and no download can be opened again.
