@@ -2,7 +2,7 @@
 import test_tabs { BrowserTab, css, open_tab }
 import ./app
 import ./copier { Copier }
-import ./steps { add_checklist, last_notice, move, paste_survey, rule_out, set, table_rows }
+import ./steps { add_checklist, copy_lines, last_notice, move, paste_survey, rule_out, set, table_rows }
 
 with test_tabs
 
@@ -32,12 +32,6 @@ fn open_survey(
   )
   tab.click("Species list")
   tab
-}
-
-fn copy_lines(tab: BrowserTab) -> List<Text> {
-  tab.set_clipboard("")
-  tab.click("Copy the species")
-  (tab.copied() else "").split('\n').list().map(line => Text(line))
 }
 
 test "the species are copied, and the page says how many" {

@@ -119,3 +119,10 @@ pub fn add_checklist(
 
   tab.click("Apply the checklist")
 }
+
+// Presses "Copy the species", and returns the clipboard's lines.
+pub fn copy_lines(tab: BrowserTab) -> List<Text> {
+  tab.set_clipboard("")
+  tab.click("Copy the species")
+  (tab.copied() else "").split('\n').list().map(line => Text(line))
+}

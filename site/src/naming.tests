@@ -1,0 +1,55 @@
+// Which names the page counts and copies as species.
+import test_tabs { BrowserTab, css, open_tab }
+import ./app
+import ./steps { balance, column, copy_lines, download, paste_survey }
+
+with test_tabs
+
+fn open_list(classification: Str, matches: Str, counts: Str) -> BrowserTab {
+  tab = open_tab("/")
+  paste_survey(tab, matches, counts: "id,River\n{counts}", classification: classification)
+  tab.click("Species list")
+  tab
+}
+
+// Each name is the only match of a sequence, which has 50 reads.
+fn open_each(classification: Str, names: [Text]) -> BrowserTab {
+  open_list(
+    classification,
+    List.filled_by(names.size, i => "q{i},{names[i]},100").join("\n"),
+    List.filled_by(names.size, i => "q{i},50").join("\n"),
+  )
+}
+
+fn species_named(tab: BrowserTab) -> List<Text> { tab.texts(css(".species-count b")) }
+
+const sculpins: List<Text> = [
+  "Cottus gobio", "Cottus sp. 1", "Cottus sp2", "Cottus sp. BOLD:AAB1234", "Cottus cf. gobio",
+  "Cottus environmental sample", "Cottus uncultured",
+]
+
+test "a placeholder keeps its reads, and is ambiguous" {
+  (header, genus, prefix) =
+    each(("genus;species\n", "Cottus", ""), ("", "g__Cottus", "s__"), ("", "Cottus", ""))
+  names = sculpins + [Text("No hit")]
+  tab = open_each(header + sculpins.map(name => "{genus};{prefix}{name}").join("\n"), names)
+  levels = [Text("Species")].list() + List.filled(7, Text("Ambiguous"))
+  expect balance(tab) == ["400", "400", "0", "0"] and species_named(tab) == ["1"]
+  expect column(tab, 1) == names and column(tab, 2) == levels
+  expect copy_lines(tab) == ["1 species in all samples but blanks", "Cottus gobio: 50 reads"]
+  expect download(tab, "Species by sample (CSV)")[1..9].map(row => Text(row.split(',').list()[3]))
+    == levels
+}
+
+test "part of a word doesn't make a placeholder, and nor does a common name" {
+  tab = open_each(
+    "Gambusia;Gambusia affinis\nNotropis;Notropis nubilus\nSalmo;Salmo trutta (unknown origin)",
+    ["Gambusia affinis", "Notropis nubilus", "Salmo trutta"],
+  )
+  expect species_named(tab) == ["3"]
+    and copy_lines(tab)[1..] == [
+      "Gambusia affinis: 50 reads",
+      "Notropis nubilus: 50 reads",
+      "Salmo trutta (unknown origin): 50 reads",
+    ]
+}
