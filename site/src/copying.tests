@@ -2,7 +2,9 @@
 import test_tabs { BrowserTab, css, open_tab }
 import ./app
 import ./copier { Copier }
-import ./steps { add_checklist, copy_lines, last_notice, move, paste_survey, rule_out, set, table_rows }
+import ./steps {
+  add_checklist, copy_lines, last_notice, move, paste_survey, rule_out, set, table_rows,
+}
 
 with test_tabs
 

@@ -6,8 +6,11 @@ import ./choices { Checklist, Choices, Correction, Exclusion, Thresholds }
 
 pub const top = "All life"
 
+// This one is never a species, even if it's pasted as one.
+const vague_name = "H sp 1"
+
 // With so few names and numbers, matches often tie and decisions often overlap.
-pub const names: List<Text> = ["A", "B", "C", "D", "E", "F", "G", "H"]
+pub const names: List<Text> = ["A", "B", "C", "D", "E", "F", "G", vague_name]
 pub const samples: List<Text> = ["Weir", "Pool", "Ford", "Blank"]
 
 pub data Hit { name: Text, score: Int }
@@ -60,7 +63,7 @@ pub fn Model.lineage(self, name: Str) -> List<Text> {
 }
 
 pub fn Model.species_of(self, name: Str) -> Text? {
-  @lineage(name).first_where(step => @case.species.has(step))
+  @lineage(name).first_where(step => @case.species.has(step) and step != vague_name)
 }
 
 pub fn Model.is_out(self, name: Str, excluded: [Text]) -> Bool {

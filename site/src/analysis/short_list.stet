@@ -1,5 +1,6 @@
 // The species as plain text, for the analyst to paste into a report.
 import unicode
+import ../input/names { is_vague }
 import ../rules/tree { Taxon }
 import ../words { reads_text }
 import ./findings { Finding, Report, has_its_marks, is_named, is_report_of, needs_mark }
@@ -32,6 +33,8 @@ fn species_in(study: Study, report: Report) -> List<Species> {
   claim every species in result {
     identical(species.rows, rows_of(study, report, species.taxon))
   }
+
+  claim every species in result { not is_vague(study.taxonomy.latin(species.taxon)) }
 
   rows = rows_by_species(study, report)
   report.species_named(study)

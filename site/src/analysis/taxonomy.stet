@@ -1,11 +1,11 @@
 // The classification as a tree with names, after the analyst's corrections.
 import ../input/classification { Classification, descends_from }
-import ../input/names { Key, Name, root_key }
+import ../input/names { Key, Name, TaxonName, is_vague, root_key }
 import ../rules/tree { Taxon, Tree, root }
 
 pub data Node {
   key: Key,
-  name: Name,
+  name: TaxonName,
   children: List<Taxon> = [],
   // Whether only the matches mention it, and it hasn't been given a place since.
   is_unplaced: Bool = false,
@@ -92,6 +92,8 @@ pub fn Taxonomy.latin(self, taxon: Taxon) -> Str { @nodes[taxon].name.latin }
 
 // Returns the species that a taxon is, or that it's a subspecies or a synonym of.
 pub fn Taxonomy.species_of(self, taxon: Taxon) -> Taxon? {
+  claim if result is some(species) { not is_vague(@latin(species)) }
+
   @tree.lineage(taxon).first_where(step => @nodes[step].name.rank == "species")
 }
 

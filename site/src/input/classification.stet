@@ -1,9 +1,9 @@
 // Reads a classification that has one lineage on each line, from the largest group to the smallest.
-import ./names { Key, Name, is_epithet, is_placeholder, is_rank, read_name, root_key }
+import ./names { Key, Name, TaxonName, is_epithet, is_placeholder, is_rank, read_name, root_key }
 import ./sheet { Line, Problem, read_sheet }
 
 // `line` is where the taxon got its parent. It's none for a name that only the matches mention.
-pub data Entry { name: Name, parent: Key = root_key, line: Size? = none }
+pub data Entry { name: TaxonName, parent: Key = root_key, line: Size? = none }
 
 pub type Classification = Map<Key, Entry>
 

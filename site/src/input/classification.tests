@@ -102,3 +102,55 @@ test "a species with no rank may hold its subspecies, or its synonyms if it's in
     == ["Squalius cephalus", "Leuciscus cephalus"]
   expect species_in("Bony fishes;Esox lucius\nEsox;Uncultured eukaryote") == ["Esox lucius"]
 }
+
+// The owner's words, written out again so that one which the code loses is noticed.
+const owners_words: List<Text> = [
+  "sp", "spp", "cf", "aff", "indet", "incertae", "uncultured", "unclassified", "unidentified",
+  "unknown", "environmental", "no",
+]
+
+// In each of these shapes, * stands for a word.
+const shapes: List<Text> = [
+  "Salmo *", "Salmo *.", "Salmo *2", "Salmo *. 1", "Salmo *. trutta", "Salmo trutta *", "* salmo",
+  "Salmo_*_A", "Salmo trutta-*", "Salmo (*.) trutta", "Salmo\u{a0}*", "*",
+]
+
+// Returns the species in a genus that has a salmon and this name, in each way of giving ranks.
+fn species_beside_salmon(name: Str) -> List<List<Text>> {
+  [
+    "Salmo;Salmo salar\nSalmo;{name}",
+    "g__Salmo;s__Salmo salar\ng__Salmo;s__{name}",
+    "genus;species\nSalmo;Salmo salar\nSalmo;{name}",
+  ].map(text => species_in(text))
+}
+
+test "a name is never a species if it has one of the words, wherever and however it's written" {
+  for word in owners_words {
+    for spelled in [word, word.upper_ascii(), word[..1].upper_ascii() + word[1..]] {
+      for shape in shapes {
+        for found in species_beside_salmon(shape.replace("*", spelled)) {
+          expect found == ["Salmo salar"]
+        }
+      }
+    }
+  }
+}
+
+test "it's still a species if the word is part of a longer one, or is in its common name" {
+  word = each(owners_words)
+  for found in species_beside_salmon("Salmo {word}ax ({word})") {
+    expect found == ["Salmo salar", "Salmo {word}ax"]
+  }
+
+  for accented in ["{word}ë", "é{word}", "{word}e\u{308}"] {
+    expect species_in("s__Salmo {accented}").size == 1
+  }
+}
+
+test "the words rename no taxon, since matches and saved decisions find it by its name" {
+  expect read_classification("g__Salmo;s__sp2\ng__Salmo;s__cf.\ng__Salmo;s__aff\ng__Salmo;s__sp.")
+      .keys()
+    == ["salmo", "sp2", "cf.", "salmo aff", "salmo sp."]
+  expect read_classification("g__Esox cf;s__lucius\ng__uncultured;s__bacterium").keys()
+    == ["esox cf", "esox cf lucius", "uncultured", "bacterium"]
+}

@@ -18,6 +18,22 @@ pub fn Name.familiar(self) -> Str {
 // By custom, the names of a genus and of all below it are set in italics.
 pub fn Name.is_italic(self) -> Bool { @rank is "genus" | "subgenus" | "species" | "subspecies" }
 
+const vague_words: List<Text> = [
+  "sp", "spp", "cf", "aff", "indet", "incertae", "uncultured", "unclassified", "unidentified",
+  "unknown", "environmental", "no",
+]
+
+// Whether any run of letters in a name says that it isn't one known species.
+pub fn is_vague(latin: Str) -> Bool {
+  key = unicode.name_key(latin)
+  unicode
+    .split_where(key, letter => not unicode.is_letter(letter))
+    .any(word => vague_words.has(word))
+}
+
+// A name as the tree holds it.
+pub type TaxonName = Name where it.rank != "species" or not is_vague(it.latin)
+
 // Reads a cell such as "s__Salmo_trutta (brown trout)". It's none if the cell names nothing.
 pub fn read_name(cell: Str, column_rank: Str = "") -> Name? {
   (rank, rest) = split_rank(cell) else (column_rank, cell)
