@@ -19,9 +19,15 @@ reads. That goes even for a sequence that has another line.
 
 | Table | Each line |
 |-|-|
-| Classification | `Salmonidae;Salmo;Salmo trutta (brown trout)`. Ranks may be a first line, or prefixes such as `g__`. Without them, a name like *Genus epithet* counts as a species, unless it holds other groups, as "Bony fishes" would. A placeholder such as *Salmo* sp. never does. |
+| Classification | `Salmonidae;Salmo;Salmo trutta (brown trout)`. Ranks may be a first line, or prefixes such as `g__`. Without them, a name like *Genus epithet* counts as a species, unless it holds other groups, as "Bony fishes" would. See below for names that never do. |
 | Matches | `ASV01,Salmo trutta,99.4`. A higher score is better, and it's kept to three decimals. Leave out thousands marks: `1,204` beside `987` is refused, but where all the scores could be decimals or percentages, they're read that way. A line whose whole taxon is `Unassigned`, in upper or lower case, is no match, whatever its score. So is `k__Unassigned`, which is the same name. |
 | Read counts | `ASV01,9120,7480,0`, under a line that names the samples. If any is named by a number, begin that line with `sequence`. A row or a column named like a sum is refused. |
+
+**A name is never a species if any of its words is** `sp`, `spp`, `cf`, `aff`, `indet`, `incertae`,
+`uncultured`, `unclassified`, `unidentified`, `unknown`, `environmental` or `no`. A word is a run of
+letters, in either case, and the common name doesn't count. This holds with ranks or without, and for
+a name that only the matches give. Such a name is still a taxon, and is listed as ambiguous. If it's
+inside a species, it belongs to that species.
 
 Select a name or a bead to see why reads are there, and to **rule out** or **move** a taxon. Check
 under **Samples** that the right ones are marked as blanks, and **confirm** them. **Download** gives

@@ -1,5 +1,5 @@
 // Reads a classification that has one lineage on each line, from the largest group to the smallest.
-import ./names { Key, Name, TaxonName, is_epithet, is_placeholder, is_rank, read_name, root_key }
+import ./names { Key, Name, TaxonName, is_epithet, is_filler, is_rank, read_name, root_key }
 import ./sheet { Line, Problem, read_sheet }
 
 // `line` is where the taxon got its parent. It's none for a name that only the matches mention.
@@ -41,7 +41,7 @@ fn guess_ranks(edit entries: Classification) {
 
   for key, edit entry in entries {
     if not groups.has(key) or key.starts_with("{entry.parent} ") {
-      entry.name = entry.name.with_guessed_rank()
+      entry.name = entry.name.with_guessed_rank().as_taxon()
     }
   }
 }
@@ -78,7 +78,7 @@ fn add_lineage(edit entries: Classification, names: [Name], line: Line) fails Pr
 
 // Some databases give a species as just "trutta" or "sp.", after its genus.
 fn with_genus(name: Name, genus: Str) -> Name {
-  is_half = if is_placeholder(name.latin) {
+  is_half = if is_filler(name.latin) {
     not name.latin.has(' ')
   } else {
     name.rank == "species" and is_epithet(name.latin)
@@ -89,9 +89,11 @@ fn with_genus(name: Name, genus: Str) -> Name {
 
 fn add_taxon(edit entries: Classification, name: Name, parent: Key, line: Line) fails Problem {
   key = name.key()
-  var entry = entries.get(key) else Entry { name, line: line.number }
+  var entry = entries.get(key) else Entry { name: name.as_taxon(), line: line.number }
   if entry.name.common.is_empty() { entry.name.common = name.common }
-  if entry.name.rank.is_empty() { entry.name.rank = name.rank }
+  if entry.name.rank.is_empty() {
+    entry.name = Name { ..entry.name, rank: name.rank }.as_taxon()
+  }
 
   // The first name on a line says nothing about its parent, so a lineage may begin at any level.
   if parent != root_key and parent != entry.parent {

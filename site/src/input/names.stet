@@ -18,6 +18,25 @@ pub fn Name.familiar(self) -> Str {
 // By custom, the names of a genus and of all below it are set in italics.
 pub fn Name.is_italic(self) -> Bool { @rank is "genus" | "subgenus" | "species" | "subspecies" }
 
+// Reads a cell such as "s__Salmo_trutta (brown trout)". It's none if the cell names nothing.
+pub fn read_name(cell: Str, column_rank: Str = "") -> Name? {
+  (rank, rest) = split_rank(cell) else (column_rank, cell)
+  (written, common) = split_common_name(rest)
+  spaced = unicode.words(written.replace("_", " ")).join(" ")
+
+  // A name that's all byte order marks would have the root's key, and so be its own parent.
+  latin = unicode.trim(spaced)
+  if is_missing(latin) { return none }
+
+  // "uncultured" is no genus, whichever column it's in.
+  Name { latin, common, rank: if is_filler(latin) { "" } else { rank } }
+}
+
+// Gives a name with no rank that of a species, if it looks like one.
+pub fn Name.with_guessed_rank(self) -> Name {
+  if @rank.is_empty() and is_binomial(@latin) { Name { ..self, rank: "species" } } else { self }
+}
+
 const vague_words: List<Text> = [
   "sp", "spp", "cf", "aff", "indet", "incertae", "uncultured", "unclassified", "unidentified",
   "unknown", "environmental", "no",
@@ -34,31 +53,14 @@ pub fn is_vague(latin: Str) -> Bool {
 // A name as the tree holds it.
 pub type TaxonName = Name where it.rank != "species" or not is_vague(it.latin)
 
-// Reads a cell such as "s__Salmo_trutta (brown trout)". It's none if the cell names nothing.
-pub fn read_name(cell: Str, column_rank: Str = "") -> Name? {
-  (rank, rest) = split_rank(cell) else (column_rank, cell)
-  (written, common) = split_common_name(rest)
-  spaced = unicode.words(written.replace("_", " ")).join(" ")
-
-  // A name that's all byte order marks would have the root's key, and so be its own parent.
-  latin = unicode.trim(spaced)
-  if is_missing(latin) { return none }
-
-  // "Salmo sp." names no species, whichever column it's in.
-  Name { latin, common, rank: if is_placeholder(latin) { "" } else { rank } }
+// A vague name is still a taxon, but it's no species, whichever column it was in.
+pub fn Name.as_taxon(self) -> TaxonName {
+  if @rank == "species" and is_vague(@latin) { Name { ..self, rank: "" } } else { self }
 }
 
-// Gives a name with no rank that of a species, if it looks like one.
-pub fn Name.with_guessed_rank(self) -> Name {
-  if @rank.is_empty() and is_binomial(@latin) and not is_placeholder(@latin) {
-    return Name { ..self, rank: "species" }
-  }
-
-  self
-}
-
-// Whether a name only says that the organism wasn't identified any further.
-pub fn is_placeholder(latin: Str) -> Bool {
+// Whether a name is one that databases put in a rank that they can't fill. This decides which names
+// get their genus in front, so another word here would rename taxa in work that's been saved.
+pub fn is_filler(latin: Str) -> Bool {
   name = latin.lower_ascii()
   last = name.cut_last(' ').1 else name
   (last.strip_suffix(".") else last) is "sp" | "spp" | "indet" | "unclassified" | "unidentified"

@@ -127,7 +127,7 @@ spec fn has_its_matches(sequence: Sequence, matches: [NamedMatch]) -> Bool {
 // sequence settle deeper than the evidence allows.
 fn Survey.add_match(edit self, position: Size, hit: NamedMatch) {
   key = hit.name.key()
-  if not @classification.has(key) { @classification[key] = Entry { name: hit.name } }
+  if not @classification.has(key) { @classification[key] = Entry { name: hit.name.as_taxon() } }
   edit best = @sequences[position].scores.get_or_insert(key, hit.score)
   if hit.score > best { best = hit.score }
 }
