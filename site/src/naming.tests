@@ -1,7 +1,7 @@
 // Which names the page counts and copies as species.
 import test_tabs { BrowserTab, css, open_tab }
 import ./app
-import ./steps { balance, column, copy_lines, download, paste_survey }
+import ./steps { balance, column, copy_lines, download, paste_survey, table_rows }
 
 with test_tabs
 
@@ -52,4 +52,29 @@ test "part of a word doesn't make a placeholder, and nor does a common name" {
       "Notropis nubilus: 50 reads",
       "Salmo trutta (unknown origin): 50 reads",
     ]
+}
+
+test "the species in a complex count on their own, and a tie between them is ambiguous" {
+  tab = open_list(
+    "Lampetra;Lampetra complex;Lampetra planeri\nLampetra;Lampetra complex;Lampetra fluviatilis",
+    "a,Lampetra planeri,100\nb,Lampetra fluviatilis,100\nc,Lampetra planeri,100\nc,Lampetra fluviatilis,100",
+    "a,100\nb,101\nc,50",
+  )
+  expect species_named(tab) == ["2"]
+    and copy_lines(tab) == [
+      "2 species in all samples but blanks",
+      "Lampetra fluviatilis: 101 reads",
+      "Lampetra planeri: 100 reads",
+    ]
+  expect table_rows(tab)[2]
+    == "Lampetra complex Ambiguous 50 Close matches: Lampetra planeri, Lampetra fluviatilis"
+}
+
+test "a species still holds its synonyms, and a clade that's inside it" {
+  tab = open_each("Salmo;Salmo trutta;Salmo fario\nSalmo;Salmo trutta;Salmo trutta clade A", [
+    "Salmo trutta",
+    "Salmo fario",
+    "Salmo trutta clade A",
+  ])
+  expect copy_lines(tab) == ["1 species in all samples but blanks", "Salmo trutta: 150 reads"]
 }
