@@ -1,7 +1,7 @@
 // The classification as a tree with names, after the analyst's corrections.
 import ../input/classification { Classification, descends_from }
 import ../input/names { Key, Name, TaxonName, is_vague, root_key }
-import ../rules/tree { Taxon, Tree, root }
+import ../rules/tree { Taxon, Tree, is_within, root }
 
 pub data Node {
   key: Key,
@@ -93,6 +93,13 @@ pub fn Taxonomy.latin(self, taxon: Taxon) -> Str { @nodes[taxon].name.latin }
 // Returns the species that a taxon is, or that it's a subspecies or a synonym of.
 pub fn Taxonomy.species_of(self, taxon: Taxon) -> Taxon? {
   claim if result is some(species) { not is_vague(@latin(species)) }
+
+  // Nothing but another species can keep one from counting as itself.
+  claim if @node(taxon).name.rank == "species" {
+    result is some(species)
+      and @node(species).name.rank == "species"
+      and is_within(@tree, taxon, species)
+  }
 
   @tree.lineage(taxon).first_where(step => @nodes[step].name.rank == "species")
 }

@@ -104,9 +104,9 @@ test "a species with no rank may hold its subspecies, or its synonyms if it's in
 }
 
 // The owner's words, written out again so that one which the code loses is noticed.
-const owners_words: List<Text> = [
+pub const owners_words: List<Text> = [
   "sp", "spp", "cf", "aff", "indet", "incertae", "uncultured", "unclassified", "unidentified",
-  "unknown", "environmental", "no",
+  "unknown", "environmental", "no", "complex", "group", "clade", "agg",
 ]
 
 // In each of these shapes, * stands for a word.
@@ -153,4 +153,6 @@ test "the words rename no taxon, since matches and saved decisions find it by it
     == ["salmo", "sp2", "cf.", "salmo aff", "salmo sp."]
   expect read_classification("g__Esox cf;s__lucius\ng__uncultured;s__bacterium").keys()
     == ["esox cf", "esox cf lucius", "uncultured", "bacterium"]
+  expect read_classification("g__Esox;complex;s__lucius\ng__Esox;s__agg.").keys()
+    == ["esox", "complex", "esox lucius", "agg."]
 }
