@@ -24,10 +24,12 @@ reads. That goes even for a sequence that has another line.
 | Read counts | `ASV01,9120,7480,0`, under a line that names the samples. If any is named by a number, begin that line with `sequence`. A row or a column named like a sum is refused. |
 
 **A name is never a species if any of its words is** `sp`, `spp`, `cf`, `aff`, `indet`, `incertae`,
-`uncultured`, `unclassified`, `unidentified`, `unknown`, `environmental` or `no`. A word is a run of
-letters, in either case, and the common name doesn't count. This holds with ranks or without, and for
-a name that only the matches give. Such a name is still a taxon, and is listed as ambiguous. If it's
-inside a species, it belongs to that species.
+`uncultured`, `unclassified`, `unidentified`, `unknown`, `environmental`, `no`, `complex`, `group`,
+`clade` or `agg`. A word is a run of letters, in either case, and the common name doesn't count. This
+holds with ranks or without, and for a name that only the matches give. Such a name is still a taxon,
+and is listed as ambiguous. If it's inside a species, it belongs to that species. Otherwise the
+species inside it count on their own, with their synonyms. That includes a *Genus epithet* in the
+subspecies column, directly under it.
 
 Select a name or a bead to see why reads are there, and to **rule out** or **move** a taxon. Check
 under **Samples** that the right ones are marked as blanks, and **confirm** them. **Download** gives
@@ -46,6 +48,7 @@ The same goes for the menu, a list of options and the selection.
 - **Undo doesn't outlast a reload.**
 - **A sum under an unknown name is a sample,** as "Gesamt" is, and so is a column of lengths.
 - **Placeholder names other than "Unassigned" are taxa,** such as "Unclassified" or "No hit".
+- **Only the sixteen words above are recognized.** "Salmo hybrid" or "Cottus species" is a species.
 - **Many thousands of unclassified names are slow.** Each gets a row in the river, so matches that
   give 30,000 accession numbers in place of names take over 15 seconds to open.
 - **Ruling out many expected matches that change nothing can be slow,** since they're tried in pairs.

@@ -1,5 +1,7 @@
 // Reads a classification that has one lineage on each line, from the largest group to the smallest.
-import ./names { Key, Name, TaxonName, is_epithet, is_filler, is_rank, read_name, root_key }
+import ./names {
+  Key, Name, TaxonName, is_binomial, is_epithet, is_filler, is_rank, is_vague, read_name, root_key,
+}
 import ./sheet { Line, Problem, read_sheet }
 
 // `line` is where the taxon got its parent. It's none for a name that only the matches mention.
@@ -39,11 +41,23 @@ fn guess_ranks(edit entries: Classification) {
     if not key.starts_with("{entry.parent} ") { _ = groups.add(entry.parent) }
   }
 
-  for key, edit entry in entries {
-    if not groups.has(key) or key.starts_with("{entry.parent} ") {
-      entry.name = entry.name.with_guessed_rank().as_taxon()
-    }
+  for key in entries.keys() {
+    if groups.has(key) and not is_in_its_genus(entries, key) { continue }
+    edit entry = entries[key]
+
+    // Where a complex has taken the column for species, those that it holds are in the next.
+    is_displaced =
+      entry.name.rank == "subspecies" and is_binomial(entry.name.latin) and is_vague(entry.parent)
+    rank = if is_displaced { "species" } else { entry.name.with_guessed_rank().rank }
+    entry.name = Name { ..entry.name, rank }.as_taxon()
   }
+}
+
+// A complex, or any other vague name, may come between the two.
+fn is_in_its_genus(entries: Classification, key: Key) -> Bool {
+  var above = entries[key].parent
+  while is_vague(above) { above = entries[above].parent }
+  key.starts_with("{above} ")
 }
 
 // Columns that aren't ranks, such as an accession number, are passed over.

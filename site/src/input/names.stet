@@ -39,7 +39,7 @@ pub fn Name.with_guessed_rank(self) -> Name {
 
 const vague_words: List<Text> = [
   "sp", "spp", "cf", "aff", "indet", "incertae", "uncultured", "unclassified", "unidentified",
-  "unknown", "environmental", "no",
+  "unknown", "environmental", "no", "complex", "group", "clade", "agg",
 ]
 
 // Whether any run of letters in a name says that it isn't one known species.
@@ -97,7 +97,7 @@ fn split_common_name(text: Str) -> (Str, Str) {
   if latin.is_blank() { (text, "") } else { (latin, common.trim()) }
 }
 
-fn is_binomial(latin: Str) -> Bool {
+pub fn is_binomial(latin: Str) -> Bool {
   (genus, some(epithet)) = latin.cut(' ') else return false
   genus[0] is 'A'..='Z' and is_epithet(epithet)
 }
