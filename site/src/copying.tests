@@ -171,3 +171,28 @@ test "so does one that depends on the checklist, even with the table narrowed to
     "Salmo trutta (brown trout): 1,570 reads. 70 of its 1,570 reads depend on the checklist",
   ]
 }
+
+test "a species with no row of its own is possibly in blanks if a tie there matches it" {
+  (matches, note) = each(("b,Canis lupus,100\n", ", possibly in blanks"), ("", ""))
+  tab = open_survey(
+    matches: "a,Canis lupus familiaris,100\n{matches}b,Canis aureus,100",
+    counts: "a,900,0,0\nb,0,0,1",
+    classification: "Canis;Canis lupus;Canis lupus familiaris\nCanis;Canis aureus",
+  )
+  expect copy_lines(tab)[1..] == ["Canis lupus: 900 reads{note}"]
+  expect table_rows(tab)[0] == "Canis lupus familiaris Species 900"
+  expect table_rows(tab).size == 2 and not tab.texts(css("tbody .latin")).has("Canis lupus")
+}
+
+test "so is one that has only a synonym's reads, once that's moved into it" {
+  tab = open_survey(
+    matches: "a,Salmo fario,100\nb,Salmo trutta,100\nb,Salmo salar,100",
+    counts: "a,25,0,0\nb,0,0,500",
+    classification: "Salmo;Salmo trutta\nSalmo;Salmo salar",
+  )
+  expect copy_lines(tab)[1..] == ["Salmo fario: 25 reads"]
+  tab.click("Tree")
+  move(tab, "Salmo fario", "Salmo trutta")
+  tab.click("Species list")
+  expect copy_lines(tab)[1..] == ["Salmo trutta: 25 reads, possibly in blanks"]
+}
