@@ -361,7 +361,7 @@ pub fn Model.copied_lines(self, chosen: [Text], place: Str) -> List<Text> {
     var line = "{species}: {reads} read{if reads == 1 { "" } else { "s" }}"
     if rows.any(row => row.in_blanks > 0) {
       line += ", also in blanks"
-    } else if rows.any(row => row.possible_trace > 0) {
+    } else if not @suspects(species).is_empty() {
       line += ", possibly in blanks"
     }
 

@@ -1,7 +1,9 @@
 // The species as plain text, for the analyst to paste into a report.
 import unicode
 import ../input/names { is_vague }
-import ../rules/tree { Taxon }
+import ../rules/ledger { Sample, reads_in }
+import ../rules/settling { Match }
+import ../rules/tree { Taxon, is_within }
 import ../words { reads_text }
 import ./findings { Finding, Report, has_its_marks, is_named, is_report_of, needs_mark }
 import ./grounds { are_hers, describe_dependence, merged }
@@ -74,6 +76,7 @@ fn Species.reads(self) -> Int { @rows.sum(row => row.reads) }
 
 fn Species.line(self, study: Study) -> Text {
   claim result.starts_with(study.taxonomy.latin(@taxon)) and result.ends_with(@dependence(study))
+  claim result.contains(@trace_note())
 
   name = study.taxonomy.node(@taxon).name
   common = if name.common.is_empty() { "" } else { " ({name.common})" }
@@ -139,4 +142,23 @@ pub proof fn copied_species_keeps_its_mark(study: Study, report: Report, species
       any row in species.rows { row.taxon == taxon }
     }
   }
+}
+
+// A copied species never looks clean if a sequence with reads in a blank has a close match at it or
+// inside it. `species_in` claims what this requires of the species.
+pub proof fn copied_species_in_a_blank_is_flagged(
+  study: Study,
+  report: Report,
+  species: Species,
+  sequence: Size,
+  hit: Match,
+  blank: Sample,
+) {
+  require is_report_of(report, study) and is_named(report, study, species.taxon)
+  require identical(species.rows, rows_of(study, report, species.taxon))
+  require sequence < study.rows.size and study.is_close_match(sequence, hit)
+  require is_within(study.taxonomy.tree, hit.taxon, species.taxon)
+  require study.blanks.has(blank) and reads_in(study.rows[sequence], blank) > 0
+
+  claim species.trace_note() is ", also in blanks" | ", possibly in blanks"
 }

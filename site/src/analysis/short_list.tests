@@ -30,6 +30,21 @@ test "the list for each choice of samples agrees with the model" (seed: Int) {
   }
 }
 
+// Few drawn species hold other names, and most have a trace that outranks a possible one. So here
+// the names at one depth are all species, and the blank has just one sequence, with a wide tie.
+test "so does the list of species whose reads are mostly in their subspecies" (seed: Int) {
+  var case = draw_case(seed, has_checklist: each(false, true))
+  (drawn, depth) = (Model(case), each(2, 3))
+  case.species = case.pasted.keys().filter(name => drawn.lineage(name).size == depth)
+  case.blanks = ["Blank"]
+  for edit sequence in case.sequences { sequence.reads = [9, 0, 0, 0] }
+  case.sequences[0].reads = [0, 0, 0, 1]
+  for edit hit in case.sequences[0].hits { hit.score = 4 }
+
+  model = Model(case)
+  expect lines_of(study_of(model)) == model.copied_lines(model.field(), "all samples but blanks")
+}
+
 test "the order is that of the Latin names, whatever their case and accents" {
   study = study_of_each([
     "s__Isolepis setacea (club-rush)",
