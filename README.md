@@ -137,8 +137,8 @@ the samples shown, whatever the table's search, filters, sorting and page.
   ignoring case. An accented letter goes beside its plain one. Ambiguous identifications get no line,
   nor do species found only in blanks, unless the sample shown is that blank.
 - A species takes in the rows of its subspecies and synonyms. It's "also in blanks" if any of its rows
-  has a trace, and otherwise "possibly in blanks" if any has a possible trace. So a species whose only
-  row is a subspecies isn't flagged for a tie in a blank that matches just the species itself.
+  has a trace. Otherwise it's "possibly in blanks" just when the species itself has a possible trace,
+  whether or not it has a row of its own.
 - **Rule 3 applies here too,** though the request for this list didn't mention it. If any of its rows
   depends on an exclusion or on the checklist, for its reads or for its trace, the line ends by saying
   so, in the species list's words. Every other line is just as was asked.
@@ -146,11 +146,13 @@ the samples shown, whatever the table's search, filters, sorting and page.
 - The page says how many species were copied, or that the browser refused. With no species named, the
   button is disabled.
 
-Two more rules always hold:
+Three more rules always hold:
 
 6. **The copied species are just those that "Species named" counts,** each once, with the reads that
    the species list gives its rows.
 7. **Copying changes nothing in her work,** so Undo ignores it.
+8. **If a sequence with reads in a blank has a close match at or inside a copied species,** its line
+   says "also in blanks" or "possibly in blanks".
 
 ## What's proved, and what's only tested
 

@@ -133,6 +133,15 @@ proof fn nothing_without_a_sequence(rows: [Row], scope: Scope, taxon: Taxon) {
     or any row in rows { is_counted_at(row, scope, taxon) }
 }
 
+pub proof fn trace_has_a_row(study: Study, report: Report, taxon: Taxon) {
+  require is_report_of(report, study) and taxon < study.traces.size and study.traces[taxon] > 0
+  claim report.findings.get(taxon) is some(finding) and finding.blank_reads > 0
+
+  prove reads_ending(study.rows, blanks_of(study), :settled(taxon)) == study.traces[taxon]
+
+  nothing_without_a_sequence(study.rows, blanks_of(study), taxon)
+}
+
 spec fn are_all_at(sequences: [Size], study: Study, scope: Scope, taxon: Taxon) -> Bool {
   every sequence: Size {
     sequences.has(sequence)

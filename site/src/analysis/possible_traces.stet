@@ -1,5 +1,5 @@
 // The reads in the blanks that may be from a taxon, though they settled somewhere else.
-import ../rules/ledger { reads_in }
+import ../rules/ledger { Sample, reads_in }
 import ../rules/settling { Match }
 import ../rules/tree { Taxon, Tree, is_within }
 import ./study { Study }
@@ -68,4 +68,33 @@ pub spec fn may_be_from(study: Study, sequence: Size, taxon: Taxon) -> Bool {
     and any hit in study.sequences[sequence].matches {
       study.is_close_match(sequence, hit) and is_within(study.taxonomy.tree, hit.taxon, taxon)
     }
+}
+
+// A sequence with reads in a blank shows at every taxon that holds one of its close matches.
+pub proof fn close_match_leaves_a_trace(
+  study: Study,
+  sequence: Size,
+  hit: Match,
+  blank: Sample,
+  taxon: Taxon,
+) {
+  require sequence < study.rows.size and study.is_close_match(sequence, hit)
+  require is_within(study.taxonomy.tree, hit.taxon, taxon)
+  require study.blanks.has(blank) and reads_in(study.rows[sequence], blank) > 0
+
+  claim taxon < study.traces.size
+  claim study.traces[taxon] > 0 or possible_trace_of(study, taxon) > 0
+
+  prove study.rows[sequence].placement.outcome is :settled(_)
+  prove study.blanks.sum(it => reads_in(study.rows[sequence], it)) > 0
+
+  if study.rows[sequence].placement.outcome == :settled(taxon) {
+    prove study.traces[taxon] > 0
+  } else {
+    prove may_be_from(study, sequence, taxon)
+    prove possible_reads(study, sequence, taxon) > 0
+    prove range_list(0, study.rows.size).has(sequence)
+    prove every other in range_list(0, study.rows.size) { possible_reads(study, other, taxon) >= 0 }
+    prove possible_trace_of(study, taxon) > 0
+  }
 }

@@ -12,7 +12,7 @@ import ../rules/tiebreak { acts_on, is_unexpected }
 import ../rules/tree { Taxon, is_within }
 import ./choices { Choices }
 import ./findings { Report, blanks_of, is_counted_at, is_report_of }
-import ./possible_traces { may_be_from, possible_reads, possible_trace_of }
+import ./possible_traces { close_match_leaves_a_trace }
 import ./study { Study, follows_choices, has_whole_survey }
 
 spec fn pasted_reads(sequence: Sequence, samples: [Sample]) -> Int {
@@ -157,19 +157,5 @@ pub proof fn close_match_in_a_blank_is_flagged(
     finding.blank_reads > 0 or finding.possible_trace > 0
   }
 
-  prove study.rows[sequence].placement.outcome is :settled(_)
-  prove study.blanks.sum(it => reads_in(study.rows[sequence], it)) > 0
-
-  if study.rows[sequence].placement.outcome == :settled(hit.taxon) {
-    prove study.traces[hit.taxon] > 0
-  } else {
-    prove may_be_from(study, sequence, hit.taxon)
-    prove possible_reads(study, sequence, hit.taxon) > 0
-    prove range_list(0, study.rows.size).has(sequence)
-    prove every other in range_list(0, study.rows.size) {
-      possible_reads(study, other, hit.taxon) >= 0
-    }
-
-    prove possible_trace_of(study, hit.taxon) > 0
-  }
+  close_match_leaves_a_trace(study, sequence, hit, blank, hit.taxon)
 }

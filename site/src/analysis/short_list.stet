@@ -5,12 +5,17 @@ import ../rules/ledger { Sample, reads_in }
 import ../rules/settling { Match }
 import ../rules/tree { Taxon, is_within }
 import ../words { reads_text }
-import ./findings { Finding, Report, has_its_marks, is_named, is_report_of, needs_mark }
+import ./findings {
+  Finding, Report, has_its_marks, is_named, is_report_of, needs_mark, trace_has_a_row,
+}
 import ./grounds { are_hers, describe_dependence, merged }
+import ./possible_traces { close_match_leaves_a_trace, possible_trace_of, possible_traces }
 import ./study { Study }
+import ./taxonomy { species_is_its_own }
 
 // A species, with the rows that the species list has for it and for its subspecies and synonyms.
-data Species { taxon: Taxon, rows: List<Finding> }
+// It has a possible trace of its own, even if none of those rows is its own.
+data Species { taxon: Taxon, rows: List<Finding>, possible_trace: Int }
 
 // `sample` is the one that the report covers, or none if it covers all but the blanks.
 pub fn short_list(study: Study, report: Report, sample: Size?) -> Text {
@@ -37,12 +42,15 @@ fn species_in(study: Study, report: Report) -> List<Species> {
   }
 
   claim every species in result { not is_vague(study.taxonomy.latin(species.taxon)) }
+  claim every species in result {
+    species.possible_trace == possible_trace_of(study, species.taxon)
+  }
 
-  rows = rows_by_species(study, report)
+  (rows, possible) = (rows_by_species(study, report), possible_traces(study))
   report.species_named(study)
     .keys()
     .sorted_by(taxon => alphabetical_key(study.taxonomy.latin(taxon)))
-    .map(taxon => Species { taxon, rows: rows[taxon] })
+    .map(taxon => Species { taxon, rows: rows[taxon], possible_trace: possible[taxon] })
 }
 
 spec fn rows_of(study: Study, report: Report, species: Taxon) -> [Finding] {
@@ -89,7 +97,7 @@ fn Species.line(self, study: Study) -> Text {
 
 fn Species.trace_note(self) -> Str {
   if @rows.any(row => row.blank_reads > 0) { return ", also in blanks" }
-  if @rows.any(row => row.possible_trace > 0) { ", possibly in blanks" } else { "" }
+  if @possible_trace > 0 { ", possibly in blanks" } else { "" }
 }
 
 fn Species.dependence(self, study: Study) -> Text {
@@ -145,7 +153,7 @@ pub proof fn copied_species_keeps_its_mark(study: Study, report: Report, species
 }
 
 // A copied species never looks clean if a sequence with reads in a blank has a close match at it or
-// inside it. `species_in` claims what this requires of the species.
+// inside it. `species_in` claims what this requires of its rows and its possible trace.
 pub proof fn copied_species_in_a_blank_is_flagged(
   study: Study,
   report: Report,
@@ -156,9 +164,30 @@ pub proof fn copied_species_in_a_blank_is_flagged(
 ) {
   require is_report_of(report, study) and is_named(report, study, species.taxon)
   require identical(species.rows, rows_of(study, report, species.taxon))
+  require study.taxonomy.species_of(species.taxon) returns _
+  require species.possible_trace == possible_trace_of(study, species.taxon)
   require sequence < study.rows.size and study.is_close_match(sequence, hit)
   require is_within(study.taxonomy.tree, hit.taxon, species.taxon)
   require study.blanks.has(blank) and reads_in(study.rows[sequence], blank) > 0
 
   claim species.trace_note() is ", also in blanks" | ", possibly in blanks"
+
+  close_match_leaves_a_trace(study, sequence, hit, blank, species.taxon)
+  if study.traces[species.taxon] > 0 { trace_is_in_its_rows(study, report, species.taxon) }
+}
+
+proof fn trace_is_in_its_rows(study: Study, report: Report, species: Taxon) {
+  require is_report_of(report, study) and is_named(report, study, species)
+  require study.taxonomy.species_of(species) returns _
+  require species < study.traces.size and study.traces[species] > 0
+  claim any row in rows_of(study, report, species) { row.blank_reads > 0 }
+
+  trace_has_a_row(study, report, species)
+  prove every taxon in 0..study.taxonomy.size() {
+    if study.taxonomy.species_of(taxon) == species { study.taxonomy.species_of(species) == species }
+  } by {
+    if study.taxonomy.species_of(taxon) == species {
+      species_is_its_own(study.taxonomy, taxon, species)
+    }
+  }
 }

@@ -1,7 +1,7 @@
 // The classification as a tree with names, after the analyst's corrections.
 import ../input/classification { Classification, descends_from }
 import ../input/names { Key, Name, TaxonName, is_vague, root_key }
-import ../rules/tree { Taxon, Tree, is_within, root }
+import ../rules/tree { Taxon, Tree, is_within, root, within_is_transitive }
 
 pub data Node {
   key: Key,
@@ -94,14 +94,30 @@ pub fn Taxonomy.latin(self, taxon: Taxon) -> Str { @nodes[taxon].name.latin }
 pub fn Taxonomy.species_of(self, taxon: Taxon) -> Taxon? {
   claim if result is some(species) { not is_vague(@latin(species)) }
 
-  // Nothing but another species can keep one from counting as itself.
-  claim if @node(taxon).name.rank == "species" {
-    result is some(species)
-      and @node(species).name.rank == "species"
-      and is_within(@tree, taxon, species)
+  // It's the outermost species that holds the taxon, so nothing but a species can hide another.
+  claim if result is some(species) {
+    @node(species).name.rank == "species" and is_within(@tree, taxon, species)
+  }
+
+  claim every branch in 0..@size() {
+    if @node(branch).name.rank == "species" and is_within(@tree, taxon, branch) {
+      result is some(species) and species <= branch
+    }
   }
 
   @tree.lineage(taxon).first_where(step => @nodes[step].name.rank == "species")
+}
+
+pub proof fn species_is_its_own(taxonomy: Taxonomy, taxon: Taxon, species: Taxon) {
+  require taxon < taxonomy.size() and taxonomy.species_of(taxon) == species
+  require taxonomy.species_of(species) returns _
+  claim taxonomy.species_of(species) == species
+
+  prove species < taxonomy.size() and taxonomy.node(species).name.rank == "species"
+  prove is_within(taxonomy.tree, species, species)
+
+  outer = taxonomy.species_of(species) else return
+  within_is_transitive(taxonomy.tree, taxon, species, outer)
 }
 
 // Given a count at each taxon, returns the count in each whole branch.

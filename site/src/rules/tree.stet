@@ -39,6 +39,16 @@ pub spec fn is_within(tree: Tree, taxon: Int, branch: Int) -> Bool {
     and is_within(tree, tree.parents[taxon], branch)
 }
 
+pub proof fn within_is_transitive(tree: Tree, taxon: Taxon, inner: Taxon, outer: Taxon) {
+  require is_within(tree, taxon, inner) and is_within(tree, inner, outer)
+  claim is_within(tree, taxon, outer) and outer <= inner <= taxon
+  decreases taxon
+
+  if taxon != inner {
+    within_is_transitive(tree, tree.parents[taxon], inner, outer)
+  }
+}
+
 pub fn Tree.contains(self, branch: Taxon, taxon: Taxon) -> Bool {
   require taxon < @size()
   claim result == is_within(self, taxon, branch)
@@ -75,10 +85,17 @@ pub fn Tree.common_ancestor(self, first: Taxon, second: Taxon) -> Taxon {
 // Returns the taxa from the root down to this one, with both ends.
 pub fn Tree.lineage(self, taxon: Taxon) -> List<Taxon> {
   claim every branch: Taxon { result.has(branch) == is_within(self, taxon, branch) }
+  claim every later in 0..result.size {
+    every earlier in 0..later { result[earlier] < result[later] }
+  }
 
   var lineage: List<Taxon> = [taxon], step = taxon
   while step != root {
-    invariant lineage.has(step)
+    invariant lineage.has(step) and lineage.last() == step
+    invariant every later in 0..lineage.size {
+      every earlier in 0..later { lineage[earlier] > lineage[later] }
+    }
+
     invariant every branch: Taxon {
       is_within(self, taxon, branch) == (lineage.has(branch) or is_within(self, step, branch))
     }
