@@ -1,0 +1,42 @@
+#!/usr/bin/env node
+// Selecting, and closing the selection, each take a few seconds at most with 10,000 names.
+import assert from "node:assert/strict";
+import { withPage } from "./support/chromium.mjs";
+
+// They take about two. This leaves room for a slow machine, since a freeze lasts for minutes.
+const mostSeconds = 12;
+
+const lines = (count, line) => Array.from({ length: count }, (_, i) => line(i)).join("\n");
+
+// The names are accession numbers, and each sequence has `each` of them as its matches.
+function survey({ each = 5 }) {
+  return {
+    classification: "Salmo;Salmo trutta",
+    matches: lines(10_000, i => `q${Math.floor(i / each)},MN${i}.1,100`),
+    counts: `id,River\n${lines(10_000 / each, i => `q${i},50`)}`,
+  };
+}
+
+await withPage(1440, 900, async page => {
+  async function open(shape) {
+    await page.run(source => localStorage.setItem("source", source), JSON.stringify(survey(shape)));
+    await page.visit();
+    await page.painted();
+  }
+
+  // Clicks, and checks what the selection then says, which is null if there's none.
+  async function press(selector, summary) {
+    const point = await page.middleOf(selector);
+    const timer = setTimeout(() => assert.fail(`${selector} took over ${mostSeconds} s`), mostSeconds * 1000);
+    await page.click(point);
+    await page.painted();
+    clearTimeout(timer);
+    assert.equal(await page.run(() => document.querySelector(".summary")?.textContent ?? null), summary);
+  }
+
+  const allLife = "[aria-label='Still ambiguous'] button", close = "[aria-label='Close']";
+
+  await open({});
+  await press(allLife, "100,000 reads settled here.");
+  await press(close, null);
+});
