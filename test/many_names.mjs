@@ -9,10 +9,10 @@ const mostSeconds = 12;
 const lines = (count, line) => Array.from({ length: count }, (_, i) => line(i)).join("\n");
 
 // The names are accession numbers, and each sequence has `each` of them as its matches.
-function survey({ each = 5 }) {
+function survey({ each = 5, score = () => 100, classification = "Salmo;Salmo trutta" }) {
   return {
-    classification: "Salmo;Salmo trutta",
-    matches: lines(10_000, i => `q${Math.floor(i / each)},MN${i}.1,100`),
+    classification,
+    matches: lines(10_000, i => `q${Math.floor(i / each)},MN${i}.1,${score(i)}`),
     counts: `id,River\n${lines(10_000 / each, i => `q${i},50`)}`,
   };
 }
@@ -38,5 +38,21 @@ await withPage(1440, 900, async page => {
 
   await open({});
   await press(allLife, "100,000 reads settled here.");
+  await press(close, null);
+
+  // Every name is in a genus, and the genera are all under the root.
+  await open({ classification: lines(10_000, i => `Genus${i % 5000};MN${i}.1`) });
+  await press(allLife, "100,000 reads settled here.");
+  await press(close, null);
+
+  // Only 80 names are close, but they're at the far ends of the tree.
+  await open({ score: i => (i < 40 || i >= 9960 ? 100 : 50) });
+  await press(allLife, "800 reads settled here.");
+  await press(close, null);
+
+  // One sequence has all the names, and is selected too.
+  await open({ each: 10_000 });
+  await press(allLife, "50 reads settled here.");
+  await press("[aria-label='Sequences here'] button", "Settles at All life");
   await press(close, null);
 });

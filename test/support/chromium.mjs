@@ -47,9 +47,9 @@ async function launch() {
   return send;
 }
 
-// Runs a check on the page, and then ends the script. It fails if that takes over two minutes.
+// Runs a check on the page, and then ends the script. It fails if that takes over five minutes.
 export async function withPage(width, height, check) {
-  setTimeout(() => { throw new Error("The page has stopped responding."); }, 120_000);
+  setTimeout(() => { throw new Error("The page has stopped responding."); }, 300_000);
   await once(createServer(serve).listen(process.env.PORT, "127.0.0.1"), "listening");
   const send = await launch();
   await send("Emulation.setDeviceMetricsOverride", { width, height, deviceScaleFactor: 1, mobile: false });
@@ -71,7 +71,9 @@ export async function withPage(width, height, check) {
   }
 
   const middleOf = selector => run(selector => {
-    const box = document.querySelector(selector).getBoundingClientRect();
+    const element = document.querySelector(selector);
+    element.scrollIntoView({ block: "nearest" });
+    const box = element.getBoundingClientRect();
     return { x: box.x + box.width / 2, y: box.y + box.height / 2 };
   }, selector);
 
