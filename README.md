@@ -39,6 +39,10 @@ back the last work that did. It also says if what was saved can't be read. A sur
 takes about two seconds to open, and a fifth of a second for each decision. With a checklist of 5,000
 names, a decision takes up to two fifths.
 
+The selection lists 100 matches at a time, and says how many more there are. The downloads have them
+all. In a very tall tree, the dotted lines are drawn solid. With 10,000 unclassified names, selecting
+"All life" or closing the selection takes a second or two.
+
 **A double click that closes a dialog never acts on the page behind it,** and nor does a double tap.
 The same goes for the menu, a list of options and the selection.
 

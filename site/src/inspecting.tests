@@ -1,6 +1,6 @@
 import test_tabs { css, open_tab, wait }
 import ./app
-import ./steps { listed, pick }
+import ./steps { download, listed, paste_survey, pick }
 
 with test_tabs
 
@@ -68,6 +68,7 @@ test "selecting an ambiguity lights the way to its close matches" {
   pick(tab, "Percidae")
   expect tab.texts(css(".station.lit .name"))
     == ["Perca", "Perca fluviatilis", "Perca flavescens", "Sander lucioperca"]
+  expect tab.count(css(".trail.dotted")) == 4
   pick(tab, "Salmo")
   tab.click("ASV10")
   expect tab.texts(css(".station.lit .name")) == ["Salmo trutta", "Salmo marmoratus"]
@@ -92,4 +93,27 @@ test "a bead names its sequence, and opens it" {
   expect tab.texts(css("[role=tooltip]")) == ["ASV03, 13,550 reads"]
   tab.click(css(".bead[aria-label^='ASV03']"))
   expect tab.texts(css(".inspector .summary")) == ["Settles at Cottus"]
+}
+
+test "a long list of matches says how many more there are, and the downloads have them all" {
+  set_time_limit(120s)
+  names = List.filled_by(230, i => "MN{i}.1")
+  tab = open_tab("/")
+  paste_survey(tab, names.map(name => "a,{name},100").join("\n"))
+  tab.click(css("[aria-label='Still ambiguous'] button"))
+  expect tab.count(css(".trail")) == 230 and tab.count(css(".trail.dotted")) == 0
+  for title in ["Close matches", "Matches"] {
+    shown = css("ul[aria-label='{title}'] .latin")
+    expect tab.texts(shown) == names[..100]
+    expect tab.texts(css(".more")) == ["and 130 more. Show the next 100"]
+    tab.click("Show the next 100")
+    expect tab.texts(css(".more")) == ["and 30 more. Show the next 30"]
+    tab.click("Show the next 30")
+    expect tab.texts(shown) == names and tab.count(css(".more")) == 0
+    if title == "Close matches" { tab.click("a") }
+  }
+
+  for file in ["Species by sample (CSV)", "Every sequence (CSV)"] {
+    expect download(tab, file)[1].contains(names.join(", "))
+  }
 }

@@ -144,12 +144,17 @@ pub fn Layout.stop_for(self, taxonomy: Taxonomy, taxon: Taxon) -> Taxon? {
 
 // Returns the SVG path of the channel that leads to a stop. All bend alike, so that none cross.
 pub fn Layout.channel(self, stop: Stop) -> Text {
-  (x, y) = if stop.parent is some(parent) {
-    (@stops[parent].x, @stops[parent].y)
-  } else {
-    (-60.0, stop.y)
-  }
-
+  (x, y) = @source_of(stop)
   bend = 72.0
   "M{x} {y} C{x + bend * 0.6} {y} {x + bend * 0.3} {stop.y} {x + bend} {stop.y} L{stop.x} {stop.y}"
+}
+
+// This is a little over, since it ignores the bends.
+pub fn Layout.channel_length(self, stop: Stop) -> F64 {
+  (x, y) = @source_of(stop)
+  stop.x - x + (stop.y - y).abs()
+}
+
+fn Layout.source_of(self, stop: Stop) -> (F64, F64) {
+  if stop.parent is some(parent) { (@stops[parent].x, @stops[parent].y) } else { (-60.0, stop.y) }
 }

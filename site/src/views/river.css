@@ -33,7 +33,8 @@ text { fill: var(--ink); }
 .channel.dry { stroke: #3d7480; }
 .channel.excluded { stroke: #8f76b3; stroke-dasharray: 1 5; }
 
-.trail { fill: none; stroke: var(--ambiguous); stroke-width: 2; stroke-linecap: round; stroke-dasharray: 2 6; animation: flow 0.8s linear 4; }
+.trail { fill: none; stroke: var(--ambiguous); stroke-width: 2; stroke-linecap: round; }
+.trail.dotted { stroke-dasharray: 2 6; animation: flow 0.8s linear 4; }
 .station.lit:not(.fork) :is(.name, .note, .joint) { fill: var(--ambiguous); }
 
 @keyframes flow {
@@ -72,7 +73,7 @@ text { fill: var(--ink); }
 }
 
 @media (prefers-reduced-motion: reduce) {
-  .bead, .trail { animation: none; }
+  .bead, .trail.dotted { animation: none; }
 }
 
 figcaption { position: sticky; bottom: 0; background: var(--deep); display: flex; flex-wrap: wrap; gap: 0.3rem 1.25rem; margin: 0; padding: 0.7rem 1rem; border-top: 1px solid #ffffff14; color: var(--faint); font-size: 0.8rem; }

@@ -5,7 +5,7 @@ import ../focus
 import ../river/beads { Bead, Tray, most_beads, string_beads, tray_middle, tray_width }
 import ../river/captions { Caption }
 import ../river/layout { Layout, Stop, label_width, row_height }
-import ../river/trails { trail }
+import ../river/trails { can_be_dotted, trail }
 import ../rules/tree { Taxon, root }
 import ../state
 import ../words { reads_text }
@@ -14,6 +14,7 @@ live layout = Layout(state.study, focus.top)
 live beads = string_beads(state.study, state.report, @layout)
 
 live lit = trail_of(focus.selection) else Set()
+live is_dotted = can_be_dotted(@layout, @lit)
 
 fn trail_of(selection: focus.Selection?) -> Set<Taxon>? {
   (place, candidates) = match try selection {
@@ -59,7 +60,7 @@ pub view River() {
           <Channel taxon={taxon} stop={stop}/>
         }
         for taxon in @lit {
-          <path class="trail" d={@layout.channel(@layout.stops[taxon])}/>
+          <path class="trail" class.dotted={@is_dotted} d={@layout.channel(@layout.stops[taxon])}/>
         }
         for taxon in @layout.stops.keys().sorted() key state.study.taxonomy.node(taxon).key {
           <Station taxon={taxon} stop={@layout.stops[taxon]}/>

@@ -3,4 +3,5 @@
 .sample-bars .number { text-align: end; }
 .bar { min-width: 2px; height: 0.45rem; border-radius: 1rem; background: var(--assigned); }
 .trace .bar { background: var(--trace); }
+.more { font-size: 0.85rem; }
 small { color: inherit; }

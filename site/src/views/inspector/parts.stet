@@ -8,6 +8,22 @@ import ../labels { Dependence }
 
 const most_listed = 8
 
+// A list of matches grows by this many rows at a time, since thousands take seconds to draw.
+pub const matches_at_once = 100
+
+// Goes under a list of which only the first `shown` rows are drawn.
+pub view More(total: Size, edit shown: Int) {
+  left = total - @shown
+
+  if left <= 0 { return }
+  <p class="more muted">
+    "and {left.with_commas()} more. "
+    <button class="link" on.click={@shown += matches_at_once}>
+      "Show the next {min(left, matches_at_once)}"
+    </button>
+  </p>
+}
+
 // Lists sequences with the most reads first, and leaves out those that have none.
 pub view SequenceList(title: Str, sequences: [Size], counts_too_few: Bool = false) {
   var shows_all = false

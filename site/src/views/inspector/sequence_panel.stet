@@ -6,7 +6,7 @@ import ../../state
 import ../decisions { RuleOut }
 import ../labels { Dependence, Newcomer, TaxonLink, Trace }
 import ../../words { score_text }
-import ./parts { SampleBars }
+import ./parts { More, SampleBars, matches_at_once }
 
 pub view SequencePanel(sequence: Size) {
   placement = state.study.rows[sequence].placement
@@ -33,10 +33,12 @@ pub view SequencePanel(sequence: Size) {
 }
 
 view Matches(matches: [Judged]) {
+  var shown = matches_at_once
+
   if matches.is_empty() { return }
   <h3>"Matches"</h3>
   <ul class="lines" aria-label="Matches">
-    for judged in matches {
+    for judged in matches[..min(matches.size, @shown)] {
       <li>
         <b class="score number {judged.standing.name}-match">{score_text(judged.hit.score)}</b>
         <div><TaxonLink taxon={judged.taxon}/><small>{judged.standing.label}</small></div>
@@ -44,4 +46,5 @@ view Matches(matches: [Judged]) {
       </li>
     }
   </ul>
+  <More total={matches.size} shown={edit @shown}/>
 }

@@ -11,7 +11,7 @@ import ../decisions { RuleOut }
 import ../labels { Caveats, Dependence, FullName, Latin, PossibleTrace, TaxonLink }
 import ../../words { reads_text }
 import ./move_picker { MovePicker }
-import ./parts { SampleBars, SequenceList }
+import ./parts { More, SampleBars, SequenceList, matches_at_once }
 
 pub view TaxonPanel(taxon: Taxon) {
   node = state.study.taxonomy.node(taxon)
@@ -103,11 +103,12 @@ view Lineage(taxon: Taxon) {
 }
 
 view Candidates(finding: Finding) {
+  var shown = matches_at_once
+  all = (finding.candidates + finding.excluded_candidates + finding.set_aside_candidates).sorted()
+
   <h3>"Close matches"</h3>
   <ul class="lines" aria-label="Close matches">
-    for candidate in (
-      finding.candidates + finding.excluded_candidates + finding.set_aside_candidates
-    ).sorted() {
+    for candidate in all[..min(all.size, @shown)] {
       <li>
         <div class.struck={finding.excluded_candidates.has(candidate)}>
           <TaxonLink taxon={candidate}/>
@@ -119,6 +120,7 @@ view Candidates(finding: Finding) {
       </li>
     }
   </ul>
+  <More total={all.size} shown={edit @shown}/>
 }
 
 view Sequences(taxon: Taxon) {
