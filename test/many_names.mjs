@@ -26,9 +26,8 @@ await withPage(1440, 900, async page => {
 
   // Clicks, and checks what the selection then says, which is null if there's none.
   async function press(selector, summary) {
-    const point = await page.middleOf(selector);
     const timer = setTimeout(() => assert.fail(`${selector} took over ${mostSeconds} s`), mostSeconds * 1000);
-    await page.click(point);
+    await page.click(await page.middleOf(selector));
     await page.painted();
     clearTimeout(timer);
     assert.equal(await page.run(() => document.querySelector(".summary")?.textContent ?? null), summary);
@@ -54,5 +53,13 @@ await withPage(1440, 900, async page => {
   await open({ each: 10_000 });
   await press(allLife, "50 reads settled here.");
   await press("[aria-label='Sequences here'] button", "Settles at All life");
+  await press(close, null);
+
+  // The names are in one genus, which is zoomed in on and ruled out. That dots its channels.
+  await open({ classification: lines(10_000, i => `Salmo;MN${i}.1`) });
+  await press("[aria-label='Still ambiguous'] button", "100,000 reads settled here.");
+  await press("#move + button", "100,000 reads settled here.");
+  await press("[aria-label='Rule out Salmo']", "0 reads settled here.");
+  await press(".station.fork .joint", "0 reads settled here.");
   await press(close, null);
 });
