@@ -1,6 +1,6 @@
 import test_tabs { css, open_tab, wait }
 import ./app
-import ./steps { download, listed, paste_survey, pick }
+import ./steps { download, listed, paste_survey, pick, rule_out }
 
 with test_tabs
 
@@ -52,6 +52,12 @@ test "the trays give a reason for each read" {
   tab.press_in("Filtered out, 38 reads", "enter")
   expect listed(tab, "Fewer than 10 reads in a sample")
     == ["ASV27 9", "ASV28 9", "ASV22 8", "ASV10 7", "ASV20 5"]
+}
+
+test "the channels of a ruled-out branch are dotted" {
+  tab = open_tab("/")
+  rule_out(tab, "Perca")
+  expect tab.count(css(".channel.dotted")) == 3 and tab.count(css(".channel.dotted.excluded")) == 3
 }
 
 test "one branch can be shown by itself" {

@@ -17,10 +17,11 @@ pub fn trail(layout: Layout, taxonomy: Taxonomy, place: Taxon, candidates: [Taxo
   stops
 }
 
-// A browser works out every dot of a trail at each frame, even those that are off the screen. This
-// many pixels is enough for a tree that's folded to fit, but not for thousands of rows.
+// A browser works out every dot of a line each time that it paints, even those that are off the
+// screen. This many pixels is enough for a tree that's folded to fit, but not for thousands of
+// rows.
 const most_dotted = 150_000.0
 
-pub fn can_be_dotted(layout: Layout, stops: Set<Taxon>) -> Bool {
-  stops.keys().sum(taxon => layout.channel_length(layout.stops[taxon])) <= most_dotted
+pub fn can_be_dotted(layout: Layout, stops: [Taxon]) -> Bool {
+  stops.sum(taxon => layout.channel_length(layout.stops[taxon])) <= most_dotted
 }

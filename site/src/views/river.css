@@ -31,7 +31,8 @@ text { fill: var(--ink); }
 
 .channel { fill: none; stroke: var(--water); stroke-linecap: round; transition: d var(--drift), stroke-width var(--drift), stroke var(--drift); }
 .channel.dry { stroke: #3d7480; }
-.channel.excluded { stroke: #8f76b3; stroke-dasharray: 1 5; }
+.channel.excluded { stroke: #8f76b3; }
+.channel.dotted { stroke-dasharray: 1 5; }
 
 .trail { fill: none; stroke: var(--ambiguous); stroke-width: 2; stroke-linecap: round; }
 .trail.dotted { stroke-dasharray: 2 6; animation: flow 0.8s linear 4; }

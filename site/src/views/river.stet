@@ -14,7 +14,10 @@ live layout = Layout(state.study, focus.top)
 live beads = string_beads(state.study, state.report, @layout)
 
 live lit = trail_of(focus.selection) else Set()
-live is_dotted = can_be_dotted(@layout, @lit)
+live dots_trails = can_be_dotted(@layout, @lit.keys())
+live dots_exclusions = can_be_dotted(@layout, @layout.stops.keys().filter(taxon => is_excluded(taxon)))
+
+fn is_excluded(taxon: Taxon) -> Bool { not state.study.exclusions_over(taxon).is_empty() }
 
 fn trail_of(selection: focus.Selection?) -> Set<Taxon>? {
   (place, candidates) = match try selection {
@@ -60,7 +63,7 @@ pub view River() {
           <Channel taxon={taxon} stop={stop}/>
         }
         for taxon in @lit {
-          <path class="trail" class.dotted={@is_dotted} d={@layout.channel(@layout.stops[taxon])}/>
+          <path class="trail" class.dotted={@dots_trails} d={@layout.channel(@layout.stops[taxon])}/>
         }
         for taxon in @layout.stops.keys().sorted() key state.study.taxonomy.node(taxon).key {
           <Station taxon={taxon} stop={@layout.stops[taxon]}/>
@@ -116,7 +119,8 @@ view Channel(taxon: Taxon, stop: Stop) {
   <path
     class="channel"
     class.dry={reads == 0}
-    class.excluded={not state.study.exclusions_over(taxon).is_empty()}
+    class.excluded={is_excluded(taxon)}
+    class.dotted={is_excluded(taxon) and @dots_exclusions}
     d={@layout.channel(stop)}
     stroke-width={width}
   />
