@@ -50,9 +50,26 @@ The same goes for the menu, a list of options and the selection.
 
 - **One study is kept.** New data replaces the old, and no download can be opened again.
 - **Undo doesn't outlast a reload.**
-- **A sum under an unknown name is a sample,** as "Gesamt" is, and so is a column of lengths.
+- **A sum under an unknown name is a sample,** as "Gesamt" and "Total abundance" are, which doubles
+  the reads. So is a column of lengths.
 - **Placeholder names other than "Unassigned" are taxa,** such as "Unclassified" or "No hit".
 - **Only the sixteen words above are recognized.** "Salmo hybrid" or "Cottus species" is a species.
+- **With no ranks, some real species are ambiguous,** and aren't copied: `Daphnia (Daphnia) pulex`,
+  `Cottus gobio Linnaeus 1758`, or `Salmo trutta fario` directly under its genus.
+- **Ranks in the wrong order can be accepted,** and the tree is then upside down.
+- **A lineage with a rank left out or added shifts the rest,** so a species can be taken for a genus,
+  or a genus for a species.
+- **Names that differ only in parentheses are merged,** under the first, as `(type A)` and `(type B)` are.
+- **The matches' third column is the score,** even if it's headed `length`.
+- **A table with commas is refused or misread if its first line has a semicolon,** even in quotes.
+- **New data with the same sample names keeps the old blanks, confirmed,** if she keeps her decisions.
+- **Ruling out one species can remove another's possible trace,** with no mark of dependence.
+- **A blank's sequence that matches just a genus flags none of its species.**
+- **The copy doesn't say that the blanks are unconfirmed,** or which species are not on the checklist.
+- **A checklist can expect more than it lists:** whole genera if the epithets are in a second column,
+  or a hybrid's first parent.
+- **"Only by exclusion" counts a species even if the exclusion just chose between its subspecies.**
+- **In the tree, a long name can cover its neighbor's scissors and flask.**
 - **Many thousands of unclassified names are slow.** Each gets a row in the river, so matches that
   give 30,000 accession numbers in place of names take over 15 seconds to open.
 - **Ruling out many expected matches that change nothing can be slow,** since they're tried in pairs.
@@ -165,8 +182,14 @@ is drawn, copied or saved. They hold for every survey and every set of choices, 
 the page never crashes or hangs. The main claims are in `rules/promises.stet`, `analysis/promises.stet`
 and `analysis/short_list.stet`, in site/src.
 
-**Which names are species is only tested,** and so is which species a row belongs to. A name that's
-wrongly taken for a species is listed, counted and copied as one, whatever is proved below.
+**Which names are species**
+
+- A name that's found to have one of the sixteen words is never counted or copied as a species.
+  Finding the words in a name is only tested.
+- A row belongs to the outermost name with the rank of species that holds it, so only a species can
+  hide another.
+- Which other names get that rank is only tested, including those inside a complex. One that's
+  wrongly taken for a species is listed, counted and copied as one, whatever is proved below.
 
 **The survey and the choices**
 
@@ -220,18 +243,19 @@ Here, "marked" means marked as depending on an exclusion or on the checklist.
 
 - Each listed taxon's possible trace is exactly as defined above. Showing it is only tested.
 - If a sequence has a read in a blank, each of its close matches that has a row in the species list
-  has a trace or a possible trace. This doesn't cover a species with no row of its own, which is
-  copied for its subspecies or synonyms and can look clean.
+  has a trace or a possible trace.
 
-**The copied species, and rules 6 and 7**
+**The copied species, and rules 6 to 8**
 
 - The species picked for copying are those that "Species named" counts, each once, and each with just
   its own rows of the species list.
 - A species' line begins with its name. If any of its rows is marked, it ends with a sentence that
   says so.
-- The rest of the text is only tested: that each species picked gets its line, the reads, the notes on
-  blanks, that an unmarked species gets no such sentence, the order and the first line. A browser's
-  refusal is tested with a stand-in for the clipboard.
+- If a sequence with a read in a blank has a close match at or inside a species, its line says "also
+  in blanks" or "possibly in blanks", whether or not the species has a row.
+- The rest of the text is only tested: that each species picked gets its line, the reads, which of
+  those two it says, that a clean species gets neither, that an unmarked species gets no sentence, the
+  order and the first line. A browser's refusal is tested with a stand-in for the clipboard.
 - The compiler checks that copying never touches the saved work. That Undo ignores it is only tested.
 
 **All the rest is only tested:** reading the pasted text, telling when two names are the same, which
@@ -249,6 +273,9 @@ names for it.
 Drawn tables are also pasted with slips and in several styles of number, and have to be refused or
 read whole. Drawn runs of work fill a browser's storage, which has to hold a whole study throughout.
 In others, the page and the record have to warn just while a sample is unconfirmed.
+A double click is compared with a single one, in each dialog at four sizes and over six controls. Two
+scripts in test/ drive the built page in Chromium, in real time. One tries a double tap and a slow
+double click, and the other times the selection with 10,000 names in five shapes.
 
     stet prove --thorough
     stet test --thorough --scripts
@@ -257,7 +284,8 @@ In others, the page and the record have to warn just while a sample is unconfirm
 
 In site/src, `rules` places and counts sequences, `input` reads the tables, `analysis` applies the
 analyst's choices, and `river` lays out the picture. None of those has vars or views. `state`, `focus`
-and `decide` hold and change the page's state, `copier` reaches the clipboard, and `views` draws it.
+and `decide` hold and change the page's state, `copier` reaches the clipboard, `double_clicks` drops
+stray presses, and `views` draws it.
 
 It uses Stet's look, data tables, tree view, code view and field, combobox, dialog, menus, tabs,
 toasts, tooltips, shortcuts, uploads, icons and undo. These parts were left:
