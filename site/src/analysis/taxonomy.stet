@@ -113,9 +113,6 @@ pub proof fn species_is_its_own(taxonomy: Taxonomy, taxon: Taxon, species: Taxon
   require taxonomy.species_of(species) returns _
   claim taxonomy.species_of(species) == species
 
-  prove species < taxonomy.size() and taxonomy.node(species).name.rank == "species"
-  prove is_within(taxonomy.tree, species, species)
-
   outer = taxonomy.species_of(species) else return
   within_is_transitive(taxonomy.tree, taxon, species, outer)
 }
