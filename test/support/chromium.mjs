@@ -50,7 +50,8 @@ async function launch() {
 // Runs a check on the page, and then ends the script. It fails if that takes over five minutes.
 export async function withPage(width, height, check) {
   setTimeout(() => { throw new Error("The page has stopped responding."); }, 300_000);
-  await once(createServer(serve).listen(process.env.PORT, "127.0.0.1"), "listening");
+  const server = createServer(serve).listen(0, "127.0.0.1");
+  await once(server, "listening");
   const send = await launch();
   await send("Emulation.setDeviceMetricsOverride", { width, height, deviceScaleFactor: 1, mobile: false });
 
@@ -61,7 +62,7 @@ export async function withPage(width, height, check) {
   }
 
   async function visit() {
-    await send("Page.navigate", { url: process.env.URL });
+    await send("Page.navigate", { url: `http://127.0.0.1:${server.address().port}/` });
     while (!(await run(() => document.querySelector(".river") !== null))) await painted();
   }
 
