@@ -15,7 +15,9 @@ live beads = string_beads(state.study, state.report, @layout)
 
 live lit = trail_of(focus.selection) else Set()
 live dots_trails = can_be_dotted(@layout, @lit.keys())
-live dots_exclusions = can_be_dotted(@layout, @layout.stops.keys().filter(taxon => is_excluded(taxon)))
+
+live dots_exclusions =
+  can_be_dotted(@layout, @layout.stops.keys().filter(taxon => is_excluded(taxon)))
 
 fn is_excluded(taxon: Taxon) -> Bool { not state.study.exclusions_over(taxon).is_empty() }
 
@@ -63,7 +65,11 @@ pub view River() {
           <Channel taxon={taxon} stop={stop}/>
         }
         for taxon in @lit {
-          <path class="trail" class.dotted={@dots_trails} d={@layout.channel(@layout.stops[taxon])}/>
+          <path
+            class="trail"
+            class.dotted={@dots_trails}
+            d={@layout.channel(@layout.stops[taxon])}
+          />
         }
         for taxon in @layout.stops.keys().sorted() key state.study.taxonomy.node(taxon).key {
           <Station taxon={taxon} stop={@layout.stops[taxon]}/>
