@@ -1,20 +1,10 @@
 import ./region { region_of }
-import ./settling { small_tree }
+import ./small_tree { family, genus, grayling, matches_of, otter, salmon, small_tree, trout, usual }
 import ./tree { root }
-
-const family = 1
-const genus = 2
-const trout = 3
-const salmon = 4
-const grayling = 5
-const otter = 6
-
-const usual = Closeness { min_score: 97, margin: 1 }
 
 // Returns the outcome, and the taxa of the decisive matches.
 fn place_scores(scores: [(Taxon, Score)], excluded: [Taxon]) -> (Outcome, List<Taxon>) {
-  matches = scores.map(((taxon, score)) => Match { taxon, score })
-  placement = place(small_tree(), excluded, Region(), matches, usual)
+  placement = place(small_tree(), excluded, Region(), matches_of(scores), usual)
   (placement.outcome, placement.decisive.map(hit => hit.taxon))
 }
 
@@ -56,8 +46,7 @@ test "a sequence that settles nowhere says why" {
 
 // The checklist covers all life.
 fn place_listed(scores: [(Taxon, Score)], named: [Taxon], excluded: [Taxon] = []) -> Placement {
-  matches = scores.map(((taxon, score)) => Match { taxon, score })
-  place(small_tree(), excluded, region_of(small_tree(), named, [root]), matches, usual)
+  place(small_tree(), excluded, region_of(small_tree(), named, [root]), matches_of(scores), usual)
 }
 
 test "a checklist breaks a tie, and says so" {
@@ -99,8 +88,7 @@ test "an exclusion is named where allowing it would let the checklist act" {
 test "two exclusions are named if it takes both to move a sequence" {
   tree = small_tree()
   region = region_of(tree, [trout], [genus])
-  scores: List<(Taxon, Score)> = [(salmon, 100), (grayling, 99), (trout, 99), (otter, 98.5)]
-  matches = scores.map(((taxon, score)) => Match { taxon, score })
+  matches = matches_of([(salmon, 100), (grayling, 99), (trout, 99), (otter, 98.5)])
   expect place(tree, [], region, matches, usual).outcome == :settled(root)
   for alone in [trout, otter] {
     expect place(tree, [alone], region, matches, usual).outcome == :settled(family)

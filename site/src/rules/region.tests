@@ -1,12 +1,5 @@
-import ./settling { small_tree }
+import ./small_tree { family, genus, grayling, otter, salmon, small_tree, trout }
 import ./tree { root }
-
-const family = 1
-const genus = 2
-const trout = 3
-const salmon = 4
-const grayling = 5
-const otter = 6
 
 // Returns the expected taxa, and then the unexpected.
 fn divide(named: [Taxon], covered: [Taxon]) -> (List<Taxon>, List<Taxon>) {

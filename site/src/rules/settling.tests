@@ -1,23 +1,8 @@
+import ./small_tree { family, genus, grayling, matches_of, otter, salmon, small_tree, trout, usual }
 import ./tree { root }
 
-// The root has two families. One has a genus of two species, and a third species beside it.
-const family = 1
-const genus = 2
-const trout = 3
-const salmon = 4
-const grayling = 5
-const otter = 6
-
-pub fn small_tree() -> Tree {
-  var tree = Tree()
-  for parent in [root, family, genus, genus, family, root] { _ = tree.add(parent) }
-  tree
-}
-
-const usual = Closeness { min_score: 97, margin: 1 }
-
 fn settle_scores(scores: [(Taxon, Score)]) -> Taxon? {
-  settle(small_tree(), scores.map(((taxon, score)) => Match { taxon, score }), usual)
+  settle(small_tree(), matches_of(scores), usual)
 }
 
 test "a sequence settles at the deepest taxon that holds its close matches" {
