@@ -1,23 +1,16 @@
 // What a checklist does to the page. It names Salmo trutta and Cottus gobio, and covers All life,
 // unless a test says otherwise.
-import test_tabs { BrowserTab, css, open_tab }
+import test_tabs { BrowserTab, css }
 import ./app
 import ./steps {
-  add_checklist, balance, download, listed, paste_survey, pick, rule_out, salmonids, set,
-  table_rows,
+  add_checklist, balance, download, listed, open_survey, pick, rule_out, set, table_rows,
 }
+import ./surveys { matching, salmonids, survey_of, tie }
 
 with test_tabs
 
-// Sequence a has 500 reads in the river, and these matches.
-fn open_matching(matches: [Str]) -> BrowserTab {
-  tab = open_tab("/")
-  paste_survey(tab, matches.map(hit => "a,{hit}").join("\n"), classification: salmonids)
-  tab
-}
-
 fn open_listed(matches: [Str]) -> BrowserTab {
-  tab = open_matching(matches)
+  tab = open_survey(matching(matches))
   add_checklist(tab)
   tab
 }
@@ -27,10 +20,8 @@ fn place(tab: BrowserTab) -> Text? {
   tab.attribute(css(".station.wet [role='button']"), "aria-label")
 }
 
-const tie = ["Salmo trutta,100", "Salmo salar,100"]
-
 test "a tie that the checklist breaks says so in the tree, the lists and the details" {
-  tab = open_matching(tie)
+  tab = open_survey(matching(tie))
   expect place(tab) == "Salmo, 500 reads"
   add_checklist(tab)
   expect place(tab) == "Salmo trutta, 500 reads, depends on the checklist"
@@ -52,7 +43,7 @@ fn spreadsheets(tab: BrowserTab) -> List<Text> {
 }
 
 test "the downloads have the checklist until it's undone, and it outlasts Redo and a reload" {
-  tab = open_matching(tie)
+  tab = open_survey(matching(tie))
   before = spreadsheets(tab)
   add_checklist(tab)
   lines = spreadsheets(tab)
@@ -108,7 +99,7 @@ test "a list that's narrowed to newcomers is whole again once the checklist goes
 }
 
 test "a checklist can move a sequence up" {
-  tab = open_matching(["Salmo salar,100", "Salmo trutta,99", "Cottus gobio,98.5"])
+  tab = open_survey(matching(["Salmo salar,100", "Salmo trutta,99", "Cottus gobio,98.5"]))
   expect place(tab) == "Salmo, 500 reads"
   add_checklist(tab)
   expect place(tab) == "All life, 500 reads, depends on the checklist"
@@ -126,19 +117,19 @@ test "a group that isn't covered is left alone" {
     ("Cottus gobio,100", "Cottus, 500 reads"),
     ("Oncorhynchus mykiss,100", "All life, 500 reads, not on the checklist"),
   )
-  tab = open_matching(["Cottus perifretum,100", rival])
+  tab = open_survey(matching(["Cottus perifretum,100", rival]))
   add_checklist(tab, group: "Salmonidae")
   expect place(tab) == label
 }
 
 test "all that's inside a listed genus is expected" {
-  tab = open_matching(tie)
+  tab = open_survey(matching(tie))
   add_checklist(tab, names: "Salmo", group: "Salmonidae")
   expect place(tab) == "Salmo, 500 reads"
 }
 
 test "a newcomer is flagged until she moves it into a listed genus" {
-  tab = open_matching(["Oncorhynchus mykiss,100"])
+  tab = open_survey(matching(["Oncorhynchus mykiss,100"]))
   add_checklist(tab, names: "Salmo", group: "Salmonidae")
   expect place(tab) == "Oncorhynchus mykiss, 500 reads, not on the checklist"
   pick(tab, "Oncorhynchus mykiss")
@@ -169,12 +160,12 @@ test "her own exclusion applies to an expected species, and is named" {
 }
 
 test "a newcomer from the laboratory doesn't look clean" {
-  tab = open_tab("/")
-  paste_survey(
-    tab,
-    "a,Salmo salar,100\nb,Salmo trutta,100\nb,Salmo salar,100",
-    counts: "id,River,Blank\na,500,0\nb,0,400",
-    classification: salmonids,
+  tab = open_survey(
+    survey_of(
+      "a,Salmo salar,100\nb,Salmo trutta,100\nb,Salmo salar,100",
+      counts: "id,River,Blank\na,500,0\nb,0,400",
+      classification: salmonids,
+    )
   )
   add_checklist(tab)
   tab.click("Species list")

@@ -4,8 +4,8 @@ import random { Rng }
 import test_tabs { BrowserTab, css, open_tab, role }
 import ./app
 import ./focus { Tab }
-import ./input/survey { Source }
-import ./steps { download, field, fish, one_sequence, paste_survey, table_rows }
+import ./steps { download, edit_table, open_survey, paste_survey, table_rows }
+import ./surveys { survey_of }
 
 with test_tabs
 
@@ -15,24 +15,13 @@ fn is_recorded_unconfirmed(tab: BrowserTab) -> Bool {
   download(tab, "Thresholds and decisions (text)").any(line => line.contains("unconfirmed"))
 }
 
-fn edit_counts(tab: BrowserTab, counts: Str) {
-  tab.click(css(".masthead .primary"))
-  tab.type(field("Read counts"), counts)
-  tab.click("Settle the reads")
-}
-
-fn open_misnamed() -> BrowserTab {
-  tab = open_tab("/")
-  paste_survey(
-    tab,
-    "a,Salmo trutta,100\nb,Cottus gobio,100",
-    counts: "id,River,Blankenese,NegCtrl,Field blank\na,500,700,0,0\nb,0,0,40,0",
-  )
-  tab
-}
+const misnamed = survey_of(
+  "a,Salmo trutta,100\nb,Cottus gobio,100",
+  counts: "id,River,Blankenese,NegCtrl,Field blank\na,500,700,0,0\nb,0,0,40,0",
+)
 
 test "the guessed blanks are named on every tab, and the record says that they're unconfirmed" {
-  tab = open_misnamed()
+  tab = open_survey(misnamed)
   for each_tab in Tab.all {
     tab.click(role(:tab, each_tab.title))
     expect notice(tab)
@@ -43,7 +32,7 @@ test "the guessed blanks are named on every tab, and the record says that they'r
 }
 
 test "she mends the guess and confirms it, which lasts until there's a new sample" {
-  tab = open_misnamed()
+  tab = open_survey(misnamed)
   tab.click("Check the samples")
   tab.click("Blankenese is a blank control")
   tab.click("NegCtrl is a blank control")
@@ -56,19 +45,22 @@ test "she mends the guess and confirms it, which lasts until there's a new sampl
     == ["Salmo trutta Species 1,200", "Cottus gobio Only in blanks 0 40 reads in blanks"]
   tab.reload()
   expect notice(tab) == []
-  edit_counts(tab, "id,River,Blankenese,NegCtrl,Field blank,Weir\na,500,700,0,0,9\nb,0,0,40,0,0")
+  edit_table(
+    tab,
+    "Read counts",
+    "id,River,Blankenese,NegCtrl,Field blank,Weir\na,500,700,0,0,9\nb,0,0,40,0,0",
+  )
   expect notice(tab)
     == ["Taken for blank controls: NegCtrl, Field blank. There are 3 other samples."]
 }
 
 test "the notice says so if no sample is taken for a blank" {
-  tab = open_tab("/")
-  paste_survey(tab, "a,Salmo trutta,100", counts: "id,NegCtrl\na,40")
+  tab = open_survey(survey_of("a,Salmo trutta,100", counts: "id,NegCtrl\na,40"))
   expect notice(tab) == ["No sample is taken for a blank control. There is 1 other sample."]
 }
 
 test "confirming is one step for undo" {
-  tab = open_misnamed()
+  tab = open_survey(misnamed)
   tab.click("Confirm the blanks")
   tab.press("control+z")
   expect notice(tab).size == 1
@@ -83,7 +75,7 @@ test "the example needs no confirming" {
 
 test "work that was saved before there was confirming needs it, though she marked every sample" {
   tab = open_tab("/")
-  source = Source { classification: fish, matches: "a,Salmo trutta,100", counts: one_sequence }
+  source = survey_of("a,Salmo trutta,100")
   tab.store(:local, "source", json.encode(source))
   tab.store(:local, "choices", `{"blanks":{"River":true,"Blank":false}}`)
   tab.reload()
@@ -92,11 +84,11 @@ test "work that was saved before there was confirming needs it, though she marke
 }
 
 test "a sample that leaves the data is a new one when it comes back" {
-  tab = open_misnamed()
+  tab = open_survey(misnamed)
   tab.click("Confirm the blanks")
-  edit_counts(tab, "id,Field blank,River\na,0,500")
+  edit_table(tab, "Read counts", "id,Field blank,River\na,0,500")
   expect notice(tab) == []
-  edit_counts(tab, "id,Field blank,River,NegCtrl\na,0,500,3")
+  edit_table(tab, "Read counts", "id,Field blank,River,NegCtrl\na,0,500,3")
   expect notice(tab) != [] and is_recorded_unconfirmed(tab)
 }
 
@@ -125,11 +117,11 @@ fn perform(tab: BrowserTab, edit session: Session, step: Step, edit rng: Rng) {
   counts = "id,{samples.join(",")}\na{",{rng.below(1_000_000)}".repeat(samples.size)}"
   match step {
     :new_data => {
-      paste_survey(tab, "a,Salmo trutta,100", counts: counts)
+      paste_survey(tab, survey_of("a,Salmo trutta,100", counts: counts))
       session.record(Work { samples })
     }
     :data_with_decisions => {
-      edit_counts(tab, counts)
+      edit_table(tab, "Read counts", counts)
       session.record(Work { samples, confirmed: work.confirmed.filter(it => samples.has(it)) })
     }
     :example if not work.samples.is_empty() => {

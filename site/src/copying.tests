@@ -1,9 +1,10 @@
 // "Copy the species", on a survey where a is a trout, b is a bullhead and c could be either Salmo.
-import test_tabs { BrowserTab, css, open_tab }
+import test_tabs { BrowserTab, css }
 import ./app
 import ./copier { Copier }
+import ./input/survey { Source }
 import ./steps {
-  add_checklist, copy_lines, last_notice, move, paste_survey, rule_out, set, table_rows,
+  add_checklist, copy_lines, last_notice, move, open_species_list, rule_out, set, table_rows,
 }
 
 with test_tabs
@@ -20,30 +21,19 @@ const both_species: List<Text> = [
   "Salmo trutta (brown trout): 1,500 reads",
 ]
 
-fn open_survey(
-  matches: Str = hits,
-  counts: Str = reads,
-  classification: Str = species,
-) -> BrowserTab {
-  tab = open_tab("/")
-  paste_survey(
-    tab,
-    matches,
-    counts: "id,Upper,Lower,Blank\n{counts}",
-    classification: classification,
-  )
-  tab.click("Species list")
-  tab
+// The counts are for the samples Upper, Lower and Blank.
+fn stream(matches: Str = hits, counts: Str = reads, classification: Str = species) -> Source {
+  Source { classification, matches, counts: "id,Upper,Lower,Blank\n{counts}" }
 }
 
 test "the species are copied, and the page says how many" {
-  tab = open_survey()
+  tab = open_species_list(stream())
   expect copy_lines(tab) == both_species
   expect last_notice(tab) == "Copied 2 species. ×"
 }
 
 test "the list covers the sample shown, and Undo passes over the copying" {
-  tab = open_survey()
+  tab = open_species_list(stream())
   tab.type("Samples shown", "Lower")
   expect copy_lines(tab) == ["1 species in Lower", "Salmo trutta (brown trout): 300 reads"]
   expect last_notice(tab) == "Copied 1 species. ×"
@@ -66,7 +56,7 @@ fn work(tab: BrowserTab) -> (List<Text?>, List<Text>, Bool) {
 }
 
 test "copying leaves what's saved, the table and Redo as they were" {
-  tab = open_survey()
+  tab = open_species_list(stream())
   set(tab, "Minimum reads", "1")
   tab.click("Undo")
   before = work(tab)
@@ -76,9 +66,11 @@ test "copying leaves what's saved, the table and Redo as they were" {
 }
 
 test "traces are noted, and a species that's only in a blank is copied only from that blank" {
-  tab = open_survey(
-    matches: "{hits}\nd,Salmo salar,100",
-    counts: "a,1200,300,0\nb,40,1,3\nc,70,0,5\nd,0,0,20",
+  tab = open_species_list(
+    stream(
+      matches: "{hits}\nd,Salmo salar,100",
+      counts: "a,1200,300,0\nb,40,1,3\nc,70,0,5\nd,0,0,20",
+    )
   )
   expect copy_lines(tab) == [
     "2 species in all samples but blanks",
@@ -91,7 +83,7 @@ test "traces are noted, and a species that's only in a blank is copied only from
 }
 
 test "a synonym has a line until it's moved into its species" {
-  tab = open_survey(matches: "{hits}\ne,Salmo fario,100", counts: "{reads}\ne,25,0,2")
+  tab = open_species_list(stream(matches: "{hits}\ne,Salmo fario,100", counts: "{reads}\ne,25,0,2"))
   expect copy_lines(tab) == [
     "3 species in all samples but blanks",
     "Cottus gobio (bullhead): 40 reads",
@@ -110,10 +102,12 @@ test "a synonym has a line until it's moved into its species" {
 
 test "the table's pages, sorting, search and filter make no difference" {
   more = List.filled_by(30, i => "Species{i.zero_pad(2)}")
-  tab = open_survey(
-    matches: hits + more.map(name => "\n{name},{name},100").join(""),
-    counts: reads + more.map(name => "\n{name},50,0,0").join(""),
-    classification: species + more.map(name => "\nOthers;s__{name}").join(""),
+  tab = open_species_list(
+    stream(
+      matches: hits + more.map(name => "\n{name},{name},100").join(""),
+      counts: reads + more.map(name => "\n{name},50,0,0").join(""),
+      classification: species + more.map(name => "\nOthers;s__{name}").join(""),
+    )
   )
   whole = [Text("32 species in all samples but blanks")].list()
     + both_species[1..]
@@ -133,7 +127,9 @@ test "the table's pages, sorting, search and filter make no difference" {
 }
 
 test "with no species named, the button is disabled" {
-  tab = open_survey(matches: "c,Salmo trutta,100\nc,Salmo salar,100", counts: "c,70,0,0")
+  tab = open_species_list(
+    stream(matches: "c,Salmo trutta,100\nc,Salmo salar,100", counts: "c,70,0,0")
+  )
   expect table_rows(tab).size == 1 and tab.is_disabled("Copy the species")
 }
 
@@ -144,14 +140,14 @@ Refusing is Copier {
 }
 
 test "the page says so if the browser refuses" with Copier = Refusing {} {
-  tab = open_survey()
+  tab = open_species_list(stream())
   tab.click("Copy the species")
   expect last_notice(tab) == "The list couldn't be copied, since the browser refused. ×"
   expect not tab.has_text(css("body"), "Copied")
 }
 
 test "a line that depends on an exclusion says so, and no other does" {
-  tab = open_survey()
+  tab = open_species_list(stream())
   tab.click("Tree")
   rule_out(tab, "Salmo salar")
   tab.click("Species list")
@@ -162,7 +158,7 @@ test "a line that depends on an exclusion says so, and no other does" {
 }
 
 test "so does one that depends on the checklist, even with the table narrowed to newcomers" {
-  tab = open_survey()
+  tab = open_species_list(stream())
   add_checklist(tab, names: "Salmo trutta")
   tab.click("Only taxa not on the checklist")
   expect table_rows(tab).size == 1
@@ -174,10 +170,12 @@ test "so does one that depends on the checklist, even with the table narrowed to
 
 test "a species with no row of its own is possibly in blanks if a tie there matches it" {
   (matches, note) = each(("b,Canis lupus,100\n", ", possibly in blanks"), ("", ""))
-  tab = open_survey(
-    matches: "a,Canis lupus familiaris,100\n{matches}b,Canis aureus,100",
-    counts: "a,900,0,0\nb,0,0,1",
-    classification: "Canis;Canis lupus;Canis lupus familiaris\nCanis;Canis aureus",
+  tab = open_species_list(
+    stream(
+      matches: "a,Canis lupus familiaris,100\n{matches}b,Canis aureus,100",
+      counts: "a,900,0,0\nb,0,0,1",
+      classification: "Canis;Canis lupus;Canis lupus familiaris\nCanis;Canis aureus",
+    )
   )
   expect copy_lines(tab)[1..] == ["Canis lupus: 900 reads{note}"]
   expect table_rows(tab)[0] == "Canis lupus familiaris Species 900"
@@ -185,10 +183,12 @@ test "a species with no row of its own is possibly in blanks if a tie there matc
 }
 
 test "so is one that has only a synonym's reads, once that's moved into it" {
-  tab = open_survey(
-    matches: "a,Salmo fario,100\nb,Salmo trutta,100\nb,Salmo salar,100",
-    counts: "a,25,0,0\nb,0,0,500",
-    classification: "Salmo;Salmo trutta\nSalmo;Salmo salar",
+  tab = open_species_list(
+    stream(
+      matches: "a,Salmo fario,100\nb,Salmo trutta,100\nb,Salmo salar,100",
+      counts: "a,25,0,0\nb,0,0,500",
+      classification: "Salmo;Salmo trutta\nSalmo;Salmo salar",
+    )
   )
   expect copy_lines(tab)[1..] == ["Salmo fario: 25 reads"]
   tab.click("Tree")

@@ -1,6 +1,7 @@
 import test_tabs { css, open_tab, wait }
 import ./app
-import ./steps { download, listed, paste_survey, pick, rule_out }
+import ./steps { download, listed, open_survey, pick, rule_out }
+import ./surveys { survey_of }
 
 with test_tabs
 
@@ -104,8 +105,7 @@ test "a bead names its sequence, and opens it" {
 test "a long list of matches says how many more there are, and the downloads have them all" {
   set_time_limit(120s)
   names = List.filled_by(230, i => "MN{i}.1")
-  tab = open_tab("/")
-  paste_survey(tab, names.map(name => "a,{name},100").join("\n"))
+  tab = open_survey(survey_of(names.map(name => "a,{name},100").join("\n")))
   tab.click(css("[aria-label='Still ambiguous'] button"))
   expect tab.count(css(".trail")) == 230 and tab.count(css(".trail.dotted")) == 0
   for title in ["Close matches", "Matches"] {

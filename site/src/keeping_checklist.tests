@@ -2,16 +2,11 @@
 import test_tabs { BrowserTab, css, open_tab }
 import ./app
 import ./steps {
-  add_checklist, cover, download, field, listed, paste_survey, pick, river, salmonids,
+  add_checklist, cover, download, edit_table, field, open_survey, paste_survey, pick, river,
 }
+import ./surveys { matching, salmonids, survey_of, tie }
 
 with test_tabs
-
-fn open_tie() -> BrowserTab {
-  tab = open_tab("/")
-  paste_survey(tab, "a,Salmo trutta,100\na,Salmo salar,100", classification: salmonids)
-  tab
-}
 
 fn entry(tab: BrowserTab) -> List<Text> { tab.texts(css("li.checklist p")) }
 
@@ -19,14 +14,8 @@ fn preview(tab: BrowserTab) -> List<Text> { tab.texts(css("dialog .listing p")) 
 
 fn newest_notice(tab: BrowserTab) -> Text { tab.texts(css(".toast"))[0] }
 
-fn load_classification(tab: BrowserTab, classification: Str) {
-  tab.click("Edit your data")
-  tab.type(field("Classification"), classification)
-  tab.click("Settle the reads")
-}
-
 test "applying, editing and removing are each one step for Undo, and say what moved" {
-  tab = open_tie()
+  tab = open_survey(matching(tie))
   add_checklist(tab)
   expect entry(tab) == ["Checklist Upper river", "Covers All life", "2 taxa found"]
   expect tab.count(css("[aria-label='Your decisions'] li")) == 1
@@ -63,7 +52,7 @@ const untidy = """
   """
 
 test "the names that weren't found are always shown, and are looked up afresh in new data" {
-  tab = open_tie()
+  tab = open_survey(matching(tie))
   tab.add_file("fishes.csv", "text/csv", untidy.bytes)
   tab.click("Add a checklist")
   tab.drop_files(field("Names"), ["fishes.csv"])
@@ -77,7 +66,7 @@ test "the names that weren't found are always shown, and are looked up afresh in
   pick(tab, "Salmo salar")
   expect tab.has_text(css(".presence"), "Unexpected")
 
-  load_classification(tab, "{salmonids}\nSalmonidae;Thymallus;Thymallus thymallus")
+  edit_table(tab, "Classification", "{salmonids}\nSalmonidae;Thymallus;Thymallus thymallus")
   expect entry(tab)[2..] == ["4 taxa found", "1 name not found: Salmo salr"]
   tab.click("Classification")
   tab.click(css(".entry .latin", text: "Thymallus thymallus"))
@@ -85,7 +74,7 @@ test "the names that weren't found are always shown, and are looked up afresh in
 }
 
 test "a checklist with no name found, or no group, or a stray quotation mark, is refused" {
-  tab = open_tie()
+  tab = open_survey(matching(tie))
   add_checklist(tab, names: "Salmo salr")
   expect tab.texts(css("dialog .alert"))
     == ["A checklist needs at least one name that's in the tree."]
@@ -101,18 +90,18 @@ test "a checklist with no name found, or no group, or a stray quotation mark, is
 }
 
 test "a group that new data lacks covers nothing, and the checklist goes with her other decisions" {
-  tab = open_tie()
+  tab = open_survey(matching(tie))
   add_checklist(tab, group: "Salmonidae")
   expect river(tab) == ["Salmo trutta 500"]
-  load_classification(tab, "Salmo;Salmo trutta\nSalmo;Salmo salar")
+  edit_table(tab, "Classification", "Salmo;Salmo trutta\nSalmo;Salmo salar")
   expect river(tab) == ["Salmo 500"]
   expect entry(tab).has("Salmonidae isn't in this data, so it covers nothing.")
-  paste_survey(tab, "a,Salmo trutta,100")
+  paste_survey(tab, survey_of("a,Salmo trutta,100"))
   expect entry(tab) == []
 }
 
 test "Escape keeps a draft, but not Cancel, and not once the checklist has changed" {
-  tab = open_tie()
+  tab = open_survey(matching(tie))
   add_checklist(tab)
   tab.click("Edit the checklist")
   tab.type("Title", "Draft")
@@ -137,5 +126,5 @@ test "only the example offers a checklist to try, which breaks its ties and find
   expect river(tab).has("Cottus gobio 14,490") and river(tab).has("Lampetra 2,370")
   expect tab.texts(css(".station:has(.newcomer) .name")) == ["Thymallus thymallus"]
   expect tab.is_visible("Try it · 2 of 4")  // The first step's tie is already broken.
-  expect not open_tie().is_visible("Try an example checklist")
+  expect not open_survey(matching(tie)).is_visible("Try an example checklist")
 }

@@ -1,24 +1,18 @@
 // Which names the page counts and copies as species.
-import test_tabs { BrowserTab, css, open_tab }
+import test_tabs { BrowserTab, css }
 import ./app
-import ./steps { balance, column, copy_lines, download, paste_survey, table_rows }
+import ./input/survey { Source }
+import ./steps { balance, column, copy_lines, download, open_species_list, table_rows }
 
 with test_tabs
 
-fn open_list(classification: Str, matches: Str, counts: Str) -> BrowserTab {
-  tab = open_tab("/")
-  paste_survey(tab, matches, counts: "id,River\n{counts}", classification: classification)
-  tab.click("Species list")
-  tab
-}
-
 // Each name is the only match of a sequence, which has 50 reads.
-fn open_each(classification: Str, names: [Text]) -> BrowserTab {
-  open_list(
+fn matching_each(classification: Str, names: [Text]) -> Source {
+  Source {
     classification,
-    List.filled_by(names.size, i => "q{i},{names[i]},100").join("\n"),
-    List.filled_by(names.size, i => "q{i},50").join("\n"),
-  )
+    matches: List.filled_by(names.size, i => "q{i},{names[i]},100").join("\n"),
+    counts: "id,River\n" + List.filled_by(names.size, i => "q{i},50").join("\n"),
+  }
 }
 
 fn species_named(tab: BrowserTab) -> List<Text> { tab.texts(css(".species-count b")) }
@@ -32,7 +26,9 @@ test "a placeholder keeps its reads, and is ambiguous" {
   (header, genus, prefix) =
     each(("genus;species\n", "Cottus", ""), ("", "g__Cottus", "s__"), ("", "Cottus", ""))
   names = sculpins + [Text("No hit")]
-  tab = open_each(header + sculpins.map(name => "{genus};{prefix}{name}").join("\n"), names)
+  tab = open_species_list(
+    matching_each(header + sculpins.map(name => "{genus};{prefix}{name}").join("\n"), names)
+  )
   levels = [Text("Species")].list() + List.filled(7, Text("Ambiguous"))
   expect balance(tab) == ["400", "400", "0", "0"] and species_named(tab) == ["1"]
   expect column(tab, 1) == names and column(tab, 2) == levels
@@ -42,9 +38,11 @@ test "a placeholder keeps its reads, and is ambiguous" {
 }
 
 test "part of a word doesn't make a placeholder, and nor does a common name" {
-  tab = open_each(
-    "Gambusia;Gambusia affinis\nNotropis;Notropis nubilus\nSalmo;Salmo trutta (unknown origin)",
-    ["Gambusia affinis", "Notropis nubilus", "Salmo trutta"],
+  tab = open_species_list(
+    matching_each(
+      "Gambusia;Gambusia affinis\nNotropis;Notropis nubilus\nSalmo;Salmo trutta (unknown origin)",
+      ["Gambusia affinis", "Notropis nubilus", "Salmo trutta"],
+    )
   )
   expect species_named(tab) == ["3"]
     and copy_lines(tab)[1..] == [
@@ -55,11 +53,12 @@ test "part of a word doesn't make a placeholder, and nor does a common name" {
 }
 
 test "the species in a complex count on their own, and a tie between them is ambiguous" {
-  tab = open_list(
-    "Lampetra;Lampetra complex;Lampetra planeri\nLampetra;Lampetra complex;Lampetra fluviatilis",
-    "a,Lampetra planeri,100\nb,Lampetra fluviatilis,100\nc,Lampetra planeri,100\nc,Lampetra fluviatilis,100",
-    "a,100\nb,101\nc,50",
-  )
+  tab = open_species_list(Source {
+    classification: "Lampetra;Lampetra complex;Lampetra planeri\nLampetra;Lampetra complex;Lampetra fluviatilis",
+    matches: "a,Lampetra planeri,100\nb,Lampetra fluviatilis,100\nc,Lampetra planeri,100\nc,Lampetra fluviatilis,100",
+    counts: "id,River\na,100\nb,101\nc,50",
+  })
+
   expect species_named(tab) == ["2"]
     and copy_lines(tab) == [
       "2 species in all samples but blanks",
@@ -71,10 +70,12 @@ test "the species in a complex count on their own, and a tie between them is amb
 }
 
 test "a species still holds its synonyms, and a clade that's inside it" {
-  tab = open_each("Salmo;Salmo trutta;Salmo fario\nSalmo;Salmo trutta;Salmo trutta clade A", [
-    "Salmo trutta",
-    "Salmo fario",
-    "Salmo trutta clade A",
-  ])
+  tab = open_species_list(
+    matching_each("Salmo;Salmo trutta;Salmo fario\nSalmo;Salmo trutta;Salmo trutta clade A", [
+      "Salmo trutta",
+      "Salmo fario",
+      "Salmo trutta clade A",
+    ])
+  )
   expect copy_lines(tab) == ["1 species in all samples but blanks", "Salmo trutta: 150 reads"]
 }

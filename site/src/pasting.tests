@@ -1,6 +1,9 @@
 import test_tabs { css, open_tab, role }
 import ./app
-import ./steps { balance, download, field, paste_pond, paste_survey, pick, river, rule_out }
+import ./steps {
+  balance, download, edit_table, field, fill_in, open_survey, paste_survey, pick, river, rule_out,
+}
+import ./surveys { pond, survey_of }
 
 with test_tabs
 
@@ -8,9 +11,7 @@ test "pasted tables replace the example, and undo brings it back" {
   tab = open_tab("/")
   rule_out(tab, "Homo sapiens")
   tab.type("Samples shown", "Mill pool")
-  tab.click("Paste your data")
-  paste_pond(tab)
-  tab.click("Settle the reads")
+  paste_survey(tab, pond)
   expect balance(tab) == ["100", "85", "15", "0"]
   expect river(tab) == ["Lissotriton 60", "Homo sapiens 25"]
   expect tab.is_visible("Homo sapiens, 25 reads, found in blanks")
@@ -23,8 +24,7 @@ test "decisions can be kept, and one that no longer applies says so" {
   tab = open_tab("/")
   rule_out(tab, "Homo sapiens")
   rule_out(tab, "Aves")
-  tab.click("Paste your data")
-  paste_pond(tab)
+  fill_in(tab, pond)
   tab.click("Keep my decisions, thresholds and blanks")
   tab.click("Settle the reads")
   expect balance(tab) == ["100", "60", "15", "25"]
@@ -32,9 +32,7 @@ test "decisions can be kept, and one that no longer applies says so" {
     == ["Ruled out Homo sapiens", "Ruled out Aves", "It isn't in this data, so this does nothing."]
 
   // Mending her own data keeps her decisions unless she says otherwise.
-  tab.click("Edit your data")
-  tab.type(field("Read counts"), "id,Pond\nh1,40")
-  tab.click("Settle the reads")
+  edit_table(tab, "Read counts", "id,Pond\nh1,40")
   expect balance(tab) == ["40", "0", "0", "40"]
 }
 
@@ -80,10 +78,7 @@ test "a file can be dropped on a box, if it's text" {
 
 test "undo and redo swap the data under any view, with something selected" {
   set_time_limit(120s)
-  tab = open_tab("/")
-  tab.click("Paste your data")
-  paste_pond(tab)
-  tab.click("Settle the reads")
+  tab = open_survey(pond)
   pick(tab, "Homo sapiens")
   for title in ["Tree", "Species list", "Sequences", "Samples", "Classification"] {
     tab.click(role(:tab, title))
@@ -96,9 +91,7 @@ test "undo and redo swap the data under any view, with something selected" {
 
 test "with bit scores, a threshold's comma isn't taken for a decimal mark if it may not be one" {
   tab = open_tab("/")
-  tab.click("Paste your data")
-  tab.type(field("Matches"), "ASV01,Salmo trutta,1204\nASV02,Salmo salar,987")
-  tab.click("Settle the reads")
+  edit_table(tab, "Matches", "ASV01,Salmo trutta,1204\nASV02,Salmo salar,987")
   for (typed, shown) in [("1,000", "97"), ("990,5", "990.5"), ("1000", "1000")] {
     tab.type("Minimum score", typed)
     tab.press("enter")
@@ -109,11 +102,8 @@ test "with bit scores, a threshold's comma isn't taken for a decimal mark if it 
 }
 
 test "a match to “Unassigned” is no match" {
-  tab = open_tab("/")
-  paste_survey(
-    tab,
-    "a,Unassigned,100\nb,Cottus gobio,100",
-    counts: "id,River,Blank\na,500,0\nb,300,0",
+  tab = open_survey(
+    survey_of("a,Unassigned,100\nb,Cottus gobio,100", counts: "id,River,Blank\na,500,0\nb,300,0")
   )
   expect balance(tab) == ["800", "300", "500", "0"]
   expect download(tab, "Species by sample (CSV)").filter(line => line.starts_with("Unassigned,"))

@@ -5,15 +5,15 @@ import ./analysis/choices { Choices, Exclusion }
 import ./app
 import ./example/example
 import ./input/survey { Source }
-import ./steps { balance, field, paste_pond, river, rule_out }
+import ./steps {
+  balance, edit_table, field, open_data_dialog, open_survey, paste_survey, river, rule_out,
+}
+import ./surveys { pond }
 
 with test_tabs
 
 test "data and decisions outlast a reload" {
-  tab = open_tab("/")
-  tab.click("Paste your data")
-  paste_pond(tab)
-  tab.click("Settle the reads")
+  tab = open_survey(pond)
   rule_out(tab, "Lissotriton helveticus")
   tab.reload()
   expect tab.is_visible("Lissotriton vulgaris, 60 reads, depends on an exclusion")
@@ -34,9 +34,7 @@ test "two tabs share their decisions, and neither can undo the other's" {
 test "work goes on when it can't be saved, with a warning" {
   tab = open_tab("/")
   tab.set_storage_full(true)
-  tab.click("Paste your data")
-  paste_pond(tab)
-  tab.click("Settle the reads")
+  paste_survey(tab, pond)
   rule_out(tab, "Homo sapiens")
   expect balance(tab) == ["100", "60", "15", "25"]
   expect tab.has_text(css(".page > .alert"), "couldn't save your work")
@@ -55,10 +53,7 @@ test "saved data that's damaged leaves a page that still works" {
 }
 
 test "data that's too large to save leaves the saved study as it was" {
-  tab = open_tab("/")
-  tab.click("Paste your data")
-  paste_pond(tab)
-  tab.click("Settle the reads")
+  tab = open_survey(pond)
   rule_out(tab, "Lissotriton helveticus")
 
   tab.add_file("large.csv", "text/csv", "# {"x".repeat(6_000_000)}\nid,Weir\nASV09,77".bytes)
@@ -82,7 +77,7 @@ type Step = short_data | long_data | longer_data | decide | undo | redo
 fn load_counts(tab: BrowserTab, reads: Int, padding: Int) {
   counts = "# {"x".repeat(padding)}\nid,Weir\nASV01,{reads}"
   tab.add_file("{reads}.csv", "text/csv", counts.bytes)
-  tab.click(css(".masthead .primary"))
+  open_data_dialog(tab)
   tab.click("Fill in the example")
   tab.drop_files(field("Read counts"), ["{reads}.csv"])
   tab.click("Settle the reads")
@@ -136,9 +131,7 @@ test "saved tables that the page now refuses say what to mend" {
   tab.store(:local, "source", json.encode(source))
   tab.reload()
   expect tab.has_text(css(".page"), "Matches, line 1: “NA” isn't a score.")
-  tab.click("Edit your data")
-  tab.type(field("Matches"), "a,B,100")
-  tab.click("Settle the reads")
+  edit_table(tab, "Matches", "a,B,100")
   expect river(tab) == ["B 50"] and tab.count(css(".page > .alert")) == 0
 }
 

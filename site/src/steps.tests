@@ -1,5 +1,6 @@
-// What the page tests share.
-import test_tabs { BrowserTab, css, role, wait }
+// The steps that the page tests share. The tables that they paste are in surveys.tests.
+import test_tabs { BrowserTab, css, open_tab, role, wait }
+import ./input/survey { Source }
 
 // Returns the total, and then the assigned, unassigned and filtered reads.
 pub fn balance(tab: BrowserTab) -> List<Text> { tab.texts(css(".balance :is(.total, .figure) b")) }
@@ -41,38 +42,41 @@ pub fn table_rows(tab: BrowserTab) -> List<Text> {
 
 pub fn field(label: Str) -> Text { css("textarea[aria-label='{label}']") }
 
-// Fills the open dialog with a pond that has 100 reads. Of those, 60 could be either newt.
-pub fn paste_pond(tab: BrowserTab) {
+// The button is "Paste your data" on the example, and "Edit your data" on her own.
+pub fn open_data_dialog(tab: BrowserTab) { tab.click(css(".masthead .primary")) }
+
+// Leaves the dialog open on these tables.
+pub fn fill_in(tab: BrowserTab, source: Source) {
+  open_data_dialog(tab)
   tab.click("Clear all")
-  tab.paste(
-    field("Classification"),
-    "g__Lissotriton; s__vulgaris\ng__Lissotriton; s__helveticus\ng__Homo; s__sapiens",
-  )
-  tab.paste(
-    field("Matches"),
-    "n1\tLissotriton_vulgaris\t100\nn1\tLissotriton_helveticus\t99.5\nh1\tHomo_sapiens\t100\nn9\tHomo_sapiens\t99",
-  )
-  tab.paste(field("Read counts"), "id\tPond\tNEG\nn1\t60\t0\nh1\t25\t3\nx1\t15\t0")
+  tab.paste(field("Classification"), source.classification)
+  tab.paste(field("Matches"), source.matches)
+  tab.paste(field("Read counts"), source.counts)
 }
 
-pub const fish =
-  "Salmo;Salmo trutta\nSalmo;Salmo salar\nSalmo;Salmo marmoratus\nCottus;Cottus gobio"
-
-pub const one_sequence = "id,River,Blank\na,500,0"
-
 // Replaces the data, and keeps none of the decisions.
-pub fn paste_survey(
-  tab: BrowserTab,
-  matches: Str,
-  counts: Str = one_sequence,
-  classification: Str = fish,
-) {
-  tab.click(css(".masthead .primary"))
-  tab.click("Clear all")
-  tab.paste(field("Classification"), classification)
-  tab.paste(field("Matches"), matches)
-  tab.paste(field("Read counts"), counts)
+pub fn paste_survey(tab: BrowserTab, source: Source) {
+  fill_in(tab, source)
   tab.click("Settle the reads")
+}
+
+// Replaces one table. The decisions are kept, unless they were made on the example.
+pub fn edit_table(tab: BrowserTab, title: Str, text: Str) {
+  open_data_dialog(tab)
+  tab.type(field(title), text)
+  tab.click("Settle the reads")
+}
+
+pub fn open_survey(source: Source) -> BrowserTab {
+  tab = open_tab("/")
+  paste_survey(tab, source)
+  tab
+}
+
+pub fn open_species_list(source: Source) -> BrowserTab {
+  tab = open_survey(source)
+  tab.click("Species list")
+  tab
 }
 
 pub fn set(tab: BrowserTab, label: Str, text: Str) {
@@ -88,15 +92,6 @@ pub fn download(tab: BrowserTab, item: Str) -> List<Text> {
   file = tab.downloads().get(earlier) else panic("nothing was downloaded")
   file.text().lines().map(line => Text(line))
 }
-
-pub const salmonids = """
-  Salmonidae;Salmo;Salmo trutta
-  Salmonidae;Salmo;Salmo salar
-  Salmonidae;Oncorhynchus;Oncorhynchus mykiss
-  Salmonidae;Oncorhynchus;Oncorhynchus clarkii
-  Cottidae;Cottus;Cottus gobio
-  Cottidae;Cottus;Cottus perifretum
-  """
 
 pub fn cover(tab: BrowserTab, group: Str) {
   tab.type("Groups that it covers", group)

@@ -1,23 +1,18 @@
 // Reads in a blank that settled somewhere else, but may be from a taxon that's listed.
-import test_tabs { BrowserTab, css, open_tab }
+import test_tabs { css }
 import ./app
-import ./steps { balance, download, paste_survey, pick, rule_out, table_rows }
+import ./steps { balance, download, open_species_list, open_survey, pick, rule_out, table_rows }
+import ./surveys { survey_of }
 
 with test_tabs
 
-fn open_tied_blank() -> BrowserTab {
-  tab = open_tab("/")
-  paste_survey(
-    tab,
-    "a,Salmo trutta,100\nb,Salmo trutta,100\nb,Salmo salar,100\nc,Salmo marmoratus,100",
-    counts: "id,River,Blank\na,500,0\nb,0,400\nc,200,0",
-  )
-  tab
-}
+const tied_blank = survey_of(
+  "a,Salmo trutta,100\nb,Salmo trutta,100\nb,Salmo salar,100\nc,Salmo marmoratus,100",
+  counts: "id,River,Blank\na,500,0\nb,0,400\nc,200,0",
+)
 
 test "a tie in a blank is a possible trace of the species that it matches, and of no other" {
-  tab = open_tied_blank()
-  tab.click("Species list")
+  tab = open_species_list(tied_blank)
   expect table_rows(tab) == [
     "Salmo trutta Species 500 Possible trace: 400 reads in blanks, settled elsewhere",
     "Salmo marmoratus Species 200",
@@ -27,7 +22,7 @@ test "a tie in a blank is a possible trace of the species that it matches, and o
 }
 
 test "a possible trace is in the taxon's details, and has its own column in the download" {
-  tab = open_tied_blank()
+  tab = open_survey(tied_blank)
   pick(tab, "Salmo trutta")
   expect tab.texts(css(".inspector > .caveat"))
     == ["Possible trace: 400 reads in blanks, settled elsewhere"]
@@ -43,7 +38,7 @@ test "a possible trace is in the taxon's details, and has its own column in the 
 }
 
 test "a possible trace becomes a trace once its sequence settles there" {
-  tab = open_tied_blank()
+  tab = open_survey(tied_blank)
   rule_out(tab, "Salmo salar")
   tab.click("Species list")
   expect table_rows(tab) == [
@@ -53,14 +48,13 @@ test "a possible trace becomes a trace once its sequence settles there" {
 }
 
 test "one read of a subspecies in a blank is a possible trace of its species" {
-  tab = open_tab("/")
-  paste_survey(
-    tab,
-    "a,Canis lupus,100\nb,Canis lupus familiaris,100",
-    counts: "id,River,Blank\na,500,0\nb,0,1",
-    classification: "Canis;Canis lupus;Canis lupus familiaris",
+  tab = open_species_list(
+    survey_of(
+      "a,Canis lupus,100\nb,Canis lupus familiaris,100",
+      counts: "id,River,Blank\na,500,0\nb,0,1",
+      classification: "Canis;Canis lupus;Canis lupus familiaris",
+    )
   )
-  tab.click("Species list")
   expect table_rows(tab) == [
     "Canis lupus Species 500 Possible trace: 1 read in blanks, settled elsewhere",
     "Canis lupus familiaris Only in blanks 0 1 read in blanks",
