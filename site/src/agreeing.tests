@@ -1,21 +1,16 @@
 // Reads back each view of a drawn survey, and compares it with the model. The marks of rule 3 are
 // compared exactly, so one that's missing fails, and so does one that shouldn't be there.
-import json
-import test_tabs { BrowserTab, css, open_blank_tab, role }
+import test_tabs { BrowserTab, css, role }
 import ./analysis/cases { few_cases, model_of }
 import ./analysis/downloads { read_back, sequences_in_model, species_in_model }
 import ./analysis/model { Listed, Model, Sampled, in_brief, pasted_reads, samples, top }
 import ./app
-import ./steps { balance, listed, pick, table_rows }
+import ./steps { balance, download_text, listed, open_saved, pick, table_rows }
 
 with test_tabs
 
 fn open_case(model: Model) -> BrowserTab {
-  tab = open_blank_tab()
-  tab.store(:local, "source", json.encode(model.case.source()))
-  tab.store(:local, "choices", json.encode(model.choices()))
-  tab.visit("/")
-  tab
+  open_saved(source: model.case.source(), choices: model.choices())
 }
 
 // Runs a check on all the samples but blanks, and then on each sample by itself.
@@ -249,16 +244,11 @@ test "the inspector agrees with the model about each sequence, and about those r
   }
 }
 
-fn download(tab: BrowserTab, item: Str) -> List<List<Text>> {
-  tab.click("Download")
-  tab.click(item)
-  read_back((tab.downloads().last() else panic("nothing was downloaded")).text())
-}
-
 test "the downloads agree with the model, whichever sample is shown" {
   model = model_of(each(few_cases))
   tab = open_case(model)
   tab.type("Samples shown", "Pool")
-  expect download(tab, "Species by sample (CSV)").sorted() == species_in_model(model)
-  expect download(tab, "Every sequence (CSV)") == sequences_in_model(model)
+  expect read_back(download_text(tab, "Species by sample (CSV)")).sorted()
+    == species_in_model(model)
+  expect read_back(download_text(tab, "Every sequence (CSV)")) == sequences_in_model(model)
 }

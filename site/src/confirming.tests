@@ -4,7 +4,7 @@ import random { Rng }
 import test_tabs { BrowserTab, css, open_tab, role }
 import ./app
 import ./focus { Tab }
-import ./steps { download, edit_table, open_survey, paste_survey, table_rows }
+import ./steps { download, edit_table, open_saved_json, open_survey, paste_survey, table_rows }
 import ./surveys { survey_of }
 
 with test_tabs
@@ -74,11 +74,10 @@ test "the example needs no confirming" {
 }
 
 test "work that was saved before there was confirming needs it, though she marked every sample" {
-  tab = open_tab("/")
-  source = survey_of("a,Salmo trutta,100")
-  tab.store(:local, "source", json.encode(source))
-  tab.store(:local, "choices", `{"blanks":{"River":true,"Blank":false}}`)
-  tab.reload()
+  tab = open_saved_json(
+    source: json.encode(survey_of("a,Salmo trutta,100")),
+    choices: `{"blanks":{"River":true,"Blank":false}}`,
+  )
   expect notice(tab) == ["Taken for blank controls: River. There is 1 other sample."]
   expect tab.count(css(".page > .alert")) == 0
 }

@@ -1,8 +1,7 @@
-import json
-import test_tabs { BrowserTab, css, open_tab, wait }
+import test_tabs { css, open_tab, wait }
 import ./analysis/choices { Choices, Correction }
 import ./app
-import ./steps { balance, last_notice, move, pick, river, rule_out }
+import ./steps { balance, last_notice, move, open_saved, pick, river, rule_out }
 
 with test_tabs
 
@@ -70,9 +69,7 @@ fn corrected_in_outline(corrections: [(Text, Text)]) -> List<Text> {
     choices.corrections[name] = Correction { name, parent, parent_name: parent }
   }
 
-  tab = open_tab("/")
-  tab.store(:local, "choices", json.encode(choices))
-  tab.reload()
+  tab = open_saved(choices: choices)
   tab.click("Classification")
   tab.texts(css(".entry:has(.badge:not(.warning)) .latin"))
 }

@@ -2,7 +2,8 @@
 import test_tabs { BrowserTab, css, open_tab }
 import ./app
 import ./steps {
-  add_checklist, cover, download, edit_table, field, open_survey, paste_survey, pick, river,
+  add_checklist, cover, download, edit_table, field, last_notice, open_survey, paste_survey, pick,
+  river,
 }
 import ./surveys { matching, salmonids, survey_of, tie }
 
@@ -12,14 +13,12 @@ fn entry(tab: BrowserTab) -> List<Text> { tab.texts(css("li.checklist p")) }
 
 fn preview(tab: BrowserTab) -> List<Text> { tab.texts(css("dialog .listing p")) }
 
-fn newest_notice(tab: BrowserTab) -> Text { tab.texts(css(".toast"))[0] }
-
 test "applying, editing and removing are each one step for Undo, and say what moved" {
   tab = open_survey(matching(tie))
   add_checklist(tab)
   expect entry(tab) == ["Checklist Upper river", "Covers All life", "2 taxa found"]
   expect tab.count(css("[aria-label='Your decisions'] li")) == 1
-  expect newest_notice(tab)
+  expect last_notice(tab)
     .starts_with("Applied the checklist. Reads moved: 500 down to Salmo trutta (by the checklist).")
 
   tab.click("Edit the checklist")
@@ -28,13 +27,13 @@ test "applying, editing and removing are each one step for Undo, and say what mo
   tab.type("Title", "Estuary")
   tab.click("Apply the checklist")
   expect entry(tab) == ["Checklist Estuary", "Covers All life", "1 taxon found"]
-  expect newest_notice(tab).starts_with(
+  expect last_notice(tab).starts_with(
     "Changed the checklist. Reads moved: 500 across to Salmo salar (by the checklist)."
   )
 
   tab.click("Remove the checklist")
   expect entry(tab) == []
-  expect newest_notice(tab).starts_with("Removed the checklist. Reads moved: 500 up to Salmo.")
+  expect last_notice(tab).starts_with("Removed the checklist. Reads moved: 500 up to Salmo.")
   for place in ["Salmo salar 500", "Salmo trutta 500", "Salmo 500"] {
     tab.click("Undo")
     expect river(tab) == [place]

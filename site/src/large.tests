@@ -1,8 +1,7 @@
-import json
-import test_tabs { css, open_tab }
+import test_tabs { css }
 import ./app
 import ./input/survey { Source }
-import ./steps { balance, download, field, pick }
+import ./steps { balance, download, field, open_saved, pick }
 
 with test_tabs
 
@@ -36,9 +35,7 @@ fn large_source() -> Source {
 
 test "a survey with 60,000 matches is folded to fit, and still adds up" {
   set_time_limit(240s)
-  tab = open_tab("/")
-  tab.store(:local, "source", json.encode(large_source()))
-  tab.reload()
+  tab = open_saved(source: large_source())
   expect balance(tab) == ["1,800,000", "1,800,000", "0", "0"]
   expect tab.count(css(".station:not(.fork)")) <= 90
   expect tab.is_visible("A crowded place shows its 12 largest.")
@@ -72,9 +69,7 @@ fn national_checklist() -> Text {
 
 test "a checklist of 5,000 names gives the number that weren't found, and all of them on request" {
   set_time_limit(240s)
-  tab = open_tab("/")
-  tab.store(:local, "source", json.encode(large_source()))
-  tab.reload()
+  tab = open_saved(source: large_source())
   tab.add_file("national.csv", "text/csv", national_checklist().bytes)
   tab.click("Add a checklist")
   tab.drop_files(field("Names"), ["national.csv"])

@@ -1,9 +1,11 @@
 // Matches that lie on both sides of the minimum score, which is 97.
 import json
-import test_tabs { css, open_tab }
+import test_tabs { css }
 import ./app
 import ./input/survey { Source }
-import ./steps { balance, open_species_list, open_survey, pick, river, rule_out, set, table_rows }
+import ./steps {
+  balance, open_saved_json, open_species_list, open_survey, pick, river, rule_out, set, table_rows,
+}
 import ./surveys { survey_of }
 
 with test_tabs
@@ -61,9 +63,9 @@ test "a near tie that an exclusion uncovers is ambiguous, and depends on it" {
 }
 
 test "a near tie in work that was saved earlier depends on its exclusion" {
-  tab = open_tab("/")
-  tab.store(:local, "source", json.encode(near_tie("96.9")))
-  tab.store(:local, "choices", `{"exclusions":{"salmo salar":{"name":"Salmo salar"}}}`)
-  tab.reload()
+  tab = open_saved_json(
+    source: json.encode(near_tie("96.9")),
+    choices: `{"exclusions":{"salmo salar":{"name":"Salmo salar"}}}`,
+  )
   expect tab.is_visible("Salmo trutta, 500 reads, depends on an exclusion")
 }

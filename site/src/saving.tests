@@ -6,7 +6,8 @@ import ./app
 import ./example/example
 import ./input/survey { Source }
 import ./steps {
-  balance, edit_table, field, open_data_dialog, open_survey, paste_survey, river, rule_out,
+  balance, edit_table, field, open_data_dialog, open_saved, open_saved_json, open_survey,
+  paste_survey, river, rule_out,
 }
 import ./surveys { pond }
 
@@ -41,10 +42,10 @@ test "work goes on when it can't be saved, with a warning" {
 }
 
 test "saved data that's damaged leaves a page that still works" {
-  tab = open_tab("/")
-  tab.store(:local, "source", `{"classification":"A;B","matches":"","counts":""}`)
-  tab.store(:local, "choices", `{"thresholds":{"margin":-1}}`)
-  tab.reload()
+  tab = open_saved_json(
+    source: `{"classification":"A;B","matches":"","counts":""}`,
+    choices: `{"thresholds":{"margin":-1}}`,
+  )
   expect balance(tab) == ["0", "0", "0", "0"] and river(tab) == []
   tab.click("Edit your data")
   tab.click("Fill in the example")
@@ -126,10 +127,8 @@ test "data isn't saved without its decisions" {
 }
 
 test "saved tables that the page now refuses say what to mend" {
-  tab = open_tab("/")
   source = Source { classification: "A;B", matches: "a,A,NA\na,B,100", counts: "id,Weir\na,50" }
-  tab.store(:local, "source", json.encode(source))
-  tab.reload()
+  tab = open_saved(source: source)
   expect tab.has_text(css(".page"), "Matches, line 1: “NA” isn't a score.")
   edit_table(tab, "Matches", "a,B,100")
   expect river(tab) == ["B 50"] and tab.count(css(".page > .alert")) == 0
@@ -142,23 +141,23 @@ test "saved work that can't be read gets a warning, wherever it's damaged" {
   var source = example.source(), choices = Choices {}
   source.counts += "ASV99,50,0,0,0,0,0\n"
   choices.exclusions["homo"] = Exclusion { name: "Homo" }
-  tab = open_tab("/")
-  tab.store(:local, "source", json.encode(source))
-  tab.store(:local, "choices", json.encode(choices))
-  tab.reload()
-  expect balance(tab) == ["113,062", "106,414", "3,155", "3,493"]
-  expect tab.count(css(".page > .alert")) == 0
+  sound = open_saved(source: source, choices: choices)
+  expect balance(sound) == ["113,062", "106,414", "3,155", "3,493"]
+  expect sound.count(css(".page > .alert")) == 0
+  sound.close()
 
   match damage {
-    :cut_choices => tab.store(:local, "choices", cut_short(json.encode(choices), tenths))
-    :cut_source => tab.store(:local, "source", cut_short(json.encode(source), tenths))
+    :cut_choices | :cut_source => {}
     :bad_classification => source.classification = with_open_quote(source.classification, tenths)
     :bad_matches => source.matches = with_open_quote(source.matches, tenths)
     :bad_counts => source.counts = with_open_quote(source.counts, tenths)
   }
 
-  if damage is not :cut_source { tab.store(:local, "source", json.encode(source)) }
-  tab.reload()
+  (source_json, choices_json) = (json.encode(source), json.encode(choices))
+  tab = open_saved_json(
+    source: if damage is :cut_source { cut_short(source_json, tenths) } else { source_json },
+    choices: if damage is :cut_choices { cut_short(choices_json, tenths) } else { choices_json },
+  )
   expect tab.count(css(".page > .alert")) == 1
 }
 

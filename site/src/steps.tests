@@ -1,5 +1,7 @@
 // The steps that the page tests share. The tables that they paste are in surveys.tests.
-import test_tabs { BrowserTab, css, open_tab, role, wait }
+import json
+import test_tabs { BrowserTab, css, open_blank_tab, open_tab, role, wait }
+import ./analysis/choices { Choices }
 import ./input/survey { Source }
 
 // Returns the total, and then the assigned, unassigned and filtered reads.
@@ -79,18 +81,38 @@ pub fn open_species_list(source: Source) -> BrowserTab {
   tab
 }
 
+// Opens the page on saved work. A part that's left out was never saved.
+pub fn open_saved(source: Source? = none, choices: Choices? = none) -> BrowserTab {
+  open_saved_json(
+    source: source.map(it => json.encode(it)),
+    choices: choices.map(it => json.encode(it)),
+  )
+}
+
+// This is for work that today's page wouldn't write, because it's old or damaged.
+pub fn open_saved_json(source: Text? = none, choices: Text? = none) -> BrowserTab {
+  tab = open_blank_tab()
+  if source is some(text) { tab.store(:local, "source", text) }
+  if choices is some(text) { tab.store(:local, "choices", text) }
+  tab.visit("/")
+  tab
+}
+
 pub fn set(tab: BrowserTab, label: Str, text: Str) {
   tab.type(label, text)
   tab.press("enter")
 }
 
-pub fn download(tab: BrowserTab, item: Str) -> List<Text> {
+pub fn download_text(tab: BrowserTab, item: Str) -> Text {
   wait(2s)  // Chromium drops the eleventh download of a burst.
   earlier = tab.downloads().size
   tab.click("Download")
   tab.click(item)
-  file = tab.downloads().get(earlier) else panic("nothing was downloaded")
-  file.text().lines().map(line => Text(line))
+  (tab.downloads().get(earlier) else panic("nothing was downloaded")).text()
+}
+
+pub fn download(tab: BrowserTab, item: Str) -> List<Text> {
+  download_text(tab, item).lines().map(line => Text(line))
 }
 
 pub fn cover(tab: BrowserTab, group: Str) {
