@@ -2,8 +2,10 @@
 // unless a test says otherwise.
 import test_tabs { BrowserTab, css }
 import ./app
+import ./input/survey { Source }
 import ./steps {
-  add_checklist, balance, download, listed, open_survey, pick, rule_out, set, table_rows,
+  add_checklist, balance, copy_lines, download, listed, open_survey, pick, rule_out, set,
+  table_rows,
 }
 import ./surveys { matching, salmonids, survey_of, tie }
 
@@ -173,4 +175,42 @@ test "a newcomer from the laboratory doesn't look clean" {
     "Salmo salar Species 500 500 reads not on the checklist Possible trace: 400 reads in blanks, settled elsewhere",
     "Salmo trutta Only in blanks 0 Its trace in blanks depends on the checklist 400 reads in blanks",
   ]
+}
+
+const trouts = "Salmo;Salmo trutta\nSalmo;Salmo salar\nSalmo;Salmo marmoratus"
+
+test "a label joins what the reads and the trace depend on, and a copied line keeps them apart" {
+  tab = open_survey(Source {
+    classification: trouts,
+    matches: "a,Salmo trutta,100\na,Salmo marmoratus,100\nb,Salmo trutta,100\nb,Salmo salar,100",
+    counts: "id,River,Blank\na,50,0\nb,0,3",
+  })
+
+  rule_out(tab, "Salmo marmoratus")
+  add_checklist(tab, names: "Salmo trutta")
+  expect place(tab)
+    == "Salmo trutta, 50 reads, depends on the checklist and on an exclusion, found in blanks"
+  tab.click("Classification")
+  expect tab.texts(css(".entry .dependent")) == ["depends on the checklist and on an exclusion"]
+  tab.click("Species list")
+  expect copy_lines(tab)[1..] == [
+    "Salmo trutta: 50 reads, also in blanks. Depends on excluding Salmo marmoratus. Its trace in blanks depends on the checklist",
+  ]
+}
+
+test "a tie that stays is unmarked, but gives the matches that were ruled out and set aside" {
+  tab = open_survey(Source {
+    classification: "{trouts}\nSalmo;Salmo obtusirostris",
+    matches: "a,Salmo trutta,100\na,Salmo salar,100\na,Salmo marmoratus,100\na,Salmo obtusirostris,100",
+    counts: "id,River\na,50",
+  })
+
+  rule_out(tab, "Salmo marmoratus")
+  add_checklist(tab, names: "Salmo trutta\nSalmo salar")
+  expect place(tab) == "Salmo, 50 reads"
+  close = "Salmo trutta, Salmo salar (ruled out: Salmo marmoratus) (set aside: Salmo obtusirostris)"
+  tab.click("Species list")
+  expect table_rows(tab) == ["Salmo Ambiguous 50 Close matches: {close}"]
+  expect download(tab, "Species by sample (CSV)")[1]
+    == "Salmo,,Salmo,Ambiguous,\"{close}\",,0,0,0,50,50"
 }

@@ -1,10 +1,11 @@
-// "Copy the species", on a survey where a is a trout, b is a bullhead and c could be either Salmo.
+// "Copy the species". In the stream, a is a trout, b is a bullhead and c could be either Salmo.
 import test_tabs { BrowserTab, css }
 import ./app
 import ./copier { Copier }
 import ./input/survey { Source }
 import ./steps {
-  add_checklist, copy_lines, last_notice, move, open_species_list, rule_out, set, table_rows,
+  add_checklist, copy_lines, last_notice, move, open_species_list, open_survey, rule_out, set,
+  table_rows,
 }
 
 with test_tabs
@@ -195,4 +196,43 @@ test "so is one that has only a synonym's reads, once that's moved into it" {
   move(tab, "Salmo fario", "Salmo trutta")
   tab.click("Species list")
   expect copy_lines(tab)[1..] == ["Salmo trutta: 25 reads, possibly in blanks"]
+}
+
+// Each subspecies of the wolf is tied with another dog.
+const canids = Source {
+  classification: """
+    Canis;Canis lupus;Canis lupus familiaris
+    Canis;Canis lupus;Canis lupus dingo
+    Canis;Canis aureus
+    Canis;Canis latrans
+    """,
+  matches: """
+    a,Canis lupus familiaris,100
+    a,Canis aureus,100
+    b,Canis lupus dingo,100
+    b,Canis latrans,100
+    """,
+  counts: "id,River\na,70\nb,30",
+}
+
+test "a species names all its subspecies' exclusions, in the order that she made them" {
+  (first, second) = each(("Canis latrans", "Canis aureus"), ("Canis aureus", "Canis latrans"))
+  tab = open_survey(canids)
+  rule_out(tab, first)
+  rule_out(tab, second)
+  tab.click("Species list")
+  expect copy_lines(tab)[1..] == ["Canis lupus: 100 reads. Depends on excluding {first}, {second}"]
+}
+
+test "a species depends on both if one subspecies needs an exclusion and another the checklist" {
+  tab = open_survey(canids)
+  rule_out(tab, "Canis aureus")
+  add_checklist(tab, names: "Canis lupus")
+  tab.click("Species list")
+  expect table_rows(tab) == [
+    "Canis lupus familiaris Species 70 Depends on excluding Canis aureus",
+    "Canis lupus dingo Species 30 Depends on the checklist",
+  ]
+  expect copy_lines(tab)[1..]
+    == ["Canis lupus: 100 reads. Depends on the checklist and on excluding Canis aureus"]
 }

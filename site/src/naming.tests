@@ -2,7 +2,10 @@
 import test_tabs { BrowserTab, css }
 import ./app
 import ./input/survey { Source }
-import ./steps { balance, column, copy_lines, download, open_species_list, table_rows }
+import ./steps {
+  balance, column, copy_lines, download, last_notice, move, open_species_list, open_survey,
+  table_rows,
+}
 
 with test_tabs
 
@@ -78,4 +81,47 @@ test "a species still holds its synonyms, and a clade that's inside it" {
     ])
   )
   expect copy_lines(tab) == ["1 species in all samples but blanks", "Salmo trutta: 150 reads"]
+}
+
+test "a move never makes a placeholder a species, but one that's moved into a species belongs to it" {
+  (moved, parent, level, reads) = each(
+    ("Cottus gobio", "Cottus sp. 1", "Ambiguous", 50),
+    ("Cottus sp. 1", "Cottus gobio", "Species", 70),
+  )
+  tab = open_survey(Source {
+    classification: "Cottus;Cottus gobio\nCottus;Cottus sp. 1",
+    matches: "a,Cottus gobio,100\nb,Cottus sp. 1,100",
+    counts: "id,River\na,50\nb,20",
+  })
+
+  move(tab, moved, parent)
+  expect last_notice(tab).starts_with("Moved {moved} into {parent}.")
+  tab.click("Species list")
+  expect column(tab, 1) == ["Cottus gobio", "Cottus sp. 1"] and column(tab, 2) == ["Species", level]
+  expect copy_lines(tab)[1..] == ["Cottus gobio: {reads} reads"]
+}
+
+test "an epithet is joined to a complex that's given as its genus, and is then no species" {
+  tab = open_species_list(Source {
+    classification: "g__Lampetra complex;s__planeri",
+    matches: "a,Lampetra complex planeri,100\nb,Lampetra planeri,100",
+    counts: "id,River\na,50\nb,20",
+  })
+
+  expect table_rows(tab) == [
+    "Lampetra complex planeri Ambiguous 50 Close matches: Lampetra complex planeri",
+    "Lampetra planeri Species 20",
+  ]
+  expect tab.texts(css("[aria-label='Loose ends'] .latin")) == ["Lampetra planeri"]
+  expect copy_lines(tab)[1..] == ["Lampetra planeri: 20 reads"]
+}
+
+test "a species that's written in full is found there" {
+  tab = open_species_list(Source {
+    classification: "g__Lampetra complex;s__Lampetra planeri",
+    matches: "b,Lampetra planeri,100",
+    counts: "id,River\nb,20",
+  })
+
+  expect copy_lines(tab)[1..] == ["Lampetra planeri: 20 reads"] and not tab.is_visible("Loose ends")
 }
