@@ -156,3 +156,30 @@ test "the words rename no taxon, since matches and saved decisions find it by it
   expect read_classification("g__Esox;complex;s__lucius\ng__Esox;s__agg.").keys()
     == ["esox", "complex", "esox lucius", "agg."]
 }
+
+fn rank_of(key: Str, classification: Str) -> Text {
+  read_classification(classification)[key].name.rank
+}
+
+test "a name has the first rank that it's written with and may have" {
+  expect rank_of("salmo", "Salmo\ng__Salmo\nf__Salmo") == "genus"
+  expect rank_of("salmo trutta", "g__Salmo trutta\ns__Salmo trutta") == "genus"
+  expect rank_of("salmo complex", "s__Salmo complex\ng__Salmo complex") == "genus"
+}
+
+test "a name that fills a missing rank has none, even once its genus is put in front" {
+  expect rank_of("unknown family", "f__Unknown family") == ""
+  expect rank_of("salmo uncultured", "genus;subgenus\nSalmo;uncultured") == ""
+  expect rank_of("salmo cf.", "genus;subgenus\nSalmo;Salmo cf.") == "subgenus"
+}
+
+test "in the subspecies column, only a “Genus epithet” directly under a complex is a species" {
+  for (species, subspecies, rank) in [
+    ("Esox complex", "Esox lucius", "species"),
+    ("Esox complex", "Esox lucius lucius", "subspecies"),
+    ("Esox complex", "Esox group", ""),
+    ("Esox reichertii", "Esox lucius", "subspecies"),
+  ] {
+    expect rank_of(subspecies.lower_ascii(), "species;subspecies\n{species};{subspecies}") == rank
+  }
+}

@@ -232,3 +232,15 @@ test "a name that's more than “Unassigned”, or another placeholder, is a tax
   name = each("Unassigned Salmonidae", "Salmo unassigned", "Unclassified", "No hit")
   expect strangers_in(fish, name) == [name.lower_ascii()]
 }
+
+test "a name that only the matches give gets its rank by the same rule as any other" {
+  (written, rank) = each(
+    ("Esox lucius", "species"),
+    ("s__MN1.1", "species"),
+    ("g__Esox lucius", "genus"),
+    ("s__Esox cf. lucius", ""),
+    ("g__uncultured", ""),
+  )
+  source = Source { classification: "Salmo", matches: "a,{written},100", counts: "id,Weir\na,50" }
+  expect read_survey(source).classification.values()[1].name.rank == rank
+}
