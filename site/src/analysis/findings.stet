@@ -1,5 +1,5 @@
 // The species list: each taxon where reads have settled, with its doubts.
-import ../input/names { is_vague }
+import ../input/ranks { disclaims_species }
 import ../rules/ledger { Ledger, Row, Scope, is_account_of, kept_reads, reads_ending }
 import ../rules/tree { Taxon }
 import ./grounds { Grounds, describe_dependence, grounds_of }
@@ -241,7 +241,7 @@ pub data SpeciesCount { found: Int, dependent: Int, in_blanks: Int }
 // Returns the species that have reads in these samples, with their subspecies and synonyms.
 pub fn Report.species_named(self, study: Study) -> Set<Taxon> {
   claim every species: Taxon { result.has(species) == is_named(self, study, species) }
-  claim every species in result { not is_vague(study.taxonomy.latin(species)) }
+  claim every species in result { not disclaims_species(study.taxonomy.latin(species)) }
 
   var named = Set<Taxon>()
   for taxon, finding in @findings {

@@ -1,6 +1,6 @@
 // The species as plain text, for the analyst to paste into a report.
 import unicode
-import ../input/names { is_vague }
+import ../input/ranks { disclaims_species }
 import ../rules/ledger { Sample, reads_in }
 import ../rules/settling { Match }
 import ../rules/tree { Taxon, is_within }
@@ -41,7 +41,7 @@ fn species_in(study: Study, report: Report) -> List<Species> {
     identical(species.rows, rows_of(study, report, species.taxon))
   }
 
-  claim every species in result { not is_vague(study.taxonomy.latin(species.taxon)) }
+  claim every species in result { not disclaims_species(study.taxonomy.latin(species.taxon)) }
   claim every species in result {
     species.possible_trace == possible_trace_of(study, species.taxon)
   }

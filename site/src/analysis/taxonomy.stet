@@ -1,6 +1,7 @@
 // The classification as a tree with names, after the analyst's corrections.
 import ../input/classification { Classification, descends_from }
-import ../input/names { Key, Name, TaxonName, is_vague, root_key }
+import ../input/names { Key, Name, root_key }
+import ../input/ranks { TaxonName, disclaims_species }
 import ../rules/tree { Taxon, Tree, is_within, root, within_is_transitive }
 
 pub data Node {
@@ -92,7 +93,7 @@ pub fn Taxonomy.latin(self, taxon: Taxon) -> Str { @nodes[taxon].name.latin }
 
 // Returns the species that a taxon is, or that it's a subspecies or a synonym of.
 pub fn Taxonomy.species_of(self, taxon: Taxon) -> Taxon? {
-  claim if result is some(species) { not is_vague(@latin(species)) }
+  claim if result is some(species) { not disclaims_species(@latin(species)) }
 
   // It's the outermost species that holds the taxon, so nothing but a species can hide another.
   claim if result is some(species) {

@@ -1,7 +1,6 @@
 // Reads a classification that has one lineage on each line, from the largest group to the smallest.
-import ./names {
-  Key, Name, TaxonName, is_binomial, is_epithet, is_filler, is_rank, is_vague, read_name, root_key,
-}
+import ./names { Key, Name, is_epithet, is_rank, read_name, root_key }
+import ./ranks { TaxonName, fills_missing_rank, give_ranks }
 import ./sheet { Line, Problem, read_sheet }
 
 // `line` is where the taxon got its parent. It's none for a name that only the matches mention.
@@ -9,12 +8,16 @@ pub data Entry { name: TaxonName, parent: Key = root_key, line: Size? = none }
 
 pub type Classification = Map<Key, Entry>
 
+// The entries have no ranks until every line has been read. Meanwhile, `written` gathers each name
+// as every line wrote it.
+data Draft { entries: Classification = Map(), written: Map<Key, List<Name>> = Map() }
+
 pub fn read_classification(text: Str) -> Classification fails Problem {
   lines = read_sheet(text).lines
   header = lines.first()?.cells.map(cell => cell.lower_ascii()) else []
   has_header = header.count(cell => is_rank(cell)) >= 2
 
-  var entries = Classification()
+  var draft = Draft {}
   for line in lines[if has_header { 1 } else { 0 }..] {
     names = if has_header {
       names_by_rank(line, header)
@@ -22,42 +25,15 @@ pub fn read_classification(text: Str) -> Classification fails Problem {
       line.cells.filter_map(cell => read_name(cell))
     }
 
-    add_lineage(edit entries, names, line)
+    draft.add_lineage(names, line)
   }
 
-  if entries.is_empty() {
+  if draft.entries.is_empty() {
     fail Problem { line: 1, message: "Paste a lineage for each species." }
   }
 
-  guess_ranks(edit entries)
-  entries
-}
-
-// "Bony fishes" looks like a species, and only what it holds shows that it isn't one. A species
-// holds just its subspecies, or its synonyms too if it's listed in its genus.
-fn guess_ranks(edit entries: Classification) {
-  var groups = Set<Key>()
-  for key, entry in entries {
-    if not key.starts_with("{entry.parent} ") { _ = groups.add(entry.parent) }
-  }
-
-  for key in entries.keys() {
-    if groups.has(key) and not is_in_its_genus(entries, key) { continue }
-    edit entry = entries[key]
-
-    // Where a complex has taken the column for species, those that it holds are in the next.
-    is_displaced =
-      entry.name.rank == "subspecies" and is_binomial(entry.name.latin) and is_vague(entry.parent)
-    rank = if is_displaced { "species" } else { entry.name.with_guessed_rank().rank }
-    entry.name = Name { ..entry.name, rank }.as_taxon()
-  }
-}
-
-// A complex, or any other vague name, may come between the two.
-fn is_in_its_genus(entries: Classification, key: Key) -> Bool {
-  var above = entries[key].parent
-  while is_vague(above) { above = entries[above].parent }
-  key.starts_with("{above} ")
+  give_ranks(edit draft.entries, draft.written)
+  draft.entries
 }
 
 // Columns that aren't ranks, such as an accession number, are passed over.
@@ -73,26 +49,28 @@ fn names_by_rank(line: Line, header: [Text]) -> List<Name> fails Problem {
   names
 }
 
-fn add_lineage(edit entries: Classification, names: [Name], line: Line) fails Problem {
-  var parent = Name { latin: root_key }, genus: Text? = none
+fn Draft.add_lineage(edit self, names: [Name], line: Line) fails Problem {
+  var parent: Key = root_key, genus: Text? = none
   for written in names {
     if written.latin.has(';') {
       fail line.problem("This mixes semicolons with tabs or commas. Use just one kind.")
     }
 
     name = if genus is some(above) { with_genus(written, above) } else { written }
-    if name.rank == "genus" { genus = name.latin }
+    if written.rank == "genus" and not fills_missing_rank(written.latin) { genus = name.latin }
 
     // Some databases fill a missing rank by repeating the name above it.
-    if name.key() == parent.key() { continue }
-    add_taxon(edit entries, name, parent.key(), line)
-    parent = name
+    key = name.key()
+    if key == parent { continue }
+    add_taxon(edit @entries, key, name, parent, line)
+    @written.get_or_insert(key, []).push(written)
+    parent = key
   }
 }
 
 // Some databases give a species as just "trutta" or "sp.", after its genus.
 fn with_genus(name: Name, genus: Str) -> Name {
-  is_half = if is_filler(name.latin) {
+  is_half = if fills_missing_rank(name.latin) {
     not name.latin.has(' ')
   } else {
     name.rank == "species" and is_epithet(name.latin)
@@ -101,13 +79,10 @@ fn with_genus(name: Name, genus: Str) -> Name {
   if is_half { Name { ..name, latin: "{genus} {name.latin}" } } else { name }
 }
 
-fn add_taxon(edit entries: Classification, name: Name, parent: Key, line: Line) fails Problem {
-  key = name.key()
-  var entry = entries.get(key) else Entry { name: name.as_taxon(), line: line.number }
+fn add_taxon(edit entries: Classification, key: Key, name: Name, parent: Key, line: Line)
+    fails Problem {
+  var entry = entries.get(key) else Entry { name: Name { latin: name.latin }, line: line.number }
   if entry.name.common.is_empty() { entry.name.common = name.common }
-  if entry.name.rank.is_empty() {
-    entry.name = Name { ..entry.name, rank: name.rank }.as_taxon()
-  }
 
   // The first name on a line says nothing about its parent, so a lineage may begin at any level.
   if parent != root_key and parent != entry.parent {

@@ -79,8 +79,7 @@ fn read_match(line: Line) -> NamedMatch fails Problem {
   if sequence.is_empty() { fail line.problem("This match has no sequence.") }
   NamedMatch {
     sequence,
-    name: read_name(taxon)?.with_guessed_rank()
-      else fail line.problem("This match names no taxon."),
+    name: read_name(taxon) else fail line.problem("This match names no taxon."),
     score: read_score(score) else fail bad_score(line),
   }
 }

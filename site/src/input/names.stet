@@ -18,7 +18,8 @@ pub fn Name.familiar(self) -> Str {
 // By custom, the names of a genus and of all below it are set in italics.
 pub fn Name.is_italic(self) -> Bool { @rank is "genus" | "subgenus" | "species" | "subspecies" }
 
-// Reads a cell such as "s__Salmo_trutta (brown trout)". It's none if the cell names nothing.
+// Reads a cell such as "s__Salmo_trutta (brown trout)". It's none if the cell names nothing. The
+// rank is just the one that was written, and ranks.stet decides the one that the taxon gets.
 pub fn read_name(cell: Str, column_rank: Str = "") -> Name? {
   (rank, rest) = split_rank(cell) else (column_rank, cell)
   (written, common) = split_common_name(rest)
@@ -26,45 +27,7 @@ pub fn read_name(cell: Str, column_rank: Str = "") -> Name? {
 
   // A name that's all byte order marks would have the root's key, and so be its own parent.
   latin = unicode.trim(spaced)
-  if is_missing(latin) { return none }
-
-  // "uncultured" is no genus, whichever column it's in.
-  Name { latin, common, rank: if is_filler(latin) { "" } else { rank } }
-}
-
-// Gives a name with no rank that of a species, if it looks like one.
-pub fn Name.with_guessed_rank(self) -> Name {
-  if @rank.is_empty() and is_binomial(@latin) { Name { ..self, rank: "species" } } else { self }
-}
-
-const vague_words: List<Text> = [
-  "sp", "spp", "cf", "aff", "indet", "incertae", "uncultured", "unclassified", "unidentified",
-  "unknown", "environmental", "no", "complex", "group", "clade", "agg",
-]
-
-// Whether any run of letters in a name says that it isn't one known species.
-pub fn is_vague(latin: Str) -> Bool {
-  key = unicode.name_key(latin)
-  unicode
-    .split_where(key, letter => not unicode.is_letter(letter))
-    .any(word => vague_words.has(word))
-}
-
-// A name as the tree holds it.
-pub type TaxonName = Name where it.rank != "species" or not is_vague(it.latin)
-
-// A vague name is still a taxon, but it's no species, whichever column it was in.
-pub fn Name.as_taxon(self) -> TaxonName {
-  if @rank == "species" and is_vague(@latin) { Name { ..self, rank: "" } } else { self }
-}
-
-// Whether a name is one that databases put in a rank that they can't fill. This decides which names
-// get their genus in front, so another word here would rename taxa in work that's been saved.
-pub fn is_filler(latin: Str) -> Bool {
-  name = latin.lower_ascii()
-  last = name.cut_last(' ').1 else name
-  (last.strip_suffix(".") else last) is "sp" | "spp" | "indet" | "unclassified" | "unidentified"
-    or name.cut(' ').0 is "uncultured" | "unclassified" | "unidentified" | "unknown" | "incertae"
+  if is_missing(latin) { none } else { Name { latin, common, rank } }
 }
 
 pub fn is_missing(cell: Str) -> Bool { cell is "" | "NA" | "N/A" | "-" }
@@ -95,11 +58,6 @@ fn split_common_name(text: Str) -> (Str, Str) {
   inside = text.strip_suffix(")") else return (text, "")
   (latin, some(common)) = inside.cut_last('(') else return (text, "")
   if latin.is_blank() { (text, "") } else { (latin, common.trim()) }
-}
-
-pub fn is_binomial(latin: Str) -> Bool {
-  (genus, some(epithet)) = latin.cut(' ') else return false
-  genus[0] is 'A'..='Z' and is_epithet(epithet)
 }
 
 // Whether a word could be the second half of a species' name, as "trutta" is.

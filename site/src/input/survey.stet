@@ -5,6 +5,7 @@ import ./classification { Classification, Entry, read_classification }
 import ./counts { Counts, read_counts }
 import ./matches { Matches, NamedMatch, bad_score, read_matches }
 import ./names { Key }
+import ./ranks { rank_unclassified }
 import ./sheet { Problem }
 
 pub data Source is Json { classification: Text = "", matches: Text = "", counts: Text = "" }
@@ -127,7 +128,10 @@ spec fn has_its_matches(sequence: Sequence, matches: [NamedMatch]) -> Bool {
 // sequence settle deeper than the evidence allows.
 fn Survey.add_match(edit self, position: Size, hit: NamedMatch) {
   key = hit.name.key()
-  if not @classification.has(key) { @classification[key] = Entry { name: hit.name.as_taxon() } }
+  if not @classification.has(key) {
+    @classification[key] = Entry { name: rank_unclassified(hit.name) }
+  }
+
   edit best = @sequences[position].scores.get_or_insert(key, hit.score)
   if hit.score > best { best = hit.score }
 }
