@@ -1,6 +1,7 @@
 // The files that the analyst takes away. They cover every sample, whichever one is shown.
 import csv
 import unicode
+import ../positions { positions }
 import ../rules/ledger { Ledger, Scope }
 import ../rules/tree { Taxon }
 import ../words { score_text }
@@ -9,7 +10,7 @@ import ./corrections { effect_of }
 import ./explain { counted_as, dependence_of, describe_outcome }
 import ./findings { Finding, Report, is_report_of, needs_mark }
 import ./listing { find_listed }
-import ./study { Study, positions }
+import ./study { Study }
 
 // Excel needs this mark to read a file as UTF-8.
 const byte_order_mark = "\u{feff}"
@@ -109,7 +110,7 @@ fn sequence_rows(study: Study) -> List<List<Text>> {
       study.sequences[sequence].name,
       counted_as(row.placement.outcome, share),
       describe_outcome(study, row.placement.outcome),
-      study.names(study.candidates([sequence])),
+      study.taxonomy.list_names(study.candidates([sequence])),
       dependence_of(study, sequence),
       "{share.total()}",
       "{share.too_few}",
@@ -128,7 +129,7 @@ fn as_csv(headings: [Text], rows: [List<Text>]) -> Text {
 
 // Lists all that someone else would need to get the same list from the same tables.
 pub fn methods_text(study: Study, choices: Choices, needs_confirming: Bool) -> Text {
-  blanks = study.blank_names()
+  blanks = study.blank_names().join(", ")
   var lines: List<Text> = [
     "Each sequence was assigned to the lowest common ancestor of its close matches.",
     "A sequence's best match that wasn't excluded had to score at least {score_text(choices.thresholds.min_score)}. If it did, every remaining match within {score_text(choices.thresholds.margin)} of it was close, even one under that minimum.",

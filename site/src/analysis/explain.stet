@@ -1,11 +1,12 @@
 // Says why a sequence is where it is.
+import ../positions { positions }
 import ../rules/ledger { Scope, Share, kept_reads }
 import ../rules/placement { Outcome, settle_with }
 import ../rules/settling { Match }
 import ../rules/tiebreak { settle_allowing }
 import ../rules/tree { Taxon }
 import ./grounds { grounds_of }
-import ./study { Study, positions }
+import ./study { Study }
 
 pub table Standing | label: Str {
   close            | "close"

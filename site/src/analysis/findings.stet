@@ -210,9 +210,11 @@ pub fn Finding.status(self) -> Str {
 
 // An exclusion can shorten the list of candidates without moving any reads, so that's said too.
 pub fn Finding.describe_candidates(self, study: Study, most: Size? = none) -> Text {
-  var text = study.names(@candidates, most: most)
+  var text = study.taxonomy.list_names(@candidates, most: most)
   for (label, taxa) in [("ruled out", @excluded_candidates), ("set aside", @set_aside_candidates)] {
-    if not taxa.is_empty() { text += " ({label}: {study.names(taxa, most: most)})" }
+    if not taxa.is_empty() {
+      text += " ({label}: {study.taxonomy.list_names(taxa, most: most)})"
+    }
   }
 
   text

@@ -14,7 +14,7 @@ test "an ambiguous finding lists what it could be" {
   study = example_study()
   percidae = finding_at(study, "percidae") else panic("it's found")
   expect percidae.reads == 8990 and percidae.is_ambiguous()
-  expect study.names(percidae.candidates)
+  expect study.taxonomy.list_names(percidae.candidates)
     == "Perca fluviatilis, Perca flavescens, Sander lucioperca"
 }
 

@@ -52,7 +52,7 @@ pub fn Grounds.includes(self, other: Grounds) -> Bool {
 
 // Returns what follows "depends on".
 pub fn Grounds.in_full(self, study: Study) -> Text {
-  @worded("excluding {study.names(@exclusions)}", "on")
+  @worded("excluding {study.taxonomy.list_names(@exclusions)}", "on")
 }
 
 pub fn Grounds.in_brief(self) -> Text { @worded("an exclusion", "on") }

@@ -1,5 +1,6 @@
 // A survey with the analyst's choices applied: where every sequence has settled.
 import ../input/survey { Sequence, Survey }
+import ../positions { positions }
 import ../rules/ledger {
   Ledger, Row, Sample, Scope, are_traces_of, is_account_of, reads_in, tally, traces,
 }
@@ -161,12 +162,6 @@ fn place_all(
   })
 }
 
-pub fn positions(count: Size) -> List<Size> {
-  claim result == range_list(0, count)
-
-  List.filled_by(count, i => i)
-}
-
 // A sample that was listed twice would be counted twice.
 pub spec fn is_ascending(samples: [Sample]) -> Bool {
   every later in 0..samples.size {
@@ -184,7 +179,7 @@ pub fn Study.field_samples(self) -> List<Sample> {
   positions(@samples.size).filter(sample => not @blanks.has(sample))
 }
 
-pub fn Study.blank_names(self) -> Text { @blanks.map(sample => @samples[sample]).join(", ") }
+pub fn Study.blank_names(self) -> List<Text> { @blanks.map(sample => @samples[sample]) }
 
 pub fn Study.scope(self, samples: [Sample]) -> Scope {
   claim result.samples == samples and result.min_reads == @thresholds.min_reads
@@ -309,10 +304,4 @@ pub fn Study.exclusions_behind(self, sequences: [Size]) -> List<Taxon> {
   }
 
   exclusions
-}
-
-pub fn Study.names(self, taxa: [Taxon], most: Size? = none) -> Text {
-  shown = min(taxa.size, most else taxa.size)
-  names = taxa[..shown].map(taxon => Text(@taxonomy.latin(taxon))).join(", ")
-  if shown == taxa.size { names } else { "{names} and {taxa.size - shown} more" }
 }

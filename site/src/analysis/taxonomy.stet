@@ -91,6 +91,13 @@ pub fn Taxonomy.node(self, taxon: Taxon) -> read Node { @nodes[taxon] }
 
 pub fn Taxonomy.latin(self, taxon: Taxon) -> Str { @nodes[taxon].name.latin }
 
+// Joins the taxa's Latin names. Any after the first `most` are only counted.
+pub fn Taxonomy.list_names(self, taxa: [Taxon], most: Size? = none) -> Text {
+  shown = min(taxa.size, most else taxa.size)
+  names = taxa[..shown].map(taxon => Text(@latin(taxon))).join(", ")
+  if shown == taxa.size { names } else { "{names} and {taxa.size - shown} more" }
+}
+
 // Returns the species that a taxon is, or that it's a subspecies or a synonym of.
 pub fn Taxonomy.species_of(self, taxon: Taxon) -> Taxon? {
   claim if result is some(species) { not disclaims_species(@latin(species)) }

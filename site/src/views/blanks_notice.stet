@@ -6,7 +6,7 @@ import ../state
 pub view BlanksNotice() {
   if not state.needs_confirming { return }
 
-  blanks = state.study.blank_names()
+  blanks = state.study.blank_names().join(", ")
   others = state.study.field_samples().size
 
   <section aria-label="Unconfirmed blanks">

@@ -5,12 +5,12 @@ import widgets/combobox { MultiSelect, Option }
 import widgets/dialog
 import ../analysis/choices { Checklist }
 import ../analysis/listing { Listing }
-import ../analysis/study { positions }
 import ../decide
 import ../example/example
 import ../input/checklist { read_checklist }
 import ../input/names { Key }
 import ../input/sheet { Problem }
+import ../positions { positions }
 import ../rules/tree { Taxon, root }
 import ../state
 import ./listing_notes { ListingNotes }

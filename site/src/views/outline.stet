@@ -4,10 +4,10 @@ import extra/tree_view/movable { Movable, Move }
 import extra/viewers/trees
 import ../analysis/corrections { is_corrected }
 import ../analysis/findings { joint_grounds }
-import ../analysis/study { positions }
 import ../decide
 import ../focus
 import ../input/names { root_key }
+import ../positions { positions }
 import ../rules/tree { Taxon, root }
 import ../state
 import ./labels { FullName }

@@ -1,8 +1,8 @@
 // The account of each sample, and which of them are blank controls.
 import fields
 import extra/data_table { column }
-import ../analysis/study { positions }
 import ../decide
+import ../positions { positions }
 import ../state
 
 data Entry { name: Text, is_blank: Bool, total: Int, assigned: Int, unassigned: Int, filtered: Int }

@@ -2,8 +2,8 @@
 import fields
 import extra/data_table { DataTable, column }
 import ../analysis/explain { counted_as, dependence_of, describe_outcome }
-import ../analysis/study { positions }
 import ../focus
+import ../positions { positions }
 import ../state
 import ./labels { Dependence }
 

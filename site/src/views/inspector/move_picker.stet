@@ -2,8 +2,8 @@
 import text_search
 import widgets/combobox
 import ../../analysis/corrections { can_move }
-import ../../analysis/study { positions }
 import ../../decide
+import ../../positions { positions }
 import ../../rules/tree { Taxon }
 import ../../state
 import ../labels { FullName }

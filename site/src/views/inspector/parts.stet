@@ -1,7 +1,7 @@
 // The lists that several of the inspector's panels have.
 import ../../analysis/explain { dependence_of }
-import ../../analysis/study { positions }
 import ../../focus
+import ../../positions { positions }
 import ../../rules/ledger { Share }
 import ../../state
 import ../labels { Dependence }

@@ -2,8 +2,8 @@
 import icons { Icon }
 import ../../analysis/explain { dependence_elsewhere }
 import ../../analysis/findings { Finding }
-import ../../analysis/study { positions }
 import ../../focus
+import ../../positions { positions }
 import ../../rules/region { Presence }
 import ../../rules/tree { Taxon, root }
 import ../../state

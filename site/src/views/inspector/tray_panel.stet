@@ -1,6 +1,6 @@
 // The reads that aren't in the tree, by their reasons.
 import ../../analysis/explain { describe_outcome }
-import ../../analysis/study { positions }
+import ../../positions { positions }
 import ../../river/beads { Tray }
 import ../../rules/placement { Outcome }
 import ../../state
