@@ -6,6 +6,7 @@ import ../rules/ledger { Ledger, Scope }
 import ../rules/tree { Taxon }
 import ../words { score_text }
 import ./choices { Checklist, Choices }
+import ./close_matches { candidates_of }
 import ./corrections { effect_of }
 import ./explain { counted_as, dependence_of, describe_outcome }
 import ./findings { Finding, Report, is_report_of, needs_mark }
@@ -110,7 +111,7 @@ fn sequence_rows(study: Study) -> List<List<Text>> {
       study.sequences[sequence].name,
       counted_as(row.placement.outcome, share),
       describe_outcome(study, row.placement.outcome),
-      study.taxonomy.list_names(study.candidates([sequence])),
+      study.taxonomy.list_names(candidates_of(study, [sequence])),
       dependence_of(study, sequence),
       "{share.total()}",
       "{share.too_few}",

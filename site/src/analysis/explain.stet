@@ -5,6 +5,7 @@ import ../rules/placement { Outcome, settle_with }
 import ../rules/settling { Match }
 import ../rules/tiebreak { settle_allowing }
 import ../rules/tree { Taxon }
+import ./close_matches { close_matches_of, contest_of, kept_matches }
 import ./grounds { grounds_of }
 import ./study { Study }
 
@@ -21,8 +22,8 @@ pub data Judged { key taxon: Taxon, hit: Match, standing: Standing }
 // Returns a sequence's matches, best first, with the part that each one plays.
 pub fn judge_matches(study: Study, sequence: Size) -> List<Judged> {
   matches = study.sequences[sequence].matches
-  (kept, left) = (study.kept_matches(sequence), study.contest(sequence).matches)
-  close = study.close_matches_of(sequence)
+  (kept, left) = (kept_matches(study, sequence), contest_of(study, sequence).matches)
+  close = close_matches_of(study, sequence)
   matches.map(hit => {
     standing: Standing = if not kept.has(hit) {
       :excluded
@@ -111,7 +112,7 @@ fn if_allowed(study: Study, sequence: Size) -> Text? {
 
 // It's none if allowing these matches wouldn't move the sequence.
 fn new_place(study: Study, sequence: Size, allowed: [Match]) -> Text? {
-  kept = study.kept_matches(sequence)
+  kept = kept_matches(study, sequence)
   taxon = try settle_allowing(
     study.taxonomy.tree,
     study.region,
@@ -128,8 +129,8 @@ fn new_place(study: Study, sequence: Size, allowed: [Match]) -> Text? {
 
 // Tells of the best match that's set aside and would move it.
 fn if_put_back(study: Study, sequence: Size) -> Text? {
-  contest = study.contest(sequence)
-  for hit in study.kept_matches(sequence) {
+  contest = contest_of(study, sequence)
+  for hit in kept_matches(study, sequence) {
     if contest.matches.has(hit) { continue }
     taxon = settle_with(study.taxonomy.tree, contest.matches, hit, contest.closeness) else continue
     if study.rows[sequence].placement.outcome != :settled(taxon) {

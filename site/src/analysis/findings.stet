@@ -2,7 +2,8 @@
 import ../input/ranks { disclaims_species }
 import ../rules/ledger { Ledger, Row, Scope, is_account_of, kept_reads, reads_ending }
 import ../rules/tree { Taxon }
-import ./grounds { Grounds, describe_dependence, grounds_of }
+import ./close_matches { candidates_of, rivals_of }
+import ./grounds { Grounds, describe_dependence, grounds_of, rests_on }
 import ./possible_traces { possible_trace_of, possible_traces }
 import ./study { Study }
 
@@ -52,7 +53,7 @@ pub fn Report.new(study: Study, scope: Scope) -> Report {
     proof nothing_without_a_sequence(study.rows, scope, taxon)
     if counted.is_empty() and traced.is_empty() { continue }
     sequences = if counted.is_empty() { traced } else { counted }
-    (candidates, rivals) = (study.candidates(sequences), study.rivals(sequences))
+    (candidates, rivals) = (candidates_of(study, sequences), rivals_of(study, sequences))
     findings[taxon] = Finding {
       taxon,
       is_species: study.taxonomy.species_of(taxon) is not none,
@@ -168,7 +169,7 @@ pub spec fn are_behind(grounds: Grounds, study: Study, scope: Scope, taxon: Taxo
     })
     and every branch: Taxon {
       grounds.exclusions.has(branch) == any row in study.rows {
-        is_counted_at(row, scope, taxon) and study.rests_on(row, branch)
+        is_counted_at(row, scope, taxon) and rests_on(study, row, branch)
       }
     }
 }

@@ -1,6 +1,7 @@
 // What an identification depends on, and the words for it.
-import ../rules/tree { Taxon }
+import ../rules/tree { Taxon, is_within }
 import ./study { Study }
+import ../rules/ledger { Row }
 
 // The checklist is one ground, however many matches it has set aside.
 pub data Grounds { exclusions: List<Taxon> = [], has_checklist: Bool = false }
@@ -10,7 +11,7 @@ pub fn grounds_of(study: Study, sequences: [Size]) -> Grounds {
   require sequences.all(sequence => sequence < study.rows.size)
   claim every branch: Taxon {
     result.exclusions.has(branch)
-      == any sequence in sequences { study.rests_on(study.rows[sequence], branch) }
+      == any sequence in sequences { rests_on(study, study.rows[sequence], branch) }
   }
 
   claim result.has_checklist
@@ -21,9 +22,44 @@ pub fn grounds_of(study: Study, sequences: [Size]) -> Grounds {
     == not any sequence in sequences { study.rows[sequence].placement.depends_on_exclusion() }
 
   Grounds {
-    exclusions: study.exclusions_behind(sequences),
+    exclusions: exclusions_behind(study, sequences),
     has_checklist: sequences.any(sequence => study.rows[sequence].placement.depends_on_checklist),
   }
+}
+
+// Whether `branch` is excluded, and holds a match that would move this row if it were put back.
+pub spec fn rests_on(study: Study, row: Row, branch: Taxon) -> Bool {
+  study.excluded.has(branch)
+    and any hit in row.placement.decisive { is_within(study.taxonomy.tree, hit.taxon, branch) }
+}
+
+// Returns the excluded branches that the outcome of any of these sequences depends on.
+pub fn exclusions_behind(study: Study, sequences: [Size]) -> List<Taxon> {
+  require sequences.all(sequence => sequence < study.rows.size)
+  claim every branch: Taxon {
+    result.has(branch)
+      == any sequence in sequences { rests_on(study, study.rows[sequence], branch) }
+  }
+
+  // So there's an exclusion to name just when one of them has a decisive match.
+  claim (result.size > 0)
+    == any sequence in sequences { study.rows[sequence].placement.decisive.size > 0 }
+
+  exclusions = study.excluded.filter(
+    branch => sequences.any(
+      sequence => study.rows[sequence].placement.decisive.any(
+        hit => study.taxonomy.tree.contains(branch, hit.taxon)
+      )
+    )
+  )
+
+  prove every sequence in sequences {
+    if study.rows[sequence].placement.decisive.first() is some(hit) {
+      any branch in exclusions { is_within(study.taxonomy.tree, hit.taxon, branch) }
+    }
+  }
+
+  exclusions
 }
 
 // Returns each of these grounds once, with the exclusions in the order that she made them.

@@ -2,6 +2,7 @@
 import ../rules/ledger { Sample, reads_in }
 import ../rules/settling { Match }
 import ../rules/tree { Taxon, Tree, is_within }
+import ./close_matches { ever_close_matches_of, is_close_match }
 import ./study { Study }
 
 // Returns each taxon's possible trace. As with a trace, no minimum applies.
@@ -38,7 +39,7 @@ fn other_sources(study: Study, sequence: Size) -> Set<Taxon> {
   claim every taxon: Taxon { result.has(taxon) == may_be_from(study, sequence, taxon) }
 
   settled = study.rows[sequence].placement.outcome.taxon() else return Set()
-  var sources = branches_holding(study.taxonomy.tree, study.ever_close_matches_of(sequence))
+  var sources = branches_holding(study.taxonomy.tree, ever_close_matches_of(study, sequence))
   _ = sources.swap_remove(settled)
   sources
 }
@@ -66,7 +67,7 @@ pub spec fn may_be_from(study: Study, sequence: Size, taxon: Taxon) -> Bool {
   study.rows[sequence].placement.outcome is :settled(settled)
     and settled != taxon
     and any hit in study.sequences[sequence].matches {
-      study.is_close_match(sequence, hit) and is_within(study.taxonomy.tree, hit.taxon, taxon)
+      is_close_match(study, sequence, hit) and is_within(study.taxonomy.tree, hit.taxon, taxon)
     }
 }
 
@@ -78,7 +79,7 @@ pub proof fn close_match_leaves_a_trace(
   blank: Sample,
   taxon: Taxon,
 ) {
-  require sequence < study.rows.size and study.is_close_match(sequence, hit)
+  require sequence < study.rows.size and is_close_match(study, sequence, hit)
   require is_within(study.taxonomy.tree, hit.taxon, taxon)
   require study.blanks.has(blank) and reads_in(study.rows[sequence], blank) > 0
 

@@ -11,6 +11,7 @@ import ../rules/settling { Match, is_close }
 import ../rules/tiebreak { acts_on, is_unexpected }
 import ../rules/tree { Taxon, is_within }
 import ./choices { Choices }
+import ./close_matches { contest_of, is_close_match, kept_matches }
 import ./findings { Report, blanks_of, is_counted_at, is_report_of }
 import ./possible_traces { close_match_leaves_a_trace }
 import ./study { Study, follows_choices, has_whole_survey }
@@ -51,7 +52,7 @@ proof fn excluded_by_name(study: Study, choices: Choices, name: Key, taxon: Taxo
 
 // Whether the checklist has set aside a sequence's match to this name.
 spec fn is_set_aside(study: Study, sequence: Size, name: Key) -> Bool {
-  acts_on(study.region, study.kept_matches(sequence), study.thresholds.closeness())
+  acts_on(study.region, kept_matches(study, sequence), study.thresholds.closeness())
     and study.taxonomy.find(name) is some(taxon)
     and study.region.get(taxon) == :unexpected
 }
@@ -95,7 +96,7 @@ pub proof fn no_close_match_is_left_out(
     excluded_by_name(study, choices, study.taxonomy.node(other.taxon).key, other.taxon)
   }
 
-  contest = study.contest(sequence)
+  contest = contest_of(study, sequence)
   prove every other in contest.matches {
     key = study.taxonomy.node(other.taxon).key
     matches.has(other)
@@ -150,7 +151,7 @@ pub proof fn close_match_in_a_blank_is_flagged(
   blank: Sample,
 ) {
   require is_report_of(report, study) and sequence < study.rows.size
-  require study.is_close_match(sequence, hit)
+  require is_close_match(study, sequence, hit)
   require study.blanks.has(blank) and reads_in(study.rows[sequence], blank) > 0
 
   claim if report.findings.get(hit.taxon) is some(finding) {

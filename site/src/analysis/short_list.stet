@@ -5,6 +5,7 @@ import ../rules/ledger { Sample, reads_in }
 import ../rules/settling { Match }
 import ../rules/tree { Taxon, is_within }
 import ../words { reads_text }
+import ./close_matches { is_close_match }
 import ./findings {
   Finding, Report, has_its_marks, is_named, is_report_of, needs_mark, trace_has_a_row,
 }
@@ -166,7 +167,7 @@ pub proof fn copied_species_in_a_blank_is_flagged(
   require identical(species.rows, rows_of(study, report, species.taxon))
   require study.taxonomy.species_of(species.taxon) returns _
   require species.possible_trace == possible_trace_of(study, species.taxon)
-  require sequence < study.rows.size and study.is_close_match(sequence, hit)
+  require sequence < study.rows.size and is_close_match(study, sequence, hit)
   require is_within(study.taxonomy.tree, hit.taxon, species.taxon)
   require study.blanks.has(blank) and reads_in(study.rows[sequence], blank) > 0
 

@@ -4,10 +4,9 @@ import ../positions { positions }
 import ../rules/ledger {
   Ledger, Row, Sample, Scope, are_traces_of, is_account_of, reads_in, tally, traces,
 }
-import ../rules/placement { is_excluded, place, remaining }
+import ../rules/placement { place }
 import ../rules/region { Region, presence_of, region_of }
-import ../rules/settling { Closeness, Match, are_in_tree, close_matches, is_close, keeps_up }
-import ../rules/tiebreak { Contest }
+import ../rules/settling { Closeness, Match, are_in_tree }
 import ../rules/tree { Taxon, Tree, is_within }
 import ./choices { Choices, Thresholds }
 import ./listing { Listing, is_listing_of }
@@ -200,108 +199,7 @@ pub fn Study.blank_reads(self, sequence: Size) -> Int {
   @rows[sequence].share(Scope { samples: @blanks }).total()
 }
 
-// Returns the matches that the analyst's own exclusions leave to a sequence.
-pub fn Study.kept_matches(self, sequence: Size) -> List<Match> {
-  remaining(@taxonomy.tree, @excluded, @sequences[sequence].matches)
-}
-
-// Returns those that are left once the checklist has had its say too.
-pub fn Study.contest(self, sequence: Size) -> Contest {
-  Contest(@region, @kept_matches(sequence), @thresholds.closeness())
-}
-
-// Whether this is one of a sequence's close matches, either before or after the checklist acts.
-pub spec fn Study.is_close_match(self, sequence: Size, hit: Match) -> Bool {
-  (kept, contest) = (@kept_matches(sequence), @contest(sequence))
-  @sequences[sequence].matches.has(hit)
-    and ((kept.has(hit) and is_close(hit, kept, @thresholds.closeness()))
-      or (contest.matches.has(hit) and is_close(hit, contest.matches, contest.closeness)))
-}
-
-// Returns the matches that a sequence has settled by.
-pub fn Study.close_matches_of(self, sequence: Size) -> List<Match> {
-  spec left = @contest(sequence)
-  claim every hit: Match {
-    result.has(hit) == (left.matches.has(hit) and is_close(hit, left.matches, left.closeness))
-  }
-
-  contest = @contest(sequence)
-  close_matches(contest.matches, contest.closeness)
-}
-
-pub fn Study.ever_close_matches_of(self, sequence: Size) -> List<Match> {
-  claim every hit: Match { result.has(hit) == @is_close_match(sequence, hit) }
-
-  before = close_matches(@kept_matches(sequence), @thresholds.closeness())
-  if @region.is_empty() { before } else { before + @close_matches_of(sequence) }
-}
-
-// Returns the taxa of these sequences' remaining close matches, each once.
-pub fn Study.candidates(self, sequences: [Size]) -> List<Taxon> {
-  Set.of(sequences.flat_map(sequence => @close_matches_of(sequence)).map(hit => hit.taxon)).keys()
-}
-
-// The matches that would be close if each were put back, by who took them out.
-pub data Rivals { excluded: List<Taxon>, set_aside: List<Taxon> }
-
-pub fn Study.rivals(self, sequences: [Size]) -> Rivals {
-  var excluded = Set<Taxon>(), set_aside = Set<Taxon>()
-  for sequence in sequences {
-    (matches, contest) = (@sequences[sequence].matches, @contest(sequence))
-    if contest.matches.size == matches.size { continue }
-    for hit in matches {
-      if contest.matches.has(hit) or not keeps_up(hit, contest.matches, contest.closeness) {
-        continue
-      }
-
-      edit taken_out = if is_excluded(@taxonomy.tree, @excluded, hit.taxon) {
-        excluded
-      } else {
-        set_aside
-      }
-
-      _ = taken_out.add(hit.taxon)
-    }
-  }
-
-  Rivals { excluded: excluded.keys(), set_aside: set_aside.keys() }
-}
-
 // Returns the excluded branches that hold this taxon.
 pub fn Study.exclusions_over(self, taxon: Taxon) -> List<Taxon> {
   @excluded.filter(branch => @taxonomy.tree.contains(branch, taxon))
-}
-
-// Whether `branch` is excluded, and holds a match that would move this row if it were put back.
-pub spec fn Study.rests_on(self, row: Row, branch: Taxon) -> Bool {
-  @excluded.has(branch)
-    and any hit in row.placement.decisive { is_within(@taxonomy.tree, hit.taxon, branch) }
-}
-
-// Returns the excluded branches that the outcome of any of these sequences depends on.
-pub fn Study.exclusions_behind(self, sequences: [Size]) -> List<Taxon> {
-  require sequences.all(sequence => sequence < @rows.size)
-  claim every branch: Taxon {
-    result.has(branch) == any sequence in sequences { @rests_on(@rows[sequence], branch) }
-  }
-
-  // So there's an exclusion to name just when one of them has a decisive match.
-  claim (result.size > 0)
-    == any sequence in sequences { @rows[sequence].placement.decisive.size > 0 }
-
-  exclusions = @excluded.filter(
-    branch => sequences.any(
-      sequence => @rows[sequence].placement.decisive.any(
-        hit => @taxonomy.tree.contains(branch, hit.taxon)
-      )
-    )
-  )
-
-  prove every sequence in sequences {
-    if @rows[sequence].placement.decisive.first() is some(hit) {
-      any branch in exclusions { is_within(@taxonomy.tree, hit.taxon, branch) }
-    }
-  }
-
-  exclusions
 }

@@ -1,5 +1,7 @@
 import ../example/example
 import ../input/survey { read_survey }
+import ./close_matches { candidates_of }
+import ./grounds { exclusions_behind }
 import ./possible_traces { possible_traces }
 import ./cases { draw_case }
 import ./choices { Exclusion }
@@ -60,8 +62,8 @@ test "each sequence settles, and names its exclusions, as in the model" (seed: I
   expect study.sequences.map(it => it.name) == model.case.sequences.map(it => it.name)
   for i, sequence in model.case.sequences {
     expect fate_of(study, study.rows[i]) == model.fate(sequence)
-    expect latins(study, study.candidates([i])).sorted() == model.candidates([sequence])
-    expect latins(study, study.exclusions_behind([i])) == model.blamed([sequence])
+    expect latins(study, candidates_of(study, [i])).sorted() == model.candidates([sequence])
+    expect latins(study, exclusions_behind(study, [i])) == model.blamed([sequence])
     expect study.rows[i].placement.depends_on_checklist == model.needs_checklist([sequence])
     expect study.rows[i].placement.is_unlisted == model.is_unlisted(sequence)
   }
@@ -71,7 +73,7 @@ test "an exclusion that can't be taken back without moving a sequence is named" 
   model = Model(draw_case(seed, has_checklist: each(false, true)))
   study = study_of(model)
   for i, sequence in model.case.sequences {
-    blamed = latins(study, study.exclusions_behind([i]))
+    blamed = latins(study, exclusions_behind(study, [i]))
     fate = model.fate(sequence)
     if model.fate_excluding(sequence, []) != fate { expect not blamed.is_empty() }
     for name in model.case.excluded {

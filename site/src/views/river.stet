@@ -1,5 +1,6 @@
 // The tree, drawn as a river. A channel is wider the more reads flow down it.
 import icons { Icon }
+import ../analysis/close_matches { candidates_of }
 import ../analysis/grounds { grounds_of }
 import ../focus
 import ../river/beads { Bead, Tray, most_beads, string_beads, tray_middle, tray_width }
@@ -24,8 +25,10 @@ fn is_excluded(taxon: Taxon) -> Bool { not state.study.exclusions_over(taxon).is
 fn trail_of(selection: focus.Selection?) -> Set<Taxon>? {
   (place, candidates) = match try selection {
     :taxon(taxon) => (taxon, (try state.report.findings.get(taxon)).candidates)
-    :sequence(sequence) =>
-      (try state.study.rows[sequence].placement.outcome.taxon(), state.study.candidates([sequence]))
+    :sequence(sequence) => (
+      try state.study.rows[sequence].placement.outcome.taxon(),
+      candidates_of(state.study, [sequence]),
+    )
     :tray(_) => return none
   }
 
