@@ -1,5 +1,5 @@
 // Which of a sequence's matches are close, and which would be if they were put back.
-import ../rules/placement { is_excluded, remaining }
+import ../rules/placement { remaining }
 import ../rules/settling { Match, close_matches, is_close, keeps_up }
 import ../rules/tiebreak { Contest }
 import ../rules/tree { Taxon }
@@ -61,12 +61,7 @@ pub fn rivals_of(study: Study, sequences: [Size]) -> Rivals {
         continue
       }
 
-      edit taken_out = if is_excluded(study.taxonomy.tree, study.excluded, hit.taxon) {
-        excluded
-      } else {
-        set_aside
-      }
-
+      edit taken_out = if study.is_ruled_out(hit.taxon) { excluded } else { set_aside }
       _ = taken_out.add(hit.taxon)
     }
   }

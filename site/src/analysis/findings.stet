@@ -42,7 +42,7 @@ pub fn Report.new(study: Study, scope: Scope) -> Report {
   claim result.scope == scope and is_report_of(result, study)
 
   ledger = study.ledger(scope)
-  (in_scope, in_blanks) = (gather(study, scope), gather(study, blanks_of(study)))
+  (in_scope, in_blanks) = (gather(study, scope), gather(study, study.blank_scope()))
   possible = possible_traces(study)
   var findings = Map<Taxon, Finding>()
   for taxon in 0..study.taxonomy.size() {
@@ -66,19 +66,12 @@ pub fn Report.new(study: Study, scope: Scope) -> Report {
       set_aside_candidates: rivals.set_aside.filter(rival => not candidates.has(rival)),
       grounds: grounds_at(study, scope, taxon, counted),
       dependent_reads: ledger.dependent[taxon],
-      trace_grounds: grounds_at(study, blanks_of(study), taxon, traced),
+      trace_grounds: grounds_at(study, study.blank_scope(), taxon, traced),
       unlisted_reads: ledger.unlisted[taxon],
     }
   }
 
   Report { scope, within: study.taxonomy.add_up(ledger.settled), ledger, findings }
-}
-
-// No minimum applies in the blanks.
-pub fn blanks_of(study: Study) -> Scope {
-  claim result.samples == study.blanks and result.min_reads == 0
-
-  Scope { samples: study.blanks }
 }
 
 // Returns, for each taxon, the sequences that have reads there.
@@ -111,7 +104,7 @@ pub spec fn is_report_of(report: Report, study: Study) -> Bool {
     and report.findings.values().sum(finding => finding.reads) == report.ledger.settled.sum()
     and (every taxon in 0..study.taxonomy.size() {
       report.findings.has(taxon)
-        == (has_reads(study, report.scope, taxon) or has_reads(study, blanks_of(study), taxon))
+        == (has_reads(study, report.scope, taxon) or has_reads(study, study.blank_scope(), taxon))
     })
     and every taxon, finding in report.findings {
       finding.taxon == taxon
@@ -122,7 +115,7 @@ pub spec fn is_report_of(report: Report, study: Study) -> Bool {
 
 // Whether rule 3 applies to a taxon, for its reads in these samples or for its trace.
 pub spec fn needs_mark(study: Study, scope: Scope, taxon: Taxon) -> Bool {
-  has_marked_reads(study, scope, taxon) or has_marked_reads(study, blanks_of(study), taxon)
+  has_marked_reads(study, scope, taxon) or has_marked_reads(study, study.blank_scope(), taxon)
 }
 
 pub spec fn is_counted_at(row: Row, scope: Scope, taxon: Taxon) -> Bool {
@@ -138,9 +131,9 @@ pub proof fn trace_has_a_row(study: Study, report: Report, taxon: Taxon) {
   require is_report_of(report, study) and taxon < study.traces.size and study.traces[taxon] > 0
   claim report.findings.get(taxon) is some(finding) and finding.blank_reads > 0
 
-  prove reads_ending(study.rows, blanks_of(study), :settled(taxon)) == study.traces[taxon]
+  prove reads_ending(study.rows, study.blank_scope(), :settled(taxon)) == study.traces[taxon]
 
-  nothing_without_a_sequence(study.rows, blanks_of(study), taxon)
+  nothing_without_a_sequence(study.rows, study.blank_scope(), taxon)
 }
 
 spec fn are_all_at(sequences: [Size], study: Study, scope: Scope, taxon: Taxon) -> Bool {
@@ -176,7 +169,7 @@ pub spec fn are_behind(grounds: Grounds, study: Study, scope: Scope, taxon: Taxo
 
 pub spec fn has_its_marks(finding: Finding, study: Study, scope: Scope) -> Bool {
   are_behind(finding.grounds, study, scope, finding.taxon)
-    and are_behind(finding.trace_grounds, study, blanks_of(study), finding.taxon)
+    and are_behind(finding.trace_grounds, study, study.blank_scope(), finding.taxon)
 }
 
 pub spec fn has_its_counts(finding: Finding, study: Study, ledger: Ledger) -> Bool {

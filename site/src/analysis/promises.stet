@@ -12,7 +12,7 @@ import ../rules/tiebreak { acts_on, is_unexpected }
 import ../rules/tree { Taxon, is_within }
 import ./choices { Choices }
 import ./close_matches { contest_of, is_close_match, kept_matches }
-import ./findings { Report, blanks_of, is_counted_at, is_report_of }
+import ./findings { Report, is_counted_at, is_report_of }
 import ./possible_traces { close_match_leaves_a_trace }
 import ./study { Study, follows_choices, has_whole_survey }
 
@@ -129,7 +129,7 @@ pub proof fn unmarked_finding_needs_no_exclusion(
   require every branch in fewer { study.excluded.has(branch) }
   require identical(later_region, study.region) or later_region.is_empty()
   require is_counted_at(study.rows[sequence], report.scope, taxon)
-    or is_counted_at(study.rows[sequence], blanks_of(study), taxon)
+    or is_counted_at(study.rows[sequence], study.blank_scope(), taxon)
   require place(study.taxonomy.tree, fewer, later_region, matches, closeness).outcome
     != :settled(taxon)
 

@@ -4,7 +4,7 @@ import ../positions { positions }
 import ../rules/ledger {
   Ledger, Row, Sample, Scope, are_traces_of, is_account_of, reads_in, tally, traces,
 }
-import ../rules/placement { place }
+import ../rules/placement { is_excluded, place }
 import ../rules/region { Region, presence_of, region_of }
 import ../rules/settling { Closeness, Match, are_in_tree }
 import ../rules/tree { Taxon, Tree, is_within }
@@ -186,6 +186,12 @@ pub fn Study.scope(self, samples: [Sample]) -> Scope {
   Scope { samples, min_reads: @thresholds.min_reads }
 }
 
+pub fn Study.blank_scope(self) -> Scope {
+  claim result.samples == @blanks and result.min_reads == 0
+
+  Scope.of_blanks(@blanks)
+}
+
 pub fn Study.ledger(self, scope: Scope) -> Ledger {
   claim result.settled.size == @taxonomy.size() and is_account_of(result, @rows, scope)
 
@@ -196,10 +202,15 @@ pub fn Study.blank_reads(self, sequence: Size) -> Int {
   require sequence < @rows.size
   claim result == @blanks.sum(blank => reads_in(@rows[sequence], blank))
 
-  @rows[sequence].share(Scope { samples: @blanks }).total()
+  @rows[sequence].share(@blank_scope()).total()
 }
 
-// Returns the excluded branches that hold this taxon.
-pub fn Study.exclusions_over(self, taxon: Taxon) -> List<Taxon> {
-  @excluded.filter(branch => @taxonomy.tree.contains(branch, taxon))
+// Whether the analyst has ruled out this taxon, or a group that holds it.
+pub fn Study.is_ruled_out(self, taxon: Taxon) -> Bool {
+  is_excluded(@taxonomy.tree, @excluded, taxon)
+}
+
+// Returns the innermost excluded branch that holds this taxon.
+pub fn Study.exclusion_over(self, taxon: Taxon) -> Taxon? {
+  @excluded.filter(branch => @taxonomy.tree.contains(branch, taxon)).max()
 }

@@ -109,6 +109,17 @@ test "the account of each choice of samples agrees with the model" (seed: Int) {
   }
 }
 
+test "a taxon is ruled out as in the model, and by the innermost exclusion over it" (seed: Int) {
+  model = Model(draw_case(seed))
+  study = study_of(model)
+  for name in model.taxa() {
+    taxon = taxon_of(study, name)
+    innermost = model.lineage(name).last_where(step => model.case.excluded.has(step))
+    expect study.is_ruled_out(taxon) == model.is_out(name, model.case.excluded)
+    expect study.exclusion_over(taxon) == innermost.map(branch => taxon_of(study, branch))
+  }
+}
+
 test "each taxon is expected, unexpected or neither, as in the model" (seed: Int) {
   model = Model(draw_case(seed, has_checklist: each(false, true)))
   study = study_of(model)

@@ -55,7 +55,7 @@ pub fn Caption.new(study: Study, report: Report, taxon: Taxon, stop: Stop) -> Ca
     note: shortened(note, most - latin.char_count()),
     reads: findings.sum(finding => finding.reads),
     is_ambiguous: not stop.is_folded and findings.any(finding => finding.is_ambiguous()),
-    is_excluded: not study.exclusions_over(taxon).is_empty(),
+    is_excluded: study.is_ruled_out(taxon),
     is_dependent: findings.any(finding => finding.depends_on_exclusion()),
     grounds: joint_grounds(findings),
     has_trace: findings.any(finding => finding.blank_reads > 0),

@@ -11,6 +11,13 @@ pub data Row { placement: Placement, reads: List<u32> }
 // The samples to count. A sequence that has fewer than `min_reads` in one is filtered out there.
 pub data Scope { samples: List<Sample>, min_reads: Int = 0 }
 
+// No minimum applies in the blank controls, since even one stray read there is worth knowing about.
+pub fn Scope.of_blanks(blanks: [Sample]) -> Scope {
+  claim result.samples == blanks and result.min_reads == 0
+
+  Scope { samples: blanks }
+}
+
 // A sequence's reads, divided by the minimum.
 pub data Share { kept: Int = 0, too_few: Int = 0 }
 
@@ -80,13 +87,12 @@ fn Ledger.add(edit self, placement: Placement, share: Share) {
   }
 }
 
-// Returns the reads at each taxon in the blank controls. No minimum applies, since even one stray
-// read there is worth knowing about.
+// Returns the reads at each taxon in the blank controls.
 pub fn traces(rows: [Row], blanks: [Sample], taxon_count: Size) -> List<Int> {
   claim result.size == taxon_count
   claim are_traces_of(result, rows, blanks)
 
-  tally(rows, Scope { samples: blanks }, taxon_count).settled
+  tally(rows, Scope.of_blanks(blanks), taxon_count).settled
 }
 
 // Whether each figure in the ledger is just the reads that belong there.

@@ -12,7 +12,7 @@ import ./listing_notes { ListingNotes }
 pub view RuleOut(taxon: Taxon) {
   if taxon == root { return }
 
-  branch = state.study.exclusions_over(taxon).max()
+  branch = state.study.exclusion_over(taxon)
   node = state.study.taxonomy.node(branch else taxon)
   label = if branch is none { "Rule out" } else { "Allow" }
 

@@ -38,7 +38,7 @@ view Entry(taxon: Taxon) {
   node = state.study.taxonomy.node(taxon)
 
   <span class="entry">
-    <span class.struck={not state.study.exclusions_over(taxon).is_empty()}>
+    <span class.struck={state.study.is_ruled_out(taxon)}>
       <FullName taxon={taxon}/>
     </span>
     if node.is_unplaced { <span class="badge warning">" not classified"</span> }

@@ -18,9 +18,7 @@ live lit = trail_of(focus.selection) else Set()
 live dots_trails = can_be_dotted(@layout, @lit.keys())
 
 live dots_exclusions =
-  can_be_dotted(@layout, @layout.stops.keys().filter(taxon => is_excluded(taxon)))
-
-fn is_excluded(taxon: Taxon) -> Bool { not state.study.exclusions_over(taxon).is_empty() }
+  can_be_dotted(@layout, @layout.stops.keys().filter(taxon => state.study.is_ruled_out(taxon)))
 
 fn trail_of(selection: focus.Selection?) -> Set<Taxon>? {
   (place, candidates) = match try selection {
@@ -128,8 +126,8 @@ view Channel(taxon: Taxon, stop: Stop) {
   <path
     class="channel"
     class.dry={reads == 0}
-    class.excluded={is_excluded(taxon)}
-    class.dotted={is_excluded(taxon) and @dots_exclusions}
+    class.excluded={state.study.is_ruled_out(taxon)}
+    class.dotted={state.study.is_ruled_out(taxon) and @dots_exclusions}
     d={@layout.channel(stop)}
     stroke-width={width}
   />

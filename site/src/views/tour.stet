@@ -19,7 +19,7 @@ live next_step = Step.all.first_where(step => not is_done(step))
 fn is_done(step: Step) -> Bool {
   taxon = state.study.taxonomy.find(step.taxon) else return true
   is_corrected(state.study.taxonomy, state.choices, step.taxon)
-    or not state.study.exclusions_over(taxon).is_empty()
+    or state.study.is_ruled_out(taxon)
     or state.study.region.get(taxon) == :unexpected
 }
 

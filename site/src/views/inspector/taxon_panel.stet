@@ -22,7 +22,7 @@ pub view TaxonPanel(taxon: Taxon) {
   if state.has_checklist {
     <p class="presence muted">{describe_presence(state.study.region.get(taxon))}</p>
   }
-  if state.study.exclusions_over(taxon).max() is some(branch) {
+  if state.study.exclusion_over(taxon) is some(branch) {
     <p class="dependent">
       "You have ruled out {if branch == taxon { "this" } else { "all of {state.study.taxonomy.latin(branch)}" }}."
     </p>
