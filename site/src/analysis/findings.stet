@@ -190,14 +190,6 @@ pub fn Finding.depends_on_exclusion(self) -> Bool {
   not @grounds.is_empty() or not @trace_grounds.is_empty()
 }
 
-// Returns all that any of these depends on, for its reads or for its trace.
-pub fn joint_grounds(findings: [Finding]) -> Grounds {
-  Grounds {
-    exclusions: findings.flat_map(it => it.grounds.exclusions + it.trace_grounds.exclusions),
-    has_checklist: findings.any(it => it.grounds.has_checklist or it.trace_grounds.has_checklist),
-  }
-}
-
 pub fn Finding.status(self) -> Str {
   if @reads == 0 { "Only in blanks" } else if @is_species { "Species" } else { "Ambiguous" }
 }

@@ -68,8 +68,9 @@ pub fn merged(study: Study, parts: [Grounds]) -> Grounds {
     result.is_empty() == parts.all(part => part.is_empty())
   }
 
+  blamed = Set.of(parts.flat_map(part => part.exclusions))
   Grounds {
-    exclusions: study.excluded.filter(branch => parts.any(part => part.exclusions.has(branch))),
+    exclusions: study.excluded.filter(branch => blamed.has(branch)),
     has_checklist: parts.any(part => part.has_checklist),
   }
 }

@@ -1,6 +1,6 @@
 // What the river says beside each stop.
-import ../analysis/findings { Report, is_report_of, joint_grounds, needs_mark }
-import ../analysis/grounds { Grounds }
+import ../analysis/findings { Report, is_report_of, needs_mark }
+import ../analysis/grounds { Grounds, merged }
 import ../analysis/study { Study }
 import ../rules/tree { Taxon, is_within }
 import ./layout { Stop }
@@ -57,7 +57,7 @@ pub fn Caption.new(study: Study, report: Report, taxon: Taxon, stop: Stop) -> Ca
     is_ambiguous: not stop.is_folded and findings.any(finding => finding.is_ambiguous()),
     is_excluded: study.is_ruled_out(taxon),
     is_dependent: findings.any(finding => finding.depends_on_exclusion()),
-    grounds: joint_grounds(findings),
+    grounds: merged(study, findings.flat_map(it => [it.grounds, it.trace_grounds])),
     has_trace: findings.any(finding => finding.blank_reads > 0),
     is_newcomer,
   }

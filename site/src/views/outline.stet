@@ -3,7 +3,7 @@ import extra/tree_view
 import extra/tree_view/movable { Movable, Move }
 import extra/viewers/trees
 import ../analysis/corrections { is_corrected }
-import ../analysis/findings { joint_grounds }
+import ../analysis/grounds { merged }
 import ../decide
 import ../focus
 import ../input/names { root_key }
@@ -48,7 +48,8 @@ view Entry(taxon: Taxon) {
     if state.report.findings.get(taxon) is some(finding) {
       if finding.reads > 0 { <small class="reads">" {reads_text(finding.reads)}"</small> }
       if finding.depends_on_exclusion() {
-        <small class="dependent">" depends on {joint_grounds([finding]).in_brief()}"</small>
+        grounds = merged(state.study, [finding.grounds, finding.trace_grounds])
+        <small class="dependent">" depends on {grounds.in_brief()}"</small>
       }
       if finding.blank_reads > 0 { <small class="trace">" found in blanks"</small> }
       if finding.is_newcomer() { <small class="newcomer">" not on the checklist"</small> }
