@@ -3,6 +3,7 @@ import storage
 import extra/undo
 import ./analysis/choices { Choices }
 import ./analysis/findings { Report }
+import ./analysis/species { count_species }
 import ./analysis/study { Study }
 import ./example/example
 import ./input/survey { Source, SourceProblem, Survey, read_survey }
@@ -48,6 +49,7 @@ live shown_samples: List<Size> = if @shown_sample is some(sample) {
 }
 
 pub live report = Report(@study, @study.scope(@shown_samples))
+pub live species_count = count_species(@study, @report)
 
 pub fn show_sample(name: Text?) { @sample_name = name }
 

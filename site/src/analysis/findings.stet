@@ -1,5 +1,4 @@
 // The species list: each taxon where reads have settled, with its doubts.
-import ../input/ranks { disclaims_species }
 import ../rules/ledger { Ledger, Row, Scope, is_account_of, kept_reads, reads_ending }
 import ../rules/tree { Taxon }
 import ./close_matches { candidates_of, rivals_of }
@@ -30,13 +29,16 @@ pub data Finding {
 }
 
 // A study as it's seen in some of its samples.
-pub data Report {
-  scope: Scope,
-  ledger: Ledger,
+pub type Report {
+  pub readonly scope: Scope,
+  pub readonly ledger: Ledger,
   // The reads in each whole branch.
-  within: List<Int>,
-  findings: Map<Taxon, Finding>,
+  pub readonly within: List<Int>,
+  // Each taxon's possible trace, whether or not it has a finding.
+  pub readonly possible_traces: List<Int>,
+  pub readonly findings: Map<Taxon, Finding>,
 }
+  claim every taxon, finding in @findings { finding.taxon == taxon }
 
 pub fn Report.new(study: Study, scope: Scope) -> Report {
   claim result.scope == scope and is_report_of(result, study)
@@ -71,7 +73,8 @@ pub fn Report.new(study: Study, scope: Scope) -> Report {
     }
   }
 
-  Report { scope, within: study.taxonomy.add_up(ledger.settled), ledger, findings }
+  within = study.taxonomy.add_up(ledger.settled)
+  Report { scope, ledger, within, possible_traces: possible, findings }
 }
 
 // Returns, for each taxon, the sequences that have reads there.
@@ -102,6 +105,9 @@ pub spec fn is_report_of(report: Report, study: Study) -> Bool {
   report.ledger.settled.size == study.taxonomy.size()
     and is_account_of(report.ledger, study.rows, report.scope)
     and report.findings.values().sum(finding => finding.reads) == report.ledger.settled.sum()
+    and (every taxon in 0..study.taxonomy.size() {
+      report.possible_traces.get(taxon) == possible_trace_of(study, taxon)
+    })
     and (every taxon in 0..study.taxonomy.size() {
       report.findings.has(taxon)
         == (has_reads(study, report.scope, taxon) or has_reads(study, study.blank_scope(), taxon))
@@ -222,46 +228,4 @@ pub fn Report.ranked(self) -> List<Finding> {
 
 pub fn Report.count_newcomers(self) -> Int {
   @findings.count((_, finding) => finding.is_newcomer())
-}
-
-pub data SpeciesCount { found: Int, dependent: Int, in_blanks: Int }
-
-// Returns the species that have reads in these samples, with their subspecies and synonyms.
-pub fn Report.species_named(self, study: Study) -> Set<Taxon> {
-  claim every species: Taxon { result.has(species) == is_named(self, study, species) }
-  claim every species in result { not disclaims_species(study.taxonomy.latin(species)) }
-
-  var named = Set<Taxon>()
-  for taxon, finding in @findings {
-    if finding.reads > 0 and study.taxonomy.species_of(taxon) is some(species) {
-      _ = named.add(species)
-    }
-  }
-
-  named
-}
-
-pub spec fn is_named(report: Report, study: Study, species: Taxon) -> Bool {
-  any taxon, finding in report.findings {
-    finding.reads > 0 and study.taxonomy.species_of(taxon) == species
-  }
-}
-
-// A species counts once with its subspecies and synonyms. It's `dependent` if all of its reads are.
-pub fn Report.count_species(self, study: Study) -> SpeciesCount {
-  claim result.found == @species_named(study).size
-
-  found = @species_named(study)
-  var unaided = Set<Taxon>(), in_blanks = Set<Taxon>()
-  for taxon, finding in @findings {
-    species = study.taxonomy.species_of(taxon) else continue
-    if finding.reads > finding.dependent_reads { _ = unaided.add(species) }
-    if finding.blank_reads > 0 { _ = in_blanks.add(species) }
-  }
-
-  SpeciesCount {
-    found: found.size,
-    dependent: found.size - unaided.size,
-    in_blanks: found.count(species => in_blanks.has(species)),
-  }
 }

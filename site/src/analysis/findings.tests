@@ -4,7 +4,7 @@ import ./choices { Choices, Exclusion }
 import ./model { Listed, Model }
 import ./study { example_study, latins, study_of, taxon_of, views_of }
 
-fn report_of(study: Study) -> Report { Report(study, study.scope(study.field_samples())) }
+pub fn report_of(study: Study) -> Report { Report(study, study.scope(study.field_samples())) }
 
 fn finding_at(study: Study, key: Str) -> Finding? {
   report_of(study).findings.get(try study.taxonomy.find(key))
@@ -36,14 +36,6 @@ test "a finding says how much of it depends on an exclusion" {
     "Depends on excluding Cottus sibiricus",
     "",
   ]
-}
-
-test "the species are counted, with those in doubt" {
-  expect report_of(example_study()).count_species(example_study())
-    == SpeciesCount { found: 11, dependent: 0, in_blanks: 2 }
-  study = example_study(["salmo marmoratus", "cottus sibiricus", "homo"])
-  expect report_of(study).count_species(study)
-    == SpeciesCount { found: 11, dependent: 1, in_blanks: 1 }
 }
 
 test "the findings hold every assigned read" {
@@ -111,8 +103,6 @@ test "the findings for each choice of samples agree with the model" (seed: Int) 
     listed = report.ranked().map(finding => as_listed(study, finding))
     expect listed.sorted_by(line => line.name) == model.species_list(chosen)
 
-    count = report.count_species(study)
-    expect (count.found, count.dependent, count.in_blanks) == model.species_counts(chosen)
     expect report.count_newcomers() == model.species_list(chosen).count(line => line.unlisted > 0)
     for name in model.taxa() {
       inside = model.taxa().filter(other => model.lineage(other).has(name))

@@ -1,5 +1,5 @@
 // What the river says beside each stop.
-import ../analysis/findings { Report, is_report_of, needs_mark }
+import ../analysis/findings { Finding, Report, is_report_of, needs_mark }
 import ../analysis/grounds { Grounds, merged }
 import ../analysis/study { Study }
 import ../rules/tree { Taxon, is_within }
@@ -34,7 +34,7 @@ pub fn Caption.new(study: Study, report: Report, taxon: Taxon, stop: Stop) -> Ca
 
   node = study.taxonomy.node(taxon)
   findings = if stop.is_folded {
-    report.findings.values().filter(finding => study.taxonomy.tree.contains(taxon, finding.taxon))
+    findings_within(study, report, taxon)
   } else {
     [taxon].filter_map(it => report.findings.get(it))
   }
@@ -61,6 +61,22 @@ pub fn Caption.new(study: Study, report: Report, taxon: Taxon, stop: Stop) -> Ca
     has_trace: findings.any(finding => finding.blank_reads > 0),
     is_newcomer,
   }
+}
+
+// The taxa are picked first, since `values` would copy every finding for each folded branch.
+fn findings_within(study: Study, report: Report, branch: Taxon) -> List<Finding> {
+  claim every finding in result {
+    report.findings.get(finding.taxon) == finding
+      and is_within(study.taxonomy.tree, finding.taxon, branch)
+  }
+
+  claim every taxon, finding in report.findings {
+    if is_within(study.taxonomy.tree, taxon, branch) { result.has(finding) }
+  }
+
+  report.findings.keys()
+    .filter(taxon => study.taxonomy.tree.contains(branch, taxon))
+    .map(taxon => report.findings[taxon])
 }
 
 // Says in words what the colors and the marks say.

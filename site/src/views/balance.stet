@@ -5,7 +5,7 @@ import ../words { percent_text }
 
 pub view Balance() {
   ledger = state.report.ledger
-  species = state.report.count_species(state.study)
+  species = state.species_count
 
   <section class="balance" aria-label="Where the reads went">
     <dl>

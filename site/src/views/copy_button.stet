@@ -6,7 +6,7 @@ import ../copier { Copier }
 import ../state
 
 pub view CopyButton() {
-  live count = state.report.species_named(state.study).size
+  live count = state.species_count.found
 
   <button class="end" disabled={@count == 0} on.click={await copy_species(@count)}>
     <Icon name={icons.clipboard_copy}/>"Copy the species"
