@@ -39,12 +39,12 @@ fn expect_station(tab: BrowserTab, model: Model, line: Listed) {
   station = ".station [aria-label^='{line.name},']"
   remarks = said_if(is_marked, ", {in_brief([line.caveat])}")
     + said_if(has_trace, ", found in blanks")
-    + said_if(line.unlisted > 0, ", not on the checklist")
+    + said_if(line.newcomer_reads > 0, ", not on the checklist")
   expect tab.attribute(css(station), "aria-label") == "{line.name}, {reads(line.reads)}{remarks}"
   expect tab.texts(css("{station} .count")) == present(said_if(line.reads > 0, "{line.reads}"))
   expect tab.is_visible(css("{station} svg.dependent")) == is_marked
   expect tab.is_visible(css("{station} svg.trace")) == has_trace
-  expect tab.is_visible(css("{station} svg.newcomer")) == (line.unlisted > 0)
+  expect tab.is_visible(css("{station} svg.newcomer")) == (line.newcomer_reads > 0)
 }
 
 fn expect_bead(tab: BrowserTab, model: Model, sequence: Sampled, chosen: [Text]) {
@@ -66,7 +66,7 @@ test "the balance and the river agree with the model" {
     expect tab.texts(css(".tray")) == ["Unassigned {figures[2]}", "Filtered out {figures[3]}"]
     (found, dependent, in_blanks) = model.species_counts(chosen)
     lines = model.species_list(chosen)
-    newcomers = lines.count(line => line.unlisted > 0).with_noun("taxon", "taxa")
+    newcomers = lines.count(line => line.newcomer_reads > 0).with_noun("taxon", "taxa")
     means = "exclusion{said_if(model.has_checklist(), " or the checklist")}"
     expect tab.texts(css(".species-count dd > *"))
       == present("{found}")
@@ -85,7 +85,7 @@ test "the balance and the river agree with the model" {
 fn warnings(line: Listed) -> List<Text> {
   present(line.caveat)
     + present(said_if(line.in_blanks > 0, "{reads(line.in_blanks)} in blanks"))
-    + present(said_if(line.unlisted > 0, "{reads(line.unlisted)} not on the checklist"))
+    + present(said_if(line.newcomer_reads > 0, "{reads(line.newcomer_reads)} not on the checklist"))
 }
 
 // The species list and a taxon's details have its possible trace too.
@@ -120,7 +120,7 @@ test "the species list and the questions agree with the model" {
     if model.has_checklist() {
       tab.click("Only taxa not on the checklist")
       expect tab.texts(css("{rows} .latin")).sorted()
-        == lines.filter(line => line.unlisted > 0).map(line => line.name)
+        == lines.filter(line => line.newcomer_reads > 0).map(line => line.name)
       tab.click("Only taxa not on the checklist")
     }
 
@@ -187,7 +187,7 @@ test "the outline agrees with the model" {
     expect tab.texts(css(".entry:has(.trace) .latin")).sorted()
       == lines.filter(line => line.in_blanks > 0).map(line => line.name)
     expect tab.texts(css(".entry:has(.newcomer) .latin")).sorted()
-      == lines.filter(line => line.unlisted > 0).map(line => line.name)
+      == lines.filter(line => line.newcomer_reads > 0).map(line => line.name)
     expect tab.texts(css(".entry .reads")).sorted()
       == lines.filter(line => line.reads > 0).map(line => reads(line.reads)).sorted()
   })
@@ -238,7 +238,7 @@ test "the inspector agrees with the model about each sequence, and about those r
     tab.click(css("tbody button", text: sequence.name))
     expect tab.texts(css(".inspector > .dependent")).map(text => Text(text.cut('.').0))
       == present(model.caveat(sequence))
-    expect tab.is_visible(css(".inspector > .newcomer")) == model.is_unlisted(sequence)
+    expect tab.is_visible(css(".inspector > .newcomer")) == model.is_newcomer(sequence)
     expect tab.texts(css("[aria-label='Matches'] li:has(.set_aside-match) .latin")).sorted()
       == model.set_aside(sequence)
   }

@@ -24,12 +24,12 @@ pub fn draw_case(seed: Int, has_checklist: Bool = false) -> Case {
 
 // It leaves some names out, and may list a taxon before its parent.
 fn draw_classification(edit case: Case, edit rng: Rng) {
-  var listed = rng.sample(names, rng.between(5, 8))
+  var classified = rng.sample(names, rng.between(5, 8))
   var parents = List<(Text, Text)>()
-  for i, name in listed { parents.push((name, any_taxon(edit rng, listed[..i]))) }
+  for i, name in classified { parents.push((name, any_taxon(edit rng, classified[..i]))) }
   rng.shuffle(edit parents)
   case.pasted = Map.of(parents, pair => pair)
-  case.species = rng.sample(listed[2..], rng.below(4))
+  case.species = rng.sample(classified[2..], rng.below(4))
 }
 
 fn draw_sequence(edit rng: Rng, number: Int) -> Sampled {
@@ -61,7 +61,7 @@ type Twist =
   | marked_after_its_first
   | ruled_out
   | unassigned
-  | unlisted_match
+  | unclassified_match
   | moved_by_correction
   | possible_trace_from_above
   | possible_trace_from_inside
@@ -89,7 +89,7 @@ fn has_twist(model: Model, twist: Twist) -> Bool {
     })
     :ruled_out => model.reads(:filtered, model.field()) > 0
     :unassigned => model.reads(:unassigned, model.field()) > 0
-    :unlisted_match => model.parents.size > model.case.pasted.size
+    :unclassified_match => model.parents.size > model.case.pasted.size
     :moved_by_correction => {
       uncorrected = Model(Case { ..model.case, moves: [] })
       sequences.any(sequence => uncorrected.fate(sequence) != model.fate(sequence))
@@ -114,8 +114,8 @@ fn has_twist(model: Model, twist: Twist) -> Bool {
       lines.any(line => line.caveat.contains("blanks depends on the checklist"))
     :possible_trace_set_aside =>
       lines.any(line => model.suspects(line.name).any(it => model.set_aside(it).has(line.name)))
-    :newcomer => lines.any(line => line.unlisted > 0 and line.name != top)
-    :newcomer_in_part => lines.any(line => 0 < line.unlisted < line.reads)
+    :newcomer => lines.any(line => line.newcomer_reads > 0 and line.name != top)
+    :newcomer_in_part => lines.any(line => 0 < line.newcomer_reads < line.reads)
   }
 }
 

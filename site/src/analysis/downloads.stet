@@ -26,7 +26,7 @@ const sequence_headings: List<Text> = [
   "Under the minimum", "In blanks",
 ]
 
-const unlisted_heading = "Not on the checklist"
+const newcomer_heading = "Not on the checklist"
 
 // That column is there only while there's a checklist.
 fn checklist_cell(study: Study, text: Str) -> List<Text> {
@@ -44,7 +44,7 @@ pub fn species_csv(study: Study) -> Text {
   rows.push(leftover_row(study, "Filtered out", ledgers.map(ledger => ledger.filtered())))
   counted =
     [Text("All samples but blanks")].list() + samples.map(sample => sample_heading(study, sample))
-  as_csv(species_headings + checklist_cell(study, unlisted_heading) + counted, rows)
+  as_csv(species_headings + checklist_cell(study, newcomer_heading) + counted, rows)
 }
 
 fn species_rows(study: Study, report: Report, ledgers: [Ledger]) -> List<List<Text>> {
@@ -86,12 +86,12 @@ fn species_row(study: Study, finding: Finding, ledgers: [Ledger]) -> List<Text> 
     "{finding.possible_trace}",
   ]
   cells
-    + checklist_cell(study, "{finding.unlisted_reads}")
+    + checklist_cell(study, "{finding.newcomer_reads}")
     + ledgers.map(ledger => "{ledger.settled[finding.taxon]}")
 }
 
 pub fn sequences_csv(study: Study) -> Text {
-  as_csv(sequence_headings + checklist_cell(study, unlisted_heading), sequence_rows(study))
+  as_csv(sequence_headings + checklist_cell(study, newcomer_heading), sequence_rows(study))
 }
 
 fn sequence_rows(study: Study) -> List<List<Text>> {
@@ -117,7 +117,7 @@ fn sequence_rows(study: Study) -> List<List<Text>> {
       "{share.too_few}",
       "{study.blank_reads(sequence)}",
     ]
-    cells + checklist_cell(study, if row.placement.is_unlisted { "Yes" } else { "" })
+    cells + checklist_cell(study, if row.placement.is_newcomer { "Yes" } else { "" })
   })
 }
 

@@ -79,7 +79,7 @@ pub fn species_in_model(model: Model) -> List<List<Text>> {
       "{line.possible_trace}",
     ]
     cells
-      + if_listed(model, "{line.unlisted}")
+      + if_listed(model, "{line.newcomer_reads}")
       + columns.map(chosen => "{model.reads(:at(line.name), chosen)}")
   })
 
@@ -106,7 +106,7 @@ pub fn sequences_in_model(model: Model) -> List<List<Text>> {
       "{reads}",
       "{reads - model.kept(sequence, model.field())}",
       "{pasted_reads(sequence, model.case.blanks)}",
-    ].list() + if_listed(model, if model.is_unlisted(sequence) { "Yes" } else { "" })
+    ].list() + if_listed(model, if model.is_newcomer(sequence) { "Yes" } else { "" })
   })
 }
 

@@ -24,8 +24,8 @@ pub data Finding {
   dependent_reads: Int,
   // What its trace in the blanks depends on.
   trace_grounds: Grounds,
-  // How many of its reads are from sequences that aren't on the checklist.
-  unlisted_reads: Int,
+  // How many of its reads are from newcomers, the sequences that aren't on the checklist.
+  newcomer_reads: Int,
 }
 
 // A study as it's seen in some of its samples.
@@ -69,7 +69,7 @@ pub fn Report.new(study: Study, scope: Scope) -> Report {
       grounds: grounds_at(study, scope, taxon, counted),
       dependent_reads: ledger.dependent[taxon],
       trace_grounds: grounds_at(study, study.blank_scope(), taxon, traced),
-      unlisted_reads: ledger.unlisted[taxon],
+      newcomer_reads: ledger.newcomers[taxon],
     }
   }
 
@@ -181,14 +181,14 @@ pub spec fn has_its_marks(finding: Finding, study: Study, scope: Scope) -> Bool 
 pub spec fn has_its_counts(finding: Finding, study: Study, ledger: Ledger) -> Bool {
   ledger.settled.get(finding.taxon) == finding.reads
     and ledger.dependent.get(finding.taxon) == finding.dependent_reads
-    and ledger.unlisted.get(finding.taxon) == finding.unlisted_reads
+    and ledger.newcomers.get(finding.taxon) == finding.newcomer_reads
     and study.traces.get(finding.taxon) == finding.blank_reads
     and possible_trace_of(study, finding.taxon) == finding.possible_trace
 }
 
 pub fn Finding.is_ambiguous(self) -> Bool { @reads > 0 and not @is_species }
 
-pub fn Finding.is_newcomer(self) -> Bool { @unlisted_reads > 0 }
+pub fn Finding.is_newcomer(self) -> Bool { @newcomer_reads > 0 }
 
 pub fn Finding.depends_on_exclusion(self) -> Bool {
   claim result == not (@grounds.is_empty() and @trace_grounds.is_empty())

@@ -87,7 +87,7 @@ fn as_listed(study: Study, finding: Finding) -> Listed {
     reads: finding.reads,
     in_blanks: finding.blank_reads,
     possible_trace: finding.possible_trace,
-    unlisted: finding.unlisted_reads,
+    newcomer_reads: finding.newcomer_reads,
     candidates: latins(study, finding.candidates).sorted(),
     rivals: latins(study, finding.excluded_candidates).sorted(),
     set_aside: latins(study, finding.set_aside_candidates).sorted(),
@@ -103,7 +103,8 @@ test "the findings for each choice of samples agree with the model" (seed: Int) 
     listed = report.ranked().map(finding => as_listed(study, finding))
     expect listed.sorted_by(line => line.name) == model.species_list(chosen)
 
-    expect report.count_newcomers() == model.species_list(chosen).count(line => line.unlisted > 0)
+    expect report.count_newcomers()
+      == model.species_list(chosen).count(line => line.newcomer_reads > 0)
     for name in model.taxa() {
       inside = model.taxa().filter(other => model.lineage(other).has(name))
       expect report.within[taxon_of(study, name)]

@@ -134,7 +134,7 @@ pub fn Model.set_aside(self, sequence: Sampled) -> List<Text> {
   )
 }
 
-pub fn Model.is_unlisted(self, sequence: Sampled) -> Bool {
+pub fn Model.is_newcomer(self, sequence: Sampled) -> Bool {
   left = @left(sequence, @case.excluded)
   not @acts_on(left) and @close_among(left).any(name => @is_unexpected(name))
 }
@@ -278,7 +278,7 @@ pub data Listed {
   reads: Int,
   in_blanks: Int,
   possible_trace: Int,
-  unlisted: Int,
+  newcomer_reads: Int,
   candidates: List<Text>,
   rivals: List<Text>,
   set_aside: List<Text>,
@@ -310,7 +310,7 @@ pub fn Model.listed(self, name: Str, chosen: [Text]) -> Listed? {
     reads: @reads(:at(name), chosen),
     in_blanks: traced.sum(sequence => pasted_reads(sequence, @case.blanks)),
     possible_trace: @suspects(name).sum(sequence => pasted_reads(sequence, @case.blanks)),
-    unlisted: counted.filter(it => @is_unlisted(it)).sum(it => @kept(it, chosen)),
+    newcomer_reads: counted.filter(it => @is_newcomer(it)).sum(it => @kept(it, chosen)),
     candidates: @candidates(witnesses),
     rivals: @rivals(witnesses),
     set_aside: @set_aside_rivals(witnesses),

@@ -65,7 +65,7 @@ test "each sequence settles, and names its exclusions, as in the model" (seed: I
     expect latins(study, candidates_of(study, [i])).sorted() == model.candidates([sequence])
     expect latins(study, exclusions_behind(study, [i])) == model.blamed([sequence])
     expect study.rows[i].placement.depends_on_checklist == model.needs_checklist([sequence])
-    expect study.rows[i].placement.is_unlisted == model.is_unlisted(sequence)
+    expect study.rows[i].placement.is_newcomer == model.is_newcomer(sequence)
   }
 }
 

@@ -24,7 +24,7 @@ test "however the river is zoomed and folded, each read and mark is shown once" 
         expect not caption.is_dependent
           or "depends on {caption.grounds.in_brief()}" == in_brief(here.map(line => line.caveat))
         expect caption.has_trace == here.any(line => line.in_blanks > 0)
-        expect caption.is_newcomer == here.any(line => line.unlisted > 0)
+        expect caption.is_newcomer == here.any(line => line.newcomer_reads > 0)
         expect caption.is_excluded == model.is_out(name, model.case.excluded)
         shown.extend(here.map(line => line.name))
       }

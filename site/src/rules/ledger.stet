@@ -39,17 +39,17 @@ pub fn Row.share(self, scope: Scope) -> Share {
 pub type Ledger {
   pub readonly total: Int = 0,
   // The reads that settled at each taxon, how many of those depend on an exclusion, and how many
-  // are from sequences that aren't on the checklist.
+  // are from newcomers.
   pub readonly settled: List<Int>,
   pub readonly dependent: List<Int>,
-  pub readonly unlisted: List<Int>,
+  pub readonly newcomers: List<Int>,
   pub readonly no_matches: Int = 0,
   pub readonly weak_matches: Int = 0,
   pub readonly ruled_out: Int = 0,
   pub readonly too_few: Int = 0,
 }
   claim @total == @settled.sum() + @no_matches + @weak_matches + @ruled_out + @too_few
-  claim @dependent.size == @settled.size and @unlisted.size == @settled.size
+  claim @dependent.size == @settled.size and @newcomers.size == @settled.size
 
 pub fn Ledger.assigned(self) -> Int { @settled.sum() }
 
@@ -66,7 +66,7 @@ pub fn tally(rows: [Row], scope: Scope, taxon_count: Size) -> Ledger {
   claim is_account_of(result, rows, scope)
 
   zeros = List.filled(taxon_count, 0)
-  var ledger = Ledger { settled: zeros, dependent: zeros, unlisted: zeros }
+  var ledger = Ledger { settled: zeros, dependent: zeros, newcomers: zeros }
   for row in rows { ledger.add(row.placement, row.share(scope)) }
 
   ledger
@@ -79,7 +79,7 @@ fn Ledger.add(edit self, placement: Placement, share: Share) {
     :settled(taxon) => {
       @settled[taxon] += share.kept
       if placement.depends_on_exclusion() { @dependent[taxon] += share.kept }
-      if placement.is_unlisted { @unlisted[taxon] += share.kept }
+      if placement.is_newcomer { @newcomers[taxon] += share.kept }
     }
     :no_matches => @no_matches += share.kept
     :weak_matches => @weak_matches += share.kept
@@ -105,7 +105,7 @@ pub spec fn is_account_of(ledger: Ledger, rows: [Row], scope: Scope) -> Bool {
     and every taxon in 0..ledger.settled.size {
       ledger.settled[taxon] == reads_ending(rows, scope, :settled(taxon))
         and ledger.dependent[taxon] == dependent_reads(rows, scope, taxon)
-        and ledger.unlisted[taxon] == unlisted_reads(rows, scope, taxon)
+        and ledger.newcomers[taxon] == newcomer_reads(rows, scope, taxon)
     }
 }
 
@@ -147,8 +147,8 @@ pub spec fn dependent_reads(rows: [Row], scope: Scope, taxon: Taxon) -> Int {
   )
 }
 
-pub spec fn unlisted_reads(rows: [Row], scope: Scope, taxon: Taxon) -> Int {
-  rows.sum(row => if row.placement.outcome == :settled(taxon) and row.placement.is_unlisted {
+pub spec fn newcomer_reads(rows: [Row], scope: Scope, taxon: Taxon) -> Int {
+  rows.sum(row => if row.placement.outcome == :settled(taxon) and row.placement.is_newcomer {
     kept_reads(row, scope)
   } else {
     0

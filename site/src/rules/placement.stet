@@ -4,7 +4,7 @@ import ./settling {
   Closeness, Match, Score, are_in_tree, holds_close_matches, is_close, keeps_up, settle,
 }
 import ./tiebreak {
-  Contest, acts_on, has_expected_close_match, is_expected, is_unexpected, is_unlisted,
+  Contest, acts_on, has_expected_close_match, is_expected, is_newcomer, is_unexpected,
   settle_allowing,
 }
 import ./tree { Taxon, Tree, is_within }
@@ -21,8 +21,8 @@ pub data Placement {
   decisive: List<Match>,
   // Whether putting back a match that the checklist has set aside would change the outcome.
   depends_on_checklist: Bool = false,
-  // Whether it's "not on the checklist": a close match is unexpected, and none is expected.
-  is_unlisted: Bool = false,
+  // Whether it's a newcomer, which the page calls "not on the checklist".
+  is_newcomer: Bool = false,
 }
 
 // Setting a match aside is a manual exclusion too.
@@ -116,7 +116,7 @@ pub fn place(
       and settle_with(tree, last.matches, hit, last.closeness) != result.outcome.taxon()
   }
 
-  claim result.is_unlisted == is_unlisted(region, left, closeness)
+  claim result.is_newcomer == is_newcomer(region, left, closeness)
 
   kept = remaining(tree, excluded, matches)
   contest = Contest(region, kept, closeness)
@@ -140,7 +140,7 @@ pub fn place(
         hit => is_unexpected(region, hit)
           and settle_with(tree, contest.matches, hit, contest.closeness) != found
       ),
-    is_unlisted: is_unlisted(region, kept, closeness),
+    is_newcomer: is_newcomer(region, kept, closeness),
   }
 }
 

@@ -56,7 +56,7 @@ test "a checklist breaks a tie, and says so" {
 
 test "a newcomer stays, and is flagged unless it's too weak" {
   expect place_listed([(salmon, 100), (trout, 98.999)], [trout])
-    == Placement { outcome: :settled(salmon), decisive: [], is_unlisted: true }
+    == Placement { outcome: :settled(salmon), decisive: [], is_newcomer: true }
   expect place_listed([(salmon, 96)], [trout]) == Placement { outcome: :weak_matches, decisive: [] }
 }
 
@@ -81,7 +81,7 @@ test "an exclusion is named where the checklist would've done the same" {
 test "an exclusion is named where allowing it would let the checklist act" {
   placement =
     place_listed([(trout, 100), (salmon, 100), (grayling, 100)], [trout], excluded: [trout])
-  expect placement.outcome == :settled(family) and placement.is_unlisted
+  expect placement.outcome == :settled(family) and placement.is_newcomer
   expect placement.decisive.map(hit => hit.taxon) == [trout]
 }
 

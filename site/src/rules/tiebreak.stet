@@ -43,7 +43,8 @@ pub fn Contest.new(region: Region, kept: [Match], closeness: Closeness) -> Conte
   }
 }
 
-pub fn is_unlisted(region: Region, kept: [Match], closeness: Closeness) -> Bool {
+// A sequence is a newcomer if a close match is unexpected, and none is expected.
+pub fn is_newcomer(region: Region, kept: [Match], closeness: Closeness) -> Bool {
   claim result
     == (not acts_on(region, kept, closeness) and any hit in kept {
       is_unexpected(region, hit) and is_close(hit, kept, closeness)

@@ -43,7 +43,7 @@ pub view Caveats(finding: Finding) {
   if finding.depends_on_exclusion() { <Dependence text={finding.dependence(state.study)}/> }
   if finding.blank_reads > 0 { <Trace reads={finding.blank_reads}/> }
   if finding.is_newcomer() {
-    <Newcomer text="{reads_text(finding.unlisted_reads)} not on the checklist"/>
+    <Newcomer text="{reads_text(finding.newcomer_reads)} not on the checklist"/>
   }
 }
 

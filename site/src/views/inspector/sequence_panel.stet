@@ -25,7 +25,7 @@ pub view SequencePanel(sequence: Size) {
     <Dependence text="{dependence_of(state.study, sequence)}. {alternative_of(state.study, sequence) else ""}"/>
   }
   if blank_reads > 0 { <Trace reads={blank_reads}/> }
-  if placement.is_unlisted {
+  if placement.is_newcomer {
     <Newcomer text="Not on the checklist. None of its close matches is expected."/>
   }
   <Matches matches={judge_matches(state.study, sequence)}/>
