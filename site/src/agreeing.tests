@@ -3,9 +3,9 @@
 import test_tabs { BrowserTab, css, role }
 import ./analysis/cases { few_cases, model_of }
 import ./analysis/downloads { read_back, sequences_in_model, species_in_model }
-import ./analysis/model { Listed, Model, Sampled, in_brief, pasted_reads, samples, top }
+import ./analysis/model { Model, Sampled, SpeciesRow, in_brief, pasted_reads, samples, top }
 import ./app
-import ./steps { balance, download_text, listed, open_saved, pick, table_rows }
+import ./steps { balance, download_text, list_items, open_saved, pick, table_rows }
 
 with test_tabs
 
@@ -34,7 +34,7 @@ fn present(text: Str) -> List<Text> {
   if text.is_empty() { [] } else { [text] }
 }
 
-fn expect_station(tab: BrowserTab, model: Model, line: Listed) {
+fn expect_station(tab: BrowserTab, model: Model, line: SpeciesRow) {
   (is_marked, has_trace) = (line.caveat != "", line.in_blanks > 0)
   station = ".station [aria-label^='{line.name},']"
   remarks = said_if(is_marked, ", {in_brief([line.caveat])}")
@@ -82,14 +82,14 @@ test "the balance and the river agree with the model" {
 }
 
 // Returns the warnings that go beside an identification.
-fn warnings(line: Listed) -> List<Text> {
+fn warnings(line: SpeciesRow) -> List<Text> {
   present(line.caveat)
     + present(said_if(line.in_blanks > 0, "{reads(line.in_blanks)} in blanks"))
     + present(said_if(line.newcomer_reads > 0, "{reads(line.newcomer_reads)} not on the checklist"))
 }
 
 // The species list and a taxon's details have its possible trace too.
-fn all_warnings(line: Listed) -> List<Text> {
+fn all_warnings(line: SpeciesRow) -> List<Text> {
   possible = "Possible trace: {reads(line.possible_trace)} in blanks, settled elsewhere"
   warnings(line) + present(said_if(line.possible_trace > 0, possible))
 }
@@ -220,9 +220,9 @@ test "the inspector agrees with the model about each taxon that has a sequence" 
       uncounted = here.filter(it => model.kept(it, chosen) == 0 and pasted_reads(it, samples) > 0)
       grounds = model.grounds(uncounted)
       expect tab.texts(css(".inspector > .caveat"))
-        == (model.listed(name, chosen).map(all_warnings) else [])
+        == (model.species_row(name, chosen).map(all_warnings) else [])
           + present(said_if(grounds != "", "Some of these reads depend on {grounds}"))
-      expect listed(tab, "Sequences here").sorted() == sequence_lines(model, here, chosen)
+      expect list_items(tab, "Sequences here").sorted() == sequence_lines(model, here, chosen)
     },
   )
 }
@@ -231,7 +231,7 @@ test "the inspector agrees with the model about each sequence, and about those r
   model = model_of(each(few_cases))
   tab = open_case(model)
   tab.click(css(".tray[aria-label^='Filtered out']"))
-  expect listed(tab, "Every good match is ruled out").sorted()
+  expect list_items(tab, "Every good match is ruled out").sorted()
     == sequence_lines(model, model.ending(:filtered), model.field())
   tab.click("Sequences")
   for sequence in model.case.sequences {

@@ -4,14 +4,14 @@ import test_tabs { BrowserTab, css }
 import ./app
 import ./input/survey { Source }
 import ./steps {
-  add_checklist, balance, copy_lines, download, listed, open_survey, pick, rule_out, set,
+  add_checklist, balance, copy_lines, download, list_items, open_survey, pick, rule_out, set,
   table_rows,
 }
 import ./surveys { matching, salmonids, survey_of, tie }
 
 with test_tabs
 
-fn open_listed(matches: [Str]) -> BrowserTab {
+fn open_with_checklist(matches: [Str]) -> BrowserTab {
   tab = open_survey(matching(matches))
   add_checklist(tab)
   tab
@@ -32,7 +32,7 @@ test "a tie that the checklist breaks says so in the tree, the lists and the det
   tab.click("a, 500 reads, depends on the checklist")
   expect tab.texts(css("[aria-label='Matches'] small")) == ["close", "set aside by the checklist"]
   pick(tab, "Salmo trutta")
-  expect listed(tab, "Close matches")
+  expect list_items(tab, "Close matches")
     == ["Salmo trutta", "Salmo salar set aside by the checklist Rule out"]
   tab.click("Species list")
   expect table_rows(tab) == ["Salmo trutta Species 500 Depends on the checklist"]
@@ -71,14 +71,14 @@ test "the downloads have the checklist until it's undone, and it outlasts Redo a
 }
 
 test "a newcomer stays, unless an expected match is close" {
-  expect place(open_listed(["Oncorhynchus mykiss,100", "Salmo trutta,98.9"]))
+  expect place(open_with_checklist(["Oncorhynchus mykiss,100", "Salmo trutta,98.9"]))
     == "Oncorhynchus mykiss, 500 reads, not on the checklist"
-  expect place(open_listed(["Oncorhynchus mykiss,100", "Salmo trutta,99"]))
+  expect place(open_with_checklist(["Oncorhynchus mykiss,100", "Salmo trutta,99"]))
     == "Salmo trutta, 500 reads, depends on the checklist"
 }
 
 test "a tie among newcomers is flagged at their genus, in the lists and both spreadsheets" {
-  tab = open_listed(["Oncorhynchus mykiss,100", "Oncorhynchus clarkii,100"])
+  tab = open_with_checklist(["Oncorhynchus mykiss,100", "Oncorhynchus clarkii,100"])
   expect place(tab) == "Oncorhynchus, 500 reads, not on the checklist"
   expect tab.texts(css(".species-count dd")) == ["0 1 taxon not on the checklist"]
   lines = spreadsheets(tab)
@@ -86,13 +86,13 @@ test "a tie among newcomers is flagged at their genus, in the lists and both spr
 }
 
 test "a weak match to a newcomer is unassigned, with no flag" {
-  tab = open_listed(["Oncorhynchus mykiss,96"])
+  tab = open_with_checklist(["Oncorhynchus mykiss,96"])
   expect balance(tab) == ["500", "0", "500", "0"] and tab.count(css(".station .newcomer")) == 0
   expect spreadsheets(tab).last() == "a,Unassigned,No match is good enough,,,500,0,0,"
 }
 
 test "a list that's narrowed to newcomers is whole again once the checklist goes" {
-  tab = open_listed(["Salmo trutta,100"])
+  tab = open_with_checklist(["Salmo trutta,100"])
   tab.click("Species list")
   tab.click("Only taxa not on the checklist")
   expect tab.is_visible("No taxon is flagged in these samples.")
@@ -108,7 +108,7 @@ test "a checklist can move a sequence up" {
 }
 
 test "the minimum score is asked only before the checklist acts" {
-  tab = open_listed(["Salmo salar,97", "Salmo trutta,96.5"])
+  tab = open_with_checklist(["Salmo salar,97", "Salmo trutta,96.5"])
   expect place(tab) == "Salmo trutta, 500 reads, depends on the checklist"
   set(tab, "Minimum score", "97.1")
   expect balance(tab) == ["500", "0", "500", "0"]
@@ -142,7 +142,7 @@ test "a newcomer is flagged until she moves it into a listed genus" {
 
 // Returns the species list once she has ruled out this species.
 fn list_without(latin: Str, matches: [Str]) -> List<Text> {
-  tab = open_listed(matches)
+  tab = open_with_checklist(matches)
   rule_out(tab, latin)
   tab.click("Species list")
   table_rows(tab)

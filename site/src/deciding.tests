@@ -1,6 +1,6 @@
 import test_tabs { BrowserTab, css, open_tab, role }
 import ./app
-import ./steps { balance, column, last_notice, listed, pick, river, rule_out, set }
+import ./steps { balance, column, last_notice, list_items, pick, river, rule_out, set }
 
 with test_tabs
 
@@ -18,7 +18,7 @@ test "ruling out a species moves reads down, and every view of them says why" {
   caveat = "24,530 of its 25,560 reads depend on excluding Salmo marmoratus"
   tab.click("Salmo trutta, 25,560 reads, depends on an exclusion")
   expect tab.is_visible(caveat)
-  expect listed(tab, "Sequences here") == [
+  expect list_items(tab, "Sequences here") == [
     "ASV01 Depends on excluding Salmo marmoratus 21,150",
     "ASV10 Depends on excluding Salmo marmoratus 3,380",
     "ASV19 1,030",
@@ -64,7 +64,7 @@ test "reads in a sample that isn't shown still say what they depend on" {
   expect tab.texts(css(".inspector > .dependent")) == ["Depends on excluding Anas rubripes"]
   tab.type("Samples shown", "Spring head")
   expect tab.is_visible("0 reads settled here.")
-  expect listed(tab, "Reads in each sample")
+  expect list_items(tab, "Reads in each sample")
     == ["Mill pool 1,480", "Water meadow 760", "Town bridge 890"]
   expect tab.texts(css(".inspector > .dependent"))
     == ["Some of these reads depend on excluding Anas rubripes"]

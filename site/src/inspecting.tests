@@ -1,6 +1,6 @@
 import test_tabs { css, open_tab, wait }
 import ./app
-import ./steps { download, listed, open_survey, pick, rule_out }
+import ./steps { download, list_items, open_survey, pick, rule_out }
 import ./surveys { survey_of }
 
 with test_tabs
@@ -23,8 +23,8 @@ test "a taxon shows its reads, its candidates and its samples" {
   expect tab.is_visible("24,530 reads settled here, and 3,660 further down.")
   expect tab.texts(css("[aria-label='Close matches'] .latin"))
     == ["Salmo trutta", "Salmo marmoratus"]
-  expect listed(tab, "Sequences here") == ["ASV01 21,150", "ASV10 3,380"]
-  expect listed(tab, "Reads in each sample") == [
+  expect list_items(tab, "Sequences here") == ["ASV01 21,150", "ASV10 3,380"]
+  expect list_items(tab, "Reads in each sample") == [
     "Spring head 10,750",
     "Mill pool 8,690",
     "Water meadow 3,850",
@@ -38,7 +38,7 @@ test "a sequence shows the part that each match plays" {
   tab = open_tab("/")
   pick(tab, "Phoxinus phoxinus")
   tab.click("ASV02")
-  expect listed(tab, "Matches") == [
+  expect list_items(tab, "Matches") == [
     "100 Phoxinus phoxinus minnow close Rule out",
     "94.1 Leuciscus leuciscus dace too far behind Rule out",
   ]
@@ -48,10 +48,10 @@ test "a sequence shows the part that each match plays" {
 test "the trays give a reason for each read" {
   tab = open_tab("/")
   tab.click("Unassigned, 3,105 reads")
-  expect listed(tab, "No match is good enough") == ["ASV17 1,650", "ASV26 225"]
-  expect listed(tab, "No matches") == ["ASV18 1,230"]
+  expect list_items(tab, "No match is good enough") == ["ASV17 1,650", "ASV26 225"]
+  expect list_items(tab, "No matches") == ["ASV18 1,230"]
   tab.press_in("Filtered out, 38 reads", "enter")
-  expect listed(tab, "Fewer than 10 reads in a sample")
+  expect list_items(tab, "Fewer than 10 reads in a sample")
     == ["ASV27 9", "ASV28 9", "ASV22 8", "ASV10 7", "ASV20 5"]
 }
 

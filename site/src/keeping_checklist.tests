@@ -11,7 +11,7 @@ with test_tabs
 
 fn entry(tab: BrowserTab) -> List<Text> { tab.texts(css("li.checklist p")) }
 
-fn preview(tab: BrowserTab) -> List<Text> { tab.texts(css("dialog .listing p")) }
+fn preview(tab: BrowserTab) -> List<Text> { tab.texts(css("dialog .checklist-notes p")) }
 
 test "applying, editing and removing are each one step for Undo, and say what moved" {
   tab = open_survey(matching(tie))

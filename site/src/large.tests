@@ -73,10 +73,12 @@ test "a checklist of 5,000 names gives the number that weren't found, and all of
   tab.add_file("national.csv", "text/csv", national_checklist().bytes)
   tab.click("Add a checklist")
   tab.drop_files(field("Names"), ["national.csv"])
-  expect tab.texts(css("dialog .listing p")) == ["1,000 taxa found", "4,000 names not found"]
+  expect tab.texts(css("dialog .checklist-notes p"))
+    == ["1,000 taxa found", "4,000 names not found"]
   tab.click("Apply the checklist")
   expect balance(tab) == ["1,800,000", "1,800,000", "0", "0"]
-  expect tab.texts(css(".listing")) == ["1,000 taxa found 4,000 names not found Show the names"]
+  expect tab.texts(css(".checklist-notes"))
+    == ["1,000 taxa found 4,000 names not found Show the names"]
 
   // A folded branch passes on the marks and the flags of those inside it.
   label = "[aria-label^='Family24,'][aria-label$='depends on the checklist, not on the checklist']"
@@ -90,7 +92,7 @@ test "a checklist of 5,000 names gives the number that weren't found, and all of
     and tab.texts(css(".species-count b")) == [(copied.size - 1).with_commas()]
 
   tab.click("Show the names")
-  expect tab.has_text(css(".listing"), "Absent species1000 Linnaeus")
+  expect tab.has_text(css(".checklist-notes"), "Absent species1000 Linnaeus")
   tab.click("Copy code")
   expect tab.copied()?.lines().size == 4000
   record = download(tab, "Thresholds and decisions (text)")

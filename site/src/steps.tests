@@ -19,7 +19,7 @@ pub fn river(tab: BrowserTab) -> List<Text> {
 
 pub fn pick(tab: BrowserTab, latin: Str) { tab.click(css(".station [aria-label^='{latin},']")) }
 
-pub fn listed(tab: BrowserTab, title: Str) -> List<Text> {
+pub fn list_items(tab: BrowserTab, title: Str) -> List<Text> {
   tab.texts(css("ul[aria-label='{title}'] > li"))
 }
 

@@ -5,12 +5,12 @@ import ../positions { positions }
 import ../rules/ledger { Ledger, Scope }
 import ../rules/tree { Taxon }
 import ../words { score_text }
+import ./checklist_lookup { find_checklist_name }
 import ./choices { Checklist, Choices }
 import ./close_matches { candidates_of }
 import ./corrections { effect_of }
 import ./explain { counted_as, dependence_of, describe_outcome }
 import ./findings { Finding, Report, is_report_of, needs_mark }
-import ./listing { find_listed }
 import ./study { Study }
 
 // Excel needs this mark to read a file as UTF-8.
@@ -30,7 +30,7 @@ const newcomer_heading = "Not on the checklist"
 
 // That column is there only while there's a checklist.
 fn checklist_cell(study: Study, text: Str) -> List<Text> {
-  if study.listing is none { [] } else { [text] }
+  if study.checklist is none { [] } else { [text] }
 }
 
 // Each sample's column adds up to all of its reads, since the last two rows hold those that weren't
@@ -184,7 +184,9 @@ fn checklist_lines(study: Study, checklist: Checklist) -> List<Text> {
 }
 
 fn name_line(study: Study, name: Str) -> Text {
-  node = study.taxonomy.node(find_listed(study.taxonomy, name) else return "Name not found: {name}")
+  node = study.taxonomy.node(
+    find_checklist_name(study.taxonomy, name) else return "Name not found: {name}"
+  )
   written = if node.key == unicode.name_key(name) { "" } else { ", from “{name}”" }
   "Name found: {node.name.latin}{written}"
 }

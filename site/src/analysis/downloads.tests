@@ -60,7 +60,7 @@ pub fn read_back(file: Str) -> List<List<Text>> {
   rows
 }
 
-fn if_listed(model: Model, cell: Str) -> List<Text> {
+fn if_checklist(model: Model, cell: Str) -> List<Text> {
   if model.has_checklist() { [cell] } else { [] }
 }
 
@@ -79,14 +79,14 @@ pub fn species_in_model(model: Model) -> List<List<Text>> {
       "{line.possible_trace}",
     ]
     cells
-      + if_listed(model, "{line.newcomer_reads}")
+      + if_checklist(model, "{line.newcomer_reads}")
       + columns.map(chosen => "{model.reads(:at(line.name), chosen)}")
   })
 
   for (title, figure) in [("Unassigned", 2), ("Filtered out", 3)] {
     cells: List<Text> = [title, "", "", "", " /  / ", "", "", ""]
     rows.push(
-      cells + if_listed(model, "") + columns.map(chosen => "{model.balance(chosen)[figure]}")
+      cells + if_checklist(model, "") + columns.map(chosen => "{model.balance(chosen)[figure]}")
     )
   }
 
@@ -106,7 +106,7 @@ pub fn sequences_in_model(model: Model) -> List<List<Text>> {
       "{reads}",
       "{reads - model.kept(sequence, model.field())}",
       "{pasted_reads(sequence, model.case.blanks)}",
-    ].list() + if_listed(model, if model.is_newcomer(sequence) { "Yes" } else { "" })
+    ].list() + if_checklist(model, if model.is_newcomer(sequence) { "Yes" } else { "" })
   })
 }
 

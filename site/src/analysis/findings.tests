@@ -1,7 +1,7 @@
 import ../input/survey { Source, read_survey }
 import ./cases { draw_case }
 import ./choices { Choices, Exclusion }
-import ./model { Listed, Model }
+import ./model { Model, SpeciesRow }
 import ./study { example_study, latins, study_of, taxon_of, views_of }
 
 pub fn report_of(study: Study) -> Report { Report(study, study.scope(study.field_samples())) }
@@ -80,8 +80,8 @@ test "a finding is marked by any of its sequences, and not only by its first" {
     == "20 of its 70 reads depend on excluding Salmo salar"
 }
 
-fn as_listed(study: Study, finding: Finding) -> Listed {
-  Listed {
+fn as_row(study: Study, finding: Finding) -> SpeciesRow {
+  SpeciesRow {
     name: study.taxonomy.latin(finding.taxon),
     level: finding.status(),
     reads: finding.reads,
@@ -100,8 +100,8 @@ test "the findings for each choice of samples agree with the model" (seed: Int) 
   study = study_of(model)
   for (chosen, scope) in views_of(model, study) {
     report = Report(study, scope)
-    listed = report.ranked().map(finding => as_listed(study, finding))
-    expect listed.sorted_by(line => line.name) == model.species_list(chosen)
+    rows = report.ranked().map(finding => as_row(study, finding))
+    expect rows.sorted_by(line => line.name) == model.species_list(chosen)
 
     expect report.count_newcomers()
       == model.species_list(chosen).count(line => line.newcomer_reads > 0)

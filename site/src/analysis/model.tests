@@ -271,8 +271,8 @@ pub fn Model.suspects(self, name: Str) -> List<Sampled> {
   )
 }
 
-// One line of the species list.
-pub data Listed {
+// One row of the species list.
+pub data SpeciesRow {
   name: Text,
   level: Text,
   reads: Int,
@@ -286,11 +286,11 @@ pub data Listed {
 }
 
 // Returns the species list in the order of its names.
-pub fn Model.species_list(self, chosen: [Text]) -> List<Listed> {
-  @taxa().sorted().filter_map(name => @listed(name, chosen))
+pub fn Model.species_list(self, chosen: [Text]) -> List<SpeciesRow> {
+  @taxa().sorted().filter_map(name => @species_row(name, chosen))
 }
 
-pub fn Model.listed(self, name: Str, chosen: [Text]) -> Listed? {
+pub fn Model.species_row(self, name: Str, chosen: [Text]) -> SpeciesRow? {
   counted = @ending(:at(name)).filter(sequence => @kept(sequence, chosen) > 0)
   traced = @ending(:at(name)).filter(sequence => pasted_reads(sequence, @case.blanks) > 0)
   if counted.is_empty() and traced.is_empty() { return none }
@@ -304,7 +304,7 @@ pub fn Model.listed(self, name: Str, chosen: [Text]) -> Listed? {
   }
 
   witnesses = if counted.is_empty() { traced } else { counted }
-  Listed {
+  SpeciesRow {
     name,
     level,
     reads: @reads(:at(name), chosen),

@@ -8,8 +8,8 @@ import ../rules/placement { is_excluded, place }
 import ../rules/region { Region, presence_of, region_of }
 import ../rules/settling { Closeness, Match, are_in_tree }
 import ../rules/tree { Taxon, Tree, is_within }
+import ./checklist_lookup { ChecklistLookup, is_lookup_of }
 import ./choices { Choices, Thresholds }
-import ./listing { Listing, is_listing_of }
 import ./taxonomy { Taxonomy, is_drawn_from }
 
 // A sequence whose matches have been looked up in the tree, best first.
@@ -20,7 +20,7 @@ pub type Study {
   pub readonly thresholds: Thresholds,
   pub readonly excluded: List<Taxon>,
   // The checklist, if there is one, and what it makes of each taxon.
-  pub readonly listing: Listing?,
+  pub readonly checklist: ChecklistLookup?,
   pub readonly region: Region,
   pub readonly samples: List<Text>,
   pub readonly blanks: List<Sample>,
@@ -62,8 +62,8 @@ pub fn Study.new(survey: Survey, choices: Choices) -> Study {
 
   taxonomy = Taxonomy(survey.classification, choices.moves())
   excluded = choices.exclusions.keys().filter_map(key => taxonomy.find(key))
-  listing = choices.checklist.map(checklist => Listing(taxonomy, checklist))
-  region = listing.map(it => region_of(taxonomy.tree, it.named, it.covered)) else Region()
+  checklist = choices.checklist.map(it => ChecklistLookup(taxonomy, it))
+  region = checklist.map(it => region_of(taxonomy.tree, it.named, it.covered)) else Region()
   sequences = survey.sequences.map(sequence => look_up(sequence, taxonomy))
   rows = place_all(taxonomy.tree, excluded, region, sequences, choices.thresholds.closeness())
   blanks = positions(survey.samples.size).filter(sample => choices.is_blank(survey.samples[sample]))
@@ -73,7 +73,7 @@ pub fn Study.new(survey: Survey, choices: Choices) -> Study {
     samples: survey.samples,
     taxonomy,
     excluded,
-    listing,
+    checklist,
     region,
     blanks,
     sequences,
@@ -105,12 +105,12 @@ pub spec fn follows_choices(study: Study, choices: Choices) -> Bool {
 
 // Whether a study expects just what the analyst's checklist does, in the tree as she corrected it.
 pub spec fn follows_checklist(study: Study, choices: Choices) -> Bool {
-  checklist = choices.checklist else return study.listing is none and study.region.is_empty()
-  study.listing is some(listing)
-    and is_listing_of(listing, study.taxonomy, checklist)
+  checklist = choices.checklist else return study.checklist is none and study.region.is_empty()
+  study.checklist is some(lookup)
+    and is_lookup_of(lookup, study.taxonomy, checklist)
     and every taxon in 0..study.taxonomy.size() {
       study.region.get(taxon)
-        == presence_of(study.taxonomy.tree, listing.named, listing.covered, taxon)
+        == presence_of(study.taxonomy.tree, lookup.named, lookup.covered, taxon)
     }
 }
 

@@ -133,14 +133,14 @@ test "each taxon is expected, unexpected or neither, as in the model" (seed: Int
 test "a checklist changes no read's account, and moves only for an expected close match" (
   seed: Int,
 ) {
-  listed = Model(draw_case(seed, has_checklist: true))
+  checked = Model(draw_case(seed, has_checklist: true))
   plain = Model(draw_case(seed))
-  (before, after) = (study_of(plain), study_of(listed))
+  (before, after) = (study_of(plain), study_of(checked))
   for i, sequence in plain.case.sequences {
     (was, now) = (before.rows[i].placement.outcome, after.rows[i].placement.outcome)
     if was == now { continue }
     expect was is :settled(_) and now is :settled(_)
-    expect plain.candidates([sequence]).any(name => listed.is_expected(name))
+    expect plain.candidates([sequence]).any(name => checked.is_expected(name))
   }
 }
 

@@ -45,42 +45,47 @@ test "a sequence that settles nowhere says why" {
 }
 
 // The checklist covers all life.
-fn place_listed(scores: [(Taxon, Score)], named: [Taxon], excluded: [Taxon] = []) -> Placement {
+fn place_with_checklist(
+  scores: [(Taxon, Score)],
+  named: [Taxon],
+  excluded: [Taxon] = [],
+) -> Placement {
   place(small_tree(), excluded, region_of(small_tree(), named, [root]), matches_of(scores), usual)
 }
 
 test "a checklist breaks a tie, and says so" {
-  expect place_listed([(salmon, 100), (trout, 99)], [trout])
+  expect place_with_checklist([(salmon, 100), (trout, 99)], [trout])
     == Placement { outcome: :settled(trout), decisive: [], depends_on_checklist: true }
 }
 
 test "a newcomer stays, and is flagged unless it's too weak" {
-  expect place_listed([(salmon, 100), (trout, 98.999)], [trout])
+  expect place_with_checklist([(salmon, 100), (trout, 98.999)], [trout])
     == Placement { outcome: :settled(salmon), decisive: [], is_newcomer: true }
-  expect place_listed([(salmon, 96)], [trout]) == Placement { outcome: :weak_matches, decisive: [] }
+  expect place_with_checklist([(salmon, 96)], [trout])
+    == Placement { outcome: :weak_matches, decisive: [] }
 }
 
 test "close is measured again from the best match left, with no minimum" {
-  expect place_listed([(salmon, 100), (trout, 99), (otter, 98.5)], [trout, otter]).outcome
+  expect place_with_checklist([(salmon, 100), (trout, 99), (otter, 98.5)], [trout, otter]).outcome
     == :settled(root)
-  expect place_listed([(salmon, 97), (trout, 96.5)], [trout]).outcome == :settled(trout)
+  expect place_with_checklist([(salmon, 97), (trout, 96.5)], [trout]).outcome == :settled(trout)
 }
 
 test "a match that's set aside and would move nothing leaves no mark, even under the minimum" {
-  expect place_listed(
+  expect place_with_checklist(
     [(salmon, 97), (trout, 96.5), (grayling, 96.5), (otter, 90)],
     [trout, grayling],
   ) == Placement { outcome: :settled(family), decisive: [] }
 }
 
 test "an exclusion is named where the checklist would've done the same" {
-  expect place_listed([(trout, 100), (salmon, 100)], [trout], excluded: [salmon])
+  expect place_with_checklist([(trout, 100), (salmon, 100)], [trout], excluded: [salmon])
     == Placement { outcome: :settled(trout), decisive: [Match { taxon: salmon, score: 100 }] }
 }
 
 test "an exclusion is named where allowing it would let the checklist act" {
   placement =
-    place_listed([(trout, 100), (salmon, 100), (grayling, 100)], [trout], excluded: [trout])
+    place_with_checklist([(trout, 100), (salmon, 100), (grayling, 100)], [trout], excluded: [trout])
   expect placement.outcome == :settled(family) and placement.is_newcomer
   expect placement.decisive.map(hit => hit.taxon) == [trout]
 }

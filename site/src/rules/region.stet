@@ -12,15 +12,15 @@ pub fn region_of(tree: Tree, named: [Taxon], covered: [Taxon]) -> Region {
     result.get(taxon) == presence_of(tree, named, covered, taxon)
   }
 
-  listed = Set.of(named)
-  above_listed = Set.of(named.flat_map(taxon => tree.lineage(taxon)))
+  on_checklist = Set.of(named)
+  above_named = Set.of(named.flat_map(taxon => tree.lineage(taxon)))
   var region = Region()
   for taxon in 0..tree.size() {
     invariant every done in 0..taxon { region.get(done) == presence_of(tree, named, covered, done) }
     invariant every done, _ in region { done < taxon }
 
     lineage = tree.lineage(taxon)
-    if above_listed.has(taxon) or lineage.any(step => listed.has(step)) {
+    if above_named.has(taxon) or lineage.any(step => on_checklist.has(step)) {
       region[taxon] = :expected
     } else if lineage.any(step => covered.has(step)) {
       region[taxon] = :unexpected

@@ -3,8 +3,8 @@
 import text_search
 import widgets/combobox { MultiSelect, Option }
 import widgets/dialog
+import ../analysis/checklist_lookup { ChecklistLookup }
 import ../analysis/choices { Checklist }
-import ../analysis/listing { Listing }
 import ../decide
 import ../example/example
 import ../input/checklist { read_checklist }
@@ -13,7 +13,7 @@ import ../input/sheet { Problem }
 import ../positions { positions }
 import ../rules/tree { Taxon, root }
 import ../state
-import ./listing_notes { ListingNotes }
+import ./checklist_notes { ChecklistNotes }
 import ./table_field { TableField }
 
 const most_options = 30
@@ -77,8 +77,8 @@ view ChecklistForm() {
 
   // The title is left out, so that typing it doesn't look up every name again.
   live draft = Checklist { title: "", text: @text, names: @names, groups: @groups }
-  live listing = Listing(state.study.taxonomy, @draft)
-  live refusal = refusal_of(@draft, @listing)
+  live lookup = ChecklistLookup(state.study.taxonomy, @draft)
+  live refusal = refusal_of(@draft, @lookup)
 
   fn submit() {
     if @refusal is not none {
@@ -104,7 +104,7 @@ view ChecklistForm() {
       </TableField>
     </div>
     <GroupPicker/>
-    <ListingNotes checklist={@draft} listing={@listing}/>
+    <ChecklistNotes checklist={@draft} lookup={@lookup}/>
     if @was_refused and @mistake is none and @refusal is some(reason) {
       <p class="alert danger" role="alert">{reason}</p>
     }
@@ -115,8 +115,8 @@ view ChecklistForm() {
   </form>
 }
 
-fn refusal_of(draft: Checklist, listing: Listing) -> Text? {
-  if listing.named.is_empty() {
+fn refusal_of(draft: Checklist, lookup: ChecklistLookup) -> Text? {
+  if lookup.named.is_empty() {
     return "A checklist needs at least one name that's in the tree."
   }
 

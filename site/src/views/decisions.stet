@@ -6,7 +6,7 @@ import ../decide
 import ../rules/tree { Taxon, root }
 import ../state
 import ./checklist_dialog { open_checklist_dialog, open_example_checklist }
-import ./listing_notes { ListingNotes }
+import ./checklist_notes { ChecklistNotes }
 
 // Rules out a taxon, or takes back the exclusion that covers it.
 pub view RuleOut(taxon: Taxon) {
@@ -60,13 +60,13 @@ pub view Decisions() {
 }
 
 view ChecklistLine(checklist: Checklist) {
-  listing = state.study.listing else return
+  lookup = state.study.checklist else return
 
   <li class="checklist">
     <div>
       <p>"Checklist " <b>{checklist.shown_title()}</b></p>
       <p class="caveat">"Covers {checklist.groups.values().join(", ")}"</p>
-      <ListingNotes checklist={checklist} listing={listing}/>
+      <ChecklistNotes checklist={checklist} lookup={lookup}/>
     </div>
     <button
       class="ghost icon small"

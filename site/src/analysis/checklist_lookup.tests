@@ -5,7 +5,7 @@ fn tree_of(classification: Str) -> Taxonomy { Taxonomy(read_classification(class
 
 fn found_as(name: Str) -> Text? {
   taxonomy = tree_of("Salmo;Salmo trutta;Salmo trutta fario")
-  taxonomy.latin(try find_listed(taxonomy, name))
+  taxonomy.latin(try find_checklist_name(taxonomy, name))
 }
 
 test "a whole name is tried first, and then its first two words" {
@@ -23,6 +23,6 @@ test "a taxon is found once, and a group that the data lacks covers nothing" {
   text = "Salmo trutta\nSalmo trutta Linnaeus, 1758\nSalmo salr\nsalmo_salr"
   groups = Map.of(["Amphibia", "Salmo"], name => (name.lower_ascii(), Text(name)))
   checklist = Checklist { title: "Upper river", text, names: read_checklist(text), groups }
-  expect Listing(taxonomy, checklist)
-    == Listing { named: [2], missing: ["Salmo salr"], covered: [1] }
+  expect ChecklistLookup(taxonomy, checklist)
+    == ChecklistLookup { named: [2], missing: ["Salmo salr"], covered: [1] }
 }

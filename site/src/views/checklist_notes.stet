@@ -1,18 +1,18 @@
 // What a checklist has found in the tree, and what it hasn't.
 import extra/code_view { Code }
 import ../analysis/choices { Checklist }
-import ../analysis/listing { Listing }
+import ../analysis/checklist_lookup { ChecklistLookup }
 import ../state
 
 const most_named = 5
 
-pub view ListingNotes(checklist: Checklist, listing: Listing) {
+pub view ChecklistNotes(checklist: Checklist, lookup: ChecklistLookup) {
   var shows_all = false
-  missing = listing.missing
+  missing = lookup.missing
 
-  <div class="listing">
+  <div class="checklist-notes">
     if not checklist.names.is_empty() {
-      <p class="caveat">"{listing.named.size.with_noun("taxon", "taxa")} found"</p>
+      <p class="caveat">"{lookup.named.size.with_noun("taxon", "taxa")} found"</p>
     }
     for key, group in checklist.groups key key {
       if state.study.taxonomy.find(key) is none {

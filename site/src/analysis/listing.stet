@@ -1,40 +1,0 @@
-// A checklist whose names and groups have been looked up in the tree.
-import unicode
-import ../rules/tree { Taxon }
-import ./choices { Checklist }
-import ./taxonomy { Taxonomy }
-
-pub data Listing {
-  // The taxa that were found, each once, and the names that weren't.
-  named: List<Taxon>,
-  missing: List<Text>,
-  covered: List<Taxon>,
-}
-
-pub fn Listing.new(taxonomy: Taxonomy, checklist: Checklist) -> Listing {
-  claim is_listing_of(result, taxonomy, checklist)
-
-  Listing {
-    named: Set.of(checklist.names.filter_map(name => find_listed(taxonomy, name))).keys(),
-    missing: checklist.names.filter(name => find_listed(taxonomy, name) is none),
-    covered: checklist.groups.keys().filter_map(key => taxonomy.find(key)),
-  }
-}
-
-pub spec fn is_listing_of(listing: Listing, taxonomy: Taxonomy, checklist: Checklist) -> Bool {
-  (every taxon: Taxon {
-    listing.named.has(taxon) == any name in checklist.names { find_listed(taxonomy, name) == taxon }
-  })
-    and listing.missing == checklist.names.filter(name => find_listed(taxonomy, name) is none)
-    and every taxon: Taxon {
-      listing.covered.has(taxon) == any key, _ in checklist.groups { taxonomy.find(key) == taxon }
-    }
-}
-
-// A name that the tree lacks is tried by its first two words, since checklists add authors.
-pub fn find_listed(taxonomy: Taxonomy, name: Str) -> Taxon? {
-  key = unicode.name_key(name)
-  if taxonomy.find(key) is some(taxon) { return taxon }
-  [genus, epithet, _, ..] = key.split(' ').list() else return none
-  taxonomy.find("{genus} {epithet}")
-}
