@@ -98,14 +98,14 @@ view Workspace() {
 
 view Sidebar() {
   task show_new_selection {
-    restart on focus.chosen
+    restart on focus.selection_key
 
     Window.scroll("sidebar", 0, 0)
   }
 
   <aside id="sidebar" tabindex="-1">
     if focus.selection is some(selection) {
-      <Inspector key={focus.chosen} selection={selection}/>
+      <Inspector key={focus.selection_key} selection={selection}/>
     } else {
       if state.is_example { <Tour/> }
       <Questions/>

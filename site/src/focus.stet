@@ -12,20 +12,23 @@ pub table Tab    | title: Str {
   classification | "Classification"
 }
 
-pub type Choice = taxon(Key) | sequence(Text) | tray(Tray)
+// What's selected, by its position in the study as it is now.
 pub type Selection = taxon(Taxon) | sequence(Size) | tray(Tray)
 
+// The same by its name, which stays when a correction renumbers the taxa.
+pub type SelectionKey = taxon(Key) | sequence(Text) | tray(Tray)
+
 pub var tab = Tab.tree
-pub var chosen: Choice? = none
+pub var selection_key: SelectionKey? = none
 var zoomed: Key = root_key
 
-pub live selection = find(@chosen)
+pub live selection = find(@selection_key)
 
 // The branch that the river shows.
 pub live top = state.study.taxonomy.find(@zoomed) else root
 
-fn find(choice: Choice?) -> Selection? {
-  match try choice {
+fn find(by_name: SelectionKey?) -> Selection? {
+  match try by_name {
     :taxon(key) => :taxon(try state.study.taxonomy.find(key))
     :sequence(name) =>
       :sequence(try state.study.sequences.find_where(sequence => sequence.name == name))
@@ -34,14 +37,14 @@ fn find(choice: Choice?) -> Selection? {
 }
 
 pub fn select(next: Selection) {
-  @chosen = match next {
+  @selection_key = match next {
     :taxon(taxon) => :taxon(state.study.taxonomy.node(taxon).key)
     :sequence(sequence) => :sequence(state.study.sequences[sequence].name)
     :tray(tray) => :tray(tray)
   }
 }
 
-pub fn clear() { @chosen = none }
+pub fn clear() { @selection_key = none }
 
 pub fn show_tab(next: Tab) { @tab = next }
 

@@ -7,7 +7,8 @@ pub data NamedMatch { sequence: Text, name: Name, score: Score }
 
 pub data Matches { header: Line?, hits: List<NamedMatch> }
 
-// Later columns are passed over, so that BLAST's tabular output can be pasted as it is.
+// Columns after the third are passed over. The second has to give the classification's name for a
+// taxon, since an accession number, such as BLAST gives there, isn't looked up.
 pub fn read_matches(text: Str) -> Matches fails Problem {
   sheet = read_sheet(text)
   sheet.check_comments(has_score)

@@ -40,7 +40,7 @@ pub fn scroll_to_taxon(taxon: Taxon) {
 
 pub view River() {
   task follow_selection {
-    restart on focus.chosen
+    restart on focus.selection_key
 
     if focus.selection is some(:taxon(taxon)) { scroll_to_taxon(taxon) }
   }
