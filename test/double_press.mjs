@@ -29,6 +29,12 @@ await withPage(1600, 1500, async page => {
 
   await closeBy(() => page.click(slider), () => page.click(slider, 2));
 
+  // Stet by itself would let the second click through to a select.
+  const select = await page.middleOf("[aria-label='Samples shown']");
+  await page.run(() => document.querySelector("select").addEventListener("click", () => window.wasClicked = true));
+  await closeBy(() => page.click(select), () => page.click(select, 2));
+  assert.equal(await page.run(() => window.wasClicked), undefined);
+
   let began;
   await closeBy(() => tap(began = Date.now() / 1000), () => tap(began + 0.2));
 

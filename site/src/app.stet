@@ -3,7 +3,7 @@ import widgets/tabs
 import widgets/toasts
 import widgets/tooltips
 import ./copier { BrowserCopier, Copier }
-import ./double_clicks { guard_double_clicks }
+import ./double_clicks { guard_overlays }
 import ./focus { Tab }
 import ./state
 import ./views/balance { Balance }
@@ -47,7 +47,7 @@ view Page() {
 
   <div
     class="page"
-    on.mount={guard_double_clicks()}
+    on.mount={guard_overlays()}
     on.keydown={if @listener.press(event, commands) is some(shortcut) { run(shortcut) }}
   >
     <header class="masthead">

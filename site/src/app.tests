@@ -77,6 +77,15 @@ test "the tour does what it says, and a double click takes one step" {
   expect tab.is_visible("Try it · 4 of 4")
 }
 
+test "a second click that comes a moment later still takes no second step of the tour" {
+  tab = open_tab("/")
+  tab.click(css(".tour button"))
+  wait(300ms)
+  tab.click(css(".tour button"))
+  wait(1s)
+  expect tab.is_visible("Try it · 2 of 4")
+}
+
 test "every view fits a phone" {
   tab = open_tab("/")
   tab.resize(390, 800)

@@ -1,5 +1,13 @@
-// Keeps the rest of a double click from the page, if it began on something that lay over the page.
-// Stet drops the second click itself, but not its press, and that's enough to move a slider.
+// Keeps the second half of a double click from doing what the analyst didn't mean.
+//
+// Stet drops a second click if the first has put another control under the pointer, and promises
+// that for half a second. Three guards cover what that leaves:
+//
+// - `guard_overlays` is for a first click that closes something which lay over the page.
+// - `is_repeat` is for a button that stays, and then does something else, as "Rule out" turns into
+//   "Allow". Stet counts every click on one control.
+// - The tour's button stays too, and moves on to the next step. It needs no guard from here, since
+//   it takes no clicks during the pause in `perform`, in views/tour.stet.
 import browser
 
 // A click on any of these can take it away, and leave the pointer over whatever was behind it.
@@ -15,8 +23,10 @@ data Tap { time: F64, x: F64, y: F64 }
 var pressed_overlay: Element? = none
 var last_tap: Tap? = none
 
-// Call this from an `on.mount`, and it lasts as long as that element.
-pub fn guard_double_clicks() {
+// Keeps the rest of a double click or tap from the page, if it began on an overlay. Call this from
+// an `on.mount`, and it lasts as long as that element.
+pub fn guard_overlays() {
+  // Stet doesn't drop the second press, which is enough to move a slider.
   document.on_mousedown(
     event => if event.detail > 1 and has_left_overlay(event) {
       drop(event)
@@ -25,10 +35,15 @@ pub fn guard_double_clicks() {
     },
     capture: true,
   )
+
+  // Dropping a press doesn't drop its click. Stet drops most of those, but not all: one on a select
+  // gets through. This goes by the browser's count of clicks, however slow they are.
   document.on_click(
     event => if event.detail > 1 and has_left_overlay(event) { drop(event) },
     capture: true,
   )
+
+  // A finger moves a slider as soon as it touches, before there's any press.
   document.on_touchstart(event => screen_touch(event), capture: true, passive: false)
 }
 
@@ -51,3 +66,7 @@ fn drop(event: Event) {
   event.prevent_default()
   event.stop_propagation()
 }
+
+// Whether this is the second click of a double click, or a later one. It's for a decision's button,
+// where the second would undo the first, or take back the decision that has moved into its place.
+pub fn is_repeat(click: PointerEvent) -> Bool { click.click_count > 1 }

@@ -3,6 +3,7 @@ import icons { Icon }
 import ../analysis/choices { Checklist, Correction, Exclusion }
 import ../analysis/corrections { effect_of }
 import ../decide
+import ../double_clicks { is_repeat }
 import ../rules/tree { Taxon, root }
 import ../state
 import ./checklist_dialog { open_checklist_dialog, open_example_checklist }
@@ -126,6 +127,3 @@ view TakeBack(label: Str, on.press) {
     <Icon name={icons.x}/>
   </button>
 }
-
-// A double click's second half would land on whichever button had taken the first one's place.
-fn is_repeat(click: PointerEvent) -> Bool { click.click_count > 1 }

@@ -30,7 +30,9 @@ action perform(step: Step) {
   await next_draw()
   scroll_to_taxon(state.study.taxonomy.find(step.parent else step.taxon) else return)
 
-  // The pause lets the eye arrive before the beads move, and absorbs a double click.
+  // The pause lets the eye arrive before the beads move. A double click's second half comes during
+  // it too, and is skipped, or it would take the next step. double_clicks.stet has the other
+  // guards.
   await sleep(400ms)
   taxon = state.study.taxonomy.find(step.taxon) else return
   if step.parent is some(parent) {
