@@ -1,5 +1,5 @@
 // The species list: each taxon where reads have settled, with its doubts.
-import ../rules/ledger { Ledger, Row, Scope, is_account_of, kept_reads, reads_ending }
+import ../rules/ledger { Ledger, Row, Scope, is_account_of, kept_reads, reads_ending, reads_in }
 import ../rules/tree { Taxon }
 import ./close_matches { candidates_of, rivals_of }
 import ./grounds { Grounds, describe_dependence, grounds_of, rests_on }
@@ -136,6 +136,10 @@ proof fn nothing_without_a_sequence(rows: [Row], scope: Scope, taxon: Taxon) {
 pub proof fn trace_has_a_row(study: Study, report: Report, taxon: Taxon) {
   require is_report_of(report, study) and taxon < study.traces.size and study.traces[taxon] > 0
   claim report.findings.get(taxon) is some(finding) and finding.blank_reads > 0
+
+  prove every row in study.rows {
+    kept_reads(row, study.blank_scope()) == study.blanks.sum(blank => reads_in(row, blank))
+  }
 
   prove reads_ending(study.rows, study.blank_scope(), :settled(taxon)) == study.traces[taxon]
 
